@@ -1,0 +1,14 @@
+# Notes
+
+## Open questions
+- **May two entries have the same key?** SPEC.md doesn't say. Its products can share a price and its events a time, so they may, and adding an entry never replaces another.
+- **What if more picks without replacement are asked for than there are entries to pick?** The answer is all of them, as a catalog that wants five products and has three would show three.
+
+## Rules that must always hold
+1. Every pick lies inside the ranges that I asked for.
+2. An entry counts once, however many of my ranges cover it, in the picks and in the total weight.
+3. An entry's chance in a draw is exactly its weight over the eligible total, so an entry of weight zero is never picked.
+4. Picks without replacement never give me the same entry twice.
+5. A query leaves my collection as it was.
+6. An edit changes the entry that I named and no other, and one that's refused changes nothing.
+7. A pick or an edit takes logarithmic time, whatever order my entries came in and however many lie in the ranges.

@@ -1,0 +1,3 @@
+// An editable ordered collection that draws weighted random entries from any union of key ranges.
+
+pub module
