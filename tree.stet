@@ -1,0 +1,143 @@
+// A list of entries, stored as a balanced binary tree that keeps each subtree's size and weight.
+//
+// Edits go by position, so keeping the keys in order is up to the caller. The tree is balanced by
+// its subtrees' sizes, with the parameters 3 and 2 from Hirai and Yamamoto's "Balancing
+// weight-balanced trees". The entries' weights have no say in its shape.
+
+import ./entry { Entry, Weight, weight_of }
+
+// The subtotals are outside the box, so that a search can pass over a subtree without loading it.
+pub type Tree<K: Owned, V: Owned> {
+  pub readonly size: Size,
+  pub readonly weight: Weight,
+  pub readonly root: Box<Node<K, V>>?,
+}
+
+pub data Node<K: Owned, V: Owned> { left: Tree<K, V>, right: Tree<K, V>, entry: Entry<K, V> }
+
+// The list that the tree stands for.
+pub spec fn Tree.entries(self) -> [Entry<K, V>] {
+  node = @root else return []
+  node.left.entries() + [node.entry] + node.right.entries()
+}
+
+// Every subtotal is right, and every node is balanced.
+pub spec fn Tree.is_valid(self) -> Bool {
+  claim if result {
+    @size == @entries().size and @weight == weight_of(@entries())
+  }
+
+  node = @root else return @size == 0 and @weight == 0
+  node.left.is_valid()
+    and node.right.is_valid()
+    and @size == node.left.size + 1 + node.right.size
+    and @weight == node.left.weight + node.entry.weight + node.right.weight
+    and are_balanced(node.left.size, node.right.size)
+}
+
+spec fn are_balanced(left: Int, right: Int) -> Bool {
+  left + 1 <= 3 * (right + 1) and right + 1 <= 3 * (left + 1)
+}
+
+pub fn Tree.empty() -> Tree<K, V> {
+  claim result.is_valid() and result.entries().size == 0
+
+  Tree { size: 0, weight: 0, root: none }
+}
+
+pub fn Tree.at(self, position: Int) -> read Entry<K, V> {
+  proved require @is_valid() and 0 <= position < @size
+  claim identical(result, @entries()[position])
+
+  node = @node()
+  if position < node.left.size { return node.left.at(position) }
+  if position == node.left.size { return node.entry }
+  node.right.at(position - node.left.size - 1)
+}
+
+pub fn Tree.insert(edit self, position: Int, take entry: Entry<K, V>) {
+  spec before = (old self).entries()
+
+  proved require @is_valid() and 0 <= position <= @size
+  claim @is_valid() and @size == old @size + 1
+  claim identical(@entries(), before[..position] + [old entry] + before[position..])
+
+  if edit @root is some(node) {
+    if position <= node.left.size {
+      node.left.insert(position, entry)
+    } else {
+      node.right.insert(position - node.left.size - 1, entry)
+    }
+  } else {
+    @root = Box.of(Node { left: Tree.empty(), right: Tree.empty(), entry })
+  }
+
+  @rebalance()
+}
+
+// Restores the root's balance and subtotals, after one side has gained or lost an entry.
+fn Tree.rebalance(edit self) {
+  proved require @root is some(node)
+    and node.left.is_valid()
+    and node.right.is_valid()
+    and are_nearly_balanced(node.left.size, node.right.size)
+  claim @is_valid() and identical(@entries(), (old self).entries())
+
+  edit node = @node()
+  if is_too_large(node.left.size, node.right.size) {
+    child = node.left.node()
+    if needs_two_rotations(child.right.size, child.left.size) { node.left.rotate_left() }
+    @rotate_right()
+  } else if is_too_large(node.right.size, node.left.size) {
+    child = node.right.node()
+    if needs_two_rotations(child.left.size, child.right.size) { node.right.rotate_right() }
+    @rotate_left()
+  } else {
+    @recount()
+  }
+}
+
+spec fn are_nearly_balanced(left: Int, right: Int) -> Bool {
+  are_balanced(left, right)
+    or are_balanced(left - 1, right)
+    or are_balanced(left + 1, right)
+    or are_balanced(left, right - 1)
+    or are_balanced(left, right + 1)
+}
+
+fn is_too_large(side: Size, other: Size) -> Bool { side + 1 > 3 * (other + 1) }
+
+// One rotation hands the inner grandchild to the other side, which won't do if that's most of it.
+fn needs_two_rotations(inner: Size, outer: Size) -> Bool { inner + 1 >= 2 * (outer + 1) }
+
+// Makes the right child the root.
+fn Tree.rotate_left(edit self) {
+  var child = replace(edit @node().right, Tree.empty())
+  swap(edit @node().right, edit child.node().left)
+  @recount()
+  swap(edit self, edit child)
+  @node().left = child
+  @recount()
+}
+
+// Makes the left child the root.
+fn Tree.rotate_right(edit self) {
+  var child = replace(edit @node().left, Tree.empty())
+  swap(edit @node().left, edit child.node().right)
+  @recount()
+  swap(edit self, edit child)
+  @node().right = child
+  @recount()
+}
+
+// Works out the root's subtotals from its children's.
+fn Tree.recount(edit self) {
+  node = @node()
+  (@size, @weight) =
+    (node.left.size + 1 + node.right.size, node.left.weight + node.entry.weight + node.right.weight)
+}
+
+fn Tree.node(self) -> edit Node<K, V> {
+  edit node = @root else panic("the tree is empty")
+  node.value
+}
