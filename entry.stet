@@ -1,10 +1,31 @@
-// What a collection stores.
+// What a collection stores, and the order that it's kept in.
 
 // How likely an entry is to be picked, compared with the others. Zero means never.
 pub type Weight = Int where it >= 0
 
 // The serial number counts the entries that were added to the collection before this one. It tells
 // apart entries that have the same key.
-pub data Entry<K, V> { key: K, value: V, weight: Weight, serial: Int }
+pub data Entry<K, V> { key: K, value: V, weight: Weight, serial: Size }
+
+// Names an entry. It has the key too, so that the entry can be found with no second index.
+pub data Id<K> { key: K, serial: Size }
+
+// Returns the id that `add` gave this entry.
+pub fn Entry.id<K: Copy, V>(self) -> Id<K> { Id { key: @key, serial: @serial } }
+
+pub fn has_id<K: Equal, V>(entry: Entry<K, V>, id: Id<K>) -> Bool {
+  entry.serial == id.serial and entry.key == id.key
+}
+
+// Entries are ordered by key, and those with the same key from oldest to newest.
+pub fn comes_before<K: Ordered, V>(entry: Entry<K, V>, key: K, serial: Size) -> Bool {
+  entry.key < key or (entry.key == key and entry.serial < serial)
+}
+
+pub spec fn are_in_order<K: Ordered, V>(entries: [Entry<K, V>]) -> Bool {
+  every j in 0..entries.size {
+    every i in 0..j { comes_before(entries[i], entries[j].key, entries[j].serial) }
+  }
+}
 
 pub spec fn weight_of<K, V>(entries: [Entry<K, V>]) -> Int { entries.sum(entry => entry.weight) }

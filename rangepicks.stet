@@ -2,10 +2,122 @@
 
 pub module
 
+import ./entry as entries { are_in_order, has_id, weight_of }
 import ./range
+import ./tree { Tree }
 
 // The keys from `low` to `high`. A query takes a list of ranges, which stands for their union.
 pub type Range<K: Key + Ordered> = range.Range<K>
 
 // One end of a Range: `:unbounded`, `:including(key)` or `:excluding(key)`.
 pub type Bound<K> = range.Bound<K>
+
+// How likely an entry is to be picked, compared with the others. It's an Int that isn't negative.
+pub type Weight = entries.Weight
+
+// A `key`, a `value` and a `weight`. Its `id()` names it in the collection that it came from.
+pub type Entry<K, V> = entries.Entry<K, V>
+
+// Names one entry, and finds nothing once that's removed. Nothing ties it to one collection, so use
+// it only with the one that it came from.
+pub type Id<K> = entries.Id<K>
+
+// Weighted entries in the order of their keys. Any number of them may have the same key.
+pub type Collection<K: Key + Ordered + Copy + Owned, V: Owned> {
+  tree: Tree<K, V>,
+  next_serial: Size,
+}
+  claim @tree.is_valid() and are_in_order(@tree.entries())
+  claim every entry in @tree.entries() { entry.serial < @next_serial }
+
+// The entries in order, as the claims speak of them.
+pub spec fn Collection.contents(self) -> [Entry<K, V>] { @tree.entries() }
+
+// An edit was refused because the collection's total weight wouldn't fit in an Int.
+pub data TooHeavy {}
+
+TooHeavy is Shown {
+  fn text(self) -> LogLine { "the weights would add up to more than {Int.max_value()}" }
+}
+
+pub fn Collection.new() -> Collection<K, V> {
+  claim result.contents().size == 0
+
+  Collection { tree: Tree.empty(), next_serial: 0 }
+}
+
+// The number of entries, including those of weight zero.
+pub fn Collection.size(self) -> Size {
+  claim result == @contents().size
+
+  @tree.size
+}
+
+// Returns the entry with this id, or none if it has been removed.
+pub fn Collection.get(self, id: Id<K>) -> read Entry<K, V>? {
+  from self
+  claim (result is not none) == any entry in @contents() { has_id(entry, id) }
+  claim every entry in @contents() {
+    if has_id(entry, id) { result is some(found) and identical(found, entry) }
+  }
+
+  @tree.at(try @position_of(id))
+}
+
+// Returns the id of the oldest entry that has this key, or none if no entry has it.
+pub fn Collection.find(self, key: K) -> Id<K>? {
+  claim if result is some(id) {
+    id.key == key and any entry in @contents() { has_id(entry, id) }
+  }
+
+  claim every entry in @contents() {
+    if entry.key == key { result is some(id) and id.serial <= entry.serial }
+  }
+
+  position = @tree.search(key, 0)
+  if position == @tree.size { return none }
+  entry = @tree.at(position)
+  if entry.key == key { entry.id() } else { none }
+}
+
+// Adds an entry, after any others that have the same key, and returns its id.
+pub fn Collection.add(edit self, take key: K, take value: V, weight: Weight) -> Id<K>
+    fails TooHeavy {
+  spec before = (old self).contents()
+
+  claim fails == (weight_of(before) + weight > Int.max_value())
+  claim if fails { identical(self, old self) }
+  claim if succeeds {
+    every entry in before { not has_id(entry, result) }
+  }
+
+  claim if succeeds {
+    any at, entry in @contents() {
+      has_id(entry, result)
+        and entry.key == old key
+        and identical(entry.value, old value)
+        and entry.weight == weight
+        and identical(@contents().without(at), before)
+    }
+  }
+
+  @check_room(weight)
+  id = Id<K> { key, serial: @next_serial }
+  @next_serial += 1
+  @tree.insert(@tree.search(id.key, id.serial), Entry { key, value, weight, serial: id.serial })
+  id
+}
+
+fn Collection.check_room(self, extra_weight: Int) fails TooHeavy {
+  if extra_weight > Int.max_value() - @tree.weight { fail TooHeavy {} }
+}
+
+fn Collection.position_of(self, id: Id<K>) -> Size? {
+  claim if result is some(position) { position < @contents().size }
+  claim every at, entry in @contents() {
+    has_id(entry, id) == (result is some(position) and position == at)
+  }
+
+  position = @tree.search(id.key, id.serial)
+  if position < @tree.size and has_id(@tree.at(position), id) { position } else { none }
+}

@@ -4,7 +4,7 @@
 // its subtrees' sizes, with the parameters 3 and 2 from Hirai and Yamamoto's "Balancing
 // weight-balanced trees". The entries' weights have no say in its shape.
 
-import ./entry { Entry, Weight, weight_of }
+import ./entry { Entry, Weight, are_in_order, comes_before, weight_of }
 
 // The subtotals are outside the box, so that a search can pass over a subtree without loading it.
 pub type Tree<K: Owned, V: Owned> {
@@ -53,6 +53,20 @@ pub fn Tree.at(self, position: Int) -> read Entry<K, V> {
   if position < node.left.size { return node.left.at(position) }
   if position == node.left.size { return node.entry }
   node.right.at(position - node.left.size - 1)
+}
+
+// Returns the position that an entry with this key and serial number has, or would have.
+pub fn Tree.search<K: Ordered + Owned, V: Owned>(self, key: K, serial: Size) -> Size {
+  proved require @is_valid() and are_in_order(@entries())
+  claim result <= @size
+  claim every at, entry in @entries() { comes_before(entry, key, serial) == (at < result) }
+
+  node = @root else return 0
+  if comes_before(node.entry, key, serial) {
+    node.left.size + 1 + node.right.search(key, serial)
+  } else {
+    node.left.search(key, serial)
+  }
 }
 
 pub fn Tree.insert(edit self, position: Int, take entry: Entry<K, V>) {
