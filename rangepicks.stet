@@ -108,6 +108,58 @@ pub fn Collection.add(edit self, take key: K, take value: V, weight: Weight) -> 
   id
 }
 
+// Removes an entry and returns it, or returns none if it had already been removed.
+pub fn Collection.remove(edit self, id: Id<K>) -> Entry<K, V>? {
+  spec before = (old self).contents()
+
+  claim if (old self).get(id) is none { result is none and identical(self, old self) }
+  claim every at, entry in before {
+    if has_id(entry, id) {
+      identical(result, some(entry)) and identical(@contents(), before.without(at))
+    }
+  }
+
+  @tree.remove(try @position_of(id))
+}
+
+// Gives an entry a new weight, and returns its old one, or none if the entry has been removed.
+pub fn Collection.set_weight(edit self, id: Id<K>, weight: Weight) -> Weight? fails TooHeavy {
+  spec before = (old self).contents()
+
+  claim if fails { identical(self, old self) }
+  claim if (old self).get(id) is none { succeeds and result is none and identical(self, old self) }
+  claim every at, entry in before {
+    if has_id(entry, id) {
+      if weight_of(before) - entry.weight + weight > Int.max_value() {
+        fails
+      } else {
+        succeeds
+          and result == entry.weight
+          and identical(@contents(), before.with_item_at(at, Entry { ..entry, weight }))
+      }
+    }
+  }
+
+  position = try @position_of(id)
+  @check_room(weight - @tree.at(position).weight)
+  @tree.set_weight(position, weight)
+}
+
+// Gives an entry a new value, and returns its old one, or none if the entry has been removed.
+pub fn Collection.set_value(edit self, id: Id<K>, take value: V) -> V? {
+  spec before = (old self).contents()
+
+  claim if (old self).get(id) is none { result is none and identical(self, old self) }
+  claim every at, entry in before {
+    if has_id(entry, id) {
+      identical(result, some(entry.value))
+        and identical(@contents(), before.with_item_at(at, Entry { ..entry, value: old value }))
+    }
+  }
+
+  @tree.set_value(try @position_of(id), value)
+}
+
 fn Collection.check_room(self, extra_weight: Int) fails TooHeavy {
   if extra_weight > Int.max_value() - @tree.weight { fail TooHeavy {} }
 }

@@ -18,3 +18,31 @@ test "an entry that would overflow the total weight is refused" {
   _ = shop.add(3, "cap", 0)
   expect "{TooHeavy {}}" == "the weights would add up to more than 9223372036854775807"
 }
+
+test "an edit changes only the entry that it names, even among equal keys" {
+  var shop = Collection<Int, Text>.new()
+  mug = shop.add(12, "mug", 3)
+  cap = shop.add(12, "cap", 4)
+  expect shop.set_weight(cap, 9) == 4
+  expect shop.set_value(cap, "hat") == "cap"
+  expect shop.remove(cap) is some(Entry { key: 12, value: "hat", weight: 9, .. })
+  expect shop.remove(mug) is some(Entry { key: 12, value: "mug", weight: 3, .. })
+}
+
+test "a removed entry's id finds nothing, even when its key is used again" {
+  var shop = Collection<Int, Text>.new()
+  mug = shop.add(12, "mug", 3)
+  _ = shop.remove(mug)
+  cap = shop.add(12, "cap", 4)
+  expect shop.get(mug) is none and shop.remove(mug) is none
+  expect shop.set_weight(mug, 1) is none and shop.set_value(mug, "jug") is none
+  expect shop.get(cap) is some(Entry { value: "cap", weight: 4, .. })
+}
+
+test "a new weight that would overflow the total is refused" {
+  var shop = Collection<Int, Text>.new()
+  anvil = shop.add(1, "anvil", Int.max_value() - 5)
+  _ = shop.add(2, "pen", 1)
+  expect shop.set_weight(anvil, Int.max_value()) fails TooHeavy {}
+  expect shop.set_weight(anvil, Int.max_value() - 1) == Int.max_value() - 5
+}

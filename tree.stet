@@ -89,6 +89,75 @@ pub fn Tree.insert(edit self, position: Int, take entry: Entry<K, V>) {
   @rebalance()
 }
 
+pub fn Tree.remove(edit self, position: Int) -> Entry<K, V> {
+  spec before = (old self).entries()
+
+  proved require @is_valid() and 0 <= position < @size
+  claim @is_valid() and @size == old @size - 1
+  claim identical(result, before[position]) and identical(@entries(), before.without(position))
+
+  edit node = @node()
+  if position == node.left.size and node.right.size == 0 { return @replace_with_left() }
+
+  removed = if position < node.left.size {
+    node.left.remove(position)
+  } else if position == node.left.size {
+    successor = node.right.remove(0)
+    replace(edit node.entry, successor)
+  } else {
+    node.right.remove(position - node.left.size - 1)
+  }
+
+  @rebalance()
+  removed
+}
+
+// Removes the root, which has nothing to its right, and returns its entry.
+fn Tree.replace_with_left(edit self) -> Entry<K, V> {
+  root = @root.take() else panic("the tree is empty")
+  Node { left, entry, .. } = take root.value
+  self = left
+  entry
+}
+
+// Returns the weight that the entry had.
+pub fn Tree.set_weight(edit self, position: Int, weight: Weight) -> Weight {
+  spec before = (old self).entries()
+
+  proved require @is_valid() and 0 <= position < @size
+  claim @is_valid() and result == before[position].weight
+  claim identical(@entries(), before.with_item_at(position, Entry { ..before[position], weight }))
+
+  edit node = @node()
+  previous = if position < node.left.size {
+    node.left.set_weight(position, weight)
+  } else if position == node.left.size {
+    replace(edit node.entry.weight, weight)
+  } else {
+    node.right.set_weight(position - node.left.size - 1, weight)
+  }
+
+  @recount()
+  previous
+}
+
+// Returns the value that the entry had.
+pub fn Tree.set_value(edit self, position: Int, take value: V) -> V {
+  spec before = (old self).entries()
+
+  proved require @is_valid() and 0 <= position < @size
+  claim @is_valid() and @weight == old @weight and identical(result, before[position].value)
+  claim identical(
+    @entries(),
+    before.with_item_at(position, Entry { ..before[position], value: old value }),
+  )
+
+  edit node = @node()
+  if position < node.left.size { return node.left.set_value(position, value) }
+  if position == node.left.size { return replace(edit node.entry.value, value) }
+  node.right.set_value(position - node.left.size - 1, value)
+}
+
 // Restores the root's balance and subtotals, after one side has gained or lost an entry.
 fn Tree.rebalance(edit self) {
   proved require @root is some(node)

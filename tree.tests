@@ -7,7 +7,8 @@ fn Tree.height(self) -> Int {
   1 + max(node.left.height(), node.right.height())
 }
 
-type Step = insert(u8, u8)
+// A step's first number chooses a position, and its second is a weight.
+type Step = insert(u8, u8) | remove(u8) | change(u8, u8)
 
 test "it behaves like a List" (steps: List<Step>) {
   var tree = Tree<Int, Text>.empty(), model = List<Entry<Int, Text>>()
@@ -17,6 +18,15 @@ test "it behaves like a List" (steps: List<Step>) {
         position = Int(choice) % (model.size + 1)
         tree.insert(position, numbered(serial, weight))
         model.insert(position, numbered(serial, weight))
+      }
+      :remove(choice) => if not model.is_empty() {
+        position = Int(choice) % model.size
+        expect tree.remove(position) == model.remove(position)
+      }
+      :change(choice, weight) => if not model.is_empty() {
+        position = Int(choice) % model.size
+        expect tree.set_weight(position, weight) == replace(edit model[position].weight, weight)
+        expect tree.set_value(position, "changed") == replace(edit model[position].value, "changed")
       }
     }
 
@@ -33,4 +43,16 @@ test "it stays shallow when every entry goes to the front, the middle or the bac
 
   // Each level leaves at most three quarters of the entries.
   expect tree.height() <= 24
+}
+
+test "it gets shallower as entries are removed" {
+  var tree = Tree<Int, Text>.empty()
+  for serial in 1..=4096 { tree.insert(tree.size, numbered(serial)) }
+
+  // What's left would be a chain down the left edge if removals didn't rebalance.
+  for serial in reverse 1..=4096 {
+    if serial & (serial - 1) != 0 { _ = tree.remove(serial - 1) }
+  }
+
+  expect tree.size == 13 and tree.height() <= 7
 }
