@@ -3,6 +3,7 @@
 pub module
 
 import ./entry as entries { are_in_order, has_id, weight_of }
+import ./pool as pools { eligible }
 import ./range
 import ./tree { Tree }
 
@@ -21,6 +22,10 @@ pub type Entry<K, V> = entries.Entry<K, V>
 // Names one entry, and finds nothing once that's removed. Nothing ties it to one collection, so use
 // it only with the one that it came from.
 pub type Id<K> = entries.Id<K>
+
+// The entries in some ranges, and their `total_weight`. It borrows the collection, which can't be
+// edited while the pool is in use.
+pub type Pool<K: Owned, V: Owned> = pools.Pool<K, V>
 
 // Weighted entries in the order of their keys. Any number of them may have the same key.
 pub type Collection<K: Key + Ordered + Copy + Owned, V: Owned> {
@@ -158,6 +163,16 @@ pub fn Collection.set_value(edit self, id: Id<K>, take value: V) -> V? {
   }
 
   @tree.set_value(try @position_of(id), value)
+}
+
+// Returns the entries that lie in at least one of the ranges, each once, without visiting them. The
+// ranges may overlap and come in any order. It takes logarithmic time for each range.
+pub fn Collection.within(self, ranges: [Range<K>]) -> Pool<K, V> {
+  from self
+  claim identical(result.contents(), eligible(@contents(), ranges))
+  claim result.total_weight == weight_of(eligible(@contents(), ranges))
+
+  pools.within(@tree, ranges)
 }
 
 fn Collection.check_room(self, extra_weight: Int) fails TooHeavy {

@@ -46,3 +46,40 @@ test "a new weight that would overflow the total is refused" {
   expect shop.set_weight(anvil, Int.max_value()) fails TooHeavy {}
   expect shop.set_weight(anvil, Int.max_value() - 1) == Int.max_value() - 5
 }
+
+fn small_shop() -> Collection<Int, Text> {
+  var shop = Collection<Int, Text>.new()
+  products = [
+    (30, "lamp", 8),
+    (5, "pen", 1),
+    (12, "mug", 2),
+    (12, "cap", 4),
+    (20, "jug", 0),
+    (90, "desk", 16),
+  ]
+  for (price, name, weight) in products { _ = shop.add(price, name, weight) }
+  shop
+}
+
+fn names(found: [Entry<Int, Text>]) -> Text { found.map(entry => entry.value).join(" ") }
+
+test "overlapping, repeated and unsorted ranges count each entry once" {
+  shop = small_shop()
+  pool = shop.within([Range.between(12, 30), Range.at_most(12), Range.only(12), Range.only(12)])
+  expect names(pool.entries()) == "pen mug cap jug lamp"
+  expect pool.total_weight == 15
+}
+
+test "the entries between two ranges are left out" {
+  shop = small_shop()
+  pool = shop.within([Range.greater_than(12), Range.less_than(12)])
+  expect names(pool.entries()) == "pen jug lamp desk"
+  expect pool.total_weight == 25
+}
+
+test "no ranges, or only empty ones, have no entries" {
+  shop = small_shop()
+  expect shop.within([]).entries() == []
+  expect shop.within([Range.between(30, 5), Range.half_open(12, 12), Range.only(13)]).entries()
+    == []
+}

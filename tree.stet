@@ -69,6 +69,15 @@ pub fn Tree.search<K: Ordered + Owned, V: Owned>(self, key: K, serial: Size) -> 
   }
 }
 
+pub fn Tree.copy_to<K: Owned + Copy, V: Owned + Copy>(self, edit out: List<Entry<K, V>>) {
+  claim identical(out, old out + @entries())
+
+  node = @root else return
+  node.left.copy_to(edit out)
+  out.push(node.entry)
+  node.right.copy_to(edit out)
+}
+
 pub fn Tree.insert(edit self, position: Int, take entry: Entry<K, V>) {
   spec before = (old self).entries()
 

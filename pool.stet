@@ -1,0 +1,124 @@
+// The entries that a query may pick, held as a few subtrees that are borrowed from the collection.
+//
+// A pool has the shape of the top of the collection's tree. It has a node of its own only where a
+// subtree is partly in and partly out, so it's never deeper than the tree.
+
+part proofs/pool
+
+import ./entry { Entry, Weight, are_in_order, weight_of }
+import ./range { Range }
+import ./span { Span }
+import ./tree { Tree }
+
+pub type Pool<K: Owned, V: Owned> { pub readonly total_weight: Weight, shape: Shape<K, V> }
+  claim @total_weight == weight_of(@shape.contents())
+  claim if @shape is :whole(tree) { tree.is_valid() }
+
+type Shape<K: Owned, V: Owned> = empty | whole(read Tree<K, V>) | split(Box<Split<K, V>>)
+
+// The entry is none if the tree's node has one that isn't in the pool.
+type Split<K: Owned, V: Owned> { left: Pool<K, V>, entry: read Entry<K, V>?, right: Pool<K, V> }
+
+// The pool's entries in order, as the claims speak of them.
+pub spec fn Pool.contents(self) -> [Entry<K, V>] { @shape.contents() }
+
+spec fn Shape.contents(self) -> [Entry<K, V>] {
+  match self {
+    :empty => []
+    :whole(tree) => tree.entries()
+    :split(parts) => parts.left.shape.contents() + parts.middle() + parts.right.shape.contents()
+  }
+}
+
+spec fn Split.middle(self) -> [Entry<K, V>] {
+  if @entry is some(entry) { [entry] } else { [] }
+}
+
+// The entries that lie in at least one of the ranges.
+pub spec fn eligible<K: Key + Ordered, V>(
+  entries: [Entry<K, V>],
+  ranges: [Range<K>],
+) -> [Entry<K, V>] {
+  entries.filter(entry => ranges.any(range => range.has(entry.key)))
+}
+
+pub fn within<K: Key + Ordered + Owned, V: Owned>(
+  tree: Tree<K, V>,
+  ranges: [Range<K>],
+) -> Pool<K, V> {
+  from tree
+  proved require tree.is_valid() and are_in_order(tree.entries())
+  claim identical(result.contents(), eligible(tree.entries(), ranges))
+
+  spans = ranges.map(range => Span.of_range(range))
+  proof filter_same(
+    tree.entries(),
+    entry => spans.any(span => span.has(entry.key)),
+    entry => ranges.any(range => range.has(entry.key)),
+  )
+  cover(tree, spans)
+}
+
+// All the spans go down the tree together, so a node is met once however many of them overlap
+// there. Each span only follows the paths to its two ends.
+fn cover<K: Key + Ordered + Owned, V: Owned>(tree: Tree<K, V>, spans: [Span<K>]) -> Pool<K, V> {
+  from tree
+  proved require tree.is_valid() and are_in_order(tree.entries())
+  claim identical(result.contents(), covered(tree.entries(), spans))
+
+  if spans.is_empty() { return empty() }
+  node = tree.root else return empty()
+  if spans.any(span => span.is_whole()) { return whole(tree) }
+
+  key = node.entry.key
+  left_spans = spans.filter_map(span => span.up_to(key))
+  right_spans = spans.filter_map(span => span.onward_from(key))
+  proof {
+    cover_the_same(node.left.entries(), left_spans, spans)
+    cover_the_same(node.right.entries(), right_spans, spans)
+    covered_in_parts(node.left.entries(), node.entry, node.right.entries(), spans)
+  }
+
+  left = cover(node.left, left_spans)
+  right = cover(node.right, right_spans)
+  if spans.any(span => span.has(key)) { return split(Split { left, entry: node.entry, right }) }
+  if left.shape is :empty { return right }
+  if right.shape is :empty { return left }
+  split(Split { left, entry: none, right })
+}
+
+fn empty<K: Owned, V: Owned>() -> Pool<K, V> { Pool { total_weight: 0, shape: :empty } }
+
+fn whole<K: Owned, V: Owned>(tree: Tree<K, V>) -> Pool<K, V> {
+  proved require tree.is_valid()
+
+  Pool { total_weight: tree.weight, shape: :whole(tree) }
+}
+
+fn split<K: Owned, V: Owned>(take parts: Split<K, V>) -> Pool<K, V> {
+  total_weight = parts.left.total_weight + (parts.entry?.weight else 0) + parts.right.total_weight
+  Pool { total_weight, shape: :split(Box.of(parts)) }
+}
+
+// Returns a copy of each entry in order, including those of weight zero.
+pub fn Pool.entries<K: Owned + Copy, V: Owned + Copy>(self) -> List<Entry<K, V>> {
+  claim identical(result, @contents())
+
+  var entries = List<Entry<K, V>>()
+  @copy_to(edit entries)
+  entries
+}
+
+fn Pool.copy_to<K: Owned + Copy, V: Owned + Copy>(self, edit out: List<Entry<K, V>>) {
+  claim identical(out, old out + @contents())
+
+  match @shape {
+    :empty => {}
+    :whole(tree) => tree.copy_to(edit out)
+    :split(parts) => {
+      parts.left.copy_to(edit out)
+      if parts.entry is some(entry) { out.push(entry) }
+      parts.right.copy_to(edit out)
+    }
+  }
+}

@@ -1,0 +1,33 @@
+// The lemmas for pool.stet.
+
+part of pool
+
+// The entries that lie in at least one of the spans.
+spec fn covered<K: Key + Ordered, V>(entries: [Entry<K, V>], spans: [Span<K>]) -> [Entry<K, V>] {
+  opaque
+  entries.filter(entry => spans.any(span => span.has(entry.key)))
+}
+
+proof fn cover_the_same<K: Key + Ordered, V>(entries: [Entry<K, V>], a: [Span<K>], b: [Span<K>]) {
+  require every entry in entries {
+    a.any(span => span.has(entry.key)) == b.any(span => span.has(entry.key))
+  }
+
+  claim identical(covered(entries, a), covered(entries, b))
+}
+
+proof fn covered_in_parts<K: Key + Ordered, V>(
+  left: [Entry<K, V>],
+  entry: Entry<K, V>,
+  right: [Entry<K, V>],
+  spans: [Span<K>],
+) {
+  claim identical(
+    covered(left + [entry] + right, spans),
+    if spans.any(span => span.has(entry.key)) {
+      covered(left, spans) + [entry] + covered(right, spans)
+    } else {
+      covered(left, spans) + covered(right, spans)
+    },
+  )
+}

@@ -1,0 +1,107 @@
+// Compares the package, as a user sees it, with a plain list that's searched from the start.
+
+import rangepicks { Bound, Collection, Entry, Id, Range }
+
+// There are few keys and weights, so that ties, zeros and overlaps are common.
+type SmallKey = Int where 0 <= it <= 12
+type SmallWeight = Int where 0 <= it <= 4
+
+// A u8 chooses one of the ids that have been returned so far, whether or not it's still in use.
+type Step = add(SmallKey, SmallWeight) | add_run(SmallKey) | remove(u8) | reweigh(u8, SmallWeight)
+
+type End = open | at(SmallKey) | short_of(SmallKey)
+
+// A row's number counts the rows that were added before it, and is its value in the collection.
+data Row { key: Int, number: Int, weight: Int }
+
+type Twins {
+  real: Collection<Int, Int> = Collection.new(),
+  ids: List<Id<Int>> = [],
+  rows: List<Row> = [],
+}
+
+fn twins_after(steps: [Step]) -> Twins {
+  var twins = Twins {}
+  for step in steps { twins.apply(step) }
+  twins
+}
+
+fn Twins.apply(edit self, step: Step) {
+  match step {
+    :add(key, weight) => @add(key, weight)
+    :add_run(last) => for key in 0..=last { @add(key, key % 3) }
+    :remove(choice) => if @chosen(choice) is some(number) {
+      expect @real.remove(@ids[number]).map(row_of)
+        == @rows.first_where(row => row.number == number)
+      @rows.retain(row => row.number != number)
+    }
+    :reweigh(choice, weight) => if @chosen(choice) is some(number) {
+      expect @real.set_weight(@ids[number], weight)
+        == @rows.first_where(row => row.number == number)?.weight
+      if edit @rows.first_where(row => row.number == number) is some(found) {
+        found.weight = weight
+      }
+    }
+  }
+}
+
+fn Twins.add(edit self, key: Int, weight: Int) {
+  number = @ids.size
+  @ids.push(@real.add(key, number, weight))
+  @rows.push(Row { key, number, weight })
+}
+
+fn Twins.chosen(self, choice: u8) -> Int? {
+  if @ids.is_empty() { none } else { Int(choice) % @ids.size }
+}
+
+fn Twins.rows_within(self, query: [(End, End)]) -> List<Row> {
+  @rows
+    .filter(row => query.any(((low, high)) => lowest(low) <= row.key <= highest(high)))
+    .sorted_by(row => row.key)
+}
+
+fn lowest(end: End) -> Int {
+  match end {
+    :open => Int.min_value()
+    :at(key) => key
+    :short_of(key) => key + 1
+  }
+}
+
+fn highest(end: End) -> Int {
+  match end {
+    :open => Int.max_value()
+    :at(key) => key
+    :short_of(key) => key - 1
+  }
+}
+
+fn ranges_of(query: [(End, End)]) -> List<Range<Int>> {
+  query.map(((low, high)) => Range<Int> { low: bound_of(low), high: bound_of(high) })
+}
+
+fn bound_of(end: End) -> Bound<Int> {
+  match end {
+    :open => :unbounded
+    :at(key) => :including(key)
+    :short_of(key) => :excluding(key)
+  }
+}
+
+fn row_of(entry: Entry<Int, Int>) -> Row {
+  Row { key: entry.key, number: entry.value, weight: entry.weight }
+}
+
+test "a query has the list's entries and total" (steps: List<Step>, query: List<(End, End)>) {
+  twins = twins_after(steps)
+  expect twins.real.size() == twins.rows.size
+
+  // A long query covers everything, so its first few ranges are tried too.
+  for size in 0..=query.size {
+    pool = twins.real.within(ranges_of(query[..size]))
+    rows = twins.rows_within(query[..size])
+    expect pool.entries().map(row_of) == rows
+    expect pool.total_weight == rows.sum(row => row.weight)
+  }
+}
