@@ -8,6 +8,7 @@ part proofs/pool
 import ./entry { Entry, Weight, are_in_order, weight_of }
 import ./range { Range }
 import ./span { Span }
+import ./tickets { holder, holder_of_joined }
 import ./tree { Tree }
 
 pub type Pool<K: Owned, V: Owned> { pub readonly total_weight: Weight, shape: Shape<K, V> }
@@ -98,6 +99,25 @@ fn whole<K: Owned, V: Owned>(tree: Tree<K, V>) -> Pool<K, V> {
 fn split<K: Owned, V: Owned>(take parts: Split<K, V>) -> Pool<K, V> {
   total_weight = parts.left.total_weight + (parts.entry?.weight else 0) + parts.right.total_weight
   Pool { total_weight, shape: :split(Box.of(parts)) }
+}
+
+// Returns the entry that holds a ticket. Each entry holds as many tickets as its weight, and
+// they're numbered from 0 in the entries' order. So a random number below `total_weight` makes a
+// fair draw.
+pub fn Pool.winner(self, ticket: Int) -> read Entry<K, V> {
+  require 0 <= ticket < @total_weight
+  claim identical(result, @contents()[holder(@contents(), ticket)])
+
+  if @shape is :whole(tree) { return tree.winner(ticket) }
+  :split(parts) = @shape else panic("an empty pool has no tickets")
+  proof holder_in_parts(parts, ticket)
+  right_start = @total_weight - parts.right.total_weight
+  if ticket < parts.left.total_weight { return parts.left.winner(ticket) }
+  if ticket < right_start {
+    return parts.entry else panic("a missing entry has no tickets")
+  }
+
+  parts.right.winner(ticket - right_start)
 }
 
 // Returns a copy of each entry in order, including those of weight zero.

@@ -2,9 +2,11 @@
 
 pub module
 
+import random { Rng }
 import ./entry as entries { are_in_order, has_id, weight_of }
 import ./pool as pools { eligible }
 import ./range
+import ./tickets { draws_with_replacement }
 import ./tree { Tree }
 
 // The keys from `low` to `high`. A query takes a list of ranges, which stands for their union.
@@ -37,6 +39,10 @@ pub type Collection<K: Key + Ordered + Copy + Owned, V: Owned> {
 
 // The entries in order, as the claims speak of them.
 pub spec fn Collection.contents(self) -> [Entry<K, V>] { @tree.entries() }
+
+// The entries that were picked, in the order of their draws, and the total weight of all the
+// entries in the ranges. They're copies, so the collection can be edited while they're in use.
+pub data Picks<K, V> { entries: List<Entry<K, V>>, total_weight: Weight }
 
 // An edit was refused because the collection's total weight wouldn't fit in an Int.
 pub data TooHeavy {}
@@ -173,6 +179,46 @@ pub fn Collection.within(self, ranges: [Range<K>]) -> Pool<K, V> {
   claim result.total_weight == weight_of(eligible(@contents(), ranges))
 
   pools.within(@tree, ranges)
+}
+
+// Makes `count` independent draws from the ranges, so an entry may be picked more than once. There
+// are no picks if the ranges' total weight is zero.
+pub fn Collection.pick_with_replacement<K: Key + Ordered + Copy + Owned, V: Owned + Copy>(
+  self,
+  ranges: [Range<K>],
+  count: Size,
+  edit rng: Rng,
+) -> Picks<K, V> {
+  spec candidates = eligible(@contents(), ranges)
+
+  claim identical(result.entries, draws_with_replacement(candidates, count, old rng))
+  claim result.total_weight == weight_of(candidates)
+  claim result.entries.size == if result.total_weight > 0 { count } else { 0 }
+  claim every pick in result.entries { @may_pick(pick, ranges) }
+
+  pool = @within(ranges)
+  var picks = Picks<K, V> { entries: [], total_weight: pool.total_weight }
+  if pool.total_weight == 0 { return picks }
+  for done in 0..count {
+    invariant picks.entries.size == done
+    invariant every pick in picks.entries { @may_pick(pick, ranges) }
+    invariant identical(
+      picks.entries + draws_with_replacement(candidates, count - done, rng),
+      draws_with_replacement(candidates, count, old rng),
+    )
+
+    picks.entries.push(pool.winner(rng.below(pool.total_weight)))
+  }
+
+  picks
+}
+
+// A pick is one of the collection's entries, lies inside a range, and doesn't have a weight of
+// zero.
+pub spec fn Collection.may_pick(self, pick: Entry<K, V>, ranges: [Range<K>]) -> Bool {
+  (any entry in @contents() { identical(entry, pick) })
+    and ranges.any(range => range.has(pick.key))
+    and pick.weight > 0
 }
 
 fn Collection.check_room(self, extra_weight: Int) fails TooHeavy {

@@ -1,3 +1,5 @@
+import random
+
 test "entries that have the same key are all kept, and find gives the oldest" {
   var shop = Collection<Int, Text>.new()
   mug = shop.add(12, "mug", 3)
@@ -82,4 +84,46 @@ test "no ranges, or only empty ones, have no entries" {
   expect shop.within([]).entries() == []
   expect shop.within([Range.between(30, 5), Range.half_open(12, 12), Range.only(13)]).entries()
     == []
+}
+
+test "each entry wins with as many tickets as its weight" {
+  shop = small_shop()
+  pool = shop.within([Range.between(5, 12), Range.between(12, 20)])
+  winners = List.filled_by(pool.total_weight, ticket => copy pool.winner(ticket).value)
+  expect winners.join(" ") == "pen mug mug cap cap cap cap"
+}
+
+test "picks with replacement come up in proportion to their weights" {
+  var rng = random.new(1)
+  picks =
+    small_shop().pick_with_replacement([Range.at_most(12), Range.between(12, 30)], 15_000, edit rng)
+  expect picks.total_weight == 15 and picks.entries.size == 15_000
+
+  var wins = Map<Text, Int>()
+  for pick in picks.entries { wins.increment(pick.value) }
+  expect wins.keys().sorted() == ["cap", "lamp", "mug", "pen"]
+
+  // The largest of these counts has a standard deviation of 61.
+  for (name, expected) in [("pen", 1000), ("mug", 2000), ("cap", 4000), ("lamp", 8000)] {
+    expect (wins[name] - expected).abs() < 200
+  }
+}
+
+test "there are no picks from ranges that weigh nothing" {
+  var rng = random.new(1)
+  ranges = [Range.only(each(13, 20))]
+  nothing = Picks<Int, Text> { entries: [], total_weight: 0 }
+  expect small_shop().pick_with_replacement(ranges, 3, edit rng) == nothing
+}
+
+test "a light entry keeps its one ticket beside the heaviest weights" {
+  var shop = Collection<Int, Text>.new()
+  half = Int.max_value() / 2
+  _ = shop.add(Int.min_value(), "anvil", half)
+  _ = shop.add(0, "feather", 1)
+  _ = shop.add(Int.max_value(), "piano", half)
+  pool = shop.within([Range.all()])
+  expect pool.total_weight == Int.max_value()
+  winners = [0, half - 1, half, half + 1, 2 * half].map(ticket => copy pool.winner(ticket).value)
+  expect winners.join(" ") == "anvil anvil feather piano piano"
 }

@@ -5,6 +5,7 @@
 // weight-balanced trees". The entries' weights have no say in its shape.
 
 import ./entry { Entry, Weight, are_in_order, comes_before, weight_of }
+import ./tickets { holder, holder_of_joined }
 
 // The subtotals are outside the box, so that a search can pass over a subtree without loading it.
 pub type Tree<K: Owned, V: Owned> {
@@ -53,6 +54,22 @@ pub fn Tree.at(self, position: Int) -> read Entry<K, V> {
   if position < node.left.size { return node.left.at(position) }
   if position == node.left.size { return node.entry }
   node.right.at(position - node.left.size - 1)
+}
+
+pub fn Tree.winner(self, ticket: Int) -> read Entry<K, V> {
+  proved require @is_valid() and 0 <= ticket < @weight
+  claim identical(result, @entries()[holder(@entries(), ticket)])
+
+  node = @node()
+  proof {
+    holder_of_joined(node.left.entries() + [node.entry], node.right.entries(), ticket)
+    holder_of_joined(node.left.entries(), [node.entry], ticket)
+  }
+
+  right_start = @weight - node.right.weight
+  if ticket < node.left.weight { return node.left.winner(ticket) }
+  if ticket < right_start { return node.entry }
+  node.right.winner(ticket - right_start)
 }
 
 // Returns the position that an entry with this key and serial number has, or would have.

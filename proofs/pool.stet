@@ -31,3 +31,23 @@ proof fn covered_in_parts<K: Key + Ordered, V>(
     },
   )
 }
+
+proof fn holder_in_parts<K: Owned, V: Owned>(parts: Split<K, V>, ticket: Int) {
+  spec left = parts.left.contents()
+  spec middle = parts.middle()
+  spec right = parts.right.contents()
+
+  require ticket >= 0
+
+  claim holder(left + middle + right, ticket)
+    == if ticket < weight_of(left) {
+      holder(left, ticket)
+    } else if ticket < weight_of(left + middle) {
+      left.size
+    } else {
+      left.size + middle.size + holder(right, ticket - weight_of(left + middle))
+    }
+
+  holder_of_joined(left + middle, right, ticket)
+  holder_of_joined(left, middle, ticket)
+}

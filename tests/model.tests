@@ -1,5 +1,6 @@
 // Compares the package, as a user sees it, with a plain list that's searched from the start.
 
+import random { Rng }
 import rangepicks { Bound, Collection, Entry, Id, Range }
 
 // There are few keys and weights, so that ties, zeros and overlaps are common.
@@ -104,4 +105,29 @@ test "a query has the list's entries and total" (steps: List<Step>, query: List<
     expect pool.entries().map(row_of) == rows
     expect pool.total_weight == rows.sum(row => row.weight)
   }
+}
+
+// Puts each row in a hat as many times as its weight, and takes one out.
+fn from_hat(rows: [Row], edit rng: Rng) -> Row? {
+  hat = rows.flat_map(row => List.filled(row.weight, row))
+  if hat.is_empty() { none } else { hat[rng.below(hat.size)] }
+}
+
+type Count = Int where 0 <= it <= 30
+
+test "picks with replacement are those from a hat" (
+  steps: List<Step>,
+  query: [(End, End); 3],
+  count: Count,
+  seed: Int,
+) {
+  twins = twins_after(steps)
+  rows = twins.rows_within(query)
+  var rng = random.new(seed), hat_rng = random.new(seed), expected = List<Row>()
+  for _ in 0..count { expected.push(from_hat(rows, edit hat_rng) else break) }
+
+  picks = twins.real.pick_with_replacement(ranges_of(query), count, edit rng)
+  expect picks.entries.map(row_of) == expected
+  expect picks.total_weight == rows.sum(row => row.weight)
+  expect rng.next() == hat_rng.next()
 }
