@@ -28,4 +28,15 @@ pub spec fn are_in_order<K: Ordered, V>(entries: [Entry<K, V>]) -> Bool {
   }
 }
 
+pub spec fn are_same<K: Equal, V>(a: Entry<K, V>, b: Entry<K, V>) -> Bool {
+  a.key == b.key and a.serial == b.serial
+}
+
+// No two of the entries have the same id.
+pub spec fn are_distinct<K: Equal, V>(entries: [Entry<K, V>]) -> Bool {
+  every j in 0..entries.size {
+    every i in 0..j { not are_same(entries[i], entries[j]) }
+  }
+}
+
 pub spec fn weight_of<K, V>(entries: [Entry<K, V>]) -> Int { entries.sum(entry => entry.weight) }

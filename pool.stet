@@ -120,6 +120,42 @@ pub fn Pool.winner(self, ticket: Int) -> read Entry<K, V> {
   parts.right.winner(ticket - right_start)
 }
 
+// Returns a ticket's winner and takes it out of the pool, whose other tickets are numbered afresh.
+// The collection keeps the entry.
+pub fn Pool.remove_winner(edit self, ticket: Int) -> read Entry<K, V> {
+  spec before = (old self).contents()
+
+  require 0 <= ticket < @total_weight
+  claim identical(result, before[holder(before, ticket)])
+  claim identical(@contents(), before.without(holder(before, ticket)))
+
+  if @shape is :whole(tree) { self = split_at_root(tree) }
+  :split(parts) = edit @shape else panic("an empty pool has no tickets")
+  proof holder_in_parts(parts, ticket)
+  right_start = @total_weight - parts.right.total_weight
+  winner = if ticket < parts.left.total_weight {
+    // allow(may-not-terminate): Each call goes one level down a balanced tree.
+    parts.left.remove_winner(ticket)
+  } else if ticket < right_start {
+    parts.entry.take() else panic("a missing entry has no tickets")
+  } else {
+    parts.right.remove_winner(ticket - right_start)
+  }
+
+  @total_weight -= winner.weight
+  winner
+}
+
+// The tree's own subtotals mustn't change, so a removal first gives the pool its own along the
+// path.
+fn split_at_root<K: Owned, V: Owned>(tree: Tree<K, V>) -> Pool<K, V> {
+  proved require tree.is_valid()
+  claim identical(result.contents(), tree.entries())
+
+  node = tree.root else return empty()
+  split(Split { left: whole(node.left), entry: node.entry, right: whole(node.right) })
+}
+
 // Returns a copy of each entry in order, including those of weight zero.
 pub fn Pool.entries<K: Owned + Copy, V: Owned + Copy>(self) -> List<Entry<K, V>> {
   claim identical(result, @contents())

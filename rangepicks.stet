@@ -2,11 +2,13 @@
 
 pub module
 
+part proofs/rangepicks
+
 import random { Rng }
-import ./entry as entries { are_in_order, has_id, weight_of }
+import ./entry as entries { are_distinct, are_in_order, are_same, has_id, weight_of }
 import ./pool as pools { eligible }
 import ./range
-import ./tickets { draws_with_replacement }
+import ./tickets { draws_with_replacement, draws_without_replacement }
 import ./tree { Tree }
 
 // The keys from `low` to `high`. A query takes a list of ranges, which stands for their union.
@@ -208,6 +210,47 @@ pub fn Collection.pick_with_replacement<K: Key + Ordered + Copy + Owned, V: Owne
     )
 
     picks.entries.push(pool.winner(rng.below(pool.total_weight)))
+  }
+
+  picks
+}
+
+// Picks `count` different entries from the ranges. Each draw is among those that haven't been
+// picked yet. If fewer than `count` have any weight, it returns all of those.
+pub fn Collection.pick_without_replacement<K: Key + Ordered + Copy + Owned, V: Owned + Copy>(
+  self,
+  ranges: [Range<K>],
+  count: Size,
+  edit rng: Rng,
+) -> Picks<K, V> {
+  spec candidates = eligible(@contents(), ranges)
+
+  claim identical(result.entries, draws_without_replacement(candidates, count, old rng))
+  claim result.total_weight == weight_of(candidates)
+  claim result.entries.size == min(count, candidates.count(entry => entry.weight > 0))
+  claim every pick in result.entries { @may_pick(pick, ranges) }
+  claim are_distinct(result.entries)
+
+  var pool = @within(ranges)
+  var picks = Picks<K, V> { entries: [], total_weight: pool.total_weight }
+  while picks.entries.size < count and pool.total_weight > 0 {
+    invariant picks.entries.size <= count
+    invariant is_permutation(picks.entries + pool.contents(), candidates)
+    invariant every pick in picks.entries { pick.weight > 0 }
+    invariant identical(
+      picks.entries + draws_without_replacement(pool.contents(), count - picks.entries.size, rng),
+      draws_without_replacement(candidates, count, old rng),
+    )
+
+    picks.entries.push(pool.remove_winner(rng.below(pool.total_weight)))
+  }
+
+  proof {
+    weightless_has_no_winners(pool.contents())
+    taken_are_distinct(picks.entries, pool.contents(), candidates)
+    prove picks.entries.count(entry => entry.weight > 0) == picks.entries.size
+    prove (picks.entries + pool.contents()).count(entry => entry.weight > 0)
+      == candidates.count(entry => entry.weight > 0)
   }
 
   picks

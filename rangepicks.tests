@@ -114,6 +114,7 @@ test "there are no picks from ranges that weigh nothing" {
   ranges = [Range.only(each(13, 20))]
   nothing = Picks<Int, Text> { entries: [], total_weight: 0 }
   expect small_shop().pick_with_replacement(ranges, 3, edit rng) == nothing
+  expect small_shop().pick_without_replacement(ranges, 3, edit rng) == nothing
 }
 
 test "a light entry keeps its one ticket beside the heaviest weights" {
@@ -126,4 +127,56 @@ test "a light entry keeps its one ticket beside the heaviest weights" {
   expect pool.total_weight == Int.max_value()
   winners = [0, half - 1, half, half + 1, 2 * half].map(ticket => copy pool.winner(ticket).value)
   expect winners.join(" ") == "anvil anvil feather piano piano"
+}
+
+test "asking for too many without replacement gives each entry that has weight, once" (seed: Int) {
+  var rng = random.new(seed)
+  shop = small_shop()
+  picks =
+    shop.pick_without_replacement([Range.at_most(20), Range.between(12, 30)], 1 << 56, edit rng)
+  expect names(picks.entries.sorted_by(pick => pick.weight)) == "pen mug cap lamp"
+  expect picks.total_weight == 15
+
+  // The picks are all still in the collection.
+  everything = shop.within([Range.all()])
+  expect names(everything.entries()) == "pen mug cap jug lamp desk"
+    and everything.total_weight == 31
+}
+
+test "the second pick without replacement is weighted among those that are left" {
+  var rng = random.new(1), wins = Map<Text, Int>()
+  shop = small_shop()
+  for _ in 0..10_500 {
+    wins.increment(names(shop.pick_without_replacement([Range.at_most(20)], 2, edit rng).entries))
+  }
+
+  // The weights are 1, 2 and 4, so "pen mug" has a chance of 1/7 * 2/6. The largest of these counts
+  // has a standard deviation of 50.
+  pairs = [
+    ("pen mug", 500),
+    ("pen cap", 1000),
+    ("mug pen", 600),
+    ("mug cap", 2400),
+    ("cap pen", 2000),
+    ("cap mug", 4000),
+  ]
+  expect wins.size == pairs.size
+  for (pair, expected) in pairs { expect (wins[pair] - expected).abs() < 150 }
+}
+
+test "asking for no picks still gives the total weight" {
+  var rng = random.new(1)
+  just_the_total = Picks<Int, Text> { entries: [], total_weight: 31 }
+  expect small_shop().pick_with_replacement([Range.all()], 0, edit rng) == just_the_total
+  expect small_shop().pick_without_replacement([Range.all()], 0, edit rng) == just_the_total
+}
+
+test "removing a winner from one pool leaves it in another" {
+  shop = small_shop()
+  var first = shop.within([Range.all()]), second = shop.within([Range.all()])
+  expect first.remove_winner(0).value == "pen"
+  expect first.remove_winner(0).value == "mug"
+  expect second.remove_winner(1).value == "mug"
+  expect names(first.entries()) == "cap jug lamp desk" and first.total_weight == 28
+  expect names(second.entries()) == "pen cap jug lamp desk" and second.total_weight == 29
 }

@@ -73,3 +73,16 @@ pub spec fn draws_with_replacement<K, V>(
   ticket = next.below(weight_of(entries))
   [entries[holder(entries, ticket)]] + draws_with_replacement(entries, count - 1, next)
 }
+
+// The winners of `count` draws, each of which is among the entries that haven't won yet.
+pub spec fn draws_without_replacement<K, V>(
+  entries: [Entry<K, V>],
+  count: Int,
+  rng: Rng,
+) -> [Entry<K, V>] {
+  if count <= 0 or not (0 < weight_of(entries) <= Int.max_value()) { return [] }
+  var next = rng
+  ticket = next.below(weight_of(entries))
+  at = holder(entries, ticket)
+  [entries[at]] + draws_without_replacement(entries.without(at), count - 1, next)
+}

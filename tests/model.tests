@@ -131,3 +131,23 @@ test "picks with replacement are those from a hat" (
   expect picks.total_weight == rows.sum(row => row.weight)
   expect rng.next() == hat_rng.next()
 }
+
+test "picks without replacement are those from a hat that loses each winner" (
+  steps: List<Step>,
+  query: [(End, End); 3],
+  count: Count,
+  seed: Int,
+) {
+  twins = twins_after(steps)
+  rows = twins.rows_within(query)
+  var rng = random.new(seed), hat_rng = random.new(seed), expected = List<Row>()
+  for _ in 0..count {
+    left = rows.filter(row => not expected.has(row))
+    expected.push(from_hat(left, edit hat_rng) else break)
+  }
+
+  picks = twins.real.pick_without_replacement(ranges_of(query), count, edit rng)
+  expect picks.entries.map(row_of) == expected
+  expect picks.total_weight == rows.sum(row => row.weight)
+  expect rng.next() == hat_rng.next()
+}

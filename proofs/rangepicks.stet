@@ -1,0 +1,30 @@
+// The lemmas for rangepicks.stet.
+
+part of rangepicks
+
+proof fn weightless_has_no_winners<K, V>(rest: [Entry<K, V>]) {
+  claim if weight_of(rest) == 0 { rest.count(entry => entry.weight > 0) == 0 }
+}
+
+// Entries that were taken out of a list are distinct if the list's were.
+proof fn taken_are_distinct<K: Equal, V>(
+  taken: [Entry<K, V>],
+  rest: [Entry<K, V>],
+  all: [Entry<K, V>],
+) {
+  require is_permutation(taken + rest, all), are_distinct(all)
+  claim are_distinct(taken)
+
+  prove every j in 0..taken.size {
+    every i in 0..j { not are_same(taken[i], taken[j]) }
+  } by {
+    occurs_at_most_once(all, taken[j])
+    prove taken.count(entry => are_same(entry, taken[j])) <= 1
+    prove taken[..j].count(entry => are_same(entry, taken[j])) == 0
+  }
+}
+
+proof fn occurs_at_most_once<K: Equal, V>(all: [Entry<K, V>], wanted: Entry<K, V>) {
+  require are_distinct(all)
+  claim all.count(entry => are_same(entry, wanted)) <= 1
+}
