@@ -35,6 +35,17 @@ spec fn Split.middle(self) -> [Entry<K, V>] {
   if @entry is some(entry) { [entry] } else { [] }
 }
 
+// The most nodes that a draw can pass through, in the pool and then in the tree.
+pub spec fn Pool.depth(self) -> Int {
+  claim result >= 0
+
+  match @shape {
+    :empty => 0
+    :whole(tree) => tree.depth()
+    :split(parts) => 1 + max(parts.left.depth(), parts.right.depth())
+  }
+}
+
 // The entries that lie in at least one of the ranges.
 pub spec fn eligible<K: Key + Ordered, V>(
   entries: [Entry<K, V>],
@@ -50,6 +61,7 @@ pub fn within<K: Key + Ordered + Owned, V: Owned>(
   from tree
   proved require tree.is_valid() and are_in_order(tree.entries())
   claim identical(result.contents(), eligible(tree.entries(), ranges))
+  claim result.depth() <= tree.depth()
 
   spans = ranges.map(range => Span.of_range(range))
   proof filter_same(
@@ -66,6 +78,7 @@ fn cover<K: Key + Ordered + Owned, V: Owned>(tree: Tree<K, V>, spans: [Span<K>])
   from tree
   proved require tree.is_valid() and are_in_order(tree.entries())
   claim identical(result.contents(), covered(tree.entries(), spans))
+  claim result.depth() <= tree.depth()
 
   if spans.is_empty() { return empty() }
   node = tree.root else return empty()
@@ -128,6 +141,7 @@ pub fn Pool.remove_winner(edit self, ticket: Int) -> read Entry<K, V> {
   require 0 <= ticket < @total_weight
   claim identical(result, before[holder(before, ticket)])
   claim identical(@contents(), before.without(holder(before, ticket)))
+  claim @depth() <= (old self).depth()
 
   if @shape is :whole(tree) { self = split_at_root(tree) }
   :split(parts) = edit @shape else panic("an empty pool has no tickets")
@@ -151,6 +165,7 @@ pub fn Pool.remove_winner(edit self, ticket: Int) -> read Entry<K, V> {
 fn split_at_root<K: Owned, V: Owned>(tree: Tree<K, V>) -> Pool<K, V> {
   proved require tree.is_valid()
   claim identical(result.contents(), tree.entries())
+  claim result.depth() <= tree.depth()
 
   node = tree.root else return empty()
   split(Split { left: whole(node.left), entry: node.entry, right: whole(node.right) })

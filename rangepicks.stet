@@ -9,7 +9,7 @@ import ./entry as entries { are_distinct, are_in_order, are_same, has_id, weight
 import ./pool as pools { eligible }
 import ./range
 import ./tickets { draws_with_replacement, draws_without_replacement }
-import ./tree { Tree }
+import ./tree { Tree, is_shallow, valid_tree_is_shallow }
 
 // The keys from `low` to `high`. A query takes a list of ranges, which stands for their union.
 pub type Range<K: Key + Ordered> = range.Range<K>
@@ -179,6 +179,9 @@ pub fn Collection.within(self, ranges: [Range<K>]) -> Pool<K, V> {
   from self
   claim identical(result.contents(), eligible(@contents(), ranges))
   claim result.total_weight == weight_of(eligible(@contents(), ranges))
+  claim is_shallow(result.depth(), @size()) by {
+    valid_tree_is_shallow(@tree, result.depth(), @size())
+  }
 
   pools.within(@tree, ranges)
 }

@@ -40,6 +40,42 @@ spec fn are_balanced(left: Int, right: Int) -> Bool {
   left + 1 <= 3 * (right + 1) and right + 1 <= 3 * (left + 1)
 }
 
+// The number of nodes on the longest path down the tree.
+pub spec fn Tree.depth(self) -> Int {
+  claim result >= 0
+
+  node = @root else return 0
+  1 + max(node.left.depth(), node.right.depth())
+}
+
+// The depth is logarithmic: it takes twice the entries to get three levels deeper.
+pub spec fn is_shallow(depth: Int, size: Int) -> Bool {
+  decreases depth
+
+  depth <= 0 or (size >= 1 and is_shallow(max(depth - 3, 0), size / 2))
+}
+
+pub proof fn valid_tree_is_shallow<K: Owned, V: Owned>(tree: Tree<K, V>, depth: Int, size: Int) {
+  require tree.is_valid(), depth <= tree.depth(), size >= tree.size
+  decreases max(depth, 0)
+  claim is_shallow(depth, size)
+
+  if depth > 3 {
+    valid_tree_is_shallow(tree.deeper_side().deeper_side().deeper_side(), depth - 3, size / 2)
+  }
+}
+
+spec fn Tree.deeper_side(self) -> Tree<K, V> {
+  claim if @is_valid() and @depth() > 0 {
+    result.is_valid()
+      and result.depth() == @depth() - 1
+      and 4 * (result.size + 1) <= 3 * (@size + 1)
+  }
+
+  node = @root else return self
+  if node.left.depth() > node.right.depth() { node.left } else { node.right }
+}
+
 pub fn Tree.empty() -> Tree<K, V> {
   claim result.is_valid() and result.entries().size == 0
 
