@@ -110,6 +110,9 @@ fn whole<K: Owned, V: Owned>(tree: Tree<K, V>) -> Pool<K, V> {
 }
 
 fn split<K: Owned, V: Owned>(take parts: Split<K, V>) -> Pool<K, V> {
+  proved require parts.left.total_weight + weight_of(parts.middle()) + parts.right.total_weight
+    <= Int.max_value()
+
   total_weight = parts.left.total_weight + (parts.entry?.weight else 0) + parts.right.total_weight
   Pool { total_weight, shape: :split(Box.of(parts)) }
 }
@@ -142,6 +145,7 @@ pub fn Pool.remove_winner(edit self, ticket: Int) -> read Entry<K, V> {
   claim identical(result, before[holder(before, ticket)])
   claim identical(@contents(), before.without(holder(before, ticket)))
   claim @depth() <= (old self).depth()
+  decreases @depth()
 
   if @shape is :whole(tree) { self = split_at_root(tree) }
   :split(parts) = edit @shape else panic("an empty pool has no tickets")

@@ -2,6 +2,8 @@
 
 pub module
 
+must only panic explicitly
+
 part proofs/rangepicks
 
 import random { Rng }
@@ -38,6 +40,7 @@ pub type Collection<K: Key + Ordered + Copy + Owned, V: Owned> {
 }
   claim @tree.is_valid() and are_in_order(@tree.entries())
   claim every entry in @tree.entries() { entry.serial < @next_serial }
+  claim @tree.size <= @next_serial
 
 // The entries in order, as the claims speak of them.
 pub spec fn Collection.contents(self) -> [Entry<K, V>] { @tree.entries() }
@@ -200,6 +203,8 @@ pub fn Collection.pick_with_replacement<K: Key + Ordered + Copy + Owned, V: Owne
   claim result.total_weight == weight_of(candidates)
   claim result.entries.size == if result.total_weight > 0 { count } else { 0 }
   claim every pick in result.entries { @may_pick(pick, ranges) }
+  claim never panics except ["deep recursion"]
+  claim terminates
 
   pool = @within(ranges)
   var picks = Picks<K, V> { entries: [], total_weight: pool.total_weight }
@@ -233,6 +238,8 @@ pub fn Collection.pick_without_replacement<K: Key + Ordered + Copy + Owned, V: O
   claim result.entries.size == min(count, candidates.count(entry => entry.weight > 0))
   claim every pick in result.entries { @may_pick(pick, ranges) }
   claim are_distinct(result.entries)
+  claim never panics except ["deep recursion"]
+  claim terminates
 
   var pool = @within(ranges)
   var picks = Picks<K, V> { entries: [], total_weight: pool.total_weight }

@@ -135,6 +135,7 @@ pub fn Tree.insert(edit self, position: Int, take entry: Entry<K, V>) {
   spec before = (old self).entries()
 
   proved require @is_valid() and 0 <= position <= @size
+  proved require totals_fit(@size + 1, @weight + entry.weight)
   claim @is_valid() and @size == old @size + 1
   claim identical(@entries(), before[..position] + [old entry] + before[position..])
 
@@ -187,6 +188,7 @@ pub fn Tree.set_weight(edit self, position: Int, weight: Weight) -> Weight {
   spec before = (old self).entries()
 
   proved require @is_valid() and 0 <= position < @size
+  proved require totals_fit(@size, @weight - before[position].weight + weight)
   claim @is_valid() and result == before[position].weight
   claim identical(@entries(), before.with_item_at(position, Entry { ..before[position], weight }))
 
@@ -226,6 +228,7 @@ fn Tree.rebalance(edit self) {
     and node.left.is_valid()
     and node.right.is_valid()
     and are_nearly_balanced(node.left.size, node.right.size)
+  proved require @can_be_counted()
   claim @is_valid() and identical(@entries(), (old self).entries())
 
   edit node = @node()
@@ -242,6 +245,16 @@ fn Tree.rebalance(edit self) {
   }
 }
 
+spec fn Tree.can_be_counted(self) -> Bool {
+  @root is some(node)
+    and totals_fit(
+      node.left.size + 1 + node.right.size,
+      node.left.weight + node.entry.weight + node.right.weight,
+    )
+}
+
+spec fn totals_fit(size: Int, weight: Int) -> Bool { size <= 1 << 56 and weight <= Int.max_value() }
+
 spec fn are_nearly_balanced(left: Int, right: Int) -> Bool {
   are_balanced(left, right)
     or are_balanced(left - 1, right)
@@ -256,7 +269,7 @@ fn is_too_large(side: Size, other: Size) -> Bool { side + 1 > 3 * (other + 1) }
 fn needs_two_rotations(inner: Size, outer: Size) -> Bool { inner + 1 >= 2 * (outer + 1) }
 
 // Makes the right child the root.
-fn Tree.rotate_left(edit self) {
+inline fn Tree.rotate_left(edit self) {
   var child = replace(edit @node().right, Tree.empty())
   swap(edit @node().right, edit child.node().left)
   @recount()
@@ -266,7 +279,7 @@ fn Tree.rotate_left(edit self) {
 }
 
 // Makes the left child the root.
-fn Tree.rotate_right(edit self) {
+inline fn Tree.rotate_right(edit self) {
   var child = replace(edit @node().left, Tree.empty())
   swap(edit @node().left, edit child.node().right)
   @recount()
@@ -276,7 +289,7 @@ fn Tree.rotate_right(edit self) {
 }
 
 // Works out the root's subtotals from its children's.
-fn Tree.recount(edit self) {
+inline fn Tree.recount(edit self) {
   node = @node()
   (@size, @weight) =
     (node.left.size + 1 + node.right.size, node.left.weight + node.entry.weight + node.right.weight)

@@ -5,6 +5,9 @@ part of pool
 // The entries that lie in at least one of the spans.
 spec fn covered<K: Key + Ordered, V>(entries: [Entry<K, V>], spans: [Span<K>]) -> [Entry<K, V>] {
   opaque
+
+  claim 0 <= weight_of(result) <= weight_of(entries)
+
   entries.filter(entry => spans.any(span => span.has(entry.key)))
 }
 
