@@ -1,0 +1,56 @@
+// This file is only here for its proofs, and the package's users can't import it.
+
+import random { Rng }
+import ./rangepicks { Collection, Range, Weight }
+
+// The other claims say "inside a range" by calling `has`, so this pins down what that means.
+pub proof fn ranges_mean_what_they_say(low: Int, high: Int, key: Int) {
+  claim Range<Int>.all().has(key)
+  claim Range.between(low, high).has(key) == (low <= key <= high)
+  claim Range.half_open(low, high).has(key) == (low <= key < high)
+  claim Range.only(low).has(key) == (key == low)
+  claim Range.at_least(low).has(key) == (key >= low)
+  claim Range.greater_than(low).has(key) == (key > low)
+  claim Range.at_most(high).has(key) == (key <= high)
+  claim Range.less_than(high).has(key) == (key < high)
+}
+
+// A generic function is proved for the types that it's called with, which these functions choose.
+
+pub type Price = Decimal(2)
+
+pub fn with_numbers(key: Int, value: Int, weight: Weight, edit rng: Rng) {
+  call_all(key, value, weight, edit rng)
+}
+
+pub fn with_prices(key: Price, value: Text, weight: Weight, edit rng: Rng) {
+  call_all(key, value, weight, edit rng)
+}
+
+pub fn with_times(key: Moment, value: Text, weight: Weight, edit rng: Rng) {
+  call_all(key, value, weight, edit rng)
+}
+
+pub fn with_names(key: Text, value: Text, weight: Weight, edit rng: Rng) {
+  call_all(key, value, weight, edit rng)
+}
+
+fn call_all<K: Key + Ordered + Copy + Owned, V: Owned + Copy>(
+  key: K,
+  value: V,
+  weight: Weight,
+  edit rng: Rng,
+) {
+  var collection = Collection<K, V>.new()
+  id = collection.add(key, value, weight)
+  _ = collection.get(id)
+  _ = collection.find(key)
+  _ = collection.set_weight(id, weight)
+  _ = collection.set_value(id, value)
+
+  ranges = [Range.only(key)]
+  _ = collection.within(ranges).entries()
+  _ = collection.pick_with_replacement(ranges, collection.size(), edit rng)
+  _ = collection.pick_without_replacement(ranges, collection.size(), edit rng)
+  _ = collection.remove(id)
+}
