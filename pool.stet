@@ -54,7 +54,7 @@ pub spec fn eligible<K: Key + Ordered, V>(
   entries.filter(entry => ranges.any(range => range.has(entry.key)))
 }
 
-pub fn within<K: Key + Ordered + Owned, V: Owned>(
+internal fn within<K: Key + Ordered + Owned, V: Owned>(
   tree: Tree<K, V>,
   ranges: [Range<K>],
 ) -> Pool<K, V> {

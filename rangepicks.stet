@@ -2,8 +2,6 @@
 
 pub module
 
-must only panic explicitly
-
 part proofs/rangepicks
 
 import random { Rng }

@@ -3,6 +3,9 @@
 // Edits go by position, so keeping the keys in order is up to the caller. The tree is balanced by
 // its subtrees' sizes, with the parameters 3 and 2 from Hirai and Yamamoto's "Balancing
 // weight-balanced trees". The entries' weights have no say in its shape.
+//
+// The methods are `internal` because a `proved require` on a `pub` function would be proved again
+// by every program that uses the package.
 
 import ./entry { Entry, Weight, are_in_order, comes_before, weight_of }
 import ./tickets { holder, holder_of_joined }
@@ -76,13 +79,13 @@ spec fn Tree.deeper_side(self) -> Tree<K, V> {
   if node.left.depth() > node.right.depth() { node.left } else { node.right }
 }
 
-pub fn Tree.empty() -> Tree<K, V> {
+internal fn Tree.empty() -> Tree<K, V> {
   claim result.is_valid() and result.entries().size == 0
 
   Tree { size: 0, weight: 0, root: none }
 }
 
-pub fn Tree.at(self, position: Int) -> read Entry<K, V> {
+internal fn Tree.at(self, position: Int) -> read Entry<K, V> {
   proved require @is_valid() and 0 <= position < @size
   claim identical(result, @entries()[position])
 
@@ -92,7 +95,7 @@ pub fn Tree.at(self, position: Int) -> read Entry<K, V> {
   node.right.at(position - node.left.size - 1)
 }
 
-pub fn Tree.winner(self, ticket: Int) -> read Entry<K, V> {
+internal fn Tree.winner(self, ticket: Int) -> read Entry<K, V> {
   proved require @is_valid() and 0 <= ticket < @weight
   claim identical(result, @entries()[holder(@entries(), ticket)])
 
@@ -109,7 +112,7 @@ pub fn Tree.winner(self, ticket: Int) -> read Entry<K, V> {
 }
 
 // Returns the position that an entry with this key and serial number has, or would have.
-pub fn Tree.search<K: Ordered + Owned, V: Owned>(self, key: K, serial: Size) -> Size {
+internal fn Tree.search<K: Ordered + Owned, V: Owned>(self, key: K, serial: Size) -> Size {
   proved require @is_valid() and are_in_order(@entries())
   claim result <= @size
   claim every at, entry in @entries() { comes_before(entry, key, serial) == (at < result) }
@@ -122,7 +125,7 @@ pub fn Tree.search<K: Ordered + Owned, V: Owned>(self, key: K, serial: Size) -> 
   }
 }
 
-pub fn Tree.copy_to<K: Owned + Copy, V: Owned + Copy>(self, edit out: List<Entry<K, V>>) {
+internal fn Tree.copy_to<K: Owned + Copy, V: Owned + Copy>(self, edit out: List<Entry<K, V>>) {
   claim identical(out, old out + @entries())
 
   node = @root else return
@@ -131,13 +134,14 @@ pub fn Tree.copy_to<K: Owned + Copy, V: Owned + Copy>(self, edit out: List<Entry
   node.right.copy_to(edit out)
 }
 
-pub fn Tree.insert(edit self, position: Int, take entry: Entry<K, V>) {
+internal fn Tree.insert(edit self, position: Int, take entry: Entry<K, V>) {
   spec before = (old self).entries()
 
   proved require @is_valid() and 0 <= position <= @size
   proved require totals_fit(@size + 1, @weight + entry.weight)
   claim @is_valid() and @size == old @size + 1
   claim identical(@entries(), before[..position] + [old entry] + before[position..])
+  claim never panics except ["deep recursion"]
 
   if edit @root is some(node) {
     if position <= node.left.size {
@@ -152,12 +156,13 @@ pub fn Tree.insert(edit self, position: Int, take entry: Entry<K, V>) {
   @rebalance()
 }
 
-pub fn Tree.remove(edit self, position: Int) -> Entry<K, V> {
+internal fn Tree.remove(edit self, position: Int) -> Entry<K, V> {
   spec before = (old self).entries()
 
   proved require @is_valid() and 0 <= position < @size
   claim @is_valid() and @size == old @size - 1
   claim identical(result, before[position]) and identical(@entries(), before.without(position))
+  claim never panics except ["deep recursion"]
 
   edit node = @node()
   if position == node.left.size and node.right.size == 0 { return @replace_with_left() }
@@ -184,13 +189,14 @@ fn Tree.replace_with_left(edit self) -> Entry<K, V> {
 }
 
 // Returns the weight that the entry had.
-pub fn Tree.set_weight(edit self, position: Int, weight: Weight) -> Weight {
+internal fn Tree.set_weight(edit self, position: Int, weight: Weight) -> Weight {
   spec before = (old self).entries()
 
   proved require @is_valid() and 0 <= position < @size
   proved require totals_fit(@size, @weight - before[position].weight + weight)
   claim @is_valid() and result == before[position].weight
   claim identical(@entries(), before.with_item_at(position, Entry { ..before[position], weight }))
+  claim never panics except ["deep recursion"]
 
   edit node = @node()
   previous = if position < node.left.size {
@@ -206,7 +212,7 @@ pub fn Tree.set_weight(edit self, position: Int, weight: Weight) -> Weight {
 }
 
 // Returns the value that the entry had.
-pub fn Tree.set_value(edit self, position: Int, take value: V) -> V {
+internal fn Tree.set_value(edit self, position: Int, take value: V) -> V {
   spec before = (old self).entries()
 
   proved require @is_valid() and 0 <= position < @size
