@@ -12,3 +12,8 @@
 5. A query leaves my collection as it was.
 6. An edit changes the entry that I named and no other, and one that's refused changes nothing.
 7. A pick or an edit takes logarithmic time, whatever order my entries came in and however many lie in the ranges.
+
+## Other rules
+- Entries with the same key are ordered from oldest to newest.
+- The same entries, ranges and seed give the same picks, whatever shape the tree has. Each pick makes one call of the generator's `below`.
+- A program that imports the package doesn't have to prove any of it. A `must` line, or a `proved require` on a `pub` function, would break that.
