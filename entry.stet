@@ -28,7 +28,7 @@ pub spec fn are_in_order<K: Ordered, V>(entries: [Entry<K, V>]) -> Bool {
   }
 }
 
-pub spec fn are_same<K: Equal, V>(a: Entry<K, V>, b: Entry<K, V>) -> Bool {
+spec fn are_same<K: Equal, V>(a: Entry<K, V>, b: Entry<K, V>) -> Bool {
   a.key == b.key and a.serial == b.serial
 }
 

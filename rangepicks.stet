@@ -5,7 +5,7 @@ pub module
 part proofs/rangepicks
 
 import random { Rng }
-import ./entry as entries { are_distinct, are_in_order, are_same, has_id, weight_of }
+import ./entry as entries { are_distinct, are_in_order, has_id, weight_of }
 import ./pool as pools { eligible }
 import ./range
 import ./tickets { draws_with_replacement, draws_without_replacement }
@@ -208,7 +208,6 @@ pub fn Collection.pick_with_replacement<K: Key + Ordered + Copy + Owned, V: Owne
   var picks = Picks<K, V> { entries: [], total_weight: pool.total_weight }
   if pool.total_weight == 0 { return picks }
   for done in 0..count {
-    invariant picks.entries.size == done
     invariant every pick in picks.entries { @may_pick(pick, ranges) }
     invariant identical(
       picks.entries + draws_with_replacement(candidates, count - done, rng),

@@ -42,9 +42,6 @@ proof fn tickets_are_in_a_row<K, V>(entries: [Entry<K, V>], at: Int, ticket: Int
   require 0 <= at < entries.size, ticket >= 0
   claim (holder(entries, ticket) == at)
     == (0 <= ticket - weight_of(entries[..at]) < entries[at].weight)
-
-  holder_of_joined(entries[..at], entries[at..], ticket)
-  prove identical(entries[..at] + entries[at..], entries)
 }
 
 pub proof fn holder_of_joined<K, V>(front: [Entry<K, V>], back: [Entry<K, V>], ticket: Int) {
@@ -58,7 +55,6 @@ pub proof fn holder_of_joined<K, V>(front: [Entry<K, V>], back: [Entry<K, V>], t
 
   if front.first() is some(first) and ticket >= first.weight {
     holder_of_joined(front[1..], back, ticket - first.weight)
-    prove identical((front + back)[1..], front[1..] + back)
   }
 }
 

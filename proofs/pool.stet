@@ -52,5 +52,4 @@ proof fn holder_in_parts<K: Owned, V: Owned>(parts: Split<K, V>, ticket: Int) {
     }
 
   holder_of_joined(left + middle, right, ticket)
-  holder_of_joined(left, middle, ticket)
 }

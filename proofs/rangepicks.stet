@@ -14,17 +14,4 @@ proof fn taken_are_distinct<K: Equal, V>(
 ) {
   require is_permutation(taken + rest, all), are_distinct(all)
   claim are_distinct(taken)
-
-  prove every j in 0..taken.size {
-    every i in 0..j { not are_same(taken[i], taken[j]) }
-  } by {
-    occurs_at_most_once(all, taken[j])
-    prove taken.count(entry => are_same(entry, taken[j])) <= 1
-    prove taken[..j].count(entry => are_same(entry, taken[j])) == 0
-  }
-}
-
-proof fn occurs_at_most_once<K: Equal, V>(all: [Entry<K, V>], wanted: Entry<K, V>) {
-  require are_distinct(all)
-  claim all.count(entry => are_same(entry, wanted)) <= 1
 }
