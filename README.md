@@ -26,7 +26,7 @@ fn main() {
 demo/main.stet is a longer program, whose keys are prices and times.
 
 ## Calls
-A key can be any ordered type that could be a Map's key, such as an Int, a Decimal, a Moment, a Text or a tuple. A weight is an Int that isn't negative.
+A key can be any ordered type that could be a Map's key, such as an Int, a Decimal, a Moment, a Text or a tuple, but not a float. A weight is an Int that isn't negative.
 
 | On a `Collection<K, V>` | What it does |
 |-|-|
