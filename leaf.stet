@@ -1,0 +1,159 @@
+// A short list of entries in order, at the bottom of the tree.
+//
+// The entries of a large collection don't fit in the cache, and loading one takes as long as the
+// rest of a call. So they stay in the cells that they were put in, and a small index has all that a
+// search needs. An entry's *position* is its place in the order.
+
+import masks
+import ./edge { Edge }
+import ./entry { Entry, Id, Weight, has_id }
+import ./sums { CompactSums, Lane, lanes, max_items }
+
+pub type Leaf<K: Owned, V: Owned> {
+  pub readonly sums: CompactSums,
+  // For each position, the entry's cell, and a hash of its serial number.
+  cell_at: [u8; lanes],
+  tags: [u8; lanes],
+  // Each different key in order, and a bit for the first position that has it.
+  keys: List<K>,
+  first_positions: u64,
+  cells: List<Entry<K, V>>,
+}
+
+pub fn Leaf.new() -> Leaf<K, V> {
+  Leaf {
+    sums: CompactSums.new(),
+    cell_at: [0; lanes],
+    tags: [0; lanes],
+    keys: [],
+    first_positions: 0,
+    cells: [],
+  }
+}
+
+pub fn Leaf.size(self) -> Size { @cells.size }
+
+pub fn Leaf.entry(self, at: Lane) -> read Entry<K, V> { @cells[@cell_at[at]] }
+
+pub fn Leaf.position_of<K: Equal + Owned, V: Owned>(self, id: Id<K>) -> Lane? {
+  var matches = lanes_with(@tags, tag_of(id.serial)) & lanes_below(@size())
+  while matches != 0 {
+    at = matches.trailing_zeros()
+    if has_id(@entry(at), id) { return at }
+    matches &= matches - 1
+  }
+
+  none
+}
+
+// Counts the entries that come before the edge.
+pub fn Leaf.place_of<K: Ordered + Owned, V: Owned>(self, edge: Edge<K>) -> Lane {
+  @position_after_keys(edge.place_in(@keys))
+}
+
+fn Leaf.position_after_keys(self, count: Size) -> Lane {
+  nth_set_bit(@first_positions | (u64(1) << @size()), count)
+}
+
+// Adds an entry after any others that have its key, and returns its position. There has to be room.
+pub fn Leaf.add<K: Ordered + Copy + Owned, V: Owned>(edit self, take entry: Entry<K, V>) -> Lane {
+  require @size() < max_items
+
+  key_count = Edge.after(entry.key).place_in(@keys)
+  at = @position_after_keys(key_count)
+  is_first = key_count == 0 or @keys[key_count - 1] != entry.key
+  if is_first { @keys.insert(key_count, entry.key) }
+
+  earlier = @first_positions & lanes_below(at)
+  @first_positions = earlier | (u64(is_first) << at) | ((@first_positions ^ earlier) << 1)
+  @sums.insert(at, entry.weight)
+  insert_byte(edit @tags, at, tag_of(entry.serial))
+  insert_byte(edit @cell_at, at, u8(@size()))
+  @cells.push(entry)
+  at
+}
+
+pub fn Leaf.remove(edit self, at: Lane) -> Entry<K, V> {
+  require at < @size()
+
+  // If it's the first with its key, then the next position is a first whichever key that has.
+  last = @size() - 1
+  earlier = @first_positions & lanes_below(at)
+  is_first = (@first_positions >> at) & 1 == 1
+  is_last = at == last or (@first_positions >> (at + 1)) & 1 == 1
+  if is_first and is_last { _ = @keys.remove(earlier.count_ones()) }
+  later = (@first_positions >> (at + 1)) | u64(is_first)
+  @first_positions = (earlier | (later << at)) & lanes_below(last)
+
+  cell = @cell_at[at]
+  @sums.remove(at)
+  remove_byte(edit @tags, at)
+  remove_byte(edit @cell_at, at)
+  replace_byte(edit @cell_at, u8(last), cell)
+  @cells.swap_remove(cell)
+}
+
+// Returns the weight that the entry had.
+pub fn Leaf.set_weight(edit self, at: Lane, weight: Weight) -> Weight {
+  previous = @sums.weight(at)
+  @sums.add(at, weight - previous)
+  @cells[@cell_at[at]].weight = weight
+  previous
+}
+
+// Returns the value that the entry had.
+pub fn Leaf.set_value(edit self, at: Lane, take value: V) -> V {
+  replace(edit @cells[@cell_at[at]].value, value)
+}
+
+// Removes the entries from `at` on, and returns them.
+pub fn Leaf.split_off<K: Ordered + Copy + Owned, V: Owned>(edit self, at: Lane) -> Leaf<K, V> {
+  var rest = Leaf<K, V>.new()
+  while @size() > at { _ = rest.add(@remove(at)) }
+  rest
+}
+
+// Adds the entries of the leaf that comes next. There has to be room.
+pub fn Leaf.append<K: Ordered + Copy + Owned, V: Owned>(edit self, take next: Leaf<K, V>) {
+  while next.size() > 0 { _ = @add(next.remove(0)) }
+}
+
+// The multiplication keeps serial numbers that are a power of two apart from sharing a tag.
+fn tag_of(serial: Size) -> u8 { u8((u64(serial) *% 0x9e37_79b9_7f4a_7c15) >> 56) }
+
+fn lanes_below(end: Lane) -> u64 { (u64(1) << end) - 1 }
+
+// Returns the position of the set bit that has `n` set bits below it.
+simd fn nth_set_bit(bits: u64, n: Size) -> Lane {
+  var at = 0
+  for level in 0..6 {
+    step = 32 >> level
+    at += step * Int((bits & lanes_below(at + step)).count_ones() <= n)
+  }
+
+  at
+}
+
+simd fn lanes_with(row: [u8; lanes], byte: u8) -> u64 { masks.bitmask_x64(k => row[k] == byte) }
+
+simd fn insert_byte(edit row: [u8; lanes], at: Lane, byte: u8) {
+  var moved = [u8(0); lanes]
+  for k in 1..lanes { moved[k] = row[k - 1] }
+  for k in 0..lanes {
+    row[k] = if u8(k) < u8(at) { row[k] } else if u8(k) == u8(at) { byte } else { moved[k] }
+  }
+}
+
+simd fn remove_byte(edit row: [u8; lanes], at: Lane) {
+  var moved = [u8(0); lanes]
+  for k in 0..max_items { moved[k] = row[k + 1] }
+  for k in 0..lanes {
+    row[k] = if u8(k) < u8(at) { row[k] } else { moved[k] }
+  }
+}
+
+simd fn replace_byte(edit row: [u8; lanes], byte: u8, replacement: u8) {
+  for k in 0..lanes {
+    row[k] = if row[k] == byte { replacement } else { row[k] }
+  }
+}
