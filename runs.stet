@@ -1,0 +1,78 @@
+// Some of a collection's tickets, numbered afresh from 0.
+//
+// The tickets of the entries in a range are all in a row, which is called a run. Leaving out an
+// entry, or the gap between two ranges, cuts a run in two. The runs are in a small B+ tree, so each
+// call takes logarithmic time however many there are.
+
+import ./entry { Weight }
+import ./sums { Lane, Sums, lanes, max_items }
+
+// A node has either runs or parts, and its sums are of their lengths.
+pub type Runs {
+  sums: Sums,
+  size: Size,
+  // For each run, the number that its first ticket has in the collection.
+  origins: [Int; lanes],
+  parts: List<Runs>,
+}
+
+// Returns the collection's tickets from `start` up to but not including `end`.
+pub fn Runs.new(start: Int, end: Int) -> Runs {
+  var runs = Runs { sums: Sums.new(), size: 1, origins: [start; lanes], parts: [] }
+  runs.sums.add(0, end - start)
+  runs
+}
+
+// Returns the number that a ticket has in the collection.
+pub fn Runs.origin_of(self, ticket: Int) -> Int {
+  at = @sums.holder(ticket)
+  offset = ticket - @sums.start(at)
+  if @parts.is_empty() { @origins[at] + offset } else { @parts[at].origin_of(offset) }
+}
+
+// Leaves out `count` tickets from `first` on, which have to be in one run.
+pub fn Runs.remove(edit self, first: Int, count: Weight) {
+  if count == 0 { return }
+  @remove_below(first, count)
+  if @size < max_items { return }
+
+  part = replace(edit self, Runs.new(0, @sums.total()))
+  @parts.push(part)
+  @split_part(0)
+}
+
+fn Runs.remove_below(edit self, first: Int, count: Weight) {
+  at = @sums.holder(first)
+  offset = first - @sums.start(at)
+  @sums.add(at, -count)
+  if @parts.is_empty() {
+    @divide(at, offset)
+    @origins.copy_items(at, at + 1, max_items - at)
+    @origins[at + 1] += offset + count
+  } else {
+    @parts[at].remove_below(offset, count)
+    if @parts[at].size == max_items { @split_part(at) }
+  }
+}
+
+fn Runs.split_part(edit self, at: Lane) {
+  kept = max_items / 2
+  edit part = @parts[at]
+  var rest = Runs {
+    sums: part.sums.split_off(kept),
+    size: part.size - kept,
+    origins: part.origins,
+    parts: if part.parts.is_empty() { [] } else { part.parts.split_off(kept) },
+  }
+
+  rest.origins.copy_items(kept, 0, rest.size)
+  part.size = kept
+
+  @divide(at, part.sums.total())
+  @parts.insert(at + 1, rest)
+}
+
+fn Runs.divide(edit self, at: Lane, length: Weight) {
+  @sums.divide(at, length)
+  @size += 1
+}
