@@ -4,10 +4,12 @@
 // merged as soon as they fit in half a node. So at least every other node is a quarter full, and
 // the depth is logarithmic. The entries' weights have no say in the shape.
 
+part search
+
 import ./edge { Edge }
-import ./entry { Entry, Id, Weight }
+import ./entry { Entry, Id, Weight, comes_before, weight_of }
 import ./leaf { Leaf }
-import ./sums { Lane, Sums, max_items }
+import ./sums { Lane, Sums, lanes, max_items }
 
 pub type Branch<K: Owned, V: Owned> {
   pub readonly sums: Sums,
@@ -33,14 +35,52 @@ fn Branch.size(self) -> Size { @keys.size + 1 }
 // The list that the tree stands for.
 pub spec fn Branch.entries(self) -> [Entry<K, V>] {
   match @children {
-    :leaves(leaves) => leaves.flat_map(leaf => List.filled_by(leaf.size(), at => leaf.entry(at)))
+    :leaves(leaves) => leaves.flat_map(leaf => leaf.entries())
     :branches(branches) => branches.flat_map(branch => branch.entries())
+  }
+}
+
+// Every subtotal and divider is right, and the tree has the shape that's described above.
+pub spec fn Branch.is_valid<K: Ordered + Owned, V: Owned>(self) -> Bool {
+  are_children_valid = match @children {
+    :leaves(leaves) => leaves.size == @size() and leaves.all(leaf => leaf.is_valid())
+    :branches(branches) => branches.size == @size()
+      and branches.all(branch => branch.is_valid() and branch.depth() == branches[0].depth())
+  }
+
+  are_children_valid
+    and @serials.size == @keys.size
+    and @size() < max_items
+    and @sums.is_valid(@size())
+    and (every at in 0..@size() {
+      @child_size(at) < max_items and @sums.weight(at) == weight_of(@child_entries(at))
+    })
+    and every at in 0..@keys.size {
+      @child_size(at) + @child_size(at + 1) > half
+        and @child_entries(at).last() is some(last)
+        and @child_entries(at + 1).first() is some(first)
+        and comes_before(last, @keys[at], @serials[at])
+        and not comes_before(first, @keys[at], @serials[at])
+    }
+}
+
+spec fn Branch.child_entries(self, at: Int) -> [Entry<K, V>] {
+  match @children {
+    :leaves(leaves) => leaves[at].entries()
+    :branches(branches) => branches[at].entries()
   }
 }
 
 // The number of nodes on a path from here down to a leaf.
 pub fn Branch.depth(self) -> Size {
   if @children is :branches(branches) { 1 + branches[0].depth() } else { 2 }
+}
+
+// The depth is logarithmic: it takes twice the entries to get three levels deeper.
+pub spec fn is_shallow(depth: Int, size: Int) -> Bool {
+  decreases depth
+
+  depth <= 0 or (size >= 1 and is_shallow(max(depth - 3, 0), size / 2))
 }
 
 pub fn Branch.get<K: Ordered + Owned, V: Owned>(self, id: Id<K>) -> read Entry<K, V>? {
@@ -137,7 +177,7 @@ fn Branch.remove_divider(edit self, at: Lane) -> Id<K> {
 
 // Removes an entry from the tree whose root this is.
 pub fn Branch.remove<K: Ordered + Copy + Owned, V: Owned>(edit self, id: Id<K>) -> Entry<K, V>? {
-  removed = @remove_below(id)
+  removed = try @remove_below(id)
   while @size() == 1 {
     :branches(branches) = edit @children else break
     child = branches.remove(0)

@@ -20,6 +20,22 @@ pub type Leaf<K: Owned, V: Owned> {
   cells: List<Entry<K, V>>,
 }
 
+pub spec fn Leaf.entries(self) -> [Entry<K, V>] { range_list(0, @size()).map(at => @entry(at)) }
+
+// Each cell has one position, and the index says what the entries do.
+pub spec fn Leaf.is_valid<K: Equal + Owned, V: Owned>(self) -> Bool {
+  if not @sums.is_valid(@size()) { return false }
+  if not (every cell in 0..@size() { @cell_at[..@size()].has(u8(cell)) }) { return false }
+
+  entries = @entries()
+  firsts = range_list(0, @size()).filter(at => at == 0 or entries[at - 1].key != entries[at].key)
+  @keys == firsts.map(at => entries[at].key)
+    and @first_positions == firsts.sum(at => u64(1) << at)
+    and every at, entry in entries {
+      @sums.weight(at) == entry.weight and @tags[at] == tag_of(entry.serial)
+    }
+}
+
 pub fn Leaf.new() -> Leaf<K, V> {
   Leaf {
     sums: CompactSums.new(),

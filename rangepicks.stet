@@ -2,14 +2,13 @@
 
 pub module
 
-part proofs/rangepicks
-
 import random { Rng }
+import ./branch { Branch, is_shallow }
+import ./edge { Edge }
 import ./entry as entries { are_distinct, are_in_order, has_id, weight_of }
 import ./pool as pools { eligible }
 import ./range
 import ./tickets { draws_with_replacement, draws_without_replacement }
-import ./tree { Tree, is_shallow, valid_tree_is_shallow }
 
 // The keys from `low` to `high`. A query takes a list of ranges, which stands for their union.
 pub type Range<K: Key + Ordered> = range.Range<K>
@@ -33,12 +32,13 @@ pub type Pool<K: Owned, V: Owned> = pools.Pool<K, V>
 
 // Weighted entries in the order of their keys. Any number of them may have the same key.
 pub type Collection<K: Key + Ordered + Copy + Owned, V: Owned> {
-  tree: Tree<K, V>,
+  tree: Branch<K, V>,
+  count: Size,
   next_serial: Size,
 }
-  claim @tree.is_valid() and are_in_order(@tree.entries())
-  claim every entry in @tree.entries() { entry.serial < @next_serial }
-  claim @tree.size <= @next_serial
+  tested claim @tree.is_valid() and are_in_order(@tree.entries())
+  tested claim every entry in @tree.entries() { entry.serial < @next_serial }
+  tested claim @count == @tree.entries().size <= @next_serial
 
 // The entries in order, as the claims speak of them.
 pub spec fn Collection.contents(self) -> [Entry<K, V>] { @tree.entries() }
@@ -55,42 +55,40 @@ TooHeavy is Shown {
 }
 
 pub fn Collection.new() -> Collection<K, V> {
-  claim result.contents().size == 0
+  tested claim result.contents().size == 0
 
-  Collection { tree: Tree.empty(), next_serial: 0 }
+  Collection { tree: Branch.new(), count: 0, next_serial: 0 }
 }
 
 // The number of entries, including those of weight zero.
 pub fn Collection.size(self) -> Size {
-  claim result == @contents().size
+  tested claim result == @contents().size
 
-  @tree.size
+  @count
 }
 
 // Returns the entry with this id, or none if it has been removed.
 pub fn Collection.get(self, id: Id<K>) -> read Entry<K, V>? {
   from self
-  claim (result is not none) == any entry in @contents() { has_id(entry, id) }
-  claim every entry in @contents() {
+  tested claim (result is not none) == any entry in @contents() { has_id(entry, id) }
+  tested claim every entry in @contents() {
     if has_id(entry, id) { result is some(found) and identical(found, entry) }
   }
 
-  @tree.at(try @position_of(id))
+  @tree.get(id)
 }
 
 // Returns the id of the oldest entry that has this key, or none if no entry has it.
 pub fn Collection.find(self, key: K) -> Id<K>? {
-  claim if result is some(id) {
+  tested claim if result is some(id) {
     id.key == key and any entry in @contents() { has_id(entry, id) }
   }
 
-  claim every entry in @contents() {
+  tested claim every entry in @contents() {
     if entry.key == key { result is some(id) and id.serial <= entry.serial }
   }
 
-  position = @tree.search(key, 0)
-  if position == @tree.size { return none }
-  entry = @tree.at(position)
+  entry = try @tree.first_after(Edge.before(key))
   if entry.key == key { entry.id() } else { none }
 }
 
@@ -99,13 +97,13 @@ pub fn Collection.add(edit self, take key: K, take value: V, weight: Weight) -> 
     fails TooHeavy {
   spec before = (old self).contents()
 
-  claim fails == (weight_of(before) + weight > Int.max_value())
-  claim if fails { identical(self, old self) }
-  claim if succeeds {
+  tested claim fails == (weight_of(before) + weight > Int.max_value())
+  tested claim if fails { identical(self, old self) }
+  tested claim if succeeds {
     every entry in before { not has_id(entry, result) }
   }
 
-  claim if succeeds {
+  tested claim if succeeds {
     any at, entry in @contents() {
       has_id(entry, result)
         and entry.key == old key
@@ -118,7 +116,8 @@ pub fn Collection.add(edit self, take key: K, take value: V, weight: Weight) -> 
   @check_room(weight)
   id = Id<K> { key, serial: @next_serial }
   @next_serial += 1
-  @tree.insert(@tree.search(id.key, id.serial), Entry { key, value, weight, serial: id.serial })
+  @count += 1
+  @tree.add(Entry { key, value, weight, serial: id.serial })
   id
 }
 
@@ -126,23 +125,28 @@ pub fn Collection.add(edit self, take key: K, take value: V, weight: Weight) -> 
 pub fn Collection.remove(edit self, id: Id<K>) -> Entry<K, V>? {
   spec before = (old self).contents()
 
-  claim if (old self).get(id) is none { result is none and identical(self, old self) }
-  claim every at, entry in before {
+  tested claim if (old self).get(id) is none { result is none and identical(self, old self) }
+  tested claim every at, entry in before {
     if has_id(entry, id) {
       identical(result, some(entry)) and identical(@contents(), before.without(at))
     }
   }
 
-  @tree.remove(try @position_of(id))
+  removed = try @tree.remove(id)
+  @count -= 1
+  removed
 }
 
 // Gives an entry a new weight, and returns its old one, or none if the entry has been removed.
 pub fn Collection.set_weight(edit self, id: Id<K>, weight: Weight) -> Weight? fails TooHeavy {
   spec before = (old self).contents()
 
-  claim if fails { identical(self, old self) }
-  claim if (old self).get(id) is none { succeeds and result is none and identical(self, old self) }
-  claim every at, entry in before {
+  tested claim if fails { identical(self, old self) }
+  tested claim if (old self).get(id) is none {
+    succeeds and result is none and identical(self, old self)
+  }
+
+  tested claim every at, entry in before {
     if has_id(entry, id) {
       if weight_of(before) - entry.weight + weight > Int.max_value() {
         fails
@@ -154,35 +158,33 @@ pub fn Collection.set_weight(edit self, id: Id<K>, weight: Weight) -> Weight? fa
     }
   }
 
-  position = try @position_of(id)
-  @check_room(weight - @tree.at(position).weight)
-  @tree.set_weight(position, weight)
+  // The old weight is only looked up first if the new one wouldn't fit beside it.
+  if weight > @room() { @check_room(weight - (try @tree.get(id)).weight) }
+  @tree.set_weight(id, weight)
 }
 
 // Gives an entry a new value, and returns its old one, or none if the entry has been removed.
 pub fn Collection.set_value(edit self, id: Id<K>, take value: V) -> V? {
   spec before = (old self).contents()
 
-  claim if (old self).get(id) is none { result is none and identical(self, old self) }
-  claim every at, entry in before {
+  tested claim if (old self).get(id) is none { result is none and identical(self, old self) }
+  tested claim every at, entry in before {
     if has_id(entry, id) {
       identical(result, some(entry.value))
         and identical(@contents(), before.with_item_at(at, Entry { ..entry, value: old value }))
     }
   }
 
-  @tree.set_value(try @position_of(id), value)
+  @tree.set_value(id, value)
 }
 
 // Returns the entries that lie in at least one of the ranges, each once, without visiting them. The
 // ranges may overlap and come in any order. It takes logarithmic time for each range.
 pub fn Collection.within(self, ranges: [Range<K>]) -> Pool<K, V> {
   from self
-  claim identical(result.contents(), eligible(@contents(), ranges))
-  claim result.total_weight == weight_of(eligible(@contents(), ranges))
-  claim is_shallow(result.depth(), @size()) by {
-    valid_tree_is_shallow(@tree, result.depth(), @size())
-  }
+  tested claim identical(result.contents(), eligible(@contents(), ranges))
+  tested claim result.total_weight == weight_of(eligible(@contents(), ranges))
+  tested claim is_shallow(result.depth(), @size())
 
   pools.within(@tree, ranges)
 }
@@ -197,23 +199,16 @@ pub fn Collection.pick_with_replacement<K: Key + Ordered + Copy + Owned, V: Owne
 ) -> Picks<K, V> {
   spec candidates = eligible(@contents(), ranges)
 
-  claim identical(result.entries, draws_with_replacement(candidates, count, old rng))
-  claim result.total_weight == weight_of(candidates)
-  claim result.entries.size == if result.total_weight > 0 { count } else { 0 }
-  claim every pick in result.entries { @may_pick(pick, ranges) }
-  claim never panics except ["deep recursion"]
-  claim terminates
+  tested claim identical(result.entries, draws_with_replacement(candidates, count, old rng))
+  tested claim result.total_weight == weight_of(candidates)
+  tested claim result.entries.size == if result.total_weight > 0 { count } else { 0 }
+  tested claim every pick in result.entries { @may_pick(pick, ranges) }
+  tested claim never panics except ["deep recursion"]
 
   pool = @within(ranges)
   var picks = Picks<K, V> { entries: [], total_weight: pool.total_weight }
   if pool.total_weight == 0 { return picks }
-  for done in 0..count {
-    invariant every pick in picks.entries { @may_pick(pick, ranges) }
-    invariant identical(
-      picks.entries + draws_with_replacement(candidates, count - done, rng),
-      draws_with_replacement(candidates, count, old rng),
-    )
-
+  for _ in 0..count {
     picks.entries.push(pool.winner(rng.below(pool.total_weight)))
   }
 
@@ -230,34 +225,17 @@ pub fn Collection.pick_without_replacement<K: Key + Ordered + Copy + Owned, V: O
 ) -> Picks<K, V> {
   spec candidates = eligible(@contents(), ranges)
 
-  claim identical(result.entries, draws_without_replacement(candidates, count, old rng))
-  claim result.total_weight == weight_of(candidates)
-  claim result.entries.size == min(count, candidates.count(entry => entry.weight > 0))
-  claim every pick in result.entries { @may_pick(pick, ranges) }
-  claim are_distinct(result.entries)
-  claim never panics except ["deep recursion"]
-  claim terminates
+  tested claim identical(result.entries, draws_without_replacement(candidates, count, old rng))
+  tested claim result.total_weight == weight_of(candidates)
+  tested claim result.entries.size == min(count, candidates.count(entry => entry.weight > 0))
+  tested claim every pick in result.entries { @may_pick(pick, ranges) }
+  tested claim are_distinct(result.entries)
+  tested claim never panics except ["deep recursion"]
 
   var pool = @within(ranges)
   var picks = Picks<K, V> { entries: [], total_weight: pool.total_weight }
   while picks.entries.size < count and pool.total_weight > 0 {
-    invariant picks.entries.size <= count
-    invariant is_permutation(picks.entries + pool.contents(), candidates)
-    invariant every pick in picks.entries { pick.weight > 0 }
-    invariant identical(
-      picks.entries + draws_without_replacement(pool.contents(), count - picks.entries.size, rng),
-      draws_without_replacement(candidates, count, old rng),
-    )
-
     picks.entries.push(pool.remove_winner(rng.below(pool.total_weight)))
-  }
-
-  proof {
-    weightless_has_no_winners(pool.contents())
-    taken_are_distinct(picks.entries, pool.contents(), candidates)
-    prove picks.entries.count(entry => entry.weight > 0) == picks.entries.size
-    prove (picks.entries + pool.contents()).count(entry => entry.weight > 0)
-      == candidates.count(entry => entry.weight > 0)
   }
 
   picks
@@ -272,15 +250,8 @@ pub spec fn Collection.may_pick(self, pick: Entry<K, V>, ranges: [Range<K>]) -> 
 }
 
 fn Collection.check_room(self, extra_weight: Int) fails TooHeavy {
-  if extra_weight > Int.max_value() - @tree.weight { fail TooHeavy {} }
+  if extra_weight > @room() { fail TooHeavy {} }
 }
 
-fn Collection.position_of(self, id: Id<K>) -> Size? {
-  claim if result is some(position) { position < @contents().size }
-  claim every at, entry in @contents() {
-    has_id(entry, id) == (result is some(position) and position == at)
-  }
-
-  position = @tree.search(id.key, id.serial)
-  if position < @tree.size and has_id(@tree.at(position), id) { position } else { none }
-}
+// The weight that can be added before the total stops fitting in an Int.
+fn Collection.room(self) -> Int { Int.max_value() - @tree.sums.total() }

@@ -15,6 +15,11 @@ pub type Lane = Int where 0 <= it < lanes
 // Each lane has the total weight of the items before it, which is its own item's first ticket.
 pub type Sums { starts: [Int; lanes] }
 
+// The totals start at zero and never fall, and the lanes after the first `size` items add nothing.
+pub spec fn Sums.is_valid(self, size: Int) -> Bool {
+  0 <= size <= max_items and @starts[0] == 0 and @starts.is_sorted() and @starts[size] == @total()
+}
+
 pub fn Sums.new() -> Sums { Sums { starts: [0; lanes] } }
 
 pub fn Sums.total(self) -> Int { @starts[max_items] }
@@ -74,6 +79,11 @@ pub fn Sums.split_off(edit self, at: Lane) -> Sums {
 pub type CompactSums { narrow: [u16; lanes], wide: Box<Sums>? }
 
 const max_narrow_total = 0xffff
+
+pub spec fn CompactSums.is_valid(self, size: Int) -> Bool {
+  if @wide is some(wide) { return wide.is_valid(size) }
+  0 <= size <= max_items and @narrow[0] == 0 and @narrow.is_sorted() and @narrow[size] == @total()
+}
 
 pub fn CompactSums.new() -> CompactSums { CompactSums { narrow: [0; lanes], wide: none } }
 

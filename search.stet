@@ -1,0 +1,86 @@
+// The ways that a query goes down the tree, which are by an edge and by a ticket.
+
+part of branch
+
+// A gap between two entries, and the number of tickets before it. The path has a digit in base 64
+// for the way that's taken at each node, so an earlier gap has a lower path. An i128 has room for
+// 21 levels, which would take more entries than a Size can count.
+pub data Place { path: i128, ticket: Weight }
+
+pub fn Branch.place_of<K: Ordered + Owned, V: Owned>(self, edge: Edge<K>) -> Place {
+  var branch: read Branch<K, V> = self, path: i128 = 0, ticket = 0
+  loop {
+    at = edge.place_in(branch.keys)
+    path = path * lanes + at
+    ticket += branch.sums.start(at)
+    match branch.children {
+      :branches(branches) => branch = branches[at]
+      :leaves(leaves) => {
+        position = leaves[at].place_of(edge)
+        ticket += leaves[at].sums.start(position)
+        return Place { path: path * lanes + position, ticket }
+      }
+    }
+  }
+}
+
+// Returns a place that's after every entry.
+pub fn Branch.end(self) -> Place {
+  Place { path: @paths_per_child() * @size(), ticket: @sums.total() }
+}
+
+fn Branch.paths_per_child(self) -> i128 {
+  if @children is :branches(branches) { lanes * branches[0].paths_per_child() } else { lanes }
+}
+
+// Returns the leaf that holds a ticket, and the ticket's number within that leaf.
+pub fn Branch.leaf_with(self, ticket: Int) -> (read Leaf<K, V>, Int) {
+  var branch: read Branch<K, V> = self, offset = ticket
+  loop {
+    at = branch.sums.holder(offset)
+    offset -= branch.sums.start(at)
+    match branch.children {
+      :branches(branches) => branch = branches[at]
+      :leaves(leaves) => return (leaves[at], offset)
+    }
+  }
+}
+
+pub fn Branch.first_after<K: Ordered + Owned, V: Owned>(self, edge: Edge<K>) -> read Entry<K, V>? {
+  from self
+
+  // If it isn't in the edge's own child, it's the first entry of the next.
+  for at in edge.place_in(@keys)..@size() {
+    match @children {
+      :branches(branches) => if branches[at].first_after(edge) is some(entry) { return entry }
+      :leaves(leaves) => {
+        position = leaves[at].place_of(edge)
+        if position < leaves[at].size() { return leaves[at].entry(position) }
+      }
+    }
+  }
+
+  none
+}
+
+pub fn Branch.entries_between(self, start: Place, end: Place) -> List<read Entry<K, V>> {
+  var entries = List<read Entry<K, V>>()
+  @collect(start.path, end.path, edit entries)
+  entries
+}
+
+fn Branch.collect(self, start: i128, end: i128, edit out: List<read Entry<K, V>>) {
+  from self
+
+  step = @paths_per_child()
+  for at in Int(start / step)..min(Int(end / step) + 1, @size()) {
+    child_start = max(start - step * at, 0)
+    child_end = min(end - step * at, step)
+    match @children {
+      :branches(branches) => branches[at].collect(child_start, child_end, edit out)
+      :leaves(leaves) => for position in Int(child_start)..min(Int(child_end), leaves[at].size()) {
+        out.push(leaves[at].entry(position))
+      }
+    }
+  }
+}
