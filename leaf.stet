@@ -51,6 +51,8 @@ pub fn Leaf.size(self) -> Size { @cells.size }
 
 pub fn Leaf.entry(self, at: Lane) -> read Entry<K, V> { @cells[@cell_at[at]] }
 
+pub fn Leaf.prefetch_entry(self, at: Lane) { @cells.prefetch(@cell_at[at]) }
+
 pub fn Leaf.position_of<K: Equal + Owned, V: Owned>(self, id: Id<K>) -> Lane? {
   var matches = lanes_with(@tags, tag_of(id.serial)) & lanes_below(@size())
   while matches != 0 {

@@ -3,11 +3,16 @@
 // The subtrees that a range covers are next to each other, so their tickets are all in a row. A
 // pool only keeps where those rows begin and end, and a draw goes down the collection's own tree.
 
-import ./branch { Branch, Place }
+part draws
+
+import random { Rng }
+import ./branch { Branch, Holder, Place }
 import ./edge { Edge }
 import ./entry { Entry, Weight }
+import ./leaf { Leaf }
 import ./range { Range }
 import ./runs { Runs }
+import ./sums { Lane }
 import ./tickets { holder }
 
 pub type Pool<K: Owned, V: Owned> {
@@ -96,7 +101,7 @@ pub fn Pool.winner(self, ticket: Int) -> read Entry<K, V> {
   require 0 <= ticket < @total_weight
   tested claim identical(result, @contents()[holder(@contents(), ticket)])
 
-  (leaf, offset) = @tree.leaf_with(@runs.origin_of(ticket))
+  Holder { leaf, offset } = @tree.leaf_with(@runs.origin_of(ticket))
   leaf.entry(leaf.sums.holder(offset))
 }
 
@@ -110,12 +115,8 @@ pub fn Pool.remove_winner(edit self, ticket: Int) -> read Entry<K, V> {
   tested claim identical(@contents(), before.without(holder(before, ticket)))
   tested claim @depth() <= (old self).depth()
 
-  (leaf, offset) = @tree.leaf_with(@runs.origin_of(ticket))
-  at = leaf.sums.holder(offset)
-  weight = leaf.sums.weight(at)
-  @runs.remove(ticket - (offset - leaf.sums.start(at)), weight)
-  @total_weight -= weight
-  leaf.entry(at)
+  winner = @remove_from(@tree.leaf_with(@runs.origin_of(ticket)), ticket)
+  winner.leaf.entry(winner.position)
 }
 
 // Returns a copy of each entry in order, including those of weight zero.

@@ -206,13 +206,7 @@ pub fn Collection.pick_with_replacement<K: Key + Ordered + Copy + Owned, V: Owne
   tested claim never panics except ["deep recursion"]
 
   pool = @within(ranges)
-  var picks = Picks<K, V> { entries: [], total_weight: pool.total_weight }
-  if pool.total_weight == 0 { return picks }
-  for _ in 0..count {
-    picks.entries.push(pool.winner(rng.below(pool.total_weight)))
-  }
-
-  picks
+  Picks { total_weight: pool.total_weight, entries: pool.draw_with_replacement(count, edit rng) }
 }
 
 // Picks `count` different entries from the ranges. Each draw is among those that haven't been
@@ -233,12 +227,7 @@ pub fn Collection.pick_without_replacement<K: Key + Ordered + Copy + Owned, V: O
   tested claim never panics except ["deep recursion"]
 
   var pool = @within(ranges)
-  var picks = Picks<K, V> { entries: [], total_weight: pool.total_weight }
-  while picks.entries.size < count and pool.total_weight > 0 {
-    picks.entries.push(pool.remove_winner(rng.below(pool.total_weight)))
-  }
-
-  picks
+  Picks { total_weight: pool.total_weight, entries: pool.draw_without_replacement(count, edit rng) }
 }
 
 // A pick is one of the collection's entries, lies inside a range, and doesn't have a weight of

@@ -33,15 +33,21 @@ fn Branch.paths_per_child(self) -> i128 {
   if @children is :branches(branches) { lanes * branches[0].paths_per_child() } else { lanes }
 }
 
-// Returns the leaf that holds a ticket, and the ticket's number within that leaf.
-pub fn Branch.leaf_with(self, ticket: Int) -> (read Leaf<K, V>, Int) {
+// The leaf that holds a ticket, and the ticket's number within that leaf.
+pub data Holder<K: Owned, V: Owned> { leaf: read Leaf<K, V>, offset: Int }
+
+// Starts to load the leaf, and doesn't wait for it.
+pub fn Branch.leaf_with(self, ticket: Int) -> Holder<K, V> {
   var branch: read Branch<K, V> = self, offset = ticket
   loop {
     at = branch.sums.holder(offset)
     offset -= branch.sums.start(at)
     match branch.children {
       :branches(branches) => branch = branches[at]
-      :leaves(leaves) => return (leaves[at], offset)
+      :leaves(leaves) => {
+        leaves.prefetch(at)
+        return Holder { leaf: leaves[at], offset }
+      }
     }
   }
 }
