@@ -41,7 +41,7 @@ pub spec fn Branch.entries(self) -> [Entry<K, V>] {
 }
 
 // Every subtotal and divider is right, and the tree has the shape that's described above.
-pub spec fn Branch.is_valid<K: Ordered + Owned, V: Owned>(self) -> Bool {
+pub spec fn Branch.is_valid<K: Ordered + Copy + Owned, V: Owned>(self) -> Bool {
   are_children_valid = match @children {
     :leaves(leaves) => leaves.size == @size() and leaves.all(leaf => leaf.is_valid())
     :branches(branches) => branches.size == @size()
@@ -93,9 +93,25 @@ pub fn Branch.get<K: Ordered + Owned, V: Owned>(self, id: Id<K>) -> read Entry<K
   }
 }
 
+// A binary search would wait for one cache line after another.
+fn Branch.prefetch_keys(self) {
+  for at in 0..lanes by 8 { @keys.prefetch(at) }
+}
+
+// Returns the child that a new entry with this key would go in, and starts to load it.
+inline fn Branch.child_after<K: Ordered + Owned, V: Owned>(self, key: K) -> Lane {
+  at = Edge.after(key).place_in(@keys)
+  match @children {
+    :leaves(leaves) => leaves.prefetch(at)
+    :branches(branches) => branches[at].prefetch_keys()
+  }
+
+  at
+}
+
 // Returns the child that an entry with this id would be in.
 inline fn Branch.child_with<K: Ordered + Owned, V: Owned>(self, id: Id<K>) -> Lane {
-  end = Edge.after(id.key).place_in(@keys)
+  end = @child_after(id.key)
   if end == 0 or @keys[end - 1] != id.key { return end }
   start = Edge.before(id.key).place_in(@keys[..end])
   start + @serials[start..end].partition_point(serial => serial <= id.serial)
@@ -118,7 +134,7 @@ fn Branch.add_below<K: Ordered + Copy + Owned, V: Owned>(
   edit self,
   take entry: Entry<K, V>,
 ) -> Bool {
-  at = Edge.after(entry.key).place_in(@keys)
+  at = @child_after(entry.key)
   @sums.add(at, entry.weight)
   is_last_in_child = match edit @children {
     :leaves(leaves) => leaves[at].add(entry) == leaves[at].size() - 1

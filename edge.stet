@@ -1,17 +1,63 @@
 // The places where a range can begin or end.
 
-// The place just before, or just after, all the entries that have a key.
-pub data Edge<K> { key: read K, is_after: Bool }
+import ./range { Range }
 
-pub fn Edge.before(key: K) -> Edge<K> { Edge { key, is_after: false } }
-
-pub fn Edge.after(key: K) -> Edge<K> { Edge { key, is_after: true } }
+// A place before or after all the entries that have a key, or at either end of the collection.
+pub type Edge<K> = start | before(read K) | after(read K) | end
 
 // Counts the keys of a sorted list that come before the edge.
 pub inline fn Edge.place_in<K: Ordered>(self, keys: [K]) -> Size {
-  if @is_after {
-    keys.partition_point(key => key <= @key)
-  } else {
-    keys.partition_point(key => key < @key)
+  match self {
+    :start => 0
+    :before(edge) => keys.partition_point(key => key < edge)
+    :after(edge) => keys.partition_point(key => key <= edge)
+    :end => keys.size
+  }
+}
+
+inline fn Edge.is_before<K: Ordered>(self, other: Edge<K>) -> Bool {
+  match (self, other) {
+    (:before(key), :after(next)) => key <= next
+    (:before(key) | :after(key), :before(next) | :after(next)) => key < next
+    (:end, _) | (_, :start) => false
+    else => true
+  }
+}
+
+pub data Stretch<K> { low: Edge<K>, high: Edge<K> }
+
+// Returns the keys that are in any of the ranges, as stretches that are in order and don't overlap.
+pub fn union<K: Key + Ordered>(ranges: [Range<K>]) -> List<Stretch<K>> {
+  var stretches = ranges.map(range => stretch_of(range))
+  stretches.sort_with((a, b) => a.low.is_before(b.low))
+
+  var kept = 0
+  for at in 0..stretches.size {
+    next = stretches[at]
+    if not next.low.is_before(next.high) { continue }
+    if kept == 0 or stretches[kept - 1].high.is_before(next.low) {
+      stretches[kept] = next
+      kept += 1
+    } else if stretches[kept - 1].high.is_before(next.high) {
+      stretches[kept - 1].high = next.high
+    }
+  }
+
+  stretches.truncate(kept)
+  stretches
+}
+
+fn stretch_of<K: Key + Ordered>(range: Range<K>) -> Stretch<K> {
+  Stretch {
+    low: match range.low {
+      :unbounded => :start
+      :including(key) => :before(key)
+      :excluding(key) => :after(key)
+    },
+    high: match range.high {
+      :unbounded => :end
+      :including(key) => :after(key)
+      :excluding(key) => :before(key)
+    },
   }
 }

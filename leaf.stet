@@ -4,10 +4,13 @@
 // rest of a call. So they stay in the cells that they were put in, and a small index has all that a
 // search needs. An entry's *position* is its place in the order.
 
+import arrays
 import masks
 import ./edge { Edge }
 import ./entry { Entry, Id, Weight, has_id }
 import ./sums { CompactSums, Lane, lanes, max_items }
+
+const sample_count = 7
 
 pub type Leaf<K: Owned, V: Owned> {
   pub readonly sums: CompactSums,
@@ -17,19 +20,23 @@ pub type Leaf<K: Owned, V: Owned> {
   // Each different key in order, and a bit for the first position that has it.
   keys: List<K>,
   first_positions: u64,
+  // Copies of all the keys if there are few, and otherwise of every eighth, with the last key
+  // repeated after them. They save a search from loading the list, or at least most of it.
+  samples: [K; sample_count]?,
   cells: List<Entry<K, V>>,
 }
 
 pub spec fn Leaf.entries(self) -> [Entry<K, V>] { range_list(0, @size()).map(at => @entry(at)) }
 
 // Each cell has one position, and the index says what the entries do.
-pub spec fn Leaf.is_valid<K: Equal + Owned, V: Owned>(self) -> Bool {
+pub spec fn Leaf.is_valid<K: Equal + Copy + Owned, V: Owned>(self) -> Bool {
   if not @sums.is_valid(@size()) { return false }
   if not (every cell in 0..@size() { @cell_at[..@size()].has(u8(cell)) }) { return false }
 
   entries = @entries()
   firsts = range_list(0, @size()).filter(at => at == 0 or entries[at - 1].key != entries[at].key)
   @keys == firsts.map(at => entries[at].key)
+    and @samples == @sampled_keys()
     and @first_positions == firsts.sum(at => u64(1) << at)
     and every at, entry in entries {
       @sums.weight(at) == entry.weight and @tags[at] == tag_of(entry.serial)
@@ -43,6 +50,7 @@ pub fn Leaf.new() -> Leaf<K, V> {
     tags: [0; lanes],
     keys: [],
     first_positions: 0,
+    samples: none,
     cells: [],
   }
 }
@@ -66,7 +74,40 @@ pub fn Leaf.position_of<K: Equal + Owned, V: Owned>(self, id: Id<K>) -> Lane? {
 
 // Counts the entries that come before the edge.
 pub fn Leaf.place_of<K: Ordered + Owned, V: Owned>(self, edge: Edge<K>) -> Lane {
-  @position_after_keys(edge.place_in(@keys))
+  @position_after_keys(@count_keys_before(edge))
+}
+
+// Starts to load the keys that `place_of` will need.
+pub fn Leaf.prefetch_keys<K: Ordered + Owned, V: Owned>(self, edge: Edge<K>) {
+  if @stride() > 1 { @keys.prefetch(@skip_by_samples(edge)) }
+}
+
+inline fn Leaf.count_keys_before<K: Ordered + Owned, V: Owned>(self, edge: Edge<K>) -> Size {
+  skipped = @skip_by_samples(edge)
+  if @stride() == 1 { return skipped }
+  skipped + edge.place_in(@keys[skipped..].first_items(@stride() - 1))
+}
+
+// Counts the keys up to the last sample that's before the edge.
+inline fn Leaf.skip_by_samples<K: Ordered + Owned, V: Owned>(self, edge: Edge<K>) -> Size {
+  samples = @samples else return 0
+  min(edge.place_in(samples) * @stride(), @keys.size)
+}
+
+// The number of keys from one sample to the next.
+fn Leaf.stride(self) -> Size {
+  if @keys.size <= sample_count { 1 } else { lanes / (sample_count + 1) }
+}
+
+fn Leaf.key(self, number: Size) -> read K {
+  if @stride() == 1 and @samples is some(samples) { samples[number] } else { @keys[number] }
+}
+
+fn Leaf.sampled_keys<K: Copy + Owned, V: Owned>(self) -> [K; sample_count]? {
+  if @keys.is_empty() { return none }
+  samples: [K; sample_count] =
+    arrays.filled_by(n => @keys[min((n + 1) * @stride(), @keys.size) - 1])
+  samples
 }
 
 fn Leaf.position_after_keys(self, count: Size) -> Lane {
@@ -77,10 +118,13 @@ fn Leaf.position_after_keys(self, count: Size) -> Lane {
 pub fn Leaf.add<K: Ordered + Copy + Owned, V: Owned>(edit self, take entry: Entry<K, V>) -> Lane {
   require @size() < max_items
 
-  key_count = Edge.after(entry.key).place_in(@keys)
+  key_count = @count_keys_before(:after(entry.key))
   at = @position_after_keys(key_count)
-  is_first = key_count == 0 or @keys[key_count - 1] != entry.key
-  if is_first { @keys.insert(key_count, entry.key) }
+  is_first = key_count == 0 or @key(key_count - 1) != entry.key
+  if is_first {
+    @keys.insert(key_count, entry.key)
+    @samples = @sampled_keys()
+  }
 
   earlier = @first_positions & lanes_below(at)
   @first_positions = earlier | (u64(is_first) << at) | ((@first_positions ^ earlier) << 1)
@@ -91,7 +135,7 @@ pub fn Leaf.add<K: Ordered + Copy + Owned, V: Owned>(edit self, take entry: Entr
   at
 }
 
-pub fn Leaf.remove(edit self, at: Lane) -> Entry<K, V> {
+pub fn Leaf.remove<K: Copy + Owned, V: Owned>(edit self, at: Lane) -> Entry<K, V> {
   require at < @size()
 
   // If it's the first with its key, then the next position is a first whichever key that has.
@@ -99,7 +143,11 @@ pub fn Leaf.remove(edit self, at: Lane) -> Entry<K, V> {
   earlier = @first_positions & lanes_below(at)
   is_first = (@first_positions >> at) & 1 == 1
   is_last = at == last or (@first_positions >> (at + 1)) & 1 == 1
-  if is_first and is_last { _ = @keys.remove(earlier.count_ones()) }
+  if is_first and is_last {
+    _ = @keys.remove(earlier.count_ones())
+    @samples = @sampled_keys()
+  }
+
   later = (@first_positions >> (at + 1)) | u64(is_first)
   @first_positions = (earlier | (later << at)) & lanes_below(last)
 

@@ -1,6 +1,12 @@
-// There are few keys, so that ties are common. A u8 chooses a position.
-type SmallKey = Int where 0 <= it <= 8
-type Step = add(SmallKey, u16) | fill | remove(u8) | reweigh(u8, u16) | split_and_append(u8)
+// A leaf can be filled with any number of different keys. A u8 chooses a position.
+type SmallKey = Int where 0 <= it < lanes
+
+type Step =
+  | add(SmallKey, u16)
+  | fill(SmallKey)
+  | remove(u8)
+  | reweigh(u8, u16)
+  | split_and_append(u8)
 
 fn expect_same(leaf: Leaf<Int, Text>, model: [Entry<Int, Text>]) {
   expect leaf.size() == model.size and leaf.sums.total() == model.sum(entry => entry.weight)
@@ -9,7 +15,7 @@ fn expect_same(leaf: Leaf<Int, Text>, model: [Entry<Int, Text>]) {
     expect leaf.position_of(entry.id()) == at
   }
 
-  for key in -1..=9 {
+  for key in -1..=lanes {
     expect leaf.place_of(Edge.before(key)) == model.count(entry => entry.key < key)
     expect leaf.place_of(Edge.after(key)) == model.count(entry => entry.key <= key)
   }
@@ -22,8 +28,8 @@ test "a leaf behaves like a sorted list" (steps: List<Step>) {
       :add(key, weight) => if model.size < max_items {
         add_to_both(edit leaf, edit model, key, weight, number * lanes)
       }
-      :fill => for n in model.size..max_items {
-        add_to_both(edit leaf, edit model, n % 7, n % 3, number * lanes + n)
+      :fill(highest) => for n in model.size..max_items {
+        add_to_both(edit leaf, edit model, n % (highest + 1), n % 3, number * lanes + n)
       }
       :remove(choice) => if not model.is_empty() {
         at = Int(choice) % model.size

@@ -7,7 +7,7 @@ part draws
 
 import random { Rng }
 import ./branch { Branch, Holder, Place }
-import ./edge { Edge }
+import ./edge { union }
 import ./entry { Entry, Weight }
 import ./leaf { Leaf }
 import ./range { Range }
@@ -48,7 +48,14 @@ internal fn within<K: Key + Ordered + Owned, V: Owned>(
 ) -> Pool<K, V> {
   from tree
 
-  spans = union(ranges.map(range => span_of(tree, range)))
+  // Every search is taken as far as its leaf before any of them waits for one.
+  searches = union(ranges).map(stretch => (tree.search(stretch.low), tree.search(stretch.high)))
+  for (low, high) in searches {
+    low.prefetch_keys()
+    high.prefetch_keys()
+  }
+
+  spans = searches.map(((low, high)) => Span { start: low.finish(), end: high.finish() })
   var runs = Runs.new(0, tree.sums.total()), total_weight = 0, end = 0
   for span in spans {
     runs.remove(total_weight, span.start.ticket - end)
@@ -57,41 +64,6 @@ internal fn within<K: Key + Ordered + Owned, V: Owned>(
   }
 
   Pool { total_weight, tree, spans, runs }
-}
-
-fn span_of<K: Key + Ordered + Owned, V: Owned>(tree: Branch<K, V>, range: Range<K>) -> Span {
-  start = match range.low {
-    :unbounded => Place { path: 0, ticket: 0 }
-    :including(key) => tree.place_of(Edge.before(key))
-    :excluding(key) => tree.place_of(Edge.after(key))
-  }
-
-  end = match range.high {
-    :unbounded => tree.end()
-    :including(key) => tree.place_of(Edge.after(key))
-    :excluding(key) => tree.place_of(Edge.before(key))
-  }
-
-  Span { start, end }
-}
-
-// Puts the spans in order, joins those that overlap, and leaves out those that are empty.
-fn union(take spans: List<Span>) -> List<Span> {
-  spans.sort_by(span => span.start.path)
-  var kept = 0
-  for at in 0..spans.size {
-    span = spans[at]
-    if span.end.path <= span.start.path { continue }
-    if kept == 0 or spans[kept - 1].end.path < span.start.path {
-      spans[kept] = span
-      kept += 1
-    } else if spans[kept - 1].end.path < span.end.path {
-      spans[kept - 1].end = span.end
-    }
-  }
-
-  spans.truncate(kept)
-  spans
 }
 
 // Returns the entry that holds a ticket. Each entry holds as many tickets as its weight, and

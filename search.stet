@@ -7,26 +7,34 @@ part of branch
 // 21 levels, which would take more entries than a Size can count.
 pub data Place { path: i128, ticket: Weight }
 
-pub fn Branch.place_of<K: Ordered + Owned, V: Owned>(self, edge: Edge<K>) -> Place {
+// A search for an edge that has got as far as the start of its leaf.
+pub type Search<K: Owned, V: Owned> { edge: Edge<K>, leaf: read Leaf<K, V>, start: Place }
+
+// Starts to load the edge's leaf, and doesn't wait for it.
+pub fn Branch.search<K: Ordered + Owned, V: Owned>(self, take edge: Edge<K>) -> Search<K, V> {
   var branch: read Branch<K, V> = self, path: i128 = 0, ticket = 0
   loop {
     at = edge.place_in(branch.keys)
-    path = path * lanes + at
+    path = (path + at) * lanes
     ticket += branch.sums.start(at)
     match branch.children {
-      :branches(branches) => branch = branches[at]
+      :branches(branches) => {
+        branch = branches[at]
+        branch.prefetch_keys()
+      }
       :leaves(leaves) => {
-        position = leaves[at].place_of(edge)
-        ticket += leaves[at].sums.start(position)
-        return Place { path: path * lanes + position, ticket }
+        leaves.prefetch(at)
+        return Search { edge, leaf: leaves[at], start: Place { path, ticket } }
       }
     }
   }
 }
 
-// Returns a place that's after every entry.
-pub fn Branch.end(self) -> Place {
-  Place { path: @paths_per_child() * @size(), ticket: @sums.total() }
+pub fn Search.prefetch_keys<K: Ordered + Owned, V: Owned>(self) { @leaf.prefetch_keys(@edge) }
+
+pub fn Search.finish<K: Ordered + Owned, V: Owned>(self) -> Place {
+  position = @leaf.place_of(@edge)
+  Place { path: @start.path + position, ticket: @start.ticket + @leaf.sums.start(position) }
 }
 
 fn Branch.paths_per_child(self) -> i128 {
