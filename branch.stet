@@ -137,7 +137,7 @@ fn Branch.add_below<K: Ordered + Copy + Owned, V: Owned>(
   at = @child_after(entry.key)
   @sums.add(at, entry.weight)
   is_last_in_child = match edit @children {
-    :leaves(leaves) => leaves[at].add(entry) == leaves[at].size() - 1
+    :leaves(leaves) => leaves[at].add(entry) == leaves[at].size - 1
     :branches(branches) => branches[at].add_below(entry)
   }
 
@@ -220,14 +220,14 @@ fn Branch.remove_below<K: Ordered + Copy + Owned, V: Owned>(edit self, id: Id<K>
 
 fn Branch.child_size(self, at: Lane) -> Size {
   match @children {
-    :leaves(leaves) => leaves[at].size()
+    :leaves(leaves) => leaves[at].size
     :branches(branches) => branches[at].size()
   }
 }
 
 fn Branch.is_child_empty(self, at: Lane) -> Bool {
   match @children {
-    :leaves(leaves) => leaves[at].size() == 0
+    :leaves(leaves) => leaves[at].size == 0
     :branches(branches) => branches[at].size() == 1 and branches[at].is_child_empty(0)
   }
 }

@@ -5,7 +5,7 @@ import ./entry { comes_before }
 // tree's entries.
 fn checked_entries(branch: Branch<Int, Int>) -> List<Entry<Int, Int>> {
   parts = match branch.children {
-    :leaves(leaves) => leaves.map(leaf => List.filled_by(leaf.size(), at => leaf.entry(at)))
+    :leaves(leaves) => leaves.map(leaf => List.filled_by(leaf.size, at => leaf.entry(at)))
     :branches(branches) => {
       expect branches.all(child => child.depth() == branch.depth() - 1)
       branches.map(checked_entries)

@@ -6,6 +6,7 @@
 
 import arrays
 import masks
+import ./cells { Cells }
 import ./edge { Edge }
 import ./entry { Entry, Id, Weight, has_id }
 import ./sums { CompactSums, Lane, lanes, max_items }
@@ -23,18 +24,26 @@ pub type Leaf<K: Owned, V: Owned> {
   // Copies of all the keys if there are few, and otherwise of every eighth, with the last key
   // repeated after them. They save a search from loading the list, or at least most of it.
   samples: [K; sample_count]?,
-  cells: List<Entry<K, V>>,
+  cells: Cells<Entry<K, V>>,
+  pub readonly size: Size,
+  // The number of keys from one sample to the next.
+  stride: Size,
 }
 
-pub spec fn Leaf.entries(self) -> [Entry<K, V>] { range_list(0, @size()).map(at => @entry(at)) }
+pub spec fn Leaf.entries(self) -> [Entry<K, V>] { range_list(0, @size).map(at => @entry(at)) }
 
 // Each cell has one position, and the index says what the entries do.
 pub spec fn Leaf.is_valid<K: Equal + Copy + Owned, V: Owned>(self) -> Bool {
-  if not @sums.is_valid(@size()) { return false }
-  if not (every cell in 0..@size() { @cell_at[..@size()].has(u8(cell)) }) { return false }
+  if not @sums.is_valid(@size) { return false }
+  if not (@cells.is_valid() and @cells.size() == @size) { return false }
+  if not (every cell in 0..lanes { @cells.has(cell) == @cell_at[..@size].has(u8(cell)) }) {
+    return false
+  }
+
+  if @stride != stride_for(@keys.size) { return false }
 
   entries = @entries()
-  firsts = range_list(0, @size()).filter(at => at == 0 or entries[at - 1].key != entries[at].key)
+  firsts = range_list(0, @size).filter(at => at == 0 or entries[at - 1].key != entries[at].key)
   @keys == firsts.map(at => entries[at].key)
     and @samples == @sampled_keys()
     and @first_positions == firsts.sum(at => u64(1) << at)
@@ -51,18 +60,18 @@ pub fn Leaf.new() -> Leaf<K, V> {
     keys: [],
     first_positions: 0,
     samples: none,
-    cells: [],
+    cells: Cells.new(),
+    size: 0,
+    stride: 1,
   }
 }
 
-pub fn Leaf.size(self) -> Size { @cells.size }
-
-pub fn Leaf.entry(self, at: Lane) -> read Entry<K, V> { @cells[@cell_at[at]] }
+pub fn Leaf.entry(self, at: Lane) -> read Entry<K, V> { @cells.at(@cell_at[at]) }
 
 pub fn Leaf.prefetch_entry(self, at: Lane) { @cells.prefetch(@cell_at[at]) }
 
 pub fn Leaf.position_of<K: Equal + Owned, V: Owned>(self, id: Id<K>) -> Lane? {
-  var matches = lanes_with(@tags, tag_of(id.serial)) & lanes_below(@size())
+  var matches = lanes_with(@tags, tag_of(id.serial)) & lanes_below(@size)
   while matches != 0 {
     at = matches.trailing_zeros()
     if has_id(@entry(at), id) { return at }
@@ -79,73 +88,79 @@ pub fn Leaf.place_of<K: Ordered + Owned, V: Owned>(self, edge: Edge<K>) -> Lane 
 
 // Starts to load the keys that `place_of` will need.
 pub fn Leaf.prefetch_keys<K: Ordered + Owned, V: Owned>(self, edge: Edge<K>) {
-  if @stride() > 1 { @keys.prefetch(@skip_by_samples(edge)) }
+  if @stride > 1 { @keys.prefetch(@skip_by_samples(edge)) }
 }
 
 inline fn Leaf.count_keys_before<K: Ordered + Owned, V: Owned>(self, edge: Edge<K>) -> Size {
   skipped = @skip_by_samples(edge)
-  if @stride() == 1 { return skipped }
-  skipped + edge.place_in(@keys[skipped..].first_items(@stride() - 1))
+  if @stride == 1 { return skipped }
+  skipped + edge.place_in(@keys[skipped..].first_items(@stride - 1))
 }
 
 // Counts the keys up to the last sample that's before the edge.
 inline fn Leaf.skip_by_samples<K: Ordered + Owned, V: Owned>(self, edge: Edge<K>) -> Size {
   samples = @samples else return 0
-  min(edge.place_in(samples) * @stride(), @keys.size)
+  min(edge.place_in(samples) * @stride, @keys.size)
 }
 
-// The number of keys from one sample to the next.
-fn Leaf.stride(self) -> Size {
-  if @keys.size <= sample_count { 1 } else { lanes / (sample_count + 1) }
+fn stride_for(key_count: Size) -> Size {
+  if key_count <= sample_count { 1 } else { lanes / (sample_count + 1) }
 }
 
 fn Leaf.key(self, number: Size) -> read K {
-  if @stride() == 1 and @samples is some(samples) { samples[number] } else { @keys[number] }
+  if @stride == 1 and @samples is some(samples) { samples[number] } else { @keys[number] }
+}
+
+fn Leaf.resample<K: Copy + Owned, V: Owned>(edit self) {
+  @stride = stride_for(@keys.size)
+  @samples = @sampled_keys()
 }
 
 fn Leaf.sampled_keys<K: Copy + Owned, V: Owned>(self) -> [K; sample_count]? {
   if @keys.is_empty() { return none }
-  samples: [K; sample_count] =
-    arrays.filled_by(n => @keys[min((n + 1) * @stride(), @keys.size) - 1])
+  samples: [K; sample_count] = arrays.filled_by(n => @keys[min((n + 1) * @stride, @keys.size) - 1])
   samples
 }
 
+// Whether the entry is the leaf's first with its key.
+fn Leaf.is_first(self, at: Lane) -> Bool { (@first_positions >> at) & 1 == 1 }
+
 fn Leaf.position_after_keys(self, count: Size) -> Lane {
-  nth_set_bit(@first_positions | (u64(1) << @size()), count)
+  nth_set_bit(@first_positions | (u64(1) << @size), count)
 }
 
 // Adds an entry after any others that have its key, and returns its position. There has to be room.
 pub fn Leaf.add<K: Ordered + Copy + Owned, V: Owned>(edit self, take entry: Entry<K, V>) -> Lane {
-  require @size() < max_items
+  require @size < max_items
 
   key_count = @count_keys_before(:after(entry.key))
   at = @position_after_keys(key_count)
   is_first = key_count == 0 or @key(key_count - 1) != entry.key
   if is_first {
     @keys.insert(key_count, entry.key)
-    @samples = @sampled_keys()
+    @resample()
   }
 
   earlier = @first_positions & lanes_below(at)
   @first_positions = earlier | (u64(is_first) << at) | ((@first_positions ^ earlier) << 1)
   @sums.insert(at, entry.weight)
   insert_byte(edit @tags, at, tag_of(entry.serial))
-  insert_byte(edit @cell_at, at, u8(@size()))
-  @cells.push(entry)
+  insert_byte(edit @cell_at, at, u8(@cells.add(entry)))
+  @size += 1
   at
 }
 
 pub fn Leaf.remove<K: Copy + Owned, V: Owned>(edit self, at: Lane) -> Entry<K, V> {
-  require at < @size()
+  require at < @size
 
   // If it's the first with its key, then the next position is a first whichever key that has.
-  last = @size() - 1
+  last = @size - 1
   earlier = @first_positions & lanes_below(at)
-  is_first = (@first_positions >> at) & 1 == 1
-  is_last = at == last or (@first_positions >> (at + 1)) & 1 == 1
+  is_first = @is_first(at)
+  is_last = at == last or @is_first(at + 1)
   if is_first and is_last {
     _ = @keys.remove(earlier.count_ones())
-    @samples = @sampled_keys()
+    @resample()
   }
 
   later = (@first_positions >> (at + 1)) | u64(is_first)
@@ -155,33 +170,62 @@ pub fn Leaf.remove<K: Copy + Owned, V: Owned>(edit self, at: Lane) -> Entry<K, V
   @sums.remove(at)
   remove_byte(edit @tags, at)
   remove_byte(edit @cell_at, at)
-  replace_byte(edit @cell_at, u8(last), cell)
-  @cells.swap_remove(cell)
+  @size = last
+  @cells.remove(cell)
 }
 
 // Returns the weight that the entry had.
 pub fn Leaf.set_weight(edit self, at: Lane, weight: Weight) -> Weight {
   previous = @sums.weight(at)
   @sums.add(at, weight - previous)
-  @cells[@cell_at[at]].weight = weight
+  @cells.at(@cell_at[at]).weight = weight
   previous
 }
 
 // Returns the value that the entry had.
 pub fn Leaf.set_value(edit self, at: Lane, take value: V) -> V {
-  replace(edit @cells[@cell_at[at]].value, value)
+  replace(edit @cells.at(@cell_at[at]).value, value)
 }
 
 // Removes the entries from `at` on, and returns them.
 pub fn Leaf.split_off<K: Ordered + Copy + Owned, V: Owned>(edit self, at: Lane) -> Leaf<K, V> {
-  var rest = Leaf<K, V>.new()
-  while @size() > at { _ = rest.add(@remove(at)) }
+  require 0 < at < @size
+
+  for cell in @cell_at[at..@size] { @cells.prefetch(cell) }
+
+  // The key at the split goes in both parts if it has entries in both.
+  key_count = (@first_positions & lanes_below(at)).count_ones()
+  var rest = Leaf<K, V> {
+    ..Leaf.new(),
+    sums: @sums.part(at, @size),
+    keys: @keys.split_off(key_count),
+    first_positions: (@first_positions >> at) | 1,
+    size: @size - at,
+  }
+
+  if not @is_first(at) { rest.keys.insert(0, @keys[key_count - 1]) }
+  rest.resample()
+  rest.tags[..rest.size].copy_from(@tags[at..@size])
+  for position, cell in @cell_at[at..@size] {
+    rest.cell_at[position] = u8(rest.cells.add(@cells.remove(cell)))
+  }
+
+  @sums = @sums.part(0, at)
+  @first_positions &= lanes_below(at)
+  @size = at
+  @resample()
+
+  // The entries that are left move into the first cells, which frees the other blocks.
+  for edit cell in @cell_at[..at] {
+    if cell >= at { cell = u8(@cells.add(@cells.remove(cell))) }
+  }
+
   rest
 }
 
 // Adds the entries of the leaf that comes next. There has to be room.
 pub fn Leaf.append<K: Ordered + Copy + Owned, V: Owned>(edit self, take next: Leaf<K, V>) {
-  while next.size() > 0 { _ = @add(next.remove(0)) }
+  while next.size > 0 { _ = @add(next.remove(0)) }
 }
 
 // The multiplication keeps serial numbers that are a power of two apart from sharing a tag.
@@ -215,11 +259,5 @@ simd fn remove_byte(edit row: [u8; lanes], at: Lane) {
   for k in 0..max_items { moved[k] = row[k + 1] }
   for k in 0..lanes {
     row[k] = if u8(k) < u8(at) { row[k] } else { moved[k] }
-  }
-}
-
-simd fn replace_byte(edit row: [u8; lanes], byte: u8, replacement: u8) {
-  for k in 0..lanes {
-    row[k] = if row[k] == byte { replacement } else { row[k] }
   }
 }

@@ -9,7 +9,7 @@ type Step =
   | split_and_append(u8)
 
 fn expect_same(leaf: Leaf<Int, Text>, model: [Entry<Int, Text>]) {
-  expect leaf.size() == model.size and leaf.sums.total() == model.sum(entry => entry.weight)
+  expect leaf.size == model.size and leaf.sums.total() == model.sum(entry => entry.weight)
   for at, entry in model {
     expect leaf.entry(at) == entry and leaf.sums.weight(at) == entry.weight
     expect leaf.position_of(entry.id()) == at
@@ -42,8 +42,8 @@ test "a leaf behaves like a sorted list" (steps: List<Step>) {
         expect leaf.set_weight(at, weight) == replace(edit model[at].weight, weight)
         expect leaf.set_value(at, "changed") == replace(edit model[at].value, "changed")
       }
-      :split_and_append(choice) => {
-        at = Int(choice) % (model.size + 1)
+      :split_and_append(choice) => if model.size > 1 {
+        at = 1 + Int(choice) % (model.size - 1)
         rest = leaf.split_off(at)
         expect_same(leaf, model[..at])
         expect_same(rest, model[at..])

@@ -69,7 +69,7 @@ pub fn Branch.first_after<K: Ordered + Owned, V: Owned>(self, edge: Edge<K>) -> 
       :branches(branches) => if branches[at].first_after(edge) is some(entry) { return entry }
       :leaves(leaves) => {
         position = leaves[at].place_of(edge)
-        if position < leaves[at].size() { return leaves[at].entry(position) }
+        if position < leaves[at].size { return leaves[at].entry(position) }
       }
     }
   }
@@ -92,7 +92,7 @@ fn Branch.collect(self, start: i128, end: i128, edit out: List<read Entry<K, V>>
     child_end = min(end - step * at, step)
     match @children {
       :branches(branches) => branches[at].collect(child_start, child_end, edit out)
-      :leaves(leaves) => for position in Int(child_start)..min(Int(child_end), leaves[at].size()) {
+      :leaves(leaves) => for position in Int(child_start)..min(Int(child_end), leaves[at].size) {
         out.push(leaves[at].entry(position))
       }
     }

@@ -117,6 +117,19 @@ pub fn CompactSums.remove(edit self, at: Lane) {
   if edit @wide is some(wide) { wide.remove(at) } else { narrow_remove(edit @narrow, at) }
 }
 
+// Returns the sums of the items from `first` up to but not including `end`.
+pub fn CompactSums.part(self, first: Lane, end: Lane) -> CompactSums {
+  var part = CompactSums.new()
+  before = @start(first)
+  part.make_room(@start(end) - before)
+  for k in 0..lanes {
+    start = @start(min(first + k, end)) - before
+    if edit part.wide is some(wide) { wide.starts[k] = start } else { part.narrow[k] = u16(start) }
+  }
+
+  part
+}
+
 fn CompactSums.make_room(edit self, weight: Int) {
   if @wide is none and weight > max_narrow_total - Int(@narrow[max_items]) { @widen() }
 }
