@@ -7,7 +7,7 @@ import ./sums { Lane, lanes }
 
 const block_size = 8
 
-pub type Cells<T: Owned> { blocks: [Box<[T?; block_size]>?; lanes / block_size], used: u64 }
+pub type Cells<T: Owned> { used: u64, blocks: [Box<[T?; block_size]>?; lanes / block_size] }
 
 // A cell's bit is set just if it has a value.
 pub spec fn Cells.is_valid(self) -> Bool {

@@ -28,8 +28,9 @@ internal fn Pool.draw_with_replacement<K: Owned + Copy, V: Owned + Copy>(
       holders.push(@tree.leaf_with(@runs.origin_of(rng.below(@total_weight))))
     }
 
+    for holder in holders { holder.leaf.prefetch_for_draw() }
     for holder in holders {
-      winners.push(winner_at(holder.leaf, holder.leaf.sums.holder(holder.offset)))
+      winners.push(Winner { leaf: holder.leaf, position: holder.leaf.sums.holder(holder.offset) })
     }
 
     move_to_picks(edit winners, edit picks)
@@ -59,6 +60,7 @@ internal fn Pool.draw_without_replacement<K: Owned + Copy, V: Owned + Copy>(
       guesses.push((holder.leaf, origin - holder.offset))
     }
 
+    for (leaf, _) in guesses { leaf.prefetch_for_draw() }
     for (leaf, start) in guesses {
       if @total_weight == 0 { break }
       ticket = rng.below(@total_weight)
@@ -81,22 +83,18 @@ internal fn Pool.draw_without_replacement<K: Owned + Copy, V: Owned + Copy>(
 
 inline fn Pool.remove_from(edit self, take holder: Holder<K, V>, ticket: Int) -> Winner<K, V> {
   position = holder.leaf.sums.holder(holder.offset)
-  winner = winner_at(holder.leaf, position)
+  winner = Winner { leaf: holder.leaf, position }
   weight = holder.leaf.sums.weight(position)
   @runs.remove(ticket - (holder.offset - holder.leaf.sums.start(position)), weight)
   @total_weight -= weight
   winner
 }
 
-fn winner_at<K: Owned, V: Owned>(leaf: Leaf<K, V>, position: Lane) -> Winner<K, V> {
-  leaf.prefetch_entry(position)
-  Winner { leaf, position }
-}
-
 fn move_to_picks<K: Owned + Copy, V: Owned + Copy>(
   edit winners: List<Winner<K, V>>,
   edit picks: List<Entry<K, V>>,
 ) {
+  for winner in winners { winner.leaf.prefetch_entry(winner.position) }
   picks.reserve(winners.size)
   for winner in winners { picks.push(winner.leaf.entry(winner.position)) }
   winners.clear()

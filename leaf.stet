@@ -13,21 +13,22 @@ import ./sums { CompactSums, Lane, lanes, max_items }
 
 const sample_count = 7
 
+// With keys of 8 bytes, the fields' order gives each row of lanes cache lines of its own.
 pub type Leaf<K: Owned, V: Owned> {
   pub readonly sums: CompactSums,
-  // For each position, the entry's cell, and a hash of its serial number.
-  cell_at: [u8; lanes],
-  tags: [u8; lanes],
+  pub readonly size: Size,
   // Each different key in order, and a bit for the first position that has it.
   keys: List<K>,
   first_positions: u64,
+  // The number of keys from one sample to the next.
+  stride: Size,
+  cells: Cells<Entry<K, V>>,
+  // For each position, the entry's cell, and a hash of its serial number.
+  cell_at: [u8; lanes],
+  tags: [u8; lanes],
   // Copies of all the keys if there are few, and otherwise of every eighth, with the last key
   // repeated after them. They save a search from loading the list, or at least most of it.
   samples: [K; sample_count]?,
-  cells: Cells<Entry<K, V>>,
-  pub readonly size: Size,
-  // The number of keys from one sample to the next.
-  stride: Size,
 }
 
 pub spec fn Leaf.entries(self) -> [Entry<K, V>] { range_list(0, @size).map(at => @entry(at)) }
@@ -67,6 +68,17 @@ pub fn Leaf.new() -> Leaf<K, V> {
 }
 
 pub fn Leaf.entry(self, at: Lane) -> read Entry<K, V> { @cells.at(@cell_at[at]) }
+
+pub fn Leaf.prefetch_for_draw(self) {
+  @sums.prefetch()
+  @cell_at.prefetch(0)
+  @cells.prefetch_blocks()
+}
+
+pub fn Leaf.prefetch_for_search(self) {
+  @sums.prefetch()
+  if @samples is some(samples) { samples.prefetch(0) }
+}
 
 pub fn Leaf.prefetch_entry(self, at: Lane) { @cells.prefetch(@cell_at[at]) }
 

@@ -51,6 +51,11 @@ internal fn within<K: Key + Ordered + Owned, V: Owned>(
   // Every search is taken as far as its leaf before any of them waits for one.
   searches = union(ranges).map(stretch => (tree.search(stretch.low), tree.search(stretch.high)))
   for (low, high) in searches {
+    low.prefetch_leaf()
+    high.prefetch_leaf()
+  }
+
+  for (low, high) in searches {
     low.prefetch_keys()
     high.prefetch_keys()
   }

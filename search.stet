@@ -10,7 +10,6 @@ pub data Place { path: i128, ticket: Weight }
 // A search for an edge that has got as far as the start of its leaf.
 pub type Search<K: Owned, V: Owned> { edge: Edge<K>, leaf: read Leaf<K, V>, start: Place }
 
-// Starts to load the edge's leaf, and doesn't wait for it.
 pub fn Branch.search<K: Ordered + Owned, V: Owned>(self, take edge: Edge<K>) -> Search<K, V> {
   var branch: read Branch<K, V> = self, path: i128 = 0, ticket = 0
   loop {
@@ -22,13 +21,12 @@ pub fn Branch.search<K: Ordered + Owned, V: Owned>(self, take edge: Edge<K>) -> 
         branch = branches[at]
         branch.prefetch_keys()
       }
-      :leaves(leaves) => {
-        leaves.prefetch(at)
-        return Search { edge, leaf: leaves[at], start: Place { path, ticket } }
-      }
+      :leaves(leaves) => return Search { edge, leaf: leaves[at], start: Place { path, ticket } }
     }
   }
 }
+
+pub fn Search.prefetch_leaf(self) { @leaf.prefetch_for_search() }
 
 pub fn Search.prefetch_keys<K: Ordered + Owned, V: Owned>(self) { @leaf.prefetch_keys(@edge) }
 
@@ -44,7 +42,6 @@ fn Branch.paths_per_child(self) -> i128 {
 // The leaf that holds a ticket, and the ticket's number within that leaf.
 pub data Holder<K: Owned, V: Owned> { leaf: read Leaf<K, V>, offset: Int }
 
-// Starts to load the leaf, and doesn't wait for it.
 pub fn Branch.leaf_with(self, ticket: Int) -> Holder<K, V> {
   var branch: read Branch<K, V> = self, offset = ticket
   loop {
@@ -52,10 +49,7 @@ pub fn Branch.leaf_with(self, ticket: Int) -> Holder<K, V> {
     offset -= branch.sums.start(at)
     match branch.children {
       :branches(branches) => branch = branches[at]
-      :leaves(leaves) => {
-        leaves.prefetch(at)
-        return Holder { leaf: leaves[at], offset }
-      }
+      :leaves(leaves) => return Holder { leaf: leaves[at], offset }
     }
   }
 }

@@ -87,6 +87,12 @@ pub spec fn CompactSums.is_valid(self, size: Int) -> Bool {
 
 pub fn CompactSums.new() -> CompactSums { CompactSums { narrow: [0; lanes], wide: none } }
 
+pub fn CompactSums.prefetch(self) {
+  @narrow.prefetch(0)
+  @narrow.prefetch(lanes / 2)
+  @narrow.prefetch(lanes)
+}
+
 pub fn CompactSums.total(self) -> Int { @start(max_items) }
 
 pub fn CompactSums.start(self, at: Lane) -> Int {
