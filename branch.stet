@@ -12,7 +12,7 @@ import ./leaf { Leaf }
 import ./sums { Lane, Sums, lanes, max_items }
 
 pub type Branch<K: Owned, V: Owned> {
-  pub readonly sums: Sums,
+  pub readonly sums: Sums<lanes>,
   // For each child but the first, an id that's after every entry in the children before it, and
   // isn't after any of its own. Most searches only need the key.
   keys: List<K>,
@@ -122,7 +122,7 @@ pub fn Branch.add<K: Ordered + Copy + Owned, V: Owned>(edit self, take entry: En
   is_last = @add_below(entry)
   if @size() < max_items { return }
 
-  var sums = Sums.new()
+  var sums = Sums<lanes>.new()
   sums.insert(0, @sums.total())
   child = replace(edit self, Branch { sums, keys: [], serials: [], children: :branches([]) })
   @children = :branches([child])

@@ -5,11 +5,15 @@
 // call takes logarithmic time however many there are.
 
 import ./entry { Weight }
-import ./sums { Lane, Sums, lanes, max_items }
+import ./sums { Lane, Sums }
+
+// Most pools have few runs, and each draw without replacement rewrites a whole node.
+const lanes = 16
+const max_items = lanes - 1
 
 // A node has either runs or parts, and its sums are of their lengths.
 pub type Runs {
-  sums: Sums,
+  sums: Sums<lanes>,
   size: Size,
   // For each run, the number that its first ticket has in the collection.
   origins: [Int; lanes],
@@ -24,10 +28,14 @@ pub fn Runs.new(start: Int, end: Int) -> Runs {
 }
 
 // Returns the number that a ticket has in the collection.
-pub fn Runs.origin_of(self, ticket: Int) -> Int {
-  at = @sums.holder(ticket)
-  offset = ticket - @sums.start(at)
-  if @parts.is_empty() { @origins[at] + offset } else { @parts[at].origin_of(offset) }
+pub inline fn Runs.origin_of(self, ticket: Int) -> Int {
+  var node: read Runs = self, offset = ticket
+  loop {
+    at = node.sums.holder(offset)
+    offset -= node.sums.start(at)
+    if node.parts.is_empty() { return node.origins[at] + offset }
+    node = node.parts[at]
+  }
 }
 
 // Leaves out `count` tickets from `first` on, which have to be in one run.
@@ -44,12 +52,12 @@ pub fn Runs.remove(edit self, first: Int, count: Weight) {
 fn Runs.remove_below(edit self, first: Int, count: Weight) {
   at = @sums.holder(first)
   offset = first - @sums.start(at)
-  @sums.add(at, -count)
   if @parts.is_empty() {
-    @divide(at, offset)
-    @origins.copy_items(at, at + 1, max_items - at)
-    @origins[at + 1] += offset + count
+    @sums.divide(at, offset, count)
+    @size += 1
+    insert_after(edit @origins, at, @origins[at] + offset + count)
   } else {
+    @sums.add(at, -count)
     @parts[at].remove_below(offset, count)
     if @parts[at].size == max_items { @split_part(at) }
   }
@@ -68,11 +76,16 @@ fn Runs.split_part(edit self, at: Lane) {
   rest.origins.copy_items(kept, 0, rest.size)
   part.size = kept
 
-  @divide(at, part.sums.total())
+  @sums.divide(at, part.sums.total())
+  @size += 1
   @parts.insert(at + 1, rest)
 }
 
-fn Runs.divide(edit self, at: Lane, length: Weight) {
-  @sums.divide(at, length)
-  @size += 1
+simd fn insert_after(edit origins: [Int; lanes], at: Lane, origin: Int) {
+  before = origins
+  for k in 0..lanes {
+    origins[k] = if k > at { before[max(k - 1, 0)] } else { before[k] }
+  }
+
+  origins[at + 1] = origin
 }

@@ -23,5 +23,5 @@ test "thousands of removals, at the front, the back or anywhere, behave like a l
     }
   }
 
-  expect runs.sums.total() == 0 and runs.depth() == 3
+  expect runs.sums.total() == 0 and runs.depth() == 4
 }

@@ -12,71 +12,86 @@ pub const max_items = lanes - 1
 
 pub type Lane = Int where 0 <= it < lanes
 
-// Each lane has the total weight of the items before it, which is its own item's first ticket.
-pub type Sums { starts: [Int; lanes] }
+// Each lane has the total weight of the items before it, which is its own item's first ticket. The
+// number of lanes is a power of two, up to 64.
+pub type Sums<n> { starts: [Int; n] }
 
 // The totals start at zero and never fall, and the lanes after the first `size` items add nothing.
-pub spec fn Sums.is_valid(self, size: Int) -> Bool {
-  0 <= size <= max_items and @starts[0] == 0 and @starts.is_sorted() and @starts[size] == @total()
+pub spec fn Sums.is_valid<n>(self, size: Int) -> Bool {
+  0 <= size < n and @starts[0] == 0 and @starts.is_sorted() and @starts[size] == @total()
 }
 
-pub fn Sums.new() -> Sums { Sums { starts: [0; lanes] } }
+pub fn Sums.new<n>() -> Sums<n> { Sums { starts: [0; n] } }
 
-pub fn Sums.total(self) -> Int { @starts[max_items] }
+pub fn Sums.total<n>(self) -> Int { @starts[n - 1] }
 
-pub fn Sums.start(self, at: Lane) -> Int { @starts[at] }
+pub fn Sums.start<n>(self, at: Lane) -> Int { @starts[at] }
 
-pub fn Sums.weight(self, at: Lane) -> Int { @starts[at + 1] - @starts[at] }
+pub fn Sums.weight<n>(self, at: Lane) -> Int { @starts[at + 1] - @starts[at] }
 
 // Returns the item that holds a ticket, which has to be below the total.
-pub simd fn Sums.holder(self, ticket: Int) -> Lane {
-  var count = 0
-  for k in 0..lanes { count += Int(@starts[k] <= ticket) }
-  count - 1
+pub inline fn Sums.holder<n>(self, ticket: Int) -> Lane {
+  var at = 0
+  for level in 0..6 {
+    next = at + (32 >> level)
+    if (32 >> level) < n {
+      at = if @starts[next] <= ticket { next } else { at }
+    }
+  }
+
+  at
 }
 
 // Changes one item's weight.
-pub simd fn Sums.add(edit self, at: Lane, change: Int) {
-  for k in 0..lanes {
+pub simd fn Sums.add<n>(edit self, at: Lane, change: Int) {
+  for k in 0..n {
     @starts[k] += if k > at { change } else { 0 }
   }
 }
 
 // Adds an item to a row that has room for it.
-pub simd fn Sums.insert(edit self, at: Lane, weight: Weight) {
-  var moved = [0; lanes]
-  for k in 1..lanes { moved[k] = @starts[k - 1] }
-  for k in 0..lanes {
-    @starts[k] = if k > at { moved[k] + weight } else { @starts[k] }
+pub simd fn Sums.insert<n>(edit self, at: Lane, weight: Weight) {
+  before = @starts
+  for k in 0..n {
+    @starts[k] = if k > at { before[max(k - 1, 0)] + weight } else { before[k] }
   }
 }
 
-pub fn Sums.remove(edit self, at: Lane) {
+pub fn Sums.remove<n>(edit self, at: Lane) {
   @add(at, -@weight(at))
   @join(at)
 }
 
-// Makes two items of one, of which the first gets `weight` and the second the rest.
-pub fn Sums.divide(edit self, at: Lane, weight: Weight) {
-  @starts.copy_items(at, at + 1, max_items - at)
-  @starts[at + 1] += weight
+// Makes two items of one. The first gets `kept`, and the second what's left after `dropped`.
+pub simd fn Sums.divide<n>(edit self, at: Lane, kept: Weight, dropped: Weight = 0) {
+  before = @starts
+  middle = before[at] + kept
+  for k in 0..n {
+    @starts[k] = if k <= at {
+      before[k]
+    } else if k == at + 1 {
+      middle
+    } else {
+      before[max(k - 1, 0)] - dropped
+    }
+  }
 }
 
 // Makes one item of this one and the next.
-pub fn Sums.join(edit self, at: Lane) { @starts.copy_items(at + 2, at + 1, max_items - 1 - at) }
+pub fn Sums.join<n>(edit self, at: Lane) { @starts.copy_items(at + 2, at + 1, n - 2 - at) }
 
 // Removes the items from `at` on, and returns them.
-pub fn Sums.split_off(edit self, at: Lane) -> Sums {
-  var rest = Sums.new()
+pub fn Sums.split_off<n>(edit self, at: Lane) -> Sums<n> {
+  var rest = Sums<n>.new()
   kept = @starts[at]
-  for k in 0..lanes { rest.starts[k] = @starts[min(at + k, max_items)] - kept }
+  for k in 0..n { rest.starts[k] = @starts[min(at + k, n - 1)] - kept }
   @starts[at..].fill(kept)
   rest
 }
 
 // Sums that take a quarter of the space while their total fits in 16 bits. Most of a tree's nodes
 // are leaves, so the size of theirs decides how much of it stays in the processor's cache.
-pub type CompactSums { narrow: [u16; lanes], wide: Box<Sums>? }
+pub type CompactSums { narrow: [u16; lanes], wide: Box<Sums<lanes>>? }
 
 const max_narrow_total = 0xffff
 
@@ -141,7 +156,7 @@ fn CompactSums.make_room(edit self, weight: Int) {
 }
 
 fn CompactSums.widen(edit self) {
-  var wide = Sums.new()
+  var wide = Sums<lanes>.new()
   for k in 0..lanes { wide.starts[k] = @narrow[k] }
   @wide = Box.of(wide)
 }
@@ -161,18 +176,16 @@ simd fn narrow_add(edit starts: [u16; lanes], at: Lane, change: Int) {
 }
 
 simd fn narrow_insert(edit starts: [u16; lanes], at: Lane, weight: u16) {
-  var moved = [u16(0); lanes]
-  for k in 1..lanes { moved[k] = starts[k - 1] }
+  before = starts
   for k in 0..lanes {
-    starts[k] = if u16(k) > u16(at) { moved[k] + weight } else { starts[k] }
+    starts[k] = if u16(k) > u16(at) { before[max(k - 1, 0)] + weight } else { before[k] }
   }
 }
 
 simd fn narrow_remove(edit starts: [u16; lanes], at: Lane) {
+  before = starts
   weight = starts[at + 1] - starts[at]
-  var moved = [starts[max_items]; lanes]
-  for k in 0..max_items { moved[k] = starts[k + 1] }
   for k in 0..lanes {
-    starts[k] = if u16(k) > u16(at) { moved[k] - weight } else { starts[k] }
+    starts[k] = if u16(k) > u16(at) { before[min(k + 1, max_items)] - weight } else { before[k] }
   }
 }

@@ -47,8 +47,8 @@ test "compact sums stay narrow until their total needs a 17th bit" {
   expect sums.total() == Int.max_value() and sums.holder(Int.max_value() - 1) == 1
 }
 
-fn sums_of(weights: [Int]) -> Sums {
-  var sums = Sums.new()
+fn sums_of(weights: [Int]) -> Sums<lanes> {
+  var sums = Sums<lanes>.new()
   for at, weight in weights { sums.insert(at, weight) }
   sums
 }
