@@ -119,7 +119,9 @@ inline fn Branch.child_with<K: Ordered + Owned, V: Owned>(self, id: Id<K>) -> La
 
 // Adds an entry to the tree whose root this is. Its serial number has to be the highest yet.
 pub fn Branch.add<K: Ordered + Copy + Owned, V: Owned>(edit self, take entry: Entry<K, V>) {
-  is_last = @add_below(entry)
+  // A log's entries nearly always go last, and then there's nothing to search for.
+  is_last = @last_leaf().would_end_with(entry.key)
+  @add_below(entry, is_last)
   if @size() < max_items { return }
 
   var sums = Sums<lanes>.new()
@@ -129,21 +131,29 @@ pub fn Branch.add<K: Ordered + Copy + Owned, V: Owned>(edit self, take entry: En
   @split_child(0, is_last)
 }
 
-// Returns whether the entry went after all the others.
+fn Branch.last_leaf(self) -> read Leaf<K, V> {
+  var branch: read Branch<K, V> = self
+  loop {
+    match branch.children {
+      :branches(branches) => branch = branches[branches.size - 1]
+      :leaves(leaves) => return leaves[leaves.size - 1]
+    }
+  }
+}
+
 fn Branch.add_below<K: Ordered + Copy + Owned, V: Owned>(
   edit self,
   take entry: Entry<K, V>,
-) -> Bool {
-  at = @child_after(entry.key)
+  is_last: Bool,
+) {
+  at = if is_last { @size() - 1 } else { @child_after(entry.key) }
   @sums.add(at, entry.weight)
-  is_last_in_child = match edit @children {
-    :leaves(leaves) => leaves[at].add(entry) == leaves[at].size - 1
-    :branches(branches) => branches[at].add_below(entry)
+  match edit @children {
+    :leaves(leaves) => if is_last { leaves[at].push(entry) } else { leaves[at].add(entry) }
+    :branches(branches) => branches[at].add_below(entry, is_last)
   }
 
-  is_last = is_last_in_child & (at == @size() - 1)
   if @child_size(at) == max_items { @split_child(at, is_last) }
-  is_last
 }
 
 // Entries that come in order, as a log's do, would never fill the first half of an even split. So

@@ -141,12 +141,31 @@ fn Leaf.position_after_keys(self, count: Size) -> Lane {
   nth_set_bit(@first_positions | (u64(1) << @size), count)
 }
 
-// Adds an entry after any others that have its key, and returns its position. There has to be room.
-pub fn Leaf.add<K: Ordered + Copy + Owned, V: Owned>(edit self, take entry: Entry<K, V>) -> Lane {
+// Whether a new entry with this key would come after all the others.
+pub fn Leaf.would_end_with<K: Ordered + Owned, V: Owned>(self, key: K) -> Bool {
+  @keys.is_empty() or @keys[@keys.size - 1] <= key
+}
+
+// Adds an entry that comes after all the others.
+pub fn Leaf.push<K: Equal + Copy + Owned, V: Owned>(edit self, take entry: Entry<K, V>) {
+  @insert(@size, @keys.size, entry)
+}
+
+// Adds an entry after any others that have its key.
+pub fn Leaf.add<K: Ordered + Copy + Owned, V: Owned>(edit self, take entry: Entry<K, V>) {
+  key_count = @count_keys_before(:after(entry.key))
+  @insert(@position_after_keys(key_count), key_count, entry)
+}
+
+// `key_count` is the number of different keys before the position.
+inline fn Leaf.insert<K: Equal + Copy + Owned, V: Owned>(
+  edit self,
+  at: Lane,
+  key_count: Size,
+  take entry: Entry<K, V>,
+) {
   require @size < max_items
 
-  key_count = @count_keys_before(:after(entry.key))
-  at = @position_after_keys(key_count)
   is_first = key_count == 0 or @key(key_count - 1) != entry.key
   if is_first {
     @keys.insert(key_count, entry.key)
@@ -159,7 +178,6 @@ pub fn Leaf.add<K: Ordered + Copy + Owned, V: Owned>(edit self, take entry: Entr
   insert_byte(edit @tags, at, tag_of(entry.serial))
   insert_byte(edit @cell_at, at, u8(@cells.add(entry)))
   @size += 1
-  at
 }
 
 pub fn Leaf.remove<K: Copy + Owned, V: Owned>(edit self, at: Lane) -> Entry<K, V> {
@@ -237,7 +255,7 @@ pub fn Leaf.split_off<K: Ordered + Copy + Owned, V: Owned>(edit self, at: Lane) 
 
 // Adds the entries of the leaf that comes next. There has to be room.
 pub fn Leaf.append<K: Ordered + Copy + Owned, V: Owned>(edit self, take next: Leaf<K, V>) {
-  while next.size > 0 { _ = @add(next.remove(0)) }
+  while next.size > 0 { @push(next.remove(0)) }
 }
 
 // The multiplication keeps serial numbers that are a power of two apart from sharing a tag.

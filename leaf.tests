@@ -64,7 +64,8 @@ fn add_to_both(
 ) {
   entry = Entry<Int, Text> { key, value: "entry {serial}", weight, serial }
   at = model.count(other => other.key <= key)
-  expect leaf.add(entry) == at
+  expect leaf.would_end_with(key) == (at == model.size)
+  if at == model.size and serial % 2 == 0 { leaf.push(entry) } else { leaf.add(entry) }
   model.insert(at, entry)
 }
 
