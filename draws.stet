@@ -7,9 +7,6 @@ part of pool
 
 const batch_size = 128
 
-// The number of draws without replacement whose leaves are guessed together.
-const guess_count = 8
-
 type Winner<K: Owned, V: Owned> { leaf: read Leaf<K, V>, position: Lane }
 
 internal fn Pool.draw_with_replacement<K: Owned + Copy, V: Owned + Copy>(
@@ -24,8 +21,12 @@ internal fn Pool.draw_with_replacement<K: Owned + Copy, V: Owned + Copy>(
   winners.reserve(min(count, batch_size))
   while picks.size < count {
     holders.clear()
-    for _ in 0..min(count - picks.size, batch_size) {
-      holders.push(@tree.leaf_with(@runs.origin_of(rng.below(@total_weight))))
+    size = min(count - picks.size, batch_size)
+    while holders.size < size {
+      var origins = [0; group_size]
+      edit group = origins[..min(size - holders.size, group_size)]
+      for edit origin in group { origin = @runs.origin_of(rng.below(@total_weight)) }
+      @tree.leaves_with(group, edit holders)
     }
 
     for holder in holders { holder.leaf.prefetch_for_draw() }
@@ -47,21 +48,21 @@ internal fn Pool.draw_without_replacement<K: Owned + Copy, V: Owned + Copy>(
   edit rng: Rng,
 ) -> List<Entry<K, V>> {
   var picks = List<Entry<K, V>>()
-  var guesses = List<(read Leaf<K, V>, Int)>()
+  var guesses = List<Holder<K, V>>()
   var winners = List<Winner<K, V>>()
-  guesses.reserve(min(count, guess_count))
+  guesses.reserve(min(count, group_size))
   winners.reserve(min(count, batch_size))
   while picks.size + winners.size < count and @total_weight > 0 {
     var ahead = copy rng
     guesses.clear()
-    for _ in 0..min(count - picks.size - winners.size, guess_count) {
-      origin = @runs.origin_of(ahead.below(@total_weight))
-      holder = @tree.leaf_with(origin)
-      guesses.push((holder.leaf, origin - holder.offset))
-    }
-
-    for (leaf, _) in guesses { leaf.prefetch_for_draw() }
-    for (leaf, start) in guesses {
+    var origins = [0; group_size]
+    edit group = origins[..min(count - picks.size - winners.size, group_size)]
+    for edit origin in group { origin = @runs.origin_of(ahead.below(@total_weight)) }
+    @tree.leaves_with(group, edit guesses)
+    for guess in guesses { guess.leaf.prefetch_for_draw() }
+    for n, guess in guesses {
+      leaf = guess.leaf
+      start = origins[n] - guess.offset
       if @total_weight == 0 { break }
       ticket = rng.below(@total_weight)
       origin = @runs.origin_of(ticket)

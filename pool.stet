@@ -6,7 +6,7 @@
 part draws
 
 import random { Rng }
-import ./branch { Branch, Holder, Place }
+import ./branch { Branch, Holder, Place, group_size }
 import ./edge { union }
 import ./entry { Entry, Weight }
 import ./leaf { Leaf }
@@ -61,7 +61,8 @@ internal fn within<K: Key + Ordered + Owned, V: Owned>(
   }
 
   spans = searches.map(((low, high)) => Span { start: low.finish(), end: high.finish() })
-  var runs = Runs.new(0, tree.sums.total()), total_weight = 0, end = 0
+  var end = spans.first()?.start.ticket else 0
+  var runs = Runs.new(end, tree.sums.total()), total_weight = 0
   for span in spans {
     runs.remove(total_weight, span.start.ticket - end)
     total_weight += span.end.ticket - span.start.ticket

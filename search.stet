@@ -54,6 +54,35 @@ pub fn Branch.leaf_with(self, ticket: Int) -> Holder<K, V> {
   }
 }
 
+// The number of tickets that go down the tree side by side.
+pub const group_size = 8
+
+// Does what `leaf_with` does for each of a few tickets. They go down a level at a time, so that
+// their waits for a branch overlap.
+pub inline fn Branch.leaves_with(self, tickets: [Int], edit out: List<Holder<K, V>>) {
+  from self
+  require 0 < tickets.size <= group_size
+
+  var branches: [read Branch<K, V>; group_size] = [self; group_size], offsets = [0; group_size]
+  for n, ticket in tickets { offsets[n] = ticket }
+  while branches[0].children is :branches(_) {
+    for n in 0..tickets.size {
+      branch = branches[n]
+      :branches(children) = branch.children else panic("all the leaves are at the same depth")
+      at = branch.sums.holder(offsets[n])
+      offsets[n] -= branch.sums.start(at)
+      branches[n] = children[at]
+    }
+  }
+
+  for n in 0..tickets.size {
+    branch = branches[n]
+    :leaves(leaves) = branch.children else panic("all the leaves are at the same depth")
+    at = branch.sums.holder(offsets[n])
+    out.push(Holder { leaf: leaves[at], offset: offsets[n] - branch.sums.start(at) })
+  }
+}
+
 pub fn Branch.first_after<K: Ordered + Owned, V: Owned>(self, edge: Edge<K>) -> read Entry<K, V>? {
   from self
 
