@@ -262,6 +262,7 @@ fn Branch.merge_around<K: Ordered + Copy + Owned, V: Owned>(edit self, child: La
       return
     }
 
+    // allow(may-not-terminate): Each merge leaves one child fewer, and only recurses a level down.
     @merge_with_next(at)
   }
 }

@@ -4,7 +4,6 @@
 // rest of a call. So they stay in the cells that they were put in, and a small index has all that a
 // search needs. An entry's *position* is its place in the order.
 
-import arrays
 import masks
 import ./cells { Cells }
 import ./edge { Edge }
@@ -69,6 +68,9 @@ pub fn Leaf.new() -> Leaf<K, V> {
 
 pub fn Leaf.entry(self, at: Lane) -> read Entry<K, V> { @cells.at(@cell_at[at]) }
 
+// A caller with many leaves to visit starts to load them all first, in a loop that does nothing
+// else. A prefetch that misses the TLB holds up the code behind it, so those that are far apart
+// don't overlap.
 pub fn Leaf.prefetch_for_draw(self) {
   @sums.prefetch()
   @cell_at.prefetch(0)
@@ -82,6 +84,7 @@ pub fn Leaf.prefetch_for_search(self) {
 
 pub fn Leaf.prefetch_entry(self, at: Lane) { @cells.prefetch(@cell_at[at]) }
 
+// Only loads the entries whose tags match, which is seldom more than the one.
 pub fn Leaf.position_of<K: Equal + Owned, V: Owned>(self, id: Id<K>) -> Lane? {
   var matches = lanes_with(@tags, tag_of(id.serial)) & lanes_below(@size)
   while matches != 0 {
@@ -130,9 +133,10 @@ fn Leaf.resample<K: Copy + Owned, V: Owned>(edit self) {
 
 fn Leaf.sampled_keys<K: Copy + Owned, V: Owned>(self) -> [K; sample_count]? {
   if @keys.is_empty() { return none }
-  samples: [K; sample_count] = arrays.filled_by(n => @keys[min((n + 1) * @stride, @keys.size) - 1])
-  samples
+  some([@sample(0), @sample(1), @sample(2), @sample(3), @sample(4), @sample(5), @sample(6)])
 }
+
+fn Leaf.sample(self, number: Size) -> read K { @keys[min((number + 1) * @stride, @keys.size) - 1] }
 
 // Whether the entry is the leaf's first with its key.
 fn Leaf.is_first(self, at: Lane) -> Bool { (@first_positions >> at) & 1 == 1 }
@@ -183,7 +187,6 @@ inline fn Leaf.insert<K: Equal + Copy + Owned, V: Owned>(
 pub fn Leaf.remove<K: Copy + Owned, V: Owned>(edit self, at: Lane) -> Entry<K, V> {
   require at < @size
 
-  // If it's the first with its key, then the next position is a first whichever key that has.
   last = @size - 1
   earlier = @first_positions & lanes_below(at)
   is_first = @is_first(at)
@@ -193,6 +196,7 @@ pub fn Leaf.remove<K: Copy + Owned, V: Owned>(edit self, at: Lane) -> Entry<K, V
     @resample()
   }
 
+  // If it was the first with its key, then the next entry becomes a first, if it wasn't one.
   later = (@first_positions >> (at + 1)) | u64(is_first)
   @first_positions = (earlier | (later << at)) & lanes_below(last)
 
@@ -277,17 +281,16 @@ simd fn nth_set_bit(bits: u64, n: Size) -> Lane {
 simd fn lanes_with(row: [u8; lanes], byte: u8) -> u64 { masks.bitmask_x64(k => row[k] == byte) }
 
 simd fn insert_byte(edit row: [u8; lanes], at: Lane, byte: u8) {
-  var moved = [u8(0); lanes]
-  for k in 1..lanes { moved[k] = row[k - 1] }
+  before = row
   for k in 0..lanes {
-    row[k] = if u8(k) < u8(at) { row[k] } else if u8(k) == u8(at) { byte } else { moved[k] }
+    moved = if u8(k) == u8(at) { byte } else { before[max(k - 1, 0)] }
+    row[k] = if u8(k) < u8(at) { before[k] } else { moved }
   }
 }
 
 simd fn remove_byte(edit row: [u8; lanes], at: Lane) {
-  var moved = [u8(0); lanes]
-  for k in 0..max_items { moved[k] = row[k + 1] }
+  before = row
   for k in 0..lanes {
-    row[k] = if u8(k) < u8(at) { row[k] } else { moved[k] }
+    row[k] = if u8(k) < u8(at) { before[k] } else { before[min(k + 1, max_items)] }
   }
 }

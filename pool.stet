@@ -1,7 +1,9 @@
 // The entries that a query may pick.
 //
-// The subtrees that a range covers are next to each other, so their tickets are all in a row. A
-// pool only keeps where those rows begin and end, and a draw goes down the collection's own tree.
+// The paths to a range's two ends break it into a few subtrees, which are those that lie between
+// the paths. They're next to each other, so their tickets are all in a row, and the subtotals along
+// the paths say where that row begins and ends. A pool only keeps that much. Each draw then follows
+// the tree's own subtotals to one of those subtrees, and down it.
 
 part draws
 
@@ -20,7 +22,7 @@ pub type Pool<K: Owned, V: Owned> {
   tree: read Branch<K, V>,
   // The union of the ranges, in order.
   spans: List<Span>,
-  // The spans' tickets, apart from those of the winners that have been removed.
+  // The first `total_weight` of these are the spans' tickets, less those of any removed winners.
   runs: Runs,
 }
 

@@ -1,7 +1,7 @@
 // The running totals of a row of weights, as one node of a tree keeps them.
 //
-// A row has a fixed number of lanes, so each call is a few vector instructions and has no branch to
-// mispredict. The lanes that aren't in use count as items of weight zero.
+// A row has a fixed number of lanes, so a search or an edit has no branch to mispredict, and an
+// edit takes a few vector instructions. The lanes that aren't in use count as items of weight zero.
 
 import ./entry { Weight }
 
@@ -102,6 +102,7 @@ pub spec fn CompactSums.is_valid(self, size: Int) -> Bool {
 
 pub fn CompactSums.new() -> CompactSums { CompactSums { narrow: [0; lanes], wide: none } }
 
+// The last of these is past the array, for the cache line that has `wide`.
 pub fn CompactSums.prefetch(self) {
   @narrow.prefetch(0)
   @narrow.prefetch(lanes / 2)
