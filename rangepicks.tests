@@ -180,3 +180,12 @@ test "removing a winner from one pool leaves it in another" {
   expect names(first.entries()) == "cap jug lamp desk" and first.total_weight == 28
   expect names(second.entries()) == "pen cap jug lamp desk" and second.total_weight == 29
 }
+
+unique type Voucher { number: Int }
+
+test "values that can't be copied are kept, drawn and given back" {
+  var vouchers = Collection<Int, Voucher>.new()
+  ids = List.filled_by(200, number => vouchers.add(-number, Voucher { number }, 1))
+  expect vouchers.within([Range.at_least(-70)]).winner(1).value.number == 69
+  for number, id in ids { expect vouchers.remove(id)?.value.number == number }
+}

@@ -1,7 +1,7 @@
 // Runs the package on a million entries. If any call visited the entries in its ranges, or drew
 // again after a repeat, this would take hours and not seconds.
 
-import random
+import random { Rng }
 import rangepicks { Collection, Range }
 
 const size = 1_000_000
@@ -38,4 +38,20 @@ fn main() {
   }
 
   check(log.within([Range.all()]).total_weight == 0, "only entries of weight zero are left")
+  fill_to_the_limit(edit log, edit rng)
+}
+
+// The total reaches the largest Int, and every subtotal above the heavy entry comes close to it.
+fn fill_to_the_limit(edit log: Collection<Int, Int>, edit rng: Rng) {
+  for n in 0..1000 { _ = log.add(n * 499, n, 1) }
+  heavy = log.add(size / 4, -1, Int.max_value() - 1000)
+  for n in 0..10_000 { _ = log.add(size / 4 - 50 + n % 100, n, 0) }
+
+  all = log.pick_without_replacement([Range.all()], size, edit rng)
+  check(all.total_weight == Int.max_value() and all.entries.size == 1001, "the total fits exactly")
+  for pick in all.entries[1..] { _ = log.remove(pick.id()) }
+  check(
+    log.set_weight(heavy, Int.max_value()) == Int.max_value() - 1000,
+    "one entry can have it all",
+  )
 }
