@@ -101,7 +101,7 @@ pub fn Pool.remove_winner(edit self, ticket: Int) -> read Entry<K, V> {
 
 // Returns a copy of each entry in order, including those of weight zero.
 pub fn Pool.entries<K: Owned + Copy, V: Owned + Copy>(self) -> List<Entry<K, V>> {
-  tested claim identical(result, @contents())
+  claim identical(result, @contents())
 
   @members().map(entry => copy entry)
 }

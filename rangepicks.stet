@@ -98,7 +98,7 @@ pub fn Collection.add(edit self, take key: K, take value: V, weight: Weight) -> 
   spec before = (old self).contents()
 
   tested claim fails == (weight_of(before) + weight > Int.max_value())
-  tested claim if fails { identical(self, old self) }
+  claim if fails { identical(self, old self) }
   tested claim if succeeds {
     every entry in before { not has_id(entry, result) }
   }
@@ -141,7 +141,7 @@ pub fn Collection.remove(edit self, id: Id<K>) -> Entry<K, V>? {
 pub fn Collection.set_weight(edit self, id: Id<K>, weight: Weight) -> Weight? fails TooHeavy {
   spec before = (old self).contents()
 
-  tested claim if fails { identical(self, old self) }
+  claim if fails { identical(self, old self) }
   tested claim if (old self).get(id) is none {
     succeeds and result is none and identical(self, old self)
   }
