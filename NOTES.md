@@ -3,6 +3,7 @@
 ## Open questions
 - **May two entries have the same key?** SPEC.md doesn't say. Its products can share a price and its events a time, so they may, and adding an entry never replaces another.
 - **What if more picks without replacement are asked for than there are entries to pick?** The answer is all of them, as a catalog that wants five products and has three would show three.
+- **Does a query have to list its subtrees?** SPEC.md says that it breaks each query into a few subtrees and divides the draws among them. A range's subtrees are next to each other, so a query only keeps where they begin and end, and the subtotals send each draw to one of them.
 
 ## Rules that must always hold
 1. Every pick lies inside the ranges that I asked for.

@@ -65,24 +65,35 @@ A `Pool` lets you draw one entry at a time, use your own random numbers, or pick
 ```
 
 ## How it works
-The entries are in a balanced tree that keeps each subtree's weight (tree.stet). A query sends all of its ranges down the tree together (span.stet), and joins the subtrees that lie wholly inside them into a pool (pool.stet). Each draw then follows the subtotals down to one subtree and one entry. A draw without replacement lowers the pool's own copies of the subtotals on its path.
+The entries are in a balanced tree with up to 62 children or entries to a node, and each node keeps the running totals of their weights (branch.stet, leaf.stet and sums.stet).
 
-With n entries, an edit takes O(log n) time, and k picks from r ranges take O((r + k) log n), however uneven the weights are. These times are from bench/main.stet, with Int keys and values, where an entry takes about 80 bytes.
+A query joins its overlapping ranges (edge.stet), and follows the path to each of their ends (search.stet). The few subtrees between two such paths hold one unbroken run of tickets, so a pool only keeps those runs (pool.stet and runs.stet). Each draw follows the subtotals down to one of the subtrees, and then to one entry. A draw without replacement cuts its winner's tickets out of the pool's runs. Draws are made in batches, so that their waits for memory overlap (draws.stet).
+
+With n entries, an edit takes O(log n) time. Once its r ranges are sorted, a query for k picks takes O((r + k) log n), however uneven the weights are. These times are from bench/main.stet on a busy machine, with Int keys and values. There an entry takes about 70 bytes, and even the smallest collection takes over 1 KB.
 
 | Entries | `add` | 5 picks without replacement | 100 picks with replacement | 100 without |
 |-:|-:|-:|-:|-:|
-| 1,000 | 0.4 µs | 3 µs | 10 µs | 21 µs |
-| 1,000,000 | 2 µs | 15 µs | 140 µs | 190 µs |
+| 1,000 | 0.2 µs | 0.6 µs | 3 µs | 9 µs |
+| 1,000,000 | 0.6 µs | 2 µs | 11 µs | 20 µs |
+
+bench/load.stet runs a catalog and a log of a million entries each, with 6.5 million picks, in about 3 s and 108 MB. bench/unusual.stet times tiny collections, texts as keys and huge weights.
 
 ## What's proved
+- Each kind of `Range` has just the keys that its name says, for Int keys (proved.stet).
+- In a plain list, an entry holds exactly as many tickets as its weight (tickets.stet). That the package draws as such a list does is only tested.
+- An `add` or a `set_weight` that's refused changes nothing. That's checked for Int keys with Int values, and for Decimal, Moment and Text keys with Text values.
+
+The compiler ensures that queries leave the collection unchanged, since they can only read it.
+
+## What's only tested
+These are `tested claim`s in rangepicks.stet and pool.stet, which are checked on a sample of the tests' calls. They haven't been proved since the tree was rewritten for speed.
 - Every pick is one of the collection's entries, lies inside a requested range, and has a weight above zero.
 - A query's pool and total weight are those of exactly the entries in its ranges, each counted once.
-- Each pick is the holder of the ticket that the generator drew, and an entry holds exactly as many of the eligible tickets as its weight (tickets.stet). So its chance is its weight over the total, if the generator is fair.
-- Picks without replacement never repeat an entry. Both kinds return as many picks as the table says.
-- An edit adds, removes or changes just the one entry. It's refused only if the total wouldn't fit, and then changes nothing.
-- The tree stays balanced, and a draw goes down at most three levels for each bit of the collection's size.
-- No subtotal overflows, and both kinds of pick end without a panic, given enough stack and memory.
+- Each pick is the holder of the ticket that the generator drew. So its chance is its weight over the total, if the generator is fair.
+- Picks without replacement never repeat an entry. Both kinds return as many picks as the table says, and neither panics.
+- An edit adds, removes or changes just the one entry, and is refused only if the total wouldn't fit.
+- The tree stays balanced with the right subtotals, and is at most three levels deep for each bit of the collection's size.
 
-The proofs are checked for Int keys with Int values, and for Decimal, Moment and Text keys with Text values (proved.stet). The compiler ensures that queries leave the collection unchanged, since they can only read it.
+The tests also compare the package with a plain list (tests/), count how often real draws come up, and check that bench/load.stet gives the answers that it did before the rewrite (test/load.sh). Running times are only measured (test/large.stet).
 
-A negative weight or count, or a ticket outside the pool, is the caller's mistake, and is checked at run time with a panic. Running times, including the time to break up the ranges, are only measured (test/large.stet). The tests also compare the package with a plain list, and count how often real draws come up.
+A negative weight or count, or a ticket outside the pool, is the caller's mistake, and is checked at run time with a panic.
