@@ -26,7 +26,7 @@ const half = max_items / 2
 
 // Returns an empty tree, which is the only one that has an empty leaf.
 pub fn Branch.new() -> Branch<K, V> {
-  Branch { sums: Sums.new(), keys: [], serials: [], children: :leaves([Leaf.new()]) }
+  Branch { sums: Sums.single(0), keys: [], serials: [], children: :leaves([Leaf.new()]) }
 }
 
 // The number of children.
@@ -51,7 +51,7 @@ pub spec fn Branch.is_valid<K: Ordered + Copy + Owned, V: Owned>(self) -> Bool {
   are_children_valid
     and @serials.size == @keys.size
     and @size() < max_items
-    and @sums.is_valid(@size())
+    and @sums.start(@size()) == @sums.total()
     and (every at in 0..@size() {
       @child_size(at) < max_items and @sums.weight(at) == weight_of(@child_entries(at))
     })
@@ -124,8 +124,7 @@ pub fn Branch.add<K: Ordered + Copy + Owned, V: Owned>(edit self, take entry: En
   @add_below(entry, is_last)
   if @size() < max_items { return }
 
-  var sums = Sums<lanes>.new()
-  sums.insert(0, @sums.total())
+  sums = Sums<lanes>.single(@sums.total())
   child = replace(edit self, Branch { sums, keys: [], serials: [], children: :branches([]) })
   @children = :branches([child])
   @split_child(0, is_last)

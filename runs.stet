@@ -22,9 +22,7 @@ pub type Runs {
 
 // Returns the collection's tickets from `start` up to but not including `end`.
 pub fn Runs.new(start: Int, end: Int) -> Runs {
-  var runs = Runs { sums: Sums.new(), size: 1, origins: [start; lanes], parts: [] }
-  runs.sums.add(0, end - start)
-  runs
+  Runs { sums: Sums.single(end - start), size: 1, origins: [start; lanes], parts: [] }
 }
 
 // Returns the number that a ticket has in the collection.

@@ -14,23 +14,74 @@ pub type Lane = Int where 0 <= it < lanes
 
 // Each lane has the total weight of the items before it, which is its own item's first ticket. The
 // number of lanes is a power of two, up to 64.
-pub type Sums<n> { starts: [Int; n] }
+pub type Sums<n> { pub readonly starts: [Int; n], pub readonly weights: ProofOnly<List<Int>> }
+  claim are_totals(@starts, @weights)
 
-// The totals start at zero and never fall, and the lanes after the first `size` items add nothing.
-pub spec fn Sums.is_valid<n>(self, size: Int) -> Bool {
-  0 <= size < n and @starts[0] == 0 and @starts.is_sorted() and @starts[size] == @total()
+spec fn are_totals(starts: [Int], weights: [Int]) -> Bool {
+  weights.size < starts.size
+    and starts[0] == 0
+    and (every weight in weights { weight >= 0 })
+    and (every k in 0..weights.size { starts[k + 1] == starts[k] + weights[k] })
+    and every k in weights.size..starts.size { starts[k] == starts[weights.size] }
 }
 
-pub fn Sums.new<n>() -> Sums<n> { Sums { starts: [0; n] } }
+proof fn totals_never_fall(starts: [Int], weights: [Int]) {
+  require are_totals(starts, weights)
+  claim every j in 0..starts.size {
+    every i in 0..=j { 0 <= starts[i] <= starts[j] }
+  }
+}
 
-pub fn Sums.total<n>(self) -> Int { @starts[n - 1] }
+proof fn total_is_sum(starts: [Int], weights: [Int], at: Int) {
+  require are_totals(starts, weights), 0 <= at <= weights.size
+  claim starts[at] == weights[..at].sum()
+  decreases at
 
-pub fn Sums.start<n>(self, at: Lane) -> Int { @starts[at] }
+  if at > 0 { total_is_sum(starts, weights, at - 1) }
+}
 
-pub fn Sums.weight<n>(self, at: Lane) -> Int { @starts[at + 1] - @starts[at] }
+pub fn Sums.new<n>() -> Sums<n> {
+  claim result.weights.size == 0
 
-// Returns the item that holds a ticket, which has to be below the total.
-pub inline fn Sums.holder<n>(self, ticket: Int) -> Lane {
+  Sums { starts: [0; n], weights: proof_only([]) }
+}
+
+// Returns a row of one item.
+pub fn Sums.single<n>(weight: Weight) -> Sums<n> {
+  require n > 1
+  claim result.weights == [weight]
+
+  var starts = [Int(weight); n]
+  starts[0] = 0
+  Sums { starts, weights: proof_only([weight]) }
+}
+
+pub fn Sums.total<n>(self) -> Int {
+  claim result == @weights.sum() and result >= 0
+
+  proof total_is_sum(@starts, @weights, @weights.size)
+  @starts[n - 1]
+}
+
+pub fn Sums.start<n>(self, at: Lane) -> Int {
+  claim if at <= @weights.size { result == @weights[..at].sum() }
+
+  proof if at <= @weights.size { total_is_sum(@starts, @weights, at) }
+  @starts[at]
+}
+
+pub fn Sums.weight<n>(self, at: Lane) -> Int {
+  claim if at < @weights.size { result == @weights[at] }
+
+  @starts[at + 1] - @starts[at]
+}
+
+// Returns the item that holds a ticket.
+internal inline fn Sums.holder<n>(self, ticket: Int) -> Lane {
+  proved require 0 <= ticket < @total()
+  claim result < @weights.size and @starts[result] <= ticket < @starts[result + 1]
+  claim never panics
+
   var at = 0
   for level in 0..6 {
     next = at + (32 >> level)
@@ -43,27 +94,70 @@ pub inline fn Sums.holder<n>(self, ticket: Int) -> Lane {
 }
 
 // Changes one item's weight.
-pub simd fn Sums.add<n>(edit self, at: Lane, change: Int) {
+internal simd fn Sums.add<n>(edit self, at: Lane, change: Int) {
+  spec weights = old @weights
+
+  proved require at < weights.size and weights[at] + change >= 0
+  proved require weights.sum() + change <= Int.max_value()
+  claim @weights == weights.with_item_at(at, weights[at] + change)
+  claim every k in 0..n {
+    @starts[k] == (old @starts)[k] + if k > at { change } else { 0 }
+  }
+
+  claim never panics
+
+  proof totals_never_fall(@starts, weights)
+  proof total_is_sum(@starts, weights, weights.size)
   for k in 0..n {
     @starts[k] += if k > at { change } else { 0 }
   }
+
+  @weights = proof_only(weights.with_item_at(at, weights[at] + change))
 }
 
-// Adds an item to a row that has room for it.
-pub simd fn Sums.insert<n>(edit self, at: Lane, weight: Weight) {
+internal simd fn Sums.insert<n>(edit self, at: Lane, weight: Weight) {
+  spec weights = old @weights
+
+  proved require at <= weights.size < n - 1 and weights.sum() + weight <= Int.max_value()
+  claim @weights == weights[..at] + [weight] + weights[at..]
+  claim never panics
+
+  proof totals_never_fall(@starts, weights)
+  proof total_is_sum(@starts, weights, weights.size)
   before = @starts
   for k in 0..n {
     @starts[k] = if k > at { before[max(k - 1, 0)] + weight } else { before[k] }
   }
+
+  @weights = proof_only(weights[..at] + [weight] + weights[at..])
 }
 
-pub fn Sums.remove<n>(edit self, at: Lane) {
+internal fn Sums.remove<n>(edit self, at: Lane) {
+  proved require at < @weights.size
+  claim @weights == (old @weights).without(at)
+  claim never panics
+
+  prove @weights[at] >= 0
+  proof total_is_sum(@starts, @weights, @weights.size)
+  prove @weights.sum() == @starts[n - 1]
   @add(at, -@weight(at))
-  @join(at)
+  @starts.copy_items(at + 2, at + 1, n - 2 - at)
+  @weights = proof_only(@weights.without(at))
 }
 
 // Makes two items of one. The first gets `kept`, and the second what's left after `dropped`.
-pub simd fn Sums.divide<n>(edit self, at: Lane, kept: Weight, dropped: Weight = 0) {
+internal simd fn Sums.divide<n>(edit self, at: Lane, kept: Weight, dropped: Weight = 0) {
+  spec weights = old @weights
+  spec divided = weights[..at] + [kept, weights[at] - kept - dropped] + weights[at + 1..]
+
+  proved require at < weights.size < n - 1 and kept + dropped <= weights[at]
+  claim @weights == divided
+  claim every k in 0..=at { @starts[k] == (old @starts)[k] }
+  claim @starts[at + 1] == @starts[at] + kept
+  claim every k in at + 2..n { @starts[k] == (old @starts)[k - 1] - dropped }
+  claim never panics
+
+  proof totals_never_fall(@starts, weights)
   before = @starts
   middle = before[at] + kept
   for k in 0..n {
@@ -75,32 +169,57 @@ pub simd fn Sums.divide<n>(edit self, at: Lane, kept: Weight, dropped: Weight = 
       before[max(k - 1, 0)] - dropped
     }
   }
+
+  @weights = proof_only(divided)
 }
 
 // Makes one item of this one and the next.
-pub fn Sums.join<n>(edit self, at: Lane) { @starts.copy_items(at + 2, at + 1, n - 2 - at) }
+internal fn Sums.join<n>(edit self, at: Lane) {
+  spec weights = old @weights
+  spec joined = weights[..at] + [weights[at] + weights[at + 1]] + weights[at + 2..]
+
+  proved require at + 1 < weights.size
+  claim @weights == joined
+  claim never panics
+
+  proof totals_never_fall(@starts, weights)
+  @starts.copy_items(at + 2, at + 1, n - 2 - at)
+  @weights = proof_only(joined)
+}
 
 // Removes the items from `at` on, and returns them.
-pub fn Sums.split_off<n>(edit self, at: Lane) -> Sums<n> {
-  var rest = Sums<n>.new()
+internal fn Sums.split_off<n>(edit self, at: Lane) -> Sums<n> {
+  spec weights = old @weights
+
+  proved require at <= weights.size
+  claim @weights == weights[..at] and result.weights == weights[at..]
+  claim never panics
+
+  proof totals_never_fall(@starts, weights)
+  var rest = [0; n]
   kept = @starts[at]
-  for k in 0..n { rest.starts[k] = @starts[min(at + k, n - 1)] - kept }
+  for k in 0..n { rest[k] = @starts[min(at + k, n - 1)] - kept }
   @starts[at..].fill(kept)
-  rest
+  @weights = proof_only(weights[..at])
+  Sums { starts: rest, weights: proof_only(weights[at..]) }
 }
 
 // Sums that take a quarter of the space while their total fits in 16 bits. Most of a tree's nodes
 // are leaves, so the size of theirs decides how much of it stays in the processor's cache.
-pub type CompactSums { narrow: [u16; lanes], wide: Box<Sums<lanes>>? }
+pub type CompactSums {
+  narrow: [u16; lanes],
+  wide: Box<Sums<lanes>>?,
+  pub readonly weights: ProofOnly<List<Int>>,
+}
+  claim if @wide is some(wide) { wide.weights == @weights } else { are_totals(@narrow, @weights) }
 
 const max_narrow_total = 0xffff
 
-pub spec fn CompactSums.is_valid(self, size: Int) -> Bool {
-  if @wide is some(wide) { return wide.is_valid(size) }
-  0 <= size <= max_items and @narrow[0] == 0 and @narrow.is_sorted() and @narrow[size] == @total()
-}
+pub fn CompactSums.new() -> CompactSums {
+  claim result.weights.size == 0 and result.wide is none
 
-pub fn CompactSums.new() -> CompactSums { CompactSums { narrow: [0; lanes], wide: none } }
+  CompactSums { narrow: [0; lanes], wide: none, weights: proof_only([]) }
+}
 
 // The last of these is past the array, for the cache line that has `wide`.
 pub fn CompactSums.prefetch(self) {
@@ -109,66 +228,149 @@ pub fn CompactSums.prefetch(self) {
   @narrow.prefetch(lanes)
 }
 
-pub fn CompactSums.total(self) -> Int { @start(max_items) }
+pub fn CompactSums.total(self) -> Int {
+  claim result == @weights.sum() and result >= 0
+
+  @start(max_items)
+}
 
 pub fn CompactSums.start(self, at: Lane) -> Int {
+  claim result == @weights[..min(at, @weights.size)].sum()
+
+  proof total_is_sum(@starts(), @weights, min(at, @weights.size))
   if @wide is some(wide) { wide.start(at) } else { @narrow[at] }
 }
 
-pub fn CompactSums.weight(self, at: Lane) -> Int { @start(at + 1) - @start(at) }
-
-pub fn CompactSums.holder(self, ticket: Int) -> Lane {
-  if @wide is some(wide) { wide.holder(ticket) } else { narrow_holder(@narrow, u16(ticket)) }
+spec fn CompactSums.starts(self) -> [Int] {
+  if @wide is some(wide) { wide.starts } else { @narrow }
 }
 
-pub fn CompactSums.add(edit self, at: Lane, change: Int) {
+pub fn CompactSums.weight(self, at: Lane) -> Int {
+  claim if at < @weights.size { result == @weights[at] }
+
+  @start(at + 1) - @start(at)
+}
+
+internal fn CompactSums.holder(self, ticket: Int) -> Lane {
+  proved require 0 <= ticket < @total()
+  claim result < @weights.size and 0 <= ticket - @weights[..result].sum() < @weights[result]
+  claim never panics
+
+  proof totals_never_fall(@starts(), @weights)
+  at = if @wide is some(wide) { wide.holder(ticket) } else { narrow_holder(@narrow, u16(ticket)) }
+  proof total_is_sum(@starts(), @weights, at)
+  at
+}
+
+internal fn CompactSums.add(edit self, at: Lane, change: Int) {
+  spec weights = old @weights
+
+  proved require at < weights.size and weights[at] + change >= 0
+  proved require weights.sum() + change <= Int.max_value()
+  claim @weights == weights.with_item_at(at, weights[at] + change)
+  claim never panics
+
   @make_room(change)
+  proof totals_never_fall(@starts(), weights)
   if edit @wide is some(wide) { wide.add(at, change) } else { narrow_add(edit @narrow, at, change) }
+  @weights = proof_only(weights.with_item_at(at, weights[at] + change))
 }
 
-pub fn CompactSums.insert(edit self, at: Lane, weight: Weight) {
+internal fn CompactSums.insert(edit self, at: Lane, weight: Weight) {
+  spec weights = old @weights
+
+  proved require at <= weights.size < max_items and weights.sum() + weight <= Int.max_value()
+  claim @weights == weights[..at] + [weight] + weights[at..]
+  claim never panics
+
   @make_room(weight)
+  proof totals_never_fall(@starts(), weights)
   if edit @wide is some(wide) {
     wide.insert(at, weight)
   } else {
     narrow_insert(edit @narrow, at, u16(weight))
   }
+
+  @weights = proof_only(weights[..at] + [weight] + weights[at..])
 }
 
-pub fn CompactSums.remove(edit self, at: Lane) {
+internal fn CompactSums.remove(edit self, at: Lane) {
+  proved require at < @weights.size
+  claim @weights == (old @weights).without(at)
+  claim never panics
+
+  proof totals_never_fall(@starts(), @weights)
   if edit @wide is some(wide) { wide.remove(at) } else { narrow_remove(edit @narrow, at) }
+  @weights = proof_only(@weights.without(at))
 }
 
 // Returns the sums of the items from `first` up to but not including `end`.
-pub fn CompactSums.part(self, first: Lane, end: Lane) -> CompactSums {
-  var part = CompactSums.new()
+internal fn CompactSums.part(self, first: Lane, end: Lane) -> CompactSums {
+  proved require first <= end <= @weights.size
+  claim result.weights == @weights[first..end]
+  claim never panics
+
+  proof totals_never_fall(@starts(), @weights)
+  spec weights = @weights[first..end]
   before = @start(first)
-  part.make_room(@start(end) - before)
-  for k in 0..lanes {
-    start = @start(min(first + k, end)) - before
-    if edit part.wide is some(wide) { wide.starts[k] = start } else { part.narrow[k] = u16(start) }
+  if @start(end) - before > max_narrow_total {
+    var starts = [0; lanes]
+    for k in 0..lanes { starts[k] = @start(min(first + k, end)) - before }
+    wide = Box.of(Sums<lanes> { starts, weights: proof_only(weights) })
+    return CompactSums { narrow: [0; lanes], wide, weights: proof_only(weights) }
   }
 
-  part
+  var narrow = [u16(0); lanes]
+  for k in 0..lanes { narrow[k] = u16(@start(min(first + k, end)) - before) }
+  CompactSums { narrow, wide: none, weights: proof_only(weights) }
 }
 
 fn CompactSums.make_room(edit self, weight: Int) {
+  claim @weights == old @weights
+  claim @wide is not none or @narrow[max_items] + weight <= max_narrow_total
+
   if @wide is none and weight > max_narrow_total - Int(@narrow[max_items]) { @widen() }
 }
 
 fn CompactSums.widen(edit self) {
-  var wide = Sums<lanes>.new()
-  for k in 0..lanes { wide.starts[k] = @narrow[k] }
-  @wide = Box.of(wide)
+  proved require @wide is none
+  claim @weights == old @weights and @wide is not none
+
+  var starts = [0; lanes]
+  for k in 0..lanes { starts[k] = @narrow[k] }
+  @wide = Box.of(Sums<lanes> { starts, weights: @weights })
+}
+
+spec fn never_fall(starts: [u16; lanes]) -> Bool {
+  every j in 0..lanes {
+    every i in 0..=j { starts[i] <= starts[j] }
+  }
 }
 
 simd fn narrow_holder(starts: [u16; lanes], ticket: u16) -> Lane {
+  proved require never_fall(starts) and starts[0] <= ticket < starts[max_items]
+  claim result < max_items and starts[result] <= ticket < starts[result + 1]
+  claim never panics
+
   var count: u16 = 0
-  for k in 0..lanes { count += u16(starts[k] <= ticket) }
+  for k in 0..lanes {
+    invariant count <= k and every i in 0..k { (starts[i] <= ticket) == (i < count) }
+
+    count += u16(starts[k] <= ticket)
+  }
+
   Int(count) - 1
 }
 
 simd fn narrow_add(edit starts: [u16; lanes], at: Lane, change: Int) {
+  proved require at < max_items and never_fall(starts)
+  proved require starts[at + 1] + change >= 0 and starts[max_items] + change <= max_narrow_total
+  claim every k in 0..lanes {
+    starts[k] == (old starts)[k] + if k > at { change } else { 0 }
+  }
+
+  claim never panics
+
   gain = u16(max(change, 0))
   loss = u16(max(-change, 0))
   for k in 0..lanes {
@@ -177,6 +379,13 @@ simd fn narrow_add(edit starts: [u16; lanes], at: Lane, change: Int) {
 }
 
 simd fn narrow_insert(edit starts: [u16; lanes], at: Lane, weight: u16) {
+  proved require never_fall(starts) and starts[max_items] + weight <= max_narrow_total
+  claim every k in 0..lanes {
+    starts[k] == if k > at { (old starts)[k - 1] + weight } else { (old starts)[k] }
+  }
+
+  claim never panics
+
   before = starts
   for k in 0..lanes {
     starts[k] = if u16(k) > u16(at) { before[max(k - 1, 0)] + weight } else { before[k] }
@@ -184,6 +393,16 @@ simd fn narrow_insert(edit starts: [u16; lanes], at: Lane, weight: u16) {
 }
 
 simd fn narrow_remove(edit starts: [u16; lanes], at: Lane) {
+  spec removed = (old starts)[at + 1] - (old starts)[at]
+
+  proved require at < max_items and never_fall(starts)
+  claim every k in 0..lanes {
+    starts[k]
+      == if k > at { (old starts)[min(k + 1, max_items)] - removed } else { (old starts)[k] }
+  }
+
+  claim never panics
+
   before = starts
   weight = starts[at + 1] - starts[at]
   for k in 0..lanes {
