@@ -3,21 +3,28 @@
 // The cells come in small blocks that all have the same size. So little room goes unused, growing
 // copies nothing, and a block that one leaf frees suits any other.
 
+import ./bits { has_bit }
 import ./sums { Lane, lanes }
 
 const block_size = 8
 
 pub type Cells<T: Owned> { used: u64, blocks: [Box<[T?; block_size]>?; lanes / block_size] }
+  // A cell's bit is set just if it has a value.
+  claim every cell in 0..lanes { has_bit(@used, cell) == (@get(cell) is not none) }
 
-// A cell's bit is set just if it has a value.
-pub spec fn Cells.is_valid(self) -> Bool {
-  every cell in 0..lanes {
-    @has(cell)
-      == (@blocks[cell / block_size] is some(block) and block[cell % block_size] is not none)
+pub spec fn Cells.get(self, cell: Int) -> T? {
+  if 0 <= cell < lanes and @blocks[cell / block_size] is some(block) {
+    block[cell % block_size]
+  } else {
+    none
   }
 }
 
-pub fn Cells.new() -> Cells<T> { Cells { blocks: [none; lanes / block_size], used: 0 } }
+pub fn Cells.new() -> Cells<T> {
+  claim result.size() == 0
+
+  Cells { blocks: [none; lanes / block_size], used: 0 }
+}
 
 pub fn Cells.size(self) -> Size { @used.count_ones() }
 
@@ -29,7 +36,16 @@ pub fn Cells.at(self, cell: Lane) -> edit T {
 }
 
 // Puts a value in the first free cell, and returns that cell.
-pub fn Cells.add(edit self, take value: T) -> Lane {
+internal fn Cells.add(edit self, take value: T) -> Lane {
+  proved require @size() < lanes
+  claim (old self).get(result) is none and identical(@get(result), some(value))
+  claim every cell in 0..lanes {
+    cell == result or identical(@get(cell), (old self).get(cell))
+  }
+
+  claim @size() == (old self).size() + 1
+  claim never panics
+
   cell = (~@used).trailing_zeros()
   @used |= u64(1) << cell
   edit place = @blocks[cell / block_size]
@@ -39,15 +55,38 @@ pub fn Cells.add(edit self, take value: T) -> Lane {
   cell
 }
 
-pub fn Cells.remove(edit self, cell: Lane) -> T {
+internal fn Cells.remove(edit self, cell: Lane) -> T {
+  proved require @get(cell) is not none
+  claim identical(some(result), (old self).get(cell)) and @get(cell) is none
+  claim every other in 0..lanes {
+    other == cell or identical(@get(other), (old self).get(other))
+  }
+
+  claim @size() == (old self).size() - 1
+  claim never panics
+
   edit block = @blocks[cell / block_size] else panic("the cell is in use")
   value = block[cell % block_size].take() else panic("the cell is in use")
   @used ^= u64(1) << cell
-  if (@used >> (cell / block_size * block_size)) % (1 << block_size) == 0 {
-    @blocks[cell / block_size] = none
+  prove every other in 0..lanes {
+    has_bit(@used, other) == (other != cell and has_bit(old @used, other))
   }
 
+  if is_block_empty(@used, cell / block_size) { @blocks[cell / block_size] = none }
   value
+}
+
+inline fn is_block_empty(used: u64, block: Size) -> Bool {
+  proved require block < lanes / block_size
+  claim every cell in 0..lanes {
+    if result and cell / block_size == block { not has_bit(used, cell) }
+  } by {
+    cases block
+  }
+
+  claim never panics
+
+  (used >> (block * block_size)) % (1 << block_size) == 0
 }
 
 // Starts to load what it takes to find a cell.

@@ -35,7 +35,7 @@ pub spec fn Leaf.entries(self) -> [Entry<K, V>] { range_list(0, @size).map(at =>
 // Each cell has one position, and the index says what the entries do.
 pub spec fn Leaf.is_valid<K: Equal + Copy + Owned, V: Owned>(self) -> Bool {
   if @sums.start(@size) != @sums.total() { return false }
-  if not (@cells.is_valid() and @cells.size() == @size) { return false }
+  if not (@cells.size() == @size) { return false }
   if not (every cell in 0..lanes { @cells.has(cell) == @cell_at[..@size].has(u8(cell)) }) {
     return false
   }
