@@ -35,7 +35,7 @@ fn Branch.size(self) -> Size { @keys.size + 1 }
 // The list that the tree stands for.
 pub spec fn Branch.entries(self) -> [Entry<K, V>] {
   match @children {
-    :leaves(leaves) => leaves.flat_map(leaf => leaf.entries())
+    :leaves(leaves) => leaves.flat_map(leaf => leaf.entries)
     :branches(branches) => branches.flat_map(branch => branch.entries())
   }
 }
@@ -66,7 +66,7 @@ pub spec fn Branch.is_valid<K: Ordered + Copy + Owned, V: Owned>(self) -> Bool {
 
 spec fn Branch.child_entries(self, at: Int) -> [Entry<K, V>] {
   match @children {
-    :leaves(leaves) => leaves[at].entries()
+    :leaves(leaves) => leaves[at].entries
     :branches(branches) => branches[at].entries()
   }
 }

@@ -1,12 +1,58 @@
 // The places where a range can begin or end.
 
+import ./entry { Entry, are_in_order }
 import ./range { Range }
 
 // A place before or after all the entries that have a key, or at either end of the collection.
 pub type Edge<K> = start | before(read K) | after(read K) | end
 
+// Whether the edge comes after the entries that have this key.
+pub spec fn Edge.follows<K: Ordered>(self, key: K) -> Bool {
+  match self {
+    :start => false
+    :before(edge) => key < edge
+    :after(edge) => key <= edge
+    :end => true
+  }
+}
+
+// Just the first `count` entries come before the edge.
+pub spec fn Edge.is_at<K: Ordered, V>(self, entries: [Entry<K, V>], count: Int) -> Bool {
+  0 <= count <= entries.size and every at, entry in entries { @follows(entry.key) == (at < count) }
+}
+
+// The number of entries that come before the edge, if they're in order.
+pub spec fn Edge.index_in<K: Ordered, V>(self, entries: [Entry<K, V>]) -> Int {
+  opaque
+
+  claim 0 <= result <= entries.size
+  claim result == entries.size or not @follows(entries[result].key)
+  claim every at in 0..result { @follows(entries[at].key) }
+
+  entries.find_where(entry => not @follows(entry.key)) else entries.size
+}
+
+// The list with one more entry, after any others that have its key.
+pub spec fn with_entry<K: Ordered, V>(entries: [Entry<K, V>], entry: Entry<K, V>) -> [Entry<K, V>] {
+  at = Edge.after(entry.key).index_in(entries)
+  entries[..at] + [entry] + entries[at..]
+}
+
+pub spec fn are_sorted<K: Ordered>(keys: [K]) -> Bool {
+  every j in 0..keys.size {
+    every i in 0..j { keys[i] <= keys[j] }
+  }
+}
+
 // Counts the keys of a sorted list that come before the edge.
 pub inline fn Edge.place_in<K: Ordered>(self, keys: [K]) -> Size {
+  claim result <= keys.size
+  claim if are_sorted(keys) {
+    every at, key in keys { @follows(key) == (at < result) }
+  }
+
+  claim never panics
+
   match self {
     :start => 0
     :before(edge) => keys.partition_point(key => key < edge)

@@ -22,6 +22,17 @@ pub fn comes_before<K: Ordered, V>(entry: Entry<K, V>, key: K, serial: Size) -> 
   entry.key < key or (entry.key == key and entry.serial < serial)
 }
 
+// The position of the first entry that has this id, or the list's size if none has.
+pub spec fn index_of<K: Equal, V>(entries: [Entry<K, V>], id: Id<K>) -> Int {
+  opaque
+
+  claim 0 <= result <= entries.size
+  claim result == entries.size or has_id(entries[result], id)
+  claim every at in 0..result { not has_id(entries[at], id) }
+
+  entries.find_where(entry => has_id(entry, id)) else entries.size
+}
+
 pub spec fn are_in_order<K: Ordered, V>(entries: [Entry<K, V>]) -> Bool {
   every j in 0..entries.size {
     every i in 0..j { comes_before(entries[i], entries[j].key, entries[j].serial) }

@@ -4,10 +4,16 @@
 // rest of a call. So they stay in the cells that they were put in, and a small index has all that a
 // search needs. An entry's *position* is its place in the order.
 
+part proofs/leaf
+
 import masks
+import ./bits {
+  bits_below, bits_from, count_below, has_bit, insert_bit, join_bits, lanes_below, nth_set_bit,
+  rank, ranks_never_fall, with_bit,
+}
 import ./cells { Cells }
-import ./edge { Edge }
-import ./entry { Entry, Id, Weight, has_id }
+import ./edge { Edge, are_sorted, with_entry }
+import ./entry { Entry, Id, Weight, are_in_order, comes_before, has_id, index_of, weight_of }
 import ./sums { CompactSums, Lane, lanes, max_items }
 
 const sample_count = 7
@@ -28,31 +34,59 @@ pub type Leaf<K: Owned, V: Owned> {
   // Copies of all the keys if there are few, and otherwise of every eighth, with the last key
   // repeated after them. They save a search from loading the list, or at least most of it.
   samples: [K; sample_count]?,
+  // The list that the leaf stands for.
+  pub readonly entries: ProofOnly<List<Entry<K, V>>>,
 }
+  claim @entries.size == @size == @cells.size() and @size <= max_items
+  claim @sums.weights == @entries.map(entry => Int(entry.weight))
+  claim are_in_cells(@entries, @cell_at, @cells)
+  claim every at, entry in @entries { at < lanes and @tags[at] == tag_of(entry.serial) }
 
-pub spec fn Leaf.entries(self) -> [Entry<K, V>] { range_list(0, @size).map(at => @entry(at)) }
-
-// Each cell has one position, and the index says what the entries do.
-pub spec fn Leaf.is_valid<K: Equal + Copy + Owned, V: Owned>(self) -> Bool {
-  if @sums.start(@size) != @sums.total() { return false }
-  if not (@cells.size() == @size) { return false }
-  if not (every cell in 0..lanes { @cells.has(cell) == @cell_at[..@size].has(u8(cell)) }) {
-    return false
-  }
-
-  if @stride != stride_for(@keys.size) { return false }
-
-  entries = @entries()
-  firsts = range_list(0, @size).filter(at => at == 0 or entries[at - 1].key != entries[at].key)
-  @keys == firsts.map(at => entries[at].key)
-    and @samples == @sampled_keys()
-    and @first_positions == firsts.sum(at => u64(1) << at)
-    and every at, entry in entries {
-      @sums.weight(at) == entry.weight and @tags[at] == tag_of(entry.serial)
+// Each entry is in a cell of its own.
+spec fn are_in_cells<K: Owned, V: Owned>(
+  entries: [Entry<K, V>],
+  cell_at: [u8; lanes],
+  cells: Cells<Entry<K, V>>,
+) -> Bool {
+  entries.size <= lanes
+    and (every at, entry in entries { identical(cells.get(cell_at[at]), some(entry)) })
+    and every j in 0..entries.size {
+      every i in 0..j { cell_at[i] != cell_at[j] }
     }
 }
 
+// The entries are in order, and the index of their keys is right.
+pub spec fn Leaf.is_valid<K: Ordered + Owned, V: Owned>(self) -> Bool {
+  are_in_order(@entries)
+    and are_indexed(@entries, @keys, @first_positions)
+    and are_sampled(@keys, @samples, @stride)
+}
+
+// Counting the bits up to an entry's position gives the number of its key.
+spec fn are_indexed<K: Ordered, V>(entries: [Entry<K, V>], keys: [K], firsts: u64) -> Bool {
+  opaque
+
+  entries.size <= max_items
+    and (every j in 0..keys.size {
+      every i in 0..j { keys[i] < keys[j] }
+    })
+    and (every end in entries.size..=lanes { rank(firsts, end) == keys.size })
+    and every at, entry in entries {
+      0 < rank(firsts, at + 1) <= keys.size and keys[rank(firsts, at + 1) - 1] == entry.key
+    }
+}
+
+spec fn are_sampled<K: Equal>(keys: [K], samples: [K; sample_count]?, stride: Int) -> Bool {
+  if keys.size > max_items or stride != stride_for(keys.size) { return false }
+  copies = samples else return keys.size == 0
+  keys.size > 0
+    and every n in 0..sample_count { copies[n] == keys[min((n + 1) * stride, keys.size) - 1] }
+}
+
 pub fn Leaf.new() -> Leaf<K, V> {
+  claim result.size == 0 and result.keys.size == 0 and result.first_positions == 0
+  claim result.samples is none and result.stride == 1
+
   Leaf {
     sums: CompactSums.new(),
     cell_at: [0; lanes],
@@ -63,10 +97,17 @@ pub fn Leaf.new() -> Leaf<K, V> {
     cells: Cells.new(),
     size: 0,
     stride: 1,
+    entries: proof_only([]),
   }
 }
 
-pub fn Leaf.entry(self, at: Lane) -> read Entry<K, V> { @cells.at(@cell_at[at]) }
+internal fn Leaf.entry(self, at: Lane) -> read Entry<K, V> {
+  proved require at < @size
+  claim identical(result, @entries[at])
+  claim never panics
+
+  @cells.at(@cell_at[at])
+}
 
 // A caller with many leaves to visit starts to load them all first, in a loop that does nothing
 // else. A prefetch that misses the TLB holds up the code behind it, so those that are far apart
@@ -82,13 +123,30 @@ pub fn Leaf.prefetch_for_search(self) {
   if @samples is some(samples) { samples.prefetch(0) }
 }
 
-pub fn Leaf.prefetch_entry(self, at: Lane) { @cells.prefetch(@cell_at[at]) }
+internal fn Leaf.prefetch_entry(self, at: Lane) {
+  proved require at < @size
+  claim never panics
+
+  @cells.prefetch(@cell_at[at])
+}
 
 // Only loads the entries whose tags match, which is seldom more than the one.
 pub fn Leaf.position_of<K: Equal + Owned, V: Owned>(self, id: Id<K>) -> Lane? {
+  claim index_of(@entries, id) == (result else @size)
+  claim if result is some(at) { at < @size }
+  claim never panics
+
   var matches = lanes_with(@tags, tag_of(id.serial)) & lanes_below(@size)
   while matches != 0 {
+    invariant every k in @size..lanes { not has_bit(matches, k) }
+    invariant every k, entry in @entries { has_bit(matches, k) or not has_id(entry, id) }
+
     at = matches.trailing_zeros()
+    prove has_bit(matches, at) and every k in 0..at { not has_bit(matches, k) }
+    prove every k in 0..lanes {
+      has_bit(matches & (matches - 1), k) == (k != at and has_bit(matches, k))
+    }
+
     if has_id(@entry(at), id) { return at }
     matches &= matches - 1
   }
@@ -97,16 +155,28 @@ pub fn Leaf.position_of<K: Equal + Owned, V: Owned>(self, id: Id<K>) -> Lane? {
 }
 
 // Counts the entries that come before the edge.
-pub fn Leaf.place_of<K: Ordered + Owned, V: Owned>(self, edge: Edge<K>) -> Lane {
+internal fn Leaf.place_of<K: Ordered + Owned, V: Owned>(self, edge: Edge<K>) -> Lane {
+  proved require @is_valid()
+  claim edge.is_at(@entries, result)
+  claim never panics
+
+  proof index_means(@entries, @keys, @first_positions)
   @position_after_keys(@count_keys_before(edge))
 }
 
 // Starts to load the keys that `place_of` will need.
-pub fn Leaf.prefetch_keys<K: Ordered + Owned, V: Owned>(self, edge: Edge<K>) {
+internal fn Leaf.prefetch_keys<K: Ordered + Owned, V: Owned>(self, edge: Edge<K>) {
+  proved require @is_valid()
+  claim never panics
+
   if @stride > 1 { @keys.prefetch(@skip_by_samples(edge)) }
 }
 
 inline fn Leaf.count_keys_before<K: Ordered + Owned, V: Owned>(self, edge: Edge<K>) -> Size {
+  proved require are_sorted(@keys) and are_sampled(@keys, @samples, @stride)
+  claim result <= @keys.size and every n, key in @keys { edge.follows(key) == (n < result) }
+  claim never panics
+
   skipped = @skip_by_samples(edge)
   if @stride == 1 { return skipped }
   skipped + edge.place_in(@keys[skipped..].first_items(@stride - 1))
@@ -114,6 +184,16 @@ inline fn Leaf.count_keys_before<K: Ordered + Owned, V: Owned>(self, edge: Edge<
 
 // Counts the keys up to the last sample that's before the edge.
 inline fn Leaf.skip_by_samples<K: Ordered + Owned, V: Owned>(self, edge: Edge<K>) -> Size {
+  proved require are_sampled(@keys, @samples, @stride)
+  claim result <= @keys.size
+  claim if are_sorted(@keys) {
+    every n, key in @keys {
+      if edge.follows(key) { n < result + @stride - 1 } else { n >= result }
+    }
+  }
+
+  claim never panics
+
   samples = @samples else return 0
   min(edge.place_in(samples) * @stride, @keys.size)
 }
@@ -126,7 +206,12 @@ fn Leaf.key(self, number: Size) -> read K {
   if @stride == 1 and @samples is some(samples) { samples[number] } else { @keys[number] }
 }
 
-fn Leaf.resample<K: Copy + Owned, V: Owned>(edit self) {
+fn Leaf.resample<K: Equal + Copy + Owned, V: Owned>(edit self) {
+  proved require @keys.size <= max_items
+  claim are_sampled(@keys, @samples, @stride)
+  claim identical(self, Leaf { ..old self, stride: @stride, samples: @samples })
+  claim never panics
+
   @stride = stride_for(@keys.size)
   @samples = @sampled_keys()
 }
@@ -142,145 +227,288 @@ fn Leaf.sample(self, number: Size) -> read K { @keys[min((number + 1) * @stride,
 fn Leaf.is_first(self, at: Lane) -> Bool { (@first_positions >> at) & 1 == 1 }
 
 fn Leaf.position_after_keys(self, count: Size) -> Lane {
-  nth_set_bit(@first_positions | (u64(1) << @size), count)
+  proved require count <= rank(@first_positions, @size)
+  claim result <= @size and rank(@first_positions, result) == count
+  claim every at in 0..@size { (rank(@first_positions, at + 1) <= count) == (at < result) }
+  claim never panics
+
+  marks = with_bit(@first_positions, @size)
+  proof ranks_never_fall(marks)
+  nth_set_bit(marks, count)
 }
 
 // Whether a new entry with this key would come after all the others.
-pub fn Leaf.would_end_with<K: Ordered + Owned, V: Owned>(self, key: K) -> Bool {
+internal fn Leaf.would_end_with<K: Ordered + Owned, V: Owned>(self, key: K) -> Bool {
+  proved require @is_valid()
+  claim result == (@size == 0 or @entries[@size - 1].key <= key)
+  claim never panics
+
+  proof index_means(@entries, @keys, @first_positions)
   @keys.is_empty() or @keys[@keys.size - 1] <= key
 }
 
 // Adds an entry that comes after all the others.
-pub fn Leaf.push<K: Equal + Copy + Owned, V: Owned>(edit self, take entry: Entry<K, V>) {
+internal fn Leaf.push<K: Ordered + Copy + Owned, V: Owned>(edit self, take entry: Entry<K, V>) {
+  proved require @is_valid() and @has_room_for(entry)
+  proved require every other in @entries { comes_before(other, entry.key, entry.serial) }
+  claim @is_valid() and identical(@entries, old @entries + [entry])
+  claim never panics
+
+  proof index_means(@entries, @keys, @first_positions)
   @insert(@size, @keys.size, entry)
 }
 
 // Adds an entry after any others that have its key.
-pub fn Leaf.add<K: Ordered + Copy + Owned, V: Owned>(edit self, take entry: Entry<K, V>) {
+internal fn Leaf.add<K: Ordered + Copy + Owned, V: Owned>(edit self, take entry: Entry<K, V>) {
+  proved require @is_valid() and @has_room_for(entry)
+  proved require every other in @entries { other.serial < entry.serial }
+  claim @is_valid() and identical(@entries, with_entry(old @entries, entry))
+  claim never panics
+
+  proof index_means(@entries, @keys, @first_positions)
   key_count = @count_keys_before(:after(entry.key))
-  @insert(@position_after_keys(key_count), key_count, entry)
+  at = @position_after_keys(key_count)
+  prove Edge.after(entry.key).is_at(@entries, at)
+  prove Edge.after(entry.key).index_in(@entries) == at
+  @insert(at, key_count, entry)
+}
+
+spec fn Leaf.has_room_for(self, entry: Entry<K, V>) -> Bool {
+  @size < max_items and weight_of(@entries) + entry.weight <= Int.max_value()
 }
 
 // `key_count` is the number of different keys before the position.
-inline fn Leaf.insert<K: Equal + Copy + Owned, V: Owned>(
+inline fn Leaf.insert<K: Ordered + Copy + Owned, V: Owned>(
   edit self,
   at: Lane,
   key_count: Size,
   take entry: Entry<K, V>,
 ) {
-  require @size < max_items
+  spec before = old @entries
+  spec after = before[..at] + [old entry] + before[at..]
 
+  require @size < max_items
+  proved require @is_valid() and @has_room_for(entry) and at <= @size
+  proved require key_count == rank(@first_positions, at)
+  proved require every k, other in before {
+    if k < at { comes_before(other, entry.key, entry.serial) } else { entry.key < other.key }
+  }
+
+  claim @is_valid() and identical(@entries, after)
+  claim never panics
+
+  proof index_means(before, @keys, @first_positions)
+  proof weights_add_up(self)
   is_first = key_count == 0 or @key(key_count - 1) != entry.key
   if is_first {
     @keys.insert(key_count, entry.key)
     @resample()
   }
 
-  earlier = @first_positions & lanes_below(at)
-  @first_positions = earlier | (u64(is_first) << at) | ((@first_positions ^ earlier) << 1)
+  @first_positions = insert_bit(@first_positions, at, is_first)
+  proof index_after_insert(
+    before,
+    old @keys,
+    old @first_positions,
+    at,
+    entry,
+    @keys,
+    @first_positions,
+  )
   @sums.insert(at, entry.weight)
   insert_byte(edit @tags, at, tag_of(entry.serial))
   insert_byte(edit @cell_at, at, u8(@cells.add(entry)))
   @size += 1
+  @entries = proof_only(after)
 }
 
-pub fn Leaf.remove<K: Copy + Owned, V: Owned>(edit self, at: Lane) -> Entry<K, V> {
-  require at < @size
+internal fn Leaf.remove<K: Ordered + Copy + Owned, V: Owned>(edit self, at: Lane) -> Entry<K, V> {
+  spec before = old @entries
 
+  require at < @size
+  proved require @is_valid()
+  claim @is_valid() and identical(@entries, before.without(at)) and identical(result, before[at])
+  claim never panics
+
+  proof index_means(before, @keys, @first_positions)
   last = @size - 1
-  earlier = @first_positions & lanes_below(at)
   is_first = @is_first(at)
   is_last = at == last or @is_first(at + 1)
   if is_first and is_last {
-    _ = @keys.remove(earlier.count_ones())
+    prove rank(@first_positions, at) < rank(@first_positions, at + 1)
+    _ = @keys.remove(count_below(@first_positions, at))
     @resample()
   }
 
   // If it was the first with its key, then the next entry becomes a first, if it wasn't one.
-  later = (@first_positions >> (at + 1)) | u64(is_first)
-  @first_positions = (earlier | (later << at)) & lanes_below(last)
+  @first_positions = bits_below(join_bits(@first_positions, at), last)
+  proof index_after_remove(before, old @keys, old @first_positions, at, @keys, @first_positions)
 
   cell = @cell_at[at]
   @sums.remove(at)
   remove_byte(edit @tags, at)
   remove_byte(edit @cell_at, at)
   @size = last
+  @entries = proof_only(before.without(at))
   @cells.remove(cell)
 }
 
 // Returns the weight that the entry had.
-pub fn Leaf.set_weight(edit self, at: Lane, weight: Weight) -> Weight {
+internal fn Leaf.set_weight<K: Ordered + Owned, V: Owned>(
+  edit self,
+  at: Lane,
+  weight: Weight,
+) -> Weight {
+  spec before = old @entries
+  spec after = before.with_item_at(at, Entry { ..before[at], weight })
+
+  proved require @is_valid() and at < @size
+  proved require weight_of(before) - before[at].weight + weight <= Int.max_value()
+  claim @is_valid() and identical(@entries, after) and result == before[at].weight
+  claim never panics
+
+  proof weights_add_up(self)
+  proof index_of_same_keys(before, after, @keys, @first_positions)
   previous = @sums.weight(at)
   @sums.add(at, weight - previous)
   @cells.at(@cell_at[at]).weight = weight
+  @entries = proof_only(after)
   previous
 }
 
 // Returns the value that the entry had.
-pub fn Leaf.set_value(edit self, at: Lane, take value: V) -> V {
+internal fn Leaf.set_value<K: Ordered + Owned, V: Owned>(edit self, at: Lane, take value: V) -> V {
+  spec before = old @entries
+  spec after = before.with_item_at(at, Entry { ..before[at], value: old value })
+
+  proved require @is_valid() and at < @size
+  claim @is_valid() and identical(@entries, after) and identical(result, before[at].value)
+  claim never panics
+
+  proof index_of_same_keys(before, after, @keys, @first_positions)
+  @entries = proof_only(after)
   replace(edit @cells.at(@cell_at[at]).value, value)
 }
 
 // Removes the entries from `at` on, and returns them.
-pub fn Leaf.split_off<K: Ordered + Copy + Owned, V: Owned>(edit self, at: Lane) -> Leaf<K, V> {
-  require 0 < at < @size
+internal fn Leaf.split_off<K: Ordered + Copy + Owned, V: Owned>(edit self, at: Lane) -> Leaf<K, V> {
+  spec before = old @entries
 
+  require 0 < at < @size
+  proved require @is_valid()
+  claim @is_valid() and identical(@entries, before[..at])
+  claim result.is_valid() and identical(result.entries, before[at..])
+  claim never panics
+
+  proof index_means(before, @keys, @first_positions)
   for cell in @cell_at[at..@size] { @cells.prefetch(cell) }
 
   // The key at the split goes in both parts if it has entries in both.
-  key_count = (@first_positions & lanes_below(at)).count_ones()
+  key_count = count_below(@first_positions, at)
   var rest = Leaf<K, V> {
     ..Leaf.new(),
     sums: @sums.part(at, @size),
     keys: @keys.split_off(key_count),
-    first_positions: (@first_positions >> at) | 1,
+    first_positions: bits_from(@first_positions, at),
     size: @size - at,
+    entries: proof_only(before[at..]),
   }
 
   if not @is_first(at) { rest.keys.insert(0, @keys[key_count - 1]) }
-  rest.resample()
+  proof index_of_back(before, old @keys, old @first_positions, at, rest.keys, rest.first_positions)
   rest.tags[..rest.size].copy_from(@tags[at..@size])
-  for position, cell in @cell_at[at..@size] {
-    rest.cell_at[position] = u8(rest.cells.add(@cells.remove(cell)))
-  }
+  move_cells(@cell_at, at, @size, edit @cells, edit rest.cell_at, edit rest.cells, @entries)
+  rest.resample()
 
   @sums = @sums.part(0, at)
-  @first_positions &= lanes_below(at)
+  @first_positions = bits_below(@first_positions, at)
+  proof index_of_front(before, old @keys, old @first_positions, at, @first_positions)
   @size = at
+  @entries = proof_only(before[..at])
+  pack_cells(edit @cell_at, at, edit @cells, @entries)
   @resample()
-
-  // The entries that are left move into the first cells, which frees the other blocks.
-  for edit cell in @cell_at[..at] {
-    if cell >= at { cell = u8(@cells.add(@cells.remove(cell))) }
-  }
-
   rest
 }
 
-// Adds the entries of the leaf that comes next. There has to be room.
-pub fn Leaf.append<K: Ordered + Copy + Owned, V: Owned>(edit self, take next: Leaf<K, V>) {
-  while next.size > 0 { @push(next.remove(0)) }
+// Moves the entries from position `start` on into cells that have nothing else.
+inline fn move_cells<K: Owned, V: Owned>(
+  cell_at: [u8; lanes],
+  start: Lane,
+  size: Size,
+  edit cells: Cells<Entry<K, V>>,
+  edit new_cell_at: [u8; lanes],
+  edit new_cells: Cells<Entry<K, V>>,
+  entries: ProofOnly<List<Entry<K, V>>>,
+) {
+  proved require start <= size and entries.size == size == cells.size() and new_cells.size() == 0
+  proved require are_in_cells(entries, cell_at, cells)
+  claim are_in_cells(entries[..start], cell_at, cells) and cells.size() == start
+  claim are_in_cells(entries[start..], new_cell_at, new_cells) and new_cells.size() == size - start
+  claim never panics
+
+  for position in 0..size - start {
+    invariant cells.size() == size - position and new_cells.size() == position
+    invariant every k, entry in entries {
+      start <= k < start + position or identical(cells.get(cell_at[k]), some(entry))
+    }
+
+    invariant are_in_cells(entries[start..start + position], new_cell_at, new_cells)
+
+    new_cell_at[position] = u8(new_cells.add(cells.remove(cell_at[start + position])))
+  }
+}
+
+// Moves the entries into the first cells, which frees the other blocks.
+inline fn pack_cells<K: Owned, V: Owned>(
+  edit cell_at: [u8; lanes],
+  size: Lane,
+  edit cells: Cells<Entry<K, V>>,
+  entries: ProofOnly<List<Entry<K, V>>>,
+) {
+  proved require entries.size == size == cells.size() and are_in_cells(entries, cell_at, cells)
+  claim are_in_cells(entries, cell_at, cells) and cells.size() == size
+  claim never panics
+
+  for at in 0..size {
+    invariant are_in_cells(entries, cell_at, cells) and cells.size() == size
+
+    if cell_at[at] >= size { cell_at[at] = u8(cells.add(cells.remove(cell_at[at]))) }
+  }
+}
+
+// Adds the entries of the leaf that comes next.
+internal fn Leaf.append<K: Ordered + Copy + Owned, V: Owned>(edit self, take next: Leaf<K, V>) {
+  spec joined = old @entries + (old next).entries
+
+  proved require @is_valid() and next.is_valid() and are_in_order(joined)
+  proved require joined.size <= max_items and weight_of(joined) <= Int.max_value()
+  claim @is_valid() and identical(@entries, joined)
+  claim never panics
+
+  while next.size > 0 {
+    invariant @is_valid() and next.is_valid() and identical(@entries + next.entries, joined)
+    decreases next.size
+
+    prove identical(next.entries[0], joined[@size])
+    prove every at, entry in @entries { identical(entry, joined[at]) }
+    @push(next.remove(0))
+  }
 }
 
 // The multiplication keeps serial numbers that are a power of two apart from sharing a tag.
 fn tag_of(serial: Size) -> u8 { u8((u64(serial) *% 0x9e37_79b9_7f4a_7c15) >> 56) }
 
-fn lanes_below(end: Lane) -> u64 { (u64(1) << end) - 1 }
+simd fn lanes_with(row: [u8; lanes], byte: u8) -> u64 {
+  claim every k in 0..lanes { has_bit(result, k) == (row[k] == byte) }
 
-// Returns the position of the set bit that has `n` set bits below it.
-simd fn nth_set_bit(bits: u64, n: Size) -> Lane {
-  var at = 0
-  for level in 0..6 {
-    step = 32 >> level
-    at += step * Int((bits & lanes_below(at + step)).count_ones() <= n)
-  }
-
-  at
+  masks.bitmask_x64(k => row[k] == byte)
 }
 
-simd fn lanes_with(row: [u8; lanes], byte: u8) -> u64 { masks.bitmask_x64(k => row[k] == byte) }
-
 simd fn insert_byte(edit row: [u8; lanes], at: Lane, byte: u8) {
+  claim every k in 0..lanes {
+    row[k] == if k < at { (old row)[k] } else if k == at { byte } else { (old row)[k - 1] }
+  }
+
   before = row
   for k in 0..lanes {
     moved = if u8(k) == u8(at) { byte } else { before[max(k - 1, 0)] }
@@ -289,6 +517,10 @@ simd fn insert_byte(edit row: [u8; lanes], at: Lane, byte: u8) {
 }
 
 simd fn remove_byte(edit row: [u8; lanes], at: Lane) {
+  claim every k in 0..max_items {
+    row[k] == (old row)[if k < at { k } else { k + 1 }]
+  }
+
   before = row
   for k in 0..lanes {
     row[k] = if u8(k) < u8(at) { before[k] } else { before[min(k + 1, max_items)] }
