@@ -8,6 +8,7 @@ part search
 
 import ./edge { Edge }
 import ./entry { Entry, Id, Weight, comes_before, weight_of }
+import ./dividers
 import ./leaf { Leaf }
 import ./sums { Lane, Sums, lanes, max_items }
 

@@ -1,0 +1,449 @@
+// How a branch's dividers share out its entries among its children. Nothing here is compiled.
+//
+// Divider d is the id `(keys[d], serials[d])`, and lies between parts d and d + 1.
+
+import ./edge { Edge, are_sorted, with_entry }
+import ./entry { Entry, Id, are_in_order, comes_before, has_id, index_of }
+import ./parts { joined, joined_around, joined_with_part, with_part_split }
+
+pub spec fn are_before<K: Ordered, V>(entries: [Entry<K, V>], key: K, serial: Size) -> Bool {
+  every entry in entries { comes_before(entry, key, serial) }
+}
+
+pub spec fn are_from<K: Ordered, V>(entries: [Entry<K, V>], key: K, serial: Size) -> Bool {
+  every entry in entries { not comes_before(entry, key, serial) }
+}
+
+pub spec fn are_divided<K: Ordered, V>(
+  parts: [List<Entry<K, V>>],
+  keys: [K],
+  serials: [Size],
+) -> Bool {
+  opaque
+
+  parts.size == keys.size + 1 and serials.size == keys.size and every d in 0..keys.size {
+    every at, part in parts {
+      every entry in part { comes_before(entry, keys[d], serials[d]) == (at <= d) }
+    }
+  }
+}
+
+// Only an only child can be empty.
+pub spec fn has_no_gaps<K, V>(parts: [List<Entry<K, V>>]) -> Bool {
+  parts.size == 1 or every part in parts { part.size > 0 }
+}
+
+pub proof fn one_part_is_divided<K: Ordered, V>(
+  parts: [List<Entry<K, V>>],
+  keys: [K],
+  serials: [Size],
+) {
+  require parts.size == 1, keys.size == 0, serials.size == 0
+  claim are_divided(parts, keys, serials)
+
+  unfold are_divided(parts, keys, serials)
+}
+
+pub proof fn dividers_are_in_order<K: Ordered, V>(
+  parts: [List<Entry<K, V>>],
+  keys: [K],
+  serials: [Size],
+) {
+  require are_divided(parts, keys, serials), has_no_gaps(parts), serials.size == keys.size
+  claim every j in 0..keys.size {
+    every i in 0..j {
+      keys[i] < keys[j] or (keys[i] == keys[j] and serials[i] < serials[j])
+    }
+  }
+
+  claim are_sorted(keys)
+
+  unfold are_divided(parts, keys, serials)
+  prove every j in 0..keys.size {
+    every i in 0..j {
+      comes_before(parts[j][0], keys[j], serials[j])
+        and not comes_before(parts[j][0], keys[i], serials[i])
+    }
+  }
+}
+
+pub proof fn divider_has_sides<K: Ordered, V>(
+  parts: [List<Entry<K, V>>],
+  keys: [K],
+  serials: [Size],
+  d: Int,
+) {
+  require are_divided(parts, keys, serials), parts.size == keys.size + 1, serials.size == keys.size
+  require 0 <= d < keys.size
+  claim are_before(joined(parts[..d + 1]), keys[d], serials[d])
+  claim are_from(joined(parts[d + 1..]), keys[d], serials[d])
+  claim are_before(parts[d], keys[d], serials[d]) and are_from(parts[d + 1], keys[d], serials[d])
+
+  unfold are_divided(parts, keys, serials)
+}
+
+pub proof fn divided_are_in_order<K: Ordered, V>(
+  parts: [List<Entry<K, V>>],
+  keys: [K],
+  serials: [Size],
+  count: Int,
+) {
+  require are_divided(parts, keys, serials), parts.size == keys.size + 1, serials.size == keys.size
+  require 0 <= count <= parts.size, every part in parts { are_in_order(part) }
+  claim are_in_order(joined(parts[..count]))
+  decreases count
+
+  if count > 0 {
+    divided_are_in_order(parts, keys, serials, count - 1)
+    joined_around(parts, count - 1)
+  }
+
+  if count > 1 {
+    divider_has_sides(parts, keys, serials, count - 2)
+    sides_are_in_order(
+      joined(parts[..count - 1]),
+      parts[count - 1],
+      keys[count - 2],
+      serials[count - 2],
+    )
+  }
+}
+
+pub proof fn sides_are_in_order<K: Ordered, V>(
+  front: [Entry<K, V>],
+  back: [Entry<K, V>],
+  key: K,
+  serial: Size,
+) {
+  require are_in_order(front), are_in_order(back)
+  require are_before(front, key, serial), are_from(back, key, serial)
+  claim are_in_order(front + back)
+}
+
+// The dividers send an edge to the part that it's in.
+pub proof fn edge_is_in_part<K: Ordered, V>(
+  parts: [List<Entry<K, V>>],
+  keys: [K],
+  serials: [Size],
+  edge: Edge<K>,
+  at: Int,
+) {
+  require are_divided(parts, keys, serials), parts.size == keys.size + 1, serials.size == keys.size
+  require 0 <= at < parts.size, every d, key in keys { edge.follows(key) == (d < at) }
+  claim edge.index_in(joined(parts)) == joined(parts[..at]).size + edge.index_in(parts[at])
+  claim every entry in joined(parts[..at]) { edge.follows(entry.key) }
+
+  joined_around(parts, at)
+  if at > 0 { divider_has_sides(parts, keys, serials, at - 1) }
+  if at < keys.size { divider_has_sides(parts, keys, serials, at) }
+  edge_is_in_middle(joined(parts[..at]), parts[at], joined(parts[at + 1..]), edge)
+}
+
+pub proof fn edge_is_in_middle<K: Ordered, V>(
+  front: [Entry<K, V>],
+  middle: [Entry<K, V>],
+  back: [Entry<K, V>],
+  edge: Edge<K>,
+) {
+  spec all = front + middle + back
+  spec index = front.size + edge.index_in(middle)
+
+  require every entry in front { edge.follows(entry.key) }
+  require edge.index_in(middle) < middle.size or every entry in back { not edge.follows(entry.key) }
+
+  claim edge.index_in(all) == index
+
+  prove every at in 0..index { edge.follows(all[at].key) }
+  prove index == all.size or not edge.follows(all[index].key)
+}
+
+// Just the first `at` dividers aren't after the id.
+pub spec fn lead_to<K: Ordered>(keys: [K], serials: [Size], id: Id<K>, at: Int) -> Bool {
+  serials.size == keys.size and 0 <= at <= keys.size and every d, key in keys {
+    (key < id.key or (key == id.key and serials[d] <= id.serial)) == (d < at)
+  }
+}
+
+// The dividers send an id to the only part that can have it.
+pub proof fn id_is_in_part<K: Ordered, V>(
+  parts: [List<Entry<K, V>>],
+  keys: [K],
+  serials: [Size],
+  id: Id<K>,
+  at: Int,
+) {
+  require are_divided(parts, keys, serials),
+    parts.size == keys.size + 1,
+    lead_to(keys, serials, id, at)
+  claim index_of(joined(parts), id)
+    == if index_of(parts[at], id) < parts[at].size {
+      joined(parts[..at]).size + index_of(parts[at], id)
+    } else {
+      joined(parts).size
+    }
+
+  joined_around(parts, at)
+  if at > 0 { divider_has_sides(parts, keys, serials, at - 1) }
+  if at < keys.size { divider_has_sides(parts, keys, serials, at) }
+  id_is_in_middle(joined(parts[..at]), parts[at], joined(parts[at + 1..]), id)
+}
+
+proof fn id_is_in_middle<K: Ordered, V>(
+  front: [Entry<K, V>],
+  middle: [Entry<K, V>],
+  back: [Entry<K, V>],
+  id: Id<K>,
+) {
+  spec all = front + middle + back
+  spec index = if index_of(middle, id) < middle.size {
+    front.size + index_of(middle, id)
+  } else {
+    all.size
+  }
+
+  require every entry in front { not has_id(entry, id) }
+  require every entry in back { not has_id(entry, id) }
+
+  claim index_of(all, id) == index
+
+  prove every at in 0..index { not has_id(all[at], id) }
+  prove index == all.size or has_id(all[index], id)
+}
+
+pub proof fn divided_with_entry<K: Ordered, V>(
+  parts: [List<Entry<K, V>>],
+  keys: [K],
+  serials: [Size],
+  at: Int,
+  entry: Entry<K, V>,
+) {
+  spec part = with_entry(parts[at], entry)
+
+  require are_divided(parts, keys, serials), parts.size == keys.size + 1, serials.size == keys.size
+  require 0 <= at < parts.size, every d, key in keys { (key <= entry.key) == (d < at) }
+  require every serial in serials { serial <= entry.serial }
+
+  claim are_divided(parts.with_item_at(at, part), keys, serials)
+  claim identical(joined(parts.with_item_at(at, part)), with_entry(joined(parts), entry))
+
+  edge_is_in_part(parts, keys, serials, Edge.after(entry.key), at)
+  joined_around(parts, at)
+  joined_with_part(parts, at, part)
+  prove every d in 0..keys.size {
+    every other in part { comes_before(other, keys[d], serials[d]) == (at <= d) }
+  } by {
+    unfold are_divided(parts, keys, serials)
+  }
+
+  divided_with_part(parts, keys, serials, at, part)
+}
+
+proof fn divided_with_part<K: Ordered, V>(
+  parts: [List<Entry<K, V>>],
+  keys: [K],
+  serials: [Size],
+  at: Int,
+  part: List<Entry<K, V>>,
+) {
+  require are_divided(parts, keys, serials), 0 <= at < parts.size, serials.size == keys.size
+  require every d in 0..keys.size {
+    every entry in part { comes_before(entry, keys[d], serials[d]) == (at <= d) }
+  }
+
+  claim are_divided(parts.with_item_at(at, part), keys, serials)
+
+  unfold are_divided(parts, keys, serials)
+  unfold are_divided(parts.with_item_at(at, part), keys, serials)
+}
+
+pub proof fn divided_without_entry<K: Ordered, V>(
+  parts: [List<Entry<K, V>>],
+  keys: [K],
+  serials: [Size],
+  at: Int,
+  index: Int,
+) {
+  spec after = parts.with_item_at(at, parts[at].without(index))
+
+  require are_divided(parts, keys, serials), serials.size == keys.size
+  require 0 <= at < parts.size, 0 <= index < parts[at].size
+
+  claim are_divided(after, keys, serials)
+  claim joined(parts[..at]).size + index < joined(parts).size
+    and identical(joined(after), joined(parts).without(joined(parts[..at]).size + index))
+
+  joined_around(parts, at)
+  joined_with_part(parts, at, parts[at].without(index))
+  unfold are_divided(parts, keys, serials)
+  divided_with_part(parts, keys, serials, at, parts[at].without(index))
+}
+
+pub proof fn divided_with_change<K: Ordered, V>(
+  parts: [List<Entry<K, V>>],
+  keys: [K],
+  serials: [Size],
+  at: Int,
+  index: Int,
+  entry: Entry<K, V>,
+) {
+  spec after = parts.with_item_at(at, parts[at].with_item_at(index, entry))
+
+  require are_divided(parts, keys, serials), serials.size == keys.size
+  require 0 <= at < parts.size, 0 <= index < parts[at].size
+  require entry.key == parts[at][index].key, entry.serial == parts[at][index].serial
+
+  claim are_divided(after, keys, serials)
+  claim joined(parts[..at]).size + index < joined(parts).size
+    and identical(
+      joined(after),
+      joined(parts).with_item_at(joined(parts[..at]).size + index, entry),
+    )
+
+  joined_around(parts, at)
+  joined_with_part(parts, at, parts[at].with_item_at(index, entry))
+  unfold are_divided(parts, keys, serials)
+  divided_with_part(parts, keys, serials, at, parts[at].with_item_at(index, entry))
+}
+
+pub proof fn divided_after_split<K: Ordered, V>(
+  parts: [List<Entry<K, V>>],
+  keys: [K],
+  serials: [Size],
+  at: Int,
+  first: [Entry<K, V>],
+  second: [Entry<K, V>],
+  divider: Id<K>,
+) {
+  spec new_parts = with_part_split(parts, at, first, second)
+  spec new_keys = keys[..at] + [divider.key] + keys[at..]
+  spec new_serials = serials[..at] + [divider.serial] + serials[at..]
+
+  require are_divided(parts, keys, serials), parts.size == keys.size + 1, serials.size == keys.size
+  require 0 <= at < parts.size,
+    identical(parts[at], first + second),
+    first.size > 0,
+    second.size > 0
+  require are_before(first, divider.key, divider.serial),
+    are_from(second, divider.key, divider.serial)
+
+  claim are_divided(new_parts, new_keys, new_serials)
+
+  unfold are_divided(parts, keys, serials)
+  prove identical(first[0], parts[at][0]) and identical(second[0], parts[at][first.size])
+  prove every c in 0..at { are_before(parts[c], divider.key, divider.serial) } by {
+    prove not comes_before(first[0], keys[c], serials[c])
+  }
+
+  prove every c in at + 1..parts.size { are_from(parts[c], divider.key, divider.serial) } by {
+    prove comes_before(second[0], keys[c - 1], serials[c - 1])
+  }
+
+  prove every i, entry in first { identical(entry, parts[at][i]) }
+  prove every i, entry in second { identical(entry, parts[at][first.size + i]) }
+  prove every d in 0..new_keys.size {
+    every c, part in new_parts {
+      every entry in part { comes_before(entry, new_keys[d], new_serials[d]) == (c <= d) }
+    }
+  } by {
+    cases d < at, d == at, c < at, c == at, c == at + 1
+  }
+
+  unfold are_divided(new_parts, new_keys, new_serials)
+}
+
+pub spec fn with_parts_merged<K, V>(parts: [List<Entry<K, V>>], at: Int) -> [List<Entry<K, V>>] {
+  require 0 <= at < parts.size - 1
+
+  parts[..at] + [parts[at] + parts[at + 1]] + parts[at + 2..]
+}
+
+pub proof fn divided_after_merge<K: Ordered, V>(
+  parts: [List<Entry<K, V>>],
+  keys: [K],
+  serials: [Size],
+  at: Int,
+) {
+  spec merged = with_parts_merged(parts, at)
+
+  require are_divided(parts, keys, serials), parts.size == keys.size + 1, serials.size == keys.size
+  require 0 <= at < keys.size
+
+  claim are_divided(merged, keys.without(at), serials.without(at))
+  claim identical(joined(merged), joined(parts))
+
+  joined_around(parts, at)
+  joined_around(parts, at + 1)
+  unfold are_divided(parts, keys, serials)
+  unfold are_divided(merged, keys.without(at), serials.without(at))
+}
+
+pub proof fn divided_after_cut<K: Ordered, V>(
+  parts: [List<Entry<K, V>>],
+  keys: [K],
+  serials: [Size],
+  at: Int,
+) {
+  require are_divided(parts, keys, serials), parts.size == keys.size + 1, serials.size == keys.size
+  require 0 < at < parts.size
+  claim are_divided(parts[..at], keys[..at - 1], serials[..at - 1])
+  claim are_divided(parts[at..], keys[at..], serials[at..])
+
+  unfold are_divided(parts, keys, serials)
+  unfold are_divided(parts[..at], keys[..at - 1], serials[..at - 1])
+  unfold are_divided(parts[at..], keys[at..], serials[at..])
+}
+
+pub proof fn divided_after_append<K: Ordered, V>(
+  parts: [List<Entry<K, V>>],
+  keys: [K],
+  serials: [Size],
+  divider: Id<K>,
+  more_parts: [List<Entry<K, V>>],
+  more_keys: [K],
+  more_serials: [Size],
+) {
+  spec all_parts = parts + more_parts
+  spec all_keys = keys + [divider.key] + more_keys
+  spec all_serials = serials + [divider.serial] + more_serials
+
+  require are_divided(parts, keys, serials), are_divided(more_parts, more_keys, more_serials)
+  require every part in all_parts { part.size > 0 }
+  require are_before(joined(parts), divider.key, divider.serial)
+  require are_from(joined(more_parts), divider.key, divider.serial)
+
+  claim are_divided(all_parts, all_keys, all_serials)
+
+  unfold are_divided(parts, keys, serials)
+  unfold are_divided(more_parts, more_keys, more_serials)
+  prove every part in parts {
+    part.size > 0 and are_before(part, divider.key, divider.serial)
+  }
+
+  prove every part in more_parts {
+    part.size > 0 and are_from(part, divider.key, divider.serial)
+  }
+
+  prove every d in 0..keys.size {
+    every part in more_parts { are_from(part, keys[d], serials[d]) }
+  } by {
+    prove not comes_before(parts[d + 1][0], keys[d], serials[d])
+    prove comes_before(parts[d + 1][0], divider.key, divider.serial)
+  }
+
+  prove every d in 0..more_keys.size {
+    every part in parts { are_before(part, more_keys[d], more_serials[d]) }
+  } by {
+    prove comes_before(more_parts[0][0], more_keys[d], more_serials[d])
+    prove not comes_before(more_parts[0][0], divider.key, divider.serial)
+  }
+
+  prove every d in 0..all_keys.size {
+    every c, part in all_parts {
+      every entry in part { comes_before(entry, all_keys[d], all_serials[d]) == (c <= d) }
+    }
+  } by {
+    cases d < keys.size, d == keys.size, c < parts.size
+  }
+
+  unfold are_divided(all_parts, all_keys, all_serials)
+}

@@ -1,0 +1,48 @@
+// A list that's kept in parts, as a node's children keep its items. Nothing here is compiled.
+
+pub spec fn joined<T: Exact>(parts: [List<T>]) -> [T] { parts.flat_map(part => part) }
+
+pub proof fn joined_around<T: Exact>(parts: [List<T>], at: Int) {
+  require 0 <= at < parts.size
+  claim identical(joined(parts), joined(parts[..at]) + parts[at] + joined(parts[at + 1..]))
+  claim identical(joined(parts[..at + 1]), joined(parts[..at]) + parts[at])
+
+  prove identical(parts, parts[..at] + [parts[at]] + parts[at + 1..])
+}
+
+pub proof fn joined_in_two<T: Exact>(parts: [List<T>], at: Int) {
+  require 0 <= at <= parts.size
+  claim identical(joined(parts), joined(parts[..at]) + joined(parts[at..]))
+
+  prove identical(parts, parts[..at] + parts[at..])
+}
+
+pub proof fn joined_with_part<T: Exact>(parts: [List<T>], at: Int, part: List<T>) {
+  require 0 <= at < parts.size
+  claim identical(
+    joined(parts.with_item_at(at, part)),
+    joined(parts[..at]) + part + joined(parts[at + 1..]),
+  )
+
+  prove identical(parts.with_item_at(at, part), parts[..at] + [part] + parts[at + 1..])
+}
+
+// The parts, with one of them cut in two.
+pub spec fn with_part_split<T: Exact>(
+  parts: [List<T>],
+  at: Int,
+  first: [T],
+  second: [T],
+) -> [List<T>] {
+  require 0 <= at < parts.size
+
+  parts[..at] + [first, second] + parts[at + 1..]
+}
+
+pub proof fn joined_after_split<T: Exact>(parts: [List<T>], at: Int, first: [T], second: [T]) {
+  require 0 <= at < parts.size
+  claim identical(
+    joined(with_part_split(parts, at, first, second)),
+    joined(parts[..at]) + first + second + joined(parts[at + 1..]),
+  )
+}
