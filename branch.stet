@@ -4,12 +4,15 @@
 // merged as soon as they fit in half a node. So at least every other node is a quarter full, and
 // the depth is logarithmic. The entries' weights have no say in the shape.
 
-part search
+part search, proofs/branch
 
-import ./edge { Edge }
-import ./entry { Entry, Id, Weight, comes_before, weight_of }
-import ./dividers
-import ./leaf { Leaf }
+import ./dividers { are_before, are_divided, are_from, has_no_gaps, lead_to, with_parts_merged }
+import ./edge { Edge, are_sorted, with_entry }
+import ./entry { Entry, Id, Weight, are_in_order, comes_before, index_of, weight_of }
+import ./leaf { Leaf, empty_leaf_is_valid, weights_add_up }
+import ./parts {
+  joined, joined_after_split, joined_around, joined_in_two, joined_with_part, with_part_split,
+}
 import ./sums { Lane, Sums, lanes, max_items }
 
 pub type Branch<K: Owned, V: Owned> {
@@ -19,75 +22,141 @@ pub type Branch<K: Owned, V: Owned> {
   keys: List<K>,
   serials: List<Size>,
   children: Children<K, V>,
+  // Each child's entries.
+  parts: ProofOnly<List<List<Entry<K, V>>>>,
+  // The number of nodes on a path from here down to any leaf.
+  pub readonly height: ProofOnly<Int>,
+  // No entry or divider here or below has a higher serial number. A divider can outlive its entry.
+  pub readonly newest: ProofOnly<Size>,
 }
+  claim @parts.size == @keys.size + 1 == @serials.size + 1
+  claim @sums.weights == @parts.map(part => weight_of(part))
+  claim every serial in @serials { serial <= @newest }
+  claim match @children {
+    :leaves(leaves) => @height == 2
+      and identical(@parts, leaves.map(leaf => leaf.entries))
+      and every part in @parts {
+        every entry in part { entry.serial <= @newest }
+      }
+    :branches(branches) => @height > 2
+      and identical(@parts, branches.map(branch => branch.entries()))
+      and every branch in branches { branch.height == @height - 1 and branch.newest <= @newest }
+  }
 
 type Children<K: Owned, V: Owned> = leaves(List<Leaf<K, V>>) | branches(List<Branch<K, V>>)
 
 const half = max_items / 2
 
+// The list that the tree stands for.
+pub spec fn Branch.entries(self) -> [Entry<K, V>] { joined(@parts) }
+
+spec fn Branch.levels(self) -> Int { @height }
+
+// What has to hold of a tree's root between two edits.
+pub spec fn Branch.is_valid_root<K: Ordered + Owned, V: Owned>(self) -> Bool {
+  @is_valid() and @size() < max_items and (@height == 2 or @size() > 1)
+}
+
+// Every divider is right, and the tree has the shape that's described above.
+spec fn Branch.is_valid<K: Ordered + Owned, V: Owned>(self) -> Bool {
+  @is_sorted() and are_balanced(@sizes())
+}
+
+// It's valid, apart from its own children's sizes.
+spec fn Branch.is_sorted<K: Ordered + Owned, V: Owned>(self) -> Bool {
+  @has_valid_children() and are_divided(@parts, @keys, @serials) and has_no_gaps(@parts)
+}
+
+spec fn Branch.has_valid_children<K: Ordered + Owned, V: Owned>(self) -> Bool {
+  match @children {
+    :leaves(leaves) => every leaf in leaves { leaf.is_valid() }
+    :branches(branches) => every branch in branches { branch.is_valid() }
+  }
+}
+
+// The number of entries or children that each child has.
+spec fn Branch.sizes(self) -> [Int] {
+  match @children {
+    :leaves(leaves) => leaves.map(leaf => Int(leaf.size))
+    :branches(branches) => branches.map(branch => branch.keys.size + 1)
+  }
+}
+
+// No node is full, and no two neighbors would fit in half a node.
+spec fn are_balanced(sizes: [Int]) -> Bool {
+  (every size in sizes { size < max_items })
+    and every at in 1..sizes.size { sizes[at - 1] + sizes[at] > half }
+}
+
+// They're balanced, except that this one may be full, or fit with a neighbor.
+spec fn are_balanced_but_for(sizes: [Int], child: Int) -> Bool {
+  (every at, size in sizes { at == child or size < max_items })
+    and every at in 1..sizes.size { child <= at <= child + 1 or sizes[at - 1] + sizes[at] > half }
+}
+
+// An edit has left these entries, and hasn't changed the branch's height.
+spec fn Branch.is_edit_of(self, before: Branch<K, V>, entries: [Entry<K, V>]) -> Bool {
+  identical(@entries(), entries) and @height == before.height and @newest == before.newest
+}
+
+// The depth is logarithmic: it takes eight times the entries to get one level deeper.
+pub spec fn is_shallow(height: Int, size: Int) -> Bool {
+  height <= 2 or fewest_entries(height) <= size
+}
+
+pub spec fn fewest_entries(height: Int) -> Int {
+  decreases height
+  claim result >= 2
+
+  if height <= 1 { 2 } else { 8 * fewest_entries(height - 1) }
+}
+
 // Returns an empty tree, which is the only one that has an empty leaf.
-pub fn Branch.new() -> Branch<K, V> {
-  Branch { sums: Sums.single(0), keys: [], serials: [], children: :leaves([Leaf.new()]) }
+pub fn Branch.new<K: Ordered + Owned, V: Owned>() -> Branch<K, V> {
+  claim result.is_valid_root() and result.entries().size == 0 and result.newest == 0
+
+  tree = Branch<K, V> {
+    sums: Sums.single(0),
+    keys: [],
+    serials: [],
+    children: :leaves([Leaf.new()]),
+    parts: proof_only([[]]),
+    height: proof_only(2),
+    newest: proof_only(0),
+  }
+
+  proof empty_leaf_is_valid<K, V>()
+  proof dividers.one_part_is_divided(tree.parts, tree.keys, tree.serials)
+  tree
 }
 
 // The number of children.
 fn Branch.size(self) -> Size { @keys.size + 1 }
 
-// The list that the tree stands for.
-pub spec fn Branch.entries(self) -> [Entry<K, V>] {
-  match @children {
-    :leaves(leaves) => leaves.flat_map(leaf => leaf.entries)
-    :branches(branches) => branches.flat_map(branch => branch.entries())
-  }
+pub fn Branch.total_weight(self) -> Weight {
+  claim result == weight_of(@entries())
+  claim never panics
+
+  proof subtotals_add_up(self, @parts.size)
+  @sums.total()
 }
 
-// Every subtotal and divider is right, and the tree has the shape that's described above.
-pub spec fn Branch.is_valid<K: Ordered + Copy + Owned, V: Owned>(self) -> Bool {
-  are_children_valid = match @children {
-    :leaves(leaves) => leaves.size == @size() and leaves.all(leaf => leaf.is_valid())
-    :branches(branches) => branches.size == @size()
-      and branches.all(branch => branch.is_valid() and branch.depth() == branches[0].depth())
-  }
+internal fn Branch.get<K: Ordered + Owned, V: Owned>(self, id: Id<K>) -> read Entry<K, V>? {
+  spec index = index_of(@entries(), id)
 
-  are_children_valid
-    and @serials.size == @keys.size
-    and @size() < max_items
-    and @sums.start(@size()) == @sums.total()
-    and (every at in 0..@size() {
-      @child_size(at) < max_items and @sums.weight(at) == weight_of(@child_entries(at))
-    })
-    and every at in 0..@keys.size {
-      @child_size(at) + @child_size(at + 1) > half
-        and @child_entries(at).last() is some(last)
-        and @child_entries(at + 1).first() is some(first)
-        and comes_before(last, @keys[at], @serials[at])
-        and not comes_before(first, @keys[at], @serials[at])
-    }
-}
-
-spec fn Branch.child_entries(self, at: Int) -> [Entry<K, V>] {
-  match @children {
-    :leaves(leaves) => leaves[at].entries
-    :branches(branches) => branches[at].entries()
-  }
-}
-
-// The number of nodes on a path from here down to a leaf.
-pub fn Branch.depth(self) -> Size {
-  if @children is :branches(branches) { 1 + branches[0].depth() } else { 2 }
-}
-
-// The depth is logarithmic: it takes twice the entries to get three levels deeper.
-pub spec fn is_shallow(depth: Int, size: Int) -> Bool {
-  decreases depth
-
-  depth <= 0 or (size >= 1 and is_shallow(max(depth - 3, 0), size / 2))
-}
-
-pub fn Branch.get<K: Ordered + Owned, V: Owned>(self, id: Id<K>) -> read Entry<K, V>? {
   from self
+  proved require @is_valid()
+  claim if result is some(entry) {
+    index < @entries().size and identical(entry, @entries()[index])
+  } else {
+    index == @entries().size
+  }
+
+  claim never panics except ["deep recursion"]
+  decreases @levels()
 
   at = @child_with(id)
+  proof joined_around(@parts, at)
   match @children {
     :leaves(leaves) => leaves[at].entry(try leaves[at].position_of(id))
     :branches(branches) => branches[at].get(id)
@@ -101,6 +170,10 @@ fn Branch.prefetch_keys(self) {
 
 // Returns the child that a new entry with this key would go in, and starts to load it.
 inline fn Branch.child_after<K: Ordered + Owned, V: Owned>(self, key: K) -> Lane {
+  proved require are_sorted(@keys)
+  claim result < @size() and every d, divider in @keys { (divider <= key) == (d < result) }
+  claim never panics
+
   at = Edge.after(key).place_in(@keys)
   match @children {
     :leaves(leaves) => leaves.prefetch(at)
@@ -112,28 +185,80 @@ inline fn Branch.child_after<K: Ordered + Owned, V: Owned>(self, key: K) -> Lane
 
 // Returns the child that an entry with this id would be in.
 inline fn Branch.child_with<K: Ordered + Owned, V: Owned>(self, id: Id<K>) -> Lane {
+  proved require are_divided(@parts, @keys, @serials) and has_no_gaps(@parts)
+  claim result < @size()
+  claim index_of(@entries(), id)
+    == if index_of(@parts[result], id) < @parts[result].size {
+      joined(@parts[..result]).size + index_of(@parts[result], id)
+    } else {
+      @entries().size
+    }
+
+  claim never panics
+
+  proof dividers.dividers_are_in_order(@parts, @keys, @serials)
   end = @child_after(id.key)
-  if end == 0 or @keys[end - 1] != id.key { return end }
-  start = Edge.before(id.key).place_in(@keys[..end])
-  start + @serials[start..end].partition_point(serial => serial <= id.serial)
+  at = if end == 0 or @keys[end - 1] != id.key {
+    end
+  } else {
+    start = Edge.before(id.key).place_in(@keys[..end])
+    start + @serials[start..end].partition_point(serial => serial <= id.serial)
+  }
+
+  proof dividers.id_is_in_part(@parts, @keys, @serials, id, at)
+  at
 }
 
-// Adds an entry to the tree whose root this is. Its serial number has to be the highest yet.
-pub fn Branch.add<K: Ordered + Copy + Owned, V: Owned>(edit self, take entry: Entry<K, V>) {
+// The entry is newer than any that the tree has had, and its weight fits in the total.
+pub spec fn Branch.can_take(self, entry: Entry<K, V>) -> Bool {
+  @newest <= entry.serial
+    and (every other in @entries() { other.serial < entry.serial })
+    and weight_of(@entries()) + entry.weight <= Int.max_value()
+}
+
+// Adds an entry to the tree whose root this is.
+internal fn Branch.add<K: Ordered + Copy + Owned, V: Owned>(edit self, take entry: Entry<K, V>) {
+  proved require @is_valid_root() and @can_take(entry) and @entries().size <= Size.largest()
+  claim @is_valid_root() and @newest == entry.serial
+  claim identical(@entries(), with_entry((old self).entries(), entry))
+  claim never panics except ["deep recursion"]
+
+  proof valid_tree_is_shallow(self)
+  proof entries_are_in_order(self)
+
   // A log's entries nearly always go last, and then there's nothing to search for.
   is_last = @last_leaf().would_end_with(entry.key)
   @add_below(entry, is_last)
   if @size() < max_items { return }
 
-  sums = Sums<lanes>.single(@sums.total())
-  child = replace(edit self, Branch { sums, keys: [], serials: [], children: :branches([]) })
-  @children = :branches([child])
+  spec all = @entries()
+  child = replace(edit self, Branch.new())
+  self = Branch {
+    sums: Sums.single(child.total_weight()),
+    parts: proof_only([child.entries()]),
+    height: proof_only(child.height + 1),
+    newest: child.newest,
+    keys: [],
+    serials: [],
+    children: :branches([child]),
+  }
+
+  proof dividers.one_part_is_divided(@parts, @keys, @serials)
+  prove identical(@entries(), all)
   @split_child(0, is_last)
 }
 
-fn Branch.last_leaf(self) -> read Leaf<K, V> {
+fn Branch.last_leaf<K: Ordered + Owned, V: Owned>(self) -> read Leaf<K, V> {
+  proved require @is_valid()
+  claim result.is_valid() and identical(result.entries.last(), @entries().last())
+  claim never panics
+
   var branch: read Branch<K, V> = self
   loop {
+    invariant branch.is_valid() and identical(branch.entries().last(), @entries().last())
+    decreases branch.levels()
+
+    proof joined_around(branch.parts, branch.size() - 1)
     match branch.children {
       :branches(branches) => branch = branches[branches.size - 1]
       :leaves(leaves) => return leaves[leaves.size - 1]
@@ -146,41 +271,123 @@ fn Branch.add_below<K: Ordered + Copy + Owned, V: Owned>(
   take entry: Entry<K, V>,
   is_last: Bool,
 ) {
+  spec before = old self
+  spec added = old entry
+
+  proved require @is_valid() and @size() < max_items and @can_take(added)
+  proved require if is_last {
+    every other in @entries() { other.key <= added.key }
+  }
+
+  claim @is_valid() and identical(@entries(), with_entry(before.entries(), added))
+  claim @height == before.height and @newest == added.serial and @size() >= before.size()
+  claim never panics except ["deep recursion"]
+  decreases @levels()
+
+  proof dividers.dividers_are_in_order(@parts, @keys, @serials)
   at = if is_last { @size() - 1 } else { @child_after(entry.key) }
+  proof {
+    if is_last { last_key_is_highest(self, added.key) }
+    child_is_part(self, at)
+    dividers.divided_with_entry(@parts, @keys, @serials, at, added)
+    entry_adds_weight(@parts[at], added)
+    prove every other in @parts[at] {
+      other.serial < added.serial and (not is_last or other.key <= added.key)
+    }
+  }
+
   @sums.add(at, entry.weight)
   match edit @children {
     :leaves(leaves) => if is_last { leaves[at].push(entry) } else { leaves[at].add(entry) }
     :branches(branches) => branches[at].add_below(entry, is_last)
   }
 
+  @parts = proof_only(@parts.with_item_at(at, with_entry(@parts[at], added)))
+  @newest = proof_only(added.serial)
+  prove @has_valid_children()
+  prove identical(@sizes(), before.sizes().with_item_at(at, @sizes()[at]))
+    and @sizes()[at] >= before.sizes()[at]
   if @child_size(at) == max_items { @split_child(at, is_last) }
 }
 
 // Entries that come in order, as a log's do, would never fill the first half of an even split. So
 // if the newest entry is the last, the child stays all but full.
 fn Branch.split_child<K: Ordered + Copy + Owned, V: Owned>(edit self, at: Lane, is_last: Bool) {
+  spec before = old self
+
+  proved require @is_sorted() and at < @size() < max_items and (not is_last or at == @size() - 1)
+  proved require are_balanced_but_for(@sizes(), at) and @sizes()[at] == max_items
+  claim @is_valid() and @is_edit_of(before, before.entries()) and @size() == before.size() + 1
+  claim never panics
+
+  proof children_have_items(self)
   kept = if is_last { max_items - 1 } else { half }
   (first, kept_weight) = match edit @children {
     :leaves(leaves) => {
       rest = leaves[at].split_off(kept)
       id = rest.entry(0).id()
       leaves.insert(at + 1, rest)
+      proof weights_add_up(leaves[at])
       (id, leaves[at].sums.total())
     }
     :branches(branches) => {
       (id, rest) = branches[at].split_off(kept)
       branches.insert(at + 1, rest)
-      (id, branches[at].sums.total())
+      (id, branches[at].total_weight())
     }
+  }
+
+  spec front = @children.entries(at)
+  spec back = @children.entries(at + 1)
+  proof {
+    dividers.divided_after_split(@parts, @keys, @serials, at, front, back, first)
+    joined_around(@parts, at)
+    joined_after_split(@parts, at, front, back)
+    prove weight_of(@parts[at]) == weight_of(front) + weight_of(back)
   }
 
   @sums.divide(at, kept_weight)
   @serials.insert(at, first.serial)
   @keys.insert(at, first.key)
+  @parts = proof_only(with_part_split(@parts, at, front, back))
+  prove @has_valid_children()
+  prove identical(
+    @sizes(),
+    before.sizes()[..at] + [kept, max_items - kept] + before.sizes()[at + 1..],
+  )
+}
+
+spec fn Children.entries(self, at: Int) -> [Entry<K, V>] {
+  match self {
+    :leaves(leaves) => if 0 <= at < leaves.size { leaves[at].entries } else { [] }
+    :branches(branches) => if 0 <= at < branches.size { branches[at].entries() } else { [] }
+  }
 }
 
 // Removes the children from `at` on, and returns them with the id that came before them.
-fn Branch.split_off(edit self, at: Lane) -> (Id<K>, Branch<K, V>) {
+fn Branch.split_off<K: Ordered + Owned, V: Owned>(edit self, at: Lane) -> (Id<K>, Branch<K, V>) {
+  spec before = old self
+
+  proved require @is_valid() and 0 < at < @size()
+  claim @is_valid()
+    and @size() == at
+    and result.1.is_valid()
+    and result.1.size() == before.size() - at
+  claim @height == result.1.height == before.height and @newest == result.1.newest == before.newest
+  claim identical(@entries() + result.1.entries(), before.entries())
+  claim @entries().size > 0 and are_before(@entries(), result.0.key, result.0.serial)
+  claim result.1.entries().size > 0 and are_from(result.1.entries(), result.0.key, result.0.serial)
+  claim result.0.serial <= @newest
+  claim never panics
+
+  proof {
+    dividers.divided_after_cut(@parts, @keys, @serials, at)
+    dividers.divider_has_sides(@parts, @keys, @serials, at - 1)
+    joined_in_two(@parts, at)
+    joined_around(@parts[..at], 0)
+    joined_around(@parts[at..], 0)
+  }
+
   children: Children<K, V> = match edit @children {
     :leaves(leaves) => :leaves(leaves.split_off(at))
     :branches(branches) => :branches(branches.split_off(at))
@@ -191,20 +398,59 @@ fn Branch.split_off(edit self, at: Lane) -> (Id<K>, Branch<K, V>) {
     keys: @keys.split_off(at),
     serials: @serials.split_off(at),
     children,
+    parts: proof_only(@parts[at..]),
+    height: @height,
+    newest: @newest,
   }
 
-  (@remove_divider(at - 1), rest)
+  @parts = proof_only(@parts[..at])
+  divider = remove_divider(edit @keys, edit @serials, at - 1)
+  prove identical(@keys, before.keys[..at - 1]) and @serials == before.serials[..at - 1]
+  prove @sizes() == before.sizes()[..at] and rest.sizes() == before.sizes()[at..]
+  (divider, rest)
 }
 
 // Removes the id that's between this child and the next.
-fn Branch.remove_divider(edit self, at: Lane) -> Id<K> {
-  Id { key: @keys.remove(at), serial: @serials.remove(at) }
+fn remove_divider<K: Owned>(edit keys: List<K>, edit serials: List<Size>, at: Lane) -> Id<K> {
+  Id { key: keys.remove(at), serial: serials.remove(at) }
+}
+
+// The entry with this id is gone from the branch and is the result, or else nothing has changed.
+pub spec fn Branch.is_without(
+  self,
+  before: Branch<K, V>,
+  index: Int,
+  removed: Entry<K, V>?,
+) -> Bool {
+  if removed is some(entry) {
+    0 <= index < before.entries().size
+      and identical(entry, before.entries()[index])
+      and identical(@entries(), before.entries().without(index))
+  } else {
+    index == before.entries().size and identical(self, before)
+  }
 }
 
 // Removes an entry from the tree whose root this is.
-pub fn Branch.remove<K: Ordered + Copy + Owned, V: Owned>(edit self, id: Id<K>) -> Entry<K, V>? {
+internal fn Branch.remove<K: Ordered + Copy + Owned, V: Owned>(
+  edit self,
+  id: Id<K>,
+) -> Entry<K, V>? {
+  spec before = old self
+
+  proved require @is_valid_root()
+  claim @is_valid_root() and @newest <= before.newest
+  claim @is_without(before, index_of(before.entries(), id), result)
+  claim never panics except ["deep recursion"]
+
   removed = try @remove_below(id)
+  spec after = @entries()
   while @size() == 1 {
+    invariant @is_valid() and @size() < max_items and @newest <= before.newest
+    invariant identical(@entries(), after)
+    decreases @levels()
+
+    proof child_is_part(self, 0)
     :branches(branches) = edit @children else break
     child = branches.remove(0)
     self = child
@@ -214,13 +460,30 @@ pub fn Branch.remove<K: Ordered + Copy + Owned, V: Owned>(edit self, id: Id<K>) 
 }
 
 fn Branch.remove_below<K: Ordered + Copy + Owned, V: Owned>(edit self, id: Id<K>) -> Entry<K, V>? {
+  spec before = old self
+
+  proved require @is_valid()
+  claim @is_valid() and @is_without(before, index_of(before.entries(), id), result)
+  claim @height == before.height and @newest == before.newest and @size() <= before.size()
+  claim never panics except ["deep recursion"]
+
   at = @child_with(id)
+  spec index = index_of(@parts[at], id)
+  proof child_is_part(self, at)
+  proof children_have_items(self)
   removed = match edit @children {
     :leaves(leaves) => leaves[at].remove(try leaves[at].position_of(id))
     :branches(branches) => try branches[at].remove_below(id)
   }
 
+  proof dividers.divided_without_entry(@parts, @keys, @serials, at, index)
+  prove weight_of(@parts[at].without(index)) == weight_of(@parts[at]) - removed.weight
   @sums.add(at, -removed.weight)
+  @parts = proof_only(@parts.with_item_at(at, @parts[at].without(index)))
+  prove @has_valid_children()
+  prove identical(@sizes(), before.sizes().with_item_at(at, @sizes()[at]))
+    and @sizes()[at] <= before.sizes()[at]
+  proof children_have_items(self)
   if @child_size(at) < half and @size() > 1 {
     if @is_child_empty(at) { @remove_child(at) } else { @merge_around(at) }
   }
@@ -229,33 +492,70 @@ fn Branch.remove_below<K: Ordered + Copy + Owned, V: Owned>(edit self, id: Id<K>
 }
 
 fn Branch.child_size(self, at: Lane) -> Size {
+  proved require at < @size()
+  claim result == @sizes()[at]
+  claim never panics
+
   match @children {
     :leaves(leaves) => leaves[at].size
     :branches(branches) => branches[at].size()
   }
 }
 
-fn Branch.is_child_empty(self, at: Lane) -> Bool {
+fn Branch.is_child_empty<K: Ordered + Owned, V: Owned>(self, at: Lane) -> Bool {
+  proved require @has_valid_children() and at < @size()
+  claim result == (@parts[at].size == 0)
+  claim never panics except ["deep recursion"]
+  decreases @levels()
+
   match @children {
     :leaves(leaves) => leaves[at].size == 0
-    :branches(branches) => branches[at].size() == 1 and branches[at].is_child_empty(0)
+    :branches(branches) => {
+      proof joined_around(branches[at].parts, 0)
+      branches[at].size() == 1 and branches[at].is_child_empty(0)
+    }
   }
 }
 
-fn Branch.remove_child(edit self, at: Lane) {
+fn Branch.remove_child<K: Ordered + Owned, V: Owned>(edit self, at: Lane) {
+  spec before = old self
+
+  proved require @has_valid_children() and are_divided(@parts, @keys, @serials)
+  proved require at < @size() and @size() > 1 and @parts[at].size == 0
+  claim @has_valid_children() and are_divided(@parts, @keys, @serials)
+  claim identical(@parts, before.parts.without(at)) and @sizes() == before.sizes().without(at)
+  claim @is_edit_of(before, before.entries())
+  claim never panics
+
+  proof dividers.divided_after_merge(@parts, @keys, @serials, max(at - 1, 0))
+  prove identical(with_parts_merged(@parts, max(at - 1, 0)), @parts.without(at))
   match edit @children {
     :leaves(leaves) => { _ = leaves.remove(at) }
     :branches(branches) => { _ = branches.remove(at) }
   }
 
   @sums.remove(at)
-  _ = @remove_divider(max(at - 1, 0))
+  _ = remove_divider(edit @keys, edit @serials, max(at - 1, 0))
+  @parts = proof_only(@parts.without(at))
 }
 
 // Merges a child with its neighbors for as long as two fit in half a node.
 fn Branch.merge_around<K: Ordered + Copy + Owned, V: Owned>(edit self, child: Lane) {
+  spec before = old self
+
+  proved require @is_sorted() and child < @size()
+  proved require are_balanced_but_for(@sizes(), child) and @sizes()[child] < max_items
+  claim @is_valid() and @is_edit_of(before, before.entries()) and @size() <= before.size()
+  claim never panics except ["deep recursion"]
+
   var at = child
   loop {
+    invariant @is_sorted()
+      and @is_edit_of(before, before.entries())
+      and 0 <= at < @size() <= before.size()
+    invariant are_balanced_but_for(@sizes(), at) and @sizes()[at] < max_items
+    decreases @size()
+
     if at > 0 and @fits_with_next(at - 1) {
       at -= 1
     } else if at + 1 == @size() or not @fits_with_next(at) {
@@ -267,14 +567,40 @@ fn Branch.merge_around<K: Ordered + Copy + Owned, V: Owned>(edit self, child: La
   }
 }
 
-fn Branch.fits_with_next(self, at: Lane) -> Bool { @child_size(at) + @child_size(at + 1) <= half }
+fn Branch.fits_with_next(self, at: Lane) -> Bool {
+  proved require at + 1 < @size()
+  claim result == (@sizes()[at] + @sizes()[at + 1] <= half)
+  claim never panics
+
+  @child_size(at) + @child_size(at + 1) <= half
+}
 
 fn Branch.merge_with_next<K: Ordered + Copy + Owned, V: Owned>(edit self, at: Lane) {
-  divider = @remove_divider(at)
+  spec before = old self
+
+  proved require @is_sorted() and at + 1 < @size() and @fits_with_next(at)
+  claim @is_sorted() and @is_edit_of(before, before.entries()) and @size() == before.size() - 1
+  claim @sizes()[at] <= half
+    and @sizes() == before.sizes().without(at + 1).with_item_at(at, @sizes()[at])
+  claim never panics except ["deep recursion"]
+
+  proof {
+    dividers.divided_after_merge(@parts, @keys, @serials, at)
+    dividers.divider_has_sides(@parts, @keys, @serials, at)
+    neighbors_fit(self, at)
+  }
+
+  divider = remove_divider(edit @keys, edit @serials, at)
   @sums.join(at)
   match edit @children {
     :leaves(leaves) => {
       next = leaves.remove(at + 1)
+      proof dividers.sides_are_in_order(
+        leaves[at].entries,
+        next.entries,
+        divider.key,
+        divider.serial,
+      )
       leaves[at].append(next)
     }
     :branches(branches) => {
@@ -282,6 +608,9 @@ fn Branch.merge_with_next<K: Ordered + Copy + Owned, V: Owned>(edit self, at: La
       branches[at].append(divider, next)
     }
   }
+
+  @parts = proof_only(with_parts_merged(@parts, at))
+  prove @has_valid_children()
 }
 
 // Adds the children of the branch that comes next.
@@ -290,8 +619,34 @@ fn Branch.append<K: Ordered + Copy + Owned, V: Owned>(
   take divider: Id<K>,
   take next: Branch<K, V>,
 ) {
+  spec before = old self
+  spec added = old next
+  spec between = old divider
+
+  proved require @is_valid() and added.is_valid() and added.height == @height
+  proved require @size() + added.size() <= half
+  proved require @entries().size > 0 and are_before(@entries(), between.key, between.serial)
+  proved require added.entries().size > 0 and are_from(added.entries(), between.key, between.serial)
+  proved require weight_of(@entries()) + weight_of(added.entries()) <= Int.max_value()
+  claim @is_valid()
+    and identical(@entries(), before.entries() + added.entries())
+    and @size() <= half
+  claim @height == before.height
+    and @newest == max(between.serial, max(before.newest, added.newest))
+  claim never panics except ["deep recursion"]
+
+  proof {
+    joined_around(@parts, 0)
+    joined_around(next.parts, 0)
+    dividers.divided_after_append(
+      @parts, @keys, @serials, divider, next.parts, next.keys, next.serials,
+    )
+    subtotals_add_up(self, @parts.size)
+    subtotals_add_up(next, next.parts.size)
+  }
+
   seam = @size()
-  for at in 0..next.size() { @sums.insert(seam + at, next.sums.weight(at)) }
+  @sums.append(seam, next.sums, next.size())
   @serials.push(divider.serial)
   @serials.append(next.serials)
   @keys.push(divider.key)
@@ -307,30 +662,93 @@ fn Branch.append<K: Ordered + Copy + Owned, V: Owned>(
     }
   }
 
+  @parts = proof_only(before.parts + added.parts)
+  @newest = proof_only(max(between.serial, max(before.newest, added.newest)))
+  prove @has_valid_children()
+  prove @sizes() == before.sizes() + added.sizes()
+  prove identical(@entries(), before.entries() + added.entries())
   @merge_around(seam)
 }
 
-// Returns the weight that the entry had. The tree's new total has to fit in an Int.
-pub fn Branch.set_weight<K: Ordered + Owned, V: Owned>(
+// Returns the weight that the entry had.
+internal fn Branch.set_weight<K: Ordered + Owned, V: Owned>(
   edit self,
   id: Id<K>,
   weight: Weight,
 ) -> Weight? {
+  spec before = old self
+  spec entries = before.entries()
+  spec index = index_of(entries, id)
+
+  proved require @is_valid()
+  proved require index == entries.size
+    or weight_of(entries) - entries[index].weight + weight <= Int.max_value()
+  claim @is_valid() and @size() == before.size()
+  claim if result is some(previous) {
+    index < entries.size
+      and previous == entries[index].weight
+      and @is_edit_of(before, entries.with_item_at(index, Entry { ..entries[index], weight }))
+  } else {
+    index == entries.size and identical(self, before)
+  }
+
+  claim never panics except ["deep recursion"]
+  decreases @levels()
+
   at = @child_with(id)
+  spec part = @parts[at]
+  spec position = index_of(part, id)
+  proof child_is_part(self, at)
   previous = match edit @children {
     :leaves(leaves) => leaves[at].set_weight(try leaves[at].position_of(id), weight)
     :branches(branches) => try branches[at].set_weight(id, weight)
   }
 
+  spec changed = Entry { ..part[position], weight }
+  proof dividers.divided_with_change(@parts, @keys, @serials, at, position, changed)
+  prove weight_of(part.with_item_at(position, changed)) == weight_of(part) + weight - previous
   @sums.add(at, weight - previous)
+  @parts = proof_only(@parts.with_item_at(at, part.with_item_at(position, changed)))
+  prove @has_valid_children() and @sizes() == before.sizes()
   previous
 }
 
 // Returns the value that the entry had.
-pub fn Branch.set_value<K: Ordered + Owned, V: Owned>(edit self, id: Id<K>, take value: V) -> V? {
-  at = @child_with(id)
-  match edit @children {
-    :leaves(leaves) => leaves[at].set_value(try leaves[at].position_of(id), value)
-    :branches(branches) => branches[at].set_value(id, value)
+internal fn Branch.set_value<K: Ordered + Owned, V: Owned>(
+  edit self,
+  id: Id<K>,
+  take value: V,
+) -> V? {
+  spec before = old self
+  spec entries = before.entries()
+  spec index = index_of(entries, id)
+
+  proved require @is_valid()
+  claim @is_valid() and @size() == before.size()
+  claim if result is some(previous) {
+    index < entries.size
+      and identical(previous, entries[index].value)
+      and @is_edit_of(before, entries.with_item_at(index, Entry { ..entries[index], value }))
+  } else {
+    index == entries.size and identical(self, before)
   }
+
+  claim never panics except ["deep recursion"]
+  decreases @levels()
+
+  at = @child_with(id)
+  spec part = @parts[at]
+  spec position = index_of(part, id)
+  proof child_is_part(self, at)
+  previous = match edit @children {
+    :leaves(leaves) => leaves[at].set_value(try leaves[at].position_of(id), value)
+    :branches(branches) => try branches[at].set_value(id, value)
+  }
+
+  spec changed = Entry { ..part[position], value: old value }
+  proof dividers.divided_with_change(@parts, @keys, @serials, at, position, changed)
+  prove weight_of(part.with_item_at(position, changed)) == weight_of(part)
+  @parts = proof_only(@parts.with_item_at(at, part.with_item_at(position, changed)))
+  prove @has_valid_children() and @sizes() == before.sizes()
+  previous
 }

@@ -1,5 +1,8 @@
 import random
-import ./entry { comes_before }
+
+fn Branch.depth(self) -> Size {
+  if @children is :branches(branches) { 1 + branches[0].depth() } else { 2 }
+}
 
 // Checks the subtotals, the dividers and the rule that keeps the tree shallow, and returns the
 // tree's entries.

@@ -32,9 +32,7 @@ data Span { start: Place, end: Place }
 pub spec fn Pool.contents(self) -> [Entry<K, V>] { @members().map(entry => entry) }
 
 // The number of the tree's nodes that a draw passes through.
-pub spec fn Pool.depth(self) -> Int {
-  if @tree.entries().is_empty() { 0 } else { @tree.depth() }
-}
+pub spec fn Pool.depth(self) -> Int { @tree.height }
 
 // The entries that lie in at least one of the ranges.
 pub spec fn eligible<K: Key + Ordered, V>(
@@ -64,7 +62,7 @@ internal fn within<K: Key + Ordered + Owned, V: Owned>(
 
   spans = searches.map(((low, high)) => Span { start: low.finish(), end: high.finish() })
   var end = spans.first()?.start.ticket else 0
-  var runs = Runs.new(end, tree.sums.total()), total_weight = 0
+  var runs = Runs.new(end, tree.total_weight()), total_weight = 0
   for span in spans {
     runs.remove(total_weight, span.start.ticket - end)
     total_weight += span.end.ticket - span.start.ticket

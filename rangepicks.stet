@@ -36,7 +36,7 @@ pub type Collection<K: Key + Ordered + Copy + Owned, V: Owned> {
   count: Size,
   next_serial: Size,
 }
-  tested claim @tree.is_valid() and are_in_order(@tree.entries())
+  tested claim @tree.is_valid_root() and are_in_order(@tree.entries())
   tested claim every entry in @tree.entries() { entry.serial < @next_serial }
   tested claim @count == @tree.entries().size <= @next_serial
 
@@ -243,4 +243,4 @@ fn Collection.check_room(self, extra_weight: Int) fails TooHeavy {
 }
 
 // The weight that can be added before the total stops fitting in an Int.
-fn Collection.room(self) -> Int { Int.max_value() - @tree.sums.total() }
+fn Collection.room(self) -> Int { Int.max_value() - @tree.total_weight() }

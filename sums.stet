@@ -63,6 +63,12 @@ pub fn Sums.total<n>(self) -> Int {
   @starts[n - 1]
 }
 
+pub proof fn Sums.total_fits<n>(self) {
+  claim @weights.sum() == @starts[n - 1]
+
+  total_is_sum(@starts, @weights, @weights.size)
+}
+
 pub fn Sums.start<n>(self, at: Lane) -> Int {
   claim if at <= @weights.size { result == @weights[..at].sum() }
 
@@ -132,14 +138,28 @@ internal simd fn Sums.insert<n>(edit self, at: Lane, weight: Weight) {
   @weights = proof_only(weights[..at] + [weight] + weights[at..])
 }
 
+// Adds the `count` items of another row after this one's `size`.
+internal fn Sums.append<n>(edit self, size: Lane, more: Sums<n>, count: Size) {
+  proved require size == @weights.size and count == more.weights.size and size + count < n
+  proved require @weights.sum() + more.weights.sum() <= Int.max_value()
+  claim @weights == old @weights + more.weights
+  claim never panics
+
+  for at in 0..count {
+    invariant @weights == old @weights + more.weights[..at]
+
+    prove more.weights[..at + 1].sum() <= more.weights.sum()
+    @insert(size + at, more.weight(at))
+  }
+}
+
 internal fn Sums.remove<n>(edit self, at: Lane) {
   proved require at < @weights.size
   claim @weights == (old @weights).without(at)
   claim never panics
 
   prove @weights[at] >= 0
-  proof total_is_sum(@starts, @weights, @weights.size)
-  prove @weights.sum() == @starts[n - 1]
+  proof @total_fits()
   @add(at, -@weight(at))
   @starts.copy_items(at + 2, at + 1, n - 2 - at)
   @weights = proof_only(@weights.without(at))
