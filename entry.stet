@@ -39,6 +39,11 @@ pub spec fn are_in_order<K: Ordered, V>(entries: [Entry<K, V>]) -> Bool {
   }
 }
 
+pub proof fn only_one_has_id<K: Ordered, V>(entries: [Entry<K, V>], id: Id<K>) {
+  require are_in_order(entries)
+  claim every at, entry in entries { has_id(entry, id) == (at == index_of(entries, id)) }
+}
+
 spec fn are_same<K: Equal, V>(a: Entry<K, V>, b: Entry<K, V>) -> Bool {
   a.key == b.key and a.serial == b.serial
 }

@@ -3,9 +3,11 @@
 pub module
 
 import random { Rng }
-import ./branch { Branch, is_shallow }
+import ./branch { Branch, entries_are_in_order, is_shallow }
 import ./edge { Edge }
-import ./entry as entries { are_distinct, are_in_order, has_id, weight_of }
+import ./entry as entries {
+  are_distinct, are_in_order, has_id, index_of, only_one_has_id, weight_of,
+}
 import ./pool as pools { eligible }
 import ./range
 import ./tickets { draws_with_replacement, draws_without_replacement }
@@ -36,9 +38,10 @@ pub type Collection<K: Key + Ordered + Copy + Owned, V: Owned> {
   count: Size,
   next_serial: Size,
 }
-  tested claim @tree.is_valid_root() and are_in_order(@tree.entries())
-  tested claim every entry in @tree.entries() { entry.serial < @next_serial }
-  tested claim @count == @tree.entries().size <= @next_serial
+  claim @tree.is_valid_root() and are_in_order(@tree.entries())
+  claim @tree.newest <= @next_serial
+    and every entry in @tree.entries() { entry.serial < @next_serial }
+  claim @count == @tree.entries().size <= @next_serial
 
 // The entries in order, as the claims speak of them.
 pub spec fn Collection.contents(self) -> [Entry<K, V>] { @tree.entries() }
@@ -55,14 +58,14 @@ TooHeavy is Shown {
 }
 
 pub fn Collection.new() -> Collection<K, V> {
-  tested claim result.contents().size == 0
+  claim result.contents().size == 0
 
   Collection { tree: Branch.new(), count: 0, next_serial: 0 }
 }
 
 // The number of entries, including those of weight zero.
 pub fn Collection.size(self) -> Size {
-  tested claim result == @contents().size
+  claim result == @contents().size
 
   @count
 }
@@ -70,21 +73,22 @@ pub fn Collection.size(self) -> Size {
 // Returns the entry with this id, or none if it has been removed.
 pub fn Collection.get(self, id: Id<K>) -> read Entry<K, V>? {
   from self
-  tested claim (result is not none) == any entry in @contents() { has_id(entry, id) }
-  tested claim every entry in @contents() {
+  claim (result is not none) == any entry in @contents() { has_id(entry, id) }
+  claim every entry in @contents() {
     if has_id(entry, id) { result is some(found) and identical(found, entry) }
   }
 
+  proof only_one_has_id(@contents(), id)
   @tree.get(id)
 }
 
 // Returns the id of the oldest entry that has this key, or none if no entry has it.
 pub fn Collection.find(self, key: K) -> Id<K>? {
-  tested claim if result is some(id) {
+  claim if result is some(id) {
     id.key == key and any entry in @contents() { has_id(entry, id) }
   }
 
-  tested claim every entry in @contents() {
+  claim every entry in @contents() {
     if entry.key == key { result is some(id) and id.serial <= entry.serial }
   }
 
@@ -97,13 +101,13 @@ pub fn Collection.add(edit self, take key: K, take value: V, weight: Weight) -> 
     fails TooHeavy {
   spec before = (old self).contents()
 
-  tested claim fails == (weight_of(before) + weight > Int.max_value())
+  claim fails == (weight_of(before) + weight > Int.max_value())
   claim if fails { identical(self, old self) }
-  tested claim if succeeds {
+  claim if succeeds {
     every entry in before { not has_id(entry, result) }
   }
 
-  tested claim if succeeds {
+  claim if succeeds {
     any at, entry in @contents() {
       has_id(entry, result)
         and entry.key == old key
@@ -118,6 +122,8 @@ pub fn Collection.add(edit self, take key: K, take value: V, weight: Weight) -> 
   @next_serial += 1
   @count += 1
   @tree.add(Entry { key, value, weight, serial: id.serial })
+  proof entries_are_in_order(@tree)
+  prove identical(@contents().without(Edge.after(id.key).index_in(before)), before)
   id
 }
 
@@ -125,14 +131,16 @@ pub fn Collection.add(edit self, take key: K, take value: V, weight: Weight) -> 
 pub fn Collection.remove(edit self, id: Id<K>) -> Entry<K, V>? {
   spec before = (old self).contents()
 
-  tested claim if (old self).get(id) is none { result is none and identical(self, old self) }
-  tested claim every at, entry in before {
+  claim if (old self).get(id) is none { result is none and identical(self, old self) }
+  claim every at, entry in before {
     if has_id(entry, id) {
       identical(result, some(entry)) and identical(@contents(), before.without(at))
     }
   }
 
+  proof only_one_has_id(before, id)
   removed = try @tree.remove(id)
+  proof entries_are_in_order(@tree)
   @count -= 1
   removed
 }
@@ -142,11 +150,9 @@ pub fn Collection.set_weight(edit self, id: Id<K>, weight: Weight) -> Weight? fa
   spec before = (old self).contents()
 
   claim if fails { identical(self, old self) }
-  tested claim if (old self).get(id) is none {
-    succeeds and result is none and identical(self, old self)
-  }
+  claim if (old self).get(id) is none { succeeds and result is none and identical(self, old self) }
 
-  tested claim every at, entry in before {
+  claim every at, entry in before {
     if has_id(entry, id) {
       if weight_of(before) - entry.weight + weight > Int.max_value() {
         fails
@@ -158,6 +164,8 @@ pub fn Collection.set_weight(edit self, id: Id<K>, weight: Weight) -> Weight? fa
     }
   }
 
+  proof only_one_has_id(before, id)
+
   // The old weight is only looked up first if the new one wouldn't fit beside it.
   if weight > @room() { @check_room(weight - (try @tree.get(id)).weight) }
   @tree.set_weight(id, weight)
@@ -167,14 +175,15 @@ pub fn Collection.set_weight(edit self, id: Id<K>, weight: Weight) -> Weight? fa
 pub fn Collection.set_value(edit self, id: Id<K>, take value: V) -> V? {
   spec before = (old self).contents()
 
-  tested claim if (old self).get(id) is none { result is none and identical(self, old self) }
-  tested claim every at, entry in before {
+  claim if (old self).get(id) is none { result is none and identical(self, old self) }
+  claim every at, entry in before {
     if has_id(entry, id) {
       identical(result, some(entry.value))
         and identical(@contents(), before.with_item_at(at, Entry { ..entry, value: old value }))
     }
   }
 
+  proof only_one_has_id(before, id)
   @tree.set_value(id, value)
 }
 

@@ -83,11 +83,35 @@ pub inline fn Branch.leaves_with(self, tickets: [Int], edit out: List<Holder<K, 
   }
 }
 
-pub fn Branch.first_after<K: Ordered + Owned, V: Owned>(self, edge: Edge<K>) -> read Entry<K, V>? {
+internal fn Branch.first_after<K: Ordered + Owned, V: Owned>(
+  self,
+  edge: Edge<K>,
+) -> read Entry<K, V>? {
+  spec index = edge.index_in(@entries())
+
   from self
+  proved require @is_valid()
+  claim if result is some(entry) {
+    index < @entries().size and identical(entry, @entries()[index])
+  } else {
+    index == @entries().size
+  }
+
+  claim never panics except ["deep recursion"]
+  decreases @levels()
 
   // If it isn't in the edge's own child, it's the first entry of the next.
-  for at in edge.place_in(@keys)..@size() {
+  proof dividers.dividers_are_in_order(@parts, @keys, @serials)
+  first = edge.place_in(@keys)
+  proof dividers.edge_is_in_part(@parts, @keys, @serials, edge, first)
+  for at in first..@size() {
+    invariant every entry in joined(@parts[..at]) { edge.follows(entry.key) }
+
+    proof joined_around(@parts, at)
+    proof if edge.index_in(@parts[at]) < @parts[at].size {
+      dividers.edge_is_in_middle(joined(@parts[..at]), @parts[at], joined(@parts[at + 1..]), edge)
+    }
+
     match @children {
       :branches(branches) => if branches[at].first_after(edge) is some(entry) { return entry }
       :leaves(leaves) => {
