@@ -61,7 +61,7 @@ pub inline fn Edge.place_in<K: Ordered>(self, keys: [K]) -> Size {
   }
 }
 
-inline fn Edge.is_before<K: Ordered>(self, other: Edge<K>) -> Bool {
+pub inline fn Edge.is_before<K: Ordered>(self, other: Edge<K>) -> Bool {
   match (self, other) {
     (:before(key), :after(next)) => key <= next
     (:before(key) | :after(key), :before(next) | :after(next)) => key < next
@@ -72,20 +72,82 @@ inline fn Edge.is_before<K: Ordered>(self, other: Edge<K>) -> Bool {
 
 pub data Stretch<K> { low: Edge<K>, high: Edge<K> }
 
+pub spec fn Stretch.has<K: Ordered>(self, key: K) -> Bool {
+  not @low.follows(key) and @high.follows(key)
+}
+
+pub spec fn any_has<K: Ordered>(stretches: [Stretch<K>], key: K) -> Bool {
+  any stretch in stretches { stretch.has(key) }
+}
+
+// Each stretch ends after it begins, and before the next one begins.
+pub spec fn are_apart<K: Ordered>(stretches: [Stretch<K>]) -> Bool {
+  every j, later in stretches {
+    later.low.is_before(later.high) and every i in 0..j { stretches[i].high.is_before(later.low) }
+  }
+}
+
+// An earlier edge has no more entries before it than a later one does.
+pub proof fn edges_keep_their_order<K: Ordered, V>(
+  first: Edge<K>,
+  second: Edge<K>,
+  entries: [Entry<K, V>],
+) {
+  claim if first.is_before(second) { first.index_in(entries) <= second.index_in(entries) }
+}
+
+pub proof fn edge_is_at_its_index<K: Ordered, V>(edge: Edge<K>, entries: [Entry<K, V>]) {
+  require are_in_order(entries)
+  claim edge.is_at(entries, edge.index_in(entries))
+}
+
 // Returns the keys that are in any of the ranges, as stretches that are in order and don't overlap.
 pub fn union<K: Key + Ordered>(ranges: [Range<K>]) -> List<Stretch<K>> {
+  claim are_apart(result)
+  claim every key: K { any_has(result, key) == ranges.any(range => range.has(key)) }
+  claim never panics
+
   var stretches = ranges.map(range => stretch_of(range))
+  prove every key: K {
+    any_has(stretches, key) == ranges.any(range => range.has(key))
+  }
+
   stretches.sort_with((a, b) => a.low.is_before(b.low))
+  spec sorted = stretches
+  prove every key: K { any_has(sorted, key) == ranges.any(range => range.has(key)) }
+  prove every j in 0..sorted.size {
+    every i in 0..j { not sorted[j].low.is_before(sorted[i].low) }
+  }
 
   var kept = 0
   for at in 0..stretches.size {
+    invariant 0 <= kept <= at and stretches.size == sorted.size
+    invariant every k in at..sorted.size { identical(stretches[k], sorted[k]) }
+    invariant are_apart(stretches[..kept])
+    invariant every k in at..sorted.size {
+      kept == 0 or not sorted[k].low.is_before(stretches[kept - 1].low)
+    }
+
+    invariant every key: K {
+      any_has(stretches[..kept], key) == any_has(sorted[..at], key)
+    }
+
     next = stretches[at]
+    spec before = stretches[..kept]
+    prove every key: K {
+      any_has(sorted[..at + 1], key) == (any_has(sorted[..at], key) or next.has(key))
+    }
+
     if not next.low.is_before(next.high) { continue }
     if kept == 0 or stretches[kept - 1].high.is_before(next.low) {
       stretches[kept] = next
       kept += 1
     } else if stretches[kept - 1].high.is_before(next.high) {
       stretches[kept - 1].high = next.high
+    }
+
+    prove every key: K {
+      any_has(stretches[..kept], key) == (any_has(before, key) or next.has(key))
     }
   }
 
@@ -94,6 +156,8 @@ pub fn union<K: Key + Ordered>(ranges: [Range<K>]) -> List<Stretch<K>> {
 }
 
 fn stretch_of<K: Key + Ordered>(range: Range<K>) -> Stretch<K> {
+  claim every key: K { result.has(key) == range.has(key) }
+
   Stretch {
     low: match range.low {
       :unbounded => :start
