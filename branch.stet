@@ -14,6 +14,7 @@ import ./parts {
   joined, joined_after_split, joined_around, joined_in_two, joined_with_part, with_part_split,
 }
 import ./sums { Lane, Sums, lanes, max_items }
+import ./tickets { has_its_own_tickets, has_tickets_from, middle_has_tickets }
 
 pub type Branch<K: Owned, V: Owned> {
   pub readonly sums: Sums<lanes>,

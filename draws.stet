@@ -31,7 +31,7 @@ internal fn Pool.draw_with_replacement<K: Owned + Copy, V: Owned + Copy>(
 
     for holder in holders { holder.leaf.prefetch_for_draw() }
     for holder in holders {
-      winners.push(Winner { leaf: holder.leaf, position: holder.leaf.sums.holder(holder.offset) })
+      winners.push(Winner { leaf: holder.leaf, position: holder.leaf.position_with(holder.offset) })
     }
 
     move_to_picks(edit winners, edit picks)
@@ -83,7 +83,7 @@ internal fn Pool.draw_without_replacement<K: Owned + Copy, V: Owned + Copy>(
 }
 
 inline fn Pool.remove_from(edit self, take holder: Holder<K, V>, ticket: Int) -> Winner<K, V> {
-  position = holder.leaf.sums.holder(holder.offset)
+  position = holder.leaf.position_with(holder.offset)
   winner = Winner { leaf: holder.leaf, position }
   weight = holder.leaf.sums.weight(position)
   @runs.remove(ticket - (holder.offset - holder.leaf.sums.start(position)), weight)

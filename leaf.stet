@@ -15,6 +15,7 @@ import ./cells { Cells }
 import ./edge { Edge, are_sorted, with_entry }
 import ./entry { Entry, Id, Weight, are_in_order, comes_before, has_id, index_of, weight_of }
 import ./sums { CompactSums, Lane, lanes, max_items }
+import ./tickets { holder, offset_in, tickets_are_in_a_row }
 
 const sample_count = 7
 
@@ -107,6 +108,19 @@ internal fn Leaf.entry(self, at: Lane) -> read Entry<K, V> {
   claim never panics
 
   @cells.at(@cell_at[at])
+}
+
+// Returns the position of the entry that holds one of the leaf's tickets.
+internal inline fn Leaf.position_with(self, ticket: Int) -> Lane {
+  proved require 0 <= ticket < weight_of(@entries)
+  claim result == holder(@entries, ticket) and result < @size
+  claim @sums.start(result) == ticket - offset_in(@entries, ticket)
+  claim never panics
+
+  proof weights_add_up(self)
+  at = @sums.holder(ticket)
+  proof tickets_are_in_a_row(@entries, at, ticket)
+  at
 }
 
 // A caller with many leaves to visit starts to load them all first, in a loop that does nothing

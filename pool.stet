@@ -80,7 +80,7 @@ pub fn Pool.winner(self, ticket: Int) -> read Entry<K, V> {
   tested claim identical(result, @contents()[holder(@contents(), ticket)])
 
   Holder { leaf, offset } = @tree.leaf_with(@runs.origin_of(ticket))
-  leaf.entry(leaf.sums.holder(offset))
+  leaf.entry(leaf.position_with(offset))
 }
 
 // Returns a ticket's winner and takes it out of the pool, whose other tickets are numbered afresh.

@@ -42,11 +42,59 @@ fn Branch.paths_per_child(self) -> i128 {
 // The leaf that holds a ticket, and the ticket's number within that leaf.
 pub data Holder<K: Owned, V: Owned> { leaf: read Leaf<K, V>, offset: Int }
 
-pub fn Branch.leaf_with(self, ticket: Int) -> Holder<K, V> {
+pub spec fn Holder.is_for(self, entries: [Entry<K, V>], ticket: Int) -> Bool {
+  is_within(@leaf.entries, @offset, entries, ticket)
+}
+
+// A ticket of all the entries has the number `offset` in some of them.
+spec fn is_within<K, V>(part: [Entry<K, V>], offset: Int, all: [Entry<K, V>], ticket: Int) -> Bool {
+  0 <= offset < weight_of(part) and has_tickets_from(part, all, ticket - offset)
+}
+
+// Returns the child that holds a ticket, and the ticket's number within that child.
+inline fn Branch.child_holding(self, offset: Int) -> (Lane, Int) {
+  proved require 0 <= offset < weight_of(@entries())
+  claim result.0 < @parts.size and 0 <= result.1 < weight_of(@parts[result.0])
+  claim result.1 == offset - weight_of(joined(@parts[..result.0]))
+  claim never panics
+
+  proof child_is_part(self, 0)
+  at = @sums.holder(offset)
+  proof child_is_part(self, at)
+  (at, offset - @sums.start(at))
+}
+
+proof fn child_has_tickets<K: Owned, V: Owned>(
+  branch: Branch<K, V>,
+  at: Int,
+  all: [Entry<K, V>],
+  start: Int,
+) {
+  spec front = joined(branch.parts[..at])
+
+  require 0 <= at < branch.parts.size, has_tickets_from(branch.entries(), all, start)
+
+  claim has_tickets_from(branch.parts[at], all, start + weight_of(front))
+
+  joined_around(branch.parts, at)
+  middle_has_tickets(front, branch.parts[at], joined(branch.parts[at + 1..]), all, start)
+}
+
+internal fn Branch.leaf_with(self, ticket: Int) -> Holder<K, V> {
+  proved require 0 <= ticket < weight_of(@entries())
+  claim result.is_for(@entries(), ticket)
+  claim never panics
+  claim terminates
+
+  proof has_its_own_tickets(@entries())
   var branch: read Branch<K, V> = self, offset = ticket
   loop {
-    at = branch.sums.holder(offset)
-    offset -= branch.sums.start(at)
+    invariant is_within(branch.entries(), offset, @entries(), ticket)
+    decreases branch.levels()
+
+    (at, rest) = branch.child_holding(offset)
+    proof child_has_tickets(branch, at, @entries(), ticket - offset)
+    offset = rest
     match branch.children {
       :branches(branches) => branch = branches[at]
       :leaves(leaves) => return Holder { leaf: leaves[at], offset }
@@ -59,27 +107,59 @@ pub const group_size = 8
 
 // Does what `leaf_with` does for each of a few tickets. They go down a level at a time, so that
 // their waits for a branch overlap.
-pub inline fn Branch.leaves_with(self, tickets: [Int], edit out: List<Holder<K, V>>) {
+internal inline fn Branch.leaves_with(self, tickets: [Int], edit out: List<Holder<K, V>>) {
+  spec all = @entries()
+  spec known = (old out).size
+
   from self
   require 0 < tickets.size <= group_size
+  proved require every ticket in tickets { 0 <= ticket < weight_of(all) }
+  claim out.size == known + tickets.size and every k in 0..known { identical(out[k], (old out)[k]) }
+  claim every k in known..out.size { out[k].is_for(all, tickets[k - known]) }
+  claim never panics
+  claim terminates
 
+  proof has_its_own_tickets(all)
   var branches: [read Branch<K, V>; group_size] = [self; group_size], offsets = [0; group_size]
-  for n, ticket in tickets { offsets[n] = ticket }
+  for n, ticket in tickets {
+    invariant every k in 0..n { offsets[k] == tickets[k] }
+
+    offsets[n] = ticket
+  }
+
   while branches[0].children is :branches(_) {
+    invariant every k, ticket in tickets {
+      branches[k].height == branches[0].height
+        and is_within(branches[k].entries(), offsets[k], all, ticket)
+    }
+
+    decreases branches[0].levels()
+
+    spec height = branches[0].height
     for n in 0..tickets.size {
+      invariant every k, ticket in tickets {
+        branches[k].height == height - Int(k < n)
+          and is_within(branches[k].entries(), offsets[k], all, ticket)
+      }
+
       branch = branches[n]
       :branches(children) = branch.children else panic("all the leaves are at the same depth")
-      at = branch.sums.holder(offsets[n])
-      offsets[n] -= branch.sums.start(at)
+      (at, rest) = branch.child_holding(offsets[n])
+      proof child_has_tickets(branch, at, all, tickets[n] - offsets[n])
+      offsets[n] = rest
       branches[n] = children[at]
     }
   }
 
   for n in 0..tickets.size {
+    invariant out.size == known + n and every k in 0..known { identical(out[k], (old out)[k]) }
+    invariant every k in known..out.size { out[k].is_for(all, tickets[k - known]) }
+
     branch = branches[n]
     :leaves(leaves) = branch.children else panic("all the leaves are at the same depth")
-    at = branch.sums.holder(offsets[n])
-    out.push(Holder { leaf: leaves[at], offset: offsets[n] - branch.sums.start(at) })
+    (at, offset) = branch.child_holding(offsets[n])
+    proof child_has_tickets(branch, at, all, tickets[n] - offsets[n])
+    out.push(Holder { leaf: leaves[at], offset })
   }
 }
 

@@ -38,24 +38,95 @@ proof fn wins_among_first<K, V>(entries: [Entry<K, V>], at: Int, count: Int) {
   }
 }
 
-proof fn tickets_are_in_a_row<K, V>(entries: [Entry<K, V>], at: Int, ticket: Int) {
+pub proof fn tickets_are_in_a_row<K, V>(entries: [Entry<K, V>], at: Int, ticket: Int) {
   require 0 <= at < entries.size, ticket >= 0
   claim (holder(entries, ticket) == at)
     == (0 <= ticket - weight_of(entries[..at]) < entries[at].weight)
 }
 
-pub proof fn holder_of_joined<K, V>(front: [Entry<K, V>], back: [Entry<K, V>], ticket: Int) {
-  require ticket >= 0
-  claim holder(front + back, ticket)
-    == if ticket < weight_of(front) {
-      holder(front, ticket)
-    } else {
-      front.size + holder(back, ticket - weight_of(front))
-    }
+// The number of a ticket among those that its entry holds.
+pub spec fn offset_in<K, V>(entries: [Entry<K, V>], ticket: Int) -> Int {
+  ticket - weight_of(entries[..holder(entries, ticket)])
+}
 
-  if front.first() is some(first) and ticket >= first.weight {
-    holder_of_joined(front[1..], back, ticket - first.weight)
+// Two lists have different numbers for one ticket of one entry.
+pub spec fn is_same_ticket<K, V>(
+  entries: [Entry<K, V>],
+  ticket: Int,
+  others: [Entry<K, V>],
+  other: Int,
+) -> Bool {
+  0 <= ticket < weight_of(entries)
+    and 0 <= other < weight_of(others)
+    and identical(entries[holder(entries, ticket)], others[holder(others, other)])
+    and offset_in(entries, ticket) == offset_in(others, other)
+}
+
+// The tickets of `part` are those of `all` from `start` on.
+pub spec fn has_tickets_from<K, V>(part: [Entry<K, V>], all: [Entry<K, V>], start: Int) -> Bool {
+  opaque
+
+  every ticket in 0..weight_of(part) { is_same_ticket(part, ticket, all, start + ticket) }
+}
+
+pub proof fn has_its_own_tickets<K, V>(entries: [Entry<K, V>]) {
+  claim has_tickets_from(entries, entries, 0)
+
+  unfold has_tickets_from(entries, entries, 0)
+}
+
+pub proof fn has_this_ticket<K, V>(
+  part: [Entry<K, V>],
+  all: [Entry<K, V>],
+  start: Int,
+  ticket: Int,
+) {
+  require has_tickets_from(part, all, start), 0 <= ticket < weight_of(part)
+  claim is_same_ticket(part, ticket, all, start + ticket)
+
+  unfold has_tickets_from(part, all, start)
+}
+
+pub proof fn middle_has_tickets<K, V>(
+  front: [Entry<K, V>],
+  middle: [Entry<K, V>],
+  back: [Entry<K, V>],
+  all: [Entry<K, V>],
+  start: Int,
+) {
+  spec skipped = weight_of(front)
+
+  require has_tickets_from(front + middle + back, all, start)
+
+  claim has_tickets_from(middle, all, start + skipped)
+
+  prove every ticket in 0..weight_of(middle) {
+    is_same_ticket(middle, ticket, all, start + skipped + ticket)
+  } by {
+    ticket_of_middle(front, middle, back, ticket)
+    has_this_ticket(front + middle + back, all, start, skipped + ticket)
   }
+
+  unfold has_tickets_from(middle, all, start + skipped)
+}
+
+pub proof fn ticket_of_middle<K, V>(
+  front: [Entry<K, V>],
+  middle: [Entry<K, V>],
+  back: [Entry<K, V>],
+  ticket: Int,
+) {
+  spec all = front + middle + back
+  spec at = holder(middle, ticket)
+
+  require 0 <= ticket < weight_of(middle)
+
+  claim is_same_ticket(middle, ticket, all, weight_of(front) + ticket)
+  claim holder(all, weight_of(front) + ticket) == front.size + at
+
+  tickets_are_in_a_row(middle, at, ticket)
+  prove identical(all[..front.size + at], front + middle[..at])
+  tickets_are_in_a_row(all, front.size + at, weight_of(front) + ticket)
 }
 
 // The winners of `count` draws, each of which is among all the entries.
