@@ -4,14 +4,15 @@
 // merged as soon as they fit in half a node. So at least every other node is a quarter full, and
 // the depth is logarithmic. The entries' weights have no say in the shape.
 
-part search, proofs/branch
+part search, proofs/branch, proofs/paths
 
 import ./dividers { are_before, are_divided, are_from, has_no_gaps, lead_to, with_parts_merged }
 import ./edge { Edge, are_sorted, with_entry }
 import ./entry { Entry, Id, Weight, are_in_order, comes_before, index_of, weight_of }
 import ./leaf { Leaf, empty_leaf_is_valid, weights_add_up }
 import ./parts {
-  joined, joined_after_split, joined_around, joined_in_two, joined_with_part, with_part_split,
+  between, between_grows, joined, joined_after_split, joined_around, joined_in_two,
+  joined_with_part, with_part_split,
 }
 import ./sums { Lane, Sums, lanes, max_items }
 import ./tickets { has_its_own_tickets, has_tickets_from, middle_has_tickets }

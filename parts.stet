@@ -27,6 +27,21 @@ pub proof fn joined_with_part<T: Exact>(parts: [List<T>], at: Int, part: List<T>
   prove identical(parts.with_item_at(at, part), parts[..at] + [part] + parts[at + 1..])
 }
 
+// The items from `start` up to but not including `end`, or as many of those as there are.
+pub spec fn between<T: Exact>(items: [T], start: Int, end: Int) -> [T] {
+  if max(start, 0) < min(end, items.size) { items[max(start, 0)..min(end, items.size)] } else { [] }
+}
+
+pub proof fn between_grows<T: Exact>(front: [T], middle: [T], back: [T], start: Int, end: Int) {
+  spec all = front + middle + back
+
+  claim identical(
+    between(all, start, min(end, front.size + middle.size)),
+    between(all, start, min(end, front.size))
+      + between(middle, start - front.size, end - front.size),
+  )
+}
+
 // The parts, with one of them cut in two.
 pub spec fn with_part_split<T: Exact>(
   parts: [List<T>],

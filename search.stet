@@ -7,13 +7,73 @@ part of branch
 // 21 levels, which would take more entries than a Size can count.
 pub data Place { path: i128, ticket: Weight }
 
+// The place is the gap that has `index` of the tree's entries before it.
+pub spec fn Place.is_at<K: Owned, V: Owned>(self, tree: Branch<K, V>, index: Int) -> Bool {
+  0 <= @path < path_count(tree.height)
+    and tree.index_at(@path) == index
+    and @ticket == weight_of(tree.entries()[..index])
+}
+
 // A search for an edge that has got as far as the start of its leaf.
 pub type Search<K: Owned, V: Owned> { edge: Edge<K>, leaf: read Leaf<K, V>, start: Place }
 
-pub fn Branch.search<K: Ordered + Owned, V: Owned>(self, take edge: Edge<K>) -> Search<K, V> {
+// Finishing the search will give the place that has `index` of the tree's entries before it.
+pub spec fn Search.leads_to<K: Ordered + Owned, V: Owned>(
+  self,
+  tree: Branch<K, V>,
+  index: Int,
+) -> Bool {
+  position = @edge.index_in(@leaf.entries)
+  @can_finish()
+    and @start.path + position < path_count(tree.height)
+    and tree.index_at(@start.path + position) == index
+    and @start.ticket + weight_of(@leaf.entries[..position]) == weight_of(tree.entries()[..index])
+}
+
+pub spec fn Search.can_finish<K: Ordered + Owned, V: Owned>(self) -> Bool {
+  @leaf.is_valid()
+    and 0 <= @start.path < 1 << 120
+    and @start.ticket + weight_of(@leaf.entries) <= Int.max_value()
+}
+
+internal fn Branch.search<K: Ordered + Owned, V: Owned>(self, take edge: Edge<K>) -> Search<K, V> {
+  spec all = @entries()
+  spec index = (old edge).index_in(all)
+
+  proved require @is_valid_root() and @height <= max_height
+  claim result.leads_to(self, index)
+  claim never panics
+  claim terminates
+
+  proof child_is_part(self, 0)
+  proof root_has_its_paths(self)
+  spec var skipped: List<Entry<K, V>> = []
   var branch: read Branch<K, V> = self, path: i128 = 0, ticket = 0
   loop {
+    invariant branch.is_valid() and branch.height <= @height
+    invariant (skipped + branch.entries()).is_prefix_of(all) and ticket == weight_of(skipped)
+    invariant index == skipped.size + edge.index_in(branch.entries())
+    invariant 0 <= path <= path_count(@height - branch.height + 1) - lanes
+    invariant @has_paths_of(branch, path * path_count(branch.height - 1), skipped.size)
+    decreases branch.levels()
+
+    proof dividers.dividers_are_in_order(branch.parts, branch.keys, branch.serials)
     at = edge.place_in(branch.keys)
+    proof {
+      dividers.edge_is_in_part(branch.parts, branch.keys, branch.serials, edge, at)
+      child_is_part(branch, at)
+      paths_fit(@height - branch.height + 2)
+      path_goes_to_child(self, branch, path, skipped.size, at)
+      prefix_of_prefix(
+        skipped,
+        joined(branch.parts[..at]),
+        branch.parts[at],
+        joined(branch.parts[at + 1..]),
+        all,
+      )
+    }
+
+    spec skipped = skipped + joined(branch.parts[..at])
     path = (path + at) * lanes
     ticket += branch.sums.start(at)
     match branch.children {
@@ -21,21 +81,46 @@ pub fn Branch.search<K: Ordered + Owned, V: Owned>(self, take edge: Edge<K>) -> 
         branch = branches[at]
         branch.prefetch_keys()
       }
-      :leaves(leaves) => return Search { edge, leaf: leaves[at], start: Place { path, ticket } }
+      :leaves(leaves) => {
+        spec position = edge.index_in(branch.parts[at])
+        prove @index_at(path + position) == index
+        prove identical(all[..index], skipped + branch.parts[at][..position])
+        return Search { edge, leaf: leaves[at], start: Place { path, ticket } }
+      }
     }
   }
 }
 
 pub fn Search.prefetch_leaf(self) { @leaf.prefetch_for_search() }
 
-pub fn Search.prefetch_keys<K: Ordered + Owned, V: Owned>(self) { @leaf.prefetch_keys(@edge) }
+internal fn Search.prefetch_keys<K: Ordered + Owned, V: Owned>(self) {
+  proved require @can_finish()
+  claim never panics
 
-pub fn Search.finish<K: Ordered + Owned, V: Owned>(self) -> Place {
+  @leaf.prefetch_keys(@edge)
+}
+
+internal fn Search.finish<K: Ordered + Owned, V: Owned>(self) -> Place {
+  spec index = @edge.index_in(@leaf.entries)
+
+  proved require @can_finish()
+  claim result.path == @start.path + index
+  claim result.ticket == @start.ticket + weight_of(@leaf.entries[..index])
+  claim never panics
+
+  proof weights_add_up(@leaf)
   position = @leaf.place_of(@edge)
+  prove position == index
   Place { path: @start.path + position, ticket: @start.ticket + @leaf.sums.start(position) }
 }
 
 fn Branch.paths_per_child(self) -> i128 {
+  proved require @height <= max_height
+  claim result == path_count(@height - 1)
+  claim never panics except ["deep recursion"]
+  decreases @levels()
+
+  proof paths_fit(@height)
   if @children is :branches(branches) { lanes * branches[0].paths_per_child() } else { lanes }
 }
 
@@ -204,24 +289,63 @@ internal fn Branch.first_after<K: Ordered + Owned, V: Owned>(
   none
 }
 
-pub fn Branch.entries_between(self, start: Place, end: Place) -> List<read Entry<K, V>> {
+internal fn Branch.entries_between(self, start: Place, end: Place) -> List<read Entry<K, V>> {
+  proved require @height <= max_height
+  proved require 0 <= start.path < path_count(@height) and 0 <= end.path < path_count(@height)
+  claim identical(result, between(@entries(), @index_at(start.path), @index_at(end.path)))
+  claim never panics except ["deep recursion"]
+
   var entries = List<read Entry<K, V>>()
   @collect(start.path, end.path, edit entries)
   entries
 }
 
 fn Branch.collect(self, start: i128, end: i128, edit out: List<read Entry<K, V>>) {
+  spec all = @entries()
+  spec first = @index_at(start)
+  spec last = @index_at(end)
+
   from self
+  proved require @height <= max_height
+  proved require 0 <= start < path_count(@height) and 0 <= end <= path_count(@height)
+  claim identical(out, old out + between(all, first, last))
+  claim never panics except ["deep recursion"]
+  decreases @levels()
 
   step = @paths_per_child()
+  proof {
+    paths_fit(@height)
+    path_is_in_child(self, start)
+    path_is_in_child(self, end)
+    if start / step > end / step { counts_never_fall(self, end / step + 1, start / step) }
+  }
+
   for at in Int(start / step)..min(Int(end / step) + 1, @size()) {
+    invariant identical(out, old out + between(all, first, min(last, @count_before(at))))
+
+    proof {
+      prove start - step * at < step and 0 <= step * at <= end
+      path_within_child(self, start, at)
+      path_within_child(self, end, at)
+      joined_around(@parts, at)
+      between_grows(joined(@parts[..at]), @parts[at], joined(@parts[at + 1..]), first, last)
+    }
+
     child_start = max(start - step * at, 0)
     child_end = min(end - step * at, step)
+    spec known = out
     match @children {
       :branches(branches) => branches[at].collect(child_start, child_end, edit out)
       :leaves(leaves) => for position in Int(child_start)..min(Int(child_end), leaves[at].size) {
+        invariant identical(out, known + between(@parts[at], child_start, position))
+
         out.push(leaves[at].entry(position))
       }
     }
+
+    prove identical(
+      out,
+      known + between(@parts[at], first - @count_before(at), last - @count_before(at)),
+    )
   }
 }
