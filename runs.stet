@@ -4,12 +4,18 @@
 // entry, or the gap between two ranges, cuts a run in two. The runs are in a small B+ tree, so each
 // call takes logarithmic time however many there are.
 
+part proofs/runs
+
 import ./entry { Weight }
+import ./parts {
+  joined, joined_after_split, joined_around, joined_in_two, joined_with_part, with_part_split,
+}
 import ./sums { Lane, Sums }
 
 // Most pools have few runs, and each draw without replacement rewrites a whole node.
 const lanes = 16
 const max_items = lanes - 1
+const half = max_items / 2
 
 // A node has either runs or parts, and its sums are of their lengths.
 pub type Runs {
@@ -18,68 +24,232 @@ pub type Runs {
   // For each run, the number that its first ticket has in the collection.
   origins: [Int; lanes],
   parts: List<Runs>,
+  // The numbers that each run's or part's tickets have in the collection.
+  pieces: ProofOnly<List<List<Int>>>,
+}
+  claim 0 < @size == @pieces.size
+  claim @sums.weights == @pieces.map(piece => piece.size)
+  claim are_separate(@pieces)
+  claim if @parts.size == 0 {
+    every at, piece in @pieces { at < lanes and is_run(piece, @origins[at]) }
+  } else {
+    @pieces == @parts.map(part => part.tickets())
+  }
+  claim every part in @parts {
+    part.size >= half and part.height() == @parts[0].height() and part.has_no_full_part()
+  }
+
+// The number that each of its tickets has in the collection.
+pub spec fn Runs.tickets(self) -> [Int] { joined(@pieces) }
+
+// The number of nodes on a path from here down to any run.
+pub spec fn Runs.height(self) -> Int {
+  claim result >= 1
+
+  if @parts.size == 0 { 1 } else { 1 + @parts[0].height() }
+}
+
+// The number of runs, including any that have no tickets left.
+pub spec fn Runs.run_count(self) -> Int {
+  if @parts.size == 0 { @size } else { @parts.sum(part => part.run_count()) }
+}
+
+// What has to hold of the top node between two removals.
+pub spec fn Runs.has_room(self) -> Bool { @size < max_items and @has_no_full_part() }
+
+spec fn Runs.has_no_full_part(self) -> Bool {
+  every part in @parts { part.size < max_items }
+}
+
+pub spec fn is_run(tickets: [Int], origin: Int) -> Bool {
+  0 <= origin <= Int.max_value() - tickets.size
+    and every k, ticket in tickets { ticket == origin + k }
+}
+
+// At least one ticket was left out between any two pieces, so no run of tickets spans both.
+spec fn are_separate(pieces: [List<Int>]) -> Bool {
+  opaque
+
+  every j in 0..pieces.size {
+    every i in 0..j { are_apart(pieces[i], pieces[j]) }
+  }
+}
+
+spec fn are_apart(earlier: [Int], later: [Int]) -> Bool {
+  every low in earlier {
+    every high in later { low + 1 < high }
+  }
+}
+
+// It has `count` tickets from `first` on, whose numbers in the collection are all in a row.
+pub spec fn has_run(tickets: [Int], first: Int, count: Int) -> Bool {
+  0 <= first <= first + count <= tickets.size
+    and every k in first..first + count { tickets[k] == tickets[first] + k - first }
+}
+
+pub spec fn without_run(tickets: [Int], first: Int, count: Int) -> [Int] {
+  require 0 <= first <= first + count <= tickets.size
+
+  tickets[..first] + tickets[first + count..]
 }
 
 // Returns the collection's tickets from `start` up to but not including `end`.
-pub fn Runs.new(start: Int, end: Int) -> Runs {
-  Runs { sums: Sums.single(end - start), size: 1, origins: [start; lanes], parts: [] }
+internal fn Runs.new(start: Int, end: Int) -> Runs {
+  proved require 0 <= start <= end
+  claim result.tickets() == range_list(start, end) and result.has_room() and result.run_count() == 1
+  claim never panics
+
+  proof one_piece_is_separate(range_list(start, end))
+  Runs {
+    sums: Sums.single(end - start),
+    size: 1,
+    origins: [start; lanes],
+    parts: [],
+    pieces: proof_only([range_list(start, end)]),
+  }
 }
 
 // Returns the number that a ticket has in the collection.
-pub inline fn Runs.origin_of(self, ticket: Int) -> Int {
+internal inline fn Runs.origin_of(self, ticket: Int) -> Int {
+  proved require 0 <= ticket < @tickets().size
+  claim result == @tickets()[ticket]
+  claim never panics
+  claim terminates
+
   var node: read Runs = self, offset = ticket
   loop {
+    invariant 0 <= offset < node.tickets().size and node.tickets()[offset] == @tickets()[ticket]
+    decreases node.height()
+
+    proof piece_is_part(node, 0)
     at = node.sums.holder(offset)
+    proof piece_is_part(node, at)
     offset -= node.sums.start(at)
     if node.parts.is_empty() { return node.origins[at] + offset }
     node = node.parts[at]
   }
 }
 
-// Leaves out `count` tickets from `first` on, which have to be in one run.
-pub fn Runs.remove(edit self, first: Int, count: Weight) {
+// Leaves out `count` tickets from `first` on.
+internal fn Runs.remove(edit self, first: Int, count: Weight) {
+  proved require @has_room() and has_run(@tickets(), first, count)
+  claim @has_room() and @tickets() == without_run((old self).tickets(), first, count)
+  claim @run_count() == (old self).run_count() + Int(count > 0)
+  claim never panics except ["deep recursion"]
+  claim terminates
+
   if count == 0 { return }
   @remove_below(first, count)
   if @size < max_items { return }
 
+  spec all = @tickets()
+  proof piece_is_part(self, 0)
   part = replace(edit self, Runs.new(0, @sums.total()))
   @parts.push(part)
+  @pieces = proof_only([all])
+  proof one_piece_is_separate(all)
+  prove @tickets() == all
   @split_part(0)
 }
 
 fn Runs.remove_below(edit self, first: Int, count: Weight) {
+  spec before = old self
+
+  proved require @has_room() and has_run(@tickets(), first, count) and count > 0
+  claim @has_no_full_part() and @tickets() == without_run(before.tickets(), first, count)
+  claim @size >= before.size and @height() == before.height()
+  claim @run_count() == before.run_count() + 1
+  claim never panics except ["deep recursion"]
+  claim terminates
+  decreases @height()
+
+  proof piece_is_part(self, 0)
   at = @sums.holder(first)
   offset = first - @sums.start(at)
+  spec piece = @pieces[at]
+  proof piece_is_part(self, at)
+  proof run_is_in_piece(@pieces, at, offset, count)
   if @parts.is_empty() {
+    proof pieces_after_split(@pieces, at, piece[..offset], piece[offset + count..])
     @sums.divide(at, offset, count)
     @size += 1
     insert_after(edit @origins, at, @origins[at] + offset + count)
+    @pieces = proof_only(with_part_split(@pieces, at, piece[..offset], piece[offset + count..]))
   } else {
+    proof pieces_after_shrinking(@pieces, at, without_run(piece, offset, count))
     @sums.add(at, -count)
     @parts[at].remove_below(offset, count)
+    @pieces = proof_only(@pieces.with_item_at(at, without_run(piece, offset, count)))
+    prove @run_count() == before.run_count() + 1
     if @parts[at].size == max_items { @split_part(at) }
   }
 }
 
 fn Runs.split_part(edit self, at: Lane) {
-  kept = max_items / 2
-  edit part = @parts[at]
-  var rest = Runs {
-    sums: part.sums.split_off(kept),
-    size: part.size - kept,
-    origins: part.origins,
-    parts: if part.parts.is_empty() { [] } else { part.parts.split_off(kept) },
-  }
+  spec before = old self
 
-  rest.origins.copy_items(kept, 0, rest.size)
-  part.size = kept
+  proved require at < @parts.size and @size < max_items
+  proved require every k, part in @parts { (part.size == max_items) == (k == at) }
+  claim @has_no_full_part() and @size == before.size + 1 and @tickets() == before.tickets()
+  claim @height() == before.height() and @run_count() == before.run_count()
+  claim never panics
 
-  @sums.divide(at, part.sums.total())
+  rest = @parts[at].split_off()
+  spec front = @parts[at].tickets()
+  spec back = rest.tickets()
+  proof pieces_after_split(@pieces, at, front, back)
+  proof joined_around(@pieces, at)
+  proof piece_is_part(@parts[at], 0)
+
+  @sums.divide(at, @parts[at].sums.total())
   @size += 1
   @parts.insert(at + 1, rest)
+  @pieces = proof_only(with_part_split(@pieces, at, front, back))
+}
+
+// Removes the second half of a full node, and returns it.
+inline fn Runs.split_off(edit self) -> Runs {
+  spec before = old self
+
+  proved require @size == max_items and @has_no_full_part()
+  claim @size == half and result.size == max_items - half
+  claim @has_no_full_part() and result.has_no_full_part()
+  claim @tickets() + result.tickets() == before.tickets()
+    and are_apart(@tickets(), result.tickets())
+  claim @height() == result.height() == before.height()
+  claim @run_count() + result.run_count() == before.run_count()
+  claim never panics
+
+  proof pieces_in_two(@pieces, half)
+  var rest = Runs {
+    sums: @sums.split_off(half),
+    size: @size - half,
+    origins: @origins,
+    parts: if @parts.is_empty() { [] } else { @parts.split_off(half) },
+    pieces: proof_only(@pieces[half..]),
+  }
+
+  rest.origins.copy_items(half, 0, rest.size)
+  @size = half
+  @pieces = proof_only(@pieces[..half])
+  rest
 }
 
 simd fn insert_after(edit origins: [Int; lanes], at: Lane, origin: Int) {
+  proved require at < max_items
+  claim every k in 0..lanes {
+    origins[k]
+      == if k <= at {
+        (old origins)[k]
+      } else if k == at + 1 {
+        origin
+      } else {
+        (old origins)[k - 1]
+      }
+  }
+
+  claim never panics
+
   before = origins
   for k in 0..lanes {
     origins[k] = if k > at { before[max(k - 1, 0)] } else { before[k] }
