@@ -14,6 +14,7 @@ import ./entry { Entry, Weight }
 import ./leaf { Leaf }
 import ./range { Range }
 import ./runs { Runs }
+import ./subset { Subset }
 import ./sums { Lane }
 import ./tickets { holder }
 
