@@ -9,35 +9,101 @@ const batch_size = 128
 
 type Winner<K: Owned, V: Owned> { leaf: read Leaf<K, V>, position: Lane }
 
+spec fn Winner.is_entry(self, entry: Entry<K, V>) -> Bool {
+  @position < @leaf.size and identical(@leaf.entries[@position], entry)
+}
+
+spec fn are_winners<K: Owned, V: Owned>(winners: [Winner<K, V>], entries: [Entry<K, V>]) -> Bool {
+  winners.size == entries.size and every n, winner in winners { winner.is_entry(entries[n]) }
+}
+
+// The entry holds this one of the list's tickets.
+spec fn holds<K, V>(entry: Entry<K, V>, entries: [Entry<K, V>], ticket: Int) -> Bool {
+  0 <= ticket < weight_of(entries) and identical(entries[holder(entries, ticket)], entry)
+}
+
 internal fn Pool.draw_with_replacement<K: Owned + Copy, V: Owned + Copy>(
   self,
   count: Size,
   edit rng: Rng,
 ) -> List<Entry<K, V>> {
+  spec draws = draws_with_replacement(@contents(), count, old rng)
+
+  claim identical(result, draws)
+  claim never panics
+  claim terminates
+
   var picks = List<Entry<K, V>>(), holders = List<Holder<K, V>>(), winners = List<Winner<K, V>>()
   if @total_weight == 0 { return picks }
 
+  proof draws_are_eligible(@contents(), count, rng)
   holders.reserve(min(count, batch_size))
   winners.reserve(min(count, batch_size))
   while picks.size < count {
+    invariant picks.size <= count and identical(picks, draws[..picks.size]) and winners.size == 0
+    invariant identical(
+      draws[picks.size..],
+      draws_with_replacement(@contents(), count - picks.size, rng),
+    )
+    decreases count - picks.size
+
     holders.clear()
     size = min(count - picks.size, batch_size)
+    spec batch = draws[picks.size..picks.size + size]
     while holders.size < size {
+      invariant holders.size <= size
+      invariant every n, found in holders { holds(batch[n], found.leaf.entries, found.offset) }
+      invariant identical(
+        draws[picks.size + holders.size..],
+        draws_with_replacement(@contents(), count - picks.size - holders.size, rng),
+      )
+
+      decreases size - holders.size
+
+      spec known = holders.size
       var origins = [0; group_size]
       edit group = origins[..min(size - holders.size, group_size)]
-      for edit origin in group { origin = @runs.origin_of(rng.below(@total_weight)) }
+      @draw_origins(edit group, edit rng, proof_only(count - picks.size - known))
       @tree.leaves_with(group, edit holders)
+      prove every n in known..holders.size {
+        holds(batch[n], holders[n].leaf.entries, holders[n].offset)
+      } by {
+        prove holds(batch[n], @tree.entries(), group[n - known])
+        holder_has_entry(holders[n], @tree.entries(), group[n - known])
+      }
     }
 
-    for holder in holders { holder.leaf.prefetch_for_draw() }
-    for holder in holders {
-      winners.push(Winner { leaf: holder.leaf, position: holder.leaf.position_with(holder.offset) })
+    for found in holders { found.leaf.prefetch_for_draw() }
+    for n, found in holders {
+      invariant are_winners(winners, batch[..n])
+
+      winners.push(Winner { leaf: found.leaf, position: found.leaf.position_with(found.offset) })
     }
 
-    move_to_picks(edit winners, edit picks)
+    move_to_picks(edit winners, edit picks, proof_only(batch))
   }
 
   picks
+}
+
+// Makes the next few of `count` draws, and gives each ticket's number in the collection.
+inline fn Pool.draw_origins(self, edit origins: [Int], edit rng: Rng, count: ProofOnly<Int>) {
+  spec size = (old origins).size
+  spec draws = draws_with_replacement(@contents(), count, old rng)
+
+  proved require @total_weight > 0 and size <= count
+  claim draws.size == count
+    and every n, origin in origins { holds(draws[n], @tree.entries(), origin) }
+  claim identical(draws[size..], draws_with_replacement(@contents(), count - size, rng))
+  claim never panics
+
+  proof draws_are_eligible(@contents(), count, rng)
+  for n in 0..origins.size {
+    invariant every k in 0..n { holds(draws[k], @tree.entries(), origins[k]) }
+    invariant identical(draws[n..], draws_with_replacement(@contents(), count - n, rng))
+
+    origins[n] = @origin_of(rng.below(@total_weight))
+  }
 }
 
 // Each ticket depends on the weights of the winners before it. But those seldom move it far, so a
@@ -47,56 +113,133 @@ internal fn Pool.draw_without_replacement<K: Owned + Copy, V: Owned + Copy>(
   count: Size,
   edit rng: Rng,
 ) -> List<Entry<K, V>> {
+  spec draws = draws_without_replacement((old self).contents(), count, old rng)
+
+  claim identical(result, draws)
+  claim never panics except ["deep recursion"]
+  claim terminates
+
   var picks = List<Entry<K, V>>()
   var guesses = List<Holder<K, V>>()
   var winners = List<Winner<K, V>>()
+  spec var batch: List<Entry<K, V>> = []
   guesses.reserve(min(count, group_size))
   winners.reserve(min(count, batch_size))
   while picks.size + winners.size < count and @total_weight > 0 {
+    invariant are_winners(winners, batch) and identical(@tree, old @tree)
+    invariant identical(
+      picks + batch + draws_without_replacement(@contents(), count - picks.size - batch.size, rng),
+      draws,
+    )
+
+    decreases count - picks.size - winners.size
+
     var ahead = copy rng
     guesses.clear()
     var origins = [0; group_size]
     edit group = origins[..min(count - picks.size - winners.size, group_size)]
-    for edit origin in group { origin = @runs.origin_of(ahead.below(@total_weight)) }
+    @draw_origins(edit group, edit ahead, proof_only(group_size))
     @tree.leaves_with(group, edit guesses)
     for guess in guesses { guess.leaf.prefetch_for_draw() }
+    spec known = batch.size
     for n, guess in guesses {
-      leaf = guess.leaf
-      start = origins[n] - guess.offset
+      invariant are_winners(winners, batch) and identical(@tree, old @tree)
+      invariant batch.size == known + n and (n > 0 or @total_weight > 0)
+      invariant identical(
+        picks
+          + batch
+          + draws_without_replacement(@contents(), count - picks.size - batch.size, rng),
+        draws,
+      )
+
       if @total_weight == 0 { break }
       ticket = rng.below(@total_weight)
-      origin = @runs.origin_of(ticket)
-      holder = if 0 <= origin - start < leaf.sums.total() {
-        Holder { leaf, offset: origin - start }
-      } else {
-        @tree.leaf_with(origin)
-      }
-
-      winners.push(@remove_from(holder, ticket))
+      spec batch = batch + [@contents()[holder(@contents(), ticket)]]
+      found = holder_near(@tree, guess, origins[n], @origin_of(ticket))
+      winners.push(@remove_from(found, ticket))
     }
 
-    if winners.size >= batch_size { move_to_picks(edit winners, edit picks) }
+    if winners.size >= batch_size {
+      move_to_picks(edit winners, edit picks, proof_only(batch))
+      spec batch = []
+    }
   }
 
-  move_to_picks(edit winners, edit picks)
+  move_to_picks(edit winners, edit picks, proof_only(batch))
   picks
 }
 
-inline fn Pool.remove_from(edit self, take holder: Holder<K, V>, ticket: Int) -> Winner<K, V> {
-  position = holder.leaf.position_with(holder.offset)
-  winner = Winner { leaf: holder.leaf, position }
-  weight = holder.leaf.sums.weight(position)
-  @runs.remove(ticket - (holder.offset - holder.leaf.sums.start(position)), weight)
+// Finds the holder of `origin`, which is probably in the same leaf as the holder of `guessed`.
+inline fn holder_near<K: Owned, V: Owned>(
+  tree: Branch<K, V>,
+  guess: Holder<K, V>,
+  guessed: Int,
+  origin: Int,
+) -> Holder<K, V> {
+  from tree, guess
+  proved require guess.is_for(tree.entries(), guessed) and 0 <= origin < weight_of(tree.entries())
+  claim result.is_for(tree.entries(), origin)
+  claim never panics
+  claim terminates
+
+  proof weights_add_up(guess.leaf)
+  proof has_this_ticket(guess.leaf.entries, tree.entries(), guessed - guess.offset, 0)
+  offset = origin - (guessed - guess.offset)
+  if 0 <= offset < guess.leaf.sums.total() {
+    Holder { leaf: guess.leaf, offset }
+  } else {
+    tree.leaf_with(origin)
+  }
+}
+
+inline fn Pool.remove_from(edit self, take found: Holder<K, V>, ticket: Int) -> Winner<K, V> {
+  spec before = (old self).contents()
+  spec tickets = (old @subset).tickets((old @subset).all.size)
+
+  proved require 0 <= ticket < tickets.size and found.is_for(@tree.entries(), tickets[ticket])
+  claim result.is_entry(before[holder(before, ticket)])
+  claim identical(@contents(), before.without(holder(before, ticket)))
+  claim identical(@tree, old @tree)
+  claim never panics except ["deep recursion"]
+  claim terminates
+
+  spec at = holder(@subset.all, tickets[ticket])
+  proof {
+    holder_has_entry(found, @subset.all, tickets[ticket])
+    @subset.has_same_holder(ticket)
+    @subset.has_entry_at(at)
+    @subset.loses_one_entry(at, @subset.all.size)
+    spans_outlast_winner(@spans, @tree, @subset, at)
+    run_is_cut_out(tickets, @runs.tickets(), @subset.tickets(at).size, @subset.all[at].weight)
+  }
+
+  position = found.leaf.position_with(found.offset)
+  winner = Winner { leaf: found.leaf, position }
+  weight = found.leaf.sums.weight(position)
+  prove weight == @subset.all[at].weight
+  @runs.remove(ticket - (found.offset - found.leaf.sums.start(position)), weight)
   @total_weight -= weight
+  @subset = proof_only(@subset.without(at))
+  proof depth_is_logarithmic(@runs, @tree.height, @subset.all.size)
   winner
 }
 
 fn move_to_picks<K: Owned + Copy, V: Owned + Copy>(
   edit winners: List<Winner<K, V>>,
   edit picks: List<Entry<K, V>>,
+  entries: ProofOnly<List<Entry<K, V>>>,
 ) {
+  proved require are_winners(winners, entries)
+  claim identical(picks, old picks + entries) and winners.size == 0
+  claim never panics
+
   for winner in winners { winner.leaf.prefetch_entry(winner.position) }
   picks.reserve(winners.size)
-  for winner in winners { picks.push(winner.leaf.entry(winner.position)) }
+  for n, winner in winners {
+    invariant identical(picks, old picks + entries[..n])
+
+    picks.push(winner.leaf.entry(winner.position))
+  }
+
   winners.clear()
 }

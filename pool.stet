@@ -5,18 +5,24 @@
 // the paths say where that row begins and ends. A pool only keeps that much. Each draw then follows
 // the tree's own subtotals to one of those subtrees, and down it.
 
-part draws
+part draws, proofs/pool
 
 import random { Rng }
-import ./branch { Branch, Holder, Place, group_size }
-import ./edge { union }
-import ./entry { Entry, Weight }
-import ./leaf { Leaf }
+import ./branch {
+  Branch, Holder, Place, entries_are_in_order, fewest_entries, group_size, is_shallow, max_height,
+  valid_tree_is_shallow,
+}
+import ./edge { Stretch, any_has, are_apart, edge_is_at_its_index, edges_keep_their_order, union }
+import ./entry { Entry, Weight, are_in_order, weight_of }
+import ./leaf { Leaf, weights_add_up }
 import ./range { Range }
-import ./runs { Runs }
+import ./runs { Runs, fewest_runs, has_run, runs_are_shallow, without_run }
 import ./subset { Subset }
 import ./sums { Lane }
-import ./tickets { holder }
+import ./tickets {
+  draws_are_eligible, draws_with_replacement, draws_without_replacement, has_this_ticket, holder,
+  is_same_ticket, offset_in,
+}
 
 pub type Pool<K: Owned, V: Owned> {
   pub readonly total_weight: Weight,
@@ -25,15 +31,39 @@ pub type Pool<K: Owned, V: Owned> {
   spans: List<Span>,
   // The first `total_weight` of these are the spans' tickets, less those of any removed winners.
   runs: Runs,
+  // The tree's entries that are in the pool.
+  subset: ProofOnly<Subset<K, V>>,
 }
+  claim identical(@subset.all, @tree.entries())
+  claim @total_weight == weight_of(@contents())
+  claim @runs.has_room() and @subset.tickets(@subset.all.size).is_prefix_of(@runs.tickets())
+  claim are_spans_of(@spans, @tree, @subset)
+  // Each cut in the runs has left out at least one entry.
+  claim @runs.run_count() <= 1 + @subset.all.size - @contents().size
+  claim @tree.height <= max_height and is_shallow(@tree.height, @subset.all.size)
+  // A draw stays quick however many ranges there were, and however many winners have been removed.
+  claim is_logarithmic(@depth(), @collection_size())
 
 data Span { start: Place, end: Place }
 
 // The pool's entries in order, as the claims speak of them.
-pub spec fn Pool.contents(self) -> [Entry<K, V>] { @members().map(entry => entry) }
+pub spec fn Pool.contents(self) -> [Entry<K, V>] { @subset.entries(@subset.all.size) }
 
-// The number of the tree's nodes that a draw passes through.
-pub spec fn Pool.depth(self) -> Int { @tree.height }
+// The number of nodes that a draw passes through, first in the pool's runs and then in the tree.
+pub spec fn Pool.depth(self) -> Int { @runs.height() + @tree.height }
+
+// The number of entries in the collection that the pool came from.
+pub spec fn Pool.collection_size(self) -> Int { @tree.entries().size }
+
+// It takes twice the entries to get one node deeper.
+pub spec fn is_logarithmic(depth: Int, size: Int) -> Bool { depth <= 3 + log2(size + 1) }
+
+pub spec fn log2(n: Int) -> Int {
+  decreases n
+  claim result >= 0
+
+  if n <= 1 { 0 } else { 1 + log2(n / 2) }
+}
 
 // The entries that lie in at least one of the ranges.
 pub spec fn eligible<K: Key + Ordered, V>(
@@ -48,9 +78,41 @@ internal fn within<K: Key + Ordered + Owned, V: Owned>(
   ranges: [Range<K>],
 ) -> Pool<K, V> {
   from tree
+  proved require tree.is_valid_root() and tree.entries().size <= Size.largest()
+  claim identical(result.contents(), eligible(tree.entries(), ranges))
+  claim result.collection_size() == tree.entries().size
+  claim never panics except ["deep recursion"]
+  claim terminates
 
-  // Every search is taken as far as its leaf before any of them waits for one.
-  searches = union(ranges).map(stretch => (tree.search(stretch.low), tree.search(stretch.high)))
+  proof valid_tree_is_shallow(tree)
+  proof entries_are_in_order(tree)
+  stretches = union(ranges)
+  spans = spans_of(tree, stretches)
+  spec subset = subset_within(tree.entries(), ranges)
+  proof {
+    subset_is_eligible(tree.entries(), ranges, tree.entries().size)
+    prove every at, entry in tree.entries() { subset.has(at) == any_has(stretches, entry.key) }
+    spans_cover_stretches(tree, stretches, spans, subset)
+  }
+
+  Pool.of_spans(tree, spans, proof_only(subset))
+}
+
+// Every search is taken as far as its leaf before any of them waits for one.
+inline fn spans_of<K: Ordered + Owned, V: Owned>(
+  tree: Branch<K, V>,
+  stretches: [Stretch<K>],
+) -> List<Span> {
+  proved require tree.is_valid_root() and tree.height <= max_height
+  claim are_at(result, stretches, tree)
+  claim never panics
+
+  searches = stretches.map(stretch => (tree.search(stretch.low), tree.search(stretch.high)))
+  prove every n, stretch in stretches {
+    searches[n].0.leads_to(tree, stretch.low.index_in(tree.entries()))
+      and searches[n].1.leads_to(tree, stretch.high.index_in(tree.entries()))
+  }
+
   for (low, high) in searches {
     low.prefetch_leaf()
     high.prefetch_leaf()
@@ -61,16 +123,90 @@ internal fn within<K: Key + Ordered + Owned, V: Owned>(
     high.prefetch_keys()
   }
 
-  spans = searches.map(((low, high)) => Span { start: low.finish(), end: high.finish() })
+  searches.map(((low, high)) => Span { start: low.finish(), end: high.finish() })
+}
+
+inline fn Pool.of_spans(
+  tree: Branch<K, V>,
+  take spans: List<Span>,
+  subset: ProofOnly<Subset<K, V>>,
+) -> Pool<K, V> {
+  from tree
+  proved require identical(subset.all, tree.entries())
+  proved require tree.height <= max_height and is_shallow(tree.height, subset.all.size)
+  proved require are_spans_of(spans, tree, subset) and fills(subset, spans, tree)
+  claim identical(result.subset, subset)
+  claim never panics except ["deep recursion"]
+
   var end = spans.first()?.start.ticket else 0
+  spec var done = if spans.size == 0 { 0 } else { spans[0].first(tree) }
+  proof {
+    gap_is_empty(spans, tree, subset, 0)
+    if spans.size > 0 { span_is_placed(spans, tree, subset, 0) }
+    subset.origins_never_fall(0, done)
+  }
+
   var runs = Runs.new(end, tree.total_weight()), total_weight = 0
-  for span in spans {
+  for n, span in spans {
+    invariant done
+      == if n > 0 {
+        end_before(spans, tree, n)
+      } else if spans.size > 0 {
+        spans[0].first(tree)
+      } else {
+        0
+      }
+
+    invariant 0 <= done <= subset.all.size and end == subset.origin(done)
+    invariant total_weight == subset.tickets(done).size
+    invariant runs.tickets() == subset.tickets(done) + range_list(end, weight_of(subset.all))
+    invariant runs.has_room() and runs.run_count() <= 1 + done - subset.entries(done).size
+
+    spec first = span.first(tree)
+    spec last = span.last(tree)
+    proof {
+      span_is_placed(spans, tree, subset, n)
+      gap_is_empty(spans, tree, subset, n)
+      span_is_full(spans, tree, subset, n)
+      subset.origins_never_fall(done, first)
+      subset.origins_never_fall(first, last)
+      subset.has_a_ticket_per_weight(last)
+      gap_is_cut_out(
+        subset.tickets(done),
+        end,
+        span.start.ticket,
+        span.end.ticket,
+        weight_of(subset.all),
+      )
+    }
+
     runs.remove(total_weight, span.start.ticket - end)
     total_weight += span.end.ticket - span.start.ticket
     end = span.end.ticket
+    spec done = last
   }
 
-  Pool { total_weight, tree, spans, runs }
+  proof gap_is_empty(spans, tree, subset, spans.size)
+  proof subset.has_a_ticket_per_weight(subset.all.size)
+  proof depth_is_logarithmic(runs, tree.height, subset.all.size)
+  Pool { total_weight, tree, spans, runs, subset }
+}
+
+// Returns the number that one of the pool's tickets has in the collection.
+inline fn Pool.origin_of(self, ticket: Int) -> Int {
+  proved require 0 <= ticket < @total_weight
+  claim @is_origin(result, ticket) and is_same_ticket(@contents(), ticket, @tree.entries(), result)
+  claim never panics
+  claim terminates
+
+  proof @subset.has_a_ticket_per_weight(@subset.all.size)
+  proof @subset.has_same_holder(ticket)
+  @runs.origin_of(ticket)
+}
+
+spec fn Pool.is_origin(self, origin: Int, ticket: Int) -> Bool {
+  0 <= ticket < @subset.tickets(@subset.all.size).size
+    and origin == @subset.tickets(@subset.all.size)[ticket]
 }
 
 // Returns the entry that holds a ticket. Each entry holds as many tickets as its weight, and
@@ -78,10 +214,14 @@ internal fn within<K: Key + Ordered + Owned, V: Owned>(
 // fair draw.
 pub fn Pool.winner(self, ticket: Int) -> read Entry<K, V> {
   require 0 <= ticket < @total_weight
-  tested claim identical(result, @contents()[holder(@contents(), ticket)])
+  claim identical(result, @contents()[holder(@contents(), ticket)])
+  claim never panics
+  claim terminates
 
-  Holder { leaf, offset } = @tree.leaf_with(@runs.origin_of(ticket))
-  leaf.entry(leaf.position_with(offset))
+  origin = @origin_of(ticket)
+  found = @tree.leaf_with(origin)
+  proof holder_has_entry(found, @tree.entries(), origin)
+  found.leaf.entry(found.leaf.position_with(found.offset))
 }
 
 // Returns a ticket's winner and takes it out of the pool, whose other tickets are numbered afresh.
@@ -90,28 +230,47 @@ pub fn Pool.remove_winner(edit self, ticket: Int) -> read Entry<K, V> {
   spec before = (old self).contents()
 
   require 0 <= ticket < @total_weight
-  tested claim identical(result, before[holder(before, ticket)])
-  tested claim identical(@contents(), before.without(holder(before, ticket)))
-  tested claim @depth() <= (old self).depth()
+  claim identical(result, before[holder(before, ticket)])
+  claim identical(@contents(), before.without(holder(before, ticket)))
+  claim @collection_size() == (old self).collection_size()
+  claim never panics except ["deep recursion"]
+  claim terminates
 
-  winner = @remove_from(@tree.leaf_with(@runs.origin_of(ticket)), ticket)
+  winner = @remove_from(@tree.leaf_with(@origin_of(ticket)), ticket)
   winner.leaf.entry(winner.position)
 }
 
 // Returns a copy of each entry in order, including those of weight zero.
 pub fn Pool.entries<K: Owned + Copy, V: Owned + Copy>(self) -> List<Entry<K, V>> {
   claim identical(result, @contents())
+  claim never panics except ["deep recursion"]
 
   @members().map(entry => copy entry)
 }
 
 fn Pool.members(self) -> List<read Entry<K, V>> {
+  claim identical(result, @contents())
+  claim never panics except ["deep recursion"]
+
   var members = List<read Entry<K, V>>(), ticket = 0
-  for span in @spans {
+  for n, span in @spans {
+    invariant identical(members, @subset.entries(end_before(@spans, @tree, n)))
+    invariant ticket == weight_of(@subset.entries(end_before(@spans, @tree, n)))
+
+    spec first = span.first(@tree)
+    proof span_is_placed(@spans, @tree, @subset, n)
+    proof gap_is_empty(@spans, @tree, @subset, n)
     var origin = span.start.ticket
-    for entry in @tree.entries_between(span.start, span.end) {
+    for k, entry in @tree.entries_between(span.start, span.end) {
+      invariant identical(members, @subset.entries(first + k))
+      invariant ticket == weight_of(@subset.entries(first + k))
+        and origin == @subset.origin(first + k)
+
+      proof member_has_next_ticket(self, n, first + k)
+      prove identical(entry, @subset.all[first + k])
+
       // An entry is still in the pool if it would get the pool's next ticket.
-      if entry.weight == 0 or (ticket < @total_weight and @runs.origin_of(ticket) == origin) {
+      if entry.weight == 0 or (ticket < @total_weight and @origin_of(ticket) == origin) {
         members.push(entry)
         ticket += entry.weight
       }
@@ -120,5 +279,6 @@ fn Pool.members(self) -> List<read Entry<K, V>> {
     }
   }
 
+  proof gap_is_empty(@spans, @tree, @subset, @spans.size)
   members
 }

@@ -3,14 +3,16 @@
 pub module
 
 import random { Rng }
-import ./branch { Branch, entries_are_in_order, is_shallow }
+import ./branch { Branch, entries_are_in_order }
 import ./edge { Edge }
 import ./entry as entries {
   are_distinct, are_in_order, has_id, index_of, only_one_has_id, weight_of,
 }
-import ./pool as pools { eligible }
+import ./pool as pools { eligible, is_logarithmic }
 import ./range
-import ./tickets { draws_with_replacement, draws_without_replacement }
+import ./tickets {
+  draws_are_eligible, draws_never_repeat, draws_with_replacement, draws_without_replacement,
+}
 
 // The keys from `low` to `high`. A query takes a list of ranges, which stands for their union.
 pub type Range<K: Key + Ordered> = range.Range<K>
@@ -46,6 +48,11 @@ pub type Collection<K: Key + Ordered + Copy + Owned, V: Owned> {
 // The entries in order, as the claims speak of them.
 pub spec fn Collection.contents(self) -> [Entry<K, V>] { @tree.entries() }
 
+// One of the entries has this id.
+pub spec fn Collection.has(self, id: Id<K>) -> Bool {
+  any entry in @contents() { has_id(entry, id) }
+}
+
 // The entries that were picked, in the order of their draws, and the total weight of all the
 // entries in the ranges. They're copies, so the collection can be edited while they're in use.
 pub data Picks<K, V> { entries: List<Entry<K, V>>, total_weight: Weight }
@@ -73,7 +80,7 @@ pub fn Collection.size(self) -> Size {
 // Returns the entry with this id, or none if it has been removed.
 pub fn Collection.get(self, id: Id<K>) -> read Entry<K, V>? {
   from self
-  claim (result is not none) == any entry in @contents() { has_id(entry, id) }
+  claim (result is not none) == @has(id)
   claim every entry in @contents() {
     if has_id(entry, id) { result is some(found) and identical(found, entry) }
   }
@@ -131,7 +138,7 @@ pub fn Collection.add(edit self, take key: K, take value: V, weight: Weight) -> 
 pub fn Collection.remove(edit self, id: Id<K>) -> Entry<K, V>? {
   spec before = (old self).contents()
 
-  claim if (old self).get(id) is none { result is none and identical(self, old self) }
+  claim if not (old self).has(id) { result is none and identical(self, old self) }
   claim every at, entry in before {
     if has_id(entry, id) {
       identical(result, some(entry)) and identical(@contents(), before.without(at))
@@ -150,7 +157,7 @@ pub fn Collection.set_weight(edit self, id: Id<K>, weight: Weight) -> Weight? fa
   spec before = (old self).contents()
 
   claim if fails { identical(self, old self) }
-  claim if (old self).get(id) is none { succeeds and result is none and identical(self, old self) }
+  claim if not (old self).has(id) { succeeds and result is none and identical(self, old self) }
 
   claim every at, entry in before {
     if has_id(entry, id) {
@@ -175,7 +182,7 @@ pub fn Collection.set_weight(edit self, id: Id<K>, weight: Weight) -> Weight? fa
 pub fn Collection.set_value(edit self, id: Id<K>, take value: V) -> V? {
   spec before = (old self).contents()
 
-  claim if (old self).get(id) is none { result is none and identical(self, old self) }
+  claim if not (old self).has(id) { result is none and identical(self, old self) }
   claim every at, entry in before {
     if has_id(entry, id) {
       identical(result, some(entry.value))
@@ -191,9 +198,11 @@ pub fn Collection.set_value(edit self, id: Id<K>, take value: V) -> V? {
 // ranges may overlap and come in any order. It takes logarithmic time for each range.
 pub fn Collection.within(self, ranges: [Range<K>]) -> Pool<K, V> {
   from self
-  tested claim identical(result.contents(), eligible(@contents(), ranges))
-  tested claim result.total_weight == weight_of(eligible(@contents(), ranges))
-  tested claim is_shallow(result.depth(), @size())
+  claim identical(result.contents(), eligible(@contents(), ranges))
+  claim result.total_weight == weight_of(eligible(@contents(), ranges))
+  claim result.collection_size() == @size() and is_logarithmic(result.depth(), @size())
+  claim never panics except ["deep recursion"]
+  claim terminates
 
   pools.within(@tree, ranges)
 }
@@ -208,13 +217,15 @@ pub fn Collection.pick_with_replacement<K: Key + Ordered + Copy + Owned, V: Owne
 ) -> Picks<K, V> {
   spec candidates = eligible(@contents(), ranges)
 
-  tested claim identical(result.entries, draws_with_replacement(candidates, count, old rng))
-  tested claim result.total_weight == weight_of(candidates)
-  tested claim result.entries.size == if result.total_weight > 0 { count } else { 0 }
-  tested claim every pick in result.entries { @may_pick(pick, ranges) }
-  tested claim never panics except ["deep recursion"]
+  claim identical(result.entries, draws_with_replacement(candidates, count, old rng))
+  claim result.total_weight == weight_of(candidates)
+  claim result.entries.size == if result.total_weight > 0 { count } else { 0 }
+  claim every pick in result.entries { @may_pick(pick, ranges) }
+  claim never panics except ["deep recursion"]
+  claim terminates
 
   pool = @within(ranges)
+  proof draws_are_eligible(candidates, count, rng)
   Picks { total_weight: pool.total_weight, entries: pool.draw_with_replacement(count, edit rng) }
 }
 
@@ -228,14 +239,17 @@ pub fn Collection.pick_without_replacement<K: Key + Ordered + Copy + Owned, V: O
 ) -> Picks<K, V> {
   spec candidates = eligible(@contents(), ranges)
 
-  tested claim identical(result.entries, draws_without_replacement(candidates, count, old rng))
-  tested claim result.total_weight == weight_of(candidates)
-  tested claim result.entries.size == min(count, candidates.count(entry => entry.weight > 0))
-  tested claim every pick in result.entries { @may_pick(pick, ranges) }
-  tested claim are_distinct(result.entries)
-  tested claim never panics except ["deep recursion"]
+  claim identical(result.entries, draws_without_replacement(candidates, count, old rng))
+  claim result.total_weight == weight_of(candidates)
+  claim result.entries.size == min(count, candidates.count(entry => entry.weight > 0))
+  claim every pick in result.entries { @may_pick(pick, ranges) }
+  claim are_distinct(result.entries)
+  claim never panics except ["deep recursion"]
+  claim terminates
 
   var pool = @within(ranges)
+  prove are_distinct(candidates)
+  proof draws_never_repeat(candidates, count, rng)
   Picks { total_weight: pool.total_weight, entries: pool.draw_without_replacement(count, edit rng) }
 }
 

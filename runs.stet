@@ -36,7 +36,7 @@ pub type Runs {
     @pieces == @parts.map(part => part.tickets())
   }
   claim every part in @parts {
-    part.size >= half and part.height() == @parts[0].height() and part.has_no_full_part()
+    part.size >= half and part.height() == @height() - 1 and part.has_no_full_part()
   }
 
 // The number that each of its tickets has in the collection.
@@ -46,7 +46,7 @@ pub spec fn Runs.tickets(self) -> [Int] { joined(@pieces) }
 pub spec fn Runs.height(self) -> Int {
   claim result >= 1
 
-  if @parts.size == 0 { 1 } else { 1 + @parts[0].height() }
+  if @parts.size > 0 { 1 + @parts[0].height() } else { 1 }
 }
 
 // The number of runs, including any that have no tickets left.

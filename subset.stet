@@ -1,7 +1,7 @@
 // Some of a list's entries and their tickets, as a pool stands for them. Nothing here is compiled.
 
 import ./entry { Entry, weight_of }
-import ./runs { has_run, without_run }
+import ./runs { without_run }
 import ./tickets { holder, is_same_ticket, offset_in, tickets_are_in_a_row }
 
 // `is_in` says which of the entries it has.
@@ -45,7 +45,7 @@ pub proof fn Subset.origins_never_fall(self, low: Int, high: Int) {
   claim 0 <= @origin(low) <= @origin(high) <= weight_of(@all)
 }
 
-proof fn Subset.origin_of_next(self, at: Int) {
+pub proof fn Subset.origin_of_next(self, at: Int) {
   require 0 <= at < @all.size
   claim @origin(at + 1) == @origin(at) + @all[at].weight
 }

@@ -4,7 +4,7 @@
 // order, and a draw chooses one of them, each equally likely.
 
 import random { Rng }
-import ./entry { Entry, weight_of }
+import ./entry { Entry, are_distinct, weight_of }
 
 // The position of the entry that holds a ticket.
 pub spec fn holder<K, V>(entries: [Entry<K, V>], ticket: Int) -> Int {
@@ -152,4 +152,65 @@ pub spec fn draws_without_replacement<K, V>(
   ticket = next.below(weight_of(entries))
   at = holder(entries, ticket)
   [entries[at]] + draws_without_replacement(entries.without(at), count - 1, next)
+}
+
+// Each of the picks is one of the entries, and has some weight.
+pub spec fn are_from<K, V>(picks: [Entry<K, V>], entries: [Entry<K, V>]) -> Bool {
+  every pick in picks {
+    pick.weight > 0 and any entry in entries { identical(entry, pick) }
+  }
+}
+
+pub proof fn draws_are_eligible<K, V>(entries: [Entry<K, V>], count: Int, rng: Rng) {
+  spec draws = draws_with_replacement(entries, count, rng)
+
+  require count >= 0, weight_of(entries) <= Int.max_value()
+
+  claim draws.size == if weight_of(entries) > 0 { count } else { 0 }
+  claim are_from(draws, entries)
+
+  decreases count
+
+  if count > 0 and weight_of(entries) > 0 {
+    draws_are_eligible(entries, count - 1, after_draw(rng, weight_of(entries)))
+  }
+}
+
+pub proof fn draws_never_repeat<K: Equal, V>(entries: [Entry<K, V>], count: Int, rng: Rng) {
+  spec draws = draws_without_replacement(entries, count, rng)
+  spec total = weight_of(entries)
+
+  require count >= 0, total <= Int.max_value(), are_distinct(entries)
+
+  claim draws.size == min(count, entries.count(entry => entry.weight > 0))
+  claim are_from(draws, entries) and are_distinct(draws)
+
+  decreases count
+
+  if count > 0 and total > 0 {
+    spec at = holder(entries, drawn_ticket(rng, total))
+    draws_never_repeat(entries.without(at), count - 1, after_draw(rng, total))
+  }
+
+  weightless_has_no_winners(entries)
+}
+
+proof fn weightless_has_no_winners<K, V>(entries: [Entry<K, V>]) {
+  claim if weight_of(entries) == 0 { entries.count(entry => entry.weight > 0) == 0 }
+}
+
+spec fn drawn_ticket(rng: Rng, total: Int) -> Int {
+  require 0 < total <= Int.max_value()
+
+  var next = rng
+  ticket = next.below(total)
+  ticket
+}
+
+spec fn after_draw(rng: Rng, total: Int) -> Rng {
+  require 0 < total <= Int.max_value()
+
+  var next = rng
+  _ = next.below(total)
+  next
 }

@@ -135,3 +135,9 @@ proof fn pairs_are_large<K: Ordered + Owned, V: Owned>(branch: Branch<K, V>, pai
     joined_around(branch.parts, first + 1)
   }
 }
+
+pub proof fn Branch.total_fits(self) {
+  claim weight_of(@entries()) <= Int.max_value()
+
+  child_is_part(self, 0)
+}

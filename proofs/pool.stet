@@ -1,0 +1,270 @@
+// What a pool's spans stand for, and the lemmas for pool.stet.
+
+part of pool
+
+// The number of the tree's entries before the span.
+spec fn Span.first<K: Owned, V: Owned>(self, tree: Branch<K, V>) -> Int {
+  tree.index_at(@start.path)
+}
+
+// The number of the tree's entries before the span or in it.
+spec fn Span.last<K: Owned, V: Owned>(self, tree: Branch<K, V>) -> Int { tree.index_at(@end.path) }
+
+// The same, for the span that comes before this one.
+spec fn end_before<K: Owned, V: Owned>(spans: [Span], tree: Branch<K, V>, n: Int) -> Int {
+  if 0 < n <= spans.size { spans[n - 1].last(tree) } else { 0 }
+}
+
+spec fn is_covered<K: Owned, V: Owned>(at: Int, spans: [Span], tree: Branch<K, V>) -> Bool {
+  any span in spans { span.first(tree) <= at < span.last(tree) }
+}
+
+// The spans are in order, and the subset has their entries, apart from some that have weight.
+spec fn are_spans_of<K: Owned, V: Owned>(
+  spans: [Span],
+  tree: Branch<K, V>,
+  subset: Subset<K, V>,
+) -> Bool {
+  opaque
+
+  (every j, span in spans {
+    span.start.is_at(tree, span.first(tree))
+      and span.end.is_at(tree, span.last(tree))
+      and span.first(tree) <= span.last(tree)
+      and every i in 0..j { spans[i].last(tree) <= span.first(tree) }
+  })
+    and every at, entry in subset.all {
+      if is_covered(at, spans, tree) {
+        subset.has(at) or entry.weight > 0
+      } else {
+        not subset.has(at)
+      }
+    }
+}
+
+// No winner has been removed yet.
+spec fn fills<K: Owned, V: Owned>(subset: Subset<K, V>, spans: [Span], tree: Branch<K, V>) -> Bool {
+  opaque
+
+  every span in spans {
+    every at in span.first(tree)..span.last(tree) { subset.has(at) }
+  }
+}
+
+// Each span lies between the two edges of its stretch.
+spec fn are_at<K: Ordered + Owned, V: Owned>(
+  spans: [Span],
+  stretches: [Stretch<K>],
+  tree: Branch<K, V>,
+) -> Bool {
+  spans.size == stretches.size and every n, stretch in stretches {
+    spans[n].start.is_at(tree, stretch.low.index_in(tree.entries()))
+      and spans[n].end.is_at(tree, stretch.high.index_in(tree.entries()))
+  }
+}
+
+spec fn subset_within<K: Key + Ordered, V>(all: [Entry<K, V>], ranges: [Range<K>]) -> Subset<K, V> {
+  Subset { all, is_in: all.map(entry => ranges.any(range => range.has(entry.key))) }
+}
+
+proof fn subset_is_eligible<K: Key + Ordered, V>(all: [Entry<K, V>], ranges: [Range<K>], end: Int) {
+  require 0 <= end <= all.size
+  claim identical(subset_within(all, ranges).entries(end), eligible(all[..end], ranges))
+  decreases end
+
+  if end > 0 { subset_is_eligible(all, ranges, end - 1) }
+}
+
+proof fn spans_cover_stretches<K: Ordered + Owned, V: Owned>(
+  tree: Branch<K, V>,
+  stretches: [Stretch<K>],
+  spans: [Span],
+  subset: Subset<K, V>,
+) {
+  spec all = tree.entries()
+
+  require are_in_order(all), are_apart(stretches), are_at(spans, stretches, tree)
+  require identical(subset.all, all)
+  require every at, entry in all { subset.has(at) == any_has(stretches, entry.key) }
+
+  claim are_spans_of(spans, tree, subset) and fills(subset, spans, tree)
+
+  prove every n, span in spans { span.first(tree) <= span.last(tree) } by {
+    edges_keep_their_order(stretches[n].low, stretches[n].high, all)
+  }
+
+  prove every j in 0..spans.size {
+    every i in 0..j { spans[i].last(tree) <= spans[j].first(tree) }
+  } by {
+    edges_keep_their_order(stretches[i].high, stretches[j].low, all)
+  }
+
+  prove every n, span in spans {
+    every at, entry in all {
+      stretches[n].has(entry.key) == (span.first(tree) <= at < span.last(tree))
+    }
+  } by {
+    edge_is_at_its_index(stretches[n].low, all)
+    edge_is_at_its_index(stretches[n].high, all)
+  }
+
+  prove every at in 0..all.size { subset.has(at) == is_covered(at, spans, tree) }
+  unfold are_spans_of(spans, tree, subset)
+  unfold fills(subset, spans, tree)
+}
+
+proof fn span_is_placed<K: Owned, V: Owned>(
+  spans: [Span],
+  tree: Branch<K, V>,
+  subset: Subset<K, V>,
+  n: Int,
+) {
+  spec span = spans[n]
+
+  require are_spans_of(spans, tree, subset),
+    identical(subset.all, tree.entries()),
+    0 <= n < spans.size
+
+  claim span.start.is_at(tree, span.first(tree)) and span.end.is_at(tree, span.last(tree))
+  claim end_before(spans, tree, n) <= span.first(tree) <= span.last(tree)
+  claim span.start.ticket == subset.origin(span.first(tree))
+  claim span.end.ticket == subset.origin(span.last(tree))
+
+  unfold are_spans_of(spans, tree, subset)
+}
+
+// The subset has nothing between this span and the one before it, or after the last.
+proof fn gap_is_empty<K: Owned, V: Owned>(
+  spans: [Span],
+  tree: Branch<K, V>,
+  subset: Subset<K, V>,
+  n: Int,
+) {
+  spec low = end_before(spans, tree, n)
+  spec high = if n < spans.size { spans[n].first(tree) } else { subset.all.size }
+
+  require are_spans_of(spans, tree, subset),
+    identical(subset.all, tree.entries()),
+    0 <= n <= spans.size
+
+  claim low <= high
+  claim identical(subset.entries(high), subset.entries(low))
+    and subset.tickets(high) == subset.tickets(low)
+
+  unfold are_spans_of(spans, tree, subset)
+  prove every span in spans { span.last(tree) <= low or high <= span.first(tree) }
+  subset.has_none_between(low, high)
+}
+
+proof fn span_is_full<K: Owned, V: Owned>(
+  spans: [Span],
+  tree: Branch<K, V>,
+  subset: Subset<K, V>,
+  n: Int,
+) {
+  spec low = spans[n].first(tree)
+  spec high = spans[n].last(tree)
+
+  require fills(subset, spans, tree), 0 <= n < spans.size, low <= high
+
+  claim subset.entries(high).size == subset.entries(low).size + high - low
+  claim subset.tickets(high)
+    == subset.tickets(low) + range_list(subset.origin(low), subset.origin(high))
+
+  unfold fills(subset, spans, tree)
+  subset.has_all_between(low, high)
+}
+
+proof fn gap_is_cut_out(done: [Int], gap: Int, start: Int, end: Int, total: Int) {
+  spec tickets = done + range_list(gap, total)
+
+  require gap <= start <= end <= total
+
+  claim has_run(tickets, done.size, start - gap)
+  claim without_run(tickets, done.size, start - gap)
+    == done + range_list(start, end) + range_list(end, total)
+}
+
+proof fn run_is_cut_out(tickets: [Int], longer: [Int], first: Int, count: Int) {
+  require tickets.is_prefix_of(longer), has_run(tickets, first, count)
+  claim has_run(longer, first, count)
+  claim without_run(tickets, first, count).is_prefix_of(without_run(longer, first, count))
+}
+
+proof fn spans_outlast_winner<K: Owned, V: Owned>(
+  spans: [Span],
+  tree: Branch<K, V>,
+  subset: Subset<K, V>,
+  at: Int,
+) {
+  require are_spans_of(spans, tree, subset), subset.has(at), subset.all[at].weight > 0
+  claim are_spans_of(spans, tree, subset.without(at))
+
+  unfold are_spans_of(spans, tree, subset)
+  unfold are_spans_of(spans, tree, subset.without(at))
+}
+
+proof fn holder_has_entry<K: Owned, V: Owned>(
+  found: Holder<K, V>,
+  all: [Entry<K, V>],
+  ticket: Int,
+) {
+  require found.is_for(all, ticket)
+  claim is_same_ticket(found.leaf.entries, found.offset, all, ticket)
+
+  has_this_ticket(found.leaf.entries, all, ticket - found.offset, found.offset)
+}
+
+proof fn member_has_next_ticket<K: Owned, V: Owned>(pool: Pool<K, V>, n: Int, at: Int) {
+  spec subset = pool.subset
+  spec ticket = weight_of(subset.entries(at))
+
+  require 0 <= n < pool.spans.size,
+    pool.spans[n].first(pool.tree) <= at < pool.spans[n].last(pool.tree)
+
+  claim subset.has(at)
+    == (subset.all[at].weight == 0
+      or (ticket < pool.total_weight and pool.is_origin(subset.origin(at), ticket)))
+  claim subset.origin(at + 1) == subset.origin(at) + subset.all[at].weight <= Int.max_value()
+  claim 0 <= ticket <= subset.origin(at)
+
+  prove subset.has(at) or subset.all[at].weight > 0 by {
+    unfold are_spans_of(pool.spans, pool.tree, subset)
+  }
+
+  subset.has_a_ticket_per_weight(at)
+  subset.has_a_ticket_per_weight(subset.all.size)
+  subset.origin_of_next(at)
+  subset.origins_never_fall(at, at + 1)
+  pool.tree.total_fits()
+  if subset.has(at) {
+    subset.has_entry_at(at)
+  } else {
+    subset.grows_at_its_end(at + 1, subset.all.size)
+  }
+}
+
+proof fn depth_is_logarithmic(runs: Runs, tree_height: Int, size: Int) {
+  require runs.run_count() <= size + 1, is_shallow(tree_height, size)
+  claim is_logarithmic(runs.height() + tree_height, size)
+
+  runs_are_shallow(runs)
+  runs_grow_fast(runs.height(), size + 1)
+  if tree_height > 2 { entries_grow_fast(tree_height, size + 1) }
+}
+
+proof fn runs_grow_fast(height: Int, count: Int) {
+  require fewest_runs(height) <= count
+  claim 2 * (height - 1) <= log2(count)
+  decreases height
+
+  if height > 1 { runs_grow_fast(height - 1, count / 2 / 2) }
+}
+
+proof fn entries_grow_fast(height: Int, count: Int) {
+  require fewest_entries(height) <= count
+  claim 2 * (height - 1) <= log2(count)
+  decreases height
+
+  if height > 1 { entries_grow_fast(height - 1, count / 2 / 2) }
+}
