@@ -6,6 +6,7 @@
 
 part search, proofs/branch, proofs/paths
 
+import cost
 import ./dividers { are_before, are_divided, are_from, has_no_gaps, lead_to, with_parts_merged }
 import ./edge { Edge, are_sorted, with_entry }
 import ./entry { Entry, Id, Weight, are_in_order, comes_before, index_of, weight_of }
@@ -549,6 +550,8 @@ fn Branch.merge_around<K: Ordered + Copy + Owned, V: Owned>(edit self, child: La
   proved require are_balanced_but_for(@sizes(), child) and @sizes()[child] < max_items
   claim @is_valid() and @is_edit_of(before, before.entries()) and @size() <= before.size()
   claim never panics except ["deep recursion"]
+  claim terminates
+  decreases (@levels(), 1)
 
   var at = child
   loop {
@@ -564,7 +567,7 @@ fn Branch.merge_around<K: Ordered + Copy + Owned, V: Owned>(edit self, child: La
       return
     }
 
-    // allow(may-not-terminate): Each merge leaves one child fewer, and only recurses a level down.
+    // allow(deep-input): It only recurses a level down, and a tree has at most 19 levels.
     @merge_with_next(at)
   }
 }
@@ -585,6 +588,7 @@ fn Branch.merge_with_next<K: Ordered + Copy + Owned, V: Owned>(edit self, at: La
   claim @sizes()[at] <= half
     and @sizes() == before.sizes().without(at + 1).with_item_at(at, @sizes()[at])
   claim never panics except ["deep recursion"]
+  decreases (@levels(), 0)
 
   proof {
     dividers.divided_after_merge(@parts, @keys, @serials, at)
@@ -636,6 +640,7 @@ fn Branch.append<K: Ordered + Copy + Owned, V: Owned>(
   claim @height == before.height
     and @newest == max(between.serial, max(before.newest, added.newest))
   claim never panics except ["deep recursion"]
+  decreases (@levels(), 2)
 
   proof {
     joined_around(@parts, 0)

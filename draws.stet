@@ -201,7 +201,7 @@ inline fn Pool.remove_from(edit self, take found: Holder<K, V>, ticket: Int) -> 
   claim identical(@contents(), before.without(holder(before, ticket)))
   claim identical(@tree, old @tree)
   claim never panics except ["deep recursion"]
-  claim terminates
+  claim cost.steps() <= 1000 * (old @runs).height() + 1100
 
   spec at = holder(@subset.all, tickets[ticket])
   proof {

@@ -49,7 +49,13 @@ fn call_all<K: Key + Ordered + Copy + Owned, V: Owned + Copy>(
   _ = collection.set_value(id, value)
 
   ranges = [Range.only(key)]
-  _ = collection.within(ranges).entries()
+  var pool = collection.within(ranges)
+  if pool.total_weight > 0 {
+    _ = pool.winner(0)
+    _ = pool.remove_winner(0)
+  }
+
+  _ = pool.entries()
   _ = collection.pick_with_replacement(ranges, collection.size(), edit rng)
   _ = collection.pick_without_replacement(ranges, collection.size(), edit rng)
   _ = collection.remove(id)

@@ -85,6 +85,9 @@ pub fn Collection.get(self, id: Id<K>) -> read Entry<K, V>? {
     if has_id(entry, id) { result is some(found) and identical(found, entry) }
   }
 
+  claim never panics except ["deep recursion"]
+  claim terminates
+
   proof only_one_has_id(@contents(), id)
   @tree.get(id)
 }
@@ -99,6 +102,9 @@ pub fn Collection.find(self, key: K) -> Id<K>? {
     if entry.key == key { result is some(id) and id.serial <= entry.serial }
   }
 
+  claim never panics except ["deep recursion"]
+  claim terminates
+
   entry = try @tree.first_after(Edge.before(key))
   if entry.key == key { entry.id() } else { none }
 }
@@ -111,7 +117,7 @@ pub fn Collection.add(edit self, take key: K, take value: V, weight: Weight) -> 
   claim fails == (weight_of(before) + weight > Int.max_value())
   claim if fails { identical(self, old self) }
   claim if succeeds {
-    every entry in before { not has_id(entry, result) }
+    every entry in before { not has_id(entry, result) and entry.serial < result.serial }
   }
 
   claim if succeeds {
@@ -124,9 +130,12 @@ pub fn Collection.add(edit self, take key: K, take value: V, weight: Weight) -> 
     }
   }
 
+  claim never panics except [out_of_serials, "deep recursion"]
+  claim terminates
+
   @check_room(weight)
   id = Id<K> { key, serial: @next_serial }
-  @next_serial += 1
+  @next_serial = Size.of(@next_serial + 1) else out_of_serials()
   @count += 1
   @tree.add(Entry { key, value, weight, serial: id.serial })
   proof entries_are_in_order(@tree)
@@ -144,6 +153,9 @@ pub fn Collection.remove(edit self, id: Id<K>) -> Entry<K, V>? {
       identical(result, some(entry)) and identical(@contents(), before.without(at))
     }
   }
+
+  claim never panics except ["deep recursion"]
+  claim terminates
 
   proof only_one_has_id(before, id)
   removed = try @tree.remove(id)
@@ -171,6 +183,9 @@ pub fn Collection.set_weight(edit self, id: Id<K>, weight: Weight) -> Weight? fa
     }
   }
 
+  claim never panics except ["deep recursion"]
+  claim terminates
+
   proof only_one_has_id(before, id)
 
   // The old weight is only looked up first if the new one wouldn't fit beside it.
@@ -189,6 +204,9 @@ pub fn Collection.set_value(edit self, id: Id<K>, take value: V) -> V? {
         and identical(@contents(), before.with_item_at(at, Entry { ..entry, value: old value }))
     }
   }
+
+  claim never panics except ["deep recursion"]
+  claim terminates
 
   proof only_one_has_id(before, id)
   @tree.set_value(id, value)
@@ -260,6 +278,8 @@ pub spec fn Collection.may_pick(self, pick: Entry<K, V>, ranges: [Range<K>]) -> 
     and ranges.any(range => range.has(pick.key))
     and pick.weight > 0
 }
+
+fn out_of_serials() -> never { panic("a collection takes at most 2^56 adds") }
 
 fn Collection.check_room(self, extra_weight: Int) fails TooHeavy {
   if extra_weight > @room() { fail TooHeavy {} }
