@@ -28,8 +28,6 @@ pub fn Cells.new() -> Cells<T> {
 
 pub fn Cells.size(self) -> Size { @used.count_ones() }
 
-pub fn Cells.has(self, cell: Lane) -> Bool { (@used >> cell) & 1 == 1 }
-
 pub fn Cells.at(self, cell: Lane) -> edit T {
   edit block = @blocks[cell / block_size] else panic("the cell is in use")
   block[cell % block_size] else panic("the cell is in use")

@@ -1,3 +1,5 @@
+fn Cells.has(self, cell: Lane) -> Bool { (@used >> cell) & 1 == 1 }
+
 test "a value goes in the first free cell, and stays there" {
   var cells = Cells<Text>.new()
   for cell in 0..lanes { expect cells.add("value {cell}") == cell }

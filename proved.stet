@@ -1,7 +1,8 @@
 // This file is only here for its proofs, and the package's users can't import it.
 
 import random { Rng }
-import ./rangepicks { Collection, Range, Weight }
+import ./entry { has_id }
+import ./rangepicks { Collection, Entry, Id, Range, Weight }
 
 // The other claims say "inside a range" by calling `has`, so this pins down what that means.
 pub proof fn ranges_mean_what_they_say(low: Int, high: Int, key: Int) {
@@ -13,6 +14,11 @@ pub proof fn ranges_mean_what_they_say(low: Int, high: Int, key: Int) {
   claim Range.greater_than(low).has(key) == (key > low)
   claim Range.at_most(high).has(key) == (key <= high)
   claim Range.less_than(high).has(key) == (key < high)
+}
+
+// The code and the claims both call `has_id`, so this ties it to the id that a caller sees.
+pub proof fn an_id_names_its_entry(entry: Entry<Int, Int>, id: Id<Int>) {
+  claim has_id(entry, id) == (entry.id() == id)
 }
 
 // A generic function is proved for the types that it's called with, which these functions choose.
