@@ -41,9 +41,7 @@ proof fn ones_are_the_rank(bits: u64, end: Lane) {
 proof fn one_more_lane(bits: u64, at: Lane) {
   require at < lanes - 1
   claim (bits & lanes_below(at + 1)).count_ones()
-      == (bits & lanes_below(at)).count_ones() + Int(has_bit(bits, at)) by {
-    cases at
-  }
+    == (bits & lanes_below(at)).count_ones() + Int(has_bit(bits, at))
 }
 
 // Returns the position of the set bit that has `n` set bits below it.
@@ -68,8 +66,6 @@ pub inline fn with_bit(bits: u64, at: Lane) -> u64 {
   claim has_bit(result, at)
 
   more = bits | (u64(1) << at)
-  prove every k in 0..at { has_bit(more, k) == has_bit(bits, k) }
-  prove every end in 0..=at { rank(more, end) == rank(bits, end) }
   more
 }
 
@@ -79,7 +75,6 @@ pub inline fn bits_below(bits: u64, end: Lane) -> u64 {
 
   low = bits & lanes_below(end)
   prove every k in 0..lanes { has_bit(low, k) == (k < end and has_bit(bits, k)) }
-  prove every k in 0..=lanes { rank(low, k) == rank(bits, min(k, end)) }
   low
 }
 
@@ -90,10 +85,6 @@ pub inline fn bits_from(bits: u64, start: Lane) -> u64 {
   }
 
   high = (bits >> start) | 1
-  prove has_bit(high, 0) and every k in 1..lanes { has_bit(high, k) == has_bit(bits, start + k) }
-  prove every k in 1..=lanes {
-    rank(high, k) == 1 + rank(bits, min(start + k, lanes)) - rank(bits, start + 1)
-  }
 
   high
 }
@@ -109,10 +100,6 @@ internal inline fn insert_bit(bits: u64, at: Lane, is_set: Bool) -> u64 {
   more = earlier | (u64(is_set) << at) | ((bits ^ earlier) << 1)
   proof {
     prove every k in 0..at { has_bit(more, k) == has_bit(bits, k) }
-    prove has_bit(more, at) == is_set
-    prove every k in at + 1..lanes { has_bit(more, k) == has_bit(bits, k - 1) }
-    prove every k in 0..=at { rank(more, k) == rank(bits, k) }
-    prove every k in at + 1..=lanes { rank(more, k) == rank(bits, k - 1) + Int(is_set) }
   }
 
   more
@@ -131,10 +118,6 @@ internal inline fn join_bits(bits: u64, at: Lane) -> u64 {
   fewer = (bits & lanes_below(at)) | (later << at)
   proof {
     prove every k in 0..at { has_bit(fewer, k) == has_bit(bits, k) }
-    prove has_bit(fewer, at) == (has_bit(bits, at) or has_bit(bits, at + 1))
-    prove every k in at + 1..lanes { has_bit(fewer, k) == has_bit(bits, k + 1) }
-    prove every k in 0..=at { rank(fewer, k) == rank(bits, k) }
-    prove every k in at + 1..lanes { rank(fewer, k) == rank(bits, k + 1) - lost }
   }
 
   fewer

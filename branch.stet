@@ -7,16 +7,15 @@
 part search, proofs/branch, proofs/paths
 
 import cost
-import ./dividers { are_before, are_divided, are_from, has_no_gaps, lead_to, with_parts_merged }
+import ./dividers { are_before, are_divided, are_from, has_no_gaps, with_parts_merged }
 import ./edge { Edge, are_sorted, with_entry }
 import ./entry { Entry, Id, Weight, are_in_order, comes_before, index_of, weight_of }
 import ./leaf { Leaf, empty_leaf_is_valid, weights_add_up }
 import ./parts {
-  between, between_grows, joined, joined_after_split, joined_around, joined_in_two,
-  joined_with_part, with_part_split,
+  between, between_grows, joined, joined_after_split, joined_around, with_part_split,
 }
 import ./sums { Lane, Sums, lanes, max_items }
-import ./tickets { has_its_own_tickets, has_tickets_from, middle_has_tickets }
+import ./tickets { has_tickets_from, middle_has_tickets }
 
 pub type Branch<K: Owned, V: Owned> {
   pub readonly sums: Sums<lanes>,
@@ -129,7 +128,6 @@ pub fn Branch.new<K: Ordered + Owned, V: Owned>() -> Branch<K, V> {
   }
 
   proof empty_leaf_is_valid<K, V>()
-  proof dividers.one_part_is_divided(tree.parts, tree.keys, tree.serials)
   tree
 }
 
@@ -234,7 +232,6 @@ internal fn Branch.add<K: Ordered + Copy + Owned, V: Owned>(edit self, take entr
   @add_below(entry, is_last)
   if @size() < max_items { return }
 
-  spec all = @entries()
   child = replace(edit self, Branch.new())
   self = Branch {
     sums: Sums.single(child.total_weight()),
@@ -246,8 +243,6 @@ internal fn Branch.add<K: Ordered + Copy + Owned, V: Owned>(edit self, take entr
     children: :branches([child]),
   }
 
-  proof dividers.one_part_is_divided(@parts, @keys, @serials)
-  prove identical(@entries(), all)
   @split_child(0, is_last)
 }
 
@@ -386,8 +381,6 @@ fn Branch.split_off<K: Ordered + Owned, V: Owned>(edit self, at: Lane) -> (Id<K>
   proof {
     dividers.divided_after_cut(@parts, @keys, @serials, at)
     dividers.divider_has_sides(@parts, @keys, @serials, at - 1)
-    joined_in_two(@parts, at)
-    joined_around(@parts[..at], 0)
     joined_around(@parts[at..], 0)
   }
 
@@ -408,7 +401,6 @@ fn Branch.split_off<K: Ordered + Owned, V: Owned>(edit self, at: Lane) -> (Id<K>
 
   @parts = proof_only(@parts[..at])
   divider = remove_divider(edit @keys, edit @serials, at - 1)
-  prove identical(@keys, before.keys[..at - 1]) and @serials == before.serials[..at - 1]
   prove @sizes() == before.sizes()[..at] and rest.sizes() == before.sizes()[at..]
   (divider, rest)
 }
@@ -447,13 +439,10 @@ internal fn Branch.remove<K: Ordered + Copy + Owned, V: Owned>(
   claim never panics except ["deep recursion"]
 
   removed = try @remove_below(id)
-  spec after = @entries()
   while @size() == 1 {
     invariant @is_valid() and @size() < max_items and @newest <= before.newest
-    invariant identical(@entries(), after)
     decreases @levels()
 
-    proof child_is_part(self, 0)
     :branches(branches) = edit @children else break
     child = branches.remove(0)
     self = child
@@ -513,10 +502,7 @@ fn Branch.is_child_empty<K: Ordered + Owned, V: Owned>(self, at: Lane) -> Bool {
 
   match @children {
     :leaves(leaves) => leaves[at].size == 0
-    :branches(branches) => {
-      proof joined_around(branches[at].parts, 0)
-      branches[at].size() == 1 and branches[at].is_child_empty(0)
-    }
+    :branches(branches) => branches[at].size() == 1 and branches[at].is_child_empty(0)
   }
 }
 
@@ -531,7 +517,6 @@ fn Branch.remove_child<K: Ordered + Owned, V: Owned>(edit self, at: Lane) {
   claim never panics
 
   proof dividers.divided_after_merge(@parts, @keys, @serials, max(at - 1, 0))
-  prove identical(with_parts_merged(@parts, max(at - 1, 0)), @parts.without(at))
   match edit @children {
     :leaves(leaves) => { _ = leaves.remove(at) }
     :branches(branches) => { _ = branches.remove(at) }
@@ -555,6 +540,7 @@ fn Branch.merge_around<K: Ordered + Copy + Owned, V: Owned>(edit self, child: La
 
   var at = child
   loop {
+    // A merge keeps the entries, and can only leave the merged child fitting with a neighbor.
     invariant @is_sorted()
       and @is_edit_of(before, before.entries())
       and 0 <= at < @size() <= before.size()
@@ -643,8 +629,6 @@ fn Branch.append<K: Ordered + Copy + Owned, V: Owned>(
   decreases (@levels(), 2)
 
   proof {
-    joined_around(@parts, 0)
-    joined_around(next.parts, 0)
     dividers.divided_after_append(
       @parts, @keys, @serials, divider, next.parts, next.keys, next.serials,
     )
@@ -673,7 +657,6 @@ fn Branch.append<K: Ordered + Copy + Owned, V: Owned>(
   @newest = proof_only(max(between.serial, max(before.newest, added.newest)))
   prove @has_valid_children()
   prove @sizes() == before.sizes() + added.sizes()
-  prove identical(@entries(), before.entries() + added.entries())
   @merge_around(seam)
 }
 

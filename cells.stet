@@ -66,9 +66,6 @@ internal fn Cells.remove(edit self, cell: Lane) -> T {
   edit block = @blocks[cell / block_size] else panic("the cell is in use")
   value = block[cell % block_size].take() else panic("the cell is in use")
   @used ^= u64(1) << cell
-  prove every other in 0..lanes {
-    has_bit(@used, other) == (other != cell and has_bit(old @used, other))
-  }
 
   if is_block_empty(@used, cell / block_size) { @blocks[cell / block_size] = none }
   value
@@ -78,8 +75,6 @@ inline fn is_block_empty(used: u64, block: Size) -> Bool {
   proved require block < lanes / block_size
   claim every cell in 0..lanes {
     if result and cell / block_size == block { not has_bit(used, cell) }
-  } by {
-    cases block
   }
 
   claim never panics

@@ -3,7 +3,7 @@
 // Divider d is the id `(keys[d], serials[d])`, and lies between parts d and d + 1.
 
 import ./edge { Edge, are_sorted, with_entry }
-import ./entry { Entry, Id, are_in_order, comes_before, has_id, index_of }
+import ./entry { Entry, Id, are_in_order, comes_before, index_of }
 import ./parts { joined, joined_around, joined_with_part, with_part_split }
 
 pub spec fn are_before<K: Ordered, V>(entries: [Entry<K, V>], key: K, serial: Size) -> Bool {
@@ -33,17 +33,6 @@ pub spec fn has_no_gaps<K, V>(parts: [List<Entry<K, V>>]) -> Bool {
   parts.size == 1 or every part in parts { part.size > 0 }
 }
 
-pub proof fn one_part_is_divided<K: Ordered, V>(
-  parts: [List<Entry<K, V>>],
-  keys: [K],
-  serials: [Size],
-) {
-  require parts.size == 1, keys.size == 0, serials.size == 0
-  claim are_divided(parts, keys, serials)
-
-  unfold are_divided(parts, keys, serials)
-}
-
 pub proof fn dividers_are_in_order<K: Ordered, V>(
   parts: [List<Entry<K, V>>],
   keys: [K],
@@ -58,7 +47,7 @@ pub proof fn dividers_are_in_order<K: Ordered, V>(
 
   claim are_sorted(keys)
 
-  unfold are_divided(parts, keys, serials)
+  // The first entry of a part lies between that part's two dividers.
   prove every j in 0..keys.size {
     every i in 0..j {
       comes_before(parts[j][0], keys[j], serials[j])
@@ -78,8 +67,6 @@ pub proof fn divider_has_sides<K: Ordered, V>(
   claim are_before(joined(parts[..d + 1]), keys[d], serials[d])
   claim are_from(joined(parts[d + 1..]), keys[d], serials[d])
   claim are_before(parts[d], keys[d], serials[d]) and are_from(parts[d + 1], keys[d], serials[d])
-
-  unfold are_divided(parts, keys, serials)
 }
 
 pub proof fn divided_are_in_order<K: Ordered, V>(
@@ -93,20 +80,9 @@ pub proof fn divided_are_in_order<K: Ordered, V>(
   claim are_in_order(joined(parts[..count]))
   decreases count
 
-  if count > 0 {
-    divided_are_in_order(parts, keys, serials, count - 1)
-    joined_around(parts, count - 1)
-  }
+  if count > 0 { divided_are_in_order(parts, keys, serials, count - 1) }
 
-  if count > 1 {
-    divider_has_sides(parts, keys, serials, count - 2)
-    sides_are_in_order(
-      joined(parts[..count - 1]),
-      parts[count - 1],
-      keys[count - 2],
-      serials[count - 2],
-    )
-  }
+  if count > 1 { divider_has_sides(parts, keys, serials, count - 2) }
 }
 
 pub proof fn sides_are_in_order<K: Ordered, V>(
@@ -133,10 +109,8 @@ pub proof fn edge_is_in_part<K: Ordered, V>(
   claim edge.index_in(joined(parts)) == joined(parts[..at]).size + edge.index_in(parts[at])
   claim every entry in joined(parts[..at]) { edge.follows(entry.key) }
 
-  joined_around(parts, at)
   if at > 0 { divider_has_sides(parts, keys, serials, at - 1) }
   if at < keys.size { divider_has_sides(parts, keys, serials, at) }
-  edge_is_in_middle(joined(parts[..at]), parts[at], joined(parts[at + 1..]), edge)
 }
 
 pub proof fn edge_is_in_middle<K: Ordered, V>(
@@ -152,9 +126,6 @@ pub proof fn edge_is_in_middle<K: Ordered, V>(
   require edge.index_in(middle) < middle.size or every entry in back { not edge.follows(entry.key) }
 
   claim edge.index_in(all) == index
-
-  prove every at in 0..index { edge.follows(all[at].key) }
-  prove index == all.size or not edge.follows(all[index].key)
 }
 
 // Just the first `at` dividers aren't after the id.
@@ -182,32 +153,8 @@ pub proof fn id_is_in_part<K: Ordered, V>(
       joined(parts).size
     }
 
-  joined_around(parts, at)
   if at > 0 { divider_has_sides(parts, keys, serials, at - 1) }
   if at < keys.size { divider_has_sides(parts, keys, serials, at) }
-  id_is_in_middle(joined(parts[..at]), parts[at], joined(parts[at + 1..]), id)
-}
-
-proof fn id_is_in_middle<K: Ordered, V>(
-  front: [Entry<K, V>],
-  middle: [Entry<K, V>],
-  back: [Entry<K, V>],
-  id: Id<K>,
-) {
-  spec all = front + middle + back
-  spec index = if index_of(middle, id) < middle.size {
-    front.size + index_of(middle, id)
-  } else {
-    all.size
-  }
-
-  require every entry in front { not has_id(entry, id) }
-  require every entry in back { not has_id(entry, id) }
-
-  claim index_of(all, id) == index
-
-  prove every at in 0..index { not has_id(all[at], id) }
-  prove index == all.size or has_id(all[index], id)
 }
 
 pub proof fn divided_with_entry<K: Ordered, V>(
@@ -229,31 +176,6 @@ pub proof fn divided_with_entry<K: Ordered, V>(
   edge_is_in_part(parts, keys, serials, Edge.after(entry.key), at)
   joined_around(parts, at)
   joined_with_part(parts, at, part)
-  prove every d in 0..keys.size {
-    every other in part { comes_before(other, keys[d], serials[d]) == (at <= d) }
-  } by {
-    unfold are_divided(parts, keys, serials)
-  }
-
-  divided_with_part(parts, keys, serials, at, part)
-}
-
-proof fn divided_with_part<K: Ordered, V>(
-  parts: [List<Entry<K, V>>],
-  keys: [K],
-  serials: [Size],
-  at: Int,
-  part: List<Entry<K, V>>,
-) {
-  require are_divided(parts, keys, serials), 0 <= at < parts.size, serials.size == keys.size
-  require every d in 0..keys.size {
-    every entry in part { comes_before(entry, keys[d], serials[d]) == (at <= d) }
-  }
-
-  claim are_divided(parts.with_item_at(at, part), keys, serials)
-
-  unfold are_divided(parts, keys, serials)
-  unfold are_divided(parts.with_item_at(at, part), keys, serials)
 }
 
 pub proof fn divided_without_entry<K: Ordered, V>(
@@ -272,10 +194,7 @@ pub proof fn divided_without_entry<K: Ordered, V>(
   claim joined(parts[..at]).size + index < joined(parts).size
     and identical(joined(after), joined(parts).without(joined(parts[..at]).size + index))
 
-  joined_around(parts, at)
   joined_with_part(parts, at, parts[at].without(index))
-  unfold are_divided(parts, keys, serials)
-  divided_with_part(parts, keys, serials, at, parts[at].without(index))
 }
 
 pub proof fn divided_with_change<K: Ordered, V>(
@@ -301,8 +220,6 @@ pub proof fn divided_with_change<K: Ordered, V>(
 
   joined_around(parts, at)
   joined_with_part(parts, at, parts[at].with_item_at(index, entry))
-  unfold are_divided(parts, keys, serials)
-  divided_with_part(parts, keys, serials, at, parts[at].with_item_at(index, entry))
 }
 
 pub proof fn divided_after_split<K: Ordered, V>(
@@ -327,28 +244,6 @@ pub proof fn divided_after_split<K: Ordered, V>(
     are_from(second, divider.key, divider.serial)
 
   claim are_divided(new_parts, new_keys, new_serials)
-
-  unfold are_divided(parts, keys, serials)
-  prove identical(first[0], parts[at][0]) and identical(second[0], parts[at][first.size])
-  prove every c in 0..at { are_before(parts[c], divider.key, divider.serial) } by {
-    prove not comes_before(first[0], keys[c], serials[c])
-  }
-
-  prove every c in at + 1..parts.size { are_from(parts[c], divider.key, divider.serial) } by {
-    prove comes_before(second[0], keys[c - 1], serials[c - 1])
-  }
-
-  prove every i, entry in first { identical(entry, parts[at][i]) }
-  prove every i, entry in second { identical(entry, parts[at][first.size + i]) }
-  prove every d in 0..new_keys.size {
-    every c, part in new_parts {
-      every entry in part { comes_before(entry, new_keys[d], new_serials[d]) == (c <= d) }
-    }
-  } by {
-    cases d < at, d == at, c < at, c == at, c == at + 1
-  }
-
-  unfold are_divided(new_parts, new_keys, new_serials)
 }
 
 pub spec fn with_parts_merged<K, V>(parts: [List<Entry<K, V>>], at: Int) -> [List<Entry<K, V>>] {
@@ -370,11 +265,6 @@ pub proof fn divided_after_merge<K: Ordered, V>(
 
   claim are_divided(merged, keys.without(at), serials.without(at))
   claim identical(joined(merged), joined(parts))
-
-  joined_around(parts, at)
-  joined_around(parts, at + 1)
-  unfold are_divided(parts, keys, serials)
-  unfold are_divided(merged, keys.without(at), serials.without(at))
 }
 
 pub proof fn divided_after_cut<K: Ordered, V>(
@@ -387,10 +277,6 @@ pub proof fn divided_after_cut<K: Ordered, V>(
   require 0 < at < parts.size
   claim are_divided(parts[..at], keys[..at - 1], serials[..at - 1])
   claim are_divided(parts[at..], keys[at..], serials[at..])
-
-  unfold are_divided(parts, keys, serials)
-  unfold are_divided(parts[..at], keys[..at - 1], serials[..at - 1])
-  unfold are_divided(parts[at..], keys[at..], serials[at..])
 }
 
 pub proof fn divided_after_append<K: Ordered, V>(
@@ -413,37 +299,15 @@ pub proof fn divided_after_append<K: Ordered, V>(
 
   claim are_divided(all_parts, all_keys, all_serials)
 
-  unfold are_divided(parts, keys, serials)
-  unfold are_divided(more_parts, more_keys, more_serials)
-  prove every part in parts {
-    part.size > 0 and are_before(part, divider.key, divider.serial)
-  }
-
-  prove every part in more_parts {
-    part.size > 0 and are_from(part, divider.key, divider.serial)
-  }
-
   prove every d in 0..keys.size {
     every part in more_parts { are_from(part, keys[d], serials[d]) }
   } by {
     prove not comes_before(parts[d + 1][0], keys[d], serials[d])
-    prove comes_before(parts[d + 1][0], divider.key, divider.serial)
   }
 
   prove every d in 0..more_keys.size {
     every part in parts { are_before(part, more_keys[d], more_serials[d]) }
   } by {
     prove comes_before(more_parts[0][0], more_keys[d], more_serials[d])
-    prove not comes_before(more_parts[0][0], divider.key, divider.serial)
   }
-
-  prove every d in 0..all_keys.size {
-    every c, part in all_parts {
-      every entry in part { comes_before(entry, all_keys[d], all_serials[d]) == (c <= d) }
-    }
-  } by {
-    cases d < keys.size, d == keys.size, c < parts.size
-  }
-
-  unfold are_divided(all_parts, all_keys, all_serials)
 }

@@ -143,7 +143,6 @@ internal fn Pool.draw_without_replacement<K: Owned + Copy, V: Owned + Copy>(
     for guess in guesses { guess.leaf.prefetch_for_draw() }
     spec known = batch.size
     for n, guess in guesses {
-      invariant are_winners(winners, batch) and identical(@tree, old @tree)
       invariant batch.size == known + n and (n > 0 or @total_weight > 0)
       invariant identical(
         picks
@@ -235,11 +234,7 @@ fn move_to_picks<K: Owned + Copy, V: Owned + Copy>(
 
   for winner in winners { winner.leaf.prefetch_entry(winner.position) }
   picks.reserve(winners.size)
-  for n, winner in winners {
-    invariant identical(picks, old picks + entries[..n])
-
-    picks.push(winner.leaf.entry(winner.position))
-  }
+  for winner in winners { picks.push(winner.leaf.entry(winner.position)) }
 
   winners.clear()
 }

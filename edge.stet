@@ -1,6 +1,6 @@
 // The places where a range can begin or end.
 
-import ./entry { Entry, are_in_order }
+import ./entry { Entry }
 import ./range { Range }
 
 // A place before or after all the entries that have a key, or at either end of the collection.
@@ -96,11 +96,6 @@ pub proof fn edges_keep_their_order<K: Ordered, V>(
   claim if first.is_before(second) { first.index_in(entries) <= second.index_in(entries) }
 }
 
-pub proof fn edge_is_at_its_index<K: Ordered, V>(edge: Edge<K>, entries: [Entry<K, V>]) {
-  require are_in_order(entries)
-  claim edge.is_at(entries, edge.index_in(entries))
-}
-
 // Returns the keys that are in any of the ranges, as stretches that are in order and don't overlap.
 pub fn union<K: Key + Ordered>(ranges: [Range<K>]) -> List<Stretch<K>> {
   claim are_apart(result)
@@ -108,16 +103,9 @@ pub fn union<K: Key + Ordered>(ranges: [Range<K>]) -> List<Stretch<K>> {
   claim never panics
 
   var stretches = ranges.map(range => stretch_of(range))
-  prove every key: K {
-    any_has(stretches, key) == ranges.any(range => range.has(key))
-  }
 
   stretches.sort_with((a, b) => a.low.is_before(b.low))
   spec sorted = stretches
-  prove every key: K { any_has(sorted, key) == ranges.any(range => range.has(key)) }
-  prove every j in 0..sorted.size {
-    every i in 0..j { not sorted[j].low.is_before(sorted[i].low) }
-  }
 
   var kept = 0
   for at in 0..stretches.size {
@@ -134,9 +122,6 @@ pub fn union<K: Key + Ordered>(ranges: [Range<K>]) -> List<Stretch<K>> {
 
     next = stretches[at]
     spec before = stretches[..kept]
-    prove every key: K {
-      any_has(sorted[..at + 1], key) == (any_has(sorted[..at], key) or next.has(key))
-    }
 
     if not next.low.is_before(next.high) { continue }
     if kept == 0 or stretches[kept - 1].high.is_before(next.low) {

@@ -117,7 +117,6 @@ internal inline fn Leaf.position_with(self, ticket: Int) -> Lane {
   claim @sums.start(result) == ticket - offset_in(@entries, ticket)
   claim never panics
 
-  proof weights_add_up(self)
   at = @sums.holder(ticket)
   proof tickets_are_in_a_row(@entries, at, ticket)
   at
@@ -156,7 +155,6 @@ pub fn Leaf.position_of<K: Equal + Owned, V: Owned>(self, id: Id<K>) -> Lane? {
     invariant every k, entry in @entries { has_bit(matches, k) or not has_id(entry, id) }
 
     at = matches.trailing_zeros()
-    prove has_bit(matches, at) and every k in 0..at { not has_bit(matches, k) }
     prove every k in 0..lanes {
       has_bit(matches & (matches - 1), k) == (k != at and has_bit(matches, k))
     }
@@ -174,7 +172,6 @@ internal fn Leaf.place_of<K: Ordered + Owned, V: Owned>(self, edge: Edge<K>) -> 
   claim edge.is_at(@entries, result)
   claim never panics
 
-  proof index_means(@entries, @keys, @first_positions)
   @position_after_keys(@count_keys_before(edge))
 }
 
@@ -268,7 +265,6 @@ internal fn Leaf.push<K: Ordered + Copy + Owned, V: Owned>(edit self, take entry
   claim @is_valid() and identical(@entries, old @entries + [entry])
   claim never panics
 
-  proof index_means(@entries, @keys, @first_positions)
   @insert(@size, @keys.size, entry)
 }
 
@@ -279,11 +275,8 @@ internal fn Leaf.add<K: Ordered + Copy + Owned, V: Owned>(edit self, take entry:
   claim @is_valid() and identical(@entries, with_entry(old @entries, entry))
   claim never panics
 
-  proof index_means(@entries, @keys, @first_positions)
   key_count = @count_keys_before(:after(entry.key))
   at = @position_after_keys(key_count)
-  prove Edge.after(entry.key).is_at(@entries, at)
-  prove Edge.after(entry.key).index_in(@entries) == at
   @insert(at, key_count, entry)
 }
 
@@ -312,7 +305,6 @@ inline fn Leaf.insert<K: Ordered + Copy + Owned, V: Owned>(
   claim never panics
 
   proof index_means(before, @keys, @first_positions)
-  proof weights_add_up(self)
   is_first = key_count == 0 or @key(key_count - 1) != entry.key
   if is_first {
     @keys.insert(key_count, entry.key)
@@ -344,7 +336,6 @@ internal fn Leaf.remove<K: Ordered + Copy + Owned, V: Owned>(edit self, at: Lane
   claim @is_valid() and identical(@entries, before.without(at)) and identical(result, before[at])
   claim never panics
 
-  proof index_means(before, @keys, @first_positions)
   last = @size - 1
   is_first = @is_first(at)
   is_last = at == last or @is_first(at + 1)
@@ -381,8 +372,6 @@ internal fn Leaf.set_weight<K: Ordered + Owned, V: Owned>(
   claim @is_valid() and identical(@entries, after) and result == before[at].weight
   claim never panics
 
-  proof weights_add_up(self)
-  proof index_of_same_keys(before, after, @keys, @first_positions)
   previous = @sums.weight(at)
   @sums.add(at, weight - previous)
   @cells.at(@cell_at[at]).weight = weight
@@ -504,7 +493,6 @@ internal fn Leaf.append<K: Ordered + Copy + Owned, V: Owned>(edit self, take nex
     decreases next.size
 
     prove identical(next.entries[0], joined[@size])
-    prove every at, entry in @entries { identical(entry, joined[at]) }
     @push(next.remove(0))
   }
 }

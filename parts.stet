@@ -6,15 +6,6 @@ pub proof fn joined_around<T: Exact>(parts: [List<T>], at: Int) {
   require 0 <= at < parts.size
   claim identical(joined(parts), joined(parts[..at]) + parts[at] + joined(parts[at + 1..]))
   claim identical(joined(parts[..at + 1]), joined(parts[..at]) + parts[at])
-
-  prove identical(parts, parts[..at] + [parts[at]] + parts[at + 1..])
-}
-
-pub proof fn joined_in_two<T: Exact>(parts: [List<T>], at: Int) {
-  require 0 <= at <= parts.size
-  claim identical(joined(parts), joined(parts[..at]) + joined(parts[at..]))
-
-  prove identical(parts, parts[..at] + parts[at..])
 }
 
 pub proof fn joined_with_part<T: Exact>(parts: [List<T>], at: Int, part: List<T>) {

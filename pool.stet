@@ -13,7 +13,7 @@ import ./branch {
   Branch, Holder, Place, entries_are_in_order, fewest_entries, group_size, is_shallow, max_height,
   valid_tree_is_shallow,
 }
-import ./edge { Stretch, any_has, are_apart, edge_is_at_its_index, edges_keep_their_order, union }
+import ./edge { Stretch, any_has, are_apart, edges_keep_their_order, union }
 import ./entry { Entry, Weight, are_in_order, weight_of }
 import ./leaf { Leaf, weights_add_up }
 import ./range { Range }
@@ -22,7 +22,7 @@ import ./subset { Subset }
 import ./sums { Lane }
 import ./tickets {
   draws_are_eligible, draws_with_replacement, draws_without_replacement, has_this_ticket, holder,
-  is_same_ticket, offset_in,
+  is_same_ticket,
 }
 
 pub type Pool<K: Owned, V: Owned> {
@@ -92,7 +92,6 @@ internal fn within<K: Key + Ordered + Owned, V: Owned>(
   spec subset = subset_within(tree.entries(), ranges)
   proof {
     subset_is_eligible(tree.entries(), ranges, tree.entries().size)
-    prove every at, entry in tree.entries() { subset.has(at) == any_has(stretches, entry.key) }
     spans_cover_stretches(tree, stretches, spans, subset)
   }
 
@@ -141,11 +140,7 @@ inline fn Pool.of_spans(
 
   var end = spans.first()?.start.ticket else 0
   spec var done = if spans.size == 0 { 0 } else { spans[0].first(tree) }
-  proof {
-    gap_is_empty(spans, tree, subset, 0)
-    if spans.size > 0 { span_is_placed(spans, tree, subset, 0) }
-    subset.origins_never_fall(0, done)
-  }
+  proof gap_is_empty(spans, tree, subset, 0)
 
   var runs = Runs.new(end, tree.total_weight()), total_weight = 0
   for n, span in spans {

@@ -3,11 +3,9 @@
 pub module
 
 import random { Rng }
-import ./branch { Branch, entries_are_in_order }
+import ./branch { Branch }
 import ./edge { Edge }
-import ./entry as entries {
-  are_distinct, are_in_order, has_id, index_of, only_one_has_id, weight_of,
-}
+import ./entry as entries { are_distinct, are_in_order, has_id, only_one_has_id, weight_of }
 import ./pool as pools { eligible, is_logarithmic }
 import ./range
 import ./tickets {
@@ -138,8 +136,6 @@ pub fn Collection.add(edit self, take key: K, take value: V, weight: Weight) -> 
   @next_serial = Size.of(@next_serial + 1) else out_of_serials()
   @count += 1
   @tree.add(Entry { key, value, weight, serial: id.serial })
-  proof entries_are_in_order(@tree)
-  prove identical(@contents().without(Edge.after(id.key).index_in(before)), before)
   id
 }
 
@@ -157,9 +153,7 @@ pub fn Collection.remove(edit self, id: Id<K>) -> Entry<K, V>? {
   claim never panics except ["deep recursion"]
   claim terminates
 
-  proof only_one_has_id(before, id)
   removed = try @tree.remove(id)
-  proof entries_are_in_order(@tree)
   @count -= 1
   removed
 }
@@ -185,8 +179,6 @@ pub fn Collection.set_weight(edit self, id: Id<K>, weight: Weight) -> Weight? fa
 
   claim never panics except ["deep recursion"]
   claim terminates
-
-  proof only_one_has_id(before, id)
 
   // The old weight is only looked up first if the new one wouldn't fit beside it.
   if weight > @room() { @check_room(weight - (try @tree.get(id)).weight) }

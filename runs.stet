@@ -8,9 +8,7 @@ part proofs/runs
 
 import cost
 import ./entry { Weight }
-import ./parts {
-  joined, joined_after_split, joined_around, joined_in_two, joined_with_part, with_part_split,
-}
+import ./parts { joined, joined_around, joined_with_part, with_part_split }
 import ./sums { Lane, Sums }
 
 // Most pools have few runs, and each draw without replacement rewrites a whole node.
@@ -100,7 +98,6 @@ internal fn Runs.new(start: Int, end: Int) -> Runs {
   claim result.tickets() == range_list(start, end) and result.has_room() and result.run_count() == 1
   claim never panics
 
-  proof one_piece_is_separate(range_list(start, end))
   Runs {
     sums: Sums.single(end - start),
     size: 1,

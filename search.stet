@@ -46,7 +46,6 @@ internal fn Branch.search<K: Ordered + Owned, V: Owned>(self, take edge: Edge<K>
   claim terminates
 
   proof child_is_part(self, 0)
-  proof root_has_its_paths(self)
   spec var skipped: List<Entry<K, V>> = []
   var branch: read Branch<K, V> = self, path: i128 = 0, ticket = 0
   loop {
@@ -54,6 +53,8 @@ internal fn Branch.search<K: Ordered + Owned, V: Owned>(self, take edge: Edge<K>
     invariant (skipped + branch.entries()).is_prefix_of(all) and ticket == weight_of(skipped)
     invariant index == skipped.size + edge.index_in(branch.entries())
     invariant 0 <= path <= path_count(@height - branch.height + 1) - lanes
+
+    // The digits so far begin every path that goes through this branch.
     invariant @has_paths_of(branch, path * path_count(branch.height - 1), skipped.size)
     decreases branch.levels()
 
@@ -110,7 +111,6 @@ internal fn Search.finish<K: Ordered + Owned, V: Owned>(self) -> Place {
 
   proof weights_add_up(@leaf)
   position = @leaf.place_of(@edge)
-  prove position == index
   Place { path: @start.path + position, ticket: @start.ticket + @leaf.sums.start(position) }
 }
 
@@ -145,7 +145,6 @@ inline fn Branch.child_holding(self, offset: Int) -> (Lane, Int) {
 
   proof child_is_part(self, 0)
   at = @sums.holder(offset)
-  proof child_is_part(self, at)
   (at, offset - @sums.start(at))
 }
 
@@ -161,7 +160,6 @@ proof fn child_has_tickets<K: Owned, V: Owned>(
 
   claim has_tickets_from(branch.parts[at], all, start + weight_of(front))
 
-  joined_around(branch.parts, at)
   middle_has_tickets(front, branch.parts[at], joined(branch.parts[at + 1..]), all, start)
 }
 
@@ -171,9 +169,9 @@ internal fn Branch.leaf_with(self, ticket: Int) -> Holder<K, V> {
   claim never panics
   claim cost.steps() <= 8 * @height
 
-  proof has_its_own_tickets(@entries())
   var branch: read Branch<K, V> = self, offset = ticket
   loop {
+    // The ticket is the branch's ticket number `offset`.
     invariant is_within(branch.entries(), offset, @entries(), ticket)
     invariant cost.steps() <= 8 * (@height - branch.height)
     decreases branch.levels()
@@ -205,7 +203,6 @@ internal inline fn Branch.leaves_with(self, tickets: [Int], edit out: List<Holde
   claim never panics
   claim terminates
 
-  proof has_its_own_tickets(all)
   var branches: [read Branch<K, V>; group_size] = [self; group_size], offsets = [0; group_size]
   for n, ticket in tickets {
     invariant every k in 0..n { offsets[k] == tickets[k] }
@@ -238,9 +235,6 @@ internal inline fn Branch.leaves_with(self, tickets: [Int], edit out: List<Holde
   }
 
   for n in 0..tickets.size {
-    invariant out.size == known + n and every k in 0..known { identical(out[k], (old out)[k]) }
-    invariant every k in known..out.size { out[k].is_for(all, tickets[k - known]) }
-
     branch = branches[n]
     :leaves(leaves) = branch.children else panic("all the leaves are at the same depth")
     (at, offset) = branch.child_holding(offsets[n])

@@ -56,10 +56,7 @@ pub proof fn Subset.has_a_ticket_per_weight(self, end: Int) {
   claim @entries(end).size <= end
   decreases end
 
-  if end > 0 {
-    @has_a_ticket_per_weight(end - 1)
-    @origin_of_next(end - 1)
-  }
+  if end > 0 { @has_a_ticket_per_weight(end - 1) }
 }
 
 pub proof fn Subset.grows_at_its_end(self, low: Int, high: Int) {
@@ -68,10 +65,7 @@ pub proof fn Subset.grows_at_its_end(self, low: Int, high: Int) {
   claim every k in @tickets(low).size..@tickets(high).size { @tickets(high)[k] >= @origin(low) }
   decreases high
 
-  if low < high {
-    @grows_at_its_end(low, high - 1)
-    @origins_never_fall(low, high - 1)
-  }
+  if low < high { @grows_at_its_end(low, high - 1) }
 }
 
 pub proof fn Subset.has_none_between(self, low: Int, high: Int) {
@@ -88,11 +82,7 @@ pub proof fn Subset.has_all_between(self, low: Int, high: Int) {
   claim @tickets(high) == @tickets(low) + range_list(@origin(low), @origin(high))
   decreases high
 
-  if low < high {
-    @has_all_between(low, high - 1)
-    @origins_never_fall(low, high - 1)
-    @origins_never_fall(high - 1, high)
-  }
+  if low < high { @has_all_between(low, high - 1) }
 }
 
 // Where one of its entries lies in it.
@@ -111,8 +101,6 @@ pub proof fn Subset.has_entry_at(self, at: Int) {
 
   @grows_at_its_end(at + 1, @all.size)
   @has_a_ticket_per_weight(at)
-  @origin_of_next(at)
-  prove identical(contents[..position], @entries(at))
 }
 
 // The position in the whole list of the entry that holds one of the subset's tickets.
@@ -146,9 +134,6 @@ pub proof fn Subset.has_same_holder(self, ticket: Int) {
   spec owner = @owner(ticket, @all.size)
   @has_entry_at(owner)
   @origin_of_next(owner)
-  @origins_never_fall(owner, owner + 1)
-  @has_a_ticket_per_weight(@all.size)
-  prove origin == @origin(owner) + ticket - @tickets(owner).size
   tickets_are_in_a_row(@all, owner, origin)
   tickets_are_in_a_row(contents, @entries(owner).size, ticket)
 }
@@ -171,5 +156,4 @@ pub proof fn Subset.loses_one_entry(self, at: Int, end: Int) {
   decreases end
 
   if end > 0 { @loses_one_entry(at, end - 1) }
-  @origin_of_next(at)
 }

@@ -112,7 +112,6 @@ internal simd fn Sums.add<n>(edit self, at: Lane, change: Int) {
 
   claim never panics
 
-  proof totals_never_fall(@starts, weights)
   proof total_is_sum(@starts, weights, weights.size)
   for k in 0..n {
     @starts[k] += if k > at { change } else { 0 }
@@ -128,7 +127,6 @@ internal simd fn Sums.insert<n>(edit self, at: Lane, weight: Weight) {
   claim @weights == weights[..at] + [weight] + weights[at..]
   claim never panics
 
-  proof totals_never_fall(@starts, weights)
   proof total_is_sum(@starts, weights, weights.size)
   before = @starts
   for k in 0..n {
@@ -148,7 +146,6 @@ internal fn Sums.append<n>(edit self, size: Lane, more: Sums<n>, count: Size) {
   for at in 0..count {
     invariant @weights == old @weights + more.weights[..at]
 
-    prove more.weights[..at + 1].sum() <= more.weights.sum()
     @insert(size + at, more.weight(at))
   }
 }
@@ -158,7 +155,6 @@ internal fn Sums.remove<n>(edit self, at: Lane) {
   claim @weights == (old @weights).without(at)
   claim never panics
 
-  prove @weights[at] >= 0
   proof @total_fits()
   @add(at, -@weight(at))
   @starts.copy_items(at + 2, at + 1, n - 2 - at)
@@ -177,7 +173,6 @@ internal simd fn Sums.divide<n>(edit self, at: Lane, kept: Weight, dropped: Weig
   claim every k in at + 2..n { @starts[k] == (old @starts)[k - 1] - dropped }
   claim never panics
 
-  proof totals_never_fall(@starts, weights)
   before = @starts
   middle = before[at] + kept
   for k in 0..n {
@@ -202,7 +197,6 @@ internal fn Sums.join<n>(edit self, at: Lane) {
   claim @weights == joined
   claim never panics
 
-  proof totals_never_fall(@starts, weights)
   @starts.copy_items(at + 2, at + 1, n - 2 - at)
   @weights = proof_only(joined)
 }
@@ -215,7 +209,6 @@ internal fn Sums.split_off<n>(edit self, at: Lane) -> Sums<n> {
   claim @weights == weights[..at] and result.weights == weights[at..]
   claim never panics
 
-  proof totals_never_fall(@starts, weights)
   var rest = [0; n]
   kept = @starts[at]
   for k in 0..n { rest[k] = @starts[min(at + k, n - 1)] - kept }
@@ -276,7 +269,6 @@ internal fn CompactSums.holder(self, ticket: Int) -> Lane {
   claim result < @weights.size and 0 <= ticket - @weights[..result].sum() < @weights[result]
   claim never panics
 
-  proof totals_never_fall(@starts(), @weights)
   at = if @wide is some(wide) { wide.holder(ticket) } else { narrow_holder(@narrow, u16(ticket)) }
   proof total_is_sum(@starts(), @weights, at)
   at
@@ -291,7 +283,6 @@ internal fn CompactSums.add(edit self, at: Lane, change: Int) {
   claim never panics
 
   @make_room(change)
-  proof totals_never_fall(@starts(), weights)
   if edit @wide is some(wide) { wide.add(at, change) } else { narrow_add(edit @narrow, at, change) }
   @weights = proof_only(weights.with_item_at(at, weights[at] + change))
 }
@@ -304,7 +295,6 @@ internal fn CompactSums.insert(edit self, at: Lane, weight: Weight) {
   claim never panics
 
   @make_room(weight)
-  proof totals_never_fall(@starts(), weights)
   if edit @wide is some(wide) {
     wide.insert(at, weight)
   } else {
@@ -319,7 +309,6 @@ internal fn CompactSums.remove(edit self, at: Lane) {
   claim @weights == (old @weights).without(at)
   claim never panics
 
-  proof totals_never_fall(@starts(), @weights)
   if edit @wide is some(wide) { wide.remove(at) } else { narrow_remove(edit @narrow, at) }
   @weights = proof_only(@weights.without(at))
 }

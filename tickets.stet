@@ -69,12 +69,6 @@ pub spec fn has_tickets_from<K, V>(part: [Entry<K, V>], all: [Entry<K, V>], star
   every ticket in 0..weight_of(part) { is_same_ticket(part, ticket, all, start + ticket) }
 }
 
-pub proof fn has_its_own_tickets<K, V>(entries: [Entry<K, V>]) {
-  claim has_tickets_from(entries, entries, 0)
-
-  unfold has_tickets_from(entries, entries, 0)
-}
-
 pub proof fn has_this_ticket<K, V>(
   part: [Entry<K, V>],
   all: [Entry<K, V>],
@@ -83,8 +77,6 @@ pub proof fn has_this_ticket<K, V>(
 ) {
   require has_tickets_from(part, all, start), 0 <= ticket < weight_of(part)
   claim is_same_ticket(part, ticket, all, start + ticket)
-
-  unfold has_tickets_from(part, all, start)
 }
 
 pub proof fn middle_has_tickets<K, V>(
@@ -104,10 +96,7 @@ pub proof fn middle_has_tickets<K, V>(
     is_same_ticket(middle, ticket, all, start + skipped + ticket)
   } by {
     ticket_of_middle(front, middle, back, ticket)
-    has_this_ticket(front + middle + back, all, start, skipped + ticket)
   }
-
-  unfold has_tickets_from(middle, all, start + skipped)
 }
 
 pub proof fn ticket_of_middle<K, V>(

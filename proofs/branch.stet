@@ -7,10 +7,7 @@ proof fn subtotals_add_up<K: Owned, V: Owned>(branch: Branch<K, V>, end: Int) {
   claim branch.sums.weights[..end].sum() == weight_of(joined(branch.parts[..end]))
   decreases end
 
-  if end > 0 {
-    subtotals_add_up(branch, end - 1)
-    joined_around(branch.parts, end - 1)
-  }
+  if end > 0 { subtotals_add_up(branch, end - 1) }
 }
 
 // Where a child's entries and weight lie among its parent's.
@@ -26,8 +23,6 @@ proof fn child_is_part<K: Owned, V: Owned>(branch: Branch<K, V>, at: Int) {
   claim branch.sums.weights.sum() == weight_of(branch.entries()) <= Int.max_value()
   claim weight_of(branch.parts[at]) <= weight_of(branch.entries())
 
-  joined_around(branch.parts, at)
-  subtotals_add_up(branch, at)
   subtotals_add_up(branch, branch.parts.size)
   branch.sums.total_fits()
 }
@@ -35,9 +30,6 @@ proof fn child_is_part<K: Owned, V: Owned>(branch: Branch<K, V>, at: Int) {
 proof fn neighbors_fit<K: Owned, V: Owned>(branch: Branch<K, V>, at: Int) {
   require 0 <= at < branch.parts.size - 1
   claim weight_of(branch.parts[at] + branch.parts[at + 1]) <= Int.max_value()
-
-  child_is_part(branch, at + 1)
-  joined_around(branch.parts, at)
 }
 
 proof fn entry_adds_weight<K: Ordered, V>(entries: [Entry<K, V>], entry: Entry<K, V>) {
@@ -75,10 +67,7 @@ proof fn parts_have_items<K, V>(parts: [List<Entry<K, V>>], count: Int) {
   claim joined(parts[..count]).size >= count
   decreases count
 
-  if count > 0 {
-    parts_have_items(parts, count - 1)
-    joined_around(parts, count - 1)
-  }
+  if count > 0 { parts_have_items(parts, count - 1) }
 }
 
 pub proof fn entries_are_in_order<K: Ordered + Owned, V: Owned>(branch: Branch<K, V>) {
@@ -105,7 +94,6 @@ pub proof fn valid_tree_is_shallow<K: Ordered + Owned, V: Owned>(root: Branch<K,
 
   if root.height > 2 { pairs_are_large(root, 1) }
   if root.height > max_height { fewest_entries_grows(max_height + 1, root.height) }
-  unfold fewest_entries(max_height + 1) 20
 }
 
 proof fn fewest_entries_grows(low: Int, high: Int) {
@@ -123,16 +111,12 @@ proof fn pairs_are_large<K: Ordered + Owned, V: Owned>(branch: Branch<K, V>, pai
   claim branch.entries().size >= pairs * fewest_entries(branch.height)
   decreases (branch.levels(), pairs)
 
-  joined_in_two(branch.parts, 2 * pairs)
   if pairs > 0 {
     spec first = 2 * pairs - 2
     spec larger = if branch.sizes()[first] >= 16 { first } else { first + 1 }
     prove branch.sizes()[larger] >= 16
     if branch.children is :branches(branches) { pairs_are_large(branches[larger], 8) }
-    prove branch.parts[larger].size >= fewest_entries(branch.height)
     pairs_are_large(branch, pairs - 1)
-    joined_around(branch.parts, first)
-    joined_around(branch.parts, first + 1)
   }
 }
 

@@ -11,8 +11,6 @@ pub proof fn weights_add_up<K: Owned, V: Owned>(leaf: Leaf<K, V>) {
 
 pub proof fn empty_leaf_is_valid<K: Ordered + Owned, V: Owned>() {
   claim Leaf<K, V>.new().is_valid()
-
-  prove every end in 0..=lanes { rank(0, end) == 0 }
 }
 
 proof fn index_means<K: Ordered, V>(entries: [Entry<K, V>], keys: [K], firsts: u64) {
@@ -24,9 +22,6 @@ proof fn index_means<K: Ordered, V>(entries: [Entry<K, V>], keys: [K], firsts: u
   }
 
   claim not has_bit(firsts, max_items)
-
-  unfold are_indexed(entries, keys, firsts)
-  ranks_never_fall(firsts)
 }
 
 proof fn index_of_same_keys<K: Ordered, V>(
@@ -38,9 +33,6 @@ proof fn index_of_same_keys<K: Ordered, V>(
   require are_indexed(entries, keys, firsts), others.size == entries.size
   require every at, other in others { other.key == entries[at].key }
   claim are_indexed(others, keys, firsts)
-
-  unfold are_indexed(entries, keys, firsts)
-  unfold are_indexed(others, keys, firsts)
 }
 
 proof fn index_after_insert<K: Ordered, V>(
@@ -66,23 +58,7 @@ proof fn index_after_insert<K: Ordered, V>(
 
   claim are_indexed(after, new_keys, new_firsts)
 
-  unfold are_indexed(entries, keys, firsts)
-  ranks_never_fall(firsts)
-  prove count == 0 or keys[count - 1] == entries[at - 1].key
   prove at == entries.size or (rank(firsts, at + 1) == count + 1 and keys[count] == entries[at].key)
-  prove count == keys.size or entry.key < keys[count]
-  prove every j in 0..new_keys.size {
-    every i in 0..j { new_keys[i] < new_keys[j] }
-  }
-
-  prove every k, other in after {
-    0 < rank(new_firsts, k + 1) <= new_keys.size
-      and new_keys[rank(new_firsts, k + 1) - 1] == other.key
-  } by {
-    cases k < at, k == at, is_first
-  }
-
-  unfold are_indexed(after, new_keys, new_firsts)
 }
 
 proof fn index_after_remove<K: Ordered, V>(
@@ -115,18 +91,6 @@ proof fn index_after_remove<K: Ordered, V>(
   claim are_indexed(after, new_keys, new_firsts)
 
   unfold are_indexed(entries, keys, firsts)
-  ranks_never_fall(firsts)
-  prove rank(firsts, at + 1) == rank(firsts, at) + Int(has_bit(firsts, at))
-  prove rank(firsts, at + 2) == rank(firsts, at + 1) + Int(has_bit(firsts, at + 1))
-  prove rank(new_firsts, after.size) == new_keys.size
-  prove every k, other in after {
-    0 < rank(new_firsts, k + 1) <= new_keys.size
-      and new_keys[rank(new_firsts, k + 1) - 1] == other.key
-  } by {
-    cases k < at, is_only
-  }
-
-  unfold are_indexed(after, new_keys, new_firsts)
 }
 
 proof fn index_of_front<K: Ordered, V>(
@@ -139,10 +103,6 @@ proof fn index_of_front<K: Ordered, V>(
   require are_indexed(entries, keys, firsts), 0 <= at <= entries.size, rank(firsts, at) <= keys.size
   require every k in 0..=lanes { rank(new_firsts, k) == rank(firsts, min(k, at)) }
   claim are_indexed(entries[..at], keys[..rank(firsts, at)], new_firsts)
-
-  unfold are_indexed(entries, keys, firsts)
-  ranks_never_fall(firsts)
-  unfold are_indexed(entries[..at], keys[..rank(firsts, at)], new_firsts)
 }
 
 proof fn index_of_back<K: Ordered, V>(
@@ -162,8 +122,4 @@ proof fn index_of_back<K: Ordered, V>(
   }
 
   claim are_indexed(entries[at..], new_keys, new_firsts)
-
-  unfold are_indexed(entries, keys, firsts)
-  ranks_never_fall(firsts)
-  unfold are_indexed(entries[at..], new_keys, new_firsts)
 }

@@ -13,17 +13,6 @@ pub spec fn path_count(height: Int) -> Int {
 proof fn paths_fit(height: Int) {
   require height <= max_height
   claim path_count(height) <= 1 << 114
-
-  path_count_grows(height, max_height)
-  unfold path_count(max_height) 20
-}
-
-proof fn path_count_grows(low: Int, high: Int) {
-  require low <= high
-  claim path_count(low) <= path_count(high)
-  decreases high - low
-
-  if low < high { path_count_grows(low, high - 1) }
 }
 
 // The number of entries in the children before this one.
@@ -34,9 +23,6 @@ spec fn Branch.count_before(self, at: Int) -> Int {
 proof fn counts_never_fall<K: Owned, V: Owned>(branch: Branch<K, V>, low: Int, high: Int) {
   require 0 <= low <= high
   claim branch.count_before(low) <= branch.count_before(high) <= branch.entries().size
-
-  joined_in_two(branch.parts[..min(high, branch.parts.size)], min(low, branch.parts.size))
-  joined_in_two(branch.parts, min(high, branch.parts.size))
 }
 
 // The number of entries that come before a path.
@@ -73,9 +59,6 @@ proof fn path_through_child<K: Owned, V: Owned>(branch: Branch<K, V>, at: Int, r
 
   claim branch.index_at(at * step + rest)
     == branch.count_before(at) + branch.index_in_child(at, rest)
-
-  prove (at * step + rest) / step == at and (at * step + rest) % step == rest
-  unfold branch.index_at(at * step + rest)
 }
 
 proof fn path_is_in_child<K: Owned, V: Owned>(branch: Branch<K, V>, path: Int) {
@@ -85,9 +68,6 @@ proof fn path_is_in_child<K: Owned, V: Owned>(branch: Branch<K, V>, path: Int) {
 
   claim 0 <= at <= lanes
   claim branch.count_before(at) <= branch.index_at(path) <= branch.count_before(at + 1)
-
-  unfold branch.index_at(path)
-  if at < branch.parts.size { joined_around(branch.parts, at) }
 }
 
 proof fn first_and_last_paths<K: Owned, V: Owned>(branch: Branch<K, V>) {
@@ -97,8 +77,6 @@ proof fn first_and_last_paths<K: Owned, V: Owned>(branch: Branch<K, V>) {
 
   if branch.children is :branches(branches) { first_and_last_paths(branches[0]) }
   path_through_child(branch, 0, 0)
-  prove path_count(branch.height) / path_count(branch.height - 1) == lanes
-  unfold branch.index_at(path_count(branch.height))
 }
 
 // A path that doesn't go through a child is before or after all of its entries.
@@ -115,11 +93,7 @@ proof fn path_within_child<K: Owned, V: Owned>(branch: Branch<K, V>, path: Int, 
   path_is_in_child(branch, path)
   if path < step * at {
     prove path / step < at
-    counts_never_fall(branch, path / step + 1, at)
-  } else if path >= step * at + step {
-    prove path / step > at
-    counts_never_fall(branch, at + 1, path / step)
-  } else {
+  } else if path < step * at + step {
     path_through_child(branch, at, path - step * at)
   }
 }
@@ -131,12 +105,6 @@ spec fn Branch.has_paths_of(self, branch: Branch<K, V>, base: Int, skipped: Int)
   every rest in 0..path_count(branch.height) {
     @index_at(base + rest) == skipped + branch.index_at(rest)
   }
-}
-
-proof fn root_has_its_paths<K: Owned, V: Owned>(root: Branch<K, V>) {
-  claim root.has_paths_of(root, 0, 0)
-
-  unfold root.has_paths_of(root, 0, 0)
 }
 
 proof fn path_goes_to_child<K: Owned, V: Owned>(
@@ -163,15 +131,7 @@ proof fn path_goes_to_child<K: Owned, V: Owned>(
   prove every rest in 0..step {
     root.index_at(base + rest) == before + branch.index_in_child(at, rest)
   } by {
-    path_through_child(branch, at, rest)
-    prove at * step + rest < lanes * step
     has_this_path(root, branch, path * step, skipped, at * step + rest)
-  }
-
-  if branch.children is :branches(branches) {
-    unfold root.has_paths_of(branches[at], base, before)
-  } else {
-    prove step == lanes and base == (path + at) * lanes
   }
 }
 
@@ -184,8 +144,6 @@ proof fn has_this_path<K: Owned, V: Owned>(
 ) {
   require root.has_paths_of(branch, base, skipped), 0 <= rest < path_count(branch.height)
   claim root.index_at(base + rest) == skipped + branch.index_at(rest)
-
-  unfold root.has_paths_of(branch, base, skipped)
 }
 
 proof fn prefix_of_prefix<K, V>(

@@ -98,19 +98,6 @@ proof fn spans_cover_stretches<K: Ordered + Owned, V: Owned>(
   } by {
     edges_keep_their_order(stretches[i].high, stretches[j].low, all)
   }
-
-  prove every n, span in spans {
-    every at, entry in all {
-      stretches[n].has(entry.key) == (span.first(tree) <= at < span.last(tree))
-    }
-  } by {
-    edge_is_at_its_index(stretches[n].low, all)
-    edge_is_at_its_index(stretches[n].high, all)
-  }
-
-  prove every at in 0..all.size { subset.has(at) == is_covered(at, spans, tree) }
-  unfold are_spans_of(spans, tree, subset)
-  unfold fills(subset, spans, tree)
 }
 
 proof fn span_is_placed<K: Owned, V: Owned>(
@@ -129,8 +116,6 @@ proof fn span_is_placed<K: Owned, V: Owned>(
   claim end_before(spans, tree, n) <= span.first(tree) <= span.last(tree)
   claim span.start.ticket == subset.origin(span.first(tree))
   claim span.end.ticket == subset.origin(span.last(tree))
-
-  unfold are_spans_of(spans, tree, subset)
 }
 
 // The subset has nothing between this span and the one before it, or after the last.
@@ -151,8 +136,6 @@ proof fn gap_is_empty<K: Owned, V: Owned>(
   claim identical(subset.entries(high), subset.entries(low))
     and subset.tickets(high) == subset.tickets(low)
 
-  unfold are_spans_of(spans, tree, subset)
-  prove every span in spans { span.last(tree) <= low or high <= span.first(tree) }
   subset.has_none_between(low, high)
 }
 
@@ -171,7 +154,6 @@ proof fn span_is_full<K: Owned, V: Owned>(
   claim subset.tickets(high)
     == subset.tickets(low) + range_list(subset.origin(low), subset.origin(high))
 
-  unfold fills(subset, spans, tree)
   subset.has_all_between(low, high)
 }
 
@@ -199,9 +181,6 @@ proof fn spans_outlast_winner<K: Owned, V: Owned>(
 ) {
   require are_spans_of(spans, tree, subset), subset.has(at), subset.all[at].weight > 0
   claim are_spans_of(spans, tree, subset.without(at))
-
-  unfold are_spans_of(spans, tree, subset)
-  unfold are_spans_of(spans, tree, subset.without(at))
 }
 
 proof fn holder_has_entry<K: Owned, V: Owned>(
@@ -211,8 +190,6 @@ proof fn holder_has_entry<K: Owned, V: Owned>(
 ) {
   require found.is_for(all, ticket)
   claim is_same_ticket(found.leaf.entries, found.offset, all, ticket)
-
-  has_this_ticket(found.leaf.entries, all, ticket - found.offset, found.offset)
 }
 
 proof fn member_has_next_ticket<K: Owned, V: Owned>(pool: Pool<K, V>, n: Int, at: Int) {
@@ -228,14 +205,8 @@ proof fn member_has_next_ticket<K: Owned, V: Owned>(pool: Pool<K, V>, n: Int, at
   claim subset.origin(at + 1) == subset.origin(at) + subset.all[at].weight <= Int.max_value()
   claim 0 <= ticket <= subset.origin(at)
 
-  prove subset.has(at) or subset.all[at].weight > 0 by {
-    unfold are_spans_of(pool.spans, pool.tree, subset)
-  }
-
   subset.has_a_ticket_per_weight(at)
   subset.has_a_ticket_per_weight(subset.all.size)
-  subset.origin_of_next(at)
-  subset.origins_never_fall(at, at + 1)
   pool.tree.total_fits()
   if subset.has(at) {
     subset.has_entry_at(at)

@@ -7,10 +7,7 @@ proof fn lengths_add_up(runs: Runs, end: Int) {
   claim runs.sums.weights[..end].sum() == joined(runs.pieces[..end]).size
   decreases end
 
-  if end > 0 {
-    lengths_add_up(runs, end - 1)
-    joined_around(runs.pieces, end - 1)
-  }
+  if end > 0 { lengths_add_up(runs, end - 1) }
 }
 
 // Where a piece's tickets lie among its node's.
@@ -25,27 +22,17 @@ proof fn piece_is_part(runs: Runs, at: Int) {
   claim runs.sums.weights.sum() == runs.tickets().size <= Int.max_value()
 
   joined_around(runs.pieces, at)
-  lengths_add_up(runs, at)
   lengths_add_up(runs, runs.size)
   runs.sums.total_fits()
 }
 
-proof fn one_piece_is_separate(piece: [Int]) {
-  claim are_separate([piece])
-
-  unfold are_separate([piece])
-}
+proof fn one_piece_is_separate(piece: [Int]) { claim are_separate([piece]) }
 
 proof fn pieces_in_two(pieces: [List<Int>], at: Int) {
   require are_separate(pieces), 0 <= at <= pieces.size
   claim are_separate(pieces[..at]) and are_separate(pieces[at..])
   claim are_apart(joined(pieces[..at]), joined(pieces[at..]))
   claim joined(pieces) == joined(pieces[..at]) + joined(pieces[at..])
-
-  joined_in_two(pieces, at)
-  unfold are_separate(pieces)
-  unfold are_separate(pieces[..at])
-  unfold are_separate(pieces[at..])
 }
 
 // A run ends in the piece that it starts in.
@@ -62,11 +49,9 @@ proof fn run_is_in_piece(pieces: [List<Int>], at: Int, offset: Int, count: Int) 
     == front + without_run(piece, offset, count) + back
 
   joined_around(pieces, at)
-  pieces_in_two(pieces, at + 1)
   if offset + count > piece.size {
     spec end = front.size + piece.size
     prove joined(pieces)[end] == joined(pieces)[end - 1] + 1
-    prove joined(pieces[..at + 1])[end - 1] + 1 < back[0]
   }
 }
 
@@ -81,8 +66,6 @@ proof fn pieces_after_shrinking(pieces: [List<Int>], at: Int, piece: [Int]) {
     == joined(pieces[..at]) + piece + joined(pieces[at + 1..])
 
   joined_with_part(pieces, at, piece)
-  unfold are_separate(pieces)
-  unfold are_separate(pieces.with_item_at(at, piece))
 }
 
 proof fn pieces_after_split(pieces: [List<Int>], at: Int, first: [Int], second: [Int]) {
@@ -93,10 +76,6 @@ proof fn pieces_after_split(pieces: [List<Int>], at: Int, first: [Int], second: 
 
   claim are_separate(after)
   claim joined(after) == joined(pieces[..at]) + first + second + joined(pieces[at + 1..])
-
-  joined_after_split(pieces, at, first, second)
-  unfold are_separate(pieces)
-  unfold are_separate(after)
 }
 
 // The fewest runs that a tree of this height can have.
