@@ -17,4 +17,5 @@
 ## Other rules
 - Entries with the same key are ordered from oldest to newest.
 - The same entries, ranges and seed give the same picks, whatever shape the tree has. Each pick makes one call of the generator's `below`.
-- A program that imports the package doesn't have to prove any of it. A `must` line, or a `proved require` on a `pub` function, would break that.
+- A program that imports the package doesn't have to prove any of it. A `must` line, or a `proved require` on a `pub` function, would break that, so a function that has a `proved require` is private or `internal`.
+- A collection takes 2^56 adds in its life, and panics at the next.

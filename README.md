@@ -79,21 +79,33 @@ With n entries, an edit takes O(log n) time. Once its r ranges are sorted, a que
 bench/load.stet runs a catalog and a log of a million entries each, with 6.5 million picks, in about 3 s and 108 MB. bench/unusual.stet times tiny collections, texts as keys and huge weights.
 
 ## What's proved
-- Each kind of `Range` has just the keys that its name says, for Int keys (proved.stet).
-- In a plain list, an entry holds exactly as many tickets as its weight (tickets.stet). That the package draws as such a list does is only tested.
-- An `add` or a `set_weight` that's refused changes nothing. That's checked for Int keys with Int values, and for Decimal, Moment and Text keys with Text values.
+These are claims on the public calls (rangepicks.stet and pool.stet), and they're proved of the code that ships.
+- Every pick is one of the collection's entries, lies inside a requested range, and has a weight above zero.
+- A query's pool and total weight are those of exactly the entries in its ranges, each counted once. `entries()` lists just those, in order, less any removed winners.
+- Each pick is the holder of the ticket that the generator drew, and an entry holds exactly as many tickets as its weight (tickets.stet). So its chance is its weight over the total, if the generator is fair. The same goes for `winner` and `remove_winner`.
+- Picks without replacement never repeat an entry, and each is drawn from those that are left. Both kinds return as many picks as the table says.
+- An edit adds, removes or changes just the one entry. It's refused only if the total wouldn't fit, and then it changes nothing. `get`, `find` and `size` give what the table says.
+- Every subtotal is right and none overflows, including those that are kept in 16 bits.
+- The edits, `get`, `find`, `within` and both kinds of pick always end, and don't panic. The exceptions are running out of memory or stack, and an `add` after 2^56 others.
+- The tree stays balanced, and takes eight times the entries to get a level deeper. With n entries, a draw passes through at most 3 + log2(n + 1) nodes of the pool's runs and the tree together, however many winners have been removed. `winner` and `remove_winner` take a bounded number of steps for each of those nodes.
+- Each kind of `Range` has just the keys that its name says. This one is only proved for Int keys (proved.stet).
 
 The compiler ensures that queries leave the collection unchanged, since they can only read it.
 
+### Where the proofs stop
+- They cover Int keys with Int values, and Decimal, Moment and Text keys with Text values (proved.stet). Other types run the same code, and rely on their `<` and `==` being a total order.
+- They assume the claims of std and `random`, and Stet's model of steps. They don't show that the generator is fair.
+- They limit the depth that edits, `within` and the two kinds of pick go down, but not those calls' steps.
+
+Each node has `ProofOnly` fields that say which list it stands for, and claims that tie those to its real fields. A build drops them. The lemmas are in proofs/, parts.stet, dividers.stet, subset.stet and tickets.stet.
+
 ## What's only tested
-These are `tested claim`s in rangepicks.stet and pool.stet, which are checked on a sample of the tests' calls. They haven't been proved since the tree was rewritten for speed.
-- Every pick is one of the collection's entries, lies inside a requested range, and has a weight above zero.
-- A query's pool and total weight are those of exactly the entries in its ranges, each counted once.
-- Each pick is the holder of the ticket that the generator drew. So its chance is its weight over the total, if the generator is fair.
-- Picks without replacement never repeat an entry. Both kinds return as many picks as the table says, and neither panics.
-- An edit adds, removes or changes just the one entry, and is refused only if the total wouldn't fit.
-- The tree stays balanced with the right subtotals, and is at most three levels deep for each bit of the collection's size.
+- The times in "How it works" are only measured. test/large.stet runs a million entries, which would take hours if a call visited the entries in its ranges.
+- A pick call leaves the generator just one `below` further on for each pick, and a removed entry's id never finds a later entry.
+- Real draws come up as often as they should.
+- A program with a key type of its own can add the package and be released, with nothing to prove (test/importer.sh).
 
-The tests also compare the package with a plain list (tests/), count how often real draws come up, and check that bench/load.stet gives the answers that it did before the rewrite (test/load.sh). Running times are only measured (test/large.stet).
+The tests also compare the package with a plain list (tests/), and check that bench/load.stet gives the answers that it did as a binary tree, with real vector instructions (test/load.sh).
 
-A negative weight or count, or a ticket outside the pool, is the caller's mistake, and is checked at run time with a panic.
+## What's checked at run time
+A negative weight or count, or a ticket outside the pool, is the caller's mistake, and panics. `stet add` also reports over 160 guards and a few panics inside the package. It doesn't use the claims, which rule those out as described above.
