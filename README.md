@@ -87,15 +87,15 @@ These are claims on the public calls (rangepicks.stet and pool.stet), and they'r
 - An edit adds, removes or changes just the one entry. It's refused only if the total wouldn't fit, and then it changes nothing. `get`, `find` and `size` give what the table says.
 - Every subtotal is right and none overflows, including those that are kept in 16 bits.
 - The edits, `get`, `find`, `within` and both kinds of pick always end, and don't panic. The exceptions are running out of memory or stack, and an `add` after 2^56 others.
-- The tree stays balanced, and takes eight times the entries to get a level deeper. With n entries, a draw passes through at most 3 + log2(n + 1) nodes of the pool's runs and the tree together, however many winners have been removed. `winner` and `remove_winner` take a bounded number of steps for each of those nodes.
+- The tree stays balanced, and takes eight times the entries to get a level deeper. With n entries, a draw passes through at most 3 + log2(n + 1) nodes of the pool's runs and the tree together, however many winners have been removed.
 - Each kind of `Range` has just the keys that its name says. This one is only proved for Int keys (proved.stet).
 
 The compiler ensures that queries leave the collection unchanged, since they can only read it.
 
 ### Where the proofs stop
 - They cover Int keys with Int values, and Decimal, Moment and Text keys with Text values (proved.stet). Other types run the same code, and rely on their `<` and `==` being a total order.
-- They assume the claims of std and `random`, and Stet's model of steps. They don't show that the generator is fair.
-- They limit the depth that edits, `within` and the two kinds of pick go down, but not those calls' steps.
+- They assume the claims of std and `random`. They don't show that the generator is fair.
+- They limit the depth of the tree and of a pool's runs, and not any call's running time.
 
 Each node has `ProofOnly` fields that say which list it stands for, and claims that tie those to its real fields. A build drops them. The lemmas are in proofs/, parts.stet, dividers.stet, subset.stet and tickets.stet.
 

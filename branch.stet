@@ -6,7 +6,6 @@
 
 part search, proofs/branch, proofs/paths
 
-import cost
 import ./dividers { are_before, are_divided, are_from, has_no_gaps, with_parts_merged }
 import ./edge { Edge, are_sorted, with_entry }
 import ./entry { Entry, Id, Weight, are_in_order, comes_before, index_of, weight_of }

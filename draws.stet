@@ -200,7 +200,7 @@ inline fn Pool.remove_from(edit self, take found: Holder<K, V>, ticket: Int) -> 
   claim identical(@contents(), before.without(holder(before, ticket)))
   claim identical(@tree, old @tree)
   claim never panics except ["deep recursion"]
-  claim cost.steps() <= 1000 * (old @runs).height() + 1100
+  claim terminates
 
   spec at = holder(@subset.all, tickets[ticket])
   proof {

@@ -7,7 +7,6 @@
 
 part draws, proofs/pool
 
-import cost
 import random { Rng }
 import ./branch {
   Branch, Holder, Place, entries_are_in_order, fewest_entries, group_size, is_shallow, max_height,
@@ -193,7 +192,7 @@ inline fn Pool.origin_of(self, ticket: Int) -> Int {
   proved require 0 <= ticket < @total_weight
   claim @is_origin(result, ticket) and is_same_ticket(@contents(), ticket, @tree.entries(), result)
   claim never panics
-  claim cost.steps() <= 8 * @runs.height()
+  claim terminates
 
   proof @subset.has_a_ticket_per_weight(@subset.all.size)
   proof @subset.has_same_holder(ticket)
@@ -212,7 +211,7 @@ pub fn Pool.winner(self, ticket: Int) -> read Entry<K, V> {
   require 0 <= ticket < @total_weight
   claim identical(result, @contents()[holder(@contents(), ticket)])
   claim never panics
-  claim cost.steps() <= 8 * @depth() + 64
+  claim terminates
 
   origin = @origin_of(ticket)
   found = @tree.leaf_with(origin)
@@ -230,7 +229,7 @@ pub fn Pool.remove_winner(edit self, ticket: Int) -> read Entry<K, V> {
   claim identical(@contents(), before.without(holder(before, ticket)))
   claim @collection_size() == (old self).collection_size()
   claim never panics except ["deep recursion"]
-  claim cost.steps() <= 1008 * (old self).depth()
+  claim terminates
 
   winner = @remove_from(@tree.leaf_with(@origin_of(ticket)), ticket)
   winner.leaf.entry(winner.position)

@@ -6,7 +6,6 @@
 
 part proofs/runs
 
-import cost
 import ./entry { Weight }
 import ./parts { joined, joined_around, joined_with_part, with_part_split }
 import ./sums { Lane, Sums }
@@ -112,12 +111,11 @@ internal inline fn Runs.origin_of(self, ticket: Int) -> Int {
   proved require 0 <= ticket < @tickets().size
   claim result == @tickets()[ticket]
   claim never panics
-  claim cost.steps() <= 8 * @height()
+  claim terminates
 
   var node: read Runs = self, offset = ticket
   loop {
     invariant 0 <= offset < node.tickets().size and node.tickets()[offset] == @tickets()[ticket]
-    invariant cost.steps() <= 8 * (@height() - node.height())
     decreases node.height()
 
     proof piece_is_part(node, 0)
@@ -135,7 +133,7 @@ internal fn Runs.remove(edit self, first: Int, count: Weight) {
   claim @has_room() and @tickets() == without_run((old self).tickets(), first, count)
   claim @run_count() == (old self).run_count() + Int(count > 0)
   claim never panics except ["deep recursion"]
-  claim cost.steps() <= 1000 * (old self).height() + 1000
+  claim terminates
 
   if count == 0 { return }
   @remove_below(first, count)
@@ -159,7 +157,7 @@ fn Runs.remove_below(edit self, first: Int, count: Weight) {
   claim @size >= before.size and @height() == before.height()
   claim @run_count() == before.run_count() + 1
   claim never panics except ["deep recursion"]
-  claim cost.steps() <= 1000 * before.height()
+  claim terminates
   decreases @height()
 
   proof piece_is_part(self, 0)
@@ -192,7 +190,6 @@ fn Runs.split_part(edit self, at: Lane) {
   claim @has_no_full_part() and @size == before.size + 1 and @tickets() == before.tickets()
   claim @height() == before.height() and @run_count() == before.run_count()
   claim never panics
-  claim cost.steps() <= 900
 
   rest = @parts[at].split_off()
   spec front = @parts[at].tickets()

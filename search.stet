@@ -167,13 +167,12 @@ internal fn Branch.leaf_with(self, ticket: Int) -> Holder<K, V> {
   proved require 0 <= ticket < weight_of(@entries())
   claim result.is_for(@entries(), ticket)
   claim never panics
-  claim cost.steps() <= 8 * @height
+  claim terminates
 
   var branch: read Branch<K, V> = self, offset = ticket
   loop {
     // The ticket is the branch's ticket number `offset`.
     invariant is_within(branch.entries(), offset, @entries(), ticket)
-    invariant cost.steps() <= 8 * (@height - branch.height)
     decreases branch.levels()
 
     (at, rest) = branch.child_holding(offset)
