@@ -42,9 +42,13 @@ pub type Collection<K: Key + Ordered + Copy + Owned, V: Owned> {
   claim @tree.newest <= @next_serial
     and every entry in @tree.entries() { entry.serial < @next_serial }
   claim @count == @tree.entries().size <= @next_serial
+  claim every pub method except [add] { @add_count() == (old self).add_count() }
 
 // The entries in order, as the claims speak of them.
 pub spec fn Collection.contents(self) -> [Entry<K, V>] { @tree.entries() }
+
+// The number of entries that have ever been added, including those that have been removed.
+pub spec fn Collection.add_count(self) -> Int { @next_serial }
 
 // One of the entries has this id.
 pub spec fn Collection.has(self, id: Id<K>) -> Bool {
@@ -63,7 +67,7 @@ TooHeavy is Shown {
 }
 
 pub fn Collection.new() -> Collection<K, V> {
-  claim result.contents().size == 0
+  claim result.contents().size == 0 and result.add_count() == 0
 
   Collection { tree: Branch.new(), count: 0, next_serial: 0 }
 }
@@ -128,6 +132,8 @@ pub fn Collection.add(edit self, take key: K, take value: V, weight: Weight) -> 
     }
   }
 
+  claim @add_count() == (old self).add_count() + Int(succeeds)
+  claim before out_of_serials() { (old self).add_count() == 1 << 56 }
   claim never panics except [out_of_serials, "deep recursion"]
   claim terminates
 
