@@ -85,6 +85,7 @@ These are claims on the public calls (rangepicks.stet and pool.stet), and they'r
 - Each pick is the holder of the ticket that the generator drew, and an entry holds exactly as many tickets as its weight (tickets.stet). So its chance is its weight over the total, if the generator is fair. The same goes for `winner` and `remove_winner`.
 - Picks without replacement never repeat an entry, and each is drawn from those that are left. Both kinds return as many picks as the table says.
 - An edit adds, removes or changes just the one entry. It's refused only if the total wouldn't fit, and then it changes nothing. `get`, `find` and `size` give what the table says.
+- A removed entry's id never finds a later entry.
 - Every subtotal is right and none overflows, including those that are kept in 16 bits.
 - The edits, `get`, `find`, `within` and both kinds of pick always end, and don't panic. The exceptions are running out of memory or stack, and an `add` after 2^56 others.
 - The tree stays balanced, and takes eight times the entries to get a level deeper. With n entries, a draw passes through at most 3 + log2(n + 1) nodes of the pool's runs and the tree together, however many winners have been removed.
@@ -101,7 +102,7 @@ Each node has `ProofOnly` fields that say which list it stands for, and claims t
 
 ## What's only tested
 - The times in "How it works" are only measured. test/large.stet runs a million entries, which would take hours if a call visited the entries in its ranges.
-- A pick call leaves the generator just one `below` further on for each pick, and a removed entry's id never finds a later entry.
+- A pick call leaves the generator just one `below` further on for each pick.
 - Real draws come up as often as they should.
 - A program with a key type of its own can add the package and be released, with nothing to prove (test/importer.sh).
 

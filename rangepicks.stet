@@ -43,6 +43,8 @@ pub type Collection<K: Key + Ordered + Copy + Owned, V: Owned> {
     and every entry in @tree.entries() { entry.serial < @next_serial }
   claim @count == @tree.entries().size <= @next_serial
   claim every pub method except [add] { @add_count() == (old self).add_count() }
+  // An id that a caller kept can't come to name a later entry.
+  claim every pub method { @keeps_removals_of(old self) }
 
 // The entries in order, as the claims speak of them.
 pub spec fn Collection.contents(self) -> [Entry<K, V>] { @tree.entries() }
@@ -53,6 +55,17 @@ pub spec fn Collection.add_count(self) -> Int { @next_serial }
 // One of the entries has this id.
 pub spec fn Collection.has(self, id: Id<K>) -> Bool {
   any entry in @contents() { has_id(entry, id) }
+}
+
+// No entry has this id, and it's too old for `add` to give out.
+pub spec fn Collection.has_removed(self, id: Id<K>) -> Bool {
+  id.serial < @add_count() and not @has(id)
+}
+
+spec fn Collection.keeps_removals_of(self, earlier: Collection<K, V>) -> Bool {
+  every id: Id<K> {
+    if earlier.has_removed(id) { @has_removed(id) }
+  }
 }
 
 // The entries that were picked, in the order of their draws, and the total weight of all the
@@ -149,6 +162,7 @@ pub fn Collection.add(edit self, take key: K, take value: V, weight: Weight) -> 
 pub fn Collection.remove(edit self, id: Id<K>) -> Entry<K, V>? {
   spec before = (old self).contents()
 
+  claim if (old self).has(id) { @has_removed(id) }
   claim if not (old self).has(id) { result is none and identical(self, old self) }
   claim every at, entry in before {
     if has_id(entry, id) {
