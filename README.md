@@ -83,6 +83,7 @@ These are claims on the public calls (rangepicks.stet and pool.stet), and they'r
 - Every pick is one of the collection's entries, lies inside a requested range, and has a weight above zero.
 - A query's pool and total weight are those of exactly the entries in its ranges, each counted once. `entries()` lists just those, in order, less any removed winners.
 - Each pick is the holder of the ticket that the generator drew, and an entry holds exactly as many tickets as its weight (tickets.stet). So its chance is its weight over the total, if the generator is fair. The same goes for `winner` and `remove_winner`.
+- A pick call leaves the generator just one `below` further on for each pick, so the next call carries on from there.
 - Picks without replacement never repeat an entry, and each is drawn from those that are left. Both kinds return as many picks as the table says.
 - An edit adds, removes or changes just the one entry. It's refused only if the total wouldn't fit, and then it changes nothing. `get`, `find` and `size` give what the table says.
 - A removed entry's id never finds a later entry.
@@ -102,7 +103,6 @@ Each node has `ProofOnly` fields that say which list it stands for, and claims t
 
 ## What's only tested
 - The times in "How it works" are only measured. test/large.stet runs a million entries, which would take hours if a call visited the entries in its ranges.
-- A pick call leaves the generator just one `below` further on for each pick.
 - Real draws come up as often as they should.
 - A program with a key type of its own can add the package and be released, with nothing to prove (test/importer.sh).
 

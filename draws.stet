@@ -28,8 +28,9 @@ internal fn Pool.draw_with_replacement<K: Owned + Copy, V: Owned + Copy>(
   edit rng: Rng,
 ) -> List<Entry<K, V>> {
   spec draws = draws_with_replacement(@contents(), count, old rng)
+  spec last_rng = rng_with_replacement(@contents(), count, old rng)
 
-  claim identical(result, draws)
+  claim identical(result, draws) and identical(rng, last_rng)
   claim never panics
   claim terminates
 
@@ -45,6 +46,7 @@ internal fn Pool.draw_with_replacement<K: Owned + Copy, V: Owned + Copy>(
       draws[picks.size..],
       draws_with_replacement(@contents(), count - picks.size, rng),
     )
+    invariant identical(rng_with_replacement(@contents(), count - picks.size, rng), last_rng)
     decreases count - picks.size
 
     holders.clear()
@@ -56,6 +58,11 @@ internal fn Pool.draw_with_replacement<K: Owned + Copy, V: Owned + Copy>(
       invariant identical(
         draws[picks.size + holders.size..],
         draws_with_replacement(@contents(), count - picks.size - holders.size, rng),
+      )
+
+      invariant identical(
+        rng_with_replacement(@contents(), count - picks.size - holders.size, rng),
+        last_rng,
       )
 
       decreases size - holders.size
@@ -90,17 +97,20 @@ internal fn Pool.draw_with_replacement<K: Owned + Copy, V: Owned + Copy>(
 inline fn Pool.draw_origins(self, edit origins: [Int], edit rng: Rng, count: ProofOnly<Int>) {
   spec size = (old origins).size
   spec draws = draws_with_replacement(@contents(), count, old rng)
+  spec last_rng = rng_with_replacement(@contents(), count, old rng)
 
   proved require @total_weight > 0 and size <= count
   claim draws.size == count
     and every n, origin in origins { holds(draws[n], @tree.entries(), origin) }
   claim identical(draws[size..], draws_with_replacement(@contents(), count - size, rng))
+  claim identical(rng_with_replacement(@contents(), count - size, rng), last_rng)
   claim never panics
 
   proof draws_are_eligible(@contents(), count, rng)
   for n in 0..origins.size {
     invariant every k in 0..n { holds(draws[k], @tree.entries(), origins[k]) }
     invariant identical(draws[n..], draws_with_replacement(@contents(), count - n, rng))
+    invariant identical(rng_with_replacement(@contents(), count - n, rng), last_rng)
 
     origins[n] = @origin_of(rng.below(@total_weight))
   }
@@ -114,8 +124,9 @@ internal fn Pool.draw_without_replacement<K: Owned + Copy, V: Owned + Copy>(
   edit rng: Rng,
 ) -> List<Entry<K, V>> {
   spec draws = draws_without_replacement((old self).contents(), count, old rng)
+  spec last_rng = rng_without_replacement((old self).contents(), count, old rng)
 
-  claim identical(result, draws)
+  claim identical(result, draws) and identical(rng, last_rng)
   claim never panics except ["deep recursion"]
   claim terminates
 
@@ -130,6 +141,11 @@ internal fn Pool.draw_without_replacement<K: Owned + Copy, V: Owned + Copy>(
     invariant identical(
       picks + batch + draws_without_replacement(@contents(), count - picks.size - batch.size, rng),
       draws,
+    )
+
+    invariant identical(
+      rng_without_replacement(@contents(), count - picks.size - batch.size, rng),
+      last_rng,
     )
 
     decreases count - picks.size - winners.size
@@ -149,6 +165,11 @@ internal fn Pool.draw_without_replacement<K: Owned + Copy, V: Owned + Copy>(
           + batch
           + draws_without_replacement(@contents(), count - picks.size - batch.size, rng),
         draws,
+      )
+
+      invariant identical(
+        rng_without_replacement(@contents(), count - picks.size - batch.size, rng),
+        last_rng,
       )
 
       if @total_weight == 0 { break }

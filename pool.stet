@@ -21,7 +21,7 @@ import ./subset { Subset }
 import ./sums { Lane }
 import ./tickets {
   draws_are_eligible, draws_with_replacement, draws_without_replacement, has_this_ticket, holder,
-  is_same_ticket,
+  is_same_ticket, rng_with_replacement, rng_without_replacement,
 }
 
 pub type Pool<K: Owned, V: Owned> {

@@ -10,6 +10,7 @@ import ./pool as pools { eligible, is_logarithmic }
 import ./range
 import ./tickets {
   draws_are_eligible, draws_never_repeat, draws_with_replacement, draws_without_replacement,
+  rng_with_replacement, rng_without_replacement,
 }
 
 // The keys from `low` to `high`. A query takes a list of ranges, which stands for their union.
@@ -248,6 +249,7 @@ pub fn Collection.pick_with_replacement<K: Key + Ordered + Copy + Owned, V: Owne
   spec candidates = eligible(@contents(), ranges)
 
   claim identical(result.entries, draws_with_replacement(candidates, count, old rng))
+  claim identical(rng, rng_with_replacement(candidates, count, old rng))
   claim result.total_weight == weight_of(candidates)
   claim result.entries.size == if result.total_weight > 0 { count } else { 0 }
   claim every pick in result.entries { @may_pick(pick, ranges) }
@@ -270,6 +272,7 @@ pub fn Collection.pick_without_replacement<K: Key + Ordered + Copy + Owned, V: O
   spec candidates = eligible(@contents(), ranges)
 
   claim identical(result.entries, draws_without_replacement(candidates, count, old rng))
+  claim identical(rng, rng_without_replacement(candidates, count, old rng))
   claim result.total_weight == weight_of(candidates)
   claim result.entries.size == min(count, candidates.count(entry => entry.weight > 0))
   claim every pick in result.entries { @may_pick(pick, ranges) }

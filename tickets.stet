@@ -143,6 +143,22 @@ pub spec fn draws_without_replacement<K, V>(
   [entries[at]] + draws_without_replacement(entries.without(at), count - 1, next)
 }
 
+// The generator after the draws of `draws_with_replacement`.
+pub spec fn rng_with_replacement<K, V>(entries: [Entry<K, V>], count: Int, rng: Rng) -> Rng {
+  if count <= 0 or not (0 < weight_of(entries) <= Int.max_value()) { return rng }
+  var next = rng
+  _ = next.below(weight_of(entries))
+  rng_with_replacement(entries, count - 1, next)
+}
+
+// The generator after the draws of `draws_without_replacement`.
+pub spec fn rng_without_replacement<K, V>(entries: [Entry<K, V>], count: Int, rng: Rng) -> Rng {
+  if count <= 0 or not (0 < weight_of(entries) <= Int.max_value()) { return rng }
+  var next = rng
+  ticket = next.below(weight_of(entries))
+  rng_without_replacement(entries.without(holder(entries, ticket)), count - 1, next)
+}
+
 // Each of the picks is one of the entries, and has some weight.
 pub spec fn are_from<K, V>(picks: [Entry<K, V>], entries: [Entry<K, V>]) -> Bool {
   every pick in picks {
