@@ -90,7 +90,7 @@ These are claims on the public calls (rangepicks.stet and pool.stet), and they'r
 - Every subtotal is right and none overflows, including those that are kept in 16 bits.
 - The edits, `get`, `find`, `within` and both kinds of pick always end, and don't panic. The exceptions are running out of memory or stack, and an `add` after 2^56 others.
 - The tree stays balanced, and takes eight times the entries to get a level deeper. With n entries, a draw passes through at most 3 + log2(n + 1) nodes of the pool's runs and the tree together, however many winners have been removed.
-- Each kind of `Range` has just the keys that its name says. This one is only proved for Int keys (proved.stet).
+- Each kind of `Range` has just the keys that its name says, and so does one that you write by hand (proved.stet).
 
 The compiler ensures that queries leave the collection unchanged, since they can only read it.
 

@@ -5,8 +5,8 @@ import ./entry { has_id }
 import ./rangepicks { Collection, Entry, Id, Range, Weight }
 
 // The other claims say "inside a range" by calling `has`, so this pins down what that means.
-pub proof fn ranges_mean_what_they_say(low: Int, high: Int, key: Int) {
-  claim Range<Int>.all().has(key)
+pub proof fn ranges_mean_what_they_say<K: Key + Ordered + Copy>(low: K, high: K, key: K) {
+  claim Range<K>.all().has(key)
   claim Range.between(low, high).has(key) == (low <= key <= high)
   claim Range.half_open(low, high).has(key) == (low <= key < high)
   claim Range.only(low).has(key) == (key == low)
@@ -14,10 +14,14 @@ pub proof fn ranges_mean_what_they_say(low: Int, high: Int, key: Int) {
   claim Range.greater_than(low).has(key) == (key > low)
   claim Range.at_most(high).has(key) == (key <= high)
   claim Range.less_than(high).has(key) == (key < high)
+
+  // These two have no function of their own, so callers write them by hand.
+  claim Range<K> { low: :excluding(low), high: :including(high) }.has(key) == (low < key <= high)
+  claim Range<K> { low: :excluding(low), high: :excluding(high) }.has(key) == (low < key < high)
 }
 
 // The code and the claims both call `has_id`, so this ties it to the id that a caller sees.
-pub proof fn an_id_names_its_entry(entry: Entry<Int, Int>, id: Id<Int>) {
+pub proof fn an_id_names_its_entry<K: Equal + Copy, V>(entry: Entry<K, V>, id: Id<K>) {
   claim has_id(entry, id) == (entry.id() == id)
 }
 
@@ -49,11 +53,13 @@ fn call_all<K: Key + Ordered + Copy + Owned, V: Owned + Copy>(
 ) {
   var collection = Collection<K, V>.new()
   id = collection.add(key, value, weight)
-  _ = collection.get(id)
+  entry = collection.get(id) else return
+  proof an_id_names_its_entry(entry, id)
   _ = collection.find(key)
   _ = collection.set_weight(id, weight)
   _ = collection.set_value(id, value)
 
+  proof ranges_mean_what_they_say(key, key, key)
   ranges = [Range.only(key)]
   var pool = collection.within(ranges)
   if pool.total_weight > 0 {
