@@ -1,6 +1,7 @@
 # Notes
 
 ## Open questions
+- **Should an id from another collection be refused?** It isn't. If two collections each begin with an entry whose key is 5, the first one's id removes the second one's entry, with no warning. The same can happen after going back to an earlier copy, with an id that was given since. Refusing it would take a tag in each collection and id, from the caller or from `Random`, and even that wouldn't tell two copies apart. For now README.md warns of it.
 - **May two entries have the same key?** SPEC.md doesn't say. Its products can share a price and its events a time, so they may, and adding an entry never replaces another.
 - **What if more picks without replacement are asked for than there are entries to pick?** The answer is all of them, as a catalog that wants five products and has three would show three.
 - **Does a query have to list its subtrees?** SPEC.md says that it breaks each query into a few subtrees and divides the draws among them. A range's subtrees are next to each other, so a query only keeps where they begin and end, and the subtotals send each draw to one of them.

@@ -40,7 +40,8 @@ A key can be any ordered type that could be a Map's key, such as an Int, a Decim
 | `within(ranges)` | Returns the `Pool` of entries in the ranges. |
 
 - Both kinds of pick return `Picks`, which has copies of the `entries` in the order drawn, and the ranges' `total_weight`.
-- A call that takes an id returns none if that entry has been removed. Use an id only with the collection that it came from.
+- A call that takes an id returns none if that entry has been removed.
+- Use an id only with the collection that it came from, or a copy that was made after its entry was added. Nothing checks this, and in any other collection it may find, change or remove a different entry that has the same key. So if you go back to an earlier copy, drop the ids that you've been given since.
 - `add` and `set_weight` fail with `TooHeavy` if the collection's weights would add up to more than an Int holds.
 
 A `Range` is `all()`, `only(key)`, `between(low, high)` with both ends, `half_open(start, end)` without its end, `at_least(key)`, `greater_than(key)`, `at_most(key)` or `less_than(key)`. For other ends, write `Range { low: :excluding(1), high: :including(9) }`. Ranges may overlap and come in any order, and one that ends before it starts is empty.
@@ -89,13 +90,13 @@ These are claims on the public calls (rangepicks.stet and pool.stet), and they'r
 - A removed entry's id never finds a later entry.
 - Every subtotal is right and none overflows, including those that are kept in 16 bits.
 - The edits, `get`, `find`, `within` and both kinds of pick always end, and don't panic. The exceptions are running out of memory or stack, and an `add` after 2^56 others.
-- The tree stays balanced, and takes eight times the entries to get a level deeper. With n entries, a draw passes through at most 3 + log2(n + 1) nodes of the pool's runs and the tree together, however many winners have been removed.
+- The tree stays balanced, and takes eight times the entries to get a level deeper. With n entries, a pool's runs and the tree together are at most 3 + log2(n + 1) levels deep, however many winners have been removed.
 - Each kind of `Range` has just the keys that its name says, and so does one that you write by hand (proved.stet).
 
 The compiler ensures that queries leave the collection unchanged, since they can only read it.
 
 ### Where the proofs stop
-- They cover Int keys with Int values, and Decimal, Moment and Text keys with Text values (proved.stet). Other types run the same code, and rely on their `<` and `==` being a total order.
+- They cover Int keys with Int values, and Decimal, Moment and Text keys with Text values (proved.stet). Other types run the same code, which only needs their `<` and `==` to be a total order. Stet compares every key type part by part, so they are.
 - They assume the claims of std and `random`. They don't show that the generator is fair.
 - They limit the depth of the tree and of a pool's runs, and not any call's running time.
 
