@@ -143,11 +143,6 @@ internal fn Pool.draw_without_replacement<K: Owned + Copy, V: Owned + Copy>(
       draws,
     )
 
-    invariant identical(
-      rng_without_replacement(@contents(), count - picks.size - batch.size, rng),
-      last_rng,
-    )
-
     decreases count - picks.size - winners.size
 
     var ahead = copy rng

@@ -54,12 +54,15 @@ fn call_all<K: Key + Ordered + Copy + Owned, V: Owned + Copy>(
   var collection = Collection<K, V>.new()
   id = collection.add(key, value, weight)
   entry = collection.get(id) else return
+
+  // Keep these if `--prune` drops them, or their claims will only be proved for Int.
+  proof ranges_mean_what_they_say(key, key, key)
   proof an_id_names_its_entry(entry, id)
+
   _ = collection.find(key)
   _ = collection.set_weight(id, weight)
   _ = collection.set_value(id, value)
 
-  proof ranges_mean_what_they_say(key, key, key)
   ranges = [Range.only(key)]
   var pool = collection.within(ranges)
   if pool.total_weight > 0 {

@@ -96,6 +96,7 @@ proof fn spans_cover_stretches<K: Ordered + Owned, V: Owned>(
   prove every j in 0..spans.size {
     every i in 0..j { spans[i].last(tree) <= spans[j].first(tree) }
   } by {
+    // The spans are in order because their stretches are.
     edges_keep_their_order(stretches[i].high, stretches[j].low, all)
   }
 }
