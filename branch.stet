@@ -1,4 +1,5 @@
-// A B+ tree of entries, in which each branch keeps the running totals of its children's weights.
+// A B+ tree of entries, in which each branch keeps the running totals of its children's weights,
+// and a tally of each child's entries.
 //
 // All the leaves are at the same depth. A node is split as soon as it's full, and two neighbors are
 // merged as soon as they fit in half a node. So at least every other node is a quarter full, and
@@ -14,6 +15,7 @@ import ./parts {
   between, between_grows, joined, joined_after_split, joined_around, with_part_split,
 }
 import ./sums { Lane, Sums, lanes, max_items }
+import ./tallies { Tally, are_tallies }
 import ./tickets { has_tickets_from, middle_has_tickets }
 
 pub type Branch<K: Owned, V: Owned> {
@@ -23,6 +25,7 @@ pub type Branch<K: Owned, V: Owned> {
   keys: List<K>,
   serials: List<Size>,
   children: Children<K, V>,
+  tallies: List<Tally>,
   // Each child's entries.
   parts: ProofOnly<List<List<Entry<K, V>>>>,
   // The number of nodes on a path from here down to any leaf.
@@ -32,6 +35,7 @@ pub type Branch<K: Owned, V: Owned> {
 }
   claim @parts.size == @keys.size + 1 == @serials.size + 1
   claim @sums.weights == @parts.map(part => weight_of(part))
+  claim @tallies.size == @parts.size and are_tallies(@tallies, @parts)
   claim every serial in @serials { serial <= @newest }
   claim match @children {
     :leaves(leaves) => @height == 2
@@ -121,6 +125,7 @@ pub fn Branch.new<K: Ordered + Owned, V: Owned>() -> Branch<K, V> {
     keys: [],
     serials: [],
     children: :leaves([Leaf.new()]),
+    tallies: [Tally {}],
     parts: proof_only([[]]),
     height: proof_only(2),
     newest: proof_only(0),
@@ -139,6 +144,17 @@ pub fn Branch.total_weight(self) -> Weight {
 
   proof subtotals_add_up(self, @parts.size)
   @sums.total()
+}
+
+// Counts the entries in the children before this one.
+fn Branch.tally_before(self, end: Size) -> Tally {
+  proved require end <= @size()
+  claim result.is_of(joined(@parts[..end]))
+  claim never panics
+
+  var total = Tally {}
+  for tally in @tallies[..end] { total = total.plus(tally) }
+  total
 }
 
 internal fn Branch.get<K: Ordered + Owned, V: Owned>(self, id: Id<K>) -> read Entry<K, V>? {
@@ -209,16 +225,17 @@ inline fn Branch.child_with<K: Ordered + Owned, V: Owned>(self, id: Id<K>) -> La
   at
 }
 
-// The entry is newer than any that the tree has had, and its weight fits in the total.
+// The entry is newer than any that the tree has had, and it fits in the count and the total.
 pub spec fn Branch.can_take(self, entry: Entry<K, V>) -> Bool {
   @newest <= entry.serial
     and (every other in @entries() { other.serial < entry.serial })
+    and @entries().size < Size.largest()
     and weight_of(@entries()) + entry.weight <= Int.max_value()
 }
 
 // Adds an entry to the tree whose root this is.
 internal fn Branch.add<K: Ordered + Copy + Owned, V: Owned>(edit self, take entry: Entry<K, V>) {
-  proved require @is_valid_root() and @can_take(entry) and @entries().size <= Size.largest()
+  proved require @is_valid_root() and @can_take(entry)
   claim @is_valid_root() and @newest == entry.serial
   claim identical(@entries(), with_entry((old self).entries(), entry))
   claim never panics except ["deep recursion"]
@@ -234,6 +251,7 @@ internal fn Branch.add<K: Ordered + Copy + Owned, V: Owned>(edit self, take entr
   child = replace(edit self, Branch.new())
   self = Branch {
     sums: Sums.single(child.total_weight()),
+    tallies: [child.tally_before(child.size())],
     parts: proof_only([child.entries()]),
     height: proof_only(child.height + 1),
     newest: child.newest,
@@ -294,6 +312,7 @@ fn Branch.add_below<K: Ordered + Copy + Owned, V: Owned>(
   }
 
   @sums.add(at, entry.weight)
+  @tallies[at] = @tallies[at].plus(Tally.single(entry.weight))
   match edit @children {
     :leaves(leaves) => if is_last { leaves[at].push(entry) } else { leaves[at].add(entry) }
     :branches(branches) => branches[at].add_below(entry, is_last)
@@ -319,18 +338,18 @@ fn Branch.split_child<K: Ordered + Copy + Owned, V: Owned>(edit self, at: Lane, 
 
   proof children_have_items(self)
   kept = if is_last { max_items - 1 } else { half }
-  (first, kept_weight) = match edit @children {
+  (first, kept_weight, kept_tally) = match edit @children {
     :leaves(leaves) => {
       rest = leaves[at].split_off(kept)
       id = rest.entry(0).id()
       leaves.insert(at + 1, rest)
       proof weights_add_up(leaves[at])
-      (id, leaves[at].sums.total())
+      (id, leaves[at].sums.total(), leaves[at].tally_before(kept))
     }
     :branches(branches) => {
       (id, rest) = branches[at].split_off(kept)
       branches.insert(at + 1, rest)
-      (id, branches[at].total_weight())
+      (id, branches[at].total_weight(), branches[at].tally_before(kept))
     }
   }
 
@@ -344,6 +363,8 @@ fn Branch.split_child<K: Ordered + Copy + Owned, V: Owned>(edit self, at: Lane, 
   }
 
   @sums.divide(at, kept_weight)
+  @tallies.insert(at + 1, @tallies[at].minus(kept_tally))
+  @tallies[at] = kept_tally
   @serials.insert(at, first.serial)
   @keys.insert(at, first.key)
   @parts = proof_only(with_part_split(@parts, at, front, back))
@@ -393,6 +414,7 @@ fn Branch.split_off<K: Ordered + Owned, V: Owned>(edit self, at: Lane) -> (Id<K>
     keys: @keys.split_off(at),
     serials: @serials.split_off(at),
     children,
+    tallies: @tallies.split_off(at),
     parts: proof_only(@parts[at..]),
     height: @height,
     newest: @newest,
@@ -470,6 +492,7 @@ fn Branch.remove_below<K: Ordered + Copy + Owned, V: Owned>(edit self, id: Id<K>
   proof dividers.divided_without_entry(@parts, @keys, @serials, at, index)
   prove weight_of(@parts[at].without(index)) == weight_of(@parts[at]) - removed.weight
   @sums.add(at, -removed.weight)
+  @tallies[at] = @tallies[at].minus(Tally.single(removed.weight))
   @parts = proof_only(@parts.with_item_at(at, @parts[at].without(index)))
   prove @has_valid_children()
   prove identical(@sizes(), before.sizes().with_item_at(at, @sizes()[at]))
@@ -522,6 +545,7 @@ fn Branch.remove_child<K: Ordered + Owned, V: Owned>(edit self, at: Lane) {
   }
 
   @sums.remove(at)
+  _ = @tallies.remove(at)
   _ = remove_divider(edit @keys, edit @serials, max(at - 1, 0))
   @parts = proof_only(@parts.without(at))
 }
@@ -583,6 +607,8 @@ fn Branch.merge_with_next<K: Ordered + Copy + Owned, V: Owned>(edit self, at: La
 
   divider = remove_divider(edit @keys, edit @serials, at)
   @sums.join(at)
+  next_tally = @tallies.remove(at + 1)
+  @tallies[at] = @tallies[at].plus(next_tally)
   match edit @children {
     :leaves(leaves) => {
       next = leaves.remove(at + 1)
@@ -619,6 +645,7 @@ fn Branch.append<K: Ordered + Copy + Owned, V: Owned>(
   proved require @entries().size > 0 and are_before(@entries(), between.key, between.serial)
   proved require added.entries().size > 0 and are_from(added.entries(), between.key, between.serial)
   proved require weight_of(@entries()) + weight_of(added.entries()) <= Int.max_value()
+  proved require @entries().size + added.entries().size <= Size.largest()
   claim @is_valid()
     and identical(@entries(), before.entries() + added.entries())
     and @size() <= half
@@ -637,6 +664,7 @@ fn Branch.append<K: Ordered + Copy + Owned, V: Owned>(
 
   seam = @size()
   @sums.append(seam, next.sums, next.size())
+  @tallies.append(next.tallies)
   @serials.push(divider.serial)
   @serials.append(next.serials)
   @keys.push(divider.key)
@@ -697,6 +725,7 @@ internal fn Branch.set_weight<K: Ordered + Owned, V: Owned>(
   proof dividers.divided_with_change(@parts, @keys, @serials, at, position, changed)
   prove weight_of(part.with_item_at(position, changed)) == weight_of(part) + weight - previous
   @sums.add(at, weight - previous)
+  @tallies[at].pickable += Int(weight > 0) - Int(previous > 0)
   @parts = proof_only(@parts.with_item_at(at, part.with_item_at(position, changed)))
   prove @has_valid_children() and @sizes() == before.sizes()
   previous

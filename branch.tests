@@ -4,8 +4,8 @@ fn Branch.depth(self) -> Size {
   if @children is :branches(branches) { 1 + branches[0].depth() } else { 2 }
 }
 
-// Checks the subtotals, the dividers and the rule that keeps the tree shallow, and returns the
-// tree's entries.
+// Checks the subtotals, the tallies, the dividers and the rule that keeps the tree shallow, and
+// returns the tree's entries.
 fn checked_entries(branch: Branch<Int, Int>) -> List<Entry<Int, Int>> {
   parts = match branch.children {
     :leaves(leaves) => leaves.map(leaf => List.filled_by(leaf.size, at => leaf.entry(at)))
@@ -17,6 +17,7 @@ fn checked_entries(branch: Branch<Int, Int>) -> List<Entry<Int, Int>> {
 
   expect parts.size == branch.size() < max_items and branch.serials.size == branch.keys.size
   expect branch.sums.total() == branch.sums.start(parts.size)
+  expect branch.tallies == parts.map(part => tally_of(part))
   for at, part in parts {
     expect branch.sums.weight(at) == part.sum(entry => entry.weight)
     if at == 0 { continue }
@@ -29,6 +30,10 @@ fn checked_entries(branch: Branch<Int, Int>) -> List<Entry<Int, Int>> {
   }
 
   parts.flatten()
+}
+
+fn tally_of(entries: [Entry<Int, Int>]) -> Tally {
+  Tally { size: entries.size, pickable: entries.count(entry => entry.weight > 0) }
 }
 
 fn tree_of(entries: [Entry<Int, Int>]) -> Branch<Int, Int> {

@@ -56,3 +56,8 @@ pub spec fn are_distinct<K: Equal, V>(entries: [Entry<K, V>]) -> Bool {
 }
 
 pub spec fn weight_of<K, V>(entries: [Entry<K, V>]) -> Int { entries.sum(entry => entry.weight) }
+
+// The number of entries that have some weight.
+pub spec fn pickable_in<K, V>(entries: [Entry<K, V>]) -> Int {
+  entries.count(entry => entry.weight > 0)
+}

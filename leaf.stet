@@ -15,6 +15,7 @@ import ./cells { Cells }
 import ./edge { Edge, are_sorted, with_entry }
 import ./entry { Entry, Id, Weight, are_in_order, comes_before, has_id, index_of, weight_of }
 import ./sums { CompactSums, Lane, lanes, max_items }
+import ./tallies { Tally }
 import ./tickets { holder, offset_in, tickets_are_in_a_row }
 
 const sample_count = 7
@@ -120,6 +121,17 @@ internal inline fn Leaf.position_with(self, ticket: Int) -> Lane {
   at = @sums.holder(ticket)
   proof tickets_are_in_a_row(@entries, at, ticket)
   at
+}
+
+// Counts the entries before a position, without loading any of them.
+internal fn Leaf.tally_before(self, end: Lane) -> Tally {
+  proved require end <= @size
+  claim result.is_of(@entries[..end])
+  claim never panics
+
+  var pickable = 0
+  for at in 0..end { pickable += Int(@sums.weight(at) > 0) }
+  Tally { size: end, pickable }
 }
 
 // A caller with many leaves to visit starts to load them all first, in a loop that does nothing

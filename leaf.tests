@@ -13,6 +13,7 @@ fn expect_same(leaf: Leaf<Int, Text>, model: [Entry<Int, Text>]) {
   for at, entry in model {
     expect leaf.entry(at) == entry and leaf.sums.weight(at) == entry.weight
     expect leaf.position_of(entry.id()) == at
+    expect leaf.tally_before(at + 1).pickable == model[..at + 1].count(other => other.weight > 0)
   }
 
   for key in -1..=lanes {
