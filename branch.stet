@@ -5,18 +5,18 @@
 // merged as soon as they fit in half a node. So at least every other node is a quarter full, and
 // the depth is logarithmic. The entries' weights have no say in the shape.
 
-part search, proofs/branch, proofs/paths
+part search, indexes, proofs/branch, proofs/paths
 
 import ./dividers { are_before, are_divided, are_from, has_no_gaps, with_parts_merged }
 import ./edge { Edge, are_sorted, with_entry }
-import ./entry { Entry, Id, Weight, are_in_order, comes_before, index_of, weight_of }
+import ./entry { Entry, Id, Weight, are_in_order, comes_before, index_of, pickable_in, weight_of }
 import ./leaf { Leaf, empty_leaf_is_valid, weights_add_up }
 import ./parts {
   between, between_grows, joined, joined_after_split, joined_around, with_part_split,
 }
 import ./sums { Lane, Sums, lanes, max_items }
 import ./tallies { Tally, are_tallies }
-import ./tickets { has_tickets_from, middle_has_tickets }
+import ./tickets { has_tickets_from, holder, middle_has_tickets }
 
 pub type Branch<K: Owned, V: Owned> {
   pub readonly sums: Sums<lanes>,

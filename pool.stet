@@ -5,7 +5,7 @@
 // the paths say where that row begins and ends. A pool only keeps that much. Each draw then follows
 // the tree's own subtotals to one of those subtrees, and down it.
 
-part draws, proofs/pool
+part draws, pages, proofs/pool
 
 import random { Rng }
 import ./branch {
@@ -13,10 +13,11 @@ import ./branch {
   valid_tree_is_shallow,
 }
 import ./edge { Stretch, any_has, are_apart, edges_keep_their_order, union }
-import ./entry { Entry, Weight, are_in_order, weight_of }
+import ./entry { Entry, Weight, are_in_order, pickable_in, weight_of }
 import ./leaf { Leaf, weights_add_up }
 import ./range { Range }
 import ./runs { Runs, fewest_runs, has_run, runs_are_shallow, without_run }
+import ./segments { Segment, entries_in }
 import ./subset { Subset }
 import ./sums { Lane }
 import ./tickets {

@@ -127,6 +127,19 @@ internal inline fn Runs.origin_of(self, ticket: Int) -> Int {
   }
 }
 
+// Counts the tickets from this one to the end of its run.
+internal fn Runs.rest_of_run(self, ticket: Int) -> Weight {
+  proved require 0 <= ticket < @tickets().size
+  claim result > 0 and has_run(@tickets(), ticket, result)
+  claim not has_run(@tickets(), ticket, result + 1)
+  claim never panics except ["deep recursion"]
+  decreases @height()
+
+  at = @sums.holder(ticket)
+  offset = ticket - @sums.start(at)
+  if @parts.is_empty() { @sums.weight(at) - offset } else { @parts[at].rest_of_run(offset) }
+}
+
 // Leaves out `count` tickets from `first` on.
 internal fn Runs.remove(edit self, first: Int, count: Weight) {
   proved require @has_room() and has_run(@tickets(), first, count)

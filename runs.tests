@@ -8,6 +8,7 @@ test "the tickets after a gap are numbered afresh" {
   runs.remove(0, 1)
   runs.remove(6, 0)
   expect List.filled_by(6, ticket => runs.origin_of(ticket)) == [11, 15, 16, 17, 18, 19]
+  expect List.filled_by(6, ticket => runs.rest_of_run(ticket)) == [1, 5, 4, 3, 2, 1]
 }
 
 test "thousands of removals, at the front, the back or anywhere, behave like a list's" {

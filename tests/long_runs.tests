@@ -2,7 +2,7 @@
 // shrinks to none. The short runs in model.tests never build a tree of many levels.
 
 import random { Rng }
-import rangepicks { Bound, Collection, Entry, Range }
+import rangepicks { Bound, Collection, Entry, Pool, Range }
 
 // The order in which keys arrive, and which entries go first.
 type Pattern = rising | falling | scattered | few_keys | one_key
@@ -101,6 +101,7 @@ fn Twins.query(edit self, ranges: [Range<K>]) {
   var left = @plain.filter(entry => ranges.any(range => range.has(entry.key)))
   var total = left.sum(entry => entry.weight), rng = copy @rng, pool = @real.within(ranges)
   expect pool.total_weight == total and pool.entries() == left
+  @ask(pool, left)
 
   with_repeats = @real.pick_with_replacement(ranges, 70, edit @rng)
   expect with_repeats.total_weight == total
@@ -121,6 +122,13 @@ fn Twins.query(edit self, ranges: [Range<K>]) {
   expect without_repeats.entries == expected
   expect pool.total_weight == total and pool.entries() == left
   expect @rng.next() == rng.next()
+  @ask(pool, left)
+}
+
+// Asks a pool that should have just these entries each of its questions.
+fn Twins.ask(self, pool: Pool<K, Text>, entries: [Entry<K, Text>]) {
+  expect pool.size() == entries.size
+  expect pool.pickable_count() == entries.count(entry => entry.weight > 0)
 }
 
 fn holder<K>(entries: [Entry<K, Text>], ticket: Int) -> Int {

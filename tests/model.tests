@@ -1,7 +1,7 @@
 // Compares the package, as a user sees it, with a plain list that's searched from the start.
 
 import random { Rng }
-import rangepicks { Bound, Collection, Entry, Id, Range }
+import rangepicks { Bound, Collection, Entry, Id, Pool, Range }
 
 // There are few keys and weights, so that ties, zeros and overlaps are common.
 type SmallKey = Int where 0 <= it <= 12
@@ -150,4 +150,25 @@ test "picks without replacement are those from a hat that loses each winner" (
   expect picks.entries.map(row_of) == expected
   expect picks.total_weight == rows.sum(row => row.weight)
   expect rng.next() == hat_rng.next()
+}
+
+// Returns the query's pool and its rows, less a winner for each choice while any weight is left.
+fn Twins.after_draws(self, query: [(End, End)], choices: [u8]) -> (Pool<Int, Int>, List<Row>) {
+  var pool = @real.within(ranges_of(query)), rows = @rows_within(query)
+  for choice in choices {
+    if pool.total_weight == 0 { break }
+    winner = row_of(pool.remove_winner(Int(choice) % pool.total_weight))
+    rows.retain(row => row != winner)
+  }
+
+  (pool, rows)
+}
+
+test "a pool's counts are the list's" (steps: List<Step>, query: [(End, End); 3], draws: List<u8>) {
+  twins = twins_after(steps)
+  for count in 0..=draws.size {
+    (pool, rows) = twins.after_draws(query, draws[..count])
+    expect pool.size() == rows.size
+    expect pool.pickable_count() == rows.count(row => row.weight > 0)
+  }
 }

@@ -1,0 +1,83 @@
+// The ways that a count or a page goes down the tree. An entry's *index* is the number of the
+// tree's entries that come before it, which the tallies along its path add up to.
+
+part of branch
+
+// Counts the entries before a Place's path.
+internal fn Branch.count_before_path(self, path: i128) -> Size {
+  proved require @height <= max_height and 0 <= path < path_count(@height)
+  claim result == @index_at(path)
+  claim never panics except ["deep recursion"]
+  decreases @levels()
+
+  step = @paths_per_child()
+  at = Int(path / step)
+  if at >= @size() { return @tally_before(@size()).size }
+  @tally_before(at).size + match @children {
+    :leaves(leaves) => min(Int(path % step), leaves[at].size)
+    :branches(branches) => branches[at].count_before_path(path % step)
+  }
+}
+
+// Counts the entries before the one that holds a ticket.
+internal fn Branch.count_before_holder(self, ticket: Int) -> Size {
+  proved require 0 <= ticket < weight_of(@entries())
+  claim result == holder(@entries(), ticket)
+  claim never panics except ["deep recursion"]
+  decreases @levels()
+
+  (at, offset) = @child_holding(ticket)
+  @tally_before(at).size + match @children {
+    :leaves(leaves) => leaves[at].position_with(offset)
+    :branches(branches) => branches[at].count_before_holder(offset)
+  }
+}
+
+// Returns the child that has an index, and the tally of those before it. The index that's just past
+// the end goes to the last child.
+fn Branch.child_at(self, index: Size) -> (Lane, Tally) {
+  proved require index <= @entries().size
+  claim result.0 < @parts.size and result.1.is_of(joined(@parts[..result.0]))
+  claim 0 <= index - result.1.size <= @parts[result.0].size
+  claim index == @entries().size or index - result.1.size < @parts[result.0].size
+  claim never panics
+
+  var before = Tally {}
+  for at in 0..@size() - 1 {
+    invariant before.is_of(joined(@parts[..at])) and before.size <= index
+
+    through = before.plus(@tallies[at])
+    if index < through.size { return (at, before) }
+    before = through
+  }
+
+  (@size() - 1, before)
+}
+
+// Counts the entries before an index that have some weight.
+internal fn Branch.pickable_before(self, index: Size) -> Size {
+  proved require index <= @entries().size
+  claim result == pickable_in(@entries()[..index])
+  claim never panics except ["deep recursion"]
+  decreases @levels()
+
+  (at, before) = @child_at(index)
+  before.pickable + match @children {
+    :leaves(leaves) => leaves[at].tally_before(index - before.size).pickable
+    :branches(branches) => branches[at].pickable_before(index - before.size)
+  }
+}
+
+internal fn Branch.entry_at(self, index: Size) -> read Entry<K, V> {
+  from self
+  proved require index < @entries().size
+  claim identical(result, @entries()[index])
+  claim never panics except ["deep recursion"]
+  decreases @levels()
+
+  (at, before) = @child_at(index)
+  match @children {
+    :leaves(leaves) => leaves[at].entry(index - before.size)
+    :branches(branches) => branches[at].entry_at(index - before.size)
+  }
+}
