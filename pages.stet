@@ -24,10 +24,64 @@ pub fn Pool.pickable_count(self) -> Size {
     .sum(segment => @tree.pickable_before(segment.end) - @tree.pickable_before(segment.first))
 }
 
+// Returns the entry at a position, counting from 0, or none if that's past the end.
+pub fn Pool.entry_at(self, position: Int) -> read Entry<K, V>? {
+  require position >= 0
+  claim identical(result, @contents().get(position))
+  claim never panics except ["deep recursion"]
+  claim terminates
+
+  [entry] = @members_from(@segments(), position, 1) else return none
+  entry
+}
+
+// Returns copies of up to `limit` entries in order, from a position on.
+pub fn Pool.page<K: Owned + Copy, V: Owned + Copy>(
+  self,
+  position: Int,
+  limit: Int,
+) -> List<Entry<K, V>> {
+  require position >= 0, limit >= 0
+  claim identical(result, between(@contents(), position, position + limit))
+  claim never panics except ["deep recursion"]
+  claim terminates
+
+  @members_from(@segments(), position, limit).map(entry => copy entry)
+}
+
+fn Pool.members_from(
+  self,
+  segments: [Segment],
+  position: Int,
+  limit: Int,
+) -> List<read Entry<K, V>> {
+  from self
+  proved require @has_segments(segments) and position >= 0 and limit >= 0
+  claim identical(result, between(@contents(), position, position + limit))
+  claim never panics except ["deep recursion"]
+  claim terminates
+
+  var members = List<read Entry<K, V>>(), to_skip = position
+  for segment in segments {
+    skipped = min(to_skip, segment.size())
+    to_skip -= skipped
+    first = segment.first + skipped
+    for index in first..first + min(segment.end - first, limit - members.size) {
+      members.push(@tree.entry_at(index))
+    }
+  }
+
+  members
+}
+
+spec fn Pool.has_segments(self, segments: [Segment]) -> Bool {
+  identical(entries_in(segments, @tree.entries()), @contents())
+    and every segment in segments { segment.fits(@tree.entries().size) }
+}
+
 // Returns one segment for each span and one more for each removed winner, in logarithmic time each.
 fn Pool.segments(self) -> List<Segment> {
-  claim identical(entries_in(result, @tree.entries()), @contents())
-  claim every segment in result { segment.fits(@tree.entries().size) }
+  claim @has_segments(result)
   claim never panics except ["deep recursion"]
   claim terminates
 

@@ -15,6 +15,7 @@ import ./branch {
 import ./edge { Stretch, any_has, are_apart, edges_keep_their_order, union }
 import ./entry { Entry, Weight, are_in_order, pickable_in, weight_of }
 import ./leaf { Leaf, weights_add_up }
+import ./parts { between }
 import ./range { Range }
 import ./runs { Runs, fewest_runs, has_run, runs_are_shallow, without_run }
 import ./segments { Segment, entries_in }

@@ -183,9 +183,12 @@ test "removing a winner from one pool leaves it in another" {
 
 unique type Voucher { number: Int }
 
-test "values that can't be copied are kept, drawn and given back" {
+test "values that can't be copied are kept, drawn, counted and given back" {
   var vouchers = Collection<Int, Voucher>.new()
   ids = List.filled_by(200, number => vouchers.add(-number, Voucher { number }, 1))
   expect vouchers.within([Range.at_least(-70)]).winner(1).value.number == 69
+  pool = vouchers.within([Range.at_least(-70)])
+  expect pool.size() == 71 and pool.pickable_count() == 71
+  expect pool.entry_at(2)?.value.number == 68
   for number, id in ids { expect vouchers.remove(id)?.value.number == number }
 }

@@ -129,6 +129,14 @@ fn Twins.query(edit self, ranges: [Range<K>]) {
 fn Twins.ask(self, pool: Pool<K, Text>, entries: [Entry<K, Text>]) {
   expect pool.size() == entries.size
   expect pool.pickable_count() == entries.count(entry => entry.weight > 0)
+
+  // This has its own generator, so that it doesn't change what the run goes on to do.
+  var rng = copy @rng
+  for _ in 0..3 {
+    (position, limit) = (rng.below(entries.size + 1), rng.below(100))
+    expect pool.entry_at(position) == entries.get(position)
+    expect pool.page(position, limit) == entries[position..].first_items(limit)
+  }
 }
 
 fn holder<K>(entries: [Entry<K, Text>], ticket: Int) -> Int {

@@ -172,3 +172,18 @@ test "a pool's counts are the list's" (steps: List<Step>, query: [(End, End); 3]
     expect pool.pickable_count() == rows.count(row => row.weight > 0)
   }
 }
+
+test "a pool's positions and pages are the list's" (
+  steps: List<Step>,
+  query: [(End, End); 3],
+  draws: List<u8>,
+  limit: Count,
+) {
+  twins = twins_after(steps)
+  (pool, rows) = twins.after_draws(query, draws)
+  for position in 0..=rows.size + 1 {
+    rest = rows[min(position, rows.size)..]
+    expect pool.entry_at(position).map(entry => row_of(entry)) == rest.first()
+    expect pool.page(position, limit).map(row_of) == rest.first_items(limit)
+  }
+}
