@@ -14,6 +14,7 @@ import ./leaf { Leaf, empty_leaf_is_valid, weights_add_up }
 import ./parts {
   between, between_grows, joined, joined_after_split, joined_around, with_part_split,
 }
+import ./segments { Segment }
 import ./sums { Lane, Sums, lanes, max_items }
 import ./tallies { Tally, are_tallies }
 import ./tickets { has_tickets_from, holder, middle_has_tickets }
@@ -186,8 +187,11 @@ fn Branch.prefetch_keys(self) {
 
 // Returns the child that a new entry with this key would go in, and starts to load it.
 inline fn Branch.child_after<K: Ordered + Owned, V: Owned>(self, key: K) -> Lane {
-  proved require are_sorted(@keys)
-  claim result < @size() and every d, divider in @keys { (divider <= key) == (d < result) }
+  claim result < @size()
+  claim if are_sorted(@keys) {
+    every d, divider in @keys { (divider <= key) == (d < result) }
+  }
+
   claim never panics
 
   at = Edge.after(key).place_in(@keys)
@@ -212,17 +216,24 @@ inline fn Branch.child_with<K: Ordered + Owned, V: Owned>(self, id: Id<K>) -> La
 
   claim never panics
 
-  proof dividers.dividers_are_in_order(@parts, @keys, @serials)
-  end = @child_after(id.key)
-  at = if end == 0 or @keys[end - 1] != id.key {
-    end
-  } else {
-    start = Edge.before(id.key).place_in(@keys[..end])
-    start + @serials[start..end].partition_point(serial => serial <= id.serial)
-  }
-
+  at = @child_for(id)
   proof dividers.id_is_in_part(@parts, @keys, @serials, id, at)
   at
+}
+
+// The same, for a caller that needn't know that the dividers are right.
+inline fn Branch.child_for<K: Ordered + Owned, V: Owned>(self, id: Id<K>) -> Lane {
+  spec is_divided = are_divided(@parts, @keys, @serials) and has_no_gaps(@parts)
+
+  claim result < @size()
+  claim if is_divided { dividers.lead_to(@keys, @serials, id, result) }
+  claim never panics
+
+  proof if is_divided { dividers.dividers_are_in_order(@parts, @keys, @serials) }
+  end = @child_after(id.key)
+  if end == 0 or @keys[end - 1] != id.key { return end }
+  start = Edge.before(id.key).place_in(@keys[..end])
+  start + @serials[start..end].partition_point(serial => serial <= id.serial)
 }
 
 // The entry is newer than any that the tree has had, and it fits in the count and the total.

@@ -22,6 +22,10 @@ pub fn comes_before<K: Ordered, V>(entry: Entry<K, V>, key: K, serial: Size) -> 
   entry.key < key or (entry.key == key and entry.serial < serial)
 }
 
+pub spec fn comes_after<K: Ordered, V>(entry: Entry<K, V>, key: K, serial: Size) -> Bool {
+  entry.key > key or (entry.key == key and entry.serial > serial)
+}
+
 // The position of the first entry that has this id, or the list's size if none has.
 pub spec fn index_of<K: Equal, V>(entries: [Entry<K, V>], id: Id<K>) -> Int {
   opaque

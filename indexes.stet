@@ -81,3 +81,19 @@ internal fn Branch.entry_at(self, index: Size) -> read Entry<K, V> {
     :branches(branches) => branches[at].entry_at(index - before.size)
   }
 }
+
+// Returns the index of the entry with this id, or the gap where it would be.
+pub fn Branch.segment_of<K: Ordered + Owned, V: Owned>(self, id: Id<K>) -> Segment {
+  claim result.fits(@entries().size)
+  claim if @is_valid() { result.is_of(id, @entries()) }
+  claim never panics except ["deep recursion"]
+  decreases @levels()
+
+  at = @child_for(id)
+  in_child = match @children {
+    :leaves(leaves) => leaves[at].segment_of(id)
+    :branches(branches) => branches[at].segment_of(id)
+  }
+
+  in_child.moved_by(@tally_before(at).size)
+}

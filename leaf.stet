@@ -14,6 +14,7 @@ import ./bits {
 import ./cells { Cells }
 import ./edge { Edge, are_sorted, with_entry }
 import ./entry { Entry, Id, Weight, are_in_order, comes_before, has_id, index_of, weight_of }
+import ./segments { Segment }
 import ./sums { CompactSums, Lane, lanes, max_items }
 import ./tallies { Tally }
 import ./tickets { holder, offset_in, tickets_are_in_a_row }
@@ -176,6 +177,17 @@ pub fn Leaf.position_of<K: Equal + Owned, V: Owned>(self, id: Id<K>) -> Lane? {
   }
 
   none
+}
+
+// Returns the position of the entry with this id, or the gap where it would be.
+pub fn Leaf.segment_of<K: Ordered + Owned, V: Owned>(self, id: Id<K>) -> Segment {
+  claim result.fits(@size)
+  claim if @is_valid() { result.is_of(id, @entries) }
+  claim never panics
+
+  if @position_of(id) is some(at) { return Segment { first: at, end: at + 1 } }
+  gap = @cell_at[..@size].partition_point(cell => comes_before(@cells.at(cell), id.key, id.serial))
+  Segment { first: gap, end: gap }
 }
 
 // Counts the entries that come before the edge.

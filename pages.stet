@@ -35,6 +35,20 @@ pub fn Pool.entry_at(self, position: Int) -> read Entry<K, V>? {
   entry
 }
 
+// Returns the position of the entry with this id, or none if that entry isn't in the pool.
+pub fn Pool.position_of<K: Ordered + Owned, V: Owned>(self, id: Id<K>) -> Size? {
+  claim if @is_in_order() {
+    (result is none or result is some(position) and position < @contents().size)
+      and every at, entry in @contents() { has_id(entry, id) == (result == at) }
+  }
+
+  claim never panics except ["deep recursion"]
+  claim terminates
+
+  own = @positions_of(@segments(), id)
+  if own.size() > 0 { own.first } else { none }
+}
+
 // Returns copies of up to `limit` entries in order, from a position on.
 pub fn Pool.page<K: Owned + Copy, V: Owned + Copy>(
   self,
@@ -47,6 +61,68 @@ pub fn Pool.page<K: Owned + Copy, V: Owned + Copy>(
   claim terminates
 
   @members_from(@segments(), position, limit).map(entry => copy entry)
+}
+
+// Returns copies of the first `limit` entries that come after an id, in order. The id only marks a
+// place, so its entry needn't be in the pool, or even still in the collection.
+pub fn Pool.page_after<K: Ordered + Owned + Copy, V: Owned + Copy>(
+  self,
+  id: Id<K>,
+  limit: Int,
+) -> List<Entry<K, V>> {
+  spec later = @contents().filter(entry => comes_after(entry, id.key, id.serial))
+
+  require limit >= 0
+  claim if @is_in_order() { identical(result, between(later, 0, limit)) }
+  claim never panics except ["deep recursion"]
+  claim terminates
+
+  segments = @segments()
+  @members_from(segments, @positions_of(segments, id).end, limit).map(entry => copy entry)
+}
+
+// Returns copies of the last `limit` entries that come before an id, in order. The id only marks a
+// place, as it does for `page_after`.
+pub fn Pool.page_before<K: Ordered + Owned + Copy, V: Owned + Copy>(
+  self,
+  id: Id<K>,
+  limit: Int,
+) -> List<Entry<K, V>> {
+  spec earlier = @contents().filter(entry => comes_before(entry, id.key, id.serial))
+
+  require limit >= 0
+  claim if @is_in_order() {
+    identical(result, between(earlier, earlier.size - limit, earlier.size))
+  }
+
+  claim never panics except ["deep recursion"]
+  claim terminates
+
+  segments = @segments()
+  end = @positions_of(segments, id).first
+  count = min(limit, end)
+  @members_from(segments, end - count, count).map(entry => copy entry)
+}
+
+// Returns the position of the pool's entry with this id, or the gap where it would be.
+fn Pool.positions_of<K: Ordered + Owned, V: Owned>(
+  self,
+  segments: [Segment],
+  id: Id<K>,
+) -> Segment {
+  proved require @has_segments(segments)
+  claim if @is_in_order() { result.is_of(id, @contents()) }
+  claim never panics except ["deep recursion"]
+  claim terminates
+
+  in_tree = @tree.segment_of(id)
+  var first = 0, end = 0
+  for segment in segments {
+    first += segment.count_before(in_tree.first)
+    end += segment.count_before(in_tree.end)
+  }
+
+  Segment { first, end }
 }
 
 fn Pool.members_from(

@@ -13,7 +13,9 @@ import ./branch {
   valid_tree_is_shallow,
 }
 import ./edge { Stretch, any_has, are_apart, edges_keep_their_order, union }
-import ./entry { Entry, Weight, are_in_order, pickable_in, weight_of }
+import ./entry {
+  Entry, Id, Weight, are_in_order, comes_after, comes_before, has_id, pickable_in, weight_of,
+}
 import ./leaf { Leaf, weights_add_up }
 import ./parts { between }
 import ./range { Range }
@@ -51,6 +53,12 @@ data Span { start: Place, end: Place }
 // The pool's entries in order, as the claims speak of them.
 pub spec fn Pool.contents(self) -> [Entry<K, V>] { @subset.entries(@subset.all.size) }
 
+// Its collection's tree is in order, as is proved of every pool that a caller can get. This isn't a
+// claim on the type, which would then need `K: Ordered` in every caller's generic code.
+pub spec fn Pool.is_in_order<K: Ordered + Owned, V: Owned>(self) -> Bool { @tree.is_valid_root() }
+
+pub spec fn Pool.has_collection_of(self, other: Pool<K, V>) -> Bool { identical(@tree, other.tree) }
+
 // The number of nodes that a draw passes through, first in the pool's runs and then in the tree.
 pub spec fn Pool.depth(self) -> Int { @runs.height() + @tree.height }
 
@@ -82,7 +90,7 @@ internal fn within<K: Key + Ordered + Owned, V: Owned>(
   from tree
   proved require tree.is_valid_root() and tree.entries().size <= Size.largest()
   claim identical(result.contents(), eligible(tree.entries(), ranges))
-  claim result.collection_size() == tree.entries().size
+  claim result.collection_size() == tree.entries().size and result.is_in_order()
   claim never panics except ["deep recursion"]
   claim terminates
 
@@ -136,7 +144,7 @@ inline fn Pool.of_spans(
   proved require identical(subset.all, tree.entries())
   proved require tree.height <= max_height and is_shallow(tree.height, subset.all.size)
   proved require are_spans_of(spans, tree, subset) and fills(subset, spans, tree)
-  claim identical(result.subset, subset)
+  claim identical(result.subset, subset) and identical(result.tree, tree)
   claim never panics except ["deep recursion"]
 
   var end = spans.first()?.start.ticket else 0
@@ -230,6 +238,7 @@ pub fn Pool.remove_winner(edit self, ticket: Int) -> read Entry<K, V> {
   claim identical(result, before[holder(before, ticket)])
   claim identical(@contents(), before.without(holder(before, ticket)))
   claim @collection_size() == (old self).collection_size()
+  claim @has_collection_of(old self)
   claim never panics except ["deep recursion"]
   claim terminates
 

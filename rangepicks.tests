@@ -189,6 +189,6 @@ test "values that can't be copied are kept, drawn, counted and given back" {
   expect vouchers.within([Range.at_least(-70)]).winner(1).value.number == 69
   pool = vouchers.within([Range.at_least(-70)])
   expect pool.size() == 71 and pool.pickable_count() == 71
-  expect pool.entry_at(2)?.value.number == 68
+  expect pool.entry_at(2)?.value.number == 68 and pool.position_of(ids[68]) == 2
   for number, id in ids { expect vouchers.remove(id)?.value.number == number }
 }

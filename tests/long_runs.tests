@@ -2,7 +2,7 @@
 // shrinks to none. The short runs in model.tests never build a tree of many levels.
 
 import random { Rng }
-import rangepicks { Bound, Collection, Entry, Pool, Range }
+import rangepicks { Bound, Collection, Entry, Id, Pool, Range }
 
 // The order in which keys arrive, and which entries go first.
 type Pattern = rising | falling | scattered | few_keys | one_key
@@ -17,6 +17,7 @@ type Twins<K: Key + Ordered + Copy + Owned> {
   rng: Rng,
   real: Collection<K, Text> = Collection.new(),
   plain: List<Entry<K, Text>> = [],
+  removed: List<Id<K>> = [],
   added: Size = 0,
 }
 
@@ -59,6 +60,7 @@ fn Twins.remove(edit self) {
   })
 
   expect @real.remove(entry.id()) == entry
+  @removed.push(entry.id())
   expect @real.get(entry.id()) is none
   expect @real.find(entry.key) == @oldest_with(entry.key)?.id()
 }
@@ -136,7 +138,25 @@ fn Twins.ask(self, pool: Pool<K, Text>, entries: [Entry<K, Text>]) {
     (position, limit) = (rng.below(entries.size + 1), rng.below(100))
     expect pool.entry_at(position) == entries.get(position)
     expect pool.page(position, limit) == entries[position..].first_items(limit)
+
+    // The id is of an entry in the pool, or any in the collection, or one that's been removed.
+    if entries.get(position) is some(entry) { expect_place(pool, entries, entry.id(), limit) }
+    if rng.choice(@plain) is some(entry) { expect_place(pool, entries, entry.id(), limit) }
+    if rng.choice(@removed) is some(id) { expect_place(pool, entries, id, limit) }
   }
+}
+
+fn expect_place<K: Ordered + Copy + Owned>(
+  pool: Pool<K, Text>,
+  entries: [Entry<K, Text>],
+  id: Id<K>,
+  limit: Size,
+) {
+  first = entries.partition_point(entry => (entry.key, entry.serial) < (id.key, id.serial))
+  end = entries.partition_point(entry => (entry.key, entry.serial) <= (id.key, id.serial))
+  expect pool.position_of(id) == if first < end { some(first) } else { none }
+  expect pool.page_before(id, limit) == entries[..first].last_items(limit)
+  expect pool.page_after(id, limit) == entries[end..].first_items(limit)
 }
 
 fn holder<K>(entries: [Entry<K, Text>], ticket: Int) -> Int {

@@ -187,3 +187,56 @@ test "a pool's positions and pages are the list's" (
     expect pool.page(position, limit).map(row_of) == rest.first_items(limit)
   }
 }
+
+test "every id that was ever given marks its place in the list" (
+  steps: List<Step>,
+  query: [(End, End); 3],
+  draws: List<u8>,
+  limit: Count,
+) {
+  twins = twins_after(steps)
+  (pool, rows) = twins.after_draws(query, draws)
+  for number, id in twins.ids {
+    earlier = rows.filter(row => (row.key, row.number) < (id.key, number))
+    later = rows.filter(row => (row.key, row.number) > (id.key, number))
+    expect pool.position_of(id) == rows.find_where(row => row.number == number)
+    expect pool.page_before(id, limit).map(row_of) == earlier.last_items(limit)
+    expect pool.page_after(id, limit).map(row_of) == later.first_items(limit)
+  }
+}
+
+type PageSize = Int where 1 <= it <= 4
+
+test "a reader meets no entry twice and misses none, whatever is edited between pages" (
+  steps: List<Step>,
+  query: [(End, End); 3],
+  edits: List<[Step; 3]>,
+  limit: PageSize,
+  is_forward: Bool,
+) {
+  var twins = twins_after(steps), met = List<Int>(), last: Id<Int>? = none
+  var stayed = twins.rows_within(query).map(row => row.number)
+  for turn in 0..Size.largest() {
+    pool = twins.real.within(ranges_of(query))
+    page = match (last, is_forward) {
+      (none, true) => pool.page(0, limit)
+      (none, false) => pool.page(max(pool.size() - limit, 0), limit).reversed()
+      (some(id), true) => pool.page_after(id, limit)
+      (some(id), false) => pool.page_before(id, limit).reversed()
+    }
+
+    last = (page.last() else break).id()
+    for entry in page {
+      expect not met.has(entry.value)
+      met.push(entry.value)
+    }
+
+    if edits.get(turn) is some(between_pages) {
+      for step in between_pages { twins.apply(step) }
+    }
+
+    stayed.retain(number => twins.rows.any(row => row.number == number))
+  }
+
+  expect stayed.all(number => met.has(number))
+}

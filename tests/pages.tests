@@ -56,6 +56,9 @@ test "a pool of no ranges, or of one that ends before it starts, is empty" {
   pool = shop.products.within([Range.between(50, 10)][..each(0, 1)])
   expect counts(pool) == (0, 0)
   expect pool.entry_at(0) is none and pool.page(0, 9) == []
+  id = shop.ids["lamp"]
+  expect pool.position_of(id) is none
+  expect pool.page_after(id, 9) == [] and pool.page_before(id, 9) == []
 }
 
 test "positions count across the ranges, and a page is short or empty at the end" {
@@ -67,6 +70,7 @@ test "positions count across the ranges, and a page is short or empty at the end
   expect pool.page(2, 0) == []
   expect pool.entry_at(4)?.value == "rug"
   expect pool.entry_at(each(6, Int.max_value())) is none
+  expect pool.position_of(shop.ids["desk"]) == 5 and pool.position_of(shop.ids["lamp"]) is none
 }
 
 test "a removed winner leaves its own pool, and later entries move up" {
@@ -75,13 +79,38 @@ test "a removed winner leaves its own pool, and later entries move up" {
   expect pool.remove_winner(3).value == "cap"
   expect counts(pool) == (5, 4)
   expect names(pool.page(1, 3)) == "mug pad rug"
+  expect pool.position_of(shop.ids["cap"]) is none and pool.position_of(shop.ids["desk"]) == 4
+  expect names(pool.page_after(shop.ids["cap"], 2)) == "pad rug"
 
   while pool.total_weight > 0 { _ = pool.remove_winner(0) }
   expect counts(pool) == (1, 0) and pool.entry_at(0)?.value == "rug"
   expect counts(shop.two_ends()) == (6, 5)
 }
 
-type Question = entry_at | page_from | page_limit
+test "the pages beside an id have the nearest entries, even if its own is outside the ranges" {
+  shop = Shop.new()
+  pool = shop.two_ends()
+  expect names(pool.page_after(shop.ids["lamp"], each(5, Int.max_value()))) == "rug desk"
+  expect names(pool.page_before(shop.ids["lamp"], 2)) == "cap pad"
+  expect names(pool.page_before(shop.ids["rug"], each(9, Int.max_value()))) == "pen mug cap pad"
+  expect pool.page_after(shop.ids["desk"], 9) == [] and pool.page_before(shop.ids["pen"], 9) == []
+  expect pool.page_after(shop.ids["cap"], 0) == [] and pool.page_before(shop.ids["cap"], 0) == []
+}
+
+test "a removed entry's id still marks its place in a new pool" {
+  var shop = Shop.new()
+  expect names(shop.products.within([Range.all()]).page(0, 3)) == "pen mug cap"
+  for name in ["cap", "pen"] { _ = shop.products.remove(shop.ids[name]) }
+  shop.add(12, "jar", 1)
+  shop.add(1, "pin", 1)
+
+  pool = shop.products.within([Range.all()])
+  expect names(pool.page_after(shop.ids["cap"], 3)) == "pad jar lamp"
+  expect names(pool.page_before(shop.ids["cap"], 5)) == "pin mug"
+  expect pool.position_of(shop.ids["cap"]) is none and pool.position_of(shop.ids["jar"]) == 3
+}
+
+type Question = entry_at | page_from | page_limit | page_after | page_before
 
 // Asks with a number in place of a position or a limit.
 fn ask(question: Question, number: Int) {
@@ -91,6 +120,8 @@ fn ask(question: Question, number: Int) {
     :entry_at => { _ = pool.entry_at(number) }
     :page_from => { _ = pool.page(number, 0) }
     :page_limit => { _ = pool.page(9, number) }
+    :page_after => { _ = pool.page_after(shop.ids["desk"], number) }
+    :page_before => { _ = pool.page_before(shop.ids["pen"], number) }
   }
 }
 
