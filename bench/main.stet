@@ -44,6 +44,16 @@ fn time_calls(size: Size, edit rng: Rng) {
     })
   }
 
+  report("both counts of 1 range", queries, _ => {
+    pool = collection.within(stripes(size, 1, edit rng))
+    if pool.size() != pool.pickable_count() { panic("every entry has some weight") }
+  })
+
+  report("a page of 100 after an id", queries, n => {
+    page = collection.within([Range.all()]).page_after(ids[n % size], 100)
+    if page.size > 100 { panic("the page is too long") }
+  })
+
   report("set_weight", size, n => { _ = collection.set_weight(ids[n], 7) })
   report("remove", size, n => { _ = collection.remove(ids[n]) })
 }
