@@ -12,7 +12,7 @@ import ./edge { Edge, are_sorted, with_entry }
 import ./entry { Entry, Id, Weight, are_in_order, comes_before, index_of, pickable_in, weight_of }
 import ./leaf { Leaf, empty_leaf_is_valid, weights_add_up }
 import ./parts {
-  between, between_grows, joined, joined_after_split, joined_around, with_part_split,
+  between, between_grows, is_part_of, joined, joined_after_split, joined_around, with_part_split,
 }
 import ./segments { Segment }
 import ./sums { Lane, Sums, lanes, max_items }

@@ -68,17 +68,39 @@ internal fn Branch.pickable_before(self, index: Size) -> Size {
   }
 }
 
-internal fn Branch.entry_at(self, index: Size) -> read Entry<K, V> {
+// Returns the leaf that has an index, and that entry's position in it.
+internal fn Branch.leaf_at(self, index: Size) -> (read Leaf<K, V>, Lane) {
   from self
   proved require index < @entries().size
-  claim identical(result, @entries()[index])
+  claim result.1 < result.0.size and is_part_of(result.0.entries, @entries(), index - result.1)
   claim never panics except ["deep recursion"]
   decreases @levels()
 
   (at, before) = @child_at(index)
   match @children {
-    :leaves(leaves) => leaves[at].entry(index - before.size)
-    :branches(branches) => branches[at].entry_at(index - before.size)
+    :leaves(leaves) => (leaves[at], index - before.size)
+    :branches(branches) => branches[at].leaf_at(index - before.size)
+  }
+}
+
+// Adds a segment's entries to a list, going down the tree once for each leaf that has any.
+internal fn Branch.collect_segment(self, segment: Segment, edit out: List<read Entry<K, V>>) {
+  from self
+  proved require segment.fits(@entries().size)
+  claim identical(out, old out + @entries()[segment.first..segment.end])
+  claim never panics except ["deep recursion"]
+  claim terminates
+
+  var index = segment.first
+  while index < segment.end {
+    invariant segment.first <= index <= segment.end
+    invariant identical(out, old out + @entries()[segment.first..index])
+    decreases segment.end - index
+
+    (leaf, first) = @leaf_at(index)
+    count = min(segment.end - index, leaf.size - first)
+    for position in first..first + count { out.push(leaf.entry(position)) }
+    index += count
   }
 }
 

@@ -142,9 +142,8 @@ fn Pool.members_from(
     skipped = min(to_skip, segment.size())
     to_skip -= skipped
     first = segment.first + skipped
-    for index in first..first + min(segment.end - first, limit - members.size) {
-      members.push(@tree.entry_at(index))
-    }
+    count = min(segment.end - first, limit - members.size)
+    @tree.collect_segment(Segment { first, end: first + count }, edit members)
   }
 
   members
@@ -173,7 +172,8 @@ fn Pool.segments(self) -> List<Segment> {
       segments.push(Segment { first, end: winner })
       first = winner + 1
       ticket += kept
-      origin += kept + @tree.entry_at(winner).weight
+      (leaf, position) = @tree.leaf_at(winner)
+      origin += kept + leaf.sums.weight(position)
     }
 
     segments.push(Segment { first, end: @tree.count_before_path(span.end.path) })

@@ -33,6 +33,11 @@ pub proof fn between_grows<T: Exact>(front: [T], middle: [T], back: [T], start: 
   )
 }
 
+// The list has these items from `start` on.
+pub spec fn is_part_of<T: Exact>(part: [T], all: [T], start: Int) -> Bool {
+  0 <= start <= all.size - part.size and identical(all[start..start + part.size], part)
+}
+
 // The parts, with one of them cut in two.
 pub spec fn with_part_split<T: Exact>(
   parts: [List<T>],
