@@ -17,7 +17,7 @@ import ./parts {
 import ./segments { Segment }
 import ./sums { Lane, Sums, lanes, max_items }
 import ./tallies { Tally, are_tallies }
-import ./tickets { has_tickets_from, holder, middle_has_tickets }
+import ./tickets { has_tickets_from, holder, middle_has_tickets, ticket_of_middle }
 
 pub type Branch<K: Owned, V: Owned> {
   pub readonly sums: Sums<lanes>,
@@ -154,7 +154,13 @@ fn Branch.tally_before(self, end: Size) -> Tally {
   claim never panics
 
   var total = Tally {}
-  for tally in @tallies[..end] { total = total.plus(tally) }
+  for at in 0..end {
+    invariant total.is_of(joined(@parts[..at]))
+
+    proof child_is_tallied(self, at)
+    total = total.plus(@tallies[at])
+  }
+
   total
 }
 
@@ -317,6 +323,7 @@ fn Branch.add_below<K: Ordered + Copy + Owned, V: Owned>(
     child_is_part(self, at)
     dividers.divided_with_entry(@parts, @keys, @serials, at, added)
     entry_adds_weight(@parts[at], added)
+    tallies_with_entry(self, at, added)
     prove every other in @parts[at] {
       other.serial < added.serial and (not is_last or other.key <= added.key)
     }
@@ -370,12 +377,19 @@ fn Branch.split_child<K: Ordered + Copy + Owned, V: Owned>(edit self, at: Lane, 
     dividers.divided_after_split(@parts, @keys, @serials, at, front, back, first)
     joined_around(@parts, at)
     joined_after_split(@parts, at, front, back)
+    tallies.tallies_after_split(@tallies, @parts, at, front, back, kept_tally)
     prove weight_of(@parts[at]) == weight_of(front) + weight_of(back)
   }
 
   @sums.divide(at, kept_weight)
   @tallies.insert(at + 1, @tallies[at].minus(kept_tally))
   @tallies[at] = kept_tally
+  prove identical(
+    @tallies,
+    before.tallies[..at]
+      + [kept_tally, before.tallies[at].minus(kept_tally)]
+      + before.tallies[at + 1..],
+  )
   @serials.insert(at, first.serial)
   @keys.insert(at, first.key)
   @parts = proof_only(with_part_split(@parts, at, front, back))
@@ -413,6 +427,7 @@ fn Branch.split_off<K: Ordered + Owned, V: Owned>(edit self, at: Lane) -> (Id<K>
     dividers.divided_after_cut(@parts, @keys, @serials, at)
     dividers.divider_has_sides(@parts, @keys, @serials, at - 1)
     joined_around(@parts[at..], 0)
+    tallies.tallies_after_cut(@tallies, @parts, at)
   }
 
   children: Children<K, V> = match edit @children {
@@ -495,6 +510,7 @@ fn Branch.remove_below<K: Ordered + Copy + Owned, V: Owned>(edit self, id: Id<K>
   spec index = index_of(@parts[at], id)
   proof child_is_part(self, at)
   proof children_have_items(self)
+  proof if index < @parts[at].size { tallies_without_entry(self, at, index) }
   removed = match edit @children {
     :leaves(leaves) => leaves[at].remove(try leaves[at].position_of(id))
     :branches(branches) => try branches[at].remove_below(id)
@@ -508,6 +524,7 @@ fn Branch.remove_below<K: Ordered + Copy + Owned, V: Owned>(edit self, id: Id<K>
   prove @has_valid_children()
   prove identical(@sizes(), before.sizes().with_item_at(at, @sizes()[at]))
     and @sizes()[at] <= before.sizes()[at]
+  prove are_balanced_but_for(@sizes(), at)
   proof children_have_items(self)
   if @child_size(at) < half and @size() > 1 {
     if @is_child_empty(at) { @remove_child(at) } else { @merge_around(at) }
@@ -550,6 +567,7 @@ fn Branch.remove_child<K: Ordered + Owned, V: Owned>(edit self, at: Lane) {
   claim never panics
 
   proof dividers.divided_after_merge(@parts, @keys, @serials, max(at - 1, 0))
+  proof tallies.tallies_without_part(@tallies, @parts, at)
   match edit @children {
     :leaves(leaves) => { _ = leaves.remove(at) }
     :branches(branches) => { _ = branches.remove(at) }
@@ -614,6 +632,7 @@ fn Branch.merge_with_next<K: Ordered + Copy + Owned, V: Owned>(edit self, at: La
     dividers.divided_after_merge(@parts, @keys, @serials, at)
     dividers.divider_has_sides(@parts, @keys, @serials, at)
     neighbors_fit(self, at)
+    tallies.tallies_after_merge(@tallies, @parts, at)
   }
 
   divider = remove_divider(edit @keys, edit @serials, at)
@@ -671,6 +690,7 @@ fn Branch.append<K: Ordered + Copy + Owned, V: Owned>(
     )
     subtotals_add_up(self, @parts.size)
     subtotals_add_up(next, next.parts.size)
+    tallies.tallies_after_append(@tallies, @parts, next.tallies, next.parts)
   }
 
   seam = @size()
@@ -736,6 +756,7 @@ internal fn Branch.set_weight<K: Ordered + Owned, V: Owned>(
   proof dividers.divided_with_change(@parts, @keys, @serials, at, position, changed)
   prove weight_of(part.with_item_at(position, changed)) == weight_of(part) + weight - previous
   @sums.add(at, weight - previous)
+  proof tallies_with_change(before, at, position, changed)
   @tallies[at].pickable += Int(weight > 0) - Int(previous > 0)
   @parts = proof_only(@parts.with_item_at(at, part.with_item_at(position, changed)))
   prove @has_valid_children() and @sizes() == before.sizes()
@@ -777,6 +798,7 @@ internal fn Branch.set_value<K: Ordered + Owned, V: Owned>(
   spec changed = Entry { ..part[position], value: old value }
   proof dividers.divided_with_change(@parts, @keys, @serials, at, position, changed)
   prove weight_of(part.with_item_at(position, changed)) == weight_of(part)
+  proof tallies_with_change(before, at, position, changed)
   @parts = proof_only(@parts.with_item_at(at, part.with_item_at(position, changed)))
   prove @has_valid_children() and @sizes() == before.sizes()
   previous

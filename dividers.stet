@@ -3,7 +3,7 @@
 // Divider d is the id `(keys[d], serials[d])`, and lies between parts d and d + 1.
 
 import ./edge { Edge, are_sorted, with_entry }
-import ./entry { Entry, Id, are_in_order, comes_before, index_of }
+import ./entry { Entry, Id, are_in_order, comes_after, comes_before, index_of }
 import ./parts { joined, joined_around, joined_with_part, with_part_split }
 
 pub spec fn are_before<K: Ordered, V>(entries: [Entry<K, V>], key: K, serial: Size) -> Bool {
@@ -152,6 +152,24 @@ pub proof fn id_is_in_part<K: Ordered, V>(
     } else {
       joined(parts).size
     }
+
+  if at > 0 { divider_has_sides(parts, keys, serials, at - 1) }
+  if at < keys.size { divider_has_sides(parts, keys, serials, at) }
+}
+
+// The other parts' entries are all on their own side of the id.
+pub proof fn id_is_beside_part<K: Ordered, V>(
+  parts: [List<Entry<K, V>>],
+  keys: [K],
+  serials: [Size],
+  id: Id<K>,
+  at: Int,
+) {
+  require are_divided(parts, keys, serials),
+    parts.size == keys.size + 1,
+    lead_to(keys, serials, id, at)
+  claim are_before(joined(parts[..at]), id.key, id.serial)
+  claim every entry in joined(parts[at + 1..]) { comes_after(entry, id.key, id.serial) }
 
   if at > 0 { divider_has_sides(parts, keys, serials, at - 1) }
   if at < keys.size { divider_has_sides(parts, keys, serials, at) }

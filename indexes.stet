@@ -11,7 +11,10 @@ internal fn Branch.count_before_path(self, path: i128) -> Size {
   decreases @levels()
 
   step = @paths_per_child()
+  proof paths_fit(@height)
+  proof path_is_in_child(self, path)
   at = Int(path / step)
+  proof if at < @size() { child_is_tallied(self, at) }
   if at >= @size() { return @tally_before(@size()).size }
   @tally_before(at).size + match @children {
     :leaves(leaves) => min(Int(path % step), leaves[at].size)
@@ -27,6 +30,8 @@ internal fn Branch.count_before_holder(self, ticket: Int) -> Size {
   decreases @levels()
 
   (at, offset) = @child_holding(ticket)
+  proof child_is_tallied(self, at)
+  proof ticket_of_middle(joined(@parts[..at]), @parts[at], joined(@parts[at + 1..]), offset)
   @tally_before(at).size + match @children {
     :leaves(leaves) => leaves[at].position_with(offset)
     :branches(branches) => branches[at].count_before_holder(offset)
@@ -46,11 +51,13 @@ fn Branch.child_at(self, index: Size) -> (Lane, Tally) {
   for at in 0..@size() - 1 {
     invariant before.is_of(joined(@parts[..at])) and before.size <= index
 
+    proof child_is_tallied(self, at)
     through = before.plus(@tallies[at])
     if index < through.size { return (at, before) }
     before = through
   }
 
+  proof child_is_tallied(self, @size() - 1)
   (@size() - 1, before)
 }
 
@@ -62,6 +69,8 @@ internal fn Branch.pickable_before(self, index: Size) -> Size {
   decreases @levels()
 
   (at, before) = @child_at(index)
+  proof child_is_tallied(self, at)
+  prove identical(@entries()[..index], joined(@parts[..at]) + @parts[at][..index - before.size])
   before.pickable + match @children {
     :leaves(leaves) => leaves[at].tally_before(index - before.size).pickable
     :branches(branches) => branches[at].pickable_before(index - before.size)
@@ -77,6 +86,7 @@ internal fn Branch.leaf_at(self, index: Size) -> (read Leaf<K, V>, Lane) {
   decreases @levels()
 
   (at, before) = @child_at(index)
+  proof child_is_tallied(self, at)
   match @children {
     :leaves(leaves) => (leaves[at], index - before.size)
     :branches(branches) => branches[at].leaf_at(index - before.size)
@@ -99,7 +109,13 @@ internal fn Branch.collect_segment(self, segment: Segment, edit out: List<read E
 
     (leaf, first) = @leaf_at(index)
     count = min(segment.end - index, leaf.size - first)
-    for position in first..first + count { out.push(leaf.entry(position)) }
+    for position in first..first + count {
+      invariant identical(out, old out + @entries()[segment.first..index + position - first])
+
+      prove identical(leaf.entries[position], @entries()[index + position - first])
+      out.push(leaf.entry(position))
+    }
+
     index += count
   }
 }
@@ -117,5 +133,7 @@ pub fn Branch.segment_of<K: Ordered + Owned, V: Owned>(self, id: Id<K>) -> Segme
     :branches(branches) => branches[at].segment_of(id)
   }
 
+  proof child_is_tallied(self, at)
+  proof if @is_valid() { dividers.id_is_beside_part(@parts, @keys, @serials, id, at) }
   in_child.moved_by(@tally_before(at).size)
 }

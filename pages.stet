@@ -11,7 +11,17 @@ pub fn Pool.size(self) -> Size {
   claim never panics except ["deep recursion"]
   claim terminates
 
-  @segments().sum(segment => segment.size())
+  proof contents_fit(self)
+  segments = @segments()
+  var size = 0
+  for n, segment in segments {
+    invariant size == entries_in(segments[..n], @tree.entries()).size
+
+    proof one_more_segment(segments, n, @tree.entries())
+    size += segment.size()
+  }
+
+  size
 }
 
 // Counts the pool's entries that have a weight above zero.
@@ -20,8 +30,21 @@ pub fn Pool.pickable_count(self) -> Size {
   claim never panics except ["deep recursion"]
   claim terminates
 
-  @segments()
-    .sum(segment => @tree.pickable_before(segment.end) - @tree.pickable_before(segment.first))
+  proof contents_fit(self)
+  segments = @segments()
+  var count = 0
+  for n, segment in segments {
+    invariant count == pickable_in(entries_in(segments[..n], @tree.entries()))
+
+    proof one_more_segment(segments, n, @tree.entries())
+    prove identical(
+      @tree.entries()[..segment.end],
+      @tree.entries()[..segment.first] + @tree.entries()[segment.first..segment.end],
+    )
+    count += @tree.pickable_before(segment.end) - @tree.pickable_before(segment.first)
+  }
+
+  count
 }
 
 // Returns the entry at a position, counting from 0, or none if that's past the end.
@@ -46,6 +69,11 @@ pub fn Pool.position_of<K: Ordered + Owned, V: Owned>(self, id: Id<K>) -> Size? 
   claim terminates
 
   own = @positions_of(@segments(), id)
+  proof if @is_in_order() { contents_are_in_order(self) }
+  prove if @is_in_order() {
+    every at, entry in @contents() { has_id(entry, id) == (own.first <= at < own.end) }
+  }
+
   if own.size() > 0 { own.first } else { none }
 }
 
@@ -78,7 +106,9 @@ pub fn Pool.page_after<K: Ordered + Owned + Copy, V: Owned + Copy>(
   claim terminates
 
   segments = @segments()
-  @members_from(segments, @positions_of(segments, id).end, limit).map(entry => copy entry)
+  own = @positions_of(segments, id)
+  proof if @is_in_order() { id_has_sides(id, @contents(), own) }
+  @members_from(segments, own.end, limit).map(entry => copy entry)
 }
 
 // Returns copies of the last `limit` entries that come before an id, in order. The id only marks a
@@ -99,9 +129,10 @@ pub fn Pool.page_before<K: Ordered + Owned + Copy, V: Owned + Copy>(
   claim terminates
 
   segments = @segments()
-  end = @positions_of(segments, id).first
-  count = min(limit, end)
-  @members_from(segments, end - count, count).map(entry => copy entry)
+  own = @positions_of(segments, id)
+  proof if @is_in_order() { id_has_sides(id, @contents(), own) }
+  count = min(limit, own.first)
+  @members_from(segments, own.first - count, count).map(entry => copy entry)
 }
 
 // Returns the position of the pool's entry with this id, or the gap where it would be.
@@ -115,9 +146,29 @@ fn Pool.positions_of<K: Ordered + Owned, V: Owned>(
   claim never panics except ["deep recursion"]
   claim terminates
 
+  proof contents_fit(self)
+  proof if @is_in_order() { contents_are_in_order(self) }
   in_tree = @tree.segment_of(id)
   var first = 0, end = 0
-  for segment in segments {
+  for n, segment in segments {
+    invariant 0 <= first <= end <= entries_in(segments[..n], @tree.entries()).size <= Size.largest()
+    invariant if @is_in_order() {
+      Segment { first, end }.is_of(id, entries_in(segments[..n], @tree.entries()))
+    }
+
+    proof one_more_segment(segments, n, @tree.entries())
+    proof if @is_in_order() {
+      id_in_more_entries(
+        id,
+        @tree.entries(),
+        in_tree,
+        entries_in(segments[..n], @tree.entries()),
+        Segment { first, end },
+        segment,
+        @contents(),
+      )
+    }
+
     first += segment.count_before(in_tree.first)
     end += segment.count_before(in_tree.end)
   }
@@ -138,7 +189,14 @@ fn Pool.members_from(
   claim terminates
 
   var members = List<read Entry<K, V>>(), to_skip = position
-  for segment in segments {
+  for n, segment in segments {
+    invariant to_skip == max(position - entries_in(segments[..n], @tree.entries()).size, 0)
+    invariant identical(
+      members,
+      between(entries_in(segments[..n], @tree.entries()), position, position + limit),
+    )
+
+    proof one_more_segment(segments, n, @tree.entries())
     skipped = min(to_skip, segment.size())
     to_skip -= skipped
     first = segment.first + skipped
@@ -161,14 +219,27 @@ fn Pool.segments(self) -> List<Segment> {
   claim terminates
 
   var segments = List<Segment>(), ticket = 0
-  for span in @spans {
+  for n, span in @spans {
+    invariant @is_covered_up_to(segments, end_before(@spans, @tree, n), ticket)
+
+    proof span_is_placed(@spans, @tree, @subset, n)
+    proof gap_is_empty(@spans, @tree, @subset, n)
     var first = @tree.count_before_path(span.start.path), origin = span.start.ticket
     loop {
+      invariant span.first(@tree) <= first <= span.last(@tree) and origin == @subset.origin(first)
+      invariant @is_covered_up_to(segments, first, ticket)
+      decreases span.last(@tree) - first
+
       // A ticket that's in a span but not in the pool is a removed winner's.
       kept = @kept_in_a_row(ticket, origin)
-      if kept >= span.end.ticket - origin { break }
+      if kept >= span.end.ticket - origin {
+        proof kept_entries_are_in(self, n, first, kept, span.last(@tree))
+        break
+      }
 
+      proof gap_is_a_winner(self, n, first, kept)
       winner = @tree.count_before_holder(origin + kept)
+      proof segment_is_next(self, segments, first, winner, ticket)
       segments.push(Segment { first, end: winner })
       first = winner + 1
       ticket += kept
@@ -176,16 +247,23 @@ fn Pool.segments(self) -> List<Segment> {
       origin += kept + leaf.sums.weight(position)
     }
 
+    proof segment_is_next(self, segments, first, span.last(@tree), ticket)
     segments.push(Segment { first, end: @tree.count_before_path(span.end.path) })
     ticket += span.end.ticket - origin
   }
 
+  proof gap_is_empty(@spans, @tree, @subset, @spans.size)
   segments
 }
 
 // Counts how many of the collection's tickets in a row, from `origin` on, are the pool's tickets
 // from `ticket` on.
 fn Pool.kept_in_a_row(self, ticket: Weight, origin: Int) -> Weight {
+  claim @keeps(ticket, origin, result)
+  claim never panics except ["deep recursion"]
+  claim terminates
+
+  proof @subset.has_a_ticket_per_weight(@subset.all.size)
   if ticket >= @total_weight or @origin_of(ticket) != origin { return 0 }
   min(@runs.rest_of_run(ticket), @total_weight - ticket)
 }

@@ -5,7 +5,7 @@
 // the paths say where that row begins and ends. A pool only keeps that much. Each draw then follows
 // the tree's own subtotals to one of those subtrees, and down it.
 
-part draws, pages, proofs/pool
+part draws, pages, proofs/pool, proofs/pages
 
 import random { Rng }
 import ./branch {
@@ -20,12 +20,12 @@ import ./leaf { Leaf, weights_add_up }
 import ./parts { between }
 import ./range { Range }
 import ./runs { Runs, fewest_runs, has_run, runs_are_shallow, without_run }
-import ./segments { Segment, entries_in }
+import ./segments { Segment, entries_in, id_has_sides, id_in_more_entries, one_more_segment }
 import ./subset { Subset }
 import ./sums { Lane }
 import ./tickets {
   draws_are_eligible, draws_with_replacement, draws_without_replacement, has_this_ticket, holder,
-  is_same_ticket, rng_with_replacement, rng_without_replacement,
+  is_same_ticket, rng_with_replacement, rng_without_replacement, tickets_are_in_a_row,
 }
 
 pub type Pool<K: Owned, V: Owned> {

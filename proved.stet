@@ -71,6 +71,8 @@ fn call_all<K: Key + Ordered + Copy + Owned, V: Owned + Copy>(
   }
 
   _ = pool.entries()
+  _ = (pool.size(), pool.pickable_count(), pool.entry_at(0), pool.position_of(id))
+  _ = (pool.page(0, 1), pool.page_after(id, 1), pool.page_before(id, 1))
   _ = collection.pick_with_replacement(ranges, collection.size(), edit rng)
   _ = collection.pick_without_replacement(ranges, collection.size(), edit rng)
   _ = collection.remove(id)

@@ -135,9 +135,16 @@ internal fn Runs.rest_of_run(self, ticket: Int) -> Weight {
   claim never panics except ["deep recursion"]
   decreases @height()
 
+  proof piece_is_part(self, 0)
   at = @sums.holder(ticket)
   offset = ticket - @sums.start(at)
-  if @parts.is_empty() { @sums.weight(at) - offset } else { @parts[at].rest_of_run(offset) }
+  proof piece_is_part(self, at)
+  count = if @parts.is_empty() { @sums.weight(at) - offset } else { @parts[at].rest_of_run(offset) }
+  proof if has_run(@tickets(), ticket, count + 1) {
+    run_is_in_piece(@pieces, at, offset, count + 1)
+  }
+
+  count
 }
 
 // Leaves out `count` tickets from `first` on.

@@ -1,6 +1,6 @@
 // Entries that are next to each other in a list, given by their indexes.
 
-import ./entry { Entry, Id, comes_after, comes_before }
+import ./entry { Entry, Id, are_in_order, comes_after, comes_before }
 import ./parts { between }
 
 // The entries from `first` up to but not including `end`.
@@ -28,4 +28,81 @@ pub spec fn Segment.is_of<K: Ordered, V>(self, id: Id<K>, entries: [Entry<K, V>]
 
 pub fn Segment.moved_by(self, count: Size) -> Segment {
   Segment { first: @first + count, end: @end + count }
+}
+
+pub proof fn one_more_segment<K, V>(segments: [Segment], n: Int, all: [Entry<K, V>]) {
+  spec done = entries_in(segments[..n], all)
+  spec own = all[segments[n].first..segments[n].end]
+
+  require 0 <= n < segments.size, segments[n].fits(all.size)
+
+  claim identical(entries_in(segments[..n + 1], all), done + own)
+  claim (done + own).is_prefix_of(entries_in(segments, all))
+}
+
+// Where an id lies in some of a list's entries, once a later segment of the list is added to them.
+pub proof fn id_in_more_entries<K: Ordered, V>(
+  id: Id<K>,
+  all: [Entry<K, V>],
+  in_all: Segment,
+  done: [Entry<K, V>],
+  in_done: Segment,
+  next: Segment,
+  longer: [Entry<K, V>],
+) {
+  spec more = done + all[next.first..next.end]
+  spec first = in_done.first + next.count_before(in_all.first)
+  spec end = in_done.end + next.count_before(in_all.end)
+
+  require in_all.is_of(id, all), in_done.is_of(id, done), next.fits(all.size)
+  require more.is_prefix_of(longer), are_in_order(longer), longer.size <= Size.largest()
+
+  claim first <= end <= more.size and Segment { first, end }.is_of(id, more)
+
+  if next.first < next.end {
+    prove identical(longer[done.size], all[next.first])
+    prove every at, entry in done {
+      identical(longer[at], entry)
+        and comes_before(entry, all[next.first].key, all[next.first].serial)
+    }
+
+    prove in_all.first <= next.first or in_done.first == done.size by {
+      if done.size > 0 {
+        prove comes_before(done[done.size - 1], all[next.first].key, all[next.first].serial)
+      }
+    }
+
+    prove in_all.end <= next.first or in_done.end == done.size by {
+      if done.size > 0 {
+        prove comes_before(done[done.size - 1], all[next.first].key, all[next.first].serial)
+      }
+    }
+  }
+}
+
+pub proof fn id_has_sides<K: Ordered, V>(id: Id<K>, entries: [Entry<K, V>], own: Segment) {
+  require own.is_of(id, entries)
+  claim identical(
+    entries.filter(entry => comes_before(entry, id.key, id.serial)),
+    entries[..own.first],
+  )
+  claim identical(
+    entries.filter(entry => comes_after(entry, id.key, id.serial)),
+    entries[own.end..],
+  )
+
+  filter_all(entries[..own.first], entry => comes_before(entry, id.key, id.serial))
+  filter_none(entries[own.first..], entry => comes_before(entry, id.key, id.serial))
+  filter_join(
+    entries[..own.first],
+    entries[own.first..],
+    entry => comes_before(entry, id.key, id.serial),
+  )
+  filter_none(entries[..own.end], entry => comes_after(entry, id.key, id.serial))
+  filter_all(entries[own.end..], entry => comes_after(entry, id.key, id.serial))
+  filter_join(
+    entries[..own.end],
+    entries[own.end..],
+    entry => comes_after(entry, id.key, id.serial),
+  )
 }

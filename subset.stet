@@ -1,6 +1,7 @@
 // Some of a list's entries and their tickets, as a pool stands for them. Nothing here is compiled.
 
-import ./entry { Entry, weight_of }
+import ./entry { Entry, are_in_order, comes_before, weight_of }
+import ./parts { between }
 import ./runs { without_run }
 import ./tickets { holder, is_same_ticket, offset_in, tickets_are_in_a_row }
 
@@ -79,10 +80,23 @@ pub proof fn Subset.has_none_between(self, low: Int, high: Int) {
 pub proof fn Subset.has_all_between(self, low: Int, high: Int) {
   require 0 <= low <= high, every at in low..high { @has(at) }
   claim @entries(high).size == @entries(low).size + high - low
+  claim identical(@entries(high), @entries(low) + between(@all, low, high))
   claim @tickets(high) == @tickets(low) + range_list(@origin(low), @origin(high))
   decreases high
 
   if low < high { @has_all_between(low, high - 1) }
+}
+
+pub proof fn Subset.keeps_order<K: Ordered, V>(self, end: Int) {
+  require are_in_order(@all), 0 <= end <= @all.size
+  claim are_in_order(@entries(end))
+  claim every entry in @entries(end) {
+    every at in end..@all.size { comes_before(entry, @all[at].key, @all[at].serial) }
+  }
+
+  decreases end
+
+  if end > 0 { @keeps_order(end - 1) }
 }
 
 // Where one of its entries lies in it.

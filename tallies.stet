@@ -4,7 +4,8 @@
 // just one in each branch. A count pays for that, by adding up the children that it passes.
 
 import ./entry { Entry, Weight, pickable_in }
-import ./parts { joined }
+import ./dividers { with_parts_merged }
+import ./parts { joined, joined_after_split, joined_around, joined_with_part, with_part_split }
 
 pub data Tally { size: Size = 0, pickable: Size = 0 }
 
@@ -30,4 +31,88 @@ pub spec fn are_tallies<K, V>(tallies: [Tally], parts: [List<Entry<K, V>>]) -> B
   tallies.size == parts.size
     and joined(parts).size <= Size.largest()
     and every at, part in parts { tallies[at].is_of(part) }
+}
+
+pub proof fn tally_is_right<K, V>(tallies: [Tally], parts: [List<Entry<K, V>>], at: Int) {
+  require are_tallies(tallies, parts), 0 <= at < parts.size
+  claim at < tallies.size and tallies[at].is_of(parts[at])
+  claim parts[at].size <= joined(parts).size <= Size.largest()
+
+  joined_around(parts, at)
+}
+
+pub proof fn tallies_after_change<K, V>(
+  tallies: [Tally],
+  parts: [List<Entry<K, V>>],
+  at: Int,
+  tally: Tally,
+  part: [Entry<K, V>],
+) {
+  require are_tallies(tallies, parts), tallies.size == parts.size, 0 <= at < parts.size
+  require tally.is_of(part), joined(parts).size - parts[at].size + part.size <= Size.largest()
+  claim are_tallies(tallies.with_item_at(at, tally), parts.with_item_at(at, part))
+
+  joined_around(parts, at)
+  joined_with_part(parts, at, part)
+}
+
+pub proof fn tallies_after_split<K, V>(
+  tallies: [Tally],
+  parts: [List<Entry<K, V>>],
+  at: Int,
+  first: [Entry<K, V>],
+  second: [Entry<K, V>],
+  kept: Tally,
+) {
+  require are_tallies(tallies, parts), tallies.size == parts.size, 0 <= at < parts.size
+  require identical(parts[at], first + second), kept.is_of(first)
+  claim kept.size <= tallies[at].size and kept.pickable <= tallies[at].pickable
+  claim are_tallies(
+    tallies[..at] + [kept, tallies[at].minus(kept)] + tallies[at + 1..],
+    with_part_split(parts, at, first, second),
+  )
+
+  joined_around(parts, at)
+  joined_after_split(parts, at, first, second)
+}
+
+pub proof fn tallies_after_merge<K, V>(tallies: [Tally], parts: [List<Entry<K, V>>], at: Int) {
+  require are_tallies(tallies, parts), tallies.size == parts.size, 0 <= at < parts.size - 1
+  claim tallies[at].size + tallies[at + 1].size <= Size.largest()
+  claim tallies[at].pickable + tallies[at + 1].pickable <= Size.largest()
+  claim parts[at].size + parts[at + 1].size <= Size.largest()
+  claim are_tallies(
+    tallies.without(at + 1).with_item_at(at, tallies[at].plus(tallies[at + 1])),
+    with_parts_merged(parts, at),
+  )
+
+  joined_around(parts, at)
+  joined_around(parts, at + 1)
+  prove identical(joined(with_parts_merged(parts, at)), joined(parts))
+}
+
+pub proof fn tallies_without_part<K, V>(tallies: [Tally], parts: [List<Entry<K, V>>], at: Int) {
+  require are_tallies(tallies, parts), tallies.size == parts.size, 0 <= at < parts.size
+  claim are_tallies(tallies.without(at), parts.without(at))
+
+  joined_around(parts, at)
+  prove identical(parts.without(at), parts[..at] + parts[at + 1..])
+}
+
+pub proof fn tallies_after_cut<K, V>(tallies: [Tally], parts: [List<Entry<K, V>>], at: Int) {
+  require are_tallies(tallies, parts), tallies.size == parts.size, 0 <= at <= parts.size
+  claim are_tallies(tallies[..at], parts[..at]) and are_tallies(tallies[at..], parts[at..])
+
+  prove identical(joined(parts), joined(parts[..at]) + joined(parts[at..]))
+}
+
+pub proof fn tallies_after_append<K, V>(
+  tallies: [Tally],
+  parts: [List<Entry<K, V>>],
+  more_tallies: [Tally],
+  more_parts: [List<Entry<K, V>>],
+) {
+  require are_tallies(tallies, parts), are_tallies(more_tallies, more_parts)
+  require joined(parts).size + joined(more_parts).size <= Size.largest()
+  claim are_tallies(tallies + more_tallies, parts + more_parts)
 }

@@ -27,6 +27,102 @@ proof fn child_is_part<K: Owned, V: Owned>(branch: Branch<K, V>, at: Int) {
   branch.sums.total_fits()
 }
 
+// The same, for its tally.
+proof fn child_is_tallied<K: Owned, V: Owned>(branch: Branch<K, V>, at: Int) {
+  spec front = joined(branch.parts[..at])
+
+  require 0 <= at < branch.parts.size
+
+  claim identical(branch.entries(), front + branch.parts[at] + joined(branch.parts[at + 1..]))
+  claim identical(joined(branch.parts[..at + 1]), front + branch.parts[at])
+  claim branch.tallies[at].is_of(branch.parts[at]) and branch.entries().size <= Size.largest()
+
+  joined_around(branch.parts, at)
+  tallies.tally_is_right(branch.tallies, branch.parts, at)
+}
+
+proof fn tallies_with_entry<K: Ordered + Owned, V: Owned>(
+  branch: Branch<K, V>,
+  at: Int,
+  entry: Entry<K, V>,
+) {
+  spec part = with_entry(branch.parts[at], entry)
+
+  require 0 <= at < branch.parts.size, branch.entries().size < Size.largest()
+
+  claim branch.tallies[at].pickable <= branch.tallies[at].size < Size.largest()
+  claim branch.parts[at].size < Size.largest()
+  claim are_tallies(
+    branch.tallies.with_item_at(at, branch.tallies[at].plus(Tally.single(entry.weight))),
+    branch.parts.with_item_at(at, part),
+  )
+
+  tallies.tally_is_right(branch.tallies, branch.parts, at)
+  spec tally = branch.tallies[at].plus(Tally.single(entry.weight))
+  tallies.tallies_after_change(branch.tallies, branch.parts, at, tally, part)
+}
+
+proof fn tallies_without_entry<K: Owned, V: Owned>(branch: Branch<K, V>, at: Int, index: Int) {
+  spec part = branch.parts[at].without(index)
+  spec single = Tally.single(branch.parts[at][index].weight)
+
+  require 0 <= at < branch.parts.size, 0 <= index < branch.parts[at].size
+
+  claim single.size <= branch.tallies[at].size and single.pickable <= branch.tallies[at].pickable
+  claim are_tallies(
+    branch.tallies.with_item_at(at, branch.tallies[at].minus(single)),
+    branch.parts.with_item_at(at, part),
+  )
+
+  tallies.tally_is_right(branch.tallies, branch.parts, at)
+  prove pickable_in(part) == pickable_in(branch.parts[at]) - single.pickable
+  tallies.tallies_after_change(
+    branch.tallies,
+    branch.parts,
+    at,
+    branch.tallies[at].minus(single),
+    part,
+  )
+}
+
+proof fn tallies_with_change<K: Owned, V: Owned>(
+  branch: Branch<K, V>,
+  at: Int,
+  index: Int,
+  entry: Entry<K, V>,
+) {
+  spec part = branch.parts[at].with_item_at(index, entry)
+  spec pickable =
+    branch.tallies[at].pickable + Int(entry.weight > 0) - Int(branch.parts[at][index].weight > 0)
+
+  require 0 <= at < branch.parts.size, 0 <= index < branch.parts[at].size
+
+  claim 0 <= pickable <= Size.largest()
+  claim are_tallies(
+    branch.tallies.with_item_at(at, Tally { ..branch.tallies[at], pickable }),
+    branch.parts.with_item_at(at, part),
+  )
+  claim if pickable == branch.tallies[at].pickable {
+    are_tallies(branch.tallies, branch.parts.with_item_at(at, part))
+  }
+
+  tallies.tally_is_right(branch.tallies, branch.parts, at)
+  prove pickable == pickable_in(part)
+  tallies.tallies_after_change(
+    branch.tallies,
+    branch.parts,
+    at,
+    Tally { ..branch.tallies[at], pickable },
+    part,
+  )
+  prove if pickable == branch.tallies[at].pickable {
+    identical(
+      branch.tallies.with_item_at(at, Tally { ..branch.tallies[at], pickable }),
+      branch.tallies,
+    )
+  }
+}
+
 proof fn neighbors_fit<K: Owned, V: Owned>(branch: Branch<K, V>, at: Int) {
   require 0 <= at < branch.parts.size - 1
   claim weight_of(branch.parts[at] + branch.parts[at + 1]) <= Int.max_value()
@@ -121,7 +217,8 @@ proof fn pairs_are_large<K: Ordered + Owned, V: Owned>(branch: Branch<K, V>, pai
 }
 
 pub proof fn Branch.total_fits(self) {
-  claim weight_of(@entries()) <= Int.max_value()
+  claim weight_of(@entries()) <= Int.max_value() and @entries().size <= Size.largest()
 
   child_is_part(self, 0)
+  child_is_tallied(self, 0)
 }

@@ -1,0 +1,119 @@
+// The lemmas for pages.stet.
+
+part of pool
+
+// The segments have the pool's entries that come before an index, and `ticket` is the next ticket.
+spec fn Pool.is_covered_up_to(self, segments: [Segment], index: Int, ticket: Int) -> Bool {
+  identical(entries_in(segments, @tree.entries()), @subset.entries(index))
+    and ticket == @subset.tickets(index).size
+    and every segment in segments { segment.fits(@tree.entries().size) }
+}
+
+// Just `count` of its tickets from `ticket` on are the collection's from `origin` on.
+spec fn Pool.keeps(self, ticket: Int, origin: Int, count: Int) -> Bool {
+  (every k in ticket..ticket + count { @is_origin(origin + k - ticket, k) })
+    and not @is_origin(origin + count, ticket + count)
+}
+
+// The pool has a span's entries from `first` up to `end` if it has all of their tickets.
+proof fn kept_entries_are_in<K: Owned, V: Owned>(
+  pool: Pool<K, V>,
+  n: Int,
+  first: Int,
+  kept: Int,
+  end: Int,
+) {
+  spec subset = pool.subset
+
+  require 0 <= n < pool.spans.size
+  require pool.spans[n].first(pool.tree) <= first <= end <= pool.spans[n].last(pool.tree)
+  require pool.keeps(subset.tickets(first).size, subset.origin(first), kept)
+  require subset.origin(end) <= subset.origin(first) + kept
+
+  claim every at in first..end { subset.has(at) }
+  claim subset.tickets(end).size
+    == subset.tickets(first).size + subset.origin(end) - subset.origin(first)
+
+  decreases end - first
+
+  if first < end {
+    subset.origins_never_fall(first, end - 1)
+    member_has_next_ticket(pool, n, end - 1)
+    kept_entries_are_in(pool, n, first, kept, end - 1)
+    subset.has_a_ticket_per_weight(end - 1)
+    subset.has_a_ticket_per_weight(subset.all.size)
+  }
+}
+
+// The first ticket that's missing from a span is a removed winner's first.
+proof fn gap_is_a_winner<K: Owned, V: Owned>(pool: Pool<K, V>, n: Int, first: Int, kept: Int) {
+  spec subset = pool.subset
+  spec last = pool.spans[n].last(pool.tree)
+  spec missing = subset.origin(first) + kept
+  spec winner = holder(subset.all, missing)
+
+  require 0 <= n < pool.spans.size, pool.spans[n].first(pool.tree) <= first <= last, kept >= 0
+  require pool.keeps(subset.tickets(first).size, subset.origin(first), kept)
+  require missing < subset.origin(last)
+
+  claim 0 <= missing < weight_of(subset.all) and first <= winner < last
+  claim not subset.has(winner) and every at in first..winner { subset.has(at) }
+  claim subset.origin(winner) == missing
+  claim subset.origin(winner + 1) == missing + subset.all[winner].weight <= Int.max_value()
+  claim identical(subset.entries(winner + 1), subset.entries(winner))
+  claim subset.tickets(winner + 1).size == subset.tickets(winner).size
+
+  subset.origins_never_fall(first, last)
+  tickets_are_in_a_row(subset.all, winner, missing)
+  subset.origin_of_next(winner)
+  prove subset.origin(winner) <= missing < subset.origin(winner + 1)
+  if winner < first { subset.origins_never_fall(winner + 1, first) }
+  if winner >= last { subset.origins_never_fall(last, winner) }
+  subset.origins_never_fall(first, winner)
+  kept_entries_are_in(pool, n, first, kept, winner)
+  if subset.has(winner) {
+    subset.has_entry_at(winner)
+    prove pool.is_origin(missing, subset.tickets(first).size + kept)
+  }
+
+  member_has_next_ticket(pool, n, winner)
+  subset.has_a_ticket_per_weight(winner)
+  subset.has_a_ticket_per_weight(subset.all.size)
+}
+
+proof fn segment_is_next<K: Owned, V: Owned>(
+  pool: Pool<K, V>,
+  segments: [Segment],
+  first: Size,
+  end: Int,
+  ticket: Int,
+) {
+  spec subset = pool.subset
+  spec next_ticket = ticket + subset.origin(end) - subset.origin(first)
+
+  require first <= end <= subset.all.size, every at in first..end { subset.has(at) }
+  require pool.is_covered_up_to(segments, first, ticket)
+
+  claim end <= Size.largest() and ticket <= next_ticket <= Int.max_value()
+  claim pool.is_covered_up_to(segments + [Segment { first, end }], end, next_ticket)
+
+  pool.tree.total_fits()
+  subset.origins_never_fall(first, end)
+  subset.has_all_between(first, end)
+  subset.has_a_ticket_per_weight(end)
+}
+
+proof fn contents_fit<K: Owned, V: Owned>(pool: Pool<K, V>) {
+  claim pool.contents().size <= pool.tree.entries().size <= Size.largest()
+
+  pool.tree.total_fits()
+  pool.subset.has_a_ticket_per_weight(pool.subset.all.size)
+}
+
+proof fn contents_are_in_order<K: Ordered + Owned, V: Owned>(pool: Pool<K, V>) {
+  require pool.is_in_order()
+  claim are_in_order(pool.contents())
+
+  entries_are_in_order(pool.tree)
+  pool.subset.keeps_order(pool.subset.all.size)
+}
