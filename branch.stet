@@ -526,8 +526,22 @@ fn Branch.remove_below<K: Ordered + Copy + Owned, V: Owned>(edit self, id: Id<K>
     and @sizes()[at] <= before.sizes()[at]
   prove are_balanced_but_for(@sizes(), at)
   proof children_have_items(self)
-  if @child_size(at) < half and @size() > 1 {
-    if @is_child_empty(at) { @remove_child(at) } else { @merge_around(at) }
+  if @child_size(at) >= half or @size() == 1 {
+    // Without this step and the next, the claims take a much longer search.
+    prove are_balanced(@sizes()) and has_no_gaps(@parts)
+    return removed
+  }
+
+  if @is_child_empty(at) {
+    @remove_child(at)
+
+    // Its neighbors didn't fit with it, and so don't fit with each other.
+    proof {
+      prove identical(@sizes(), before.sizes().without(at))
+      prove are_balanced(@sizes()) and has_no_gaps(@parts)
+    }
+  } else {
+    @merge_around(at)
   }
 
   removed

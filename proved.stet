@@ -1,7 +1,7 @@
 // This file is only here for its proofs, and the package's users can't import it.
 
 import random { Rng }
-import ./entry { has_id }
+import ./entry { are_distinct, are_in_order, comes_after, comes_before, has_id }
 import ./rangepicks { Collection, Entry, Id, Range, Weight }
 
 // The other claims say "inside a range" by calling `has`, so this pins down what that means.
@@ -23,6 +23,132 @@ pub proof fn ranges_mean_what_they_say<K: Key + Ordered + Copy>(low: K, high: K,
 // The code and the claims both call `has_id`, so this ties it to the id that a caller sees.
 pub proof fn an_id_names_its_entry<K: Equal + Copy, V>(entry: Entry<K, V>, id: Id<K>) {
   claim has_id(entry, id) == (entry.id() == id)
+}
+
+// Reads a page from each version of a collection in turn, and returns the entries that it met, or
+// none if it hasn't reached the end. The versions can differ in any way at all.
+fn read_forward<K: Key + Ordered + Copy + Owned, V: Owned + Copy>(
+  versions: [Collection<K, V>],
+  ranges: [Range<K>],
+  limit: Int,
+  id: Id<K>,
+) -> List<Entry<K, V>>? {
+  require limit > 0
+  claim if result is some(met) { are_distinct(met) and misses_none(met, versions, ranges, id) }
+
+  spec stays = is_always_in(versions, ranges, id)
+  var met = List<Entry<K, V>>()
+  for version in versions {
+    invariant are_in_order(met)
+    invariant if stays and met.last() is some(last) {
+      is_among(met, id) or comes_before(last, id.key, id.serial)
+    }
+
+    pool = version.within(ranges)
+    prove are_in_order(pool.contents())
+    prove if stays { is_among(pool.contents(), id) }
+    page = if met.last() is some(last) {
+      pool.page_after(last.id(), limit)
+    } else {
+      pool.page(0, limit)
+    }
+
+    spec rest = if met.last() is some(last) {
+      pool.contents().filter(entry => comes_after(entry, last.key, last.serial))
+    } else {
+      pool.contents()
+    }
+
+    prove are_in_order(rest) and page.is_prefix_of(rest) and (page.size > 0 or rest.size == 0)
+    prove if stays { is_among(met, id) or is_among(rest, id) }
+    prove if met.last() is some(last) {
+      every entry in page { comes_after(entry, last.key, last.serial) }
+    }
+
+    if page.is_empty() { return met }
+    prove if is_among(rest, id) {
+      is_among(page, id) or comes_before(page[page.size - 1], id.key, id.serial)
+    }
+
+    met = met + page
+  }
+
+  none
+}
+
+// The same, from the other end.
+fn read_backward<K: Key + Ordered + Copy + Owned, V: Owned + Copy>(
+  versions: [Collection<K, V>],
+  ranges: [Range<K>],
+  limit: Int,
+  id: Id<K>,
+) -> List<Entry<K, V>>? {
+  require limit > 0
+  claim if result is some(met) { are_distinct(met) and misses_none(met, versions, ranges, id) }
+
+  spec stays = is_always_in(versions, ranges, id)
+  var met = List<Entry<K, V>>()
+  for version in versions {
+    invariant are_in_order(met)
+    invariant if stays and met.first() is some(first) {
+      is_among(met, id) or comes_after(first, id.key, id.serial)
+    }
+
+    pool = version.within(ranges)
+    prove are_in_order(pool.contents())
+    prove if stays { is_among(pool.contents(), id) }
+    page = if met.first() is some(first) {
+      pool.page_before(first.id(), limit)
+    } else {
+      pool.page(max(pool.size() - limit, 0), limit)
+    }
+
+    spec rest = if met.first() is some(first) {
+      pool.contents().filter(entry => comes_before(entry, first.key, first.serial))
+    } else {
+      pool.contents()
+    }
+
+    prove are_in_order(rest)
+      and page.size <= rest.size
+      and identical(page, rest[rest.size - page.size..])
+      and (page.size > 0 or rest.size == 0)
+    prove if stays { is_among(met, id) or is_among(rest, id) }
+    prove if met.first() is some(first) {
+      every entry in page { comes_before(entry, first.key, first.serial) }
+    }
+
+    if page.is_empty() { return met }
+    prove if is_among(rest, id) {
+      is_among(page, id) or comes_after(page[0], id.key, id.serial)
+    }
+
+    met = page + met
+  }
+
+  none
+}
+
+// The reader met the entry with this id, if that was in its ranges throughout.
+spec fn misses_none<K: Key + Ordered + Copy + Owned, V: Owned>(
+  met: [Entry<K, V>],
+  versions: [Collection<K, V>],
+  ranges: [Range<K>],
+  id: Id<K>,
+) -> Bool {
+  not is_always_in(versions, ranges, id) or is_among(met, id)
+}
+
+spec fn is_always_in<K: Key + Ordered + Copy + Owned, V: Owned>(
+  versions: [Collection<K, V>],
+  ranges: [Range<K>],
+  id: Id<K>,
+) -> Bool {
+  ranges.any(range => range.has(id.key)) and every version in versions { version.has(id) }
+}
+
+spec fn is_among<K: Equal, V>(entries: [Entry<K, V>], id: Id<K>) -> Bool {
+  any entry in entries { has_id(entry, id) }
 }
 
 // A generic function is proved for the types that it's called with, which these functions choose.
@@ -75,5 +201,7 @@ fn call_all<K: Key + Ordered + Copy + Owned, V: Owned + Copy>(
   _ = (pool.page(0, 1), pool.page_after(id, 1), pool.page_before(id, 1))
   _ = collection.pick_with_replacement(ranges, collection.size(), edit rng)
   _ = collection.pick_without_replacement(ranges, collection.size(), edit rng)
+  _ = read_forward([collection], ranges, 1, id)
+  _ = read_backward([collection], ranges, 1, id)
   _ = collection.remove(id)
 }
