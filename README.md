@@ -1,5 +1,5 @@
 # rangepicks
-An editable ordered collection that draws weighted random entries from any union of key ranges, without visiting the entries in between. Use it for five random products between two prices, or a hundred random events from last Tuesday.
+An editable ordered collection that draws weighted random entries from any union of key ranges, without visiting the entries in between. Use it for five random products between two prices, or a hundred random events from last Tuesday. It can also count the entries in those ranges, and page through them.
 
 Add it to a program with `stet add DIR local/rangepicks`, where DIR is this folder.
 
@@ -65,49 +65,99 @@ A `Pool` lets you draw one entry at a time, use your own random numbers, or pick
   }
 ```
 
+### Counts and pages
+A pool's order is by key, and oldest first among equal keys. Positions count from 0 across all of its ranges. Entries of weight zero have positions. Removed winners don't, and later entries move up.
+
+| On a `Pool<K, V>` | What it does |
+|-|-|
+| `size()` | Counts its entries. |
+| `pickable_count()` | Counts those with a weight above zero. |
+| `entry_at(position)` | Returns the entry without copying it, or none past the end. |
+| `position_of(id)` | Returns the entry's position, or none if it isn't in the pool. |
+| `page(position, limit)` | Returns copies of up to `limit` entries, from that position on. |
+| `page_after(id, limit)`, `page_before(id, limit)` | Return copies of up to `limit` of the nearest entries on that side of the id, in the pool's order. They never include the id's own entry. |
+
+For those last two, the id only marks a place. Its entry may be outside the ranges, a removed winner, or gone from the collection. Edits shift positions, so to read a collection that's changing, keep the last id of each page and ask a new pool for the next:
+
+```stet
+import local/rangepicks { Collection, Range }
+
+fn main() {
+  var shop = Collection<Int, Text>.new()
+  products = [(5, "pen", 1), (12, "mug", 2), (12, "cap", 4), (30, "lamp", 0), (90, "desk", 1)]
+  for (price, name, stock) in products { _ = shop.add(price, name, stock) }
+
+  ranges = [Range.at_least(10)]
+  pool = shop.within(ranges)
+  Console.print("{pool.pickable_count()} of {pool.size()} in stock")
+
+  var page = pool.page(0, 3)
+  while page.last() is some(last) {
+    Console.print(page.map(entry => entry.value).join(" "))
+    _ = shop.remove(last.id())  // Any edit may come between two pages, even this one.
+    page = shop.within(ranges).page_after(last.id(), 3)
+  }
+}
+```
+
+```text
+3 of 4 in stock
+mug cap lamp
+desk
+```
+
+To read backward, start with `pool.page(max(pool.size() - limit, 0), limit)`, and ask for the page before each page's first id.
+
+Each of these calls takes logarithmic time for each range, each removed winner and each entry that it returns, and none for the entries that it counts or skips. So in a loop that removes winners, test `total_weight` and not a count.
+
 ## How it works
 The entries are in a balanced tree with up to 62 children or entries to a node, and each node keeps the running totals of their weights (branch.stet, leaf.stet and sums.stet).
 
 A query joins its overlapping ranges (edge.stet), and follows the path to each of their ends (search.stet). The few subtrees between two such paths hold one unbroken run of tickets, so a pool only keeps those runs (pool.stet and runs.stet). Each draw follows the subtotals down to one of the subtrees, and then to one entry. A draw without replacement cuts its winner's tickets out of the pool's runs. Draws are made in batches, so that their waits for memory overlap (draws.stet).
 
+Each branch also counts the entries in each of its children, and those that have weight (tallies.stet). A count or a page follows those down the tree (indexes.stet), to the ends of each range and to each removed winner, which it finds from the cuts in the pool's runs (pages.stet).
+
 With n entries, an edit takes O(log n) time. Once its r ranges are sorted, a query for k picks takes O((r + k) log n), however uneven the weights are. These times are from bench/main.stet on a busy machine, with Int keys and values. There an entry takes about 70 bytes, and even the smallest collection takes over 1 KB.
 
-| Entries | `add` | 5 picks without replacement | 100 picks with replacement | 100 without |
-|-:|-:|-:|-:|-:|
-| 1,000 | 0.2 µs | 0.6 µs | 3 µs | 9 µs |
-| 1,000,000 | 0.6 µs | 2 µs | 11 µs | 20 µs |
+| Entries | `add` | 5 picks without replacement | 100 picks with replacement | 100 without | Both counts | A page of 100 |
+|-:|-:|-:|-:|-:|-:|-:|
+| 1,000 | 0.2 µs | 0.6 µs | 3 µs | 9 µs | 0.7 µs | 2 µs |
+| 1,000,000 | 0.6 µs | 2 µs | 11 µs | 20 µs | 2 µs | 7 µs |
 
 bench/load.stet runs a catalog and a log of a million entries each, with 6.5 million picks, in about 3 s and 108 MB. bench/unusual.stet times tiny collections, texts as keys and huge weights.
 
 ## What's proved
-These are claims on the public calls (rangepicks.stet and pool.stet), and they're proved of the code that ships.
+These are claims on the public calls (rangepicks.stet, pool.stet and pages.stet), and they're proved of the code that ships.
 - Every pick is one of the collection's entries, lies inside a requested range, and has a weight above zero.
 - A query's pool and total weight are those of exactly the entries in its ranges, each counted once. `entries()` lists just those, in order, less any removed winners.
 - Each pick is the holder of the ticket that the generator drew, and an entry holds exactly as many tickets as its weight (tickets.stet). So its chance is its weight over the total, if the generator is fair. The same goes for `winner` and `remove_winner`.
 - A pick call leaves the generator just one `below` further on for each pick, so the next call carries on from there.
 - Picks without replacement never repeat an entry, and each is drawn from those that are left. Both kinds return as many picks as the table says.
+- A pool's counts, positions and pages are exactly those of the list that `entries()` gives, before and after winners are removed.
+- A reader who pages by ids from either end to the other meets no entry twice, and misses none that was in the ranges throughout, whatever is edited between pages (proved.stet).
 - An edit adds, removes or changes just the one entry. It's refused only if the total wouldn't fit, and then it changes nothing. `get`, `find` and `size` give what the table says.
 - A removed entry's id never finds a later entry.
-- Every subtotal is right and none overflows, including those that are kept in 16 bits.
-- The edits, `get`, `find`, `within` and both kinds of pick always end, and don't panic. The exceptions are running out of memory or stack, and an `add` after 2^56 others.
+- Every subtotal and count is right and none overflows, including those that are kept in 16 bits.
+- The edits, `get`, `find`, `within`, both kinds of pick, and a pool's counts, positions and pages always end, and don't panic. The exceptions are a negative argument, running out of memory or stack, and an `add` after 2^56 others.
 - The tree stays balanced, and takes eight times the entries to get a level deeper. With n entries, a pool's runs and the tree together are at most 3 + log2(n + 1) levels deep, however many winners have been removed.
 - Each kind of `Range` has just the keys that its name says, and so does one that you write by hand (proved.stet).
 
-The compiler ensures that queries leave the collection unchanged, since they can only read it.
+The compiler ensures that queries leave the collection unchanged, and that counts, positions and pages leave the pool unchanged, since they can only read them.
 
 ### Where the proofs stop
 - They cover Int keys with Int values, and Decimal, Moment and Text keys with Text values (proved.stet). Other types run the same code, which only needs their `<` and `==` to be a total order. Stet compares every key type part by part, so they are.
 - They assume the claims of std and `random`. They don't show that the generator is fair.
 - They limit the depth of the tree and of a pool's runs, and not any call's running time.
 
-Each node has `ProofOnly` fields that say which list it stands for, and claims that tie those to its real fields. A build drops them. The lemmas are in proofs/, parts.stet, dividers.stet, subset.stet and tickets.stet.
+Each node has `ProofOnly` fields that say which list it stands for, and claims that tie those to its real fields. A build drops them. The lemmas are in proofs/, parts.stet, dividers.stet, segments.stet, subset.stet, tallies.stet and tickets.stet.
 
 ## What's only tested
-- The times in "How it works" are only measured. test/large.stet runs a million entries, which would take hours if a call visited the entries in its ranges.
+- All running times are only measured. test/large.stet and test/large_pages.stet run a million entries, which would take hours if a pick, a count or a page visited the entries in its ranges.
+- The example of counts and pages prints what's shown (test/readme.sh).
 - Real draws come up as often as they should.
 - A program with a key type of its own can add the package and be released, with nothing to prove (test/importer.sh).
 
 The tests also compare the package with a plain list (tests/), and check that bench/load.stet gives the answers that it did as a binary tree, with real vector instructions (test/load.sh).
 
 ## What's checked at run time
-A negative weight or count, or a ticket outside the pool, is the caller's mistake, and panics. `stet add` also reports over 160 guards and a few panics inside the package. It doesn't use the claims, which rule those out as described above.
+A negative weight, count, position or limit, or a ticket outside the pool, is the caller's mistake, and panics. `stet add` also reports over 220 guards and a few panics inside the package. It doesn't use the claims, which rule those out as described above.

@@ -29,8 +29,8 @@ pub type Entry<K, V> = entries.Entry<K, V>
 // it only with the one that it came from.
 pub type Id<K> = entries.Id<K>
 
-// The entries in some ranges, and their `total_weight`. It borrows the collection, which can't be
-// edited while the pool is in use.
+// The entries in some ranges, to draw from, count or page through. It borrows the collection, which
+// can't be edited while the pool is in use.
 pub type Pool<K: Owned, V: Owned> = pools.Pool<K, V>
 
 // Weighted entries in the order of their keys. Any number of them may have the same key.

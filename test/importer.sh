@@ -38,6 +38,10 @@ fn main() {
   var pool = shop.within(ranges)
   Console.print("{pool.total_weight} {pool.winner(3).value}")
   Console.print("{pool.remove_winner(0).value} {pool.entries().size}")
+
+  Console.print("{pool.size()} {pool.pickable_count()} {pool.position_of(mug) is none}")
+  pages = pool.page(0, 9) + pool.page_after(pen, 9) + pool.page_before(mug, 9)
+  Console.print("{pool.entry_at(0) is none} {pages.map(entry => entry.value).join(" ")}")
 }
 END
 
@@ -51,4 +55,6 @@ if grep '^Proved' report; then exit 1; fi
 [ "$(out/main)" = '2 true
 mug mug mug
 4 mug
-mug 1' ]
+mug 1
+1 0 true
+false cap cap' ]
