@@ -517,7 +517,6 @@ fn Branch.remove_below<K: Ordered + Copy + Owned, V: Owned>(edit self, id: Id<K>
   }
 
   proof dividers.divided_without_entry(@parts, @keys, @serials, at, index)
-  prove weight_of(@parts[at].without(index)) == weight_of(@parts[at]) - removed.weight
   @sums.add(at, -removed.weight)
   @tallies[at] = @tallies[at].minus(Tally.single(removed.weight))
   @parts = proof_only(@parts.with_item_at(at, @parts[at].without(index)))
@@ -704,7 +703,6 @@ fn Branch.append<K: Ordered + Copy + Owned, V: Owned>(
     )
     subtotals_add_up(self, @parts.size)
     subtotals_add_up(next, next.parts.size)
-    tallies.tallies_after_append(@tallies, @parts, next.tallies, next.parts)
   }
 
   seam = @size()

@@ -13,9 +13,7 @@ import ./bits {
 }
 import ./cells { Cells }
 import ./edge { Edge, are_sorted, with_entry }
-import ./entry {
-  Entry, Id, Weight, are_in_order, comes_before, has_id, index_of, pickable_in, weight_of,
-}
+import ./entry { Entry, Id, Weight, are_in_order, comes_before, has_id, index_of, weight_of }
 import ./segments { Segment }
 import ./sums { CompactSums, Lane, lanes, max_items }
 import ./tallies { Tally }
@@ -133,12 +131,7 @@ internal fn Leaf.tally_before(self, end: Lane) -> Tally {
   claim never panics
 
   var pickable = 0
-  for at in 0..end {
-    invariant pickable == pickable_in(@entries[..at])
-
-    pickable += Int(@sums.weight(at) > 0)
-  }
-
+  for at in 0..end { pickable += Int(@sums.weight(at) > 0) }
   Tally { size: end, pickable }
 }
 

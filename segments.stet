@@ -59,25 +59,7 @@ pub proof fn id_in_more_entries<K: Ordered, V>(
 
   claim first <= end <= more.size and Segment { first, end }.is_of(id, more)
 
-  if next.first < next.end {
-    prove identical(longer[done.size], all[next.first])
-    prove every at, entry in done {
-      identical(longer[at], entry)
-        and comes_before(entry, all[next.first].key, all[next.first].serial)
-    }
-
-    prove in_all.first <= next.first or in_done.first == done.size by {
-      if done.size > 0 {
-        prove comes_before(done[done.size - 1], all[next.first].key, all[next.first].serial)
-      }
-    }
-
-    prove in_all.end <= next.first or in_done.end == done.size by {
-      if done.size > 0 {
-        prove comes_before(done[done.size - 1], all[next.first].key, all[next.first].serial)
-      }
-    }
-  }
+  if next.first < next.end { prove identical(longer[done.size], all[next.first]) }
 }
 
 pub proof fn id_has_sides<K: Ordered, V>(id: Id<K>, entries: [Entry<K, V>], own: Segment) {
@@ -92,13 +74,6 @@ pub proof fn id_has_sides<K: Ordered, V>(id: Id<K>, entries: [Entry<K, V>], own:
   )
 
   filter_all(entries[..own.first], entry => comes_before(entry, id.key, id.serial))
-  filter_none(entries[own.first..], entry => comes_before(entry, id.key, id.serial))
-  filter_join(
-    entries[..own.first],
-    entries[own.first..],
-    entry => comes_before(entry, id.key, id.serial),
-  )
-  filter_none(entries[..own.end], entry => comes_after(entry, id.key, id.serial))
   filter_all(entries[own.end..], entry => comes_after(entry, id.key, id.serial))
   filter_join(
     entries[..own.end],

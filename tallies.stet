@@ -5,7 +5,7 @@
 
 import ./entry { Entry, Weight, pickable_in }
 import ./dividers { with_parts_merged }
-import ./parts { joined, joined_after_split, joined_around, joined_with_part, with_part_split }
+import ./parts { joined, joined_around, joined_with_part, with_part_split }
 
 pub data Tally { size: Size = 0, pickable: Size = 0 }
 
@@ -71,9 +71,6 @@ pub proof fn tallies_after_split<K, V>(
     tallies[..at] + [kept, tallies[at].minus(kept)] + tallies[at + 1..],
     with_part_split(parts, at, first, second),
   )
-
-  joined_around(parts, at)
-  joined_after_split(parts, at, first, second)
 }
 
 pub proof fn tallies_after_merge<K, V>(tallies: [Tally], parts: [List<Entry<K, V>>], at: Int) {
@@ -87,8 +84,6 @@ pub proof fn tallies_after_merge<K, V>(tallies: [Tally], parts: [List<Entry<K, V
   )
 
   joined_around(parts, at)
-  joined_around(parts, at + 1)
-  prove identical(joined(with_parts_merged(parts, at)), joined(parts))
 }
 
 pub proof fn tallies_without_part<K, V>(tallies: [Tally], parts: [List<Entry<K, V>>], at: Int) {
@@ -96,23 +91,9 @@ pub proof fn tallies_without_part<K, V>(tallies: [Tally], parts: [List<Entry<K, 
   claim are_tallies(tallies.without(at), parts.without(at))
 
   joined_around(parts, at)
-  prove identical(parts.without(at), parts[..at] + parts[at + 1..])
 }
 
 pub proof fn tallies_after_cut<K, V>(tallies: [Tally], parts: [List<Entry<K, V>>], at: Int) {
   require are_tallies(tallies, parts), tallies.size == parts.size, 0 <= at <= parts.size
   claim are_tallies(tallies[..at], parts[..at]) and are_tallies(tallies[at..], parts[at..])
-
-  prove identical(joined(parts), joined(parts[..at]) + joined(parts[at..]))
-}
-
-pub proof fn tallies_after_append<K, V>(
-  tallies: [Tally],
-  parts: [List<Entry<K, V>>],
-  more_tallies: [Tally],
-  more_parts: [List<Entry<K, V>>],
-) {
-  require are_tallies(tallies, parts), are_tallies(more_tallies, more_parts)
-  require joined(parts).size + joined(more_parts).size <= Size.largest()
-  claim are_tallies(tallies + more_tallies, parts + more_parts)
 }

@@ -36,9 +36,6 @@ proof fn child_is_tallied<K: Owned, V: Owned>(branch: Branch<K, V>, at: Int) {
   claim identical(branch.entries(), front + branch.parts[at] + joined(branch.parts[at + 1..]))
   claim identical(joined(branch.parts[..at + 1]), front + branch.parts[at])
   claim branch.tallies[at].is_of(branch.parts[at]) and branch.entries().size <= Size.largest()
-
-  joined_around(branch.parts, at)
-  tallies.tally_is_right(branch.tallies, branch.parts, at)
 }
 
 proof fn tallies_with_entry<K: Ordered + Owned, V: Owned>(
@@ -74,8 +71,6 @@ proof fn tallies_without_entry<K: Owned, V: Owned>(branch: Branch<K, V>, at: Int
     branch.parts.with_item_at(at, part),
   )
 
-  tallies.tally_is_right(branch.tallies, branch.parts, at)
-  prove pickable_in(part) == pickable_in(branch.parts[at]) - single.pickable
   tallies.tallies_after_change(
     branch.tallies,
     branch.parts,
@@ -106,8 +101,6 @@ proof fn tallies_with_change<K: Owned, V: Owned>(
     are_tallies(branch.tallies, branch.parts.with_item_at(at, part))
   }
 
-  tallies.tally_is_right(branch.tallies, branch.parts, at)
-  prove pickable == pickable_in(part)
   tallies.tallies_after_change(
     branch.tallies,
     branch.parts,
@@ -115,12 +108,6 @@ proof fn tallies_with_change<K: Owned, V: Owned>(
     Tally { ..branch.tallies[at], pickable },
     part,
   )
-  prove if pickable == branch.tallies[at].pickable {
-    identical(
-      branch.tallies.with_item_at(at, Tally { ..branch.tallies[at], pickable }),
-      branch.tallies,
-    )
-  }
 }
 
 proof fn neighbors_fit<K: Owned, V: Owned>(branch: Branch<K, V>, at: Int) {
@@ -220,5 +207,4 @@ pub proof fn Branch.total_fits(self) {
   claim weight_of(@entries()) <= Int.max_value() and @entries().size <= Size.largest()
 
   child_is_part(self, 0)
-  child_is_tallied(self, 0)
 }

@@ -65,16 +65,11 @@ proof fn gap_is_a_winner<K: Owned, V: Owned>(pool: Pool<K, V>, n: Int, first: In
 
   subset.origins_never_fall(first, last)
   tickets_are_in_a_row(subset.all, winner, missing)
-  subset.origin_of_next(winner)
   prove subset.origin(winner) <= missing < subset.origin(winner + 1)
   if winner < first { subset.origins_never_fall(winner + 1, first) }
-  if winner >= last { subset.origins_never_fall(last, winner) }
   subset.origins_never_fall(first, winner)
   kept_entries_are_in(pool, n, first, kept, winner)
-  if subset.has(winner) {
-    subset.has_entry_at(winner)
-    prove pool.is_origin(missing, subset.tickets(first).size + kept)
-  }
+  if subset.has(winner) { subset.has_entry_at(winner) }
 
   member_has_next_ticket(pool, n, winner)
   subset.has_a_ticket_per_weight(winner)
@@ -98,7 +93,6 @@ proof fn segment_is_next<K: Owned, V: Owned>(
   claim pool.is_covered_up_to(segments + [Segment { first, end }], end, next_ticket)
 
   pool.tree.total_fits()
-  subset.origins_never_fall(first, end)
   subset.has_all_between(first, end)
   subset.has_a_ticket_per_weight(end)
 }
@@ -106,7 +100,6 @@ proof fn segment_is_next<K: Owned, V: Owned>(
 proof fn contents_fit<K: Owned, V: Owned>(pool: Pool<K, V>) {
   claim pool.contents().size <= pool.tree.entries().size <= Size.largest()
 
-  pool.tree.total_fits()
   pool.subset.has_a_ticket_per_weight(pool.subset.all.size)
 }
 

@@ -76,7 +76,6 @@ proof fn first_and_last_paths<K: Owned, V: Owned>(branch: Branch<K, V>) {
   decreases branch.levels()
 
   if branch.children is :branches(branches) { first_and_last_paths(branches[0]) }
-  path_through_child(branch, 0, 0)
 }
 
 // A path that doesn't go through a child is before or after all of its entries.
