@@ -1,24 +1,27 @@
 # Notes
 
 ## Open questions
-None.
+1. Should `pick_keeping` keep an entry that's outside the ranges, or weighs zero, or whose id is given twice? Its ticket only says to skip a removed entry, but keeping these would break rules 1, 3 and 4. So they're skipped too, and a repeated id counts where it first appears. A shopper would see a product go when it sells out, or when they narrow the prices.
 
 ## Rules that must always hold
-1. Every pick lies inside the ranges that I asked for.
+1. Every pick, kept or drawn, lies inside the ranges that I asked for.
 2. An entry counts once, however many of my ranges cover it, in the picks, the total weight, the counts and the pages.
-3. An entry's chance in a draw is exactly its weight over the eligible total, so an entry of weight zero is never picked.
-4. Picks without replacement never give me the same entry twice.
+3. An entry's chance in a draw is exactly its weight over the eligible total, and an entry of weight zero is never picked, or kept.
+4. Picks without replacement, kept ones included, never give me the same entry twice.
 5. A query leaves my collection as it was, and asking a pool for a count, a position or a page leaves the pool as it was.
 6. An edit changes the entry that I named and no other, and one that's refused changes nothing.
-7. A pick or an edit takes logarithmic time, whatever order my entries came in and however many lie in the ranges.
+7. A pick or an edit takes logarithmic time, whatever order my entries came in and however many lie in the ranges. So does each id that I ask to keep.
 8. A pool's counts, positions and pages agree exactly with its list of entries.
 9. If I page by ids from either end to the other, I meet no entry twice, and miss none that was in my ranges throughout, whatever is edited between pages.
 10. Counting, or jumping to a page, never visits the entries in between. It takes logarithmic time for each range, each removed winner and each entry that I get back.
+11. With nothing to keep, the same seed gives me the same picks as a pick without replacement.
+12. Only fresh draws move the generator on.
 
 ## Other rules
 - Entries with the same key are ordered from oldest to newest.
 - A query doesn't list the subtrees that SPEC.md speaks of. It only keeps where each range's subtrees begin and end.
 - A position or a limit can be any Int that isn't negative, even one that no collection could reach.
-- The same entries, ranges and seed give the same picks, whatever shape the tree has. Each pick makes one call of the generator's `below`.
+- The same entries, ranges and seed give the same picks, whatever shape the tree has. Each pick that's drawn makes one call of the generator's `below`.
+- Kept entries come first, in the order that I gave, and count toward the count. An id that's skipped takes up no place. The rest are drawn as if the kept entries weighed nothing, but the total weight includes them.
 - A program that imports the package doesn't have to prove any of it. A `must` line, or a `proved require` on a `pub` function, would break that, so a function that has a `proved require` is private or `internal`.
 - A collection takes 2^56 adds in its life, and panics at the next.
