@@ -19,7 +19,7 @@ const half = max_items / 2
 pub type Runs {
   sums: Sums<lanes>,
   size: Size,
-  // For each run, the number that its first ticket has in the collection.
+  // For each run or part, the number that its first ticket has in the collection.
   origins: [Int; lanes],
   parts: List<Runs>,
   // The numbers that each run's or part's tickets have in the collection.
@@ -33,6 +33,7 @@ pub type Runs {
   } else {
     @pieces == @parts.map(part => part.tickets())
   }
+  claim start_at(@pieces, @origins)
   claim every part in @parts {
     part.size >= half and part.height() == @height() - 1 and part.has_no_full_part()
   }
@@ -62,6 +63,12 @@ spec fn Runs.has_no_full_part(self) -> Bool {
 pub spec fn is_run(tickets: [Int], origin: Int) -> Bool {
   0 <= origin <= Int.max_value() - tickets.size
     and every k, ticket in tickets { ticket == origin + k }
+}
+
+// A piece that has no tickets left can have any origin.
+spec fn start_at(pieces: [List<Int>], origins: [Int]) -> Bool {
+  pieces.size <= origins.size
+    and every at, piece in pieces { piece.size == 0 or piece[0] == origins[at] }
 }
 
 // At least one ticket was left out between any two pieces, so no run of tickets spans both.
@@ -127,6 +134,28 @@ internal inline fn Runs.origin_of(self, ticket: Int) -> Int {
   }
 }
 
+// Returns the ticket that has this number in the collection, or none if that was left out.
+internal fn Runs.ticket_of(self, origin: Weight) -> Weight? {
+  claim if result is some(ticket) { ticket < @tickets().size }
+  claim every ticket, number in @tickets() { (number == origin) == (result == ticket) }
+  claim never panics except ["deep recursion"]
+  decreases @height()
+
+  for at in reverse 0..@size {
+    if @sums.weight(at) == 0 or @origins[at] > origin { continue }
+
+    offset = if @parts.is_empty() {
+      origin - @origins[at]
+    } else {
+      try @parts[at].ticket_of(origin)
+    }
+
+    return if offset < @sums.weight(at) { @sums.start(at) + offset } else { none }
+  }
+
+  none
+}
+
 // Counts the tickets from this one to the end of its run.
 internal fn Runs.rest_of_run(self, ticket: Int) -> Weight {
   proved require 0 <= ticket < @tickets().size
@@ -162,6 +191,7 @@ internal fn Runs.remove(edit self, first: Int, count: Weight) {
   spec all = @tickets()
   proof piece_is_part(self, 0)
   part = replace(edit self, Runs.new(0, @sums.total()))
+  @origins[0] = part.first_origin()
   @parts.push(part)
   @pieces = proof_only([all])
   proof one_piece_is_separate(all)
@@ -196,10 +226,19 @@ fn Runs.remove_below(edit self, first: Int, count: Weight) {
     proof pieces_after_shrinking(@pieces, at, without_run(piece, offset, count))
     @sums.add(at, -count)
     @parts[at].remove_below(offset, count)
+    if offset == 0 { @origins[at] = @parts[at].first_origin() }
     @pieces = proof_only(@pieces.with_item_at(at, without_run(piece, offset, count)))
     prove @run_count() == before.run_count() + 1
     if @parts[at].size == max_items { @split_part(at) }
   }
+}
+
+// The number that its first ticket has in the collection, if it has any tickets.
+fn Runs.first_origin(self) -> Int {
+  claim @tickets().size == 0 or result == @tickets()[0]
+  claim never panics
+
+  @origins[if @sums.total() > 0 { @sums.holder(0) } else { 0 }]
 }
 
 fn Runs.split_part(edit self, at: Lane) {
@@ -220,6 +259,7 @@ fn Runs.split_part(edit self, at: Lane) {
 
   @sums.divide(at, @parts[at].sums.total())
   @size += 1
+  insert_after(edit @origins, at, rest.first_origin())
   @parts.insert(at + 1, rest)
   @pieces = proof_only(with_part_split(@pieces, at, front, back))
 }

@@ -2,6 +2,13 @@ import random
 
 fn Runs.depth(self) -> Int { 1 + (@parts.first()?.depth() else 0) }
 
+// Of the collection's first `count` tickets, the runs should find just these.
+fn expect_tickets(runs: Runs, tickets: [Int], count: Size) {
+  var expected = List<Weight?>.filled(count, none)
+  for ticket, origin in tickets { expected[origin] = ticket }
+  expect List.filled_by(count, origin => runs.ticket_of(origin)) == expected
+}
+
 test "the tickets after a gap are numbered afresh" {
   var runs = Runs.new(10, 20)
   runs.remove(2, 3)
@@ -9,6 +16,8 @@ test "the tickets after a gap are numbered afresh" {
   runs.remove(6, 0)
   expect List.filled_by(6, ticket => runs.origin_of(ticket)) == [11, 15, 16, 17, 18, 19]
   expect List.filled_by(6, ticket => runs.rest_of_run(ticket)) == [1, 5, 4, 3, 2, 1]
+  expect [11, 15, 19].map(origin => runs.ticket_of(origin)) == [some(0), some(1), some(5)]
+  expect runs.ticket_of(each(0, 10, 12, 14, 20, Int.max_value())) is none
 }
 
 test "thousands of removals, at the front, the back or anywhere, behave like a list's" {
@@ -21,6 +30,7 @@ test "thousands of removals, at the front, the back or anywhere, behave like a l
     tickets.remove_range(first, first + count)
     if rng.below(100) == 0 {
       expect List.filled_by(tickets.size, ticket => runs.origin_of(ticket)) == tickets
+      expect_tickets(runs, tickets, 6010)
     }
   }
 
