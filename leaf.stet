@@ -179,6 +179,18 @@ pub fn Leaf.position_of<K: Equal + Owned, V: Owned>(self, id: Id<K>) -> Lane? {
   none
 }
 
+// Returns the first ticket of the entry with this id, or none if that's gone or weighs nothing.
+pub fn Leaf.first_ticket_of<K: Equal + Owned, V: Owned>(self, id: Id<K>) -> Weight? {
+  spec index = index_of(@entries, id)
+
+  claim (result is not none) == (index < @size and @entries[index].weight > 0)
+  claim if result is some(ticket) { ticket == weight_of(@entries[..index]) }
+  claim never panics
+
+  at = try @position_of(id)
+  if @sums.weight(at) > 0 { @sums.start(at) } else { none }
+}
+
 // Returns the position of the entry with this id, or the gap where it would be.
 pub fn Leaf.segment_of<K: Ordered + Owned, V: Owned>(self, id: Id<K>) -> Segment {
   claim result.fits(@size)

@@ -246,6 +246,32 @@ pub fn Pool.remove_winner(edit self, ticket: Int) -> read Entry<K, V> {
   winner.leaf.entry(winner.position)
 }
 
+// Takes the entries with these ids out of the pool, in turn, and returns copies of up to `count`.
+// It skips any that couldn't be drawn, which covers an id that it has already met.
+internal fn Pool.keep<K: Ordered + Owned + Copy, V: Owned + Copy>(
+  edit self,
+  ids: [Id<K>],
+  count: Size,
+) -> List<Entry<K, V>> {
+  proved require @is_in_order()
+
+  var kept = List<Entry<K, V>>()
+  for id in ids {
+    if kept.size == count { break }
+    if @first_ticket_of(id) is some(ticket) { kept.push(@remove_winner(ticket)) }
+  }
+
+  kept
+}
+
+// Returns the first ticket of the entry with this id, or none if it has no tickets in the pool.
+fn Pool.first_ticket_of<K: Ordered + Owned, V: Owned>(self, id: Id<K>) -> Weight? {
+  proved require @is_in_order()
+
+  ticket = try @runs.ticket_of(try @tree.first_ticket_of(id))
+  if ticket < @total_weight { ticket } else { none }
+}
+
 // Returns a copy of each entry in order, including those of weight zero.
 pub fn Pool.entries<K: Owned + Copy, V: Owned + Copy>(self) -> List<Entry<K, V>> {
   claim identical(result, @contents())

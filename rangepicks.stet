@@ -69,8 +69,9 @@ spec fn Collection.keeps_removals_of(self, earlier: Collection<K, V>) -> Bool {
   }
 }
 
-// The entries that were picked, in the order of their draws, and the total weight of all the
-// entries in the ranges. They're copies, so the collection can be edited while they're in use.
+// The entries that were picked, in the order that they were kept or drawn, and the total weight of
+// all the entries in the ranges. They're copies, so the collection can be edited while they're in
+// use.
 pub data Picks<K, V> { entries: List<Entry<K, V>>, total_weight: Weight }
 
 // An edit was refused because the collection's total weight wouldn't fit in an Int.
@@ -285,6 +286,23 @@ pub fn Collection.pick_without_replacement<K: Key + Ordered + Copy + Owned, V: O
   prove are_distinct(candidates)
   proof draws_never_repeat(candidates, count, rng)
   Picks { total_weight: pool.total_weight, entries: pool.draw_without_replacement(count, edit rng) }
+}
+
+// Picks `count` different entries from the ranges, starting with those in `keep`, in that order.
+// The rest are drawn without replacement. An id is skipped, and takes up no place, if its entry is
+// gone, lies outside the ranges, weighs nothing or has already been kept.
+pub fn Collection.pick_keeping<K: Key + Ordered + Copy + Owned, V: Owned + Copy>(
+  self,
+  ranges: [Range<K>],
+  count: Size,
+  keep: [Id<K>],
+  edit rng: Rng,
+) -> Picks<K, V> {
+  var pool = @within(ranges)
+  total_weight = pool.total_weight
+  kept = pool.keep(keep, count)
+  fresh = pool.draw_without_replacement(count - kept.size, edit rng)
+  Picks { total_weight, entries: kept + fresh }
 }
 
 // A pick is one of the collection's entries, lies inside a range, and doesn't have a weight of

@@ -1,4 +1,4 @@
-// The ways that a query goes down the tree, which are by an edge and by a ticket.
+// The ways that a query goes down the tree, which are by an edge, by a ticket and by an id.
 
 part of branch
 
@@ -240,6 +240,25 @@ internal inline fn Branch.leaves_with(self, tickets: [Int], edit out: List<Holde
     proof child_has_tickets(branch, at, all, tickets[n] - offsets[n])
     out.push(Holder { leaf: leaves[at], offset })
   }
+}
+
+// Returns the first ticket of the entry with this id, or none if that's gone or weighs nothing.
+internal fn Branch.first_ticket_of<K: Ordered + Owned, V: Owned>(self, id: Id<K>) -> Weight? {
+  spec index = index_of(@entries(), id)
+
+  proved require @is_valid()
+  claim (result is not none) == (index < @entries().size and @entries()[index].weight > 0)
+  claim if result is some(ticket) { ticket == weight_of(@entries()[..index]) }
+  claim never panics except ["deep recursion"]
+  decreases @levels()
+
+  at = @child_with(id)
+  in_child = match @children {
+    :leaves(leaves) => try leaves[at].first_ticket_of(id)
+    :branches(branches) => try branches[at].first_ticket_of(id)
+  }
+
+  @sums.start(at) + in_child
 }
 
 internal fn Branch.first_after<K: Ordered + Owned, V: Owned>(

@@ -104,6 +104,7 @@ fn Twins.query(edit self, ranges: [Range<K>]) {
   var total = left.sum(entry => entry.weight), rng = copy @rng, pool = @real.within(ranges)
   expect pool.total_weight == total and pool.entries() == left
   @ask(pool, left)
+  @keep_some(ranges, left)
 
   with_repeats = @real.pick_with_replacement(ranges, 70, edit @rng)
   expect with_repeats.total_weight == total
@@ -125,6 +126,33 @@ fn Twins.query(edit self, ranges: [Range<K>]) {
   expect pool.total_weight == total and pool.entries() == left
   expect @rng.next() == rng.next()
   @ask(pool, left)
+}
+
+// Keeps some of a pool's entries, some from anywhere and some that have been removed.
+fn Twins.keep_some(self, ranges: [Range<K>], entries: [Entry<K, Text>]) {
+  var rng = copy @rng, ids = List<Id<K>>()
+  for _ in 0..60 {
+    if rng.choice(entries) is some(entry) { ids.push(entry.id()) }
+    if rng.choice(@plain) is some(entry) { ids.push(entry.id()) }
+    if rng.choice(@removed) is some(id) { ids.push(id) }
+  }
+
+  var left = copy entries, expected = List<Entry<K, Text>>()
+  for id in ids {
+    at = left.partition_point(entry => (entry.key, entry.serial) < (id.key, id.serial))
+    if left.get(at)?.id() == id and left[at].weight > 0 { expected.push(left.remove(at)) }
+  }
+
+  var real_rng = copy rng, total = left.sum(entry => entry.weight)
+  picks = @real.pick_keeping(ranges, expected.size + 10, ids, edit real_rng)
+  for _ in 0..10 {
+    if total == 0 { break }
+    winner = left.remove(holder(left, rng.below(total)))
+    total -= winner.weight
+    expected.push(winner)
+  }
+
+  expect picks.entries == expected and real_rng.next() == rng.next()
 }
 
 // Asks a pool that should have just these entries each of its questions.

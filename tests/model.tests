@@ -152,6 +152,35 @@ test "picks without replacement are those from a hat that loses each winner" (
   expect rng.next() == hat_rng.next()
 }
 
+test "kept picks come first, and the rest are those from a hat without them" (
+  steps: List<Step>,
+  query: [(End, End); 3],
+  choices: List<u8>,
+  count: Count,
+  seed: Int,
+) {
+  twins = twins_after(steps)
+  rows = twins.rows_within(query)
+  numbers = choices.filter_map(choice => twins.chosen(choice))
+  var rng = random.new(seed), hat_rng = random.new(seed), expected = List<Row>()
+  for number in numbers {
+    row = rows.first_where(row => row.number == number) else continue
+    if row.weight > 0 { _ = expected.push_unique(row) }
+  }
+
+  expected.truncate(count)
+  while expected.size < count {
+    left = rows.map(row => if expected.has(row) { Row { ..row, weight: 0 } } else { row })
+    expected.push(from_hat(left, edit hat_rng) else break)
+  }
+
+  keep = numbers.map(number => twins.ids[number])
+  picks = twins.real.pick_keeping(ranges_of(query), count, keep, edit rng)
+  expect picks.entries.map(row_of) == expected
+  expect picks.total_weight == rows.sum(row => row.weight)
+  expect rng.next() == hat_rng.next()
+}
+
 // Returns the query's pool and its rows, less a winner for each choice while any weight is left.
 fn Twins.after_draws(self, query: [(End, End)], choices: [u8]) -> (Pool<Int, Int>, List<Row>) {
   var pool = @real.within(ranges_of(query)), rows = @rows_within(query)

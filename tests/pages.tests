@@ -1,35 +1,13 @@
 // Examples of counts, positions and pages, as a user sees them.
 
-import rangepicks { Collection, Entry, Id, Pool, Range }
+import rangepicks { Pool, Range }
 import sim
 import tasks
-
-type Shop { products: Collection<Int, Text> = Collection.new(), ids: Map<Text, Id<Int>> = Map() }
-
-fn Shop.new() -> Shop {
-  var shop = Shop {}
-  products = [
-    (12, "mug", 2),
-    (90, "desk", 1),
-    (5, "pen", 1),
-    (12, "cap", 4),
-    (30, "lamp", 0),
-    (12, "pad", 3),
-    (50, "rug", 0),
-  ]
-  for (price, name, weight) in products { shop.add(price, name, weight) }
-  shop
-}
-
-fn Shop.add(edit self, price: Int, name: Str, weight: Int) {
-  @ids[name] = @products.add(price, name, weight)
-}
+import ./shop { Shop, names }
 
 fn Shop.two_ends(self) -> Pool<Int, Text> {
   @products.within([Range.at_least(50), Range.at_most(12)])
 }
-
-fn names(page: [Entry<Int, Text>]) -> Text { page.map(entry => entry.value).join(" ") }
 
 // It asks no more of K than a Pool does, as a caller's own generic code may.
 fn counts<K: Owned, V: Owned>(pool: Pool<K, V>) -> (Int, Int) {
