@@ -44,6 +44,12 @@ fn time_calls(size: Size, edit rng: Rng) {
     })
   }
 
+  report("5 picks from 1 range, keeping 3", queries, _ => {
+    keep = List.filled_by(3, _ => ids[rng.below(size)])
+    picks = collection.pick_keeping([Range.all()], 5, keep, edit rng)
+    if picks.entries.size != 5 { panic("some picks are missing") }
+  })
+
   report("both counts of 1 range", queries, _ => {
     pool = collection.within(stripes(size, 1, edit rng))
     if pool.size() != pool.pickable_count() { panic("every entry has some weight") }
