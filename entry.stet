@@ -37,6 +37,11 @@ pub spec fn index_of<K: Equal, V>(entries: [Entry<K, V>], id: Id<K>) -> Int {
   entries.find_where(entry => has_id(entry, id)) else entries.size
 }
 
+// One of the entries has this id.
+pub spec fn is_among<K: Equal, V>(entries: [Entry<K, V>], id: Id<K>) -> Bool {
+  any entry in entries { has_id(entry, id) }
+}
+
 pub spec fn are_in_order<K: Ordered, V>(entries: [Entry<K, V>]) -> Bool {
   every j in 0..entries.size {
     every i in 0..j { comes_before(entries[i], entries[j].key, entries[j].serial) }

@@ -187,6 +187,7 @@ pub fn Leaf.first_ticket_of<K: Equal + Owned, V: Owned>(self, id: Id<K>) -> Weig
   claim if result is some(ticket) { ticket == weight_of(@entries[..index]) }
   claim never panics
 
+  proof weights_add_up(self)
   at = try @position_of(id)
   if @sums.weight(at) > 0 { @sums.start(at) } else { none }
 }

@@ -14,7 +14,11 @@ import ./branch {
 }
 import ./edge { Stretch, any_has, are_apart, edges_keep_their_order, union }
 import ./entry {
-  Entry, Id, Weight, are_in_order, comes_after, comes_before, has_id, pickable_in, weight_of,
+  Entry, Id, Weight, are_distinct, are_in_order, comes_after, comes_before, has_id, index_of,
+  only_one_has_id, pickable_in, weight_of,
+}
+import ./kept {
+  apart_from, can_draw, kept_by, kept_stay, next_id_is_kept, next_id_is_skipped, nothing_is_kept,
 }
 import ./leaf { Leaf, weights_add_up }
 import ./parts { between }
@@ -253,12 +257,33 @@ internal fn Pool.keep<K: Ordered + Owned + Copy, V: Owned + Copy>(
   ids: [Id<K>],
   count: Size,
 ) -> List<Entry<K, V>> {
-  proved require @is_in_order()
+  spec before = (old self).contents()
 
+  proved require @is_in_order()
+  claim identical(result, kept_by(ids, before, count))
+  claim identical(@contents(), apart_from(result, before))
+  claim never panics except ["deep recursion"]
+  claim terminates
+
+  proof contents_are_in_order(self)
+  proof nothing_is_kept(before)
+  prove are_distinct(before)
   var kept = List<Entry<K, V>>()
-  for id in ids {
-    if kept.size == count { break }
-    if @first_ticket_of(id) is some(ticket) { kept.push(@remove_winner(ticket)) }
+  for n, id in ids {
+    invariant @is_in_order() and identical(kept, kept_by(ids[..n], before, count))
+    invariant identical(@contents(), apart_from(kept, before))
+
+    if kept.size == count {
+      proof kept_stay(ids, n, before, count)
+      break
+    }
+
+    if @first_ticket_of(id) is some(ticket) {
+      proof next_id_is_kept(ids, n, before, count, holder(@contents(), ticket))
+      kept.push(@remove_winner(ticket))
+    } else {
+      proof next_id_is_skipped(ids, n, before, count)
+    }
   }
 
   kept
@@ -267,7 +292,16 @@ internal fn Pool.keep<K: Ordered + Owned + Copy, V: Owned + Copy>(
 // Returns the first ticket of the entry with this id, or none if it has no tickets in the pool.
 fn Pool.first_ticket_of<K: Ordered + Owned, V: Owned>(self, id: Id<K>) -> Weight? {
   proved require @is_in_order()
+  claim if result is some(ticket) {
+    ticket < @total_weight and has_id(@contents()[holder(@contents(), ticket)], id)
+  } else {
+    not can_draw(@contents(), id)
+  }
 
+  claim never panics except ["deep recursion"]
+  claim terminates
+
+  proof id_has_tickets(self, id)
   ticket = try @runs.ticket_of(try @tree.first_ticket_of(id))
   if ticket < @total_weight { ticket } else { none }
 }

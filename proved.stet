@@ -1,7 +1,7 @@
 // This file is only here for its proofs, and the package's users can't import it.
 
 import random { Rng }
-import ./entry { are_distinct, are_in_order, comes_after, comes_before, has_id }
+import ./entry { are_distinct, are_in_order, comes_after, comes_before, has_id, is_among }
 import ./rangepicks { Collection, Entry, Id, Range, Weight }
 
 // The other claims say "inside a range" by calling `has`, so this pins down what that means.
@@ -147,10 +147,6 @@ spec fn is_always_in<K: Key + Ordered + Copy + Owned, V: Owned>(
   ranges.any(range => range.has(id.key)) and every version in versions { version.has(id) }
 }
 
-spec fn is_among<K: Equal, V>(entries: [Entry<K, V>], id: Id<K>) -> Bool {
-  any entry in entries { has_id(entry, id) }
-}
-
 // A generic function is proved for the types that it's called with, which these functions choose.
 
 pub type Price = Decimal(2)
@@ -201,6 +197,7 @@ fn call_all<K: Key + Ordered + Copy + Owned, V: Owned + Copy>(
   _ = (pool.page(0, 1), pool.page_after(id, 1), pool.page_before(id, 1))
   _ = collection.pick_with_replacement(ranges, collection.size(), edit rng)
   _ = collection.pick_without_replacement(ranges, collection.size(), edit rng)
+  _ = collection.pick_keeping(ranges, collection.size(), [id], edit rng)
   _ = read_forward([collection], ranges, 1, id)
   _ = read_backward([collection], ranges, 1, id)
   _ = collection.remove(id)

@@ -5,7 +5,14 @@ pub module
 import random { Rng }
 import ./branch { Branch }
 import ./edge { Edge }
-import ./entry as entries { are_distinct, are_in_order, has_id, only_one_has_id, weight_of }
+import ./entry as entries {
+  are_distinct, are_in_order, has_id, is_among, only_one_has_id, weight_of,
+}
+import ./kept {
+  can_draw, draws_ignore_kept, kept_by, kept_never_move_down, nothing_is_kept, picks_never_repeat,
+  with_no_weight,
+}
+import ./parts { between }
 import ./pool as pools { eligible, is_logarithmic }
 import ./range
 import ./tickets {
@@ -298,7 +305,42 @@ pub fn Collection.pick_keeping<K: Key + Ordered + Copy + Owned, V: Owned + Copy>
   keep: [Id<K>],
   edit rng: Rng,
 ) -> Picks<K, V> {
+  spec candidates = eligible(@contents(), ranges)
+  spec first = kept_by(keep, candidates, count)
+  spec others = with_no_weight(first, candidates)
+
+  claim identical(
+    result.entries,
+    first + draws_without_replacement(others, count - first.size, old rng),
+  )
+  claim identical(rng, rng_without_replacement(others, count - first.size, old rng))
+  claim result.total_weight == weight_of(candidates)
+  claim result.entries.size == min(count, candidates.count(entry => entry.weight > 0))
+  claim every pick in result.entries { @may_pick(pick, ranges) }
+  claim are_distinct(result.entries)
+
+  // An entry that could still be picked, and that there's room for, never goes or moves down.
+  claim every n, id in keep {
+    if n < count and can_draw(candidates, id) { is_among(between(result.entries, 0, n + 1), id) }
+  }
+
+  claim if keep.is_empty() {
+    identical(result.entries, draws_without_replacement(candidates, count, old rng))
+      and identical(rng, rng_without_replacement(candidates, count, old rng))
+  }
+
+  claim never panics except ["deep recursion"]
+  claim terminates
+
   var pool = @within(ranges)
+  proof {
+    prove are_distinct(candidates)
+    nothing_is_kept(candidates)
+    kept_never_move_down(keep, candidates, count)
+    draws_ignore_kept(first, candidates, count - first.size, rng)
+    picks_never_repeat(keep, candidates, count, rng)
+  }
+
   total_weight = pool.total_weight
   kept = pool.keep(keep, count)
   fresh = pool.draw_without_replacement(count - kept.size, edit rng)

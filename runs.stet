@@ -142,8 +142,12 @@ internal fn Runs.ticket_of(self, origin: Weight) -> Weight? {
   decreases @height()
 
   for at in reverse 0..@size {
+    invariant every piece in @pieces[at..] { piece.size == 0 or piece[0] > origin }
+
+    proof piece_is_part(self, at)
     if @sums.weight(at) == 0 or @origins[at] > origin { continue }
 
+    proof origin_is_in_piece(self, at, origin)
     offset = if @parts.is_empty() {
       origin - @origins[at]
     } else {
@@ -153,6 +157,7 @@ internal fn Runs.ticket_of(self, origin: Weight) -> Weight? {
     return if offset < @sums.weight(at) { @sums.start(at) + offset } else { none }
   }
 
+  proof origin_is_in_piece(self, -1, origin)
   none
 }
 
@@ -238,6 +243,8 @@ fn Runs.first_origin(self) -> Int {
   claim @tickets().size == 0 or result == @tickets()[0]
   claim never panics
 
+  proof piece_is_part(self, 0)
+  proof if @tickets().size > 0 { piece_is_part(self, @sums.holder(0)) }
   @origins[if @sums.total() > 0 { @sums.holder(0) } else { 0 }]
 }
 

@@ -253,6 +253,8 @@ internal fn Branch.first_ticket_of<K: Ordered + Owned, V: Owned>(self, id: Id<K>
   decreases @levels()
 
   at = @child_with(id)
+  proof child_is_part(self, at)
+  proof weight_before_entry(self, at, index_of(@parts[at], id))
   in_child = match @children {
     :leaves(leaves) => try leaves[at].first_ticket_of(id)
     :branches(branches) => try branches[at].first_ticket_of(id)

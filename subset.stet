@@ -99,6 +99,16 @@ pub proof fn Subset.keeps_order<K: Ordered, V>(self, end: Int) {
   if end > 0 { @keeps_order(end - 1) }
 }
 
+pub proof fn Subset.has_only_its_own(self, end: Int) {
+  claim every entry in @entries(end) {
+    any at in 0..end { @has(at) and identical(@all[at], entry) }
+  }
+
+  decreases end
+
+  if end > 0 { @has_only_its_own(end - 1) }
+}
+
 // Where one of its entries lies in it.
 pub proof fn Subset.has_entry_at(self, at: Int) {
   spec contents = @entries(@all.size)

@@ -200,6 +200,70 @@ pub proof fn draws_never_repeat<K: Equal, V>(entries: [Entry<K, V>], count: Int,
   weightless_has_no_winners(entries)
 }
 
+// The entries that have some weight.
+pub spec fn with_weight<K, V>(entries: [Entry<K, V>]) -> [Entry<K, V>] {
+  entries.filter(entry => entry.weight > 0)
+}
+
+// Entries of weight zero make no difference to the draws.
+pub proof fn draws_ignore_weightless<K, V>(entries: [Entry<K, V>], count: Int, rng: Rng) {
+  spec pickable = with_weight(entries)
+  spec total = weight_of(entries)
+
+  claim identical(
+    draws_without_replacement(entries, count, rng),
+    draws_without_replacement(pickable, count, rng),
+  )
+  claim identical(
+    rng_without_replacement(entries, count, rng),
+    rng_without_replacement(pickable, count, rng),
+  )
+
+  decreases count
+
+  weightless_add_nothing(entries)
+  if count > 0 and 0 < total <= Int.max_value() {
+    spec ticket = drawn_ticket(rng, total)
+    holder_ignores_weightless(entries, ticket)
+    draws_ignore_weightless(
+      entries.without(holder(entries, ticket)),
+      count - 1,
+      after_draw(rng, total),
+    )
+  }
+}
+
+proof fn holder_ignores_weightless<K, V>(entries: [Entry<K, V>], ticket: Int) {
+  spec pickable = with_weight(entries)
+  spec at = holder(entries, ticket)
+  spec position = holder(pickable, ticket)
+
+  require 0 <= ticket < weight_of(entries)
+
+  claim position < pickable.size and identical(pickable[position], entries[at])
+  claim identical(pickable.without(position), with_weight(entries.without(at)))
+
+  spec front = with_weight(entries[..at])
+  spec back = with_weight(entries[at + 1..])
+  prove identical(entries, entries[..at] + [entries[at]] + entries[at + 1..])
+  filter_join(entries[..at], [entries[at]], entry => entry.weight > 0)
+  filter_join(entries[..at] + [entries[at]], entries[at + 1..], entry => entry.weight > 0)
+  filter_join(entries[..at], entries[at + 1..], entry => entry.weight > 0)
+  prove identical(pickable, front + [entries[at]] + back)
+  prove identical(pickable[..front.size], front)
+  weightless_add_nothing(entries[..at])
+  tickets_are_in_a_row(entries, at, ticket)
+  tickets_are_in_a_row(pickable, front.size, ticket)
+  prove identical(pickable.without(position), front + back)
+}
+
+proof fn weightless_add_nothing<K, V>(entries: [Entry<K, V>]) {
+  claim weight_of(with_weight(entries)) == weight_of(entries)
+  decreases entries.size
+
+  if entries.size > 0 { weightless_add_nothing(entries[..entries.size - 1]) }
+}
+
 proof fn weightless_has_no_winners<K, V>(entries: [Entry<K, V>]) {
   claim if weight_of(entries) == 0 { entries.count(entry => entry.weight > 0) == 0 }
 }

@@ -38,6 +38,19 @@ proof fn child_is_tallied<K: Owned, V: Owned>(branch: Branch<K, V>, at: Int) {
   claim branch.tallies[at].is_of(branch.parts[at]) and branch.entries().size <= Size.largest()
 }
 
+// The weight that comes before one of a child's entries, in its parent.
+proof fn weight_before_entry<K: Owned, V: Owned>(branch: Branch<K, V>, at: Int, position: Int) {
+  spec front = joined(branch.parts[..at])
+  spec weight = weight_of(front) + weight_of(branch.parts[at][..position])
+
+  require 0 <= at < branch.parts.size, 0 <= position <= branch.parts[at].size
+
+  claim weight == weight_of(branch.entries()[..front.size + position]) <= Int.max_value()
+
+  child_is_part(branch, at)
+  prove identical(branch.entries()[..front.size + position], front + branch.parts[at][..position])
+}
+
 proof fn tallies_with_entry<K: Ordered + Owned, V: Owned>(
   branch: Branch<K, V>,
   at: Int,

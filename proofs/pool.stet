@@ -216,6 +216,39 @@ proof fn member_has_next_ticket<K: Owned, V: Owned>(pool: Pool<K, V>, n: Int, at
   }
 }
 
+// An entry can be drawn just if the pool has the first of its tickets.
+proof fn id_has_tickets<K: Ordered + Owned, V: Owned>(pool: Pool<K, V>, id: Id<K>) {
+  spec subset = pool.subset
+  spec at = index_of(subset.all, id)
+  spec origin = weight_of(subset.all[..at])
+  spec has_weight = at < subset.all.size and subset.all[at].weight > 0
+  spec tickets = pool.runs.tickets()
+  spec first = subset.tickets(at).size
+
+  require pool.is_in_order()
+
+  claim pool.total_weight <= tickets.size
+  claim if can_draw(pool.contents(), id) {
+    has_weight and first < pool.total_weight and tickets[first] == origin
+  }
+
+  claim every ticket in 0..pool.total_weight {
+    if has_weight and tickets[ticket] == origin {
+      has_id(pool.contents()[holder(pool.contents(), ticket)], id)
+    }
+  } by {
+    subset.has_a_ticket_per_weight(subset.all.size)
+    subset.has_same_holder(ticket)
+    if has_weight { tickets_are_in_a_row(subset.all, at, origin) }
+  }
+
+  entries_are_in_order(pool.tree)
+  only_one_has_id(subset.all, id)
+  subset.has_a_ticket_per_weight(subset.all.size)
+  subset.has_only_its_own(subset.all.size)
+  if subset.has(at) { subset.has_entry_at(at) }
+}
+
 proof fn depth_is_logarithmic(runs: Runs, tree_height: Int, size: Int) {
   require runs.run_count() <= size + 1, is_shallow(tree_height, size)
   claim is_logarithmic(runs.height() + tree_height, size)

@@ -26,6 +26,40 @@ proof fn piece_is_part(runs: Runs, at: Int) {
   runs.sums.total_fits()
 }
 
+proof fn first_is_lowest(runs: Runs) {
+  claim every piece in runs.pieces {
+    every ticket in piece { 0 <= piece[0] <= ticket }
+  }
+
+  claim every ticket in runs.tickets() { 0 <= runs.tickets()[0] <= ticket }
+  decreases runs.height()
+
+  prove every part in runs.parts {
+    every ticket in part.tickets() { 0 <= part.tickets()[0] <= ticket }
+  } by {
+    first_is_lowest(part)
+  }
+
+  if runs.tickets().size > 0 {
+    piece_is_part(runs, 0)
+    spec at = runs.sums.holder(0)
+    piece_is_part(runs, at)
+    pieces_in_two(runs.pieces, at + 1)
+    joined_around(runs.pieces, at)
+  }
+}
+
+// A number can only be in the last piece that starts at or before it. `at` is -1 if none does.
+proof fn origin_is_in_piece(runs: Runs, at: Int, origin: Int) {
+  require -1 <= at < runs.size
+  require at < 0 or (runs.pieces[at].size > 0 and runs.pieces[at][0] <= origin)
+  require every piece in runs.pieces[at + 1..] { piece.size == 0 or piece[0] > origin }
+  claim every ticket in joined(runs.pieces[..max(at, 0)]) { ticket < origin }
+  claim every ticket in joined(runs.pieces[at + 1..]) { ticket > origin }
+
+  first_is_lowest(runs)
+}
+
 proof fn one_piece_is_separate(piece: [Int]) { claim are_separate([piece]) }
 
 proof fn pieces_in_two(pieces: [List<Int>], at: Int) {

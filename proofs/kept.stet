@@ -1,0 +1,187 @@
+// The lemmas for kept.stet.
+
+part of kept
+
+pub proof fn nothing_is_kept<K: Equal, V>(entries: [Entry<K, V>]) {
+  claim identical(apart_from([], entries), entries)
+  claim identical(with_no_weight([], entries), entries)
+
+  filter_all(entries, entry => not is_kept(entry, []))
+}
+
+// While there's room, an id keeps its entry just if that could be drawn from those that are left.
+pub proof fn next_id_is_kept<K: Equal, V>(
+  ids: [Id<K>],
+  n: Int,
+  entries: [Entry<K, V>],
+  count: Int,
+  at: Int,
+) {
+  spec kept = kept_by(ids[..n], entries, count)
+  spec rest = apart_from(kept, entries)
+
+  require are_distinct(entries), 0 <= n < ids.size, kept.size < count
+  require 0 <= at < rest.size, has_id(rest[at], ids[n]), rest[at].weight > 0
+
+  claim identical(kept_by(ids[..n + 1], entries, count), kept + [rest[at]])
+  claim identical(apart_from(kept + [rest[at]], entries), rest.without(at))
+
+  prove identical(ids[..n + 1][..n], ids[..n])
+  prove identical(entries[index_of(entries, ids[n])], rest[at]) and not is_among(kept, ids[n])
+  one_more_is_kept(kept, entries, at)
+}
+
+pub proof fn next_id_is_skipped<K: Equal, V>(
+  ids: [Id<K>],
+  n: Int,
+  entries: [Entry<K, V>],
+  count: Int,
+) {
+  spec kept = kept_by(ids[..n], entries, count)
+
+  require 0 <= n < ids.size, not can_draw(apart_from(kept, entries), ids[n])
+
+  claim identical(kept_by(ids[..n + 1], entries, count), kept)
+
+  prove identical(ids[..n + 1][..n], ids[..n])
+}
+
+proof fn one_more_is_kept<K: Equal, V>(kept: [Entry<K, V>], entries: [Entry<K, V>], at: Int) {
+  spec rest = apart_from(kept, entries)
+
+  require are_distinct(entries), 0 <= at < rest.size
+
+  claim identical(apart_from(kept + [rest[at]], entries), rest.without(at))
+
+  spec more = kept + [rest[at]]
+  prove are_distinct(rest)
+  filters_add_up(kept, rest[at], entries)
+  prove identical(rest, rest[..at] + [rest[at]] + rest[at + 1..])
+  filter_all(rest[..at], entry => not is_kept(entry, [rest[at]]))
+  filter_all(rest[at + 1..], entry => not is_kept(entry, [rest[at]]))
+  filter_join(rest[..at], [rest[at]], entry => not is_kept(entry, [rest[at]]))
+  filter_join(rest[..at] + [rest[at]], rest[at + 1..], entry => not is_kept(entry, [rest[at]]))
+}
+
+proof fn filters_add_up<K: Equal, V>(
+  kept: [Entry<K, V>],
+  next: Entry<K, V>,
+  entries: [Entry<K, V>],
+) {
+  claim identical(apart_from(kept + [next], entries), apart_from([next], apart_from(kept, entries)))
+  decreases entries.size
+
+  if entries.size > 0 { filters_add_up(kept, next, entries[..entries.size - 1]) }
+}
+
+// Later ids only add to what's kept.
+pub proof fn kept_stay<K: Equal, V>(ids: [Id<K>], n: Int, entries: [Entry<K, V>], count: Int) {
+  require 0 <= n <= ids.size
+  claim kept_by(ids[..n], entries, count).is_prefix_of(kept_by(ids, entries, count))
+  decreases ids.size
+
+  if n < ids.size {
+    kept_stay(ids[..ids.size - 1], n, entries, count)
+    prove identical(ids[..ids.size - 1][..n], ids[..n])
+  }
+}
+
+pub proof fn kept_never_move_down<K: Equal, V>(ids: [Id<K>], entries: [Entry<K, V>], count: Int) {
+  require are_distinct(entries)
+  claim every n, id in ids {
+    if n < count and can_draw(entries, id) {
+      is_among(between(kept_by(ids, entries, count), 0, n + 1), id)
+    }
+  } by {
+    kept_stay(ids, n + 1, entries, count)
+    prove identical(ids[..n + 1][..n], ids[..n])
+    prove if n < count and can_draw(entries, id) {
+      is_among(kept_by(ids[..n + 1], entries, count), id)
+    }
+  }
+}
+
+proof fn kept_are_eligible<K: Equal, V>(ids: [Id<K>], entries: [Entry<K, V>], count: Int) {
+  spec kept = kept_by(ids, entries, count)
+
+  require are_distinct(entries)
+
+  claim are_from(kept, entries) and are_distinct(kept)
+  claim kept.size + pickable_in(apart_from(kept, entries)) == pickable_in(entries)
+
+  decreases ids.size
+
+  if ids.size == 0 {
+    nothing_is_kept(entries)
+  } else {
+    spec n = ids.size - 1
+    spec earlier = kept_by(ids[..n], entries, count)
+    spec rest = apart_from(earlier, entries)
+    kept_are_eligible(ids[..n], entries, count)
+    if kept.size > earlier.size {
+      spec at = index_of(rest, ids[n])
+      prove at < rest.size and identical(rest[at], entries[index_of(entries, ids[n])])
+      one_more_is_kept(earlier, entries, at)
+      prove identical(kept, earlier + [rest[at]])
+      prove pickable_in(rest.without(at)) == pickable_in(rest) - 1
+    } else {
+      prove identical(kept, earlier)
+    }
+  }
+}
+
+pub proof fn picks_never_repeat<K: Equal, V>(
+  ids: [Id<K>],
+  entries: [Entry<K, V>],
+  count: Int,
+  rng: Rng,
+) {
+  spec kept = kept_by(ids, entries, count)
+  spec rest = apart_from(kept, entries)
+  spec fresh = draws_without_replacement(rest, count - kept.size, rng)
+
+  require count >= 0, weight_of(entries) <= Int.max_value(), are_distinct(entries)
+
+  claim kept.size + fresh.size == min(count, pickable_in(entries))
+  claim are_from(kept + fresh, entries) and are_distinct(kept + fresh)
+
+  kept_are_eligible(ids, entries, count)
+  prove are_distinct(rest)
+  draws_never_repeat(rest, count - kept.size, rng)
+  prove every pick in fresh { not is_kept(pick, kept) }
+  prove are_from(fresh, entries)
+}
+
+// It makes no difference to the draws whether the kept entries are left out or weigh nothing.
+pub proof fn draws_ignore_kept<K: Equal, V>(
+  kept: [Entry<K, V>],
+  entries: [Entry<K, V>],
+  count: Int,
+  rng: Rng,
+) {
+  spec rest = apart_from(kept, entries)
+  spec weightless = with_no_weight(kept, entries)
+
+  claim identical(
+    draws_without_replacement(rest, count, rng),
+    draws_without_replacement(weightless, count, rng),
+  )
+  claim identical(
+    rng_without_replacement(rest, count, rng),
+    rng_without_replacement(weightless, count, rng),
+  )
+
+  same_have_weight(kept, entries)
+  draws_ignore_weightless(rest, count, rng)
+  draws_ignore_weightless(weightless, count, rng)
+}
+
+proof fn same_have_weight<K: Equal, V>(kept: [Entry<K, V>], entries: [Entry<K, V>]) {
+  claim identical(
+    with_weight(apart_from(kept, entries)),
+    with_weight(with_no_weight(kept, entries)),
+  )
+  decreases entries.size
+
+  if entries.size > 0 { same_have_weight(kept, entries[..entries.size - 1]) }
+}
