@@ -37,15 +37,47 @@ A key can be any ordered type that could be a Map's key, such as an Int, a Decim
 | `size()` | Counts the entries. |
 | `pick_with_replacement(ranges, count, edit rng)` | Makes `count` independent draws, or none if the ranges weigh nothing. |
 | `pick_without_replacement(ranges, count, edit rng)` | Draws each pick from those not yet picked. If fewer than `count` have any weight, it returns all of those. |
+| `pick_keeping(ranges, count, keep, edit rng)` | Picks without replacement too, but starts with the entries whose ids are in `keep`. |
 | `within(ranges)` | Returns the `Pool` of entries in the ranges. |
 
-- Both kinds of pick return `Picks`, which has copies of the `entries` in the order drawn, and the ranges' `total_weight`.
+- Each kind of pick returns `Picks`, which has copies of the `entries` in the order kept or drawn, and the ranges' `total_weight`.
 - A call that takes an id returns none if that entry has been removed.
 - Use an id only with the collection that it came from, or a copy that was made after its entry was added. Nothing checks this, and in any other collection it may find, change or remove a different entry that has the same key. So if you go back to an earlier copy, drop the ids that you've been given since.
 - `add` and `set_weight` fail with `TooHeavy` if the collection's weights would add up to more than an Int holds.
 
 A `Range` is `all()`, `only(key)`, `between(low, high)` with both ends, `half_open(start, end)` without its end, `at_least(key)`, `greater_than(key)`, `at_most(key)` or `less_than(key)`. For other ends, write `Range { low: :excluding(1), high: :including(9) }`. Ranges may overlap and come in any order, and one that ends before it starts is empty.
 
+### Keeping some picks
+When a shopper dismisses a product or asks for more, pass the ids of those that should stay.
+
+```stet
+import local/rangepicks { Collection, Range }
+import random
+
+fn main() {
+  var shop = Collection<Int, Text>.new(), rng = random.new(1)
+  for price, name in ["pen", "mug", "cap", "pad", "lamp", "desk"] { _ = shop.add(price, name, 1) }
+
+  shown = shop.pick_without_replacement([Range.all()], 3, edit rng).entries
+  Console.print(shown.map(pick => pick.value).join(" "))
+
+  keep = shown[1..].map(pick => pick.id())  // Let the first one go, and show four in all.
+  more = shop.pick_keeping([Range.all()], 4, keep, edit rng).entries
+  Console.print(more.map(pick => pick.value).join(" "))
+}
+```
+
+```text
+lamp cap pad
+cap pad mug desk
+```
+
+- The kept entries come first, in your order, with the values and weights that they have now. They count toward `count`, and if there are more than that you get the first ones.
+- An id is skipped, and takes up no place, if its entry has been removed, lies outside the ranges, weighs zero or has already been kept.
+- The other places get the draws that `pick_without_replacement` would make if the kept entries weighed nothing. Only those draws move the generator on. `total_weight` still includes the kept entries.
+- An entry that you don't keep may be drawn again. To rule that out, set its weight to zero or remove it.
+
+### Pools
 A `Pool` lets you draw one entry at a time, use your own random numbers, or pick values without copying them. It borrows the collection. Each entry holds as many tickets as its weight, so a random number below `total_weight` makes a fair draw.
 
 | On a `Pool<K, V>` | What it does |
@@ -113,11 +145,11 @@ Each of these calls takes logarithmic time for each range, each removed winner a
 ## How it works
 The entries are in a balanced tree with up to 62 children or entries to a node, and each node keeps the running totals of their weights (branch.stet, leaf.stet and sums.stet).
 
-A query joins its overlapping ranges (edge.stet), and follows the path to each of their ends (search.stet). The few subtrees between two such paths hold one unbroken run of tickets, so a pool only keeps those runs (pool.stet and runs.stet). Each draw follows the subtotals down to one of the subtrees, and then to one entry. A draw without replacement cuts its winner's tickets out of the pool's runs. Draws are made in batches, so that their waits for memory overlap (draws.stet).
+A query joins its overlapping ranges (edge.stet), and follows the path to each of their ends (search.stet). The few subtrees between two such paths hold one unbroken run of tickets, so a pool only keeps those runs (pool.stet and runs.stet). Each draw follows the subtotals down to one of the subtrees, and then to one entry. A draw without replacement cuts its winner's tickets out of the pool's runs. Draws are made in batches, so that their waits for memory overlap (draws.stet). To keep an entry, a query finds its first ticket by its id, looks that up in the runs, and cuts it out as if it had won.
 
 Each branch also counts the entries in each of its children, and those that have weight (tallies.stet). A count or a page follows those down the tree (indexes.stet), to the ends of each range and to each removed winner, which it finds from the cuts in the pool's runs (pages.stet).
 
-With n entries, an edit takes O(log n) time. Once its r ranges are sorted, a query for k picks takes O((r + k) log n), however uneven the weights are. These times are from bench/main.stet on a busy machine, with Int keys and values. There an entry takes about 70 bytes, and even the smallest collection takes over 1 KB.
+With n entries, an edit takes O(log n) time. Once its r ranges are sorted, a query for k picks takes O((r + k) log n), however uneven the weights are, and each id to keep adds O(log n). These times are from bench/main.stet on a busy machine, with Int keys and values. There an entry takes about 70 bytes, and even the smallest collection takes over 1 KB.
 
 | Entries | `add` | 5 picks without replacement | 100 picks with replacement | 100 without | Both counts | A page of 100 |
 |-:|-:|-:|-:|-:|-:|-:|
@@ -130,15 +162,17 @@ bench/load.stet runs a catalog and a log of a million entries each, with 6.5 mil
 These are claims on the public calls (rangepicks.stet, pool.stet and pages.stet), and they're proved of the code that ships.
 - Every pick is one of the collection's entries, lies inside a requested range, and has a weight above zero.
 - A query's pool and total weight are those of exactly the entries in its ranges, each counted once. `entries()` lists just those, in order, less any removed winners.
-- Each pick is the holder of the ticket that the generator drew, and an entry holds exactly as many tickets as its weight (tickets.stet). So its chance is its weight over the total, if the generator is fair. The same goes for `winner` and `remove_winner`.
-- A pick call leaves the generator just one `below` further on for each pick, so the next call carries on from there.
-- Picks without replacement never repeat an entry, and each is drawn from those that are left. Both kinds return as many picks as the table says.
+- Each pick that's drawn is the holder of the ticket that the generator drew, and an entry holds exactly as many tickets as its weight (tickets.stet). So its chance is its weight over the total, if the generator is fair. The same goes for `winner` and `remove_winner`.
+- A pick call leaves the generator just one `below` further on for each pick that it draws, so the next call carries on from there.
+- Picks without replacement never repeat an entry, and each is drawn from those that are left. Each kind returns as many picks as the table says.
+- `pick_keeping` keeps and skips just the ids that are described above (kept.stet), draws the rest as if the kept entries weighed nothing, and never repeats an entry. With nothing to keep, its picks, total and generator are those of `pick_without_replacement`.
+- If one of the first `count` ids that you keep could still be picked, its entry comes back no later in the picks than it was in your list.
 - A pool's counts, positions and pages are exactly those of the list that `entries()` gives, before and after winners are removed.
 - A reader who pages by ids from either end to the other meets no entry twice, and misses none that was in the ranges throughout, whatever is edited between pages (proved.stet).
 - An edit adds, removes or changes just the one entry. It's refused only if the total wouldn't fit, and then it changes nothing. `get`, `find` and `size` give what the table says.
 - A removed entry's id never finds a later entry.
 - Every subtotal and count is right and none overflows, including those that are kept in 16 bits.
-- The edits, `get`, `find`, `within`, both kinds of pick, and a pool's counts, positions and pages always end, and don't panic. The exceptions are a negative argument, running out of memory or stack, and an `add` after 2^56 others.
+- The edits, `get`, `find`, `within`, every kind of pick, and a pool's counts, positions and pages always end, and don't panic. The exceptions are a negative argument, running out of memory or stack, and an `add` after 2^56 others.
 - The tree stays balanced, and takes eight times the entries to get a level deeper. With n entries, a pool's runs and the tree together are at most 3 + log2(n + 1) levels deep, however many winners have been removed.
 - Each kind of `Range` has just the keys that its name says, and so does one that you write by hand (proved.stet).
 
@@ -152,8 +186,8 @@ The compiler ensures that queries leave the collection unchanged, and that count
 Each node has `ProofOnly` fields that say which list it stands for, and claims that tie those to its real fields. A build drops them. The lemmas are in proofs/, parts.stet, dividers.stet, segments.stet, subset.stet, tallies.stet and tickets.stet.
 
 ## What's only tested
-- All running times are only measured. test/large.stet and test/large_pages.stet run a million entries, which would take hours if a pick, a count or a page visited the entries in its ranges.
-- The example of counts and pages prints what's shown (test/readme.sh).
+- All running times are only measured. test/large.stet, test/large_keeping.stet and test/large_pages.stet run a million entries, which would take hours if a pick, a count or a page visited the entries in its ranges.
+- The examples of keeping picks and of paging print what's shown (test/readme.sh).
 - Real draws come up as often as they should.
 - A program with a key type of its own can add the package and be released, with nothing to prove (test/importer.sh).
 

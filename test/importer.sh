@@ -34,6 +34,8 @@ fn main() {
   with_repeats = shop.pick_with_replacement(ranges, 2, edit rng).entries
   without_repeats = shop.pick_without_replacement(ranges, 2, edit rng).entries
   Console.print((with_repeats + without_repeats).map(pick => pick.value).join(" "))
+  kept = shop.pick_keeping(ranges, 2, [pen, mug], edit rng).entries
+  Console.print(kept.map(pick => pick.value).join(" "))
 
   var pool = shop.within(ranges)
   Console.print("{pool.total_weight} {pool.winner(3).value}")
@@ -54,6 +56,7 @@ if grep '^Proved' report; then exit 1; fi
 
 [ "$(out/main)" = '2 true
 mug mug mug
+mug
 4 mug
 mug 1
 1 0 true

@@ -1,5 +1,5 @@
 #!/bin/sh
-# Checks that README.md's example of counts and pages runs as shown, and prints what it says.
+# Checks that README.md's examples of keeping and paging run as shown, and print what it says.
 set -eu
 
 package=$PWD
@@ -7,18 +7,20 @@ folder=$(mktemp -d)
 trap 'rm -r "$folder"' EXIT
 cd "$folder"
 
-# Prints that section's block in one language.
+# Prints a section's block in one language.
 block() {
-  sed -n '/^### Counts and pages/,/^## /p' "$package/README.md" |
-    sed -n "/^\`\`\`$1\$/,/^\`\`\`\$/p" | sed '1d;$d'
+  sed -n "/^### $1\$/,/^##/p" "$package/README.md" |
+    sed -n "/^\`\`\`$2\$/,/^\`\`\`\$/p" | sed '1d;$d'
 }
 
 mkdir src
 cp "$package/package.stet" .
-block stet > src/main.stet
-block text > expected
-
 stet add "$package" local/rangepicks
-stet build --dev -o main
-./main > printed
-diff expected printed
+
+for section in 'Keeping some picks' 'Counts and pages'; do
+  block "$section" stet > src/main.stet
+  block "$section" text > expected
+  stet build --dev -o main
+  ./main > printed
+  diff expected printed
+done
