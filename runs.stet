@@ -142,6 +142,7 @@ internal fn Runs.ticket_of(self, origin: Weight) -> Weight? {
   decreases @height()
 
   for at in reverse 0..@size {
+    // The pieces that have been passed over are empty, or start too late to have it.
     invariant every piece in @pieces[at..] { piece.size == 0 or piece[0] > origin }
 
     proof piece_is_part(self, at)

@@ -221,7 +221,6 @@ pub proof fn draws_ignore_weightless<K, V>(entries: [Entry<K, V>], count: Int, r
 
   decreases count
 
-  weightless_add_nothing(entries)
   if count > 0 and 0 < total <= Int.max_value() {
     spec ticket = drawn_ticket(rng, total)
     holder_ignores_weightless(entries, ticket)
@@ -244,17 +243,10 @@ proof fn holder_ignores_weightless<K, V>(entries: [Entry<K, V>], ticket: Int) {
   claim identical(pickable.without(position), with_weight(entries.without(at)))
 
   spec front = with_weight(entries[..at])
-  spec back = with_weight(entries[at + 1..])
   prove identical(entries, entries[..at] + [entries[at]] + entries[at + 1..])
-  filter_join(entries[..at], [entries[at]], entry => entry.weight > 0)
-  filter_join(entries[..at] + [entries[at]], entries[at + 1..], entry => entry.weight > 0)
-  filter_join(entries[..at], entries[at + 1..], entry => entry.weight > 0)
-  prove identical(pickable, front + [entries[at]] + back)
-  prove identical(pickable[..front.size], front)
   weightless_add_nothing(entries[..at])
   tickets_are_in_a_row(entries, at, ticket)
   tickets_are_in_a_row(pickable, front.size, ticket)
-  prove identical(pickable.without(position), front + back)
 }
 
 proof fn weightless_add_nothing<K, V>(entries: [Entry<K, V>]) {

@@ -5,8 +5,6 @@ part of kept
 pub proof fn nothing_is_kept<K: Equal, V>(entries: [Entry<K, V>]) {
   claim identical(apart_from([], entries), entries)
   claim identical(with_no_weight([], entries), entries)
-
-  filter_all(entries, entry => not is_kept(entry, []))
 }
 
 // While there's room, an id keeps its entry just if that could be drawn from those that are left.
@@ -26,8 +24,6 @@ pub proof fn next_id_is_kept<K: Equal, V>(
   claim identical(kept_by(ids[..n + 1], entries, count), kept + [rest[at]])
   claim identical(apart_from(kept + [rest[at]], entries), rest.without(at))
 
-  prove identical(ids[..n + 1][..n], ids[..n])
-  prove identical(entries[index_of(entries, ids[n])], rest[at]) and not is_among(kept, ids[n])
   one_more_is_kept(kept, entries, at)
 }
 
@@ -42,8 +38,6 @@ pub proof fn next_id_is_skipped<K: Equal, V>(
   require 0 <= n < ids.size, not can_draw(apart_from(kept, entries), ids[n])
 
   claim identical(kept_by(ids[..n + 1], entries, count), kept)
-
-  prove identical(ids[..n + 1][..n], ids[..n])
 }
 
 proof fn one_more_is_kept<K: Equal, V>(kept: [Entry<K, V>], entries: [Entry<K, V>], at: Int) {
@@ -53,14 +47,8 @@ proof fn one_more_is_kept<K: Equal, V>(kept: [Entry<K, V>], entries: [Entry<K, V
 
   claim identical(apart_from(kept + [rest[at]], entries), rest.without(at))
 
-  spec more = kept + [rest[at]]
   prove are_distinct(rest)
   filters_add_up(kept, rest[at], entries)
-  prove identical(rest, rest[..at] + [rest[at]] + rest[at + 1..])
-  filter_all(rest[..at], entry => not is_kept(entry, [rest[at]]))
-  filter_all(rest[at + 1..], entry => not is_kept(entry, [rest[at]]))
-  filter_join(rest[..at], [rest[at]], entry => not is_kept(entry, [rest[at]]))
-  filter_join(rest[..at] + [rest[at]], rest[at + 1..], entry => not is_kept(entry, [rest[at]]))
 }
 
 proof fn filters_add_up<K: Equal, V>(
@@ -80,10 +68,7 @@ pub proof fn kept_stay<K: Equal, V>(ids: [Id<K>], n: Int, entries: [Entry<K, V>]
   claim kept_by(ids[..n], entries, count).is_prefix_of(kept_by(ids, entries, count))
   decreases ids.size
 
-  if n < ids.size {
-    kept_stay(ids[..ids.size - 1], n, entries, count)
-    prove identical(ids[..ids.size - 1][..n], ids[..n])
-  }
+  if n < ids.size { kept_stay(ids[..ids.size - 1], n, entries, count) }
 }
 
 pub proof fn kept_never_move_down<K: Equal, V>(ids: [Id<K>], entries: [Entry<K, V>], count: Int) {
@@ -91,12 +76,6 @@ pub proof fn kept_never_move_down<K: Equal, V>(ids: [Id<K>], entries: [Entry<K, 
   claim every n, id in ids {
     if n < count and can_draw(entries, id) {
       is_among(between(kept_by(ids, entries, count), 0, n + 1), id)
-    }
-  } by {
-    kept_stay(ids, n + 1, entries, count)
-    prove identical(ids[..n + 1][..n], ids[..n])
-    prove if n < count and can_draw(entries, id) {
-      is_among(kept_by(ids[..n + 1], entries, count), id)
     }
   }
 }
@@ -111,9 +90,7 @@ proof fn kept_are_eligible<K: Equal, V>(ids: [Id<K>], entries: [Entry<K, V>], co
 
   decreases ids.size
 
-  if ids.size == 0 {
-    nothing_is_kept(entries)
-  } else {
+  if ids.size > 0 {
     spec n = ids.size - 1
     spec earlier = kept_by(ids[..n], entries, count)
     spec rest = apart_from(earlier, entries)
@@ -122,10 +99,7 @@ proof fn kept_are_eligible<K: Equal, V>(ids: [Id<K>], entries: [Entry<K, V>], co
       spec at = index_of(rest, ids[n])
       prove at < rest.size and identical(rest[at], entries[index_of(entries, ids[n])])
       one_more_is_kept(earlier, entries, at)
-      prove identical(kept, earlier + [rest[at]])
       prove pickable_in(rest.without(at)) == pickable_in(rest) - 1
-    } else {
-      prove identical(kept, earlier)
     }
   }
 }
@@ -146,10 +120,8 @@ pub proof fn picks_never_repeat<K: Equal, V>(
   claim are_from(kept + fresh, entries) and are_distinct(kept + fresh)
 
   kept_are_eligible(ids, entries, count)
-  prove are_distinct(rest)
   draws_never_repeat(rest, count - kept.size, rng)
   prove every pick in fresh { not is_kept(pick, kept) }
-  prove are_from(fresh, entries)
 }
 
 // It makes no difference to the draws whether the kept entries are left out or weigh nothing.

@@ -63,10 +63,7 @@ proof fn gap_is_a_winner<K: Owned, V: Owned>(pool: Pool<K, V>, n: Int, first: In
   claim identical(subset.entries(winner + 1), subset.entries(winner))
   claim subset.tickets(winner + 1).size == subset.tickets(winner).size
 
-  subset.origins_never_fall(first, last)
   tickets_are_in_a_row(subset.all, winner, missing)
-  prove subset.origin(winner) <= missing < subset.origin(winner + 1)
-  if winner < first { subset.origins_never_fall(winner + 1, first) }
   subset.origins_never_fall(first, winner)
   kept_entries_are_in(pool, n, first, kept, winner)
   if subset.has(winner) { subset.has_entry_at(winner) }

@@ -237,13 +237,11 @@ proof fn id_has_tickets<K: Ordered + Owned, V: Owned>(pool: Pool<K, V>, id: Id<K
       has_id(pool.contents()[holder(pool.contents(), ticket)], id)
     }
   } by {
-    subset.has_a_ticket_per_weight(subset.all.size)
     subset.has_same_holder(ticket)
     if has_weight { tickets_are_in_a_row(subset.all, at, origin) }
   }
 
   entries_are_in_order(pool.tree)
-  only_one_has_id(subset.all, id)
   subset.has_a_ticket_per_weight(subset.all.size)
   subset.has_only_its_own(subset.all.size)
   if subset.has(at) { subset.has_entry_at(at) }
