@@ -159,29 +159,44 @@ With n entries, an edit takes O(log n) time. Once its r ranges are sorted, a que
 bench/load.stet runs a catalog and a log of a million entries each, with 6.5 million picks, in about 3 s and 108 MB. bench/unusual.stet times tiny collections, texts as keys and huge weights.
 
 ## What's proved
-These are claims on the public calls (rangepicks.stet, pool.stet and pages.stet), and they're proved of the code that ships.
+These are proved of the code that ships. The claims are in rangepicks.stet, pool.stet, pages.stet and proved.stet.
+
+Ranges and picks:
+- A `Range` has just the keys between its ends, and includes or excludes each end as described above.
+- A query covers exactly the entries in its ranges, each counted once, and its total weight is theirs.
 - Every pick is one of the collection's entries, lies inside a requested range, and has a weight above zero.
-- A query's pool and total weight are those of exactly the entries in its ranges, each counted once. `entries()` lists just those, in order, less any removed winners.
-- Each pick that's drawn is the holder of the ticket that the generator drew, and an entry holds exactly as many tickets as its weight (tickets.stet). So its chance is its weight over the total, if the generator is fair. The same goes for `winner` and `remove_winner`.
-- A pick call leaves the generator just one `below` further on for each pick that it draws, so the next call carries on from there.
-- Picks without replacement never repeat an entry, and each is drawn from those that are left. Each kind returns as many picks as the table says.
-- `pick_keeping` keeps and skips just the ids that are described above (kept.stet), draws the rest as if the kept entries weighed nothing, and never repeats an entry. With nothing to keep, its picks, total and generator are those of `pick_without_replacement`.
-- If one of the first `count` ids that you keep could still be picked, its entry comes back no later in the picks than it was in your list.
-- A pool's counts, positions and pages are exactly those of the list that `entries()` gives, before and after winners are removed.
-- A reader who pages by ids from either end to the other meets no entry twice, and misses none that was in the ranges throughout, whatever is edited between pages (proved.stet).
-- An edit adds, removes or changes just the one entry. It's refused only if the total wouldn't fit, and then it changes nothing. `get`, `find` and `size` give what the table says.
+- An entry's chance in a draw is exactly its weight over the total, if the random numbers are fair. That goes for `winner` and `remove_winner` too.
+- Picks without replacement never repeat an entry, and each is drawn from those that are left.
+- You get as many picks as you asked for, unless there's nothing left to draw.
+- Each draw moves the generator on by one call of `below`, and nothing else moves it.
+
+Keeping some picks:
+- `pick_keeping` keeps and skips ids as described above, draws the rest as if the kept entries weighed nothing, and never repeats an entry.
+- If an id is among the first `count` that you give, and its entry can still be picked, that entry keeps its place or moves up.
+- With nothing to keep, it does just what `pick_without_replacement` does.
+
+Counts and pages:
+- `entries()` lists a pool's entries in order, less any removed winners. Its counts, positions and pages agree exactly with that list.
+- If you page by ids from either end to the other, you meet no entry twice, and miss none that was in your ranges throughout, whatever is edited between pages.
+
+Edits:
+- An edit adds, removes or changes just the one entry. It's refused only if the total wouldn't fit, and then it changes nothing.
+- `get`, `find` and `size` give what the table says.
 - A removed entry's id never finds a later entry.
-- Every subtotal and count is right and none overflows, including those that are kept in 16 bits.
-- The edits, `get`, `find`, `within`, every kind of pick, and a pool's counts, positions and pages always end, and don't panic. The exceptions are a negative argument, running out of memory or stack, and an `add` after 2^56 others.
-- The tree stays balanced, and takes eight times the entries to get a level deeper. With n entries, a pool's runs and the tree together are at most 3 + log2(n + 1) levels deep, however many winners have been removed.
-- Each kind of `Range` has just the keys that its name says, and so does one that you write by hand (proved.stet).
+
+Limits:
+- Every subtotal and count is right, and none overflows.
+- The edits, `get`, `find`, `within`, every kind of pick, and a pool's counts, positions and pages always end. They don't panic, unless you give an argument that's out of range (see the last section), run out of memory or stack, or `add` more than 2^56 times.
+- The tree stays balanced. With n entries, the way down to a pick is at most 3 + log2(n + 1) levels deep, however many winners have been removed.
 
 The compiler ensures that queries leave the collection unchanged, and that counts, positions and pages leave the pool unchanged, since they can only read them.
 
 ### Where the proofs stop
 - They cover Int keys with Int values, and Decimal, Moment and Text keys with Text values (proved.stet). Other types run the same code, which only needs their `<` and `==` to be a total order. Stet compares every key type part by part, so they are.
+- They follow an entry by its id. If you change a key by removing the entry and adding it again, that's a new entry, so a reader may meet the same product twice or miss it, and `pick_keeping` skips its old id.
+- They don't catch an id that came from another collection, or from a copy that you've gone back from. It may name a different entry.
 - They assume the claims of std and `random`. They don't show that the generator is fair.
-- They limit the depth of the tree and of a pool's runs, and not any call's running time.
+- They limit how many levels deep a pick lies, and not any call's running time.
 
 Each node has `ProofOnly` fields that say which list it stands for, and claims that tie those to its real fields. A build drops them. The lemmas are in proofs/, parts.stet, dividers.stet, segments.stet, subset.stet, tallies.stet and tickets.stet.
 
@@ -194,4 +209,4 @@ Each node has `ProofOnly` fields that say which list it stands for, and claims t
 The tests also compare the package with a plain list (tests/), and check that bench/load.stet gives the answers that it did as a binary tree, with real vector instructions (test/load.sh).
 
 ## What's checked at run time
-A negative weight, count, position or limit, or a ticket outside the pool, is the caller's mistake, and panics. `stet add` also reports over 220 guards and a few panics inside the package. It doesn't use the claims, which rule those out as described above.
+A negative weight, count, position or limit, or a ticket outside the pool, is the caller's mistake, and panics. A `count` above 2^56 panics too, so to ask for every pick without replacement, pass the collection's `size()`. `stet add` also reports over 220 guards and a few panics inside the package. It doesn't use the claims, which rule those out as described above.
