@@ -23,3 +23,21 @@ README.md or NOTES.md already names each of these, but they could hurt a user.
 - Real draws from three weights of 2^61 came up evenly, with and without replacement.
 - Values of 64 KB work, and so do the largest Int as a position or a limit, and README.md's first example and its loop over a pool.
 - The compiler refuses to let a pool or a borrowed entry be used after an edit.
+
+## 2027-01-08, at 3846dae
+A second review of the same code, which looked where the first didn't. It found no new bug. The first review's bug and its five questions are still open.
+
+### For the owner to decide
+README.md states the rule behind each of these, but they could hurt a user.
+1. **After a restart, a saved id can name a different entry, with no warning.** An id can be saved as JSON, but a collection can't be saved, so a program has to rebuild it, and that numbers its entries afresh. Add mug, cap and pad, all at 5, remove the mug, and rebuild from `entries()`. The cap's old id now gets and removes the pad, and `page_after` it misses the pad. This is the first review's question 1, but it takes no undo, only an id in a link or a session. README.md doesn't mention restarts.
+2. **Paging through many ranges is slow, even in one pool.** Every page pays for every range again. With a million entries and one `Range.only` for each of 100,000 keys, reading the pool by `page_after` in pages of 20 took 164 s, against 26 ms for `entries()`. With 10,000 ranges it took 1.4 s.
+
+### What was tried
+- 60,000 random edits for each of eleven more pairs of types, with picks, kept picks, removed winners and pages compared with a plain list. Keys included dates, Durations, Chars, i8, u8, arrays, Frozen, Box, and distinct and refined Ints. Values included NaN, Maps, stored functions, a recursive variant and another collection. All agreed, and copies taken along the way weren't changed by later edits.
+- About 190,000 values that can't be copied went through adds, `set_value` and removals, and each one's cleanup ran exactly once. Values of 1 MB work, in a task too.
+- Four million entries were removed in three orders, and the counts, pages and picks stayed right down to the last.
+- Eight long runs of 20 million steps each, such as a log that drops its oldest events, and an add and a removal that split and rejoin every level. Memory didn't grow, and a step took about as long as in a run of one million. Sixteen million picks in one call took 3 s.
+- Several cores drew from one collection at once, and got the picks that one core gets. They also edited one behind a lock, and no entry was lost.
+- `winner` with `Random.below` is fair when the total is the largest Int, over 30 million draws. Made-up ids that match no entry find nothing, and mark the right place for a page.
+- A program with a claim that rests on the package's, and with `must only panic explicitly`, is released. `stet prove deps` passes there, in about five minutes.
+- The compiler refuses to let a caller change a weight through `get` or `winner`, or a pool's total.
