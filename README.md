@@ -42,7 +42,7 @@ A key can be any ordered type that could be a Map's key, such as an Int, a Decim
 
 - Each kind of pick returns `Picks`, which has copies of the `entries` in the order kept or drawn, and the ranges' `total_weight`.
 - A call that takes an id returns none if that entry has been removed.
-- Use an id only with the collection that it came from, or a copy that was made after its entry was added. Nothing checks this, and in any other collection it may find, change or remove a different entry that has the same key. So if you go back to an earlier copy, drop the ids that you've been given since.
+- Use an id only with the collection that it came from, or a copy that was made after its entry was added. Nothing checks this, and in any other collection it may find, change or remove a different entry that has the same key. So if you go back to an earlier copy, drop the ids that you've been given since. Ids don't carry over to a rebuilt collection either, so don't save one (see Restarts).
 - `add` and `set_weight` fail with `TooHeavy` if the collection's weights would add up to more than an Int holds.
 
 A `Range` is `all()`, `only(key)`, `between(low, high)` with both ends, `half_open(start, end)` without its end, `at_least(key)`, `greater_than(key)`, `at_most(key)` or `less_than(key)`. For other ends, write `Range { low: :excluding(1), high: :including(9) }`. Ranges may overlap and come in any order, and one that ends before it starts is empty.
@@ -142,6 +142,67 @@ To read backward, start with `pool.page(max(pool.size() - limit, 0), limit)`, an
 
 Each of these calls takes logarithmic time for each range, each removed winner and each entry that it returns, and none for the entries that it counts or skips. So in a loop that removes winners, test `total_weight` and not a count.
 
+### Restarts
+Ids don't carry over to a collection that's rebuilt from its entries, as it is after a restart. There an old id may find nothing, or find, change or remove a different entry, and a page beside it may miss or repeat entries.
+
+So give each product a number that no other will ever have, make that the last part of its key, and save the key. It finds the same product, or nothing if that's gone, and it marks the product's place either way.
+
+```stet
+import local/rangepicks { Collection, Range }
+
+// A product's price and then its number. This is what a link or a session holds.
+type Saved = (Int, Int)
+type Catalog = Collection<Saved, Text>
+
+fn add_product(edit catalog: Catalog, number: Int, price: Int, name: Str) -> Saved {
+  _ = catalog.add((price, number), name, 1)
+  (price, number)
+}
+
+fn remove_product(edit catalog: Catalog, saved: Saved) {
+  if catalog.find(saved) is some(id) { _ = catalog.remove(id) }
+}
+
+fn look_up(catalog: Catalog, saved: Saved) -> Text? { catalog.get(try catalog.find(saved))?.value }
+
+fn page_on(catalog: Catalog, saved: Saved, limit: Int) -> List<Text> {
+  catalog.within([Range.greater_than(saved)]).page(0, limit).map(entry => entry.value)
+}
+
+// A real program would write the entries out, and add them again when it starts.
+fn restart(catalog: Catalog) -> Catalog {
+  var rebuilt = Catalog.new()
+  for entry in catalog.within([Range.all()]).entries() {
+    _ = rebuilt.add(entry.key, entry.value, entry.weight)
+  }
+
+  rebuilt
+}
+
+fn main() {
+  var catalog = Catalog.new()
+  mug = add_product(edit catalog, 1, 5, "mug")
+  cap = add_product(edit catalog, 2, 5, "cap")
+  _ = add_product(edit catalog, 3, 5, "pad")
+  remove_product(edit catalog, mug)
+
+  catalog = restart(catalog)
+  for saved in [cap, mug] {
+    found = look_up(catalog, saved) else "nothing"
+    Console.print("{found}, then {page_on(catalog, saved, 20).join(" ")}")
+  }
+}
+```
+
+```text
+cap, then pad
+nothing, then cap pad
+```
+
+- Products that share a price are in the order of their numbers.
+- The prices from 10 to 50 are `Range.between((10, Int.min_value()), (50, Int.max_value()))`. To page on within a range, change its low end to `:excluding(saved)`.
+- A new price is a new key, so the one that you saved then finds nothing.
+
 ## How it works
 The entries are in a balanced tree with up to 62 children or entries to a node, and each node keeps the running totals of their weights (branch.stet, leaf.stet and sums.stet).
 
@@ -194,7 +255,7 @@ The compiler ensures that queries leave the collection unchanged, and that count
 ### Where the proofs stop
 - They cover Int keys with Int values, and Decimal, Moment and Text keys with Text values (proved.stet). Other types run the same code, which only needs their `<` and `==` to be a total order. Stet compares every key type part by part, so they are.
 - They follow an entry by its id. If you change a key by removing the entry and adding it again, that's a new entry, so a reader may meet the same product twice or miss it, and `pick_keeping` skips its old id.
-- They don't catch an id that came from another collection, or from a copy that you've gone back from. It may name a different entry.
+- They don't catch an id that came from another collection, from before a rebuild, or from a copy that you've gone back from. It may name a different entry.
 - They assume the claims of std and `random`. They don't show that the generator is fair.
 - They limit how many levels deep a pick lies, and not any call's running time.
 
@@ -202,7 +263,8 @@ Each node has `ProofOnly` fields that say which list it stands for, and claims t
 
 ## What's only tested
 - All running times are only measured. test/large.stet, test/large_keeping.stet and test/large_pages.stet run a million entries, which would take hours if a pick, a count or a page visited the entries in its ranges.
-- The examples of keeping picks and of paging print what's shown (test/readme.sh).
+- The examples of keeping picks, paging and restarts print what's shown (test/readme.sh).
+- A saved key finds its product and its place after any edits and restarts (demo/restarts.tests).
 - Real draws come up as often as they should.
 - A program with a key type of its own can add the package and be released, with nothing to prove (test/importer.sh).
 

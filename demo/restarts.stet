@@ -1,18 +1,22 @@
-import rangepicks { Collection, Entry, Id, Range }
+import rangepicks { Collection, Range }
 
-type Catalog = Collection<Int, Text>
+// A product's price and then its number. This is what a link or a session holds.
+type Saved = (Int, Int)
+type Catalog = Collection<Saved, Text>
 
-// What a link or a session holds for a product.
-type Saved = Id<Int>
-
-fn add_product(edit catalog: Catalog, _number: Int, price: Int, name: Str) -> Saved {
-  catalog.add(price, name, 1)
+fn add_product(edit catalog: Catalog, number: Int, price: Int, name: Str) -> Saved {
+  _ = catalog.add((price, number), name, 1)
+  (price, number)
 }
 
-fn look_up(catalog: Catalog, saved: Saved) -> Text? { catalog.get(saved)?.value }
+fn remove_product(edit catalog: Catalog, saved: Saved) {
+  if catalog.find(saved) is some(id) { _ = catalog.remove(id) }
+}
+
+fn look_up(catalog: Catalog, saved: Saved) -> Text? { catalog.get(try catalog.find(saved))?.value }
 
 fn page_on(catalog: Catalog, saved: Saved, limit: Int) -> List<Text> {
-  catalog.within([Range.all()]).page_after(saved, limit).map(entry => entry.value)
+  catalog.within([Range.greater_than(saved)]).page(0, limit).map(entry => entry.value)
 }
 
 // A real program would write the entries out, and add them again when it starts.
@@ -24,8 +28,6 @@ fn restart(catalog: Catalog) -> Catalog {
 
   rebuilt
 }
-
-fn remove_product(edit catalog: Catalog, saved: Saved) { _ = catalog.remove(saved) }
 
 fn main() {
   var catalog = Catalog.new()

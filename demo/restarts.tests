@@ -50,3 +50,14 @@ test "whatever was saved keeps its product and its place, across any edits and r
     expect page_on(catalog, product.saved, limit) == later.first_items(limit)
   }
 }
+
+test "a range of prices has every product at both of its ends, and a page on can stop there" {
+  var catalog = Catalog.new()
+  for number, price in [9, 10, 10, 50, 50, 51] {
+    _ = add_product(edit catalog, number, price, "product {number}")
+  }
+
+  last = (50, Int.max_value())
+  expect catalog.within([Range.between((10, Int.min_value()), last)]).size() == 4
+  expect catalog.within([Range { low: :excluding((10, 1)), high: :including(last) }]).size() == 3
+}

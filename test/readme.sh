@@ -1,5 +1,5 @@
 #!/bin/sh
-# Checks that README.md's examples of keeping and paging run as shown, and print what it says.
+# Checks that README.md's examples run as shown, and print what it says.
 set -eu
 
 package=$PWD
@@ -17,10 +17,17 @@ mkdir src
 cp "$package/package.stet" .
 stet add "$package" local/rangepicks
 
-for section in 'Keeping some picks' 'Counts and pages'; do
+for section in 'Keeping some picks' 'Counts and pages' 'Restarts'; do
   block "$section" stet > src/main.stet
   block "$section" text > expected
   stet build --dev -o main
   ./main > printed
   diff expected printed
 done
+
+# Checks that a section's example is the program in demo/ that has its other tests.
+is_demo() {
+  block "$1" stet | sed 's|local/rangepicks|rangepicks|' | diff - "$package/demo/$2"
+}
+
+is_demo 'Restarts' restarts.stet
