@@ -1,7 +1,7 @@
 # Notes
 
 ## Open questions
-1. Should `pick_keeping` keep an entry that's outside the ranges, or weighs zero, or whose id is given twice? Its ticket only says to skip a removed entry, but keeping these would break rules 1, 3 and 4. So they're skipped too, and a repeated id counts where it first appears. A shopper would see a product go when it sells out, or when they narrow the prices.
+None.
 
 ## Rules that must always hold
 1. Every pick, kept or drawn, lies inside the ranges that I asked for.
@@ -22,6 +22,6 @@
 - A query doesn't list the subtrees that SPEC.md speaks of. It only keeps where each range's subtrees begin and end.
 - A position or a limit can be any Int that isn't negative, even one that no collection could reach.
 - The same entries, ranges and seed give the same picks, whatever shape the tree has. Each pick that's drawn makes one call of the generator's `below`.
-- Kept entries come first, in the order that I gave, and count toward the count. An id that's skipped takes up no place. The rest are drawn as if the kept entries weighed nothing, but the total weight includes them.
+- Kept entries come first, in the order that I gave, and count toward the count. An id is skipped, and takes up no place, if its entry is gone, lies outside the ranges, weighs zero or has already been kept. The rest are drawn as if the kept entries weighed nothing, but the total weight includes them.
 - A program that imports the package doesn't have to prove any of it. A `must` line, or a `proved require` on a `pub` function, would break that, so a function that has a `proved require` is private or `internal`.
 - A collection takes 2^56 adds in its life, and panics at the next.
