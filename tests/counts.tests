@@ -1,0 +1,54 @@
+// Picks with counts that no collection could reach, as a user sees them.
+
+import random { Rng }
+import rangepicks { Picks, Range }
+import sim
+import tasks
+import ./shop { Shop, names }
+
+type Kind = with_replacement | without_replacement | keeping_desk
+
+// The count is only known at run time here.
+fn Shop.pick(self, kind: Kind, range: Range<Int>, count: Int, edit rng: Rng) -> Picks<Int, Text> {
+  match kind {
+    :with_replacement => @products.pick_with_replacement([range], count, edit rng)
+    :without_replacement => @products.pick_without_replacement([range], count, edit rng)
+    :keeping_desk => @products.pick_keeping([range], count, [@ids["desk"]], edit rng)
+  }
+}
+
+test "a huge count gives the picks and the generator of a count of all five" (seed: Int) {
+  var rng = random.new(seed), five_rng = random.new(seed)
+  shop = Shop.new()
+  kind = each(Kind.without_replacement, Kind.keeping_desk)
+  picks = shop.pick(kind, Range.all(), each(Int.max_value(), 72_057_594_037_927_937), edit rng)
+  expect names(picks.entries.sorted_by(pick => pick.value)) == "cap desk mug pad pen"
+  expect picks.total_weight == 11
+  expect kind != :keeping_desk or picks.entries[0].value == "desk"
+  expect picks == shop.pick(kind, Range.all(), 5, edit five_rng) and rng.next() == five_rng.next()
+}
+
+test "the largest count gives no picks from a range that weighs nothing" {
+  var rng = random.new(1), unused = random.new(1)
+  picks = Shop.new().pick(each(Kind.all), Range.between(30, 50), Int.max_value(), edit rng)
+  expect picks.entries == [] and picks.total_weight == 0
+  expect rng.next() == unused.next()
+}
+
+fn panics(kind: Kind, range: Range<Int>, count: Int) -> Bool {
+  tasks.isolated(() => {
+    var rng = random.new(1)
+    _ = Shop.new().pick(kind, range, count, edit rng)
+  }) catch _ {
+    return true
+  }
+
+  false
+}
+
+test "a negative count panics, even where there's nothing to pick" {
+  sim.allow_panics(1)
+  kind = each(Kind.all)
+  range = each(Range<Int>.all(), Range.between(30, 50))
+  expect panics(kind, range, -1) and not panics(kind, range, 0)
+}
