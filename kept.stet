@@ -6,8 +6,8 @@ import random { Rng }
 import ./entry { Entry, Id, are_distinct, has_id, index_of, is_among, pickable_in, weight_of }
 import ./parts { between }
 import ./tickets {
-  are_from, draws_ignore_weightless, draws_never_repeat, draws_without_replacement,
-  rng_without_replacement, with_weight,
+  are_from, draws_ignore_weightless, draws_never_repeat, draws_stop_at_all,
+  draws_without_replacement, rng_without_replacement, with_weight,
 }
 
 // Each id in turn keeps its entry, if there's room and that has weight and isn't already kept.

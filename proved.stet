@@ -1,8 +1,13 @@
 // This file is only here for its proofs, and the package's users can't import it.
 
 import random { Rng }
-import ./entry { are_distinct, are_in_order, comes_after, comes_before, has_id, is_among }
-import ./rangepicks { Collection, Entry, Id, Range, Weight }
+import ./entry {
+  are_distinct, are_in_order, comes_after, comes_before, has_id, is_among, pickable_in,
+}
+import ./kept { keeping_stops_at_all }
+import ./pool { eligible }
+import ./rangepicks { Collection, Entry, Id, Picks, Range, Weight }
+import ./tickets { draws_stop_at_all }
 
 // The other claims say "inside a range" by calling `has`, so this pins down what that means.
 pub proof fn ranges_mean_what_they_say<K: Key + Ordered + Copy>(low: K, high: K, key: K) {
@@ -23,6 +28,52 @@ pub proof fn ranges_mean_what_they_say<K: Key + Ordered + Copy>(low: K, high: K,
 // The code and the claims both call `has_id`, so this ties it to the id that a caller sees.
 pub proof fn an_id_names_its_entry<K: Equal + Copy, V>(entry: Entry<K, V>, id: Id<K>) {
   claim has_id(entry, id) == (entry.id() == id)
+}
+
+// No kind of pick refuses a count that isn't negative.
+fn pick_any_count<K: Key + Ordered + Copy + Owned, V: Owned + Copy>(
+  collection: Collection<K, V>,
+  ranges: [Range<K>],
+  count: Int,
+  keep: [Id<K>],
+  edit rng: Rng,
+) {
+  require count >= 0
+  claim never panics except ["deep recursion"]
+
+  _ = collection.pick_with_replacement(ranges, count, edit rng)
+  _ = collection.pick_without_replacement(ranges, count, edit rng)
+  _ = collection.pick_keeping(ranges, count, keep, edit rng)
+}
+
+// Picks without replacement from two copies of a generator, once with a count of all that can be
+// picked and once with any larger count, and returns the picks and the generator of each.
+fn pick_all_and_more<K: Key + Ordered + Copy + Owned, V: Owned + Copy>(
+  collection: Collection<K, V>,
+  ranges: [Range<K>],
+  more: Int,
+  keep: [Id<K>]?,
+  rng: Rng,
+) -> ((Picks<K, V>, Rng), (Picks<K, V>, Rng)) {
+  spec candidates = eligible(collection.contents(), ranges)
+
+  proved require more >= pickable_in(candidates)
+  claim identical(result.0, result.1) and result.1.0.entries.size == pickable_in(candidates)
+
+  all = collection.within(ranges).pickable_count()
+  var all_rng = copy rng, more_rng = copy rng
+  prove are_distinct(candidates)
+  if keep is some(ids) {
+    proof keeping_stops_at_all(ids, candidates, more, rng)
+    all_picks = collection.pick_keeping(ranges, all, ids, edit all_rng)
+    more_picks = collection.pick_keeping(ranges, more, ids, edit more_rng)
+    ((all_picks, all_rng), (more_picks, more_rng))
+  } else {
+    proof draws_stop_at_all(candidates, more, rng)
+    all_picks = collection.pick_without_replacement(ranges, all, edit all_rng)
+    more_picks = collection.pick_without_replacement(ranges, more, edit more_rng)
+    ((all_picks, all_rng), (more_picks, more_rng))
+  }
 }
 
 // Reads a page from each version of a collection in turn, and returns the entries that it met, or
@@ -195,9 +246,8 @@ fn call_all<K: Key + Ordered + Copy + Owned, V: Owned + Copy>(
   _ = pool.entries()
   _ = (pool.size(), pool.pickable_count(), pool.entry_at(0), pool.position_of(id))
   _ = (pool.page(0, 1), pool.page_after(id, 1), pool.page_before(id, 1))
-  _ = collection.pick_with_replacement(ranges, collection.size(), edit rng)
-  _ = collection.pick_without_replacement(ranges, collection.size(), edit rng)
-  _ = collection.pick_keeping(ranges, collection.size(), [id], edit rng)
+  pick_any_count(collection, ranges, collection.size(), [id], edit rng)
+  _ = pick_all_and_more(collection, ranges, Int.max_value(), some([id]), rng)
   _ = read_forward([collection], ranges, 1, id)
   _ = read_backward([collection], ranges, 1, id)
   _ = collection.remove(id)

@@ -4,7 +4,7 @@
 // order, and a draw chooses one of them, each equally likely.
 
 import random { Rng }
-import ./entry { Entry, are_distinct, weight_of }
+import ./entry { Entry, are_distinct, pickable_in, weight_of }
 
 // The position of the entry that holds a ticket.
 pub spec fn holder<K, V>(entries: [Entry<K, V>], ticket: Int) -> Int {
@@ -198,6 +198,31 @@ pub proof fn draws_never_repeat<K: Equal, V>(entries: [Entry<K, V>], count: Int,
   }
 
   weightless_has_no_winners(entries)
+}
+
+// Once every entry that has weight has won, a larger count changes nothing.
+pub proof fn draws_stop_at_all<K, V>(entries: [Entry<K, V>], count: Int, rng: Rng) {
+  spec all = pickable_in(entries)
+  spec total = weight_of(entries)
+
+  require count >= all
+
+  claim identical(
+    draws_without_replacement(entries, count, rng),
+    draws_without_replacement(entries, all, rng),
+  )
+  claim identical(
+    rng_without_replacement(entries, count, rng),
+    rng_without_replacement(entries, all, rng),
+  )
+
+  decreases count
+
+  if 0 < total <= Int.max_value() {
+    spec rest = entries.without(holder(entries, drawn_ticket(rng, total)))
+    prove pickable_in(rest) == all - 1
+    draws_stop_at_all(rest, count - 1, after_draw(rng, total))
+  }
 }
 
 // The entries that have some weight.

@@ -157,3 +157,44 @@ proof fn same_have_weight<K: Equal, V>(kept: [Entry<K, V>], entries: [Entry<K, V
 
   if entries.size > 0 { same_have_weight(kept, entries[..entries.size - 1]) }
 }
+
+// Once there's room for every entry that has weight, a larger count changes nothing.
+pub proof fn keeping_stops_at_all<K: Equal, V>(
+  ids: [Id<K>],
+  entries: [Entry<K, V>],
+  count: Int,
+  rng: Rng,
+) {
+  spec all = pickable_in(entries)
+  spec kept = kept_by(ids, entries, all)
+  spec others = with_no_weight(kept, entries)
+
+  require are_distinct(entries), count >= all
+
+  claim identical(kept_by(ids, entries, count), kept)
+  claim identical(
+    draws_without_replacement(others, count - kept.size, rng),
+    draws_without_replacement(others, all - kept.size, rng),
+  )
+  claim identical(
+    rng_without_replacement(others, count - kept.size, rng),
+    rng_without_replacement(others, all - kept.size, rng),
+  )
+
+  same_are_kept(ids, entries, count)
+  kept_are_eligible(ids, entries, all)
+  draws_stop_at_all(apart_from(kept, entries), count - kept.size, rng)
+  draws_ignore_kept(kept, entries, count - kept.size, rng)
+  draws_ignore_kept(kept, entries, all - kept.size, rng)
+}
+
+proof fn same_are_kept<K: Equal, V>(ids: [Id<K>], entries: [Entry<K, V>], count: Int) {
+  require are_distinct(entries), count >= pickable_in(entries)
+  claim identical(kept_by(ids, entries, count), kept_by(ids, entries, pickable_in(entries)))
+  decreases ids.size
+
+  if ids.size > 0 {
+    same_are_kept(ids[..ids.size - 1], entries, count)
+    kept_are_eligible(ids, entries, count)
+  }
+}
