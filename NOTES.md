@@ -16,6 +16,7 @@ None.
 10. Counting, or jumping to a page, never visits the entries in between. It takes logarithmic time for each range, each removed winner and each entry that I get back.
 11. With nothing to keep, the same seed gives me the same picks as a pick without replacement.
 12. Only fresh draws move the generator on.
+13. Without replacement, every count from the number of pickable entries up gives me the same picks, and leaves the generator the same.
 
 ## Other rules
 - Entries with the same key are ordered from oldest to newest.

@@ -41,6 +41,7 @@ A key can be any ordered type that could be a Map's key, such as an Int, a Decim
 | `within(ranges)` | Returns the `Pool` of entries in the ranges. |
 
 - Each kind of pick returns `Picks`, which has copies of the `entries` in the order kept or drawn, and the ranges' `total_weight`.
+- A `count` can be any Int that isn't negative, so without replacement `Int.max_value()` asks for every entry that has weight. With replacement, asking for more picks than memory holds stops the program.
 - A call that takes an id returns none if that entry has been removed.
 - Use an id only with the collection that it came from, or a copy that was made after its entry was added. Nothing checks this, and in any other collection it may find, change or remove a different entry that has the same key. So if you go back to an earlier copy, drop the ids that you've been given since. Ids don't carry over to a rebuilt collection either, so don't save one (see Restarts).
 - `add` and `set_weight` fail with `TooHeavy` if the collection's weights would add up to more than an Int holds.
@@ -229,6 +230,7 @@ Ranges and picks:
 - An entry's chance in a draw is exactly its weight over the total, if the random numbers are fair. That goes for `winner` and `remove_winner` too.
 - Picks without replacement never repeat an entry, and each is drawn from those that are left.
 - You get as many picks as you asked for, unless there's nothing left to draw.
+- Without replacement, kept picks or not, every count from the number of pickable entries up gives the same picks, and leaves the generator the same.
 - Each draw moves the generator on by one call of `below`, and nothing else moves it.
 
 Keeping some picks:
@@ -271,4 +273,4 @@ Each node has `ProofOnly` fields that say which list it stands for, and claims t
 The tests also compare the package with a plain list (tests/), and check that bench/load.stet gives the answers that it did as a binary tree, with real vector instructions (test/load.sh).
 
 ## What's checked at run time
-A negative weight, count, position or limit, or a ticket outside the pool, is the caller's mistake, and panics. A `count` above 2^56 panics too, so to ask for every pick without replacement, pass the collection's `size()`. `stet add` also reports over 220 guards and a few panics inside the package. It doesn't use the claims, which rule those out as described above.
+A negative weight, count, position or limit, or a ticket outside the pool, is the caller's mistake, and panics. `stet add` also reports over 220 guards and a few panics inside the package. It doesn't use the claims, which rule those out as described above.

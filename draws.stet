@@ -24,12 +24,13 @@ spec fn holds<K, V>(entry: Entry<K, V>, entries: [Entry<K, V>], ticket: Int) -> 
 
 internal fn Pool.draw_with_replacement<K: Owned + Copy, V: Owned + Copy>(
   self,
-  count: Size,
+  count: Int,
   edit rng: Rng,
 ) -> List<Entry<K, V>> {
   spec draws = draws_with_replacement(@contents(), count, old rng)
   spec last_rng = rng_with_replacement(@contents(), count, old rng)
 
+  proved require count >= 0
   claim identical(result, draws) and identical(rng, last_rng)
   claim never panics
   claim terminates
@@ -120,12 +121,13 @@ inline fn Pool.draw_origins(self, edit origins: [Int], edit rng: Rng, count: Pro
 // copy of the generator can tell which leaves the next few draws will probably need.
 internal fn Pool.draw_without_replacement<K: Owned + Copy, V: Owned + Copy>(
   edit self,
-  count: Size,
+  count: Int,
   edit rng: Rng,
 ) -> List<Entry<K, V>> {
   spec draws = draws_without_replacement((old self).contents(), count, old rng)
   spec last_rng = rng_without_replacement((old self).contents(), count, old rng)
 
+  proved require count >= 0
   claim identical(result, draws) and identical(rng, last_rng)
   claim never panics except ["deep recursion"]
   claim terminates

@@ -255,11 +255,11 @@ pub fn Pool.remove_winner(edit self, ticket: Int) -> read Entry<K, V> {
 internal fn Pool.keep<K: Ordered + Owned + Copy, V: Owned + Copy>(
   edit self,
   ids: [Id<K>],
-  count: Size,
+  count: Int,
 ) -> List<Entry<K, V>> {
   spec before = (old self).contents()
 
-  proved require @is_in_order()
+  proved require @is_in_order() and count >= 0
   claim identical(result, kept_by(ids, before, count))
   claim identical(@contents(), apart_from(result, before))
   claim never panics except ["deep recursion"]

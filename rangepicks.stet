@@ -252,11 +252,12 @@ pub fn Collection.within(self, ranges: [Range<K>]) -> Pool<K, V> {
 pub fn Collection.pick_with_replacement<K: Key + Ordered + Copy + Owned, V: Owned + Copy>(
   self,
   ranges: [Range<K>],
-  count: Size,
+  count: Int,
   edit rng: Rng,
 ) -> Picks<K, V> {
   spec candidates = eligible(@contents(), ranges)
 
+  require count >= 0
   claim identical(result.entries, draws_with_replacement(candidates, count, old rng))
   claim identical(rng, rng_with_replacement(candidates, count, old rng))
   claim result.total_weight == weight_of(candidates)
@@ -275,11 +276,12 @@ pub fn Collection.pick_with_replacement<K: Key + Ordered + Copy + Owned, V: Owne
 pub fn Collection.pick_without_replacement<K: Key + Ordered + Copy + Owned, V: Owned + Copy>(
   self,
   ranges: [Range<K>],
-  count: Size,
+  count: Int,
   edit rng: Rng,
 ) -> Picks<K, V> {
   spec candidates = eligible(@contents(), ranges)
 
+  require count >= 0
   claim identical(result.entries, draws_without_replacement(candidates, count, old rng))
   claim identical(rng, rng_without_replacement(candidates, count, old rng))
   claim result.total_weight == weight_of(candidates)
@@ -301,7 +303,7 @@ pub fn Collection.pick_without_replacement<K: Key + Ordered + Copy + Owned, V: O
 pub fn Collection.pick_keeping<K: Key + Ordered + Copy + Owned, V: Owned + Copy>(
   self,
   ranges: [Range<K>],
-  count: Size,
+  count: Int,
   keep: [Id<K>],
   edit rng: Rng,
 ) -> Picks<K, V> {
@@ -309,6 +311,7 @@ pub fn Collection.pick_keeping<K: Key + Ordered + Copy + Owned, V: Owned + Copy>
   spec first = kept_by(keep, candidates, count)
   spec others = with_no_weight(first, candidates)
 
+  require count >= 0
   claim identical(
     result.entries,
     first + draws_without_replacement(others, count - first.size, old rng),

@@ -28,6 +28,20 @@ test "a huge count gives the picks and the generator of a count of all five" (se
   expect picks == shop.pick(kind, Range.all(), 5, edit five_rng) and rng.next() == five_rng.next()
 }
 
+test "the largest count can be written into each call" (seed: Int) {
+  var rng = random.new(seed), five_rng = random.new(seed)
+  shop = Shop.new()
+  picks = shop.products.pick_without_replacement([Range.all()], Int.max_value(), edit rng)
+  expect picks == shop.pick(:without_replacement, Range.all(), 5, edit five_rng)
+
+  kept = shop.products.pick_keeping([Range.all()], Int.max_value(), [shop.ids["desk"]], edit rng)
+  expect kept == shop.pick(:keeping_desk, Range.all(), 5, edit five_rng)
+
+  weightless = [Range.between(30, 50)]
+  expect shop.products.pick_with_replacement(weightless, Int.max_value(), edit rng).entries == []
+  expect rng.next() == five_rng.next()
+}
+
 test "the largest count gives no picks from a range that weighs nothing" {
   var rng = random.new(1), unused = random.new(1)
   picks = Shop.new().pick(each(Kind.all), Range.between(30, 50), Int.max_value(), edit rng)
