@@ -1,3 +1,4 @@
+import arrays
 import /tests/shop { Shop, names }
 
 fn keep_pen_and_dismiss_cap(shop: Shop, count: Int, edit rng: Rng) -> Text {
@@ -26,4 +27,31 @@ test "dismissing a product that's gone gives no extra pick" (seed: Int) {
   var shop = Shop.new(), rng = random.new(seed)
   _ = shop.products.remove(shop.ids["cap"])
   expect keep_pen_and_dismiss_cap(shop, 2, edit rng) is "pen mug" | "pen pad"
+}
+
+// There are few prices and weights, so that ties and zeros are common.
+type Price = Int where 0 <= it <= 6
+type Stock = Int where 0 <= it <= 3
+type Count = Int where 0 <= it <= 12
+
+// A u8 chooses a product, so an id may be gone, outside the ranges, repeated, or in both lists.
+test "the picks and the generator are those of a shop whose dismissed products weigh nothing" (
+  products: List<(Price, Stock)>,
+  ends: [(Price, Price); 2],
+  choices: [List<u8>; 3],
+  count: Count,
+  seed: Int,
+) {
+  var shop = Collection<Int, Text>.new()
+  ids = [shop.add(3, "pen", 1)] + products.map(((price, stock)) => shop.add(price, "mug", stock))
+  [removed, keep, dismissed] = arrays.map(choices, list => list.map(n => ids[Int(n) % ids.size]))
+  for id in removed.first_items(2) { _ = shop.remove(id) }
+
+  var edited = copy shop, rng = random.new(seed), edited_rng = random.new(seed)
+  for id in dismissed { _ = edited.set_weight(id, 0) }
+
+  ranges = ends.map(((low, high)) => Range<Int>.between(low, high))
+  expect pick_except(shop, ranges, count, keep, dismissed, edit rng)
+    == edited.pick_keeping(ranges, count, keep, edit edited_rng).entries
+  expect rng.next() == edited_rng.next()
 }
