@@ -49,7 +49,7 @@ A key can be any ordered type that could be a Map's key, such as an Int, a Decim
 A `Range` is `all()`, `only(key)`, `between(low, high)` with both ends, `half_open(start, end)` without its end, `at_least(key)`, `greater_than(key)`, `at_most(key)` or `less_than(key)`. For other ends, write `Range { low: :excluding(1), high: :including(9) }`. Ranges may overlap and come in any order, and one that ends before it starts is empty.
 
 ### Keeping some picks
-When a shopper dismisses a product or asks for more, pass the ids of those that should stay.
+When a shopper asks for different products or for more, pass the ids of those that should stay.
 
 ```stet
 import local/rangepicks { Collection, Range }
@@ -76,7 +76,53 @@ cap pad mug desk
 - The kept entries come first, in your order, with the values and weights that they have now. They count toward `count`, and if there are more than that you get the first ones.
 - An id is skipped, and takes up no place, if its entry has been removed, lies outside the ranges, weighs zero or has already been kept.
 - The other places get the draws that `pick_without_replacement` would make if the kept entries weighed nothing. Only those draws move the generator on. `total_weight` still includes the kept entries.
-- An entry that you don't keep may be drawn again. To rule that out, set its weight to zero or remove it.
+- An entry that you don't keep may be drawn again. To rule that out, dismiss it.
+
+### Dismissing some entries
+To leave entries out of one query, with no edit to the collection, keep them first and then drop them from the picks.
+
+```stet
+import local/rangepicks { Collection, Entry, Id, Range }
+import random { Rng }
+
+fn pick_except(
+  shop: Collection<Int, Text>,
+  ranges: [Range<Int>],
+  count: Int,
+  keep: [Id<Int>],
+  dismissed: [Id<Int>],
+  edit rng: Rng,
+) -> List<Entry<Int, Text>> {
+  require count >= 0
+
+  // Only an entry that could be picked takes up a place, and only once.
+  hidden = Set.of(dismissed).keys().filter(id => {
+    shop.get(id) is some(entry) and entry.weight > 0 and ranges.any(range => range.has(entry.key))
+  })
+
+  picks = shop.pick_keeping(ranges, count.saturating_add(hidden.size), hidden + keep, edit rng)
+  picks.entries[hidden.size..]
+}
+
+fn main() {
+  var shop = Collection<Int, Text>.new(), rng = random.new(1)
+  for price, name in ["pen", "mug", "cap", "pad", "lamp", "desk"] { _ = shop.add(price, name, 1) }
+
+  shown = shop.pick_without_replacement([Range.all()], 5, edit rng).entries
+  Console.print(shown.map(pick => pick.value).join(" "))
+
+  ids = shown.map(pick => pick.id())  // Dismiss the first, and keep the other four.
+  next = pick_except(shop, [Range.all()], 5, ids[1..], ids[..1], edit rng)
+  Console.print(next.map(pick => pick.value).join(" "))
+}
+```
+
+```text
+lamp cap pad mug desk
+cap pad mug desk pen
+```
+
+The picks and the generator are those that `pick_keeping` would give if the dismissed entries weighed nothing, so you get your count if enough are left. An id that's in both lists is dismissed.
 
 ### Pools
 A `Pool` lets you draw one entry at a time, use your own random numbers, or pick values without copying them. It borrows the collection. Each entry holds as many tickets as its weight, so a random number below `total_weight` makes a fair draw.
@@ -265,7 +311,8 @@ Each node has `ProofOnly` fields that say which list it stands for, and claims t
 
 ## What's only tested
 - All running times are only measured. test/large.stet, test/large_keeping.stet and test/large_pages.stet run a million entries, which would take hours if a pick, a count or a page visited the entries in its ranges.
-- The examples of keeping picks, paging and restarts print what's shown (test/readme.sh).
+- The examples of keeping picks, dismissing, paging and restarts print what's shown (test/readme.sh).
+- Dismissing entries as shown gives the picks that weights of zero would (demo/dismissing.tests).
 - A saved key finds its product and its place after any edits and restarts (demo/restarts.tests).
 - Real draws come up as often as they should.
 - A program with a key type of its own can add the package and be released, with nothing to prove (test/importer.sh).

@@ -9,7 +9,15 @@ fn pick_except(
   dismissed: [Id<Int>],
   edit rng: Rng,
 ) -> List<Entry<Int, Text>> {
-  shop.pick_keeping(ranges, count, keep.filter(id => not dismissed.has(id)), edit rng).entries
+  require count >= 0
+
+  // Only an entry that could be picked takes up a place, and only once.
+  hidden = Set.of(dismissed).keys().filter(id => {
+    shop.get(id) is some(entry) and entry.weight > 0 and ranges.any(range => range.has(entry.key))
+  })
+
+  picks = shop.pick_keeping(ranges, count.saturating_add(hidden.size), hidden + keep, edit rng)
+  picks.entries[hidden.size..]
 }
 
 fn main() {

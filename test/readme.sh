@@ -17,7 +17,7 @@ mkdir src
 cp "$package/package.stet" .
 stet add "$package" local/rangepicks
 
-for section in 'Keeping some picks' 'Counts and pages' 'Restarts'; do
+for section in 'Keeping some picks' 'Dismissing some entries' 'Counts and pages' 'Restarts'; do
   block "$section" stet > src/main.stet
   block "$section" text > expected
   stet build --dev -o main
@@ -25,9 +25,12 @@ for section in 'Keeping some picks' 'Counts and pages' 'Restarts'; do
   diff expected printed
 done
 
-# Checks that a section's example is the program in demo/ that has its other tests.
+# Checks that a section's example is the program in demo/ that has its other tests, apart from
+# how it imports the package.
 is_demo() {
-  block "$1" stet | sed 's|local/rangepicks|rangepicks|' | diff - "$package/demo/$2"
+  grep -v '^import' "$package/demo/$2" > expected
+  block "$1" stet | grep -v '^import' | diff expected -
 }
 
+is_demo 'Dismissing some entries' dismissing.stet
 is_demo 'Restarts' restarts.stet
