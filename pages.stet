@@ -8,6 +8,7 @@ part of pool
 // Counts the pool's entries, including those of weight zero.
 pub fn Pool.size(self) -> Size {
   claim result == @contents().size
+  claim cost.steps() <= (1 + @range_count()) * @logarithmic_steps()
   claim never panics except ["deep recursion"]
   claim terminates
 
@@ -27,6 +28,7 @@ pub fn Pool.size(self) -> Size {
 // Counts the pool's entries that have a weight above zero.
 pub fn Pool.pickable_count(self) -> Size {
   claim result == pickable_in(@contents())
+  claim cost.steps() <= (1 + @range_count()) * @logarithmic_steps()
   claim never panics except ["deep recursion"]
   claim terminates
 
