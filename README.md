@@ -187,7 +187,7 @@ desk
 
 To read backward, start with `pool.page(max(pool.size() - limit, 0), limit)`, and ask for the page before each page's first id.
 
-Each of these calls takes logarithmic time for each range, each removed winner and each entry that it returns, and none for the entries that it counts or skips. So in a loop that removes winners, test `total_weight` and not a count.
+A count takes logarithmic time for each range, and none for removed winners. Each of the other calls takes logarithmic time for each range, each removed winner and each entry that it returns, and none for the entries that it skips.
 
 ### Restarts
 Ids don't carry over to a collection that's rebuilt from its entries, as it is after a restart. There an old id may find nothing, or find, change or remove a different entry, and a page beside it may miss or repeat entries.

@@ -227,6 +227,7 @@ inline fn Pool.remove_from(edit self, take found: Holder<K, V>, ticket: Int) -> 
     @subset.has_entry_at(at)
     @subset.loses_one_entry(at, @subset.all.size)
     spans_outlast_winner(@spans, @tree, @subset, at)
+    one_more_is_removed(@removed_count, before, @spans, @tree, holder(before, ticket))
     run_is_cut_out(tickets, @runs.tickets(), @subset.tickets(at).size, @subset.all[at].weight)
   }
 
@@ -236,6 +237,7 @@ inline fn Pool.remove_from(edit self, take found: Holder<K, V>, ticket: Int) -> 
   prove weight == @subset.all[at].weight
   @runs.remove(ticket - (found.offset - found.leaf.sums.start(position)), weight)
   @total_weight -= weight
+  @removed_count += 1
   @subset = proof_only(@subset.without(at))
   proof depth_is_logarithmic(@runs, @tree.height, @subset.all.size)
   winner

@@ -7,6 +7,7 @@ part of branch
 internal fn Branch.count_before_path(self, path: i128) -> Size {
   proved require @height <= max_height and 0 <= path < path_count(@height)
   claim result == @index_at(path)
+  claim cost.steps() <= 140 * @height
   claim never panics except ["deep recursion"]
   decreases @levels()
 
@@ -65,6 +66,7 @@ fn Branch.child_at(self, index: Size) -> (Lane, Tally) {
 internal fn Branch.pickable_before(self, index: Size) -> Size {
   proved require index <= @entries().size
   claim result == pickable_in(@entries()[..index])
+  claim cost.steps() <= 140 * @height
   claim never panics except ["deep recursion"]
   decreases @levels()
 

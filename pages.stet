@@ -1,7 +1,8 @@
 // A pool's counts, positions and pages.
 //
-// A pool is made for drawing, and keeps nothing extra for these. Each question works out which
-// segments of the tree's entries the pool has. Those are its spans, cut at each removed winner.
+// A pool is made for drawing, and all that it keeps for these is the number of removed winners. A
+// count takes that off its spans' tallies. Each other question works out which segments of the
+// tree's entries the pool has. Those are its spans, cut at each removed winner.
 
 part of pool
 
@@ -12,17 +13,17 @@ pub fn Pool.size(self) -> Size {
   claim never panics except ["deep recursion"]
   claim terminates
 
-  proof contents_fit(self)
-  segments = @segments()
+  proof counts_add_up(self)
   var size = 0
-  for n, segment in segments {
-    invariant size == entries_in(segments[..n], @tree.entries()).size
+  for n, span in @spans {
+    invariant size == spanned(@spans, @tree, n).size <= end_before(@spans, @tree, n)
+    invariant cost.steps() <= n * @logarithmic_steps()
 
-    proof one_more_segment(segments, n, @tree.entries())
-    size += segment.size()
+    proof span_is_placed(@spans, @tree, @subset, n)
+    size += @segment_of(span).size()
   }
 
-  size
+  size - @removed_count
 }
 
 // Counts the pool's entries that have a weight above zero.
@@ -32,13 +33,14 @@ pub fn Pool.pickable_count(self) -> Size {
   claim never panics except ["deep recursion"]
   claim terminates
 
-  proof contents_fit(self)
-  segments = @segments()
+  proof counts_add_up(self)
   var count = 0
-  for n, segment in segments {
-    invariant count == pickable_in(entries_in(segments[..n], @tree.entries()))
+  for n, span in @spans {
+    invariant count == pickable_in(spanned(@spans, @tree, n)) <= end_before(@spans, @tree, n)
+    invariant cost.steps() <= n * @logarithmic_steps()
 
-    proof one_more_segment(segments, n, @tree.entries())
+    proof span_is_placed(@spans, @tree, @subset, n)
+    segment = @segment_of(span)
     prove identical(
       @tree.entries()[..segment.end],
       @tree.entries()[..segment.first] + @tree.entries()[segment.first..segment.end],
@@ -46,7 +48,8 @@ pub fn Pool.pickable_count(self) -> Size {
     count += @tree.pickable_before(segment.end) - @tree.pickable_before(segment.first)
   }
 
-  count
+  // An entry can't win unless it has some weight.
+  count - @removed_count
 }
 
 // Returns the entry at a position, counting from 0, or none if that's past the end.
@@ -207,6 +210,20 @@ fn Pool.members_from(
   }
 
   members
+}
+
+// Returns the indexes of a span's entries, including any removed winners.
+fn Pool.segment_of(self, span: Span) -> Segment {
+  proved require span.start.is_at(@tree, span.first(@tree))
+    and span.end.is_at(@tree, span.last(@tree))
+  claim result.first == span.first(@tree) and result.end == span.last(@tree)
+  claim cost.steps() <= 300 * @tree.height
+  claim never panics except ["deep recursion"]
+
+  Segment {
+    first: @tree.count_before_path(span.start.path),
+    end: @tree.count_before_path(span.end.path),
+  }
 }
 
 spec fn Pool.has_segments(self, segments: [Segment]) -> Bool {

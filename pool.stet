@@ -40,6 +40,8 @@ pub type Pool<K: Owned, V: Owned> {
   spans: List<Span>,
   // The first `total_weight` of these are the spans' tickets, less those of any removed winners.
   runs: Runs,
+  // The number of winners that have been removed.
+  removed_count: Size,
   // The tree's entries that are in the pool.
   subset: ProofOnly<Subset<K, V>>,
 }
@@ -47,6 +49,7 @@ pub type Pool<K: Owned, V: Owned> {
   claim @total_weight == weight_of(@contents())
   claim @runs.has_room() and @subset.tickets(@subset.all.size).is_prefix_of(@runs.tickets())
   claim are_spans_of(@spans, @tree, @subset)
+  claim has_all_but(@removed_count, @contents(), @spans, @tree)
   // Each cut in the runs has left out at least one entry.
   claim @runs.run_count() <= 1 + @subset.all.size - @contents().size
   claim @tree.height <= max_height and is_shallow(@tree.height, @subset.all.size)
@@ -208,7 +211,8 @@ inline fn Pool.of_spans(
   proof gap_is_empty(spans, tree, subset, spans.size)
   proof subset.has_a_ticket_per_weight(subset.all.size)
   proof depth_is_logarithmic(runs, tree.height, subset.all.size)
-  Pool { total_weight, tree, spans, runs, subset }
+  proof spans_are_all_in(spans, tree, subset)
+  Pool { total_weight, tree, spans, runs, removed_count: 0, subset }
 }
 
 // Returns the number that one of the pool's tickets has in the collection.

@@ -94,6 +94,13 @@ proof fn segment_is_next<K: Owned, V: Owned>(
   subset.has_a_ticket_per_weight(end)
 }
 
+proof fn counts_add_up<K: Owned, V: Owned>(pool: Pool<K, V>) {
+  spec all = spanned(pool.spans, pool.tree, pool.spans.size)
+
+  claim all.size == pool.contents().size + pool.removed_count <= Size.largest()
+  claim pickable_in(all) == pickable_in(pool.contents()) + pool.removed_count
+}
+
 proof fn contents_fit<K: Owned, V: Owned>(pool: Pool<K, V>) {
   claim pool.contents().size <= pool.tree.entries().size <= Size.largest()
 

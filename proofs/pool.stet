@@ -51,6 +51,34 @@ spec fn fills<K: Owned, V: Owned>(subset: Subset<K, V>, spans: [Span], tree: Bra
   }
 }
 
+// The entries of the first `count` spans, including any removed winners.
+spec fn spanned<K: Owned, V: Owned>(
+  spans: [Span],
+  tree: Branch<K, V>,
+  count: Int,
+) -> [Entry<K, V>] {
+  decreases count
+
+  if count <= 0 or count > spans.size { return [] }
+  span = spans[count - 1]
+  spanned(spans, tree, count - 1) + between(tree.entries(), span.first(tree), span.last(tree))
+}
+
+// The spans have `removed` more entries than the list does, and as many more that have weight.
+spec fn has_all_but<K: Owned, V: Owned>(
+  removed: Int,
+  entries: [Entry<K, V>],
+  spans: [Span],
+  tree: Branch<K, V>,
+) -> Bool {
+  opaque
+
+  all = spanned(spans, tree, spans.size)
+  all.size <= Size.largest()
+    and all.size == entries.size + removed
+    and pickable_in(all) == pickable_in(entries) + removed
+}
+
 // Each span lies between the two edges of its stretch.
 spec fn are_at<K: Ordered + Owned, V: Owned>(
   spans: [Span],
@@ -156,6 +184,50 @@ proof fn span_is_full<K: Owned, V: Owned>(
     == subset.tickets(low) + range_list(subset.origin(low), subset.origin(high))
 
   subset.has_all_between(low, high)
+}
+
+proof fn first_spans_are_in<K: Owned, V: Owned>(
+  spans: [Span],
+  tree: Branch<K, V>,
+  subset: Subset<K, V>,
+  n: Int,
+) {
+  require are_spans_of(spans, tree, subset), fills(subset, spans, tree)
+  require identical(subset.all, tree.entries()), 0 <= n <= spans.size
+  claim identical(spanned(spans, tree, n), subset.entries(end_before(spans, tree, n)))
+  decreases n
+
+  if n > 0 {
+    first_spans_are_in(spans, tree, subset, n - 1)
+    span_is_placed(spans, tree, subset, n - 1)
+    gap_is_empty(spans, tree, subset, n - 1)
+    subset.has_all_between(spans[n - 1].first(tree), spans[n - 1].last(tree))
+  }
+}
+
+proof fn spans_are_all_in<K: Owned, V: Owned>(
+  spans: [Span],
+  tree: Branch<K, V>,
+  subset: Subset<K, V>,
+) {
+  require are_spans_of(spans, tree, subset), fills(subset, spans, tree)
+  require identical(subset.all, tree.entries()), subset.all.size <= Size.largest()
+  claim has_all_but(0, subset.entries(subset.all.size), spans, tree)
+
+  first_spans_are_in(spans, tree, subset, spans.size)
+  gap_is_empty(spans, tree, subset, spans.size)
+  subset.has_a_ticket_per_weight(subset.all.size)
+}
+
+proof fn one_more_is_removed<K: Owned, V: Owned>(
+  removed: Int,
+  entries: [Entry<K, V>],
+  spans: [Span],
+  tree: Branch<K, V>,
+  at: Int,
+) {
+  require has_all_but(removed, entries, spans, tree), 0 <= at < entries.size, entries[at].weight > 0
+  claim removed < Size.largest() and has_all_but(removed + 1, entries.without(at), spans, tree)
 }
 
 proof fn gap_is_cut_out(done: [Int], gap: Int, start: Int, end: Int, total: Int) {
