@@ -1,8 +1,8 @@
-// Asks many questions of one pool that has many removed winners. If each paid for all of those,
-// this would take hours and not seconds.
+// Asks many questions of one pool that has many removed winners or many ranges. If each paid for
+// all of those, this would take hours and not seconds.
 
 import random
-import rangepicks { Collection, Pool, Range }
+import rangepicks { Collection, Entry, Id, Pool, Range }
 
 const size = 1_000_000
 const time_limit = 10s
@@ -16,10 +16,17 @@ fn check(holds: Bool, expected: Str) {
 fn main() {
   // Only the even values have any weight.
   var million = Collection<Int, Int>.new()
-  for n in 0..size { _ = million.add(n, n, Int(n % 2 == 0)) }
+  ids = List.filled_by(size, n => million.add(n, n, Int(n % 2 == 0)))
 
   var pool = million.within([Range.all()])
   count_while_removing(edit pool)
+  expect_beside(pool, ids[500_000], [499_997, 499_999], [500_001, 500_003])
+  read_both_ways(pool, List.filled_by(size / 2, n => 2 * n + 1))
+
+  tens = List.filled_by(size / 10, n => 10 * n)
+  single_keys = million.within(tens.map(key => Range.only(key)))
+  expect_beside(single_keys, ids[500_005], [499_990, 500_000], [500_010, 500_020])
+  read_both_ways(single_keys, tens)
 }
 
 fn count_while_removing(edit pool: Pool<Int, Int>) {
@@ -35,6 +42,35 @@ fn count_while_removing(edit pool: Pool<Int, Int>) {
 
   check(rounds == 500_000 and pool.size() == 500_000, "the odd values are left")
 }
+
+fn expect_beside(pool: Pool<Int, Int>, id: Id<Int>, before: [Int], after: [Int]) {
+  check(values(pool.page_before(id, 2)) == before, "{before} come before {id.key}")
+  check(values(pool.page_after(id, 2)) == after, "{after} come after {id.key}")
+}
+
+// Reads a pool that should have just these values, by ids and in full pages of 20.
+fn read_both_ways(pool: Pool<Int, Int>, expected: [Int]) {
+  start = Clock.monotonic()
+  var page = pool.page(0, 20)
+  for at in 0..expected.size by 20 {
+    check(values(page) == expected[at..at + 20], "each page follows the last")
+    page = pool.page_after(page[19].id(), 20)
+    check_time(start, "read {expected.size} entries forward")
+  }
+
+  check(page.is_empty(), "nothing comes after the last page")
+  page = pool.page(pool.size() - 20, 20)
+  for done in 0..expected.size by 20 {
+    end = expected.size - done
+    check(values(page) == expected[end - 20..end], "each page comes before the last")
+    page = pool.page_before(page[0].id(), 20)
+    check_time(start, "read {expected.size} entries both ways")
+  }
+
+  check(page.is_empty(), "nothing comes before the first page")
+}
+
+fn values(page: [Entry<Int, Int>]) -> List<Int> { page.map(entry => entry.value) }
 
 // A loop calls this each time around, so that a slow one fails without running for hours.
 fn check_time(start: MonotonicTime, work: Str) {
