@@ -1,7 +1,7 @@
 // Asks many questions of one pool that has many removed winners or many ranges. If each paid for
 // all of those, this would take hours and not seconds.
 
-import random
+import random { Rng }
 import rangepicks { Collection, Entry, Id, Pool, Range }
 
 const size = 1_000_000
@@ -18,8 +18,15 @@ fn main() {
   var million = Collection<Int, Int>.new()
   ids = List.filled_by(size, n => million.add(n, n, Int(n % 2 == 0)))
 
+  var rng = random.new(1)
+  for layout in Layout.all {
+    for removed in Removed.all {
+      page_anywhere(pool_of(million, layout, removed, edit rng), ids, edit rng)
+    }
+  }
+
   var pool = million.within([Range.all()])
-  count_while_removing(edit pool)
+  count_while_removing(edit pool, edit rng)
   expect_beside(pool, ids[500_000], [499_997, 499_999], [500_001, 500_003])
   read_both_ways(pool, List.filled_by(size / 2, n => 2 * n + 1))
 
@@ -29,8 +36,68 @@ fn main() {
   read_both_ways(single_keys, tens)
 }
 
-fn count_while_removing(edit pool: Pool<Int, Int>) {
-  var rng = random.new(1), rounds = 0
+// With `even_middle` and `a_block`, one gap in the pool has tens of thousands of ranges and
+// winners.
+type Layout = one_range | short_ranges | empty_ranges | even_middle
+type Removed = no_winners | scattered | a_block
+
+fn pool_of(
+  million: Collection<Int, Int>,
+  layout: Layout,
+  removed: Removed,
+  edit rng: Rng,
+) -> Pool<Int, Int> {
+  from million
+
+  var pool = million.within(match layout {
+    :one_range => [Range.all()]
+    :short_ranges => List.filled_by(size / 10, n => Range.half_open(10 * n, 10 * n + rng.below(10)))
+    :empty_ranges => [Range.between(0, size)]
+      + List.filled_by(100_000, n => Range.only(if n % 2 == 0 { -1 - n } else { size + n }))
+    :even_middle => [Range.less_than(size / 4), Range.at_least(3 * size / 4)]
+      + List.filled_by(size / 4, n => Range.only(size / 4 + 2 * n))
+  })
+
+  tenth = pool.total_weight / 10
+  for _ in 0..2 * tenth {
+    match removed {
+      :no_winners => {}
+      :scattered => { _ = pool.remove_winner(rng.below(pool.total_weight)) }
+      :a_block => { _ = pool.remove_winner(4 * tenth) }
+    }
+  }
+
+  pool
+}
+
+// Asks for short pages that begin or end anywhere, and often right at an end of the pool or of its
+// widest gap. Few of them pass over much, so all of them together should be quick.
+fn page_anywhere(pool: Pool<Int, Int>, ids: [Id<Int>], edit rng: Rng) {
+  listed = values(pool.entries())
+  var widest = 1
+  for at in 1..listed.size {
+    if listed[at] - listed[at - 1] > listed[widest] - listed[widest - 1] { widest = at }
+  }
+
+  start = Clock.monotonic()
+  for _ in 0..20_000 {
+    // The entries from `first` to `last` lie on one side of a cut, and are read both ways.
+    cut = [0, widest, listed.size, rng.below(listed.size)][rng.below(4)]
+    limit = rng.below(4)
+    first = if rng.below(2) == 0 { cut } else { cut - limit - 1 }
+    last = first + limit
+    if first < 0 or last >= listed.size { continue }
+
+    after = pool.page_after(ids[listed[first]], limit)
+    before = pool.page_before(ids[listed[last]], limit)
+    check(values(after) == listed[first + 1..last + 1], "a page after an id is the list's")
+    check(values(before) == listed[first..last], "a page before an id is the list's")
+    check_time(start, "ask for short pages of {listed.size} entries")
+  }
+}
+
+fn count_while_removing(edit pool: Pool<Int, Int>, edit rng: Rng) {
+  var rounds = 0
   start = Clock.monotonic()
   while pool.pickable_count() > 0 {
     _ = pool.remove_winner(rng.below(pool.total_weight))
