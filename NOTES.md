@@ -13,10 +13,11 @@ None.
 7. A pick or an edit takes logarithmic time, whatever order my entries came in and however many lie in the ranges. So does each id that I ask to keep.
 8. A pool's counts, positions and pages agree exactly with its list of entries.
 9. If I page by ids from either end to the other, I meet no entry twice, and miss none that was in my ranges throughout, whatever is edited between pages.
-10. Counting, or jumping to a page, never visits the entries in between. A count takes logarithmic time for each range, and never pays for removed winners. A position or a page takes it for each range, each removed winner and each entry that I get back.
+10. Counting, or jumping to a page, never visits the entries in between. It takes at most logarithmic time for each range, each removed winner and each entry that I get back.
 11. With nothing to keep, the same seed gives me the same picks as a pick without replacement.
 12. Only fresh draws move the generator on.
 13. Without replacement, every count from the number of pickable entries up gives me the same picks, and leaves the generator the same.
+14. Counting never pays for removed winners, and a page by id never pays for each range or removed winner elsewhere in the pool.
 
 ## Other rules
 - Entries with the same key are ordered from oldest to newest.

@@ -187,7 +187,10 @@ desk
 
 To read backward, start with `pool.page(max(pool.size() - limit, 0), limit)`, and ask for the page before each page's first id.
 
-A count takes logarithmic time for each range, and none for removed winners. Each of the other calls takes logarithmic time for each range, each removed winner and each entry that it returns, and none for the entries that it skips.
+No call visits the entries that it counts or skips.
+- A count takes logarithmic time for each range, and none for removed winners.
+- A page after or before an id takes logarithmic time, and that again for each entry that it returns and each range or removed winner that it passes over. Making a pool pays for every range, so while nothing is edited, keep one pool for all of your pages.
+- `entry_at`, `position_of` and `page` take logarithmic time for each range, each removed winner and each entry that they return.
 
 ### Restarts
 Ids don't carry over to a collection that's rebuilt from its entries, as it is after a restart. There an old id may find nothing, or find, change or remove a different entry, and a page beside it may miss or repeat entries.
@@ -255,7 +258,7 @@ The entries are in a balanced tree with up to 62 children or entries to a node, 
 
 A query joins its overlapping ranges (edge.stet), and follows the path to each of their ends (search.stet). The few subtrees between two such paths hold one unbroken run of tickets, so a pool only keeps those runs (pool.stet and runs.stet). Each draw follows the subtotals down to one of the subtrees, and then to one entry. A draw without replacement cuts its winner's tickets out of the pool's runs. Draws are made in batches, so that their waits for memory overlap (draws.stet). To keep an entry, a query finds its first ticket by its id, looks that up in the runs, and cuts it out as if it had won.
 
-Each branch also counts the entries in each of its children, and those that have weight (tallies.stet). A count or a page follows those down the tree (indexes.stet), to the ends of each range and to each removed winner, which it finds from the cuts in the pool's runs (pages.stet).
+Each branch also counts the entries in each of its children, and those that have weight (tallies.stet). A count follows those down the tree (indexes.stet) to the ends of each range, and takes off the number of removed winners. A position also goes to each removed winner, which it finds from the cuts in the pool's runs (pages.stet). A page beside an id finds the nearest range by a binary search, and walks out from there (nearby.stet).
 
 With n entries, an edit takes O(log n) time. Once its r ranges are sorted, a query for k picks takes O((r + k) log n), however uneven the weights are, and each id to keep adds O(log n). These times are from bench/main.stet on a busy machine, with Int keys and values. There an entry takes about 70 bytes, and even the smallest collection takes over 1 KB.
 
@@ -310,7 +313,7 @@ The compiler ensures that queries leave the collection unchanged, and that count
 Each node has `ProofOnly` fields that say which list it stands for, and claims that tie those to its real fields. A build drops them. The lemmas are in proofs/, parts.stet, dividers.stet, segments.stet, subset.stet, tallies.stet and tickets.stet.
 
 ## What's only tested
-- All running times are only measured. test/large.stet, test/large_keeping.stet and test/large_pages.stet run a million entries, which would take hours if a pick, a count or a page visited the entries in its ranges.
+- All running times are only measured. test/large.stet, test/large_keeping.stet and test/large_pages.stet run a million entries, which would take hours if a pick, a count or a page visited the entries in its ranges. test/large_pools.stet does the same for a page by id that paid for ranges or removed winners elsewhere in its pool.
 - The examples of keeping picks, dismissing, paging and restarts print what's shown (test/readme.sh).
 - Dismissing entries as shown gives the picks that weights of zero would (demo/dismissing.tests).
 - A saved key finds its product and its place after any edits and restarts (demo/restarts.tests).

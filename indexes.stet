@@ -3,6 +3,14 @@
 
 part of branch
 
+// Counts all of its entries.
+pub fn Branch.entry_count(self) -> Size {
+  claim result == @entries().size
+  claim never panics
+
+  @tally_before(@size()).size
+}
+
 // Counts the entries before a Place's path.
 internal fn Branch.count_before_path(self, path: i128) -> Size {
   proved require @height <= max_height and 0 <= path < path_count(@height)
@@ -60,6 +68,36 @@ fn Branch.child_at(self, index: Size) -> (Lane, Tally) {
 
   proof child_is_tallied(self, @size() - 1)
   (@size() - 1, before)
+}
+
+// Returns the gap that's just before an entry. Where two paths lead there, this is the later one.
+internal fn Branch.place_at(self, index: Size) -> Place {
+  proved require @height <= max_height and index < @entries().size
+  claim result.is_at(self, index)
+  claim every path in 0..=path_count(@height) {
+    (@index_at(path) <= index) == (path <= result.path)
+  }
+
+  claim never panics except ["deep recursion"]
+  decreases @levels()
+
+  (at, before) = @child_at(index)
+  position = index - before.size
+  proof {
+    paths_fit(@height)
+    child_is_tallied(self, at)
+    child_is_part(self, at)
+    weight_before_entry(self, at, position)
+  }
+
+  in_child = match @children {
+    :leaves(leaves) => Place { path: position, ticket: leaves[at].sums.start(position) }
+    :branches(branches) => branches[at].place_at(position)
+  }
+
+  proof path_through_child(self, at, in_child.path)
+  proof later_paths_pass_entry(self, at, position, in_child.path)
+  Place { path: at * @paths_per_child() + in_child.path, ticket: @sums.start(at) + in_child.ticket }
 }
 
 // Counts the entries before an index that have some weight.

@@ -1,8 +1,9 @@
 // A pool's counts, positions and pages.
 //
 // A pool is made for drawing, and all that it keeps for these is the number of removed winners. A
-// count takes that off its spans' tallies. Each other question works out which segments of the
-// tree's entries the pool has. Those are its spans, cut at each removed winner.
+// count takes that off its spans' tallies. A question about a position works out which segments of
+// the tree's entries the pool has. Those are its spans, cut at each removed winner. A page beside
+// an id walks out from it instead (nearby.stet).
 
 part of pool
 
@@ -73,7 +74,7 @@ pub fn Pool.position_of<K: Ordered + Owned, V: Owned>(self, id: Id<K>) -> Size? 
   claim never panics except ["deep recursion"]
   claim terminates
 
-  own = @positions_of(@segments(), id)
+  own = @positions_of(id)
   proof if @is_in_order() { contents_are_in_order(self) }
   prove if @is_in_order() {
     every at, entry in @contents() { has_id(entry, id) == (own.first <= at < own.end) }
@@ -110,10 +111,9 @@ pub fn Pool.page_after<K: Ordered + Owned + Copy, V: Owned + Copy>(
   claim never panics except ["deep recursion"]
   claim terminates
 
-  segments = @segments()
-  own = @positions_of(segments, id)
-  proof if @is_in_order() { id_has_sides(id, @contents(), own) }
-  @members_from(segments, own.end, limit).map(entry => copy entry)
+  own = @tree.segment_of(id)
+  proof if @is_in_order() { id_has_sides(@subset, id, own, @subset.all.size) }
+  @members_after(own.end, limit).map(entry => copy entry)
 }
 
 // Returns copies of the last `limit` entries that come before an id, in order. The id only marks a
@@ -133,26 +133,20 @@ pub fn Pool.page_before<K: Ordered + Owned + Copy, V: Owned + Copy>(
   claim never panics except ["deep recursion"]
   claim terminates
 
-  segments = @segments()
-  own = @positions_of(segments, id)
-  proof if @is_in_order() { id_has_sides(id, @contents(), own) }
-  count = min(limit, own.first)
-  @members_from(segments, own.first - count, count).map(entry => copy entry)
+  own = @tree.segment_of(id)
+  proof if @is_in_order() { id_has_sides(@subset, id, own, @subset.all.size) }
+  @members_before(own.first, limit).map(entry => copy entry)
 }
 
 // Returns the position of the pool's entry with this id, or the gap where it would be.
-fn Pool.positions_of<K: Ordered + Owned, V: Owned>(
-  self,
-  segments: [Segment],
-  id: Id<K>,
-) -> Segment {
-  proved require @has_segments(segments)
+fn Pool.positions_of<K: Ordered + Owned, V: Owned>(self, id: Id<K>) -> Segment {
   claim if @is_in_order() { result.is_of(id, @contents()) }
   claim never panics except ["deep recursion"]
   claim terminates
 
   proof contents_fit(self)
   proof if @is_in_order() { contents_are_in_order(self) }
+  segments = @segments()
   in_tree = @tree.segment_of(id)
   var first = 0, end = 0
   for n, segment in segments {

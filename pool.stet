@@ -5,7 +5,7 @@
 // the paths say where that row begins and ends. A pool only keeps that much. Each draw then follows
 // the tree's own subtotals to one of those subtrees, and down it.
 
-part draws, pages, proofs/pool, proofs/pages
+part draws, pages, nearby, proofs/pool, proofs/pages, proofs/nearby
 
 import cost
 import random { Rng }
@@ -25,7 +25,7 @@ import ./leaf { Leaf, weights_add_up }
 import ./parts { between }
 import ./range { Range }
 import ./runs { Runs, fewest_runs, has_run, runs_are_shallow, without_run }
-import ./segments { Segment, entries_in, id_has_sides, id_in_more_entries, one_more_segment }
+import ./segments { Segment, entries_in, id_in_more_entries, one_more_segment }
 import ./subset { Subset }
 import ./sums { Lane }
 import ./tickets {
@@ -50,6 +50,7 @@ pub type Pool<K: Owned, V: Owned> {
   claim @runs.has_room() and @subset.tickets(@subset.all.size).is_prefix_of(@runs.tickets())
   claim are_spans_of(@spans, @tree, @subset)
   claim has_all_but(@removed_count, @contents(), @spans, @tree)
+  claim @removed_count > 0 or fills(@subset, @spans, @tree)
   // Each cut in the runs has left out at least one entry.
   claim @runs.run_count() <= 1 + @subset.all.size - @contents().size
   claim @tree.height <= max_height and is_shallow(@tree.height, @subset.all.size)

@@ -61,23 +61,3 @@ pub proof fn id_in_more_entries<K: Ordered, V>(
 
   if next.first < next.end { prove identical(longer[done.size], all[next.first]) }
 }
-
-pub proof fn id_has_sides<K: Ordered, V>(id: Id<K>, entries: [Entry<K, V>], own: Segment) {
-  require own.is_of(id, entries)
-  claim identical(
-    entries.filter(entry => comes_before(entry, id.key, id.serial)),
-    entries[..own.first],
-  )
-  claim identical(
-    entries.filter(entry => comes_after(entry, id.key, id.serial)),
-    entries[own.end..],
-  )
-
-  filter_all(entries[..own.first], entry => comes_before(entry, id.key, id.serial))
-  filter_all(entries[own.end..], entry => comes_after(entry, id.key, id.serial))
-  filter_join(
-    entries[..own.end],
-    entries[own.end..],
-    entry => comes_after(entry, id.key, id.serial),
-  )
-}

@@ -97,6 +97,27 @@ proof fn path_within_child<K: Owned, V: Owned>(branch: Branch<K, V>, path: Int, 
   }
 }
 
+// The last path that doesn't pass one of a child's entries is the last in its parent too.
+proof fn later_paths_pass_entry<K: Owned, V: Owned>(
+  branch: Branch<K, V>,
+  at: Int,
+  position: Int,
+  last: Int,
+) {
+  spec step = path_count(branch.height - 1)
+
+  require 0 <= at < branch.parts.size, 0 <= position < branch.parts[at].size, 0 <= last < step
+  require every rest in 0..=step {
+    (branch.index_in_child(at, rest) <= position) == (rest <= last)
+  }
+
+  claim every path in 0..=path_count(branch.height) {
+    (branch.index_at(path) <= branch.count_before(at) + position) == (path <= at * step + last)
+  } by {
+    path_within_child(branch, path, at)
+  }
+}
+
 // The paths from `base` on go through this branch, which has `skipped` entries before it.
 spec fn Branch.has_paths_of(self, branch: Branch<K, V>, base: Int, skipped: Int) -> Bool {
   opaque
