@@ -220,7 +220,6 @@ pub proof fn draws_stop_at_all<K, V>(entries: [Entry<K, V>], count: Int, rng: Rn
 
   if 0 < total <= Int.max_value() {
     spec rest = entries.without(holder(entries, drawn_ticket(rng, total)))
-    prove pickable_in(rest) == all - 1
     draws_stop_at_all(rest, count - 1, after_draw(rng, total))
   }
 }

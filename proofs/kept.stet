@@ -181,20 +181,8 @@ pub proof fn keeping_stops_at_all<K: Equal, V>(
     rng_without_replacement(others, all - kept.size, rng),
   )
 
-  same_are_kept(ids, entries, count)
   kept_are_eligible(ids, entries, all)
   draws_stop_at_all(apart_from(kept, entries), count - kept.size, rng)
   draws_ignore_kept(kept, entries, count - kept.size, rng)
   draws_ignore_kept(kept, entries, all - kept.size, rng)
-}
-
-proof fn same_are_kept<K: Equal, V>(ids: [Id<K>], entries: [Entry<K, V>], count: Int) {
-  require are_distinct(entries), count >= pickable_in(entries)
-  claim identical(kept_by(ids, entries, count), kept_by(ids, entries, pickable_in(entries)))
-  decreases ids.size
-
-  if ids.size > 0 {
-    same_are_kept(ids[..ids.size - 1], entries, count)
-    kept_are_eligible(ids, entries, count)
-  }
 }

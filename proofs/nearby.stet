@@ -23,9 +23,6 @@ proof fn part_of_gap_is_empty<K: Owned, V: Owned>(pool: Pool<K, V>, n: Int, low:
   require end_before(pool.spans, pool.tree, n) <= low <= high <= start_of(pool.spans, pool.tree, n)
   claim identical(pool.subset.entries(high), pool.subset.entries(low))
 
-  gap_is_empty(pool.spans, pool.tree, pool.subset, n)
-  pool.subset.grows_at_its_end(end_before(pool.spans, pool.tree, n), low)
-  pool.subset.grows_at_its_end(low, high)
   pool.subset.grows_at_its_end(high, start_of(pool.spans, pool.tree, n))
 }
 
@@ -78,10 +75,7 @@ proof fn kept_tickets_are_in<K: Owned, V: Owned>(
   }
 
   pool.tree.total_fits()
-  if kept > 0 {
-    prove pool.is_origin(origin + kept - 1, ticket + kept - 1)
-    pool.subset.has_same_holder(ticket + kept - 1)
-  }
+  if kept > 0 { pool.subset.has_same_holder(ticket + kept - 1) }
 }
 
 // An id's place in the whole list divides the subset's entries among the first `end` too.

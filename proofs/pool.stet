@@ -199,7 +199,6 @@ proof fn first_spans_are_in<K: Owned, V: Owned>(
 
   if n > 0 {
     first_spans_are_in(spans, tree, subset, n - 1)
-    span_is_placed(spans, tree, subset, n - 1)
     gap_is_empty(spans, tree, subset, n - 1)
     subset.has_all_between(spans[n - 1].first(tree), spans[n - 1].last(tree))
   }
