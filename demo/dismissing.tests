@@ -1,4 +1,3 @@
-import arrays
 import /tests/shop { Shop, names }
 
 fn keep_pen_and_dismiss_cap(shop: Shop, count: Int, edit rng: Rng) -> Text {
@@ -44,7 +43,8 @@ test "the picks and the generator are those of a shop whose dismissed products w
 ) {
   var shop = Collection<Int, Text>.new()
   ids = [shop.add(3, "pen", 1)] + products.map(((price, stock)) => shop.add(price, "mug", stock))
-  [removed, keep, dismissed] = arrays.map(choices, list => list.map(n => ids[Int(n) % ids.size]))
+  chosen = choices.map(list => list.map(n => ids[Int(n) % ids.size]))
+  (removed, keep, dismissed) = (chosen[0], chosen[1], chosen[2])
   for id in removed.first_items(2) { _ = shop.remove(id) }
 
   var edited = copy shop, rng = random.new(seed), edited_rng = random.new(seed)
