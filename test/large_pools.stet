@@ -20,8 +20,12 @@ fn main() {
 
   var rng = random.new(1)
   for layout in Layout.all {
+    ranges = ranges_of(layout, edit rng)
     for removed in Removed.all {
-      page_anywhere(pool_of(million, layout, removed, edit rng), ids, edit rng)
+      var drawn = million.within(ranges)
+      remove_winners(edit drawn, removed, edit rng)
+      count_often(drawn, ranges.size)
+      page_anywhere(drawn, ids, edit rng)
     }
   }
 
@@ -38,26 +42,25 @@ fn main() {
 
 // With `even_middle` and `a_block`, one gap in the pool has tens of thousands of ranges and
 // winners.
-type Layout = one_range | short_ranges | empty_ranges | even_middle
+type Layout = one_range | few_ranges | short_ranges | empty_ranges | even_middle
 type Removed = no_winners | scattered | a_block
 
-fn pool_of(
-  million: Collection<Int, Int>,
-  layout: Layout,
-  removed: Removed,
-  edit rng: Rng,
-) -> Pool<Int, Int> {
-  from million
-
-  var pool = million.within(match layout {
+fn ranges_of(layout: Layout, edit rng: Rng) -> List<Range<Int>> {
+  match layout {
     :one_range => [Range.all()]
+    :few_ranges => List.filled_by(20, _ => {
+      low = rng.below(size)
+      Range.between(low, low + size / 20)
+    })
     :short_ranges => List.filled_by(size / 10, n => Range.half_open(10 * n, 10 * n + rng.below(10)))
     :empty_ranges => [Range.between(0, size)]
       + List.filled_by(100_000, n => Range.only(if n % 2 == 0 { -1 - n } else { size + n }))
     :even_middle => [Range.less_than(size / 4), Range.at_least(3 * size / 4)]
       + List.filled_by(size / 4, n => Range.only(size / 4 + 2 * n))
-  })
+  }
+}
 
+fn remove_winners(edit pool: Pool<Int, Int>, removed: Removed, edit rng: Rng) {
   tenth = pool.total_weight / 10
   for _ in 0..2 * tenth {
     match removed {
@@ -66,8 +69,17 @@ fn pool_of(
       :a_block => { _ = pool.remove_winner(4 * tenth) }
     }
   }
+}
 
-  pool
+// A count may pay for each range, so a pool that has more of them is counted less often.
+fn count_often(pool: Pool<Int, Int>, range_count: Size) {
+  listed = pool.entries()
+  pickable = listed.count(entry => entry.weight > 0)
+  start = Clock.monotonic()
+  for _ in 0..=50_000 / range_count {
+    check(pool.size() == listed.size and pool.pickable_count() == pickable, "counts are the list's")
+    check_time(start, "count {listed.size} entries in {range_count} ranges")
+  }
 }
 
 // Asks for short pages that begin or end anywhere, and often right at an end of the pool or of its
