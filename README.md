@@ -300,7 +300,6 @@ Limits:
 - Every subtotal and count is right, and none overflows.
 - The edits, `get`, `find`, `within`, every kind of pick, and a pool's counts, positions and pages always end. They don't panic, unless you give an argument that's out of range (see the last section), run out of memory or stack, or `add` more than 2^56 times.
 - The tree stays balanced. With n entries, the way down to a pick is at most 3 + log2(n + 1) levels deep, however many winners have been removed.
-- With r ranges, either count takes at most 1,000 (r + 1) (3 + log2(n + 1)) steps, however many winners have been removed. A step is about one turn of a loop.
 
 The compiler ensures that queries leave the collection unchanged, and that counts, positions and pages leave the pool unchanged, since they can only read them.
 
@@ -309,12 +308,12 @@ The compiler ensures that queries leave the collection unchanged, and that count
 - They follow an entry by its id. If you change a key by removing the entry and adding it again, that's a new entry, so a reader may meet the same product twice or miss it, and `pick_keeping` skips its old id.
 - They don't catch an id that came from another collection, from before a rebuild, or from a copy that you've gone back from. It may name a different entry.
 - They assume the claims of std and `random`. They don't show that the generator is fair.
-- They limit how many levels deep a pick lies and how many steps a count takes, and not the work of a page or any other call.
+- They limit how many levels deep a pick lies, and not any call's running time.
 
 Each node has `ProofOnly` fields that say which list it stands for, and claims that tie those to its real fields. A build drops them. The lemmas are in proofs/, parts.stet, dividers.stet, segments.stet, subset.stet, tallies.stet and tickets.stet.
 
 ## What's only tested
-- All running times are only measured. test/large.stet, test/large_keeping.stet and test/large_pages.stet run a million entries, which would take hours if a pick, a count or a page visited the entries in its ranges. test/large_pools.stet checks that a page by id doesn't pay for the ranges or removed winners elsewhere in its pool.
+- All running times are only measured. test/large.stet, test/large_keeping.stet and test/large_pages.stet run a million entries, which would take hours if a pick, a count or a page visited the entries in its ranges. test/large_pools.stet checks that a count doesn't pay for removed winners, and that a page by id doesn't pay for the ranges or removed winners elsewhere in its pool.
 - The examples of keeping picks, dismissing, paging and restarts print what's shown (test/readme.sh).
 - Dismissing entries as shown gives the picks that weights of zero would (demo/dismissing.tests).
 - A saved key finds its product and its place after any edits and restarts (demo/restarts.tests).

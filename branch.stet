@@ -7,7 +7,6 @@
 
 part search, indexes, proofs/branch, proofs/paths
 
-import cost
 import ./dividers { are_before, are_divided, are_from, has_no_gaps, with_parts_merged }
 import ./edge { Edge, are_sorted, with_entry }
 import ./entry { Entry, Id, Weight, are_in_order, comes_before, index_of, pickable_in, weight_of }

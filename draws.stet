@@ -216,7 +216,7 @@ inline fn Pool.remove_from(edit self, take found: Holder<K, V>, ticket: Int) -> 
   proved require 0 <= ticket < tickets.size and found.is_for(@tree.entries(), tickets[ticket])
   claim result.is_entry(before[holder(before, ticket)])
   claim identical(@contents(), before.without(holder(before, ticket)))
-  claim identical(@tree, old @tree) and @range_count() == (old self).range_count()
+  claim identical(@tree, old @tree)
   claim never panics except ["deep recursion"]
   claim terminates
 

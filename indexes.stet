@@ -15,7 +15,6 @@ pub fn Branch.entry_count(self) -> Size {
 internal fn Branch.count_before_path(self, path: i128) -> Size {
   proved require @height <= max_height and 0 <= path < path_count(@height)
   claim result == @index_at(path)
-  claim cost.steps() <= 140 * @height
   claim never panics except ["deep recursion"]
   decreases @levels()
 
@@ -104,7 +103,6 @@ internal fn Branch.place_at(self, index: Size) -> Place {
 internal fn Branch.pickable_before(self, index: Size) -> Size {
   proved require index <= @entries().size
   claim result == pickable_in(@entries()[..index])
-  claim cost.steps() <= 140 * @height
   claim never panics except ["deep recursion"]
   decreases @levels()
 

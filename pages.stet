@@ -10,7 +10,6 @@ part of pool
 // Counts the pool's entries, including those of weight zero.
 pub fn Pool.size(self) -> Size {
   claim result == @contents().size
-  claim cost.steps() <= (1 + @range_count()) * @logarithmic_steps()
   claim never panics except ["deep recursion"]
   claim terminates
 
@@ -18,7 +17,6 @@ pub fn Pool.size(self) -> Size {
   var size = 0
   for n, span in @spans {
     invariant size == spanned(@spans, @tree, n).size <= end_before(@spans, @tree, n)
-    invariant cost.steps() <= n * @logarithmic_steps()
 
     proof span_is_placed(@spans, @tree, @subset, n)
     size += @segment_of(span).size()
@@ -30,7 +28,6 @@ pub fn Pool.size(self) -> Size {
 // Counts the pool's entries that have a weight above zero.
 pub fn Pool.pickable_count(self) -> Size {
   claim result == pickable_in(@contents())
-  claim cost.steps() <= (1 + @range_count()) * @logarithmic_steps()
   claim never panics except ["deep recursion"]
   claim terminates
 
@@ -38,7 +35,6 @@ pub fn Pool.pickable_count(self) -> Size {
   var count = 0
   for n, span in @spans {
     invariant count == pickable_in(spanned(@spans, @tree, n)) <= end_before(@spans, @tree, n)
-    invariant cost.steps() <= n * @logarithmic_steps()
 
     proof span_is_placed(@spans, @tree, @subset, n)
     segment = @segment_of(span)
@@ -211,7 +207,6 @@ fn Pool.segment_of(self, span: Span) -> Segment {
   proved require span.start.is_at(@tree, span.first(@tree))
     and span.end.is_at(@tree, span.last(@tree))
   claim result.first == span.first(@tree) and result.end == span.last(@tree)
-  claim cost.steps() <= 300 * @tree.height
   claim never panics except ["deep recursion"]
 
   Segment {

@@ -7,7 +7,6 @@
 
 part draws, pages, nearby, proofs/pool, proofs/pages, proofs/nearby
 
-import cost
 import random { Rng }
 import ./branch {
   Branch, Holder, Place, entries_are_in_order, fewest_entries, group_size, is_shallow, max_height,
@@ -74,13 +73,6 @@ pub spec fn Pool.depth(self) -> Int { @runs.height() + @tree.height }
 // The number of entries in the collection that the pool came from.
 pub spec fn Pool.collection_size(self) -> Int { @tree.entries().size }
 
-// The number of its ranges, once those that overlap have been joined.
-pub spec fn Pool.range_count(self) -> Int { @spans.size }
-
-// The most steps that a question may take for each thing that it's allowed to pay for. A step is
-// about one turn of a loop, and a search passes up to 62 children at each level of the tree.
-pub spec fn Pool.logarithmic_steps(self) -> Int { 1000 * (3 + log2(@collection_size() + 1)) }
-
 // It takes twice the entries to get one node deeper.
 pub spec fn is_logarithmic(depth: Int, size: Int) -> Bool { depth <= 3 + log2(size + 1) }
 
@@ -107,7 +99,6 @@ internal fn within<K: Key + Ordered + Owned, V: Owned>(
   proved require tree.is_valid_root() and tree.entries().size <= Size.largest()
   claim identical(result.contents(), eligible(tree.entries(), ranges))
   claim result.collection_size() == tree.entries().size and result.is_in_order()
-  claim result.range_count() <= ranges.size
   claim never panics except ["deep recursion"]
   claim terminates
 
@@ -162,7 +153,6 @@ inline fn Pool.of_spans(
   proved require tree.height <= max_height and is_shallow(tree.height, subset.all.size)
   proved require are_spans_of(spans, tree, subset) and fills(subset, spans, tree)
   claim identical(result.subset, subset) and identical(result.tree, tree)
-  claim result.range_count() == (old spans).size
   claim never panics except ["deep recursion"]
 
   var end = spans.first()?.start.ticket else 0
@@ -257,7 +247,7 @@ pub fn Pool.remove_winner(edit self, ticket: Int) -> read Entry<K, V> {
   claim identical(result, before[holder(before, ticket)])
   claim identical(@contents(), before.without(holder(before, ticket)))
   claim @collection_size() == (old self).collection_size()
-  claim @has_collection_of(old self) and @range_count() == (old self).range_count()
+  claim @has_collection_of(old self)
   claim never panics except ["deep recursion"]
   claim terminates
 

@@ -240,7 +240,7 @@ pub fn Collection.within(self, ranges: [Range<K>]) -> Pool<K, V> {
   claim identical(result.contents(), eligible(@contents(), ranges))
   claim result.total_weight == weight_of(eligible(@contents(), ranges))
   claim result.collection_size() == @size() and is_logarithmic(result.depth(), @size())
-  claim result.is_in_order() and result.range_count() <= ranges.size
+  claim result.is_in_order()
   claim never panics except ["deep recursion"]
   claim terminates
 

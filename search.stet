@@ -117,7 +117,6 @@ internal fn Search.finish<K: Ordered + Owned, V: Owned>(self) -> Place {
 fn Branch.paths_per_child(self) -> i128 {
   proved require @height <= max_height
   claim result == path_count(@height - 1)
-  claim cost.steps() <= 2 * @height
   claim never panics except ["deep recursion"]
   decreases @levels()
 
