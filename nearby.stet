@@ -32,7 +32,7 @@ fn Pool.members_after(self, index: Size, limit: Int) -> List<read Entry<K, V>> {
     if members.size == limit { break }
     proof span_is_placed(@spans, @tree, @subset, n)
     proof if n + 1 < @spans.size { span_is_placed(@spans, @tree, @subset, n + 1) }
-    segment = @segment_of(@spans[n])
+    segment = @indexes_of(@spans[n])
     var first = max(segment.first, index)
     proof if done < first { part_of_gap_is_empty(self, n, done, first) }
     spec done = first
@@ -86,7 +86,7 @@ fn Pool.members_before(self, index: Size, limit: Int) -> List<read Entry<K, V>> 
     proof span_is_placed(@spans, @tree, @subset, n)
     proof if n + 1 < @spans.size { span_is_placed(@spans, @tree, @subset, n + 1) }
     proof if n > 0 { span_is_placed(@spans, @tree, @subset, n - 1) }
-    segment = @segment_of(@spans[n])
+    segment = @indexes_of(@spans[n])
     var end = min(segment.end, index)
     proof if end < done { part_of_gap_is_empty(self, n + 1, end, done) }
     spec done = end

@@ -19,7 +19,7 @@ pub fn Pool.size(self) -> Size {
     invariant size == spanned(@spans, @tree, n).size <= end_before(@spans, @tree, n)
 
     proof span_is_placed(@spans, @tree, @subset, n)
-    size += @segment_of(span).size()
+    size += @indexes_of(span).size()
   }
 
   size - @removed_count
@@ -37,7 +37,7 @@ pub fn Pool.pickable_count(self) -> Size {
     invariant count == pickable_in(spanned(@spans, @tree, n)) <= end_before(@spans, @tree, n)
 
     proof span_is_placed(@spans, @tree, @subset, n)
-    segment = @segment_of(span)
+    segment = @indexes_of(span)
     prove identical(
       @tree.entries()[..segment.end],
       @tree.entries()[..segment.first] + @tree.entries()[segment.first..segment.end],
@@ -203,7 +203,7 @@ fn Pool.members_from(
 }
 
 // Returns the indexes of a span's entries, including any removed winners.
-fn Pool.segment_of(self, span: Span) -> Segment {
+fn Pool.indexes_of(self, span: Span) -> Segment {
   proved require span.start.is_at(@tree, span.first(@tree))
     and span.end.is_at(@tree, span.last(@tree))
   claim result.first == span.first(@tree) and result.end == span.last(@tree)
