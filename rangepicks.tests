@@ -1,4 +1,6 @@
 import random
+import ./tests/checks { expect_wins }
+import ./tests/shop { Shop, names }
 
 test "entries that have the same key are all kept, and find gives the oldest" {
   var shop = Collection<Int, Text>.new()
@@ -49,72 +51,51 @@ test "a new weight that would overflow the total is refused" {
   expect shop.set_weight(anvil, Int.max_value() - 1) == Int.max_value() - 5
 }
 
-fn small_shop() -> Collection<Int, Text> {
-  var shop = Collection<Int, Text>.new()
-  products = [
-    (30, "lamp", 8),
-    (5, "pen", 1),
-    (12, "mug", 2),
-    (12, "cap", 4),
-    (20, "jug", 0),
-    (90, "desk", 16),
-  ]
-  for (price, name, weight) in products { _ = shop.add(price, name, weight) }
-  shop
-}
-
-fn names(found: [Entry<Int, Text>]) -> Text { found.map(entry => entry.value).join(" ") }
-
 test "overlapping, repeated and unsorted ranges count each entry once" {
-  shop = small_shop()
+  shop = Shop.new().products
   pool = shop.within([Range.between(12, 30), Range.at_most(12), Range.only(12), Range.only(12)])
-  expect names(pool.entries()) == "pen mug cap jug lamp"
-  expect pool.total_weight == 15
+  expect names(pool.entries()) == "pen mug cap pad lamp"
+  expect pool.total_weight == 10
 }
 
 test "the entries between two ranges are left out" {
-  shop = small_shop()
+  shop = Shop.new().products
   pool = shop.within([Range.greater_than(12), Range.less_than(12)])
-  expect names(pool.entries()) == "pen jug lamp desk"
-  expect pool.total_weight == 25
+  expect names(pool.entries()) == "pen lamp rug desk"
+  expect pool.total_weight == 2
 }
 
 test "no ranges, or only empty ones, have no entries" {
-  shop = small_shop()
+  shop = Shop.new().products
   expect shop.within([]).entries() == []
   expect shop.within([Range.between(30, 5), Range.half_open(12, 12), Range.only(13)]).entries()
     == []
 }
 
 test "each entry wins with as many tickets as its weight" {
-  shop = small_shop()
-  pool = shop.within([Range.between(5, 12), Range.between(12, 20)])
+  shop = Shop.new().products
+  pool = shop.within([Range.between(5, 12), Range.between(12, 30)])
   winners = List.filled_by(pool.total_weight, ticket => copy pool.winner(ticket).value)
-  expect winners.join(" ") == "pen mug mug cap cap cap cap"
+  expect winners.join(" ") == "pen mug mug cap cap cap cap pad pad pad"
 }
 
 test "picks with replacement come up in proportion to their weights" {
   var rng = random.new(1)
-  picks =
-    small_shop().pick_with_replacement([Range.at_most(12), Range.between(12, 30)], 15_000, edit rng)
-  expect picks.total_weight == 15 and picks.entries.size == 15_000
+  ranges = [Range.between(10, 12), Range.at_least(12)]
+  picks = Shop.new().products.pick_with_replacement(ranges, 15_000, edit rng)
+  expect picks.total_weight == 10 and picks.entries.size == 15_000
 
-  var wins = Map<Text, Int>()
-  for pick in picks.entries { wins.increment(pick.value) }
-  expect wins.keys().sorted() == ["cap", "lamp", "mug", "pen"]
-
-  // The largest of these counts has a standard deviation of 61.
-  for (name, expected) in [("pen", 1000), ("mug", 2000), ("cap", 4000), ("lamp", 8000)] {
-    expect (wins[name] - expected).abs() < 200
-  }
+  // The largest of these counts has a standard deviation of 60.
+  shares = [("desk", 1500), ("mug", 3000), ("pad", 4500), ("cap", 6000)]
+  expect_wins(picks.entries.map(pick => pick.value), shares, 200)
 }
 
 test "there are no picks from ranges that weigh nothing" {
   var rng = random.new(1)
-  ranges = [Range.only(each(13, 20))]
+  ranges = [Range.only(each(13, 30))]
   nothing = Picks<Int, Text> { entries: [], total_weight: 0 }
-  expect small_shop().pick_with_replacement(ranges, 3, edit rng) == nothing
-  expect small_shop().pick_without_replacement(ranges, 3, edit rng) == nothing
+  expect Shop.new().products.pick_with_replacement(ranges, 3, edit rng) == nothing
+  expect Shop.new().products.pick_without_replacement(ranges, 3, edit rng) == nothing
 }
 
 test "a light entry keeps its one ticket beside the heaviest weights" {
@@ -131,54 +112,53 @@ test "a light entry keeps its one ticket beside the heaviest weights" {
 
 test "asking for too many without replacement gives each entry that has weight, once" (seed: Int) {
   var rng = random.new(seed)
-  shop = small_shop()
-  picks =
-    shop.pick_without_replacement([Range.at_most(20), Range.between(12, 30)], 1 << 56, edit rng)
-  expect names(picks.entries.sorted_by(pick => pick.weight)) == "pen mug cap lamp"
-  expect picks.total_weight == 15
+  shop = Shop.new().products
+  ranges = [Range.at_most(12), Range.between(12, 50)]
+  picks = shop.pick_without_replacement(ranges, Int.max_value(), edit rng)
+  expect names(picks.entries.sorted_by(pick => pick.weight)) == "pen mug pad cap"
+  expect picks.total_weight == 10
 
   // The picks are all still in the collection.
   everything = shop.within([Range.all()])
-  expect names(everything.entries()) == "pen mug cap jug lamp desk"
-    and everything.total_weight == 31
+  expect names(everything.entries()) == "pen mug cap pad lamp rug desk"
+    and everything.total_weight == 11
 }
 
 test "the second pick without replacement is weighted among those that are left" {
-  var rng = random.new(1), wins = Map<Text, Int>()
-  shop = small_shop()
-  for _ in 0..10_500 {
-    wins.increment(names(shop.pick_without_replacement([Range.at_most(20)], 2, edit rng).entries))
-  }
+  var rng = random.new(1)
+  shop = Shop.new().products
+  pairs = List.filled_by(12_600, _ => {
+    names(shop.pick_without_replacement([Range.between(12, 30)], 2, edit rng).entries)
+  })
 
-  // The weights are 1, 2 and 4, so "pen mug" has a chance of 1/7 * 2/6. The largest of these counts
+  // The weights are 2, 4 and 3, so "mug cap" has a chance of 2/9 * 4/7. The largest of these counts
   // has a standard deviation of 50.
-  pairs = [
-    ("pen mug", 500),
-    ("pen cap", 1000),
-    ("mug pen", 600),
-    ("mug cap", 2400),
-    ("cap pen", 2000),
-    ("cap mug", 4000),
+  shares = [
+    ("mug cap", 1600),
+    ("mug pad", 1200),
+    ("cap mug", 2240),
+    ("cap pad", 3360),
+    ("pad mug", 1400),
+    ("pad cap", 2800),
   ]
-  expect wins.size == pairs.size
-  for (pair, expected) in pairs { expect (wins[pair] - expected).abs() < 150 }
+  expect_wins(pairs, shares, 150)
 }
 
 test "asking for no picks still gives the total weight" {
   var rng = random.new(1)
-  just_the_total = Picks<Int, Text> { entries: [], total_weight: 31 }
-  expect small_shop().pick_with_replacement([Range.all()], 0, edit rng) == just_the_total
-  expect small_shop().pick_without_replacement([Range.all()], 0, edit rng) == just_the_total
+  just_the_total = Picks<Int, Text> { entries: [], total_weight: 11 }
+  expect Shop.new().products.pick_with_replacement([Range.all()], 0, edit rng) == just_the_total
+  expect Shop.new().products.pick_without_replacement([Range.all()], 0, edit rng) == just_the_total
 }
 
 test "removing a winner from one pool leaves it in another" {
-  shop = small_shop()
+  shop = Shop.new().products
   var first = shop.within([Range.all()]), second = shop.within([Range.all()])
   expect first.remove_winner(0).value == "pen"
   expect first.remove_winner(0).value == "mug"
   expect second.remove_winner(1).value == "mug"
-  expect names(first.entries()) == "cap jug lamp desk" and first.total_weight == 28
-  expect names(second.entries()) == "pen cap jug lamp desk" and second.total_weight == 29
+  expect names(first.entries()) == "cap pad lamp rug desk" and first.total_weight == 8
+  expect names(second.entries()) == "pen cap pad lamp rug desk" and second.total_weight == 9
 }
 
 unique type Voucher { number: Int }

@@ -1,3 +1,4 @@
+import /tests/checks { expect_wins }
 import /tests/shop { Shop, names }
 
 fn keep_pen_and_dismiss_cap(shop: Shop, count: Int, edit rng: Rng) -> Text {
@@ -6,13 +7,12 @@ fn keep_pen_and_dismiss_cap(shop: Shop, count: Int, edit rng: Rng) -> Text {
 }
 
 test "a dismissed product never comes back, and the others share its chance" {
-  var rng = random.new(1), wins = Map<Text, Int>()
+  var rng = random.new(1)
   shop = Shop.new()
-  for _ in 0..5000 { wins.increment(keep_pen_and_dismiss_cap(shop, 2, edit rng)) }
+  pairs = List.filled_by(5000, _ => keep_pen_and_dismiss_cap(shop, 2, edit rng))
 
   // These counts have a standard deviation of 35.
-  expect wins.keys().sorted() == ["pen mug", "pen pad"]
-  expect (wins["pen pad"] - 3000).abs() < 110
+  expect_wins(pairs, [("pen mug", 2000), ("pen pad", 3000)], 110)
   expect shop.products.get(shop.ids["cap"])?.weight == 4
 }
 

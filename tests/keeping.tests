@@ -2,27 +2,22 @@
 
 import random { Rng }
 import rangepicks { Picks, Range }
+import ./checks { expect_wins, is_unused }
 import ./shop { Shop, names }
 
 fn Shop.keeping(
   self,
   ranges: [Range<Int>],
-  count: Size,
+  count: Int,
   keep: Str,
   edit rng: Rng,
 ) -> Picks<Int, Text> {
   @products.pick_keeping(ranges, count, keep.words().map(name => @ids[name]), edit rng)
 }
 
-// The generator is as `random.new(1)` made it.
-fn is_unused(take rng: Rng) -> Bool {
-  var unused = random.new(1)
-  rng.next() == unused.next()
-}
-
 test "the kept entries come first, and the rest are drawn until none is left" (seed: Int) {
   var rng = random.new(seed)
-  picks = Shop.new().keeping([Range.at_most(12)], each(4, 9, Size.largest()), "cap pen", edit rng)
+  picks = Shop.new().keeping([Range.at_most(12)], each(4, 9, Int.max_value()), "cap pen", edit rng)
   expect names(picks.entries) is "cap pen mug pad" | "cap pen pad mug"
   expect picks.total_weight == 10
 }
@@ -59,17 +54,12 @@ test "a fresh draw is the one that it would be if the kept entry weighed nothing
 }
 
 test "a fresh draw is weighted among the entries that weren't kept" {
-  var rng = random.new(1), wins = Map<Text, Int>()
+  var rng = random.new(1)
   shop = Shop.new()
-  for _ in 0..6000 {
-    wins.increment(names(shop.keeping(from_ten(), 2, "cap", edit rng).entries))
-  }
+  pairs = List.filled_by(6000, _ => names(shop.keeping(from_ten(), 2, "cap", edit rng).entries))
 
   // The largest of these counts has a standard deviation of 39.
-  expect wins.size == 3
-  for (pair, expected) in [("cap pad", 3000), ("cap mug", 2000), ("cap desk", 1000)] {
-    expect (wins[pair] - expected).abs() < 120
-  }
+  expect_wins(pairs, [("cap pad", 3000), ("cap mug", 2000), ("cap desk", 1000)], 120)
 }
 
 test "with nothing to keep, it's a pick without replacement" (seed: Int) {

@@ -245,7 +245,7 @@ test "a reader meets no entry twice and misses none, whatever is edited between 
 ) {
   var twins = twins_after(steps), met = List<Int>(), last: Id<Int>? = none
   var stayed = twins.rows_within(query).map(row => row.number)
-  for turn in 0..Size.largest() {
+  for turn in 0..Int.max_value() {
     pool = twins.real.within(ranges_of(query))
     page = match (last, is_forward) {
       (none, true) => pool.page(0, limit)

@@ -2,7 +2,7 @@
 
 import rangepicks { Pool, Range }
 import sim
-import tasks
+import ./checks { panics }
 import ./shop { Shop, names }
 
 fn Shop.two_ends(self) -> Pool<Int, Text> {
@@ -103,13 +103,8 @@ fn ask(question: Question, number: Int) {
   }
 }
 
-fn panics(question: Question, number: Int) -> Bool {
-  tasks.isolated(() => ask(question, number)) catch _ { return true }
-  false
-}
-
 test "a negative position or limit panics" {
   sim.allow_panics(1)
   question = each(Question.all)
-  expect panics(question, -1) and not panics(question, 0)
+  expect panics(() => ask(question, -1)) and not panics(() => ask(question, 0))
 }

@@ -1,9 +1,9 @@
-// Picks with counts that no collection could reach, as a user sees them.
+// Asking for more picks than any collection could give, or for fewer than none, as a user sees it.
 
 import random { Rng }
 import rangepicks { Picks, Range }
 import sim
-import tasks
+import ./checks { is_unused, panics }
 import ./shop { Shop, names }
 
 type Kind = with_replacement | without_replacement | keeping_desk
@@ -43,26 +43,20 @@ test "the largest count can be written into each call" (seed: Int) {
 }
 
 test "the largest count gives no picks from a range that weighs nothing" {
-  var rng = random.new(1), unused = random.new(1)
+  var rng = random.new(1)
   picks = Shop.new().pick(each(Kind.all), Range.between(30, 50), Int.max_value(), edit rng)
   expect picks.entries == [] and picks.total_weight == 0
-  expect rng.next() == unused.next()
+  expect is_unused(rng)
 }
 
-fn panics(kind: Kind, range: Range<Int>, count: Int) -> Bool {
-  tasks.isolated(() => {
-    var rng = random.new(1)
-    _ = Shop.new().pick(kind, range, count, edit rng)
-  }) catch _ {
-    return true
-  }
-
-  false
+fn ask_for(kind: Kind, range: Range<Int>, count: Int) {
+  var rng = random.new(1)
+  _ = Shop.new().pick(kind, range, count, edit rng)
 }
 
 test "a negative count panics, even where there's nothing to pick" {
   sim.allow_panics(1)
   kind = each(Kind.all)
   range = each(Range<Int>.all(), Range.between(30, 50))
-  expect panics(kind, range, -1) and not panics(kind, range, 0)
+  expect panics(() => ask_for(kind, range, -1)) and not panics(() => ask_for(kind, range, 0))
 }
