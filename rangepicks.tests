@@ -1,5 +1,6 @@
 import random
-import ./tests/checks { expect_wins }
+import sim
+import ./tests/checks { expect_wins, panics }
 import ./tests/shop { Shop, names }
 
 test "entries that have the same key are all kept, and find gives the oldest" {
@@ -159,6 +160,29 @@ test "removing a winner from one pool leaves it in another" {
   expect second.remove_winner(1).value == "mug"
   expect names(first.entries()) == "cap pad lamp rug desk" and first.total_weight == 8
   expect names(second.entries()) == "pen cap pad lamp rug desk" and second.total_weight == 9
+}
+
+type Draw = winner | remove_winner
+
+// Draws from the whole shop, less its first few winners. The ticket is only known at run time here.
+fn draw(kind: Draw, removed: Size, ticket: Int) -> Text {
+  shop = Shop.new().products
+  var pool = shop.within([Range.all()])
+  for _ in 0..removed { _ = pool.remove_winner(0) }
+  match kind {
+    :winner => pool.winner(ticket).value
+    :remove_winner => pool.remove_winner(ticket).value
+  }
+}
+
+test "a ticket that's outside the pool panics" {
+  sim.allow_panics(2)
+  kind = each(Draw.all)
+  (removed, last) = each((0, 10), (1, 9))
+  expect draw(kind, removed, last) == "desk"
+  for ticket in [-1, last + 1] {
+    expect panics(() => { _ = draw(kind, removed, ticket) })
+  }
 }
 
 unique type Voucher { number: Int }

@@ -65,6 +65,22 @@ test "a removed winner leaves its own pool, and later entries move up" {
   expect counts(shop.two_ends()) == (6, 5)
 }
 
+test "counts, positions and pages leave out the winners at both ends and in the middle" {
+  shop = Shop.new()
+  var pool = shop.products.within([Range.at_least(50), Range.only(5), Range.only(12)])
+  for (ticket, name) in [(9, "pad"), (7, "desk"), (0, "pen")] {
+    expect pool.remove_winner(ticket).value == name
+  }
+
+  expect names(pool.entries()) == "mug cap rug" and counts(pool) == (3, 2)
+  expect pool.total_weight == 6
+  expect pool.position_of(shop.ids["rug"]) == 2 and names(pool.page(1, 9)) == "cap rug"
+  expect names(pool.page_after(shop.ids["pen"], 9)) == "mug cap rug"
+  expect names(pool.page_after(shop.ids["pad"], 9)) == "rug"
+  expect pool.page_before(shop.ids["mug"], 9) == []
+  expect names(pool.page_before(shop.ids["desk"], 2)) == "cap rug"
+}
+
 test "the pages beside an id have the nearest entries, even if its own is outside the ranges" {
   shop = Shop.new()
   pool = shop.two_ends()
