@@ -313,7 +313,7 @@ The compiler ensures that queries leave the collection unchanged, and that count
 Each node has `ProofOnly` fields that say which list it stands for, and claims that tie those to its real fields. A build drops them. The lemmas are in proofs/, parts.stet, dividers.stet, segments.stet, subset.stet, tallies.stet and tickets.stet.
 
 ## What's only tested
-- All running times are only measured. test/large.stet, test/large_keeping.stet and test/large_pages.stet run a million entries, which would take hours if a pick, a count or a page visited the entries in its ranges. test/large_pools.stet checks that a count doesn't pay for removed winners, and that a page by id doesn't pay for the ranges or removed winners elsewhere in its pool.
+- All running times are only measured. test/large_picks.stet, test/large_keeping.stet and test/large_pages_one_range.stet run a million entries, which would take hours if a pick, a count or a page visited the entries in its ranges. test/large_pages_ranges_and_winners.stet checks that a count doesn't pay for removed winners, and that a page by id doesn't pay for the ranges or removed winners elsewhere in its pool.
 - The examples of keeping picks, dismissing, paging and restarts print what's shown (test/readme.sh).
 - Dismissing entries as shown gives the picks that weights of zero would (demo/dismissing.tests).
 - A saved key finds its product and its place after any edits and restarts (demo/restarts.tests).

@@ -3,6 +3,7 @@
 
 import random { Rng }
 import rangepicks { Collection, Id, Picks, Range }
+import ./timing { timed }
 
 const size = 1_000_000
 const prices = 50_000
@@ -96,9 +97,3 @@ fn with_picks<K>(checksum: u64, picks: Picks<K, Text>) -> u64 {
 }
 
 fn with_number(checksum: u64, number: Int) -> u64 { checksum *% 1_000_003 +% u64(number) }
-
-fn timed<E>(name: Literal, work: fn() fails E) fails E {
-  start = Clock.monotonic()
-  work()
-  Log.line("{(Clock.monotonic() - start).ms()} ms to {name}")
-}

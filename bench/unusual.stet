@@ -3,6 +3,7 @@
 
 import random { Rng }
 import rangepicks { Collection, Range }
+import ./timing { timed }
 
 const size = 200_000
 
@@ -23,7 +24,7 @@ fn main() {
 }
 
 fn time_calls<K: Key + Ordered + Copy + Owned>(
-  name: Str,
+  name: Literal,
   key_of: fn(Int) -> K,
   max_weight: Int,
   edit rng: Rng,
@@ -49,10 +50,4 @@ fn time_calls<K: Key + Ordered + Copy + Owned>(
 
 fn expect_picks(found: Size, wanted: Size) {
   if found != wanted { panic("some picks are missing") }
-}
-
-fn timed<E>(name: Str, work: fn() fails E) fails E {
-  start = Clock.monotonic()
-  work()
-  Console.print("{"{(Clock.monotonic() - start).ms()}".pad_start(6)} ms to {name}")
 }

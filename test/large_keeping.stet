@@ -3,36 +3,30 @@
 
 import random { Rng }
 import rangepicks { Collection, Id, Range }
+import ./checks { Timer, check, values }
 
 const size = 1_000_000
-const time_limit = 10s
-
-data Wrong { expected: Text }
-
-fn check(holds: Bool, expected: Str) {
-  if not holds { fail Wrong { expected } }
-}
 
 fn main() {
   var rng = random.new(1), log = Collection<Int, Int>.new()
   ids = List.filled_by(size, n => log.add(n, n, 1))
 
-  start = Clock.monotonic()
   keep_three(log, ids, edit rng)
-  check(Clock.monotonic() - start < time_limit, "100,000 calls take under {time_limit}")
   keep_all(log, ids, edit rng)
 }
 
 fn keep_three(log: Collection<Int, Int>, ids: [Id<Int>], edit rng: Rng) {
   kept: List<Int> = [999_999, 100_000, 500_000]
   keep = kept.map(n => ids[n])
+  timer = Timer.start("keep three entries 100,000 times")
   for _ in 0..100_000 {
     picks = log.pick_keeping([Range.at_least(100_000)], 5, keep, edit rng)
-    values = picks.entries.map(pick => pick.value)
-    check(values[..3] == kept, "the kept entries come first")
-    check(values.size == 5 and Set.of(values).size == 5, "two others follow")
-    check(values.all(value => value >= 100_000), "they're all in the range")
+    picked = values(picks.entries)
+    check(picked[..3] == kept, "the kept entries come first")
+    check(picked.size == 5 and Set.of(picked).size == 5, "two others follow")
+    check(picked.all(value => value >= 100_000), "they're all in the range")
     check(picks.total_weight == 900_000, "the total includes the kept entries")
+    timer.check()
   }
 }
 

@@ -1,16 +1,11 @@
-// Runs the package on a million entries. If any call visited the entries in its ranges, or drew
+// Picks from a million entries. If any call visited the entries in its ranges, or drew
 // again after a repeat, this would take hours and not seconds.
 
 import random { Rng }
 import rangepicks { Collection, Range }
+import ./checks { check }
 
 const size = 1_000_000
-
-data Wrong { expected: Text }
-
-fn check(holds: Bool, expected: Str) {
-  if not holds { fail Wrong { expected } }
-}
 
 fn main() {
   var rng = random.new(1), log = Collection<Int, Int>.new()

@@ -1,17 +1,11 @@
-// Asks many questions of one pool that has many removed winners or many ranges. If each paid for
+// Counts and pages pools that have many ranges or many removed winners. If each question paid for
 // all of those, this would take hours and not seconds.
 
 import random { Rng }
-import rangepicks { Collection, Entry, Id, Pool, Range }
+import rangepicks { Collection, Id, Pool, Range }
+import ./checks { Timer, check, values }
 
 const size = 1_000_000
-const time_limit = 10s
-
-data Wrong { expected: Text }
-
-fn check(holds: Bool, expected: Str) {
-  if not holds { fail Wrong { expected } }
-}
 
 fn main() {
   // Only the even values have any weight.
@@ -38,6 +32,8 @@ fn main() {
   single_keys = million.within(tens.map(key => Range.only(key)))
   expect_beside(single_keys, ids[500_005], [499_990, 500_000], [500_010, 500_020])
   read_both_ways(single_keys, tens)
+
+  read_in_one_page(million, ids)
 }
 
 // With `even_middle` and `a_block`, one gap in the pool has tens of thousands of ranges and
@@ -75,10 +71,10 @@ fn remove_winners(edit pool: Pool<Int, Int>, removed: Removed, edit rng: Rng) {
 fn count_often(pool: Pool<Int, Int>, range_count: Size) {
   listed = pool.entries()
   pickable = listed.count(entry => entry.weight > 0)
-  start = Clock.monotonic()
+  timer = Timer.start("count {listed.size} entries in {range_count} ranges")
   for _ in 0..=50_000 / range_count {
     check(pool.size() == listed.size and pool.pickable_count() == pickable, "counts are the list's")
-    check_time(start, "count {listed.size} entries in {range_count} ranges")
+    timer.check()
   }
 }
 
@@ -91,7 +87,7 @@ fn page_anywhere(pool: Pool<Int, Int>, ids: [Id<Int>], edit rng: Rng) {
     if listed[at] - listed[at - 1] > listed[widest] - listed[widest - 1] { widest = at }
   }
 
-  start = Clock.monotonic()
+  timer = Timer.start("ask for short pages of {listed.size} entries")
   for _ in 0..20_000 {
     // The entries from `first` to `last` lie on one side of a cut, and are read both ways.
     cut = [0, widest, listed.size, rng.below(listed.size)][rng.below(4)]
@@ -104,19 +100,19 @@ fn page_anywhere(pool: Pool<Int, Int>, ids: [Id<Int>], edit rng: Rng) {
     before = pool.page_before(ids[listed[last]], limit)
     check(values(after) == listed[first + 1..last + 1], "a page after an id is the list's")
     check(values(before) == listed[first..last], "a page before an id is the list's")
-    check_time(start, "ask for short pages of {listed.size} entries")
+    timer.check()
   }
 }
 
 fn count_while_removing(edit pool: Pool<Int, Int>, edit rng: Rng) {
   var rounds = 0
-  start = Clock.monotonic()
+  timer = Timer.start("count while removing every winner")
   while pool.pickable_count() > 0 {
     _ = pool.remove_winner(rng.below(pool.total_weight))
     rounds += 1
     check(pool.size() == size - rounds, "the size falls by one")
     check(pool.pickable_count() == size / 2 - rounds, "the pickable count falls by one")
-    check_time(start, "count while removing every winner")
+    timer.check()
   }
 
   check(rounds == 500_000 and pool.size() == 500_000, "the odd values are left")
@@ -129,12 +125,12 @@ fn expect_beside(pool: Pool<Int, Int>, id: Id<Int>, before: [Int], after: [Int])
 
 // Reads a pool that should have just these values, by ids and in full pages of 20.
 fn read_both_ways(pool: Pool<Int, Int>, expected: [Int]) {
-  start = Clock.monotonic()
+  timer = Timer.start("read {expected.size} entries both ways")
   var page = pool.page(0, 20)
   for at in 0..expected.size by 20 {
     check(values(page) == expected[at..at + 20], "each page follows the last")
     page = pool.page_after(page[19].id(), 20)
-    check_time(start, "read {expected.size} entries forward")
+    timer.check()
   }
 
   check(page.is_empty(), "nothing comes after the last page")
@@ -143,17 +139,22 @@ fn read_both_ways(pool: Pool<Int, Int>, expected: [Int]) {
     end = expected.size - done
     check(values(page) == expected[end - 20..end], "each page comes before the last")
     page = pool.page_before(page[0].id(), 20)
-    check_time(start, "read {expected.size} entries both ways")
+    timer.check()
   }
 
   check(page.is_empty(), "nothing comes before the first page")
 }
 
-fn values(page: [Entry<Int, Int>]) -> List<Int> { page.map(entry => entry.value) }
+// The times for the ranges, the winners and the entries of a page add up, and don't multiply.
+fn read_in_one_page(million: Collection<Int, Int>, ids: [Id<Int>]) {
+  var pool = million.within(List.filled_by(size / 10, n => Range.half_open(10 * n, 10 * n + 8)))
+  while pool.total_weight > 0 { _ = pool.remove_winner(pool.total_weight / 2) }
 
-// A loop calls this each time around, so that a slow one fails without running for hours.
-fn check_time(start: MonotonicTime, work: Str) {
-  if Clock.monotonic() - start >= time_limit {
-    fail Wrong { expected: "it takes under {time_limit} to {work}" }
-  }
+  left = pool.entries()
+  timer = Timer.start("ask about 100,000 ranges and 400,000 removed winners")
+  check(pool.size() == 400_000 and pool.pickable_count() == 0, "only odd keys are left")
+  check(pool.page(0, Int.max_value()) == left, "one page can have them all")
+  check(pool.page_after(ids[0], Int.max_value()) == left, "all are after the first winner")
+  check(pool.page_before(ids[size - 1], Int.max_value()) == left, "all are before the last id")
+  timer.check()
 }
