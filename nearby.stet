@@ -128,40 +128,18 @@ fn Pool.collect_members(
   claim never panics except ["deep recursion"]
   claim terminates
 
-  if @removed_count == 0 {
-    proof segment_is_full(self, n, segment)
-    return @tree.collect_segment(segment, edit out)
+  start = out.size
+  @tree.collect_segment(segment, edit out)
+
+  // Finding the segment's first ticket is another trip down the tree, so it's only done if needed.
+  if @removed_count == 0 or out[start..].all(entry => entry.weight == 0) {
+    proof segment_is_full(self, n, segment, out[start..])
+    return
   }
 
-  var entries = List<read Entry<K, V>>()
-  @tree.collect_segment(segment, edit entries)
-
-  // The pool has the collection's tickets from `origin` up to `run_end`. So it looks in its runs
-  // once for each run or removed winner, and not for each entry.
-  var origin: Int = @tree.place_at(segment.first).ticket, run_end = 0
-  for k, entry in entries {
-    invariant (old out).is_prefix_of(out) and out.size <= known + k
-    invariant identical(@subset.entries(segment.first + k), earlier + out[known..])
-    invariant origin == @subset.origin(segment.first + k)
-    invariant every number in origin..run_end { @has_origin(number) }
-
-    proof member_has_its_tickets(self, n, segment.first + k)
-    prove identical(entry, @subset.all[segment.first + k])
-    if entry.weight > 0 and origin >= run_end { run_end = @end_of_run(origin) }
-    if entry.weight == 0 or origin < run_end { out.push(entry) }
-    origin += entry.weight
-  }
-}
-
-// Returns the first of the collection's tickets, from `origin` on, that the pool doesn't have.
-fn Pool.end_of_run(self, origin: Weight) -> Int {
-  claim (result > origin) == @has_origin(origin)
-  claim every number in origin..result { @has_origin(number) }
-  claim never panics except ["deep recursion"]
-  claim terminates
-
-  ticket = @runs.ticket_of(origin) else return origin
-  kept = @kept_in_a_row(ticket, origin)
-  proof kept_tickets_are_in(self, ticket, origin, kept)
-  origin + kept
+  origin = @tree.place_at(segment.first).ticket
+  (below, _) = @runs.search(origin)
+  proof tickets_before_origin(self, segment.first, below)
+  ticket = min(below, @total_weight)
+  _ = @drop_winners(edit out, start, origin, ticket, n, proof_only(segment.first))
 }

@@ -214,64 +214,3 @@ fn Pool.indexes_of(self, span: Span) -> Segment {
     end: @tree.count_before_path(span.end.path),
   }
 }
-
-spec fn Pool.has_segments(self, segments: [Segment]) -> Bool {
-  identical(entries_in(segments, @tree.entries()), @contents())
-    and every segment in segments { segment.fits(@tree.entries().size) }
-}
-
-// Returns one segment for each span and one more for each removed winner, in logarithmic time each.
-fn Pool.segments(self) -> List<Segment> {
-  claim @has_segments(result)
-  claim never panics except ["deep recursion"]
-  claim terminates
-
-  var segments = List<Segment>(), ticket = 0
-  for n, span in @spans {
-    invariant @is_covered_up_to(segments, end_before(@spans, @tree, n), ticket)
-
-    proof span_is_placed(@spans, @tree, @subset, n)
-    proof gap_is_empty(@spans, @tree, @subset, n)
-    var first = @tree.count_before_path(span.start.path), origin = span.start.ticket
-    loop {
-      invariant span.first(@tree) <= first <= span.last(@tree) and origin == @subset.origin(first)
-      invariant @is_covered_up_to(segments, first, ticket)
-      decreases span.last(@tree) - first
-
-      // A ticket that's in a span but not in the pool is a removed winner's.
-      kept = @kept_in_a_row(ticket, origin)
-      if kept >= span.end.ticket - origin {
-        proof kept_entries_are_in(self, n, first, kept, span.last(@tree))
-        break
-      }
-
-      proof gap_is_a_winner(self, n, first, kept)
-      winner = @tree.count_before_holder(origin + kept)
-      proof segment_is_next(self, segments, first, winner, ticket)
-      segments.push(Segment { first, end: winner })
-      first = winner + 1
-      ticket += kept
-      (leaf, position) = @tree.leaf_at(winner)
-      origin += kept + leaf.sums.weight(position)
-    }
-
-    proof segment_is_next(self, segments, first, span.last(@tree), ticket)
-    segments.push(Segment { first, end: @tree.count_before_path(span.end.path) })
-    ticket += span.end.ticket - origin
-  }
-
-  proof gap_is_empty(@spans, @tree, @subset, @spans.size)
-  segments
-}
-
-// Counts how many of the collection's tickets in a row, from `origin` on, are the pool's tickets
-// from `ticket` on.
-fn Pool.kept_in_a_row(self, ticket: Weight, origin: Int) -> Weight {
-  claim @keeps(ticket, origin, result)
-  claim never panics except ["deep recursion"]
-  claim terminates
-
-  proof @subset.has_a_ticket_per_weight(@subset.all.size)
-  if ticket >= @total_weight or @origin_of(ticket) != origin { return 0 }
-  min(@runs.rest_of_run(ticket), @total_weight - ticket)
-}

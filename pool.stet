@@ -5,7 +5,7 @@
 // the paths say where that row begins and ends. A pool only keeps that much. Each draw then follows
 // the tree's own subtotals to one of those subtrees, and down it.
 
-part draws, pages, nearby, proofs/pool, proofs/pages, proofs/nearby
+part draws, members, pages, nearby, proofs/pool, proofs/pages, proofs/nearby
 
 import random { Rng }
 import ./branch {
@@ -23,7 +23,7 @@ import ./kept {
 import ./leaf { Leaf, weights_add_up }
 import ./parts { between }
 import ./range { Range }
-import ./runs { Runs, fewest_runs, has_run, runs_are_shallow, without_run }
+import ./runs { Run, Runs, fewest_runs, has_run, runs_are_shallow, without_run }
 import ./segments { Segment, entries_in, id_in_more_entries, one_more_segment }
 import ./subset { Subset }
 import ./sums { Lane }
@@ -316,14 +316,7 @@ pub fn Pool.entries<K: Owned + Copy, V: Owned + Copy>(self) -> List<Entry<K, V>>
   claim identical(result, @contents())
   claim never panics except ["deep recursion"]
 
-  @members().map(entry => copy entry)
-}
-
-fn Pool.members(self) -> List<read Entry<K, V>> {
-  claim identical(result, @contents())
-  claim never panics except ["deep recursion"]
-
-  var members = List<read Entry<K, V>>(), ticket = 0
+  var members = List<read Entry<K, V>>(), ticket: Weight = 0
   for n, span in @spans {
     invariant identical(members, @subset.entries(end_before(@spans, @tree, n)))
     invariant ticket == weight_of(@subset.entries(end_before(@spans, @tree, n)))
@@ -331,25 +324,18 @@ fn Pool.members(self) -> List<read Entry<K, V>> {
     spec first = span.first(@tree)
     proof span_is_placed(@spans, @tree, @subset, n)
     proof gap_is_empty(@spans, @tree, @subset, n)
-    var origin = span.start.ticket
-    for k, entry in @tree.entries_between(span.start, span.end) {
-      invariant identical(members, @subset.entries(first + k))
-      invariant ticket == weight_of(@subset.entries(first + k))
-        and origin == @subset.origin(first + k)
-
-      proof member_has_next_ticket(self, n, first + k)
-      prove identical(entry, @subset.all[first + k])
-
-      // An entry is still in the pool if it would get the pool's next ticket.
-      if entry.weight == 0 or (ticket < @total_weight and @origin_of(ticket) == origin) {
-        members.push(entry)
-        ticket += entry.weight
-      }
-
-      origin += entry.weight
-    }
+    known = members.size
+    @tree.collect(span.start.path, span.end.path, edit members)
+    ticket = @drop_winners(
+      edit members,
+      known,
+      span.start.ticket,
+      ticket,
+      proof_only(n),
+      proof_only(first),
+    )
   }
 
   proof gap_is_empty(@spans, @tree, @subset, @spans.size)
-  members
+  members.map(entry => copy entry)
 }

@@ -7,13 +7,16 @@
 part proofs/runs
 
 import ./entry { Weight }
-import ./parts { joined, joined_around, joined_with_part, with_part_split }
+import ./parts { is_part_of, joined, joined_around, joined_with_part, with_part_split }
 import ./sums { Lane, Sums }
 
 // Most pools have few runs, and each draw without replacement rewrites a whole node.
 const lanes = 16
 const max_items = lanes - 1
 const half = max_items / 2
+
+// The collection's tickets from `start` up to but not including `end`.
+pub data Run { start: Int, end: Int }
 
 // A node has either runs or parts, and its sums are of their lengths.
 pub type Runs {
@@ -113,7 +116,8 @@ internal fn Runs.new(start: Int, end: Int) -> Runs {
   }
 }
 
-// Returns the number that a ticket has in the collection.
+// Returns the number that a ticket has in the collection. Every draw calls this, so it doesn't also
+// work out where the run ends, as `run_from` does.
 internal inline fn Runs.origin_of(self, ticket: Int) -> Int {
   proved require 0 <= ticket < @tickets().size
   claim result == @tickets()[ticket]
@@ -134,10 +138,15 @@ internal inline fn Runs.origin_of(self, ticket: Int) -> Int {
   }
 }
 
-// Returns the ticket that has this number in the collection, or none if that was left out.
-internal fn Runs.ticket_of(self, origin: Weight) -> Weight? {
-  claim if result is some(ticket) { ticket < @tickets().size }
-  claim every ticket, number in @tickets() { (number == origin) == (result == ticket) }
+// Counts the tickets whose numbers in the collection are below `origin`, and says whether the next
+// ticket has that very number.
+internal fn Runs.search(self, origin: Weight) -> (Weight, Bool) {
+  claim result.0 + Int(result.1) <= @tickets().size
+  claim every ticket, number in @tickets() { (number < origin) == (ticket < result.0) }
+  claim every ticket, number in @tickets() {
+    (number == origin) == (result.1 and ticket == result.0)
+  }
+
   claim never panics except ["deep recursion"]
   decreases @height()
 
@@ -146,40 +155,59 @@ internal fn Runs.ticket_of(self, origin: Weight) -> Weight? {
     invariant every piece in @pieces[at..] { piece.size == 0 or piece[0] > origin }
 
     proof piece_is_part(self, at)
-    if @sums.weight(at) == 0 or @origins[at] > origin { continue }
+    if @origins[at] > origin or @sums.weight(at) == 0 { continue }
 
     proof origin_is_in_piece(self, at, origin)
-    offset = if @parts.is_empty() {
-      origin - @origins[at]
+    (below, is_found) = if @parts.is_empty() {
+      offset = origin - @origins[at]
+      (min(offset, @sums.weight(at)), offset < @sums.weight(at))
     } else {
-      try @parts[at].ticket_of(origin)
+      @parts[at].search(origin)
     }
 
-    return if offset < @sums.weight(at) { @sums.start(at) + offset } else { none }
+    return (@sums.start(at) + below, is_found)
   }
 
   proof origin_is_in_piece(self, -1, origin)
-  none
+  (0, false)
 }
 
-// Counts the tickets from this one to the end of its run.
-internal fn Runs.rest_of_run(self, ticket: Int) -> Weight {
-  proved require 0 <= ticket < @tickets().size
-  claim result > 0 and has_run(@tickets(), ticket, result)
-  claim not has_run(@tickets(), ticket, result + 1)
+// Returns the ticket that has this number in the collection, or none if that was left out.
+internal fn Runs.ticket_of(self, origin: Weight) -> Weight? {
+  claim if result is some(ticket) { ticket < @tickets().size }
+  claim every ticket, number in @tickets() { (number == origin) == (result == ticket) }
   claim never panics except ["deep recursion"]
-  decreases @height()
 
-  proof piece_is_part(self, 0)
-  at = @sums.holder(ticket)
-  offset = ticket - @sums.start(at)
-  proof piece_is_part(self, at)
-  count = if @parts.is_empty() { @sums.weight(at) - offset } else { @parts[at].rest_of_run(offset) }
-  proof if has_run(@tickets(), ticket, count + 1) {
-    run_is_in_piece(@pieces, at, offset, count + 1)
+  (ticket, is_found) = @search(origin)
+  if is_found { ticket } else { none }
+}
+
+// Returns the rest of a ticket's run, from that ticket on.
+internal inline fn Runs.run_from(self, ticket: Int) -> Run {
+  proved require 0 <= ticket < @tickets().size
+  claim 0 <= result.start == @tickets()[ticket] and result.start < result.end
+  claim has_run(@tickets(), ticket, result.end - result.start)
+  claim not has_run(@tickets(), ticket, result.end - result.start + 1)
+  claim never panics
+  claim terminates
+
+  var node: read Runs = self, offset = ticket
+  loop {
+    invariant 0 <= offset < node.tickets().size
+    invariant ends_with_a_run(node.tickets(), @tickets(), ticket - offset)
+    decreases node.height()
+
+    proof piece_is_part(node, 0)
+    at = node.sums.holder(offset)
+    proof piece_is_part(node, at)
+    proof piece_ends_with_a_run(node.pieces, at, @tickets(), ticket - offset)
+    offset -= node.sums.start(at)
+    if node.parts.is_empty() {
+      return Run { start: node.origins[at] + offset, end: node.origins[at] + node.sums.weight(at) }
+    }
+
+    node = node.parts[at]
   }
-
-  count
 }
 
 // Leaves out `count` tickets from `first` on.

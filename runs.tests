@@ -7,6 +7,8 @@ fn expect_tickets(runs: Runs, tickets: [Int], count: Size) {
   var expected = List<Weight?>.filled(count, none)
   for ticket, origin in tickets { expected[origin] = ticket }
   expect List.filled_by(count, origin => runs.ticket_of(origin)) == expected
+  expect List.filled_by(count, origin => runs.search(origin).0)
+    == List.filled_by(count, origin => tickets.partition_point(number => number < origin))
 }
 
 test "the tickets after a gap are numbered afresh" {
@@ -15,7 +17,8 @@ test "the tickets after a gap are numbered afresh" {
   runs.remove(0, 1)
   runs.remove(6, 0)
   expect List.filled_by(6, ticket => runs.origin_of(ticket)) == [11, 15, 16, 17, 18, 19]
-  expect List.filled_by(6, ticket => runs.rest_of_run(ticket)) == [1, 5, 4, 3, 2, 1]
+  expect List.filled_by(6, ticket => runs.run_from(ticket).start) == [11, 15, 16, 17, 18, 19]
+  expect List.filled_by(6, ticket => runs.run_from(ticket).end) == [12, 20, 20, 20, 20, 20]
   expect [11, 15, 19].map(origin => runs.ticket_of(origin)) == [some(0), some(1), some(5)]
   expect runs.ticket_of(each(0, 10, 12, 14, 20, Int.max_value())) is none
 }

@@ -304,18 +304,7 @@ internal fn Branch.first_after<K: Ordered + Owned, V: Owned>(
   none
 }
 
-internal fn Branch.entries_between(self, start: Place, end: Place) -> List<read Entry<K, V>> {
-  proved require @height <= max_height
-  proved require 0 <= start.path < path_count(@height) and 0 <= end.path < path_count(@height)
-  claim identical(result, between(@entries(), @index_at(start.path), @index_at(end.path)))
-  claim never panics except ["deep recursion"]
-
-  var entries = List<read Entry<K, V>>()
-  @collect(start.path, end.path, edit entries)
-  entries
-}
-
-fn Branch.collect(self, start: i128, end: i128, edit out: List<read Entry<K, V>>) {
+internal fn Branch.collect(self, start: i128, end: i128, edit out: List<read Entry<K, V>>) {
   spec all = @entries()
   spec first = @index_at(start)
   spec last = @index_at(end)

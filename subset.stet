@@ -69,6 +69,14 @@ pub proof fn Subset.grows_at_its_end(self, low: Int, high: Int) {
   if low < high { @grows_at_its_end(low, high - 1) }
 }
 
+pub proof fn Subset.tickets_are_below(self, end: Int) {
+  require 0 <= end <= @all.size
+  claim every ticket in @tickets(end) { ticket < @origin(end) }
+  decreases end
+
+  if end > 0 { @tickets_are_below(end - 1) }
+}
+
 pub proof fn Subset.has_none_between(self, low: Int, high: Int) {
   require 0 <= low <= high, every at in low..high { not @has(at) }
   claim identical(@entries(high), @entries(low)) and @tickets(high) == @tickets(low)

@@ -2,9 +2,6 @@
 
 part of pool
 
-// One of the pool's tickets has this number in the collection.
-spec fn Pool.has_origin(self, origin: Int) -> Bool { @subset.tickets(@subset.all.size).has(origin) }
-
 // The number of the tree's entries before this span, or all of them if there's no such span.
 spec fn start_of<K: Owned, V: Owned>(spans: [Span], tree: Branch<K, V>, n: Int) -> Int {
   if 0 <= n < spans.size { spans[n].first(tree) } else { tree.entries().size }
@@ -26,56 +23,58 @@ proof fn part_of_gap_is_empty<K: Owned, V: Owned>(pool: Pool<K, V>, n: Int, low:
   pool.subset.grows_at_its_end(high, start_of(pool.spans, pool.tree, n))
 }
 
-proof fn segment_is_full<K: Owned, V: Owned>(pool: Pool<K, V>, n: Int, segment: Segment) {
+proof fn segment_is_full<K: Owned, V: Owned>(
+  pool: Pool<K, V>,
+  n: Int,
+  segment: Segment,
+  entries: [Entry<K, V>],
+) {
   spec subset = pool.subset
 
-  require pool.removed_count == 0, 0 <= n < pool.spans.size
+  require 0 <= n < pool.spans.size
   require pool.spans[n].first(pool.tree) <= segment.first <= segment.end
   require segment.end <= pool.spans[n].last(pool.tree)
+  require identical(entries, subset.all[segment.first..segment.end])
+  require pool.removed_count == 0 or entries.all(entry => entry.weight == 0)
 
   claim identical(
     subset.entries(segment.end),
     subset.entries(segment.first) + subset.all[segment.first..segment.end],
   )
 
+  prove every at in segment.first..segment.end { subset.has(at) } by {
+    prove identical(entries[at - segment.first], subset.all[at])
+  }
+
   subset.has_all_between(segment.first, segment.end)
 }
 
-// A span's entry is in the pool unless it has tickets, and the pool doesn't have the first of them.
-proof fn member_has_its_tickets<K: Owned, V: Owned>(pool: Pool<K, V>, n: Int, at: Int) {
+// The pool's tickets that are below an entry's first in the collection are those of its entries
+// before that one.
+proof fn tickets_before_origin<K: Owned, V: Owned>(pool: Pool<K, V>, at: Int, count: Int) {
   spec subset = pool.subset
-  spec origin = subset.origin(at)
-  spec tickets = subset.tickets(subset.all.size)
 
-  require 0 <= n < pool.spans.size,
-    pool.spans[n].first(pool.tree) <= at < pool.spans[n].last(pool.tree)
-
-  claim subset.has(at) == (subset.all[at].weight == 0 or pool.has_origin(origin))
-  claim 0 <= origin and subset.origin(at + 1) == origin + subset.all[at].weight <= Int.max_value()
-
-  member_has_next_ticket(pool, n, at)
-  prove every ticket, number in tickets {
-    if number == origin and subset.all[at].weight > 0 { subset.has(at) }
-  } by {
-    subset.has_same_holder(ticket)
-    tickets_are_in_a_row(subset.all, at, origin)
-  }
-}
-
-proof fn kept_tickets_are_in<K: Owned, V: Owned>(
-  pool: Pool<K, V>,
-  ticket: Int,
-  origin: Weight,
-  kept: Int,
-) {
-  require pool.keeps(ticket, origin, kept)
-  claim origin + kept <= Int.max_value()
-  claim every number in origin..origin + kept { pool.has_origin(number) } by {
-    prove pool.is_origin(number, ticket + number - origin)
+  require 0 <= at <= subset.all.size, 0 <= count <= pool.runs.tickets().size
+  require every ticket, number in pool.runs.tickets() {
+    (number < subset.origin(at)) == (ticket < count)
   }
 
-  pool.tree.total_fits()
-  if kept > 0 { pool.subset.has_same_holder(ticket + kept - 1) }
+  claim min(count, pool.total_weight) == weight_of(subset.entries(at))
+
+  subset.has_a_ticket_per_weight(at)
+  subset.has_a_ticket_per_weight(subset.all.size)
+  subset.grows_at_its_end(at, subset.all.size)
+  subset.tickets_are_below(at)
+  next_ticket_is_later(pool, at)
+  spec own = subset.tickets(at)
+  spec tickets = pool.runs.tickets()
+  prove own.is_prefix_of(tickets) and own.size <= pool.total_weight
+  if count < own.size {
+    prove tickets[count] == own[count] < subset.origin(at)
+  } else if own.size < pool.total_weight {
+    prove tickets[own.size] >= subset.origin(at)
+    prove count == own.size
+  }
 }
 
 // An id's place in the whole list divides the subset's entries among the first `end` too.

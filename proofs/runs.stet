@@ -89,6 +89,31 @@ proof fn run_is_in_piece(pieces: [List<Int>], at: Int, offset: Int, count: Int) 
   }
 }
 
+// The part has all the tickets from `start` up to the end of some run.
+spec fn ends_with_a_run(part: [Int], all: [Int], start: Int) -> Bool {
+  end = start + part.size
+  part.size > 0
+    and is_part_of(part, all, start)
+    and (end == all.size or all[end] > all[end - 1] + 1)
+}
+
+proof fn piece_ends_with_a_run(pieces: [List<Int>], at: Int, all: [Int], start: Int) {
+  spec front = joined(pieces[..at])
+  spec back = joined(pieces[at + 1..])
+
+  require are_separate(pieces), 0 <= at < pieces.size, pieces[at].size > 0
+  require ends_with_a_run(joined(pieces), all, start)
+
+  claim ends_with_a_run(pieces[at], all, start + front.size)
+
+  joined_around(pieces, at)
+  pieces_in_two(pieces, at + 1)
+  if back.size > 0 {
+    spec end = front.size + pieces[at].size
+    prove all[start + end] == back[0] and all[start + end - 1] == joined(pieces[..at + 1])[end - 1]
+  }
+}
+
 spec fn are_among(tickets: [Int], all: [Int]) -> Bool {
   every ticket in tickets { all.has(ticket) }
 }
