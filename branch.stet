@@ -5,7 +5,7 @@
 // merged as soon as they fit in half a node. So at least every other node is a quarter full, and
 // the depth is logarithmic. The entries' weights have no say in the shape.
 
-part search, indexes, proofs/branch, proofs/paths
+part search, indexes, collect, proofs/branch, proofs/paths
 
 import ./dividers { are_before, are_divided, are_from, has_no_gaps, with_parts_merged }
 import ./edge { Edge, are_sorted, with_entry }

@@ -131,33 +131,6 @@ internal fn Branch.leaf_at(self, index: Size) -> (read Leaf<K, V>, Lane) {
   }
 }
 
-// Adds a segment's entries to a list, going down the tree once for each leaf that has any.
-internal fn Branch.collect_segment(self, segment: Segment, edit out: List<read Entry<K, V>>) {
-  from self
-  proved require segment.fits(@entries().size)
-  claim identical(out, old out + @entries()[segment.first..segment.end])
-  claim never panics except ["deep recursion"]
-  claim terminates
-
-  var index = segment.first
-  while index < segment.end {
-    invariant segment.first <= index <= segment.end
-    invariant identical(out, old out + @entries()[segment.first..index])
-    decreases segment.end - index
-
-    (leaf, first) = @leaf_at(index)
-    count = min(segment.end - index, leaf.size - first)
-    for position in first..first + count {
-      invariant identical(out, old out + @entries()[segment.first..index + position - first])
-
-      prove identical(leaf.entries[position], @entries()[index + position - first])
-      out.push(leaf.entry(position))
-    }
-
-    index += count
-  }
-}
-
 // Returns the index of the entry with this id, or the gap where it would be.
 pub fn Branch.segment_of<K: Ordered + Owned, V: Owned>(self, id: Id<K>) -> Segment {
   claim result.fits(@entries().size)

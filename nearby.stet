@@ -5,8 +5,8 @@
 
 part of pool
 
-// Returns up to `limit` of the pool's entries, from an index on.
-fn Pool.members_after(self, index: Size, limit: Int) -> List<read Entry<K, V>> {
+// Returns up to `limit` of the pool's entries, from an index of its tree on.
+fn Pool.members_from_index(self, index: Size, limit: Int) -> List<read Entry<K, V>> {
   spec position = @subset.entries(index).size
 
   from self
@@ -58,7 +58,7 @@ fn Pool.members_after(self, index: Size, limit: Int) -> List<read Entry<K, V>> {
 }
 
 // Returns the last `limit` of the pool's entries that come before an index, or all that there are.
-fn Pool.members_before(self, index: Size, limit: Int) -> List<read Entry<K, V>> {
+fn Pool.members_before_index(self, index: Size, limit: Int) -> List<read Entry<K, V>> {
   spec earlier = @subset.entries(index)
 
   from self

@@ -56,7 +56,7 @@ pub fn Pool.entry_at(self, position: Int) -> read Entry<K, V>? {
   claim never panics except ["deep recursion"]
   claim terminates
 
-  [entry] = @members_from(@segments(), position, 1) else return none
+  [entry] = @members_from_position(position, 1) else return none
   entry
 }
 
@@ -90,7 +90,7 @@ pub fn Pool.page<K: Owned + Copy, V: Owned + Copy>(
   claim never panics except ["deep recursion"]
   claim terminates
 
-  @members_from(@segments(), position, limit).map(entry => copy entry)
+  @members_from_position(position, limit).map(entry => copy entry)
 }
 
 // Returns copies of the first `limit` entries that come after an id, in order. The id only marks a
@@ -109,7 +109,7 @@ pub fn Pool.page_after<K: Ordered + Owned + Copy, V: Owned + Copy>(
 
   own = @tree.segment_of(id)
   proof if @is_in_order() { id_has_sides(@subset, id, own, @subset.all.size) }
-  @members_after(own.end, limit).map(entry => copy entry)
+  @members_from_index(own.end, limit).map(entry => copy entry)
 }
 
 // Returns copies of the last `limit` entries that come before an id, in order. The id only marks a
@@ -131,7 +131,7 @@ pub fn Pool.page_before<K: Ordered + Owned + Copy, V: Owned + Copy>(
 
   own = @tree.segment_of(id)
   proof if @is_in_order() { id_has_sides(@subset, id, own, @subset.all.size) }
-  @members_before(own.first, limit).map(entry => copy entry)
+  @members_before_index(own.first, limit).map(entry => copy entry)
 }
 
 // Returns the position of the pool's entry with this id, or the gap where it would be.
@@ -171,18 +171,15 @@ fn Pool.positions_of<K: Ordered + Owned, V: Owned>(self, id: Id<K>) -> Segment {
   Segment { first, end }
 }
 
-fn Pool.members_from(
-  self,
-  segments: [Segment],
-  position: Int,
-  limit: Int,
-) -> List<read Entry<K, V>> {
+// Returns up to `limit` of the pool's entries, from a position on.
+fn Pool.members_from_position(self, position: Int, limit: Int) -> List<read Entry<K, V>> {
   from self
-  proved require @has_segments(segments) and position >= 0 and limit >= 0
+  proved require position >= 0 and limit >= 0
   claim identical(result, between(@contents(), position, position + limit))
   claim never panics except ["deep recursion"]
   claim terminates
 
+  segments = @segments()
   var members = List<read Entry<K, V>>(), to_skip = position
   for n, segment in segments {
     invariant to_skip == max(position - entries_in(segments[..n], @tree.entries()).size, 0)

@@ -325,7 +325,7 @@ pub fn Pool.entries<K: Owned + Copy, V: Owned + Copy>(self) -> List<Entry<K, V>>
     proof span_is_placed(@spans, @tree, @subset, n)
     proof gap_is_empty(@spans, @tree, @subset, n)
     known = members.size
-    @tree.collect(span.start.path, span.end.path, edit members)
+    @tree.collect_paths(span.start.path, span.end.path, edit members)
     ticket = @drop_winners(
       edit members,
       known,

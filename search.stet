@@ -303,53 +303,3 @@ internal fn Branch.first_after<K: Ordered + Owned, V: Owned>(
 
   none
 }
-
-internal fn Branch.collect(self, start: i128, end: i128, edit out: List<read Entry<K, V>>) {
-  spec all = @entries()
-  spec first = @index_at(start)
-  spec last = @index_at(end)
-
-  from self
-  proved require @height <= max_height
-  proved require 0 <= start < path_count(@height) and 0 <= end <= path_count(@height)
-  claim identical(out, old out + between(all, first, last))
-  claim never panics except ["deep recursion"]
-  decreases @levels()
-
-  step = @paths_per_child()
-  proof {
-    paths_fit(@height)
-    path_is_in_child(self, start)
-    path_is_in_child(self, end)
-    if start / step > end / step { counts_never_fall(self, end / step + 1, start / step) }
-  }
-
-  for at in Int(start / step)..min(Int(end / step) + 1, @size()) {
-    invariant identical(out, old out + between(all, first, min(last, @count_before(at))))
-
-    proof {
-      prove start - step * at < step and 0 <= step * at <= end
-      path_within_child(self, start, at)
-      path_within_child(self, end, at)
-      joined_around(@parts, at)
-      between_grows(joined(@parts[..at]), @parts[at], joined(@parts[at + 1..]), first, last)
-    }
-
-    child_start = max(start - step * at, 0)
-    child_end = min(end - step * at, step)
-    spec known = out
-    match @children {
-      :branches(branches) => branches[at].collect(child_start, child_end, edit out)
-      :leaves(leaves) => for position in Int(child_start)..min(Int(child_end), leaves[at].size) {
-        invariant identical(out, known + between(@parts[at], child_start, position))
-
-        out.push(leaves[at].entry(position))
-      }
-    }
-
-    prove identical(
-      out,
-      known + between(@parts[at], first - @count_before(at), last - @count_before(at)),
-    )
-  }
-}
