@@ -310,7 +310,7 @@ The compiler ensures that queries leave the collection unchanged, and that count
 - They assume the claims of std and `random`. They don't show that the generator is fair.
 - They limit how many levels deep a pick lies, and not any call's running time.
 
-Each node has `ProofOnly` fields that say which list it stands for, and claims that tie those to its real fields. A build drops them. The lemmas are in proofs/, parts.stet, dividers.stet, segments.stet, subset.stet, tallies.stet and tickets.stet.
+Each node has `ProofOnly` fields that say which list it stands for, and claims that tie those to its real fields. A build drops them. Most of the lemmas are in proofs/.
 
 ## What's only tested
 - All running times are only measured. test/large_picks.stet, test/large_keeping.stet and test/large_pages_one_range.stet run a million entries, which would take hours if a pick, a count or a page visited the entries in its ranges. test/large_pages_ranges_and_winners.stet checks that a count doesn't pay for removed winners, and that a page by id doesn't pay for the ranges or removed winners elsewhere in its pool.

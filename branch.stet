@@ -7,17 +7,17 @@
 
 part search, indexes, collect, proofs/branch, proofs/paths
 
-import ./dividers { are_before, are_divided, are_from, has_no_gaps, with_parts_merged }
 import ./edge { Edge, are_sorted, with_entry }
 import ./entry { Entry, Id, Weight, are_in_order, comes_before, index_of, pickable_in, weight_of }
 import ./leaf { Leaf, empty_leaf_is_valid, weights_add_up }
-import ./parts {
-  between, between_grows, is_part_of, joined, joined_after_split, joined_around, with_part_split,
-}
 import ./segments { Segment }
 import ./sums { Lane, Sums, lanes, max_items }
 import ./tallies { Tally, are_tallies }
-import ./tickets { has_tickets_from, holder, middle_has_tickets, ticket_of_middle }
+import ./proofs/dividers { are_before, are_divided, are_from, has_no_gaps, with_parts_merged }
+import ./proofs/parts {
+  between, between_grows, is_part_of, joined, joined_after_split, joined_around, with_part_split,
+}
+import ./proofs/tickets { has_tickets_from, holder, middle_has_tickets, ticket_of_middle }
 
 pub type Branch<K: Owned, V: Owned> {
   pub readonly sums: Sums<lanes>,

@@ -17,7 +17,7 @@ import ./entry { Entry, Id, Weight, are_in_order, comes_before, has_id, index_of
 import ./segments { Segment }
 import ./sums { CompactSums, Lane, lanes, max_items }
 import ./tallies { Tally }
-import ./tickets { holder, offset_in, tickets_are_in_a_row }
+import ./proofs/tickets { holder, offset_in, tickets_are_in_a_row }
 
 const sample_count = 7
 

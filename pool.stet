@@ -17,17 +17,17 @@ import ./entry {
   Entry, Id, Weight, are_distinct, are_in_order, comes_after, comes_before, has_id, index_of,
   only_one_has_id, pickable_in, weight_of,
 }
-import ./kept {
-  apart_from, can_draw, kept_by, kept_stay, next_id_is_kept, next_id_is_skipped, nothing_is_kept,
-}
 import ./leaf { Leaf, weights_add_up }
-import ./parts { between }
 import ./range { Range }
 import ./runs { Run, Runs, fewest_runs, has_run, runs_are_shallow, without_run }
 import ./segments { Segment, entries_in, id_in_more_entries, one_more_segment }
-import ./subset { Subset }
 import ./sums { Lane }
-import ./tickets {
+import ./proofs/kept {
+  apart_from, can_draw, kept_by, kept_stay, next_id_is_kept, next_id_is_skipped, nothing_is_kept,
+}
+import ./proofs/parts { between }
+import ./proofs/subset { Subset }
+import ./proofs/tickets {
   draws_are_eligible, draws_with_replacement, draws_without_replacement, has_this_ticket, holder,
   is_same_ticket, rng_with_replacement, rng_without_replacement, tickets_are_in_a_row,
 }

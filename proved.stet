@@ -1,13 +1,15 @@
-// This file is only here for its proofs, and the package's users can't import it.
+// The claims about several calls together, and the types that the package is proved for. Users
+// can't import this file. It can't go in proofs/ with the others that are never compiled, since
+// Stet takes a proved.stet to stand for the modules in its own folder and below.
 
 import random { Rng }
 import ./entry {
   are_distinct, are_in_order, comes_after, comes_before, has_id, is_among, pickable_in,
 }
-import ./kept { keeping_stops_at_all }
 import ./pool { eligible }
 import ./rangepicks { Collection, Entry, Id, Picks, Range, Weight }
-import ./tickets { draws_stop_at_all }
+import ./proofs/kept { keeping_stops_at_all }
+import ./proofs/tickets { draws_stop_at_all }
 
 // The other claims say "inside a range" by calling `has`, so this pins down what that means.
 pub proof fn ranges_mean_what_they_say<K: Key + Ordered + Copy>(low: K, high: K, key: K) {

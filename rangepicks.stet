@@ -8,14 +8,14 @@ import ./edge { Edge }
 import ./entry as entries {
   are_distinct, are_in_order, has_id, is_among, only_one_has_id, weight_of,
 }
-import ./kept {
+import ./pool as pools { eligible, is_logarithmic }
+import ./range
+import ./proofs/kept {
   can_draw, draws_ignore_kept, kept_by, kept_never_move_down, nothing_is_kept, picks_never_repeat,
   with_no_weight,
 }
-import ./parts { between }
-import ./pool as pools { eligible, is_logarithmic }
-import ./range
-import ./tickets {
+import ./proofs/parts { between }
+import ./proofs/tickets {
   draws_are_eligible, draws_never_repeat, draws_with_replacement, draws_without_replacement,
   rng_with_replacement, rng_without_replacement,
 }

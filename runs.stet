@@ -7,8 +7,8 @@
 part proofs/runs
 
 import ./entry { Weight }
-import ./parts { is_part_of, joined, joined_around, joined_with_part, with_part_split }
 import ./sums { Lane, Sums }
+import ./proofs/parts { is_part_of, joined, joined_around, joined_with_part, with_part_split }
 
 // Most pools have few runs, and each draw without replacement rewrites a whole node.
 const lanes = 16

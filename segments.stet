@@ -1,7 +1,7 @@
 // Entries that are next to each other in a list, given by their indexes.
 
 import ./entry { Entry, Id, are_in_order, comes_after, comes_before }
-import ./parts { between }
+import ./proofs/parts { between }
 
 // The entries from `first` up to but not including `end`.
 pub data Segment { first: Size, end: Size }

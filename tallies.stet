@@ -4,8 +4,8 @@
 // just one in each branch. A count pays for that, by adding up the children that it passes.
 
 import ./entry { Entry, Weight, pickable_in }
-import ./dividers { with_parts_merged }
-import ./parts { joined, joined_around, joined_with_part, with_part_split }
+import ./proofs/dividers { with_parts_merged }
+import ./proofs/parts { joined, joined_around, joined_with_part, with_part_split }
 
 pub data Tally { size: Size = 0, pickable: Size = 0 }
 

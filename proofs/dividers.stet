@@ -2,8 +2,8 @@
 //
 // Divider d is the id `(keys[d], serials[d])`, and lies between parts d and d + 1.
 
-import ./edge { Edge, are_sorted, with_entry }
-import ./entry { Entry, Id, are_in_order, comes_after, comes_before, index_of }
+import ../edge { Edge, are_sorted, with_entry }
+import ../entry { Entry, Id, are_in_order, comes_after, comes_before, index_of }
 import ./parts { joined, joined_around, joined_with_part, with_part_split }
 
 pub spec fn are_before<K: Ordered, V>(entries: [Entry<K, V>], key: K, serial: Size) -> Bool {

@@ -4,7 +4,7 @@
 // order, and a draw chooses one of them, each equally likely.
 
 import random { Rng }
-import ./entry { Entry, are_distinct, pickable_in, weight_of }
+import ../entry { Entry, are_distinct, pickable_in, weight_of }
 
 // The position of the entry that holds a ticket.
 pub spec fn holder<K, V>(entries: [Entry<K, V>], ticket: Int) -> Int {

@@ -1,8 +1,8 @@
 // Some of a list's entries and their tickets, as a pool stands for them. Nothing here is compiled.
 
-import ./entry { Entry, are_in_order, comes_before, weight_of }
+import ../entry { Entry, are_in_order, comes_before, weight_of }
+import ../runs { without_run }
 import ./parts { between }
-import ./runs { without_run }
 import ./tickets { holder, is_same_ticket, offset_in, tickets_are_in_a_row }
 
 // `is_in` says which of the entries it has.
