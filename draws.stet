@@ -1,7 +1,7 @@
-// Many draws from a pool at once.
+// Drawing from a pool, one ticket at a time or many at once.
 //
 // In a large collection a draw mostly waits for memory: for its leaf, its entry, and whatever the
-// entry owns. So draws are made in batches, a stage at a time, and their waits overlap.
+// entry owns. So picks are made in batches, a stage at a time, and their waits overlap.
 
 part of pool
 
@@ -20,6 +20,38 @@ spec fn are_winners<K: Owned, V: Owned>(winners: [Winner<K, V>], entries: [Entry
 // The entry holds this one of the list's tickets.
 spec fn holds<K, V>(entry: Entry<K, V>, entries: [Entry<K, V>], ticket: Int) -> Bool {
   0 <= ticket < weight_of(entries) and identical(entries[holder(entries, ticket)], entry)
+}
+
+// Returns the entry that holds a ticket. Each entry holds as many tickets as its weight, and
+// they're numbered from 0 in the entries' order. So a random number below `total_weight` makes a
+// fair draw.
+pub fn Pool.winner(self, ticket: Int) -> read Entry<K, V> {
+  require 0 <= ticket < @total_weight
+  claim identical(result, @contents()[holder(@contents(), ticket)])
+  claim never panics
+  claim terminates
+
+  origin = @origin_of(ticket)
+  found = @tree.leaf_with(origin)
+  proof holder_has_entry(found, @tree.entries(), origin)
+  found.leaf.entry(found.leaf.position_with(found.offset))
+}
+
+// Returns a ticket's winner and takes it out of the pool, whose other tickets are numbered afresh.
+// The collection keeps the entry.
+pub fn Pool.remove_winner(edit self, ticket: Int) -> read Entry<K, V> {
+  spec before = (old self).contents()
+
+  require 0 <= ticket < @total_weight
+  claim identical(result, before[holder(before, ticket)])
+  claim identical(@contents(), before.without(holder(before, ticket)))
+  claim @collection_size() == (old self).collection_size()
+  claim @has_collection_of(old self)
+  claim never panics except ["deep recursion"]
+  claim terminates
+
+  winner = @remove_from(@tree.leaf_with(@origin_of(ticket)), ticket)
+  winner.leaf.entry(winner.position)
 }
 
 internal fn Pool.draw_with_replacement<K: Owned + Copy, V: Owned + Copy>(

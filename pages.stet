@@ -1,11 +1,40 @@
-// A pool's counts, positions and pages.
+// A pool's list of entries, and its counts, positions and pages.
 //
 // A pool is made for drawing, and all that it keeps for these is the number of removed winners. A
 // count takes that off its spans' tallies. A question about a position works out which segments of
-// the tree's entries the pool has. Those are its spans, cut at each removed winner. A page beside
-// an id walks out from it instead (nearby.stet).
+// the tree's entries the pool has (members.stet). A page beside an id walks out from it instead
+// (nearby.stet).
 
 part of pool
+
+// Returns a copy of each entry in order, including those of weight zero.
+pub fn Pool.entries<K: Owned + Copy, V: Owned + Copy>(self) -> List<Entry<K, V>> {
+  claim identical(result, @contents())
+  claim never panics except ["deep recursion"]
+
+  var members = List<read Entry<K, V>>(), ticket: Weight = 0
+  for n, span in @spans {
+    invariant identical(members, @subset.entries(end_before(@spans, @tree, n)))
+    invariant ticket == weight_of(@subset.entries(end_before(@spans, @tree, n)))
+
+    spec first = span.first(@tree)
+    proof span_is_placed(@spans, @tree, @subset, n)
+    proof gap_is_empty(@spans, @tree, @subset, n)
+    known = members.size
+    @tree.collect_paths(span.start.path, span.end.path, edit members)
+    ticket = @drop_winners(
+      edit members,
+      known,
+      span.start.ticket,
+      ticket,
+      proof_only(n),
+      proof_only(first),
+    )
+  }
+
+  proof gap_is_empty(@spans, @tree, @subset, @spans.size)
+  members.map(entry => copy entry)
+}
 
 // Counts the pool's entries, including those of weight zero.
 pub fn Pool.size(self) -> Size {

@@ -1,11 +1,20 @@
-// The entries that a query may pick.
+// A pool is the entries that a query may pick. This file makes one. Its parts draw from it
+// (draws.stet), keep picks (keeping.stet) and list its entries (pages.stet).
 //
 // The paths to a range's two ends break it into a few subtrees, which are those that lie between
 // the paths. They're next to each other, so their tickets are all in a row, and the subtotals along
 // the paths say where that row begins and ends. A pool only keeps that much. Each draw then follows
 // the tree's own subtotals to one of those subtrees, and down it.
 
-part draws, members, pages, nearby, proofs/pool, proofs/pages, proofs/nearby
+part draws
+part keeping
+part pages
+part members
+part nearby
+part proofs/pool
+part proofs/pages
+part proofs/members
+part proofs/nearby
 
 import random { Rng }
 import ./branch {
@@ -221,121 +230,4 @@ inline fn Pool.origin_of(self, ticket: Int) -> Int {
 spec fn Pool.is_origin(self, origin: Int, ticket: Int) -> Bool {
   0 <= ticket < @subset.tickets(@subset.all.size).size
     and origin == @subset.tickets(@subset.all.size)[ticket]
-}
-
-// Returns the entry that holds a ticket. Each entry holds as many tickets as its weight, and
-// they're numbered from 0 in the entries' order. So a random number below `total_weight` makes a
-// fair draw.
-pub fn Pool.winner(self, ticket: Int) -> read Entry<K, V> {
-  require 0 <= ticket < @total_weight
-  claim identical(result, @contents()[holder(@contents(), ticket)])
-  claim never panics
-  claim terminates
-
-  origin = @origin_of(ticket)
-  found = @tree.leaf_with(origin)
-  proof holder_has_entry(found, @tree.entries(), origin)
-  found.leaf.entry(found.leaf.position_with(found.offset))
-}
-
-// Returns a ticket's winner and takes it out of the pool, whose other tickets are numbered afresh.
-// The collection keeps the entry.
-pub fn Pool.remove_winner(edit self, ticket: Int) -> read Entry<K, V> {
-  spec before = (old self).contents()
-
-  require 0 <= ticket < @total_weight
-  claim identical(result, before[holder(before, ticket)])
-  claim identical(@contents(), before.without(holder(before, ticket)))
-  claim @collection_size() == (old self).collection_size()
-  claim @has_collection_of(old self)
-  claim never panics except ["deep recursion"]
-  claim terminates
-
-  winner = @remove_from(@tree.leaf_with(@origin_of(ticket)), ticket)
-  winner.leaf.entry(winner.position)
-}
-
-// Takes the entries with these ids out of the pool, in turn, and returns copies of up to `count`.
-// It skips any that couldn't be drawn, which covers an id that it has already met.
-internal fn Pool.keep<K: Ordered + Owned + Copy, V: Owned + Copy>(
-  edit self,
-  ids: [Id<K>],
-  count: Int,
-) -> List<Entry<K, V>> {
-  spec before = (old self).contents()
-
-  proved require @is_in_order() and count >= 0
-  claim identical(result, kept_by(ids, before, count))
-  claim identical(@contents(), apart_from(result, before))
-  claim never panics except ["deep recursion"]
-  claim terminates
-
-  proof contents_are_in_order(self)
-  proof nothing_is_kept(before)
-  prove are_distinct(before)
-  var kept = List<Entry<K, V>>()
-  for n, id in ids {
-    invariant @is_in_order() and identical(kept, kept_by(ids[..n], before, count))
-    invariant identical(@contents(), apart_from(kept, before))
-
-    if kept.size == count {
-      proof kept_stay(ids, n, before, count)
-      break
-    }
-
-    if @first_ticket_of(id) is some(ticket) {
-      proof next_id_is_kept(ids, n, before, count, holder(@contents(), ticket))
-      kept.push(@remove_winner(ticket))
-    } else {
-      proof next_id_is_skipped(ids, n, before, count)
-    }
-  }
-
-  kept
-}
-
-// Returns the first ticket of the entry with this id, or none if it has no tickets in the pool.
-fn Pool.first_ticket_of<K: Ordered + Owned, V: Owned>(self, id: Id<K>) -> Weight? {
-  proved require @is_in_order()
-  claim if result is some(ticket) {
-    ticket < @total_weight and has_id(@contents()[holder(@contents(), ticket)], id)
-  } else {
-    not can_draw(@contents(), id)
-  }
-
-  claim never panics except ["deep recursion"]
-  claim terminates
-
-  proof id_has_tickets(self, id)
-  ticket = try @runs.ticket_of(try @tree.first_ticket_of(id))
-  if ticket < @total_weight { ticket } else { none }
-}
-
-// Returns a copy of each entry in order, including those of weight zero.
-pub fn Pool.entries<K: Owned + Copy, V: Owned + Copy>(self) -> List<Entry<K, V>> {
-  claim identical(result, @contents())
-  claim never panics except ["deep recursion"]
-
-  var members = List<read Entry<K, V>>(), ticket: Weight = 0
-  for n, span in @spans {
-    invariant identical(members, @subset.entries(end_before(@spans, @tree, n)))
-    invariant ticket == weight_of(@subset.entries(end_before(@spans, @tree, n)))
-
-    spec first = span.first(@tree)
-    proof span_is_placed(@spans, @tree, @subset, n)
-    proof gap_is_empty(@spans, @tree, @subset, n)
-    known = members.size
-    @tree.collect_paths(span.start.path, span.end.path, edit members)
-    ticket = @drop_winners(
-      edit members,
-      known,
-      span.start.ticket,
-      ticket,
-      proof_only(n),
-      proof_only(first),
-    )
-  }
-
-  proof gap_is_empty(@spans, @tree, @subset, @spans.size)
-  members.map(entry => copy entry)
 }

@@ -1,5 +1,5 @@
 // Which entries some ids keep, defined on a plain list. Nothing here is compiled. The code that
-// keeps them is in pool.stet.
+// keeps them is in keeping.stet.
 
 import random { Rng }
 import ../entry { Entry, Id, are_distinct, has_id, index_of, is_among, pickable_in, weight_of }

@@ -1,4 +1,4 @@
-// What a pool's spans stand for, and the lemmas for pool.stet.
+// What a pool's spans stand for, and the lemmas for pool.stet, draws.stet and keeping.stet.
 
 part of pool
 
@@ -262,29 +262,6 @@ proof fn holder_has_entry<K: Owned, V: Owned>(
 ) {
   require found.is_for(all, ticket)
   claim is_same_ticket(found.leaf.entries, found.offset, all, ticket)
-}
-
-proof fn member_has_next_ticket<K: Owned, V: Owned>(pool: Pool<K, V>, n: Int, at: Int) {
-  spec subset = pool.subset
-  spec ticket = weight_of(subset.entries(at))
-
-  require 0 <= n < pool.spans.size,
-    pool.spans[n].first(pool.tree) <= at < pool.spans[n].last(pool.tree)
-
-  claim subset.has(at)
-    == (subset.all[at].weight == 0
-      or (ticket < pool.total_weight and pool.is_origin(subset.origin(at), ticket)))
-  claim subset.origin(at + 1) == subset.origin(at) + subset.all[at].weight <= Int.max_value()
-  claim 0 <= ticket <= subset.origin(at)
-
-  subset.has_a_ticket_per_weight(at)
-  subset.has_a_ticket_per_weight(subset.all.size)
-  pool.tree.total_fits()
-  if subset.has(at) {
-    subset.has_entry_at(at)
-  } else {
-    subset.grows_at_its_end(at + 1, subset.all.size)
-  }
 }
 
 // An entry can be drawn just if the pool has the first of its tickets.
