@@ -4,7 +4,7 @@ import ./sums { Lane, lanes }
 
 pub spec fn has_bit(bits: u64, at: Int) -> Bool { 0 <= at < lanes and (bits >> at) & 1 == 1 }
 
-// The number of set bits below a position.
+// The number of set bits below a lane.
 pub spec fn rank(bits: u64, end: Int) -> Int {
   decreases end
   claim 0 <= result <= max(end, 0)
@@ -20,7 +20,7 @@ pub proof fn ranks_never_fall(bits: u64) {
 
 pub fn lanes_below(end: Lane) -> u64 { (u64(1) << end) - 1 }
 
-// Counts the set bits below a position.
+// Counts the set bits below a lane.
 pub inline fn count_below(bits: u64, end: Lane) -> Size {
   claim result == rank(bits, end)
 
@@ -44,7 +44,7 @@ proof fn one_more_lane(bits: u64, at: Lane) {
     == (bits & lanes_below(at)).count_ones() + Int(has_bit(bits, at))
 }
 
-// Returns the position of the set bit that has `n` set bits below it.
+// Returns the lane of the set bit that has `n` set bits below it.
 pub simd fn nth_set_bit(bits: u64, n: Size) -> Lane {
   claim rank(bits, result) <= n and (result == lanes - 1 or n < rank(bits, result + 1))
   claim never panics

@@ -181,7 +181,7 @@ internal fn Branch.get<K: Ordered + Owned, V: Owned>(self, id: Id<K>) -> read En
   at = @child_with(id)
   proof joined_around(@parts, at)
   match @children {
-    :leaves(leaves) => leaves[at].entry(try leaves[at].position_of(id))
+    :leaves(leaves) => leaves[at].entry(try leaves[at].lane_of(id))
     :branches(branches) => branches[at].get(id)
   }
 }
@@ -512,7 +512,7 @@ fn Branch.remove_below<K: Ordered + Copy + Owned, V: Owned>(edit self, id: Id<K>
   proof children_have_items(self)
   proof if index < @parts[at].size { tallies_without_entry(self, at, index) }
   removed = match edit @children {
-    :leaves(leaves) => leaves[at].remove(try leaves[at].position_of(id))
+    :leaves(leaves) => leaves[at].remove(try leaves[at].lane_of(id))
     :branches(branches) => try branches[at].remove_below(id)
   }
 
@@ -757,20 +757,20 @@ internal fn Branch.set_weight<K: Ordered + Owned, V: Owned>(
 
   at = @child_with(id)
   spec part = @parts[at]
-  spec position = index_of(part, id)
+  spec in_part = index_of(part, id)
   proof child_is_part(self, at)
   previous = match edit @children {
-    :leaves(leaves) => leaves[at].set_weight(try leaves[at].position_of(id), weight)
+    :leaves(leaves) => leaves[at].set_weight(try leaves[at].lane_of(id), weight)
     :branches(branches) => try branches[at].set_weight(id, weight)
   }
 
-  spec changed = Entry { ..part[position], weight }
-  proof dividers.divided_with_change(@parts, @keys, @serials, at, position, changed)
-  prove weight_of(part.with_item_at(position, changed)) == weight_of(part) + weight - previous
+  spec changed = Entry { ..part[in_part], weight }
+  proof dividers.divided_with_change(@parts, @keys, @serials, at, in_part, changed)
+  prove weight_of(part.with_item_at(in_part, changed)) == weight_of(part) + weight - previous
   @sums.add(at, weight - previous)
-  proof tallies_with_change(before, at, position, changed)
+  proof tallies_with_change(before, at, in_part, changed)
   @tallies[at].pickable += Int(weight > 0) - Int(previous > 0)
-  @parts = proof_only(@parts.with_item_at(at, part.with_item_at(position, changed)))
+  @parts = proof_only(@parts.with_item_at(at, part.with_item_at(in_part, changed)))
   prove @has_valid_children() and @sizes() == before.sizes()
   previous
 }
@@ -800,18 +800,18 @@ internal fn Branch.set_value<K: Ordered + Owned, V: Owned>(
 
   at = @child_with(id)
   spec part = @parts[at]
-  spec position = index_of(part, id)
+  spec in_part = index_of(part, id)
   proof child_is_part(self, at)
   previous = match edit @children {
-    :leaves(leaves) => leaves[at].set_value(try leaves[at].position_of(id), value)
+    :leaves(leaves) => leaves[at].set_value(try leaves[at].lane_of(id), value)
     :branches(branches) => try branches[at].set_value(id, value)
   }
 
-  spec changed = Entry { ..part[position], value: old value }
-  proof dividers.divided_with_change(@parts, @keys, @serials, at, position, changed)
-  prove weight_of(part.with_item_at(position, changed)) == weight_of(part)
-  proof tallies_with_change(before, at, position, changed)
-  @parts = proof_only(@parts.with_item_at(at, part.with_item_at(position, changed)))
+  spec changed = Entry { ..part[in_part], value: old value }
+  proof dividers.divided_with_change(@parts, @keys, @serials, at, in_part, changed)
+  prove weight_of(part.with_item_at(in_part, changed)) == weight_of(part)
+  proof tallies_with_change(before, at, in_part, changed)
+  @parts = proof_only(@parts.with_item_at(at, part.with_item_at(in_part, changed)))
   prove @has_valid_children() and @sizes() == before.sizes()
   previous
 }

@@ -49,10 +49,10 @@ internal fn Branch.collect_paths(self, start: i128, end: i128, edit out: List<re
     spec known = out
     match @children {
       :branches(branches) => branches[at].collect_paths(child_start, child_end, edit out)
-      :leaves(leaves) => for position in Int(child_start)..min(Int(child_end), leaves[at].size) {
-        invariant identical(out, known + between(@parts[at], child_start, position))
+      :leaves(leaves) => for lane in Int(child_start)..min(Int(child_end), leaves[at].size) {
+        invariant identical(out, known + between(@parts[at], child_start, lane))
 
-        out.push(leaves[at].entry(position))
+        out.push(leaves[at].entry(lane))
       }
     }
 
@@ -79,11 +79,11 @@ internal fn Branch.collect_segment(self, segment: Segment, edit out: List<read E
 
     (leaf, first) = @leaf_at(index)
     count = min(segment.end - index, leaf.size - first)
-    for position in first..first + count {
-      invariant identical(out, old out + @entries()[segment.first..index + position - first])
+    for lane in first..first + count {
+      invariant identical(out, old out + @entries()[segment.first..index + lane - first])
 
-      prove identical(leaf.entries[position], @entries()[index + position - first])
-      out.push(leaf.entry(position))
+      prove identical(leaf.entries[lane], @entries()[index + lane - first])
+      out.push(leaf.entry(lane))
     }
 
     index += count

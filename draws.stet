@@ -7,10 +7,10 @@ part of pool
 
 const batch_size = 128
 
-type Winner<K: Owned, V: Owned> { leaf: read Leaf<K, V>, position: Lane }
+type Winner<K: Owned, V: Owned> { leaf: read Leaf<K, V>, lane: Lane }
 
 spec fn Winner.is_entry(self, entry: Entry<K, V>) -> Bool {
-  @position < @leaf.size and identical(@leaf.entries[@position], entry)
+  @lane < @leaf.size and identical(@leaf.entries[@lane], entry)
 }
 
 spec fn are_winners<K: Owned, V: Owned>(winners: [Winner<K, V>], entries: [Entry<K, V>]) -> Bool {
@@ -34,7 +34,7 @@ pub fn Pool.winner(self, ticket: Int) -> read Entry<K, V> {
   origin = @origin_of(ticket)
   found = @tree.leaf_with(origin)
   proof holder_has_entry(found, @tree.entries(), origin)
-  found.leaf.entry(found.leaf.position_with(found.offset))
+  found.leaf.entry(found.leaf.lane_holding(found.offset))
 }
 
 // Returns a ticket's winner and takes it out of the pool, whose other tickets are numbered afresh.
@@ -51,7 +51,7 @@ pub fn Pool.remove_winner(edit self, ticket: Int) -> read Entry<K, V> {
   claim terminates
 
   winner = @remove_from(@tree.leaf_with(@origin_of(ticket)), ticket)
-  winner.leaf.entry(winner.position)
+  winner.leaf.entry(winner.lane)
 }
 
 internal fn Pool.draw_with_replacement<K: Owned + Copy, V: Owned + Copy>(
@@ -117,7 +117,7 @@ internal fn Pool.draw_with_replacement<K: Owned + Copy, V: Owned + Copy>(
     for n, found in holders {
       invariant are_winners(winners, batch[..n])
 
-      winners.push(Winner { leaf: found.leaf, position: found.leaf.position_with(found.offset) })
+      winners.push(Winner { leaf: found.leaf, lane: found.leaf.lane_holding(found.offset) })
     }
 
     move_to_picks(edit winners, edit picks, proof_only(batch))
@@ -263,11 +263,11 @@ inline fn Pool.remove_from(edit self, take found: Holder<K, V>, ticket: Int) -> 
     run_is_cut_out(tickets, @runs.tickets(), @subset.tickets(at).size, @subset.all[at].weight)
   }
 
-  position = found.leaf.position_with(found.offset)
-  winner = Winner { leaf: found.leaf, position }
-  weight = found.leaf.sums.weight(position)
+  lane = found.leaf.lane_holding(found.offset)
+  winner = Winner { leaf: found.leaf, lane }
+  weight = found.leaf.sums.weight(lane)
   prove weight == @subset.all[at].weight
-  @runs.remove(ticket - (found.offset - found.leaf.sums.start(position)), weight)
+  @runs.remove(ticket - (found.offset - found.leaf.sums.start(lane)), weight)
   @total_weight -= weight
   @removed_count += 1
   @subset = proof_only(@subset.without(at))
@@ -284,9 +284,9 @@ fn move_to_picks<K: Owned + Copy, V: Owned + Copy>(
   claim identical(picks, old picks + entries) and winners.size == 0
   claim never panics
 
-  for winner in winners { winner.leaf.prefetch_entry(winner.position) }
+  for winner in winners { winner.leaf.prefetch_entry(winner.lane) }
   picks.reserve(winners.size)
-  for winner in winners { picks.push(winner.leaf.entry(winner.position)) }
+  for winner in winners { picks.push(winner.leaf.entry(winner.lane)) }
 
   winners.clear()
 }

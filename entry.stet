@@ -26,7 +26,7 @@ pub spec fn comes_after<K: Ordered, V>(entry: Entry<K, V>, key: K, serial: Size)
   entry.key > key or (entry.key == key and entry.serial > serial)
 }
 
-// The position of the first entry that has this id, or the list's size if none has.
+// The index of the first entry that has this id, or the list's size if none has.
 pub spec fn index_of<K: Equal, V>(entries: [Entry<K, V>], id: Id<K>) -> Int {
   opaque
 

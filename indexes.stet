@@ -41,7 +41,7 @@ internal fn Branch.count_before_holder(self, ticket: Int) -> Size {
   proof child_is_tallied(self, at)
   proof ticket_of_middle(joined(@parts[..at]), @parts[at], joined(@parts[at + 1..]), offset)
   @tally_before(at).size + match @children {
-    :leaves(leaves) => leaves[at].position_with(offset)
+    :leaves(leaves) => leaves[at].lane_holding(offset)
     :branches(branches) => branches[at].count_before_holder(offset)
   }
 }
@@ -81,21 +81,21 @@ internal fn Branch.place_at(self, index: Size) -> Place {
   decreases @levels()
 
   (at, before) = @child_at(index)
-  position = index - before.size
+  in_part = index - before.size
   proof {
     paths_fit(@height)
     child_is_tallied(self, at)
     child_is_part(self, at)
-    weight_before_entry(self, at, position)
+    weight_before_entry(self, at, in_part)
   }
 
   in_child = match @children {
-    :leaves(leaves) => Place { path: position, ticket: leaves[at].sums.start(position) }
-    :branches(branches) => branches[at].place_at(position)
+    :leaves(leaves) => Place { path: in_part, ticket: leaves[at].sums.start(in_part) }
+    :branches(branches) => branches[at].place_at(in_part)
   }
 
   proof path_through_child(self, at, in_child.path)
-  proof later_paths_pass_entry(self, at, position, in_child.path)
+  proof later_paths_pass_entry(self, at, in_part, in_child.path)
   Place { path: at * @paths_per_child() + in_child.path, ticket: @sums.start(at) + in_child.ticket }
 }
 
@@ -115,7 +115,7 @@ internal fn Branch.pickable_before(self, index: Size) -> Size {
   }
 }
 
-// Returns the leaf that has an index, and that entry's position in it.
+// Returns the leaf that has an index, and that entry's lane in it.
 internal fn Branch.leaf_at(self, index: Size) -> (read Leaf<K, V>, Lane) {
   from self
   proved require index < @entries().size

@@ -2,7 +2,7 @@
 //
 // The entries of a large collection don't fit in the cache, and loading one takes as long as the
 // rest of a call. So they stay in the cells that they were put in, and a small index has all that a
-// search needs. An entry's *position* is its place in the order.
+// search needs. An entry's *lane* is its place in the leaf's order.
 
 part proofs/leaf
 
@@ -25,13 +25,13 @@ const sample_count = 7
 pub type Leaf<K: Owned, V: Owned> {
   pub readonly sums: CompactSums,
   pub readonly size: Size,
-  // Each different key in order, and a bit for the first position that has it.
+  // Each different key in order, and a bit for the first lane that has it.
   keys: List<K>,
-  first_positions: u64,
+  first_lanes: u64,
   // The number of keys from one sample to the next.
   stride: Size,
   cells: Cells<Entry<K, V>>,
-  // For each position, the entry's cell, and a hash of its serial number.
+  // For each lane, the entry's cell, and a hash of its serial number.
   cell_at: [u8; lanes],
   tags: [u8; lanes],
   // Copies of all the keys if there are few, and otherwise of every eighth, with the last key
@@ -61,11 +61,11 @@ spec fn are_in_cells<K: Owned, V: Owned>(
 // The entries are in order, and the index of their keys is right.
 pub spec fn Leaf.is_valid<K: Ordered + Owned, V: Owned>(self) -> Bool {
   are_in_order(@entries)
-    and are_indexed(@entries, @keys, @first_positions)
+    and are_indexed(@entries, @keys, @first_lanes)
     and are_sampled(@keys, @samples, @stride)
 }
 
-// Counting the bits up to an entry's position gives the number of its key.
+// Counting the bits up to an entry's lane gives the number of its key.
 spec fn are_indexed<K: Ordered, V>(entries: [Entry<K, V>], keys: [K], firsts: u64) -> Bool {
   opaque
 
@@ -87,7 +87,7 @@ spec fn are_sampled<K: Equal>(keys: [K], samples: [K; sample_count]?, stride: In
 }
 
 pub fn Leaf.new() -> Leaf<K, V> {
-  claim result.size == 0 and result.keys.size == 0 and result.first_positions == 0
+  claim result.size == 0 and result.keys.size == 0 and result.first_lanes == 0
   claim result.samples is none and result.stride == 1
 
   Leaf {
@@ -95,7 +95,7 @@ pub fn Leaf.new() -> Leaf<K, V> {
     cell_at: [0; lanes],
     tags: [0; lanes],
     keys: [],
-    first_positions: 0,
+    first_lanes: 0,
     samples: none,
     cells: Cells.new(),
     size: 0,
@@ -112,8 +112,8 @@ internal fn Leaf.entry(self, at: Lane) -> read Entry<K, V> {
   @cells.at(@cell_at[at])
 }
 
-// Returns the position of the entry that holds one of the leaf's tickets.
-internal inline fn Leaf.position_with(self, ticket: Int) -> Lane {
+// Returns the lane of the entry that holds one of the leaf's tickets.
+internal inline fn Leaf.lane_holding(self, ticket: Int) -> Lane {
   proved require 0 <= ticket < weight_of(@entries)
   claim result == holder(@entries, ticket) and result < @size
   claim @sums.start(result) == ticket - offset_in(@entries, ticket)
@@ -124,7 +124,7 @@ internal inline fn Leaf.position_with(self, ticket: Int) -> Lane {
   at
 }
 
-// Counts the entries before a position, without loading any of them.
+// Counts the entries before a lane, without loading any of them.
 internal fn Leaf.tally_before(self, end: Lane) -> Tally {
   proved require end <= @size
   claim result.is_of(@entries[..end])
@@ -157,7 +157,7 @@ internal fn Leaf.prefetch_entry(self, at: Lane) {
 }
 
 // Only loads the entries whose tags match, which is seldom more than the one.
-pub fn Leaf.position_of<K: Equal + Owned, V: Owned>(self, id: Id<K>) -> Lane? {
+pub fn Leaf.lane_of<K: Equal + Owned, V: Owned>(self, id: Id<K>) -> Lane? {
   claim index_of(@entries, id) == (result else @size)
   claim if result is some(at) { at < @size }
   claim never panics
@@ -188,17 +188,17 @@ pub fn Leaf.first_ticket_of<K: Equal + Owned, V: Owned>(self, id: Id<K>) -> Weig
   claim never panics
 
   proof weights_add_up(self)
-  at = try @position_of(id)
+  at = try @lane_of(id)
   if @sums.weight(at) > 0 { @sums.start(at) } else { none }
 }
 
-// Returns the position of the entry with this id, or the gap where it would be.
+// Returns the lane of the entry with this id, or the gap where it would be.
 pub fn Leaf.segment_of<K: Ordered + Owned, V: Owned>(self, id: Id<K>) -> Segment {
   claim result.fits(@size)
   claim if @is_valid() { result.is_of(id, @entries) }
   claim never panics
 
-  if @position_of(id) is some(at) { return Segment { first: at, end: at + 1 } }
+  if @lane_of(id) is some(at) { return Segment { first: at, end: at + 1 } }
   gap = @cell_at[..@size].partition_point(cell => comes_before(@cells.at(cell), id.key, id.serial))
   Segment { first: gap, end: gap }
 }
@@ -209,7 +209,7 @@ internal fn Leaf.place_of<K: Ordered + Owned, V: Owned>(self, edge: Edge<K>) -> 
   claim edge.is_at(@entries, result)
   claim never panics
 
-  @position_after_keys(@count_keys_before(edge))
+  @lane_after_keys(@count_keys_before(edge))
 }
 
 // Starts to load the keys that `place_of` will need.
@@ -272,15 +272,15 @@ fn Leaf.sampled_keys<K: Copy + Owned, V: Owned>(self) -> [K; sample_count]? {
 fn Leaf.sample(self, number: Size) -> read K { @keys[min((number + 1) * @stride, @keys.size) - 1] }
 
 // Whether the entry is the leaf's first with its key.
-fn Leaf.is_first(self, at: Lane) -> Bool { (@first_positions >> at) & 1 == 1 }
+fn Leaf.is_first(self, at: Lane) -> Bool { (@first_lanes >> at) & 1 == 1 }
 
-fn Leaf.position_after_keys(self, count: Size) -> Lane {
-  proved require count <= rank(@first_positions, @size)
-  claim result <= @size and rank(@first_positions, result) == count
-  claim every at in 0..@size { (rank(@first_positions, at + 1) <= count) == (at < result) }
+fn Leaf.lane_after_keys(self, count: Size) -> Lane {
+  proved require count <= rank(@first_lanes, @size)
+  claim result <= @size and rank(@first_lanes, result) == count
+  claim every at in 0..@size { (rank(@first_lanes, at + 1) <= count) == (at < result) }
   claim never panics
 
-  marks = with_bit(@first_positions, @size)
+  marks = with_bit(@first_lanes, @size)
   proof ranks_never_fall(marks)
   nth_set_bit(marks, count)
 }
@@ -291,7 +291,7 @@ internal fn Leaf.would_end_with<K: Ordered + Owned, V: Owned>(self, key: K) -> B
   claim result == (@size == 0 or @entries[@size - 1].key <= key)
   claim never panics
 
-  proof index_means(@entries, @keys, @first_positions)
+  proof index_means(@entries, @keys, @first_lanes)
   @keys.is_empty() or @keys[@keys.size - 1] <= key
 }
 
@@ -313,7 +313,7 @@ internal fn Leaf.add<K: Ordered + Copy + Owned, V: Owned>(edit self, take entry:
   claim never panics
 
   key_count = @count_keys_before(:after(entry.key))
-  at = @position_after_keys(key_count)
+  at = @lane_after_keys(key_count)
   @insert(at, key_count, entry)
 }
 
@@ -321,7 +321,7 @@ spec fn Leaf.has_room_for(self, entry: Entry<K, V>) -> Bool {
   @size < max_items and weight_of(@entries) + entry.weight <= Int.max_value()
 }
 
-// `key_count` is the number of different keys before the position.
+// `key_count` is the number of different keys before the lane.
 inline fn Leaf.insert<K: Ordered + Copy + Owned, V: Owned>(
   edit self,
   at: Lane,
@@ -333,7 +333,7 @@ inline fn Leaf.insert<K: Ordered + Copy + Owned, V: Owned>(
 
   require @size < max_items
   proved require @is_valid() and @has_room_for(entry) and at <= @size
-  proved require key_count == rank(@first_positions, at)
+  proved require key_count == rank(@first_lanes, at)
   proved require every k, other in before {
     if k < at { comes_before(other, entry.key, entry.serial) } else { entry.key < other.key }
   }
@@ -341,23 +341,15 @@ inline fn Leaf.insert<K: Ordered + Copy + Owned, V: Owned>(
   claim @is_valid() and identical(@entries, after)
   claim never panics
 
-  proof index_means(before, @keys, @first_positions)
+  proof index_means(before, @keys, @first_lanes)
   is_first = key_count == 0 or @key(key_count - 1) != entry.key
   if is_first {
     @keys.insert(key_count, entry.key)
     @resample()
   }
 
-  @first_positions = insert_bit(@first_positions, at, is_first)
-  proof index_after_insert(
-    before,
-    old @keys,
-    old @first_positions,
-    at,
-    entry,
-    @keys,
-    @first_positions,
-  )
+  @first_lanes = insert_bit(@first_lanes, at, is_first)
+  proof index_after_insert(before, old @keys, old @first_lanes, at, entry, @keys, @first_lanes)
   @sums.insert(at, entry.weight)
   insert_byte(edit @tags, at, tag_of(entry.serial))
   insert_byte(edit @cell_at, at, u8(@cells.add(entry)))
@@ -377,14 +369,14 @@ internal fn Leaf.remove<K: Ordered + Copy + Owned, V: Owned>(edit self, at: Lane
   is_first = @is_first(at)
   is_last = at == last or @is_first(at + 1)
   if is_first and is_last {
-    prove rank(@first_positions, at) < rank(@first_positions, at + 1)
-    _ = @keys.remove(count_below(@first_positions, at))
+    prove rank(@first_lanes, at) < rank(@first_lanes, at + 1)
+    _ = @keys.remove(count_below(@first_lanes, at))
     @resample()
   }
 
   // If it was the first with its key, then the next entry becomes a first, if it wasn't one.
-  @first_positions = bits_below(join_bits(@first_positions, at), last)
-  proof index_after_remove(before, old @keys, old @first_positions, at, @keys, @first_positions)
+  @first_lanes = bits_below(join_bits(@first_lanes, at), last)
+  proof index_after_remove(before, old @keys, old @first_lanes, at, @keys, @first_lanes)
 
   cell = @cell_at[at]
   @sums.remove(at)
@@ -425,7 +417,7 @@ internal fn Leaf.set_value<K: Ordered + Owned, V: Owned>(edit self, at: Lane, ta
   claim @is_valid() and identical(@entries, after) and identical(result, before[at].value)
   claim never panics
 
-  proof index_of_same_keys(before, after, @keys, @first_positions)
+  proof index_of_same_keys(before, after, @keys, @first_lanes)
   @entries = proof_only(after)
   replace(edit @cells.at(@cell_at[at]).value, value)
 }
@@ -440,29 +432,29 @@ internal fn Leaf.split_off<K: Ordered + Copy + Owned, V: Owned>(edit self, at: L
   claim result.is_valid() and identical(result.entries, before[at..])
   claim never panics
 
-  proof index_means(before, @keys, @first_positions)
+  proof index_means(before, @keys, @first_lanes)
   for cell in @cell_at[at..@size] { @cells.prefetch(cell) }
 
   // The key at the split goes in both parts if it has entries in both.
-  key_count = count_below(@first_positions, at)
+  key_count = count_below(@first_lanes, at)
   var rest = Leaf<K, V> {
     ..Leaf.new(),
     sums: @sums.part(at, @size),
     keys: @keys.split_off(key_count),
-    first_positions: bits_from(@first_positions, at),
+    first_lanes: bits_from(@first_lanes, at),
     size: @size - at,
     entries: proof_only(before[at..]),
   }
 
   if not @is_first(at) { rest.keys.insert(0, @keys[key_count - 1]) }
-  proof index_of_back(before, old @keys, old @first_positions, at, rest.keys, rest.first_positions)
+  proof index_of_back(before, old @keys, old @first_lanes, at, rest.keys, rest.first_lanes)
   rest.tags[..rest.size].copy_from(@tags[at..@size])
   move_cells(@cell_at, at, @size, edit @cells, edit rest.cell_at, edit rest.cells, @entries)
   rest.resample()
 
   @sums = @sums.part(0, at)
-  @first_positions = bits_below(@first_positions, at)
-  proof index_of_front(before, old @keys, old @first_positions, at, @first_positions)
+  @first_lanes = bits_below(@first_lanes, at)
+  proof index_of_front(before, old @keys, old @first_lanes, at, @first_lanes)
   @size = at
   @entries = proof_only(before[..at])
   pack_cells(edit @cell_at, at, edit @cells, @entries)
@@ -470,7 +462,7 @@ internal fn Leaf.split_off<K: Ordered + Copy + Owned, V: Owned>(edit self, at: L
   rest
 }
 
-// Moves the entries from position `start` on into cells that have nothing else.
+// Moves the entries from lane `start` on into cells that have nothing else.
 inline fn move_cells<K: Owned, V: Owned>(
   cell_at: [u8; lanes],
   start: Lane,
@@ -486,15 +478,15 @@ inline fn move_cells<K: Owned, V: Owned>(
   claim are_in_cells(entries[start..], new_cell_at, new_cells) and new_cells.size() == size - start
   claim never panics
 
-  for position in 0..size - start {
-    invariant cells.size() == size - position and new_cells.size() == position
+  for lane in 0..size - start {
+    invariant cells.size() == size - lane and new_cells.size() == lane
     invariant every k, entry in entries {
-      start <= k < start + position or identical(cells.get(cell_at[k]), some(entry))
+      start <= k < start + lane or identical(cells.get(cell_at[k]), some(entry))
     }
 
-    invariant are_in_cells(entries[start..start + position], new_cell_at, new_cells)
+    invariant are_in_cells(entries[start..start + lane], new_cell_at, new_cells)
 
-    new_cell_at[position] = u8(new_cells.add(cells.remove(cell_at[start + position])))
+    new_cell_at[lane] = u8(new_cells.add(cells.remove(cell_at[start + lane])))
   }
 }
 

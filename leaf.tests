@@ -1,4 +1,4 @@
-// A leaf can be filled with any number of different keys. A u8 chooses a position.
+// A leaf can be filled with any number of different keys. A u8 chooses a lane.
 type SmallKey = Int where 0 <= it < lanes
 
 type Step =
@@ -12,7 +12,7 @@ fn expect_same(leaf: Leaf<Int, Text>, model: [Entry<Int, Text>]) {
   expect leaf.size == model.size and leaf.sums.total() == model.sum(entry => entry.weight)
   for at, entry in model {
     expect leaf.entry(at) == entry and leaf.sums.weight(at) == entry.weight
-    expect leaf.position_of(entry.id()) == at
+    expect leaf.lane_of(entry.id()) == at
     expect leaf.tally_before(at + 1).pickable == model[..at + 1].count(other => other.weight > 0)
   }
 
@@ -36,7 +36,7 @@ test "a leaf behaves like a sorted list" (steps: List<Step>) {
         at = Int(choice) % model.size
         id = model[at].id()
         expect leaf.remove(at) == model.remove(at)
-        expect leaf.position_of(id) is none
+        expect leaf.lane_of(id) is none
       }
       :reweigh(choice, weight) => if not model.is_empty() {
         at = Int(choice) % model.size
@@ -77,5 +77,5 @@ test "entries that share a key and a tag are told apart" {
   var leaf = Leaf<Int, Text>.new(), model = List<Entry<Int, Text>>()
   for serial in serials[1..] { add_to_both(edit leaf, edit model, 5, 1, serial) }
   expect_same(leaf, model)
-  expect leaf.position_of(Id { key: 5, serial: 0 }) is none
+  expect leaf.lane_of(Id { key: 5, serial: 0 }) is none
 }

@@ -125,8 +125,8 @@ fn Pool.segments(self) -> List<Segment> {
       segments.push(Segment { first, end: winner })
       first = winner + 1
       ticket += in_a_row
-      (leaf, position) = @tree.leaf_at(winner)
-      origin += in_a_row + leaf.sums.weight(position)
+      (leaf, lane) = @tree.leaf_at(winner)
+      origin += in_a_row + leaf.sums.weight(lane)
     }
 
     proof segment_is_next(self, segments, first, span.last(@tree), ticket)

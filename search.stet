@@ -23,11 +23,11 @@ pub spec fn Search.leads_to<K: Ordered + Owned, V: Owned>(
   tree: Branch<K, V>,
   index: Int,
 ) -> Bool {
-  position = @edge.index_in(@leaf.entries)
+  lane = @edge.index_in(@leaf.entries)
   @can_finish()
-    and @start.path + position < path_count(tree.height)
-    and tree.index_at(@start.path + position) == index
-    and @start.ticket + weight_of(@leaf.entries[..position]) == weight_of(tree.entries()[..index])
+    and @start.path + lane < path_count(tree.height)
+    and tree.index_at(@start.path + lane) == index
+    and @start.ticket + weight_of(@leaf.entries[..lane]) == weight_of(tree.entries()[..index])
 }
 
 pub spec fn Search.can_finish<K: Ordered + Owned, V: Owned>(self) -> Bool {
@@ -83,9 +83,9 @@ internal fn Branch.search<K: Ordered + Owned, V: Owned>(self, take edge: Edge<K>
         branch.prefetch_keys()
       }
       :leaves(leaves) => {
-        spec position = edge.index_in(branch.parts[at])
-        prove @index_at(path + position) == index
-        prove identical(all[..index], skipped + branch.parts[at][..position])
+        spec lane = edge.index_in(branch.parts[at])
+        prove @index_at(path + lane) == index
+        prove identical(all[..index], skipped + branch.parts[at][..lane])
         return Search { edge, leaf: leaves[at], start: Place { path, ticket } }
       }
     }
@@ -110,8 +110,8 @@ internal fn Search.finish<K: Ordered + Owned, V: Owned>(self) -> Place {
   claim never panics
 
   proof weights_add_up(@leaf)
-  position = @leaf.place_of(@edge)
-  Place { path: @start.path + position, ticket: @start.ticket + @leaf.sums.start(position) }
+  lane = @leaf.place_of(@edge)
+  Place { path: @start.path + lane, ticket: @start.ticket + @leaf.sums.start(lane) }
 }
 
 fn Branch.paths_per_child(self) -> i128 {
@@ -295,8 +295,8 @@ internal fn Branch.first_after<K: Ordered + Owned, V: Owned>(
     match @children {
       :branches(branches) => if branches[at].first_after(edge) is some(entry) { return entry }
       :leaves(leaves) => {
-        position = leaves[at].place_of(edge)
-        if position < leaves[at].size { return leaves[at].entry(position) }
+        lane = leaves[at].place_of(edge)
+        if lane < leaves[at].size { return leaves[at].entry(lane) }
       }
     }
   }

@@ -39,16 +39,16 @@ proof fn child_is_tallied<K: Owned, V: Owned>(branch: Branch<K, V>, at: Int) {
 }
 
 // The weight that comes before one of a child's entries, in its parent.
-proof fn weight_before_entry<K: Owned, V: Owned>(branch: Branch<K, V>, at: Int, position: Int) {
+proof fn weight_before_entry<K: Owned, V: Owned>(branch: Branch<K, V>, at: Int, in_part: Int) {
   spec front = joined(branch.parts[..at])
-  spec weight = weight_of(front) + weight_of(branch.parts[at][..position])
+  spec weight = weight_of(front) + weight_of(branch.parts[at][..in_part])
 
-  require 0 <= at < branch.parts.size, 0 <= position <= branch.parts[at].size
+  require 0 <= at < branch.parts.size, 0 <= in_part <= branch.parts[at].size
 
-  claim weight == weight_of(branch.entries()[..front.size + position]) <= Int.max_value()
+  claim weight == weight_of(branch.entries()[..front.size + in_part]) <= Int.max_value()
 
   child_is_part(branch, at)
-  prove identical(branch.entries()[..front.size + position], front + branch.parts[at][..position])
+  prove identical(branch.entries()[..front.size + in_part], front + branch.parts[at][..in_part])
 }
 
 proof fn tallies_with_entry<K: Ordered + Owned, V: Owned>(

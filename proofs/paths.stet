@@ -101,18 +101,18 @@ proof fn path_within_child<K: Owned, V: Owned>(branch: Branch<K, V>, path: Int, 
 proof fn later_paths_pass_entry<K: Owned, V: Owned>(
   branch: Branch<K, V>,
   at: Int,
-  position: Int,
+  in_part: Int,
   last: Int,
 ) {
   spec step = path_count(branch.height - 1)
 
-  require 0 <= at < branch.parts.size, 0 <= position < branch.parts[at].size, 0 <= last < step
+  require 0 <= at < branch.parts.size, 0 <= in_part < branch.parts[at].size, 0 <= last < step
   require every rest in 0..=step {
-    (branch.index_in_child(at, rest) <= position) == (rest <= last)
+    (branch.index_in_child(at, rest) <= in_part) == (rest <= last)
   }
 
   claim every path in 0..=path_count(branch.height) {
-    (branch.index_at(path) <= branch.count_before(at) + position) == (path <= at * step + last)
+    (branch.index_at(path) <= branch.count_before(at) + in_part) == (path <= at * step + last)
   } by {
     path_within_child(branch, path, at)
   }
@@ -142,8 +142,8 @@ proof fn path_goes_to_child<K: Owned, V: Owned>(
 
   claim match branch.children {
     :branches(branches) => root.has_paths_of(branches[at], base, before)
-    :leaves(leaves) => every position in 0..=leaves[at].size {
-      root.index_at((path + at) * lanes + position) == before + position
+    :leaves(leaves) => every lane in 0..=leaves[at].size {
+      root.index_at((path + at) * lanes + lane) == before + lane
     }
   }
 

@@ -135,7 +135,7 @@ pub proof fn Subset.has_entry_at(self, at: Int) {
   @has_a_ticket_per_weight(at)
 }
 
-// The position in the whole list of the entry that holds one of the subset's tickets.
+// The index in the whole list of the entry that holds one of the subset's tickets.
 spec fn Subset.owner(self, ticket: Int, end: Int) -> Int {
   decreases end
   claim if 0 <= ticket < @tickets(end).size {

@@ -6,7 +6,7 @@
 import random { Rng }
 import ../entry { Entry, are_distinct, pickable_in, weight_of }
 
-// The position of the entry that holds a ticket.
+// The index of the entry that holds a ticket.
 pub spec fn holder<K, V>(entries: [Entry<K, V>], ticket: Int) -> Int {
   claim 0 <= result <= entries.size
   claim if 0 <= ticket < weight_of(entries) { result < entries.size and entries[result].weight > 0 }
@@ -259,12 +259,12 @@ pub proof fn draws_ignore_weightless<K, V>(entries: [Entry<K, V>], count: Int, r
 proof fn holder_ignores_weightless<K, V>(entries: [Entry<K, V>], ticket: Int) {
   spec pickable = with_weight(entries)
   spec at = holder(entries, ticket)
-  spec position = holder(pickable, ticket)
+  spec in_pickable = holder(pickable, ticket)
 
   require 0 <= ticket < weight_of(entries)
 
-  claim position < pickable.size and identical(pickable[position], entries[at])
-  claim identical(pickable.without(position), with_weight(entries.without(at)))
+  claim in_pickable < pickable.size and identical(pickable[in_pickable], entries[at])
+  claim identical(pickable.without(in_pickable), with_weight(entries.without(at)))
 
   spec front = with_weight(entries[..at])
   prove identical(entries, entries[..at] + [entries[at]] + entries[at + 1..])
