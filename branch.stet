@@ -13,7 +13,9 @@ import ./leaf { Leaf, empty_leaf_is_valid, weights_add_up }
 import ./segments { Segment }
 import ./sums { Lane, Sums, lanes, max_items }
 import ./tallies { Tally, are_tallies }
-import ./proofs/dividers { are_before, are_divided, are_from, has_no_gaps, with_parts_merged }
+import ./proofs/dividers {
+  are_before, are_divided, are_at_or_after, has_no_gaps, with_parts_merged,
+}
 import ./proofs/parts {
   between, between_grows, is_part_of, joined, joined_after_split, joined_around, with_part_split,
 }
@@ -355,19 +357,19 @@ fn Branch.split_child<K: Ordered + Copy + Owned, V: Owned>(edit self, at: Lane, 
   claim never panics
 
   proof children_have_items(self)
-  kept = if is_last { max_items - 1 } else { half }
-  (first, kept_weight, kept_tally) = match edit @children {
+  front_size = if is_last { max_items - 1 } else { half }
+  (first, front_weight, front_tally) = match edit @children {
     :leaves(leaves) => {
-      rest = leaves[at].split_off(kept)
+      rest = leaves[at].split_off(front_size)
       id = rest.entry(0).id()
       leaves.insert(at + 1, rest)
       proof weights_add_up(leaves[at])
-      (id, leaves[at].sums.total(), leaves[at].tally_before(kept))
+      (id, leaves[at].sums.total(), leaves[at].tally_before(front_size))
     }
     :branches(branches) => {
-      (id, rest) = branches[at].split_off(kept)
+      (id, rest) = branches[at].split_off(front_size)
       branches.insert(at + 1, rest)
-      (id, branches[at].total_weight(), branches[at].tally_before(kept))
+      (id, branches[at].total_weight(), branches[at].tally_before(front_size))
     }
   }
 
@@ -377,17 +379,17 @@ fn Branch.split_child<K: Ordered + Copy + Owned, V: Owned>(edit self, at: Lane, 
     dividers.divided_after_split(@parts, @keys, @serials, at, front, back, first)
     joined_around(@parts, at)
     joined_after_split(@parts, at, front, back)
-    tallies.tallies_after_split(@tallies, @parts, at, front, back, kept_tally)
+    tallies.tallies_after_split(@tallies, @parts, at, front, back, front_tally)
     prove weight_of(@parts[at]) == weight_of(front) + weight_of(back)
   }
 
-  @sums.divide(at, kept_weight)
-  @tallies.insert(at + 1, @tallies[at].minus(kept_tally))
-  @tallies[at] = kept_tally
+  @sums.divide(at, front_weight)
+  @tallies.insert(at + 1, @tallies[at].minus(front_tally))
+  @tallies[at] = front_tally
   prove identical(
     @tallies,
     before.tallies[..at]
-      + [kept_tally, before.tallies[at].minus(kept_tally)]
+      + [front_tally, before.tallies[at].minus(front_tally)]
       + before.tallies[at + 1..],
   )
   @serials.insert(at, first.serial)
@@ -396,7 +398,7 @@ fn Branch.split_child<K: Ordered + Copy + Owned, V: Owned>(edit self, at: Lane, 
   prove @has_valid_children()
   prove identical(
     @sizes(),
-    before.sizes()[..at] + [kept, max_items - kept] + before.sizes()[at + 1..],
+    before.sizes()[..at] + [front_size, max_items - front_size] + before.sizes()[at + 1..],
   )
 }
 
@@ -419,7 +421,8 @@ fn Branch.split_off<K: Ordered + Owned, V: Owned>(edit self, at: Lane) -> (Id<K>
   claim @height == result.1.height == before.height and @newest == result.1.newest == before.newest
   claim identical(@entries() + result.1.entries(), before.entries())
   claim @entries().size > 0 and are_before(@entries(), result.0.key, result.0.serial)
-  claim result.1.entries().size > 0 and are_from(result.1.entries(), result.0.key, result.0.serial)
+  claim result.1.entries().size > 0
+    and are_at_or_after(result.1.entries(), result.0.key, result.0.serial)
   claim result.0.serial <= @newest
   claim never panics
 
@@ -686,7 +689,8 @@ fn Branch.append<K: Ordered + Copy + Owned, V: Owned>(
   proved require @is_valid() and added.is_valid() and added.height == @height
   proved require @size() + added.size() <= half
   proved require @entries().size > 0 and are_before(@entries(), between.key, between.serial)
-  proved require added.entries().size > 0 and are_from(added.entries(), between.key, between.serial)
+  proved require added.entries().size > 0
+    and are_at_or_after(added.entries(), between.key, between.serial)
   proved require weight_of(@entries()) + weight_of(added.entries()) <= Int.max_value()
   proved require @entries().size + added.entries().size <= Size.largest()
   claim @is_valid()

@@ -15,13 +15,13 @@ part of branch
 // Adds the entries that lie between two paths to a list, going down the tree just once.
 internal fn Branch.collect_paths(self, start: i128, end: i128, edit out: List<read Entry<K, V>>) {
   spec all = @entries()
-  spec first = @index_at(start)
-  spec last = @index_at(end)
+  spec first_index = @index_at(start)
+  spec end_index = @index_at(end)
 
   from self
   proved require @height <= max_height
   proved require 0 <= start < path_count(@height) and 0 <= end <= path_count(@height)
-  claim identical(out, old out + between(all, first, last))
+  claim identical(out, old out + between(all, first_index, end_index))
   claim never panics except ["deep recursion"]
   decreases @levels()
 
@@ -34,14 +34,20 @@ internal fn Branch.collect_paths(self, start: i128, end: i128, edit out: List<re
   }
 
   for at in Int(start / step)..min(Int(end / step) + 1, @size()) {
-    invariant identical(out, old out + between(all, first, min(last, @count_before(at))))
+    invariant identical(out, old out + between(all, first_index, min(end_index, @count_before(at))))
 
     proof {
       prove start - step * at < step and 0 <= step * at <= end
       path_within_child(self, start, at)
       path_within_child(self, end, at)
       joined_around(@parts, at)
-      between_grows(joined(@parts[..at]), @parts[at], joined(@parts[at + 1..]), first, last)
+      between_grows(
+        joined(@parts[..at]),
+        @parts[at],
+        joined(@parts[at + 1..]),
+        first_index,
+        end_index,
+      )
     }
 
     child_start = max(start - step * at, 0)
@@ -58,7 +64,7 @@ internal fn Branch.collect_paths(self, start: i128, end: i128, edit out: List<re
 
     prove identical(
       out,
-      known + between(@parts[at], first - @count_before(at), last - @count_before(at)),
+      known + between(@parts[at], first_index - @count_before(at), end_index - @count_before(at)),
     )
   }
 }

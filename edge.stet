@@ -107,36 +107,36 @@ pub fn union<K: Key + Ordered>(ranges: [Range<K>]) -> List<Stretch<K>> {
   stretches.sort_with((a, b) => a.low.is_before(b.low))
   spec sorted = stretches
 
-  var kept = 0
+  var count = 0
   for at in 0..stretches.size {
-    invariant 0 <= kept <= at and stretches.size == sorted.size
+    invariant 0 <= count <= at and stretches.size == sorted.size
     invariant every k in at..sorted.size { identical(stretches[k], sorted[k]) }
-    invariant are_apart(stretches[..kept])
+    invariant are_apart(stretches[..count])
     invariant every k in at..sorted.size {
-      kept == 0 or not sorted[k].low.is_before(stretches[kept - 1].low)
+      count == 0 or not sorted[k].low.is_before(stretches[count - 1].low)
     }
 
     invariant every key: K {
-      any_has(stretches[..kept], key) == any_has(sorted[..at], key)
+      any_has(stretches[..count], key) == any_has(sorted[..at], key)
     }
 
     next = stretches[at]
-    spec before = stretches[..kept]
+    spec before = stretches[..count]
 
     if not next.low.is_before(next.high) { continue }
-    if kept == 0 or stretches[kept - 1].high.is_before(next.low) {
-      stretches[kept] = next
-      kept += 1
-    } else if stretches[kept - 1].high.is_before(next.high) {
-      stretches[kept - 1].high = next.high
+    if count == 0 or stretches[count - 1].high.is_before(next.low) {
+      stretches[count] = next
+      count += 1
+    } else if stretches[count - 1].high.is_before(next.high) {
+      stretches[count - 1].high = next.high
     }
 
     prove every key: K {
-      any_has(stretches[..kept], key) == (any_has(before, key) or next.has(key))
+      any_has(stretches[..count], key) == (any_has(before, key) or next.has(key))
     }
   }
 
-  stretches.truncate(kept)
+  stretches.truncate(count)
   stretches
 }
 

@@ -41,7 +41,7 @@ fn Pool.drop_winners(
   spec end = first + before.size - known
 
   proved require 0 <= n < @spans.size and known <= before.size
-  proved require @spans[n].first(@tree) <= first and end <= @spans[n].last(@tree)
+  proved require @spans[n].first_index(@tree) <= first and end <= @spans[n].end_index(@tree)
   proved require identical(before[known..], @subset.all[first..end])
   proved require first_origin == @subset.origin(first)
   proved require first_ticket == weight_of(@subset.entries(first))
@@ -105,9 +105,10 @@ fn Pool.segments(self) -> List<Segment> {
     proof gap_is_empty(@spans, @tree, @subset, n)
     var first = @tree.count_before_path(span.start.path), origin = span.start.ticket
     loop {
-      invariant span.first(@tree) <= first <= span.last(@tree) and origin == @subset.origin(first)
+      invariant span.first_index(@tree) <= first <= span.end_index(@tree)
+        and origin == @subset.origin(first)
       invariant @is_covered_up_to(segments, first, ticket)
-      decreases span.last(@tree) - first
+      decreases span.end_index(@tree) - first
 
       // A ticket that's in a span but not in the pool is a removed winner's.
       run = @run_from(ticket)
@@ -115,7 +116,7 @@ fn Pool.segments(self) -> List<Segment> {
       in_a_row = if origin < run.start { 0 } else { run.end - origin }
       prove @has_in_a_row(ticket, origin, in_a_row)
       if in_a_row >= span.end.ticket - origin {
-        proof row_has_its_entries(self, n, first, in_a_row, span.last(@tree))
+        proof row_has_its_entries(self, n, first, in_a_row, span.end_index(@tree))
         break
       }
 
@@ -129,7 +130,7 @@ fn Pool.segments(self) -> List<Segment> {
       origin += in_a_row + leaf.sums.weight(lane)
     }
 
-    proof segment_is_next(self, segments, first, span.last(@tree), ticket)
+    proof segment_is_next(self, segments, first, span.end_index(@tree), ticket)
     segments.push(Segment { first, end: @tree.count_before_path(span.end.path) })
     ticket += span.end.ticket - origin
   }

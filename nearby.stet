@@ -27,7 +27,7 @@ fn Pool.members_from_index(self, index: Size, limit: Int) -> List<read Entry<K, 
     invariant index <= done <= @subset.all.size and members.size <= limit
     invariant identical(@subset.entries(done), @subset.entries(index) + members)
     invariant members.size == limit or done == max(index, end_before(@spans, @tree, n))
-    invariant n == @spans.size or index <= @spans[n].last(@tree)
+    invariant n == @spans.size or index <= @spans[n].end_index(@tree)
 
     if members.size == limit { break }
     proof span_is_placed(@spans, @tree, @subset, n)
@@ -80,7 +80,7 @@ fn Pool.members_before_index(self, index: Size, limit: Int) -> List<read Entry<K
     invariant 0 <= done <= index and members.size <= limit
     invariant is_read_back(earlier, @subset.entries(done), members)
     invariant members.size == limit or done == min(index, start_of(@spans, @tree, n))
-    invariant n == 0 or @spans[n - 1].first(@tree) <= index
+    invariant n == 0 or @spans[n - 1].first_index(@tree) <= index
 
     if members.size == limit { break }
     proof span_is_placed(@spans, @tree, @subset, n)
@@ -122,7 +122,10 @@ fn Pool.collect_members(
 
   from self
   proved require 0 <= n < @spans.size
-  proved require @spans[n].first(@tree) <= segment.first < segment.end <= @spans[n].last(@tree)
+  proved require @spans[n].first_index(@tree)
+    <= segment.first
+    < segment.end
+    <= @spans[n].end_index(@tree)
   claim (old out).is_prefix_of(out) and out.size <= known + segment.size()
   claim identical(@subset.entries(segment.end), earlier + out[known..])
   claim never panics except ["deep recursion"]

@@ -17,7 +17,7 @@ pub fn Pool.entries<K: Owned + Copy, V: Owned + Copy>(self) -> List<Entry<K, V>>
     invariant identical(members, @subset.entries(end_before(@spans, @tree, n)))
     invariant ticket == weight_of(@subset.entries(end_before(@spans, @tree, n)))
 
-    spec first = span.first(@tree)
+    spec first = span.first_index(@tree)
     proof span_is_placed(@spans, @tree, @subset, n)
     proof gap_is_empty(@spans, @tree, @subset, n)
     known = members.size
@@ -230,9 +230,9 @@ fn Pool.members_from_position(self, position: Int, limit: Int) -> List<read Entr
 
 // Returns the indexes of a span's entries, including any removed winners.
 fn Pool.indexes_of(self, span: Span) -> Segment {
-  proved require span.start.is_at(@tree, span.first(@tree))
-    and span.end.is_at(@tree, span.last(@tree))
-  claim result.first == span.first(@tree) and result.end == span.last(@tree)
+  proved require span.start.is_at(@tree, span.first_index(@tree))
+    and span.end.is_at(@tree, span.end_index(@tree))
+  claim result.first == span.first_index(@tree) and result.end == span.end_index(@tree)
   claim never panics except ["deep recursion"]
 
   Segment {

@@ -165,7 +165,7 @@ inline fn Pool.of_spans(
   claim never panics except ["deep recursion"]
 
   var end = spans.first()?.start.ticket else 0
-  spec var done = if spans.size == 0 { 0 } else { spans[0].first(tree) }
+  spec var done = if spans.size == 0 { 0 } else { spans[0].first_index(tree) }
   proof gap_is_empty(spans, tree, subset, 0)
 
   var runs = Runs.new(end, tree.total_weight()), total_weight = 0
@@ -174,7 +174,7 @@ inline fn Pool.of_spans(
       == if n > 0 {
         end_before(spans, tree, n)
       } else if spans.size > 0 {
-        spans[0].first(tree)
+        spans[0].first_index(tree)
       } else {
         0
       }
@@ -184,15 +184,15 @@ inline fn Pool.of_spans(
     invariant runs.tickets() == subset.tickets(done) + range_list(end, weight_of(subset.all))
     invariant runs.has_room() and runs.run_count() <= 1 + done - subset.entries(done).size
 
-    spec first = span.first(tree)
-    spec last = span.last(tree)
+    spec first = span.first_index(tree)
+    spec end_index = span.end_index(tree)
     proof {
       span_is_placed(spans, tree, subset, n)
       gap_is_empty(spans, tree, subset, n)
       span_is_full(spans, tree, subset, n)
       subset.origins_never_fall(done, first)
-      subset.origins_never_fall(first, last)
-      subset.has_a_ticket_per_weight(last)
+      subset.origins_never_fall(first, end_index)
+      subset.has_a_ticket_per_weight(end_index)
       gap_is_cut_out(
         subset.tickets(done),
         end,
@@ -205,7 +205,7 @@ inline fn Pool.of_spans(
     runs.remove(total_weight, span.start.ticket - end)
     total_weight += span.end.ticket - span.start.ticket
     end = span.end.ticket
-    spec done = last
+    spec done = end_index
   }
 
   proof gap_is_empty(spans, tree, subset, spans.size)

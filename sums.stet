@@ -161,20 +161,20 @@ internal fn Sums.remove<n>(edit self, at: Lane) {
   @weights = proof_only(@weights.without(at))
 }
 
-// Makes two items of one. The first gets `kept`, and the second what's left after `dropped`.
-internal simd fn Sums.divide<n>(edit self, at: Lane, kept: Weight, dropped: Weight = 0) {
+// Makes two items of one. The first gets `front`, and the second what's left after `dropped`.
+internal simd fn Sums.divide<n>(edit self, at: Lane, front: Weight, dropped: Weight = 0) {
   spec weights = old @weights
-  spec divided = weights[..at] + [kept, weights[at] - kept - dropped] + weights[at + 1..]
+  spec divided = weights[..at] + [front, weights[at] - front - dropped] + weights[at + 1..]
 
-  proved require at < weights.size < n - 1 and kept + dropped <= weights[at]
+  proved require at < weights.size < n - 1 and front + dropped <= weights[at]
   claim @weights == divided
   claim every k in 0..=at { @starts[k] == (old @starts)[k] }
-  claim @starts[at + 1] == @starts[at] + kept
+  claim @starts[at + 1] == @starts[at] + front
   claim every k in at + 2..n { @starts[k] == (old @starts)[k - 1] - dropped }
   claim never panics
 
   before = @starts
-  middle = before[at] + kept
+  middle = before[at] + front
   for k in 0..n {
     @starts[k] = if k <= at {
       before[k]
@@ -210,9 +210,9 @@ internal fn Sums.split_off<n>(edit self, at: Lane) -> Sums<n> {
   claim never panics
 
   var rest = [0; n]
-  kept = @starts[at]
-  for k in 0..n { rest[k] = @starts[min(at + k, n - 1)] - kept }
-  @starts[at..].fill(kept)
+  front = @starts[at]
+  for k in 0..n { rest[k] = @starts[min(at + k, n - 1)] - front }
+  @starts[at..].fill(front)
   @weights = proof_only(weights[..at])
   Sums { starts: rest, weights: proof_only(weights[at..]) }
 }

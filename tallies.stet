@@ -62,13 +62,13 @@ pub proof fn tallies_after_split<K, V>(
   at: Int,
   first: [Entry<K, V>],
   second: [Entry<K, V>],
-  kept: Tally,
+  first_tally: Tally,
 ) {
   require are_tallies(tallies, parts), tallies.size == parts.size, 0 <= at < parts.size
-  require identical(parts[at], first + second), kept.is_of(first)
-  claim kept.size <= tallies[at].size and kept.pickable <= tallies[at].pickable
+  require identical(parts[at], first + second), first_tally.is_of(first)
+  claim first_tally.size <= tallies[at].size and first_tally.pickable <= tallies[at].pickable
   claim are_tallies(
-    tallies[..at] + [kept, tallies[at].minus(kept)] + tallies[at + 1..],
+    tallies[..at] + [first_tally, tallies[at].minus(first_tally)] + tallies[at + 1..],
     with_part_split(parts, at, first, second),
   )
 }

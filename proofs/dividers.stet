@@ -10,7 +10,7 @@ pub spec fn are_before<K: Ordered, V>(entries: [Entry<K, V>], key: K, serial: Si
   every entry in entries { comes_before(entry, key, serial) }
 }
 
-pub spec fn are_from<K: Ordered, V>(entries: [Entry<K, V>], key: K, serial: Size) -> Bool {
+pub spec fn are_at_or_after<K: Ordered, V>(entries: [Entry<K, V>], key: K, serial: Size) -> Bool {
   every entry in entries { not comes_before(entry, key, serial) }
 }
 
@@ -65,8 +65,9 @@ pub proof fn divider_has_sides<K: Ordered, V>(
   require are_divided(parts, keys, serials), parts.size == keys.size + 1, serials.size == keys.size
   require 0 <= d < keys.size
   claim are_before(joined(parts[..d + 1]), keys[d], serials[d])
-  claim are_from(joined(parts[d + 1..]), keys[d], serials[d])
-  claim are_before(parts[d], keys[d], serials[d]) and are_from(parts[d + 1], keys[d], serials[d])
+  claim are_at_or_after(joined(parts[d + 1..]), keys[d], serials[d])
+  claim are_before(parts[d], keys[d], serials[d])
+    and are_at_or_after(parts[d + 1], keys[d], serials[d])
 }
 
 pub proof fn divided_are_in_order<K: Ordered, V>(
@@ -92,7 +93,7 @@ pub proof fn sides_are_in_order<K: Ordered, V>(
   serial: Size,
 ) {
   require are_in_order(front), are_in_order(back)
-  require are_before(front, key, serial), are_from(back, key, serial)
+  require are_before(front, key, serial), are_at_or_after(back, key, serial)
   claim are_in_order(front + back)
 }
 
@@ -259,7 +260,7 @@ pub proof fn divided_after_split<K: Ordered, V>(
     first.size > 0,
     second.size > 0
   require are_before(first, divider.key, divider.serial),
-    are_from(second, divider.key, divider.serial)
+    are_at_or_after(second, divider.key, divider.serial)
 
   claim are_divided(new_parts, new_keys, new_serials)
 }
@@ -313,12 +314,12 @@ pub proof fn divided_after_append<K: Ordered, V>(
   require are_divided(parts, keys, serials), are_divided(more_parts, more_keys, more_serials)
   require every part in all_parts { part.size > 0 }
   require are_before(joined(parts), divider.key, divider.serial)
-  require are_from(joined(more_parts), divider.key, divider.serial)
+  require are_at_or_after(joined(more_parts), divider.key, divider.serial)
 
   claim are_divided(all_parts, all_keys, all_serials)
 
   prove every d in 0..keys.size {
-    every part in more_parts { are_from(part, keys[d], serials[d]) }
+    every part in more_parts { are_at_or_after(part, keys[d], serials[d]) }
   } by {
     prove not comes_before(parts[d + 1][0], keys[d], serials[d])
   }

@@ -5,7 +5,7 @@ import random { Rng }
 import ../entry { Entry, Id, are_distinct, has_id, index_of, is_among, pickable_in, weight_of }
 import ./parts { between }
 import ./tickets {
-  are_from, draws_ignore_weightless, draws_never_repeat, draws_stop_at_all,
+  are_picks_from, draws_ignore_weightless, draws_never_repeat, draws_stop_at_all,
   draws_without_replacement, rng_without_replacement, with_weight,
 }
 
@@ -129,7 +129,7 @@ proof fn kept_are_eligible<K: Equal, V>(ids: [Id<K>], entries: [Entry<K, V>], co
 
   require are_distinct(entries)
 
-  claim are_from(kept, entries) and are_distinct(kept)
+  claim are_picks_from(kept, entries) and are_distinct(kept)
   claim kept.size + pickable_in(apart_from(kept, entries)) == pickable_in(entries)
 
   decreases ids.size
@@ -161,7 +161,7 @@ pub proof fn picks_never_repeat<K: Equal, V>(
   require count >= 0, weight_of(entries) <= Int.max_value(), are_distinct(entries)
 
   claim kept.size + fresh.size == min(count, pickable_in(entries))
-  claim are_from(kept + fresh, entries) and are_distinct(kept + fresh)
+  claim are_picks_from(kept + fresh, entries) and are_distinct(kept + fresh)
 
   kept_are_eligible(ids, entries, count)
   draws_never_repeat(rest, count - kept.size, rng)

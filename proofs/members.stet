@@ -27,7 +27,7 @@ proof fn member_has_next_ticket<K: Owned, V: Owned>(pool: Pool<K, V>, n: Int, at
   spec ticket = weight_of(subset.entries(at))
 
   require 0 <= n < pool.spans.size,
-    pool.spans[n].first(pool.tree) <= at < pool.spans[n].last(pool.tree)
+    pool.spans[n].first_index(pool.tree) <= at < pool.spans[n].end_index(pool.tree)
 
   claim subset.has(at)
     == (subset.all[at].weight == 0
@@ -72,7 +72,7 @@ proof fn row_has_its_entries<K: Owned, V: Owned>(
   spec subset = pool.subset
 
   require 0 <= n < pool.spans.size
-  require pool.spans[n].first(pool.tree) <= first <= end <= pool.spans[n].last(pool.tree)
+  require pool.spans[n].first_index(pool.tree) <= first <= end <= pool.spans[n].end_index(pool.tree)
   require pool.has_in_a_row(subset.tickets(first).size, subset.origin(first), in_a_row)
   require subset.origin(end) <= subset.origin(first) + in_a_row
 
@@ -94,15 +94,17 @@ proof fn row_has_its_entries<K: Owned, V: Owned>(
 // The first ticket that's missing from a span is a removed winner's first.
 proof fn gap_is_a_winner<K: Owned, V: Owned>(pool: Pool<K, V>, n: Int, first: Int, in_a_row: Int) {
   spec subset = pool.subset
-  spec last = pool.spans[n].last(pool.tree)
+  spec end = pool.spans[n].end_index(pool.tree)
   spec missing = subset.origin(first) + in_a_row
   spec winner = holder(subset.all, missing)
 
-  require 0 <= n < pool.spans.size, pool.spans[n].first(pool.tree) <= first <= last, in_a_row >= 0
+  require 0 <= n < pool.spans.size,
+    pool.spans[n].first_index(pool.tree) <= first <= end,
+    in_a_row >= 0
   require pool.has_in_a_row(subset.tickets(first).size, subset.origin(first), in_a_row)
-  require missing < subset.origin(last)
+  require missing < subset.origin(end)
 
-  claim 0 <= missing < weight_of(subset.all) and first <= winner < last
+  claim 0 <= missing < weight_of(subset.all) and first <= winner < end
   claim not subset.has(winner) and every at in first..winner { subset.has(at) }
   claim subset.origin(winner) == missing
   claim subset.origin(winner + 1) == missing + subset.all[winner].weight <= Int.max_value()

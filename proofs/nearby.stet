@@ -4,7 +4,7 @@ part of pool
 
 // The number of the tree's entries before this span, or all of them if there's no such span.
 spec fn start_of<K: Owned, V: Owned>(spans: [Span], tree: Branch<K, V>, n: Int) -> Int {
-  if 0 <= n < spans.size { spans[n].first(tree) } else { tree.entries().size }
+  if 0 <= n < spans.size { spans[n].first_index(tree) } else { tree.entries().size }
 }
 
 // The list is `left`, and then those that were met from its end back.
@@ -32,8 +32,8 @@ proof fn segment_is_full<K: Owned, V: Owned>(
   spec subset = pool.subset
 
   require 0 <= n < pool.spans.size
-  require pool.spans[n].first(pool.tree) <= segment.first <= segment.end
-  require segment.end <= pool.spans[n].last(pool.tree)
+  require pool.spans[n].first_index(pool.tree) <= segment.first <= segment.end
+  require segment.end <= pool.spans[n].end_index(pool.tree)
   require identical(entries, subset.all[segment.first..segment.end])
   require pool.removed_count == 0 or entries.all(entry => entry.weight == 0)
 

@@ -20,5 +20,5 @@ proof fn contents_are_in_order<K: Ordered + Owned, V: Owned>(pool: Pool<K, V>) {
   claim are_in_order(pool.contents())
 
   entries_are_in_order(pool.tree)
-  pool.subset.keeps_order(pool.subset.all.size)
+  pool.subset.stays_in_order(pool.subset.all.size)
 }

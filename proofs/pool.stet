@@ -2,21 +2,23 @@
 
 part of pool
 
-// The number of the tree's entries before the span.
-spec fn Span.first<K: Owned, V: Owned>(self, tree: Branch<K, V>) -> Int {
+// The number of the tree's entries before the span, as a Segment's `first` is.
+spec fn Span.first_index<K: Owned, V: Owned>(self, tree: Branch<K, V>) -> Int {
   tree.index_at(@start.path)
 }
 
-// The number of the tree's entries before the span or in it.
-spec fn Span.last<K: Owned, V: Owned>(self, tree: Branch<K, V>) -> Int { tree.index_at(@end.path) }
+// The number of the tree's entries before the span or in it, as a Segment's `end` is.
+spec fn Span.end_index<K: Owned, V: Owned>(self, tree: Branch<K, V>) -> Int {
+  tree.index_at(@end.path)
+}
 
 // The same, for the span that comes before this one.
 spec fn end_before<K: Owned, V: Owned>(spans: [Span], tree: Branch<K, V>, n: Int) -> Int {
-  if 0 < n <= spans.size { spans[n - 1].last(tree) } else { 0 }
+  if 0 < n <= spans.size { spans[n - 1].end_index(tree) } else { 0 }
 }
 
 spec fn is_covered<K: Owned, V: Owned>(at: Int, spans: [Span], tree: Branch<K, V>) -> Bool {
-  any span in spans { span.first(tree) <= at < span.last(tree) }
+  any span in spans { span.first_index(tree) <= at < span.end_index(tree) }
 }
 
 // The spans are in order, and the subset has their entries, apart from some that have weight.
@@ -28,10 +30,10 @@ spec fn are_spans_of<K: Owned, V: Owned>(
   opaque
 
   (every j, span in spans {
-    span.start.is_at(tree, span.first(tree))
-      and span.end.is_at(tree, span.last(tree))
-      and span.first(tree) <= span.last(tree)
-      and every i in 0..j { spans[i].last(tree) <= span.first(tree) }
+    span.start.is_at(tree, span.first_index(tree))
+      and span.end.is_at(tree, span.end_index(tree))
+      and span.first_index(tree) <= span.end_index(tree)
+      and every i in 0..j { spans[i].end_index(tree) <= span.first_index(tree) }
   })
     and every at, entry in subset.all {
       if is_covered(at, spans, tree) {
@@ -47,7 +49,7 @@ spec fn fills<K: Owned, V: Owned>(subset: Subset<K, V>, spans: [Span], tree: Bra
   opaque
 
   every span in spans {
-    every at in span.first(tree)..span.last(tree) { subset.has(at) }
+    every at in span.first_index(tree)..span.end_index(tree) { subset.has(at) }
   }
 }
 
@@ -61,7 +63,8 @@ spec fn spanned<K: Owned, V: Owned>(
 
   if count <= 0 or count > spans.size { return [] }
   span = spans[count - 1]
-  spanned(spans, tree, count - 1) + between(tree.entries(), span.first(tree), span.last(tree))
+  spanned(spans, tree, count - 1)
+    + between(tree.entries(), span.first_index(tree), span.end_index(tree))
 }
 
 // The spans have `removed` more entries than the list does, and as many more that have weight.
@@ -117,12 +120,12 @@ proof fn spans_cover_stretches<K: Ordered + Owned, V: Owned>(
 
   claim are_spans_of(spans, tree, subset) and fills(subset, spans, tree)
 
-  prove every n, span in spans { span.first(tree) <= span.last(tree) } by {
+  prove every n, span in spans { span.first_index(tree) <= span.end_index(tree) } by {
     edges_keep_their_order(stretches[n].low, stretches[n].high, all)
   }
 
   prove every j in 0..spans.size {
-    every i in 0..j { spans[i].last(tree) <= spans[j].first(tree) }
+    every i in 0..j { spans[i].end_index(tree) <= spans[j].first_index(tree) }
   } by {
     // The spans are in order because their stretches are.
     edges_keep_their_order(stretches[i].high, stretches[j].low, all)
@@ -141,10 +144,11 @@ proof fn span_is_placed<K: Owned, V: Owned>(
     identical(subset.all, tree.entries()),
     0 <= n < spans.size
 
-  claim span.start.is_at(tree, span.first(tree)) and span.end.is_at(tree, span.last(tree))
-  claim end_before(spans, tree, n) <= span.first(tree) <= span.last(tree)
-  claim span.start.ticket == subset.origin(span.first(tree))
-  claim span.end.ticket == subset.origin(span.last(tree))
+  claim span.start.is_at(tree, span.first_index(tree))
+    and span.end.is_at(tree, span.end_index(tree))
+  claim end_before(spans, tree, n) <= span.first_index(tree) <= span.end_index(tree)
+  claim span.start.ticket == subset.origin(span.first_index(tree))
+  claim span.end.ticket == subset.origin(span.end_index(tree))
 }
 
 // The subset has nothing between this span and the one before it, or after the last.
@@ -155,7 +159,7 @@ proof fn gap_is_empty<K: Owned, V: Owned>(
   n: Int,
 ) {
   spec low = end_before(spans, tree, n)
-  spec high = if n < spans.size { spans[n].first(tree) } else { subset.all.size }
+  spec high = if n < spans.size { spans[n].first_index(tree) } else { subset.all.size }
 
   require are_spans_of(spans, tree, subset),
     identical(subset.all, tree.entries()),
@@ -174,8 +178,8 @@ proof fn span_is_full<K: Owned, V: Owned>(
   subset: Subset<K, V>,
   n: Int,
 ) {
-  spec low = spans[n].first(tree)
-  spec high = spans[n].last(tree)
+  spec low = spans[n].first_index(tree)
+  spec high = spans[n].end_index(tree)
 
   require fills(subset, spans, tree), 0 <= n < spans.size, low <= high
 
@@ -200,7 +204,7 @@ proof fn first_spans_are_in<K: Owned, V: Owned>(
   if n > 0 {
     first_spans_are_in(spans, tree, subset, n - 1)
     gap_is_empty(spans, tree, subset, n - 1)
-    subset.has_all_between(spans[n - 1].first(tree), spans[n - 1].last(tree))
+    subset.has_all_between(spans[n - 1].first_index(tree), spans[n - 1].end_index(tree))
   }
 }
 

@@ -95,7 +95,7 @@ pub proof fn Subset.has_all_between(self, low: Int, high: Int) {
   if low < high { @has_all_between(low, high - 1) }
 }
 
-pub proof fn Subset.keeps_order<K: Ordered, V>(self, end: Int) {
+pub proof fn Subset.stays_in_order<K: Ordered, V>(self, end: Int) {
   require are_in_order(@all), 0 <= end <= @all.size
   claim are_in_order(@entries(end))
   claim every entry in @entries(end) {
@@ -104,7 +104,7 @@ pub proof fn Subset.keeps_order<K: Ordered, V>(self, end: Int) {
 
   decreases end
 
-  if end > 0 { @keeps_order(end - 1) }
+  if end > 0 { @stays_in_order(end - 1) }
 }
 
 pub proof fn Subset.has_only_its_own(self, end: Int) {

@@ -160,7 +160,7 @@ pub spec fn rng_without_replacement<K, V>(entries: [Entry<K, V>], count: Int, rn
 }
 
 // Each of the picks is one of the entries, and has some weight.
-pub spec fn are_from<K, V>(picks: [Entry<K, V>], entries: [Entry<K, V>]) -> Bool {
+pub spec fn are_picks_from<K, V>(picks: [Entry<K, V>], entries: [Entry<K, V>]) -> Bool {
   every pick in picks {
     pick.weight > 0 and any entry in entries { identical(entry, pick) }
   }
@@ -172,7 +172,7 @@ pub proof fn draws_are_eligible<K, V>(entries: [Entry<K, V>], count: Int, rng: R
   require count >= 0, weight_of(entries) <= Int.max_value()
 
   claim draws.size == if weight_of(entries) > 0 { count } else { 0 }
-  claim are_from(draws, entries)
+  claim are_picks_from(draws, entries)
 
   decreases count
 
@@ -188,7 +188,7 @@ pub proof fn draws_never_repeat<K: Equal, V>(entries: [Entry<K, V>], count: Int,
   require count >= 0, total <= Int.max_value(), are_distinct(entries)
 
   claim draws.size == min(count, entries.count(entry => entry.weight > 0))
-  claim are_from(draws, entries) and are_distinct(draws)
+  claim are_picks_from(draws, entries) and are_distinct(draws)
 
   decreases count
 
