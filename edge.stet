@@ -70,6 +70,7 @@ pub inline fn Edge.is_before<K: Ordered>(self, other: Edge<K>) -> Bool {
   }
 }
 
+// The keys that lie between two edges. pool.stet says how it differs from a span or a segment.
 pub data Stretch<K> { low: Edge<K>, high: Edge<K> }
 
 pub spec fn Stretch.has<K: Ordered>(self, key: K) -> Bool {

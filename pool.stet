@@ -5,6 +5,20 @@
 // the paths. They're next to each other, so their tickets are all in a row, and the subtotals along
 // the paths say where that row begins and ends. A pool only keeps that much. Each draw then follows
 // the tree's own subtotals to one of those subtrees, and down it.
+//
+// A caller's `Range` takes four other forms, and each leaves out what lies at its end:
+//
+// - A `Stretch` is of keys (edge.stet). Ranges that overlap are joined into one stretch, so no two
+//   stretches share a key. It doesn't depend on what the tree holds.
+// - A `Span` is a stretch once it's found in the tree, as the path and the ticket at each end. It
+//   still has its removed winners.
+// - A `Segment` is of indexes (segments.stet). It's all or part of a span, and is only worked out
+//   for a count, a position or a page.
+// - A `Run` is of tickets (runs.stet). It's what is left of the spans' tickets between two gaps or
+//   removed winners, and it's all that a draw needs. Entries of weight zero have no part in it.
+//
+// An entry has a *position* in a pool, an *index* in the tree, and a *lane* in its leaf. A ticket
+// of the pool has another number in the collection, which is its *origin*.
 
 part draws
 part keeping
@@ -65,6 +79,7 @@ pub type Pool<K: Owned, V: Owned> {
   // A draw stays quick however many ranges there were, and however many winners have been removed.
   claim is_logarithmic(@depth(), @collection_size())
 
+// The entries that lie between two places in the tree.
 data Span { start: Place, end: Place }
 
 // The pool's entries in order, as the claims speak of them.
