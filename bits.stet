@@ -1,6 +1,6 @@
 // A word whose bits each stand for one lane of a node.
 
-import ./sums { Lane, lanes }
+import ./sums { Lane, lanes, search_steps }
 
 pub spec fn has_bit(bits: u64, at: Int) -> Bool { 0 <= at < lanes and (bits >> at) & 1 == 1 }
 
@@ -50,11 +50,11 @@ pub simd fn nth_set_bit(bits: u64, n: Size) -> Lane {
   claim never panics
 
   var at = 0
-  for level in 0..6 {
+  for level in 0..search_steps {
     invariant 0 <= at <= lanes - (lanes >> level) and rank(bits, at) <= n
     invariant at + (lanes >> level) == lanes or n < rank(bits, at + (lanes >> level))
 
-    step = 32 >> level
+    step = (lanes / 2) >> level
     at += step * Int(count_below(bits, at + step) <= n)
   }
 
@@ -65,8 +65,7 @@ pub inline fn with_bit(bits: u64, at: Lane) -> u64 {
   claim every end in 0..=at { rank(result, end) == rank(bits, end) }
   claim has_bit(result, at)
 
-  more = bits | (u64(1) << at)
-  more
+  bits | (u64(1) << at)
 }
 
 // Clears the bits from `end` on.
@@ -84,9 +83,7 @@ pub inline fn bits_from(bits: u64, start: Lane) -> u64 {
     rank(result, k) == 1 + rank(bits, min(start + k, lanes)) - rank(bits, start + 1)
   }
 
-  high = (bits >> start) | 1
-
-  high
+  (bits >> start) | 1
 }
 
 // Moves the bits from `at` on up by one, to make room for another.

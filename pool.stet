@@ -89,6 +89,10 @@ pub spec fn Pool.contents(self) -> [Entry<K, V>] { @subset.entries(@subset.all.s
 // claim on the type, which would then need `K: Ordered` in every caller's generic code.
 pub spec fn Pool.is_in_order<K: Ordered + Owned, V: Owned>(self) -> Bool { @tree.is_valid_root() }
 
+// Both pools came from the same collection. `remove_winner` claims this of the pool before and
+// after, so that a caller's proof still knows `is_in_order`, which the claims of `position_of` and
+// the pages beside an id depend on. It can't claim that itself, since it doesn't ask for
+// `K: Ordered`.
 pub spec fn Pool.has_collection_of(self, other: Pool<K, V>) -> Bool { identical(@tree, other.tree) }
 
 // The number of nodes that a draw passes through, first in the pool's runs and then in the tree.

@@ -5,7 +5,9 @@
 
 import ./entry { Weight }
 
-pub const lanes = 64
+// A binary search of a row takes this many steps, since each halves the lanes that are left.
+pub const search_steps = 6
+pub const lanes = 1 << search_steps
 
 // The last lane only ever holds the total.
 pub const max_items = lanes - 1
@@ -38,12 +40,6 @@ proof fn total_is_sum(starts: [Int], weights: [Int], at: Int) {
   decreases at
 
   if at > 0 { total_is_sum(starts, weights, at - 1) }
-}
-
-pub fn Sums.new<n>() -> Sums<n> {
-  claim result.weights.size == 0
-
-  Sums { starts: [0; n], weights: proof_only([]) }
 }
 
 // Returns a row of one item.
@@ -88,10 +84,12 @@ internal inline fn Sums.holder<n>(self, ticket: Int) -> Lane {
   claim result < @weights.size and @starts[result] <= ticket < @starts[result + 1]
   claim never panics
 
+  // A row that has fewer lanes skips the steps that are too long for it.
   var at = 0
-  for level in 0..6 {
-    next = at + (32 >> level)
-    if (32 >> level) < n {
+  for level in 0..search_steps {
+    step = (lanes / 2) >> level
+    next = at + step
+    if step < n {
       at = if @starts[next] <= ticket { next } else { at }
     }
   }

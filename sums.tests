@@ -48,8 +48,8 @@ test "compact sums stay narrow until their total needs a 17th bit" {
 }
 
 fn sums_of(weights: [Int]) -> Sums<lanes> {
-  var sums = Sums<lanes>.new()
-  for at, weight in weights { sums.insert(at, weight) }
+  var sums = Sums<lanes>.single(weights[0])
+  for at in 1..weights.size { sums.insert(at, weights[at]) }
   sums
 }
 

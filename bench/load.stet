@@ -1,5 +1,15 @@
-// Runs a catalog and then a log, as the tuning ticket describes them. It prints a checksum of each
-// one's answers, and logs how long each part took.
+// Runs the load that the package was tuned for. It prints a checksum of the catalog's answers and
+// of the log's, and logs how long each part took.
+//
+// The catalog is a million products at 50,000 prices, added in random order, with weights from 0 to
+// 99. It gets 500,000 queries for 5 picks without replacement from up to a fifth of the prices.
+// Among those come 500,000 changes of weight, and 100,000 removals that are each followed by an
+// add.
+//
+// The log is a million events added in time order, and one in a hundred weighs 50 times as much as
+// the rest. It gets 20,000 queries for 100 picks with replacement from a seventh of it, and 20,000
+// for 100 without from 30 ranges. Meanwhile 500,000 events are added and the 500,000 oldest
+// removed.
 
 import random { Rng }
 import rangepicks { Collection, Id, Picks, Range }

@@ -288,8 +288,7 @@ spec fn drawn_ticket(rng: Rng, total: Int) -> Int {
   require 0 < total <= Int.max_value()
 
   var next = rng
-  ticket = next.below(total)
-  ticket
+  next.below(total)
 }
 
 spec fn after_draw(rng: Rng, total: Int) -> Rng {

@@ -1,7 +1,8 @@
 #!/bin/sh
-# Checks the ticket's load against the checksums that the package printed as a plain binary tree.
-# They cover every pick, total and old weight. Tests don't use vector instructions, so this also
-# tries those, at both widths where the processor has them.
+# Runs bench/load.stet, which picks from and edits a catalog and a log of a million entries each,
+# and checks that its answers haven't changed. The checksums cover every pick, total and old weight.
+# They came from a much simpler implementation, so don't update them to match a change. Tests don't
+# use vector instructions, so this also tries those, at both widths where the processor has them.
 set -eu
 
 expected='catalog 16341594398351289584
