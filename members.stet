@@ -72,7 +72,7 @@ fn Pool.drop_winners(
     proof member_has_next_ticket(self, n, first + at - known)
     proof next_ticket_is_later(self, first + at - known)
     proof next_ticket_is_later(self, first + at - known + 1)
-    if entry.weight > 0 and origin >= run.end { run = @run_from(ticket) }
+    if origin >= run.end and entry.weight > 0 { run = @run_from(ticket) }
     if entry.weight == 0 or origin >= run.start {
       entries[size] = entry
       size += 1
