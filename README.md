@@ -1,7 +1,10 @@
 # rangepicks
-An editable ordered collection that draws weighted random entries from any union of key ranges, without visiting the entries in between. Use it for five random products between two prices, or a hundred random events from last Tuesday. It can also count the entries in those ranges, and page through them.
+rangepicks is a Stet package for picking things at random from part of a large, changing collection. A shop can use it to show five random products between two prices, and a log viewer to show a hundred random events from last Tuesday.
 
-Add it to a program with `stet add DIR local/rangepicks`, where DIR is this folder.
+Each entry in the collection has a key, a value and a weight. You ask for one or more ranges of keys, and an entry in them is picked with a chance that's in proportion to its weight. A pick stays quick however many entries the ranges have, because it doesn't visit them. The package can also count the entries in those ranges, and page through them.
+
+## Getting started
+In your own project, run `stet add DIR local/rangepicks`, where DIR is this folder. Then put this program in src/main.stet, and run it with `stet run`. Every example on this page is a whole program, and is followed by what it prints.
 
 ```stet
 import local/rangepicks { Collection, Range }
@@ -16,14 +19,22 @@ fn main() {
   _ = shop.add(90, "desk", 1)
   _ = shop.set_weight(lamp, 0)  // Now it's never picked.
 
-  var rng = random.new(Random.bytes(8).load_le64(0))  // A fixed seed repeats its picks.
+  var rng = random.new(1)
   picks = shop.pick_without_replacement([Range.between(10, 50), Range.at_least(40)], 2, edit rng)
-  Console.print("total weight {picks.total_weight}")  // 7, from the mug, the cap and the desk
+  Console.print("total weight {picks.total_weight}")
   for pick in picks.entries { Console.print("{pick.value} costs {pick.key}") }
 }
 ```
 
-demo/main.stet is a longer program, whose keys are prices and times.
+```text
+total weight 7
+cap costs 12
+mug costs 12
+```
+
+The total weight is that of the mug, the cap and the desk, so the cap has four chances in seven of being picked first. The same seed always gives the same picks. To get different ones on each run, write `random.new(Random.bytes(8).load_le64(0))`.
+
+For a longer program, whose keys are prices and times, run `stet run demo/main.stet` in this folder.
 
 ## Calls
 A key can be any ordered type that could be a Map's key, such as an Int, a Decimal, a Moment, a Text or a tuple, but not a float. A weight is an Int that isn't negative.
@@ -38,13 +49,13 @@ A key can be any ordered type that could be a Map's key, such as an Int, a Decim
 | `pick_with_replacement(ranges, count, edit rng)` | Makes `count` independent draws, or none if the ranges weigh nothing. |
 | `pick_without_replacement(ranges, count, edit rng)` | Draws each pick from those not yet picked. If fewer than `count` have any weight, it returns all of those. |
 | `pick_keeping(ranges, count, keep, edit rng)` | Picks without replacement too, but starts with the entries whose ids are in `keep`. |
-| `within(ranges)` | Returns the `Pool` of entries in the ranges. |
+| `within(ranges)` | Returns the `Pool` of entries in the ranges (see [Pools](#pools)). |
 
 - Each kind of pick returns `Picks`, which has copies of the `entries` in the order kept or drawn, and the ranges' `total_weight`.
 - A `count` can be any Int that isn't negative, so without replacement `Int.max_value()` asks for every entry that has weight. With replacement, asking for more picks than memory holds stops the program.
-- A call that takes an id returns none if that entry has been removed.
-- Use an id only with the collection that it came from, or a copy that was made after its entry was added. Nothing checks this, and in any other collection it may find, change or remove a different entry that has the same key. So if you go back to an earlier copy, drop the ids that you've been given since. Ids don't carry over to a rebuilt collection either, so don't save one (see Restarts).
+- A call that takes an id returns none if that entry has been removed. Read [Ids](#ids) before you store one.
 - `add` and `set_weight` fail with `TooHeavy` if the collection's weights would add up to more than an Int holds.
+- A collection takes 2^56 adds in its life, and panics at the next.
 
 A `Range` is `all()`, `only(key)`, `between(low, high)` with both ends, `half_open(start, end)` without its end, `at_least(key)`, `greater_than(key)`, `at_most(key)` or `less_than(key)`. For other ends, write `Range { low: :excluding(1), high: :including(9) }`. Ranges may overlap and come in any order, and one that ends before it starts is empty.
 
@@ -125,27 +136,48 @@ cap pad mug desk pen
 The picks and the generator are those that `pick_keeping` would give if the dismissed entries weighed nothing, so you get your count if enough are left. An id that's in both lists is dismissed.
 
 ### Pools
-A `Pool` lets you draw one entry at a time, use your own random numbers, or pick values without copying them. It borrows the collection. Each entry holds as many tickets as its weight, so a random number below `total_weight` makes a fair draw.
+A `Pool` is the entries that lie in some ranges. It lets you draw one entry at a time, use your own random numbers, or pick values without copying them. It borrows the collection, so you can't edit that while the pool is in use.
+
+A draw is like a raffle. Each entry holds as many tickets as its weight, and the tickets are numbered from 0. So a random number below `total_weight` makes a fair draw, and the entry that holds that ticket is the winner.
 
 | On a `Pool<K, V>` | What it does |
 |-|-|
-| `total_weight` | The weight of the entries that are in the pool. |
+| `total_weight` | Is the weight of the entries that are in the pool. |
 | `winner(ticket)` | Returns the entry that holds the ticket. |
-| `remove_winner(ticket)` | Also takes that entry out of the pool, but not out of the collection. |
+| `remove_winner(ticket)` | Also takes that entry out of the pool, but not out of the collection. The tickets that are left are numbered afresh. |
 | `entries()` | Lists the entries in order, including those of weight zero. |
 
 ```stet
-  // Keep drawing until one suits, with numbers that nobody can predict.
+import local/rangepicks { Collection, Range }
+import random
+
+fn main() {
+  var shop = Collection<Int, Text>.new(), rng = random.new(1)
+  products = [(5, "pen", 1), (12, "mug", 2), (12, "cap", 4), (30, "lamp", 0), (90, "desk", 1)]
+  for (price, name, stock) in products { _ = shop.add(price, name, stock) }
+
+  // Keep drawing until one suits.
   var pool = shop.within([Range.at_most(50)])
   while pool.total_weight > 0 {
-    pick = pool.remove_winner(Random.below(pool.total_weight))
+    pick = pool.remove_winner(rng.below(pool.total_weight))
     Console.print("drew {pick.value}")
     if pick.value != "cap" { break }
   }
+
+  Console.print("left: {pool.entries().map(entry => entry.value).join(" ")}")
+}
 ```
 
+```text
+drew cap
+drew mug
+left: pen lamp
+```
+
+For draws that nobody can predict, use `Random.below` in place of `rng.below`.
+
 ### Counts and pages
-A pool's order is by key, and oldest first among equal keys. Positions count from 0 across all of its ranges. Entries of weight zero have positions. Removed winners don't, and later entries move up.
+A pool's entries are in the order of their keys, and those that share a key go from oldest to newest. An entry's position is the number of the pool's entries that come before it, in all of its ranges together. An entry of weight zero has a position like any other. When you remove a winner, it no longer has a position in that pool, and the position of each entry after it goes down by one.
 
 | On a `Pool<K, V>` | What it does |
 |-|-|
@@ -192,10 +224,15 @@ No call visits the entries that it counts or skips.
 - A page after or before an id takes logarithmic time, and that again for each entry that it returns and each range or removed winner that it passes over. Making a pool pays for every range, so while nothing is edited, keep one pool for all of your pages.
 - `entry_at`, `position_of` and `page` take logarithmic time for each range, each removed winner and each entry that they return.
 
-### Restarts
-Ids don't carry over to a collection that's rebuilt from its entries, as it is after a restart. There an old id may find nothing, or find, change or remove a different entry, and a page beside it may miss or repeat entries.
+### Ids
+An id names one entry of one collection. Use it only with the collection that it came from, or with a copy that was made after its entry was added. Nothing checks this, and the proofs don't catch it. In any other collection, an id may find nothing, or it may find, change or remove a different entry that has the same key. A page beside it may then miss or repeat entries.
 
-So give each product a number that no other will ever have, make that the last part of its key, and save the key. It finds the same product, or nothing if that's gone, and it marks the product's place either way.
+- If you go back to an earlier copy of a collection, drop the ids that you've been given since.
+- Don't save an id. A collection that's rebuilt from its entries, as it is after a restart, is a different collection. The next section shows what to save.
+- If you change a key by removing the entry and adding it again, that's a new entry with a new id. So someone who is paging may meet the same product twice or miss it, and `pick_keeping` skips its old id.
+
+### Restarts
+To find a product again after a restart, give each product a number that no other will ever have, make that the last part of its key, and save the key. It finds the same product, or nothing if that's gone, and it marks the product's place either way.
 
 ```stet
 import local/rangepicks { Collection, Range }
@@ -254,11 +291,17 @@ nothing, then cap pad
 - A new price is a new key, so the one that you saved then finds nothing.
 
 ## How it works
-The entries are in a balanced tree with up to 62 children or entries to a node, and each node keeps the running totals of their weights (branch.stet, leaf.stet and sums.stet).
+The entries are in a balanced tree with up to 62 children or entries to a node, and each node keeps the running totals of their weights. A query joins its overlapping ranges, and follows the path to each of their ends. The few subtrees between two such paths hold one unbroken run of tickets, so a pool only keeps those runs. Each draw follows the totals down to one entry. A draw without replacement then cuts its winner's tickets out of the pool's runs, and keeping an entry does the same. Each branch also counts the entries below it, which is how a count or a page skips them.
 
-A query joins its overlapping ranges (edge.stet), and follows the path to each of their ends (search.stet). The few subtrees between two such paths hold one unbroken run of tickets, so a pool only keeps those runs (pool.stet and runs.stet). Each draw follows the subtotals down to one of the subtrees, and then to one entry. A draw without replacement cuts its winner's tickets out of the pool's runs. Draws are made in batches, so that their waits for memory overlap (draws.stet). To keep an entry, a query finds its first ticket by its id, looks that up in the runs, and cuts it out as if it had won.
-
-Each branch also counts the entries in each of its children, and those that have weight (tallies.stet). A count follows those down the tree (indexes.stet) to the ends of each range, and takes off the number of removed winners. A position also goes to each removed winner, which it finds from the cuts in the pool's runs (pages.stet). A page beside an id finds the nearest range by a binary search, and walks out from there (nearby.stet).
+| For | Read |
+|-|-|
+| The collection and its calls | rangepicks.stet, entry.stet and range.stet |
+| Making a pool, and the words that the code uses | pool.stet, edge.stet, runs.stet and segments.stet |
+| Drawing, and keeping picks | draws.stet and keeping.stet |
+| A pool's entries, counts, positions and pages | pages.stet, members.stet and nearby.stet |
+| The tree and its edits | branch.stet, leaf.stet, sums.stet, tallies.stet, cells.stet and bits.stet |
+| Finding and reading entries in the tree | search.stet, indexes.stet and collect.stet |
+| The definitions and lemmas that only the proofs use | proofs/ and proved.stet |
 
 With n entries, an edit takes O(log n) time. Once its r ranges are sorted, a query for k picks takes O((r + k) log n), however uneven the weights are, and each id to keep adds O(log n). These times are from bench/main.stet on a busy machine, with Int keys and values. There an entry takes about 70 bytes, and even the smallest collection takes over 1 KB.
 
@@ -267,10 +310,10 @@ With n entries, an edit takes O(log n) time. Once its r ranges are sorted, a que
 | 1,000 | 0.2 µs | 0.6 µs | 3 µs | 9 µs | 0.7 µs | 2 µs |
 | 1,000,000 | 0.6 µs | 2 µs | 11 µs | 20 µs | 2 µs | 7 µs |
 
-bench/load.stet runs a catalog and a log of a million entries each, with 6.5 million picks, in about 3 s and 108 MB. bench/unusual.stet times tiny collections, texts as keys and huge weights.
+bench/load.stet runs a catalog and a log of a million entries each, with 6.5 million picks, in about 3 s and 108 MB. bench/unusual.stet times tiny collections, texts as keys and huge weights, and bench/pools.stet times each way of reading a pool.
 
 ## What's proved
-These are proved of the code that ships. The claims are in rangepicks.stet, pool.stet, pages.stet and proved.stet.
+Stet's compiler proves these of the code that ships, for every input. To check them, run `stet prove --thorough` in this folder. The claims are in rangepicks.stet, pool.stet, draws.stet, pages.stet and proved.stet.
 
 Ranges and picks:
 - A `Range` has just the keys between its ends, and includes or excludes each end as described above.
@@ -305,22 +348,23 @@ The compiler ensures that queries leave the collection unchanged, and that count
 
 ### Where the proofs stop
 - They cover Int keys with Int values, and Decimal, Moment and Text keys with Text values (proved.stet). Other types run the same code, which only needs their `<` and `==` to be a total order. Stet compares every key type part by part, so they are.
-- They follow an entry by its id. If you change a key by removing the entry and adding it again, that's a new entry, so a reader may meet the same product twice or miss it, and `pick_keeping` skips its old id.
-- They don't catch an id that came from another collection, from before a rebuild, or from a copy that you've gone back from. It may name a different entry.
+- They follow an entry by its id, in the collection that it came from. They don't rule out the mistakes that [Ids](#ids) warns of.
 - They assume the claims of std and `random`. They don't show that the generator is fair.
 - They limit how many levels deep a pick lies, and not any call's running time.
 
 Each node has `ProofOnly` fields that say which list it stands for, and claims that tie those to its real fields. A build drops them. Most of the lemmas are in proofs/.
 
 ## What's only tested
+These are tried on some inputs, and aren't proved. To run the tests, use `stet test --thorough --scripts` in this folder.
+
 - All running times are only measured. test/large_picks.stet, test/large_keeping.stet and test/large_pages_one_range.stet run a million entries, which would take hours if a pick, a count or a page visited the entries in its ranges. test/large_pages_ranges_and_winners.stet checks that a count doesn't pay for removed winners, and that a page by id doesn't pay for the ranges or removed winners elsewhere in its pool.
-- The examples of keeping picks, dismissing, paging and restarts print what's shown (test/readme.sh).
+- Every example on this page runs and prints what's shown (test/readme.sh).
 - Dismissing entries as shown gives the picks that weights of zero would (demo/dismissing.tests).
 - A saved key finds its product and its place after any edits and restarts (demo/restarts.tests).
 - Real draws come up as often as they should.
 - A program with a key type of its own can add the package and be released, with nothing to prove (test/importer.sh).
 
-The tests also compare the package with a plain list (tests/), and check that bench/load.stet gives the answers that it did as a binary tree, with real vector instructions (test/load.sh).
+The tests also compare the package with a plain list (tests/). test/load.sh checks that an optimized build, which uses the processor's vector instructions, still gives the recorded answers to the millions of picks and edits in bench/load.stet.
 
 ## What's checked at run time
-A negative weight, count, position or limit, or a ticket outside the pool, is the caller's mistake, and panics. `stet add` also reports over 220 guards and a few panics inside the package. It doesn't use the claims, which rule those out as described above.
+A negative weight, count, position or limit, or a ticket outside the pool, is the caller's mistake, and panics. `stet add` also reports over 220 guards, which are checks at run time, and a few panics inside the package. It doesn't use the claims, which rule those out as described above.

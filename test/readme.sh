@@ -7,29 +7,32 @@ folder=$(mktemp -d)
 trap 'rm -r "$folder"' EXIT
 cd "$folder"
 
-# Prints a section's block in one language.
-block() {
-  sed -n "/^### $1\$/,/^##/p" "$package/README.md" |
-    sed -n "/^\`\`\`$2\$/,/^\`\`\`\$/p" | sed '1d;$d'
-}
+# Writes the first example to 1.stet and what it prints to 1.text, and so on. Each file in headings/
+# has the number of the example under that heading.
+mkdir examples headings
+awk '
+  /^```$/ { file = ""; next }
+  file { print > file; next }
+  /^#+ / { heading = $0; sub(/^#+ /, "", heading) }
+  /^```stet$/ { file = "examples/" ++count ".stet"; print count > ("headings/" heading) }
+  /^```text$/ { file = "examples/" count ".text" }
+' "$package/README.md"
 
 mkdir src
 cp "$package/package.stet" .
 stet add "$package" local/rangepicks
 
-for section in 'Keeping some picks' 'Dismissing some entries' 'Counts and pages' 'Restarts'; do
-  block "$section" stet > src/main.stet
-  block "$section" text > expected
-  stet build --dev -o main
-  ./main > printed
-  diff expected printed
+for example in examples/*.stet; do
+  cp "$example" src/main.stet
+  stet run > printed
+  diff "${example%.stet}.text" printed
 done
 
 # Checks that a section's example is the program in demo/ that has its other tests, apart from
 # how it imports the package.
 is_demo() {
   grep -v '^import' "$package/demo/$2" > expected
-  block "$1" stet | grep -v '^import' | diff expected -
+  grep -v '^import' "examples/$(cat "headings/$1").stet" | diff expected -
 }
 
 is_demo 'Dismissing some entries' dismissing.stet
