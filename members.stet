@@ -25,9 +25,9 @@ inline fn Pool.run_from(self, ticket: Int) -> Run {
   Run { start: run.start, end: run.start + min(run.end - run.start, @total_weight - ticket) }
 }
 
-// A list ends with a segment of span `n`, from `known` on. This takes the removed winners out of
-// that part. Its tickets start at `first_origin` in the collection and at `first_ticket` in the
-// pool, and the result is the pool's next ticket after them.
+// Takes the removed winners out of `entries[known..]`, which have just been read from span `n` of
+// the pool, starting at index `first`. Their tickets start at `first_origin` in the collection and
+// at `first_ticket` in the pool. Returns the pool's next ticket after them.
 fn Pool.drop_winners(
   self,
   edit entries: List<read Entry<K, V>>,

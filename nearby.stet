@@ -122,10 +122,8 @@ fn Pool.collect_members(
 
   from self
   proved require 0 <= n < @spans.size
-  proved require @spans[n].first_index(@tree)
-    <= segment.first
-    < segment.end
-    <= @spans[n].end_index(@tree)
+  proved require @spans[n].first_index(@tree) <= segment.first < segment.end
+  proved require segment.end <= @spans[n].end_index(@tree)
   claim (old out).is_prefix_of(out) and out.size <= known + segment.size()
   claim identical(@subset.entries(segment.end), earlier + out[known..])
   claim never panics except ["deep recursion"]
@@ -143,6 +141,8 @@ fn Pool.collect_members(
   origin = @tree.place_at(segment.first).ticket
   (below, _) = @runs.search(origin)
   proof tickets_before_origin(self, segment.first, below)
+
+  // The runs may go on past the pool's last ticket.
   ticket = min(below, @total_weight)
   _ = @drop_winners(edit out, start, origin, ticket, n, proof_only(segment.first))
 }

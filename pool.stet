@@ -6,7 +6,7 @@
 // the paths say where that row begins and ends. A pool only keeps that much. Each draw then follows
 // the tree's own subtotals to one of those subtrees, and down it.
 //
-// A caller's `Range` takes four other forms, and each leaves out what lies at its end:
+// A caller's `Range` takes four other forms. An `end` is always just past the last item.
 //
 // - A `Stretch` is of keys (edge.stet). Ranges that overlap are joined into one stretch, so no two
 //   stretches share a key. It doesn't depend on what the tree holds.
