@@ -172,6 +172,8 @@ internal fn Pool.draw_without_replacement<K: Owned + Copy, V: Owned + Copy>(
   winners.reserve(min(count, batch_size))
   while picks.size + winners.size < count and @total_weight > 0 {
     invariant are_winners(winners, batch) and identical(@tree, old @tree)
+
+    // The draws that have been made, and those that are still to come, are all of the plain list's.
     invariant identical(
       picks + batch + draws_without_replacement(@contents(), count - picks.size - batch.size, rng),
       draws,

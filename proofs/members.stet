@@ -56,7 +56,6 @@ proof fn next_ticket_is_later<K: Owned, V: Owned>(pool: Pool<K, V>, at: Int) {
   claim subset.tickets(subset.all.size).size == pool.total_weight
   claim ticket >= pool.total_weight or subset.tickets(subset.all.size)[ticket] >= subset.origin(at)
 
-  subset.has_a_ticket_per_weight(at)
   subset.has_a_ticket_per_weight(subset.all.size)
   subset.grows_at_its_end(at, subset.all.size)
 }

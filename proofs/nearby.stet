@@ -19,8 +19,6 @@ proof fn part_of_gap_is_empty<K: Owned, V: Owned>(pool: Pool<K, V>, n: Int, low:
   require 0 <= n <= pool.spans.size
   require end_before(pool.spans, pool.tree, n) <= low <= high <= start_of(pool.spans, pool.tree, n)
   claim identical(pool.subset.entries(high), pool.subset.entries(low))
-
-  pool.subset.grows_at_its_end(high, start_of(pool.spans, pool.tree, n))
 }
 
 proof fn segment_is_full<K: Owned, V: Owned>(
@@ -42,10 +40,6 @@ proof fn segment_is_full<K: Owned, V: Owned>(
     subset.entries(segment.first) + subset.all[segment.first..segment.end],
   )
 
-  prove every at in segment.first..segment.end { subset.has(at) } by {
-    prove identical(entries[at - segment.first], subset.all[at])
-  }
-
   subset.has_all_between(segment.first, segment.end)
 }
 
@@ -61,20 +55,12 @@ proof fn tickets_before_origin<K: Owned, V: Owned>(pool: Pool<K, V>, at: Int, co
 
   claim min(count, pool.total_weight) == weight_of(subset.entries(at))
 
-  subset.has_a_ticket_per_weight(at)
-  subset.has_a_ticket_per_weight(subset.all.size)
   subset.grows_at_its_end(at, subset.all.size)
   subset.tickets_are_below(at)
   next_ticket_is_later(pool, at)
   spec own = subset.tickets(at)
   spec tickets = pool.runs.tickets()
-  prove own.is_prefix_of(tickets) and own.size <= pool.total_weight
-  if count < own.size {
-    prove tickets[count] == own[count] < subset.origin(at)
-  } else if own.size < pool.total_weight {
-    prove tickets[own.size] >= subset.origin(at)
-    prove count == own.size
-  }
+  if count < own.size { prove tickets[count] == own[count] < subset.origin(at) }
 }
 
 // An id's place in the whole list divides the subset's entries among the first `end` too.

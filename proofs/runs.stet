@@ -99,19 +99,13 @@ spec fn ends_with_a_run(part: [Int], all: [Int], start: Int) -> Bool {
 
 proof fn piece_ends_with_a_run(pieces: [List<Int>], at: Int, all: [Int], start: Int) {
   spec front = joined(pieces[..at])
-  spec back = joined(pieces[at + 1..])
 
   require are_separate(pieces), 0 <= at < pieces.size, pieces[at].size > 0
   require ends_with_a_run(joined(pieces), all, start)
 
   claim ends_with_a_run(pieces[at], all, start + front.size)
 
-  joined_around(pieces, at)
   pieces_in_two(pieces, at + 1)
-  if back.size > 0 {
-    spec end = front.size + pieces[at].size
-    prove all[start + end] == back[0] and all[start + end - 1] == joined(pieces[..at + 1])[end - 1]
-  }
 }
 
 spec fn are_among(tickets: [Int], all: [Int]) -> Bool {
